@@ -1,0 +1,40 @@
+# Notes
+
+## Open questions about the spec
+- **Does approving a stretch move "the existing line"?** We say no. Distances and the rate are always counted from mile 0, "over the whole distance", so spare signups near town help the next stretch too. If each stretch should pay for itself, enter the rest as a new road.
+- **What if a household backs out after approval?** We record it, and the approval stands. The road warns that its signups no longer justify all that's approved, and the manager may withdraw the approval.
+- **Who are "the neighbors who would benefit"?** We take them to be the signed households that the line doesn't get to now, and would with that one yes.
+- **Is there just one manager?** We let a manager name others, so that the cooperative isn't stuck when one leaves.
+
+## Rules that must always hold
+Who may do what:
+- Nobody sees any of the book without signing in, and nobody gets an account unless a manager invites them.
+- A canvasser sees every road, farm and approval, and records any household's answer.
+- Only a manager enters, changes or removes roads, farms, distances and rates.
+- Only a manager approves a stretch, or withdraws an approval.
+- Only a manager sees the list of accounts, invites people, gives roles or disables someone.
+
+The reach:
+- The reach is the farthest signed farm where all the signups up to it meet the rate over the whole distance. A thin patch on the way doesn't stop it. With no such farm, it's mile 0.
+- Nothing is rounded in anyone's favor, and meeting the rate exactly is enough. Farms at the same distance all count.
+- An undecided farm is highlighted exactly when its yes alone would carry the line farther.
+- No farm is in the book twice, with the same road, name and distance.
+
+Answers:
+- A household's answer changes only by a recorded visit, which says who recorded it and when.
+- A visit is never rewritten. It goes only when its farm is removed.
+- Nobody overwrites an answer that they haven't seen.
+
+Approvals:
+- An approved stretch runs from the end of the last one to the reach, as it was at that moment. So no mile is approved twice, or without the signups to justify it.
+- Approval is refused if the stretch's signups have changed since it was shown, even if their number and the reach are the same.
+- An approval is never rewritten or removed. It can only be marked as withdrawn, farthest stretch first.
+
+## Other rules that a user would notice
+- "Undecided" means not asked yet, or thinking it over. A farm that said no isn't highlighted, but its answer can be changed.
+- "Nobody home" is kept as a visit, and leaves the answer as it was.
+- Distances run from 0.01 to 100 miles, and rates from 0.01 to 100 signups a mile, both in hundredths. Each road has its own rate.
+- No two roads have the same name, whatever their capitals. A road holds up to 500 farms.
+- A stretch's signups are all those from mile 0 to its end. Approval is also refused if the rate or either end has changed, or if one of those farms was renamed, moved, or backed out and signed again. A note, a phone number or an answer that leaves the stretch as it was doesn't stop it.
+- Where more is approved than today's signups reach, a yes is highlighted only if it carries the line past what's approved.
+- Removing a farm removes its visits, and removing a road removes its farms. A road can't be removed while it has an approval that stands.
