@@ -1,0 +1,41 @@
+// The manager's forms for a road.
+import editing { Draft }
+import widgets/dialog
+import ../../src/roads { RoadDetails }
+import ./layout { Field, FormButtons }
+
+pub view NewRoadDialog(on.close) {
+  var draft = Draft<RoadDetails>.blank()
+
+  <dialog.Dialog aria-label="New road" on.close={on.close()}>
+    <h2>"New road"</h2>
+    <form
+      edits={edit @draft}
+      key={1}
+      on.submit={
+        _ = await Server.roads.add(form)
+        form.reset()
+        on.close()
+      }
+    >
+      <RoadFields road={edit @draft}/>
+      <FormButtons submit="Add road" on.dismiss={on.close()}/>
+    </form>
+  </dialog.Dialog>
+}
+
+view RoadFields(edit road: Draft<RoadDetails>) {
+  <Field label="Road name" value={edit @road.name} required autofocus/>
+  <Field
+    label="Where the existing line ends"
+    hint="This is mile 0. Measure each farm's distance from here."
+    value={edit @road.starts_at}
+  />
+  <Field
+    label="Signups needed per mile"
+    hint="For example, 3 or 2.5."
+    inputmode="decimal"
+    value={edit @road.rate}
+    required
+  />
+}

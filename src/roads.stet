@@ -1,0 +1,36 @@
+// The roads in the book. The page calls these as Server.roads.list and so on.
+import calls
+import unicode
+import server/backend { Tx, User }
+import ../share/units { Rate }
+import ./access
+import ./book { Name, Place, Road }
+import ./state { State }
+
+pub data RoadDetails { name: Name, starts_at: Place = "", rate: Rate }
+pub data ListedRoad { key id: Text, details: RoadDetails }
+
+export query list(user: User, db: State) -> List<ListedRoad> {
+  access.roads(db, user).map(((id, road)) => ListedRoad { id, details: details_of(road) })
+}
+
+// Returns the new road's id.
+export mutation add(user: User, edit db: State, edit tx: Tx, details: RoadDetails) -> Text {
+  access.permit(user, :keep_book)
+  id = tx.new_id()
+  save(edit db, id, details)
+  id
+}
+
+pub fn details_of(road: Road) -> RoadDetails {
+  RoadDetails { name: road.name, starts_at: road.starts_at, rate: road.rate }
+}
+
+fn save(edit db: State, id: Str, details: RoadDetails) {
+  namesake = db.roads.find(it => it.name, unicode.name_key(details.name))
+  if namesake is some((other_id, _)) and other_id != id {
+    fail calls.invalid("There's already a road with that name.", field: "name")
+  }
+
+  db.roads.put(id, Road { name: details.name, starts_at: details.starts_at, rate: details.rate })
+}

@@ -1,0 +1,63 @@
+import test_tabs { css, open_tab }
+import server/scenarios { anonymous, kill, start }
+import ./account { join_by_form, joined, signed_in }
+import ./main { play }
+
+with scenarios
+
+test "the manager adds a road, and is told what's wrong with a rate or a name" with test_tabs {
+  play(() => {
+    manager = signed_in("manager")
+    _ = manager.send(Server.roads.add(RoadDetails { name: "Oak Road", rate: 1 }))
+    tab = manager.open_tab("/")
+    tab.click("Add a road")
+    tab.type("Road name", " oak road")
+    tab.type("Signups needed per mile", "0")
+    tab.click("Add road")
+    expect tab.is_visible("Enter a rate from 0.01 to 100 signups a mile.")
+    tab.type("Signups needed per mile", "2.5")
+    tab.click("Add road")
+    expect tab.is_visible("There's already a road with that name.")
+    tab.type("Road name", "Elm Road")
+    tab.click("Add road")
+
+    tab.click("Roads")
+    expect tab.texts(css(".road-cards h2")) == ["Elm Road", "Oak Road"]
+    expect tab.is_visible("Needs 2.5 signups a mile") and tab.is_visible("Needs 1 signup a mile")
+  })
+}
+
+test "a canvasser can't add a road, and a stranger can't list them" with test_tabs {
+  play(() => {
+    ann = joined("ann")
+    tab = ann.open_tab("/")
+    expect tab.is_visible("The book has no roads yet") and not tab.is_visible("Add a road")
+    expect ann.send(Server.roads.add(RoadDetails { name: "Elm Road", rate: 2 })) fails e
+      and e.message == "Only the manager can change roads and farms."
+    expect anonymous().send(Server.roads.list()) fails e and e.kind is :signed_out
+  })
+}
+
+test "a road is added once, even if it's sent again after the server is killed" {
+  play(() => {
+    manager = signed_in("manager")
+    same_call = manager.with_header("idempotency-key", "k1")
+    adding = Server.roads.add(RoadDetails { name: "Elm Road", rate: 2 })
+    id = same_call.send(adding)
+    kill()
+    start([])
+    expect same_call.send(adding) == id
+    expect manager.send(Server.roads.list()).size == 1
+  })
+}
+
+test "a sign-out clears every tab" with test_tabs {
+  play(() => {
+    _ = signed_in("manager").send(Server.roads.add(RoadDetails { name: "Elm Road", rate: 2 }))
+    tab = open_tab("/")
+    join_by_form(tab, "ann")
+    expect tab.is_visible("Elm Road")
+    open_tab("/").click("Sign out")
+    expect tab.is_visible("Sign in") and not tab.is_visible("Elm Road")
+  })
+}
