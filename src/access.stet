@@ -2,7 +2,8 @@
 // user themselves.
 import calls
 import server/backend { User }
-import ./book { Road }
+import server/private_rows { Private }
+import ./book { Contact, Farm, FarmKey, Road }
 import ./roles { Role }
 import ./state { State }
 
@@ -27,4 +28,26 @@ pub fn permit(user: User, action: Action) {
 pub fn roads(db: State, user: User) -> List<(Text, Road)> {
   permit(user, :read)
   db.roads.all_by(it => it.name).to_list()
+}
+
+pub fn road(db: State, user: User, id: Str, action: Action) -> Road {
+  permit(user, action)
+  db.roads.get(id)
+    else fail calls.not_found("That road isn't in the book. It may have been removed.")
+}
+
+pub fn farm(db: State, user: User, key: FarmKey, action: Action) -> Farm {
+  permit(user, action)
+  db.farms.get(key)
+    else fail calls.not_found("That farm isn't in the book. It may have been removed.")
+}
+
+pub fn contact(db: State, user: User, key: FarmKey) -> Contact {
+  opened(user, db.contacts.get(key) else panic("a farm is saved with its contact"))
+}
+
+// This is the only way into a private row. It takes a User, which a visitor's call never has.
+pub fn opened<T: Copy + Owned>(user: User, stored: Private<T>) -> T {
+  permit(user, :read)
+  stored.read(private_rows.read_as(stored.owner)) else never
 }

@@ -2,6 +2,7 @@ import server/access_test { Customer }
 import server/scenarios { anonymous }
 import server/two_worlds
 import ./account { joined, signed_in }
+import ./farms { FarmDetails }
 import ./main { play }
 import ./people { invited }
 import ./roads { RoadDetails }
@@ -32,7 +33,7 @@ test "only a manager can tell what a canvasser's email address is" with scenario
 // What a canvasser may use follows `except`, so that a route that's added later is refused too.
 const only_for_managers = """
   /_calls/* except /_calls/account/* /_calls/reset/* /_calls/session /_calls/sign_out
-  /_calls/roads/list
+  /_calls/roads/list /_calls/farms/one
   """
 
 const only_signed_in = """
@@ -46,7 +47,8 @@ fn set_up_users(name: Str) -> Customer {
   expect signed_out.post("/_calls/sign_out", "").status() == 204
   (leaver, leaver_id) = invited("left-{name}", :manager)
   manager.send(Server.people.set_disabled(leaver_id, true))
-  _ = manager.send(Server.roads.add(RoadDetails { name: "{name} Road", rate: 2 }))
+  road_id = manager.send(Server.roads.add(RoadDetails { name: "{name} Road", rate: 2 }))
+  _ = manager.send(Server.farms.add(road_id, FarmDetails { name: "{name} farm", miles: 0.5 }))
   Customer {
     people: [copy canvasser],
     staff: [manager],

@@ -1,15 +1,20 @@
 // What the server saves, and the rules that it follows. Rows are held in memory, and each change is
 // synced to a log on disk before the reply is sent.
 import server/members
+import server/private_rows { Private }
 import server/saved_state
 import server/store
-import ./book { Name, Road, RoadIndexes }
+import ./book { Contact, Farm, FarmIndexes, FarmKey, Name, Road, RoadIndexes }
 import ./roles { Role }
 
 pub type State {
   // By user id. Show these to others, and not email addresses.
   pub names: store.Table<Text, Name> = store.Table(),
   pub roads: store.Table<Text, Road, store.InMemory, RoadIndexes> = store.Table(),  // by id
+  pub farms: store.Table<FarmKey, Farm, store.InMemory, FarmIndexes> = store.Table(),
+
+  // A contact's owner is its farm.
+  pub contacts: store.Table<FarmKey, Private<Contact>> = store.Table(),
 }
 
 pub State is store.Tables
@@ -34,7 +39,7 @@ pub State is saved_state.Stored {
   // This runs after every change, whichever mutation, job or sign-up made it. If a rule is broken,
   // nothing is saved. Each `proved require` shows that no mutation can break the rule above it.
   fn rules(before: State, after: State, edit tx: saved_state.Tx) {
-    State { names, roads } = after
+    State { names, roads, farms, contacts } = after
     is_manager = tx.role >= Role.manager.rank()
 
     only_own_name = names.all_changes(before.names, (member_id, _, _) => member_id == tx.user_id)
@@ -43,5 +48,32 @@ pub State is saved_state.Stored {
     may_change_roads = roads.all_changes(before.roads, (_, _, _) => is_manager)
     kept_roads = tx.keeps_rule("only a manager can change a road", may_change_roads)
     proved require kept_roads
+
+    may_change_farms = contacts.all_changes(before.contacts, (_, _, _) => is_manager)
+      and farms.all_changes(before.farms, (_, old_farm, new_farm) => {
+        is_manager
+          or (old_farm is some(was)
+            and new_farm is some(now)
+            and was.name == now.name
+            and was.miles == now.miles)
+      })
+
+    kept_farms = tx.keeps_rule("only a manager can change a farm's details", may_change_farms)
+    proved require kept_farms
+  }
+
+  // These are checked after every change too, and on the saved rows when a new release starts.
+  fn invariants(before: State, after: State, edit checks: saved_state.Checks) {
+    State { roads, farms, contacts, .. } = after
+
+    has_road = farms.all_changes(before.farms, (key, _, farm) => farm is none or roads.has(key.0))
+      and roads.all_changes(before.roads, (id, _, _) => roads.has(id) or farms.count_under(id) == 0)
+    checks.guard_rule("every farm is on a road", has_road)
+
+    is_whole = farms.all_changes(before.farms, (key, _, _) => after.is_whole(key))
+      and contacts.all_changes(before.contacts, (key, _, _) => after.is_whole(key))
+    checks.guard_rule("a farm's private rows come and go with it", is_whole)
   }
 }
+
+fn State.is_whole(self, key: FarmKey) -> Bool { @farms.has(key) == @contacts.has(key) }

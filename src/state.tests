@@ -1,10 +1,19 @@
 // These tests break each rule in `State.rules` on purpose. The mutations never do, so nothing else
 // would notice if a rule were weakened or removed.
+import ../share/units
+
+const ames: FarmKey = ("elm", "ames")
 
 fn sample_state() -> State {
   var sample = State {}
   sample.roads.insert("elm", Road { name: "Elm Road", starts_at: "", rate: 2 })
+  put_farm(edit sample, ames, Farm { name: "Ames", miles: 1 })
   sample
+}
+
+fn put_farm(edit db: State, key: FarmKey, farm: Farm) {
+  db.farms.put(key, farm)
+  db.contacts.put(key, Private(key.1, Contact { address: "", phone: "" }))
 }
 
 // Returns the name of the rule that Ann would break by making this edit in this role, if any.
@@ -31,4 +40,27 @@ test "only a manager can add, change or remove a road" {
   expect broken_by(:manager, db => db.roads.put(id, road)) is none
   expect breaks("change a road", :canvasser, db => db.roads.put(id, road))
   expect breaks("change a road", :canvasser, db => db.roads.remove("elm"))
+}
+
+test "only a manager can add, rename, move or remove a farm" {
+  (id, name, miles): (Text, Text, Int) =
+    each(("berg", "Berg", 1), ("ames", "Aimes", 1), ("ames", "Ames", 2))
+  farm = Farm { name, miles: units.Hundredths(miles) }
+  expect broken_by(:manager, db => put_farm(edit db, ("elm", id), farm)) is none
+  expect breaks("a farm's details", :canvasser, db => put_farm(edit db, ("elm", id), farm))
+  expect breaks("a farm's details", :canvasser, db => db.farms.remove(ames))
+}
+
+test "only a manager can change a phone number" {
+  contact = Private("ames", Contact { address: "", phone: "555-0101" })
+  expect broken_by(:manager, db => db.contacts.put(ames, contact)) is none
+  expect breaks("a farm's details", :canvasser, db => db.contacts.put(ames, contact))
+}
+
+test "every farm is on a road, and has a contact" {
+  farm = Farm { name: "Berg", miles: 1 }
+  expect breaks("on a road", :manager, db => put_farm(edit db, ("oak", "berg"), farm))
+  expect breaks("on a road", :manager, db => db.roads.remove("elm"))
+  expect breaks("come and go", :manager, db => db.contacts.remove(ames))
+  expect breaks("come and go", :manager, db => db.farms.remove(ames))
 }

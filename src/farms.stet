@@ -1,0 +1,82 @@
+// The farms along a road, which the manager enters and corrects.
+import calls { Edit, Seen }
+import server/backend { Tx, User }
+import server/private_rows { Private }
+import ../share/units { Distance }
+import ./access
+import ./book { Contact, Farm, FarmKey, Name, Phone, Place }
+import ./state { State }
+
+// Every screen of a road works through all of its farms, so their number has a limit.
+const max_farms_on_a_road = 500
+
+pub data FarmDetails { name: Name, miles: Distance, address: Place = "", phone: Phone = "" }
+pub data FarmEntry { road_id: Text, key id: Text, details: FarmDetails }
+
+export query one(user: User, db: State, road_id: Text, id: Text) -> FarmEntry {
+  entry(db, user, (road_id, id), :read)
+}
+
+// Returns the new farm's id.
+export mutation add(
+  user: User,
+  edit db: State,
+  edit tx: Tx,
+  road_id: Text,
+  details: FarmDetails,
+) -> Text {
+  _ = access.road(db, user, road_id, :keep_book)
+  id = tx.new_id()
+  insert(edit db, (road_id, id), details)
+  id
+}
+
+export mutation update(
+  user: User,
+  edit db: State,
+  road_id: Text,
+  id: Text,
+  change: Edit<FarmDetails>,
+) -> FarmDetails {
+  key = (road_id, id)
+  farm = access.farm(db, user, key, :keep_book)
+  details = change.over(entry(db, user, key, :keep_book).details)
+  save(edit db, key, Farm { ..farm, name: details.name, miles: details.miles }, details)
+  details
+}
+
+export mutation remove(user: User, edit db: State, seen: Seen<FarmEntry>) {
+  key: FarmKey = (seen.value.road_id, seen.value.id)
+  seen.check_unchanged(entry(db, user, key, :keep_book))
+  erase(edit db, key)
+}
+
+pub fn entry(db: State, user: User, key: FarmKey, action: access.Action) -> FarmEntry {
+  farm = access.farm(db, user, key, action)
+  Contact { address, phone } = access.contact(db, user, key)
+  details = FarmDetails { name: farm.name, miles: farm.miles, address, phone }
+  FarmEntry { road_id: key.0, id: key.1, details }
+}
+
+pub fn insert(edit db: State, key: FarmKey, details: FarmDetails) {
+  if db.farms.count_under(key.0) >= max_farms_on_a_road {
+    fail calls.invalid("A road holds up to {max_farms_on_a_road} farms.")
+  }
+
+  save(edit db, key, Farm { name: details.name, miles: details.miles }, details)
+}
+
+pub fn erase(edit db: State, key: FarmKey) {
+  db.contacts.remove(key)
+  db.farms.remove(key)
+}
+
+fn save(edit db: State, key: FarmKey, take farm: Farm, details: FarmDetails) {
+  twin = db.farms.find(it => it.identity, farm.identity(key.0))
+  if twin is some((other_key, _)) and other_key != key {
+    fail calls.invalid("{farm.name} is already in the book at mile {farm.miles}.")
+  }
+
+  db.farms.put(key, farm)
+  db.contacts.put(key, Private(key.1, Contact { address: details.address, phone: details.phone }))
+}

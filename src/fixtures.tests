@@ -1,0 +1,32 @@
+// A small road for the scenes to share.
+import server/scenarios { TestClient }
+import ../share/units { Distance }
+import ./farms { FarmDetails, FarmEntry }
+import ./roads { RoadDetails }
+
+pub data TestRoad { id: Text, manager: TestClient, farm_ids: Map<Text, Text> = Map() }
+
+// They're out of order, as a manager might enter them.
+const elm_farms: List<(Text, Distance)> = [
+  ("Frey", 2.4), ("Ames", 0.4), ("Iver", 4), ("Berg", 0.9), ("Cole", 1.2), ("Dahl", 1.6),
+  ("Engel", 1.9), ("Gund", 2.5), ("Holm", 3.2),
+]
+
+// Elm Road needs 2 signups a mile, and nobody on it has been asked yet.
+pub fn elm_road(manager: TestClient) -> TestRoad {
+  details = RoadDetails { name: "Elm Road", starts_at: "the church", rate: 2 }
+  var road = TestRoad { id: manager.send(Server.roads.add(details)), manager }
+  for (name, miles) in elm_farms { road.add_farm(name, miles) }
+  road
+}
+
+pub fn TestRoad.add_farm(edit self, name: Str, miles: Distance) {
+  @farm_ids[name] = @manager.send(Server.farms.add(@id, FarmDetails { name, miles }))
+}
+
+pub fn TestRoad.farm_id(self, name: Str) -> Text { @farm_ids.get(name) else panic("no such farm") }
+
+// The farm as it's saved now.
+pub fn TestRoad.farm(self, name: Str) -> FarmEntry {
+  @manager.send(Server.farms.one(@id, @farm_id(name)))
+}
