@@ -3,17 +3,17 @@
 import calls
 import server/backend { User }
 import server/private_rows { Private }
-import ./book { Contact, Farm, FarmKey, Road }
+import ./book { Contact, Farm, FarmKey, Road, Visit }
 import ./roles { Role }
 import ./state { State }
 
-pub type Action = read | keep_book
+pub type Action = read | record_answer | keep_book
 
 // Says why someone in this role may not act, or gives none if they may. The first match wins.
 table refusal(role: Role, action: Action) -> Str? {
-  :manager   | _          => none
-  :canvasser | :read      => none
-  :canvasser | :keep_book => "Only the manager can change roads and farms."
+  :manager   | _                       => none
+  :canvasser | :read or :record_answer => none
+  :canvasser | :keep_book              => "Only the manager can change roads and farms."
 }
 
 pub fn may(user: User, action: Action) -> Bool {
@@ -46,7 +46,16 @@ pub fn contact(db: State, user: User, key: FarmKey) -> Contact {
   opened(user, db.contacts.get(key) else panic("a farm is saved with its contact"))
 }
 
-// This is the only way into a private row. It takes a User, which a visitor's call never has.
+// Returns a farm's visits, newest first, each with its id and the id of whoever recorded it.
+pub fn visits(db: State, user: User, key: FarmKey) -> List<(Text, Text, Visit)> {
+  db.visits.all()
+    .under(key)
+    .reversed()
+    .to_list()
+    .map(((visit_key, stored)) => { (visit_key.2, stored.owner, opened(user, stored)) })
+}
+
+// This is a query's only way into a private row. It takes a User, which a visitor's call never has.
 pub fn opened<T: Copy + Owned>(user: User, stored: Private<T>) -> T {
   permit(user, :read)
   stored.read(private_rows.read_as(stored.owner)) else never

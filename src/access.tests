@@ -1,11 +1,14 @@
+import calls { Seen }
 import server/access_test { Customer }
 import server/scenarios { anonymous }
 import server/two_worlds
 import ./account { joined, signed_in }
 import ./farms { FarmDetails }
+import ./fixtures { elm_road }
 import ./main { play }
 import ./people { invited }
 import ./roads { RoadDetails }
+import ./visits
 
 // Everyone who is signed in works on the same book, so its routes are shared. This finds each
 // export by itself, and fails if a canvasser can use one that's for managers, or a stranger or
@@ -30,10 +33,25 @@ test "only a manager can tell what a canvasser's email address is" with scenario
   })
 }
 
+test "a stranger or a canvasser who has left can't tell what a household said" with scenarios {
+  set_time_limit(5m)
+  two_worlds.run(play, worlds => {
+    (manager, (leaver, leaver_id)) = (signed_in("manager"), invited("bo"))
+    manager.send(Server.people.set_disabled(leaver_id, true))
+    seen = Seen.of(elm_road(manager).history("Ames").standing)
+    _ = worlds.secretly_either(
+      owner: manager,
+      outsiders: [leaver, anonymous()],
+      () => manager.post_call(Server.visits.record(seen, :signed, "Away until May")),
+      () => manager.post_call(Server.visits.record(seen, :declined, "Money is tight")),
+    )
+  })
+}
+
 // What a canvasser may use follows `except`, so that a route that's added later is refused too.
 const only_for_managers = """
   /_calls/* except /_calls/account/* /_calls/reset/* /_calls/session /_calls/sign_out
-  /_calls/roads/list /_calls/farms/one
+  /_calls/roads/list /_calls/farms/one /_calls/visits/history /_calls/visits/record
   """
 
 const only_signed_in = """

@@ -2,6 +2,7 @@
 // `where`.
 import unicode
 import server/store
+import ../share/answers { Answer, Outcome }
 import ../share/units { Distance, Rate }
 
 pub type Name = Text
@@ -21,7 +22,9 @@ pub RoadIndexes is store.Indexes<Text, Road> {
 // A road's id, and then the farm's.
 pub type FarmKey = (Text, Text)
 
-pub data Farm { name: Name, miles: Distance }
+// `answer_id` is the visit at which the answer last changed. It tells a household that backed out
+// and signed again from one that never wavered.
+pub data Farm { name: Name, miles: Distance, answer: Answer = :not_asked, answer_id: Text = "" }
 
 // A farm that was entered twice could be counted twice.
 pub data FarmIndexes { identity: store.Index<(Text, Text, Int)> }
@@ -37,3 +40,10 @@ pub fn Farm.identity(self, road_id: Str) -> (Text, Text, Int) {
 pub type Phone = Text where it.char_count() <= 40, "Keep the phone number to 40 characters."
 
 pub data Contact { address: Place, phone: Phone }
+
+pub type Note = Text where it.char_count() <= 500, "Keep the note to 500 characters."
+
+// A farm's key, and then the visit's id, which sorts after those of earlier visits.
+pub type VisitKey = (Text, Text, Text)
+
+pub data Visit { outcome: Outcome, note: Note, at: Moment }

@@ -2,6 +2,7 @@
 import calls { Edit, Seen }
 import server/backend { Tx, User }
 import server/private_rows { Private }
+import ../share/answers { Answer }
 import ../share/units { Distance }
 import ./access
 import ./book { Contact, Farm, FarmKey, Name, Phone, Place }
@@ -11,7 +12,7 @@ import ./state { State }
 const max_farms_on_a_road = 500
 
 pub data FarmDetails { name: Name, miles: Distance, address: Place = "", phone: Phone = "" }
-pub data FarmEntry { road_id: Text, key id: Text, details: FarmDetails }
+pub data FarmEntry { road_id: Text, key id: Text, details: FarmDetails, answer: Answer }
 
 export query one(user: User, db: State, road_id: Text, id: Text) -> FarmEntry {
   entry(db, user, (road_id, id), :read)
@@ -55,10 +56,11 @@ pub fn entry(db: State, user: User, key: FarmKey, action: access.Action) -> Farm
   farm = access.farm(db, user, key, action)
   Contact { address, phone } = access.contact(db, user, key)
   details = FarmDetails { name: farm.name, miles: farm.miles, address, phone }
-  FarmEntry { road_id: key.0, id: key.1, details }
+  FarmEntry { road_id: key.0, id: key.1, details, answer: farm.answer }
 }
 
 pub fn insert(edit db: State, key: FarmKey, details: FarmDetails) {
+  if db.farms.has(key) { panic("a new farm has a new id") }
   if db.farms.count_under(key.0) >= max_farms_on_a_road {
     fail calls.invalid("A road holds up to {max_farms_on_a_road} farms.")
   }
@@ -67,6 +69,7 @@ pub fn insert(edit db: State, key: FarmKey, details: FarmDetails) {
 }
 
 pub fn erase(edit db: State, key: FarmKey) {
+  for visit_key in db.visits.all().under(key).keys() { db.visits.remove(visit_key) }
   db.contacts.remove(key)
   db.farms.remove(key)
 }

@@ -1,8 +1,11 @@
 // A small road for the scenes to share.
+import calls { Seen }
 import server/scenarios { TestClient }
+import ../share/answers { Outcome }
 import ../share/units { Distance }
 import ./farms { FarmDetails, FarmEntry }
 import ./roads { RoadDetails }
+import ./visits { History }
 
 pub data TestRoad { id: Text, manager: TestClient, farm_ids: Map<Text, Text> = Map() }
 
@@ -29,4 +32,12 @@ pub fn TestRoad.farm_id(self, name: Str) -> Text { @farm_ids.get(name) else pani
 // The farm as it's saved now.
 pub fn TestRoad.farm(self, name: Str) -> FarmEntry {
   @manager.send(Server.farms.one(@id, @farm_id(name)))
+}
+
+pub fn TestRoad.history(self, name: Str) -> History {
+  @manager.send(Server.visits.history(@id, @farm_id(name)))
+}
+
+pub fn TestRoad.record(self, name: Str, outcome: Outcome, note: Str = "") {
+  @manager.send(Server.visits.record(Seen.of(@history(name).standing), outcome, note))
 }

@@ -17,8 +17,9 @@ import ./people
 import ./routes
 import ./state { database }
 
-// Only someone who is signed in can look inside a private row. This doesn't cover a copy of one.
-claim never uses private_rows.read_as except [access.opened]
+// Only the rules, and someone who is signed in, can look inside a private row. This doesn't cover a
+// copy of one.
+claim never uses private_rows.read_as except [access.opened, state.State.rules]
 
 fn main() {
   system.private_file_modes()  // so that this machine's other users can't read what it saves

@@ -4,7 +4,7 @@ import server/members
 import server/private_rows { Private }
 import server/saved_state
 import server/store
-import ./book { Contact, Farm, FarmIndexes, FarmKey, Name, Road, RoadIndexes }
+import ./book { Contact, Farm, FarmIndexes, FarmKey, Name, Road, RoadIndexes, Visit, VisitKey }
 import ./roles { Role }
 
 pub type State {
@@ -13,8 +13,9 @@ pub type State {
   pub roads: store.Table<Text, Road, store.InMemory, RoadIndexes> = store.Table(),  // by id
   pub farms: store.Table<FarmKey, Farm, store.InMemory, FarmIndexes> = store.Table(),
 
-  // A contact's owner is its farm.
+  // A contact's owner is its farm, and a visit's is the person who recorded it.
   pub contacts: store.Table<FarmKey, Private<Contact>> = store.Table(),
+  pub visits: store.Table<VisitKey, Private<Visit>> = store.Table(),
 }
 
 pub State is store.Tables
@@ -39,7 +40,7 @@ pub State is saved_state.Stored {
   // This runs after every change, whichever mutation, job or sign-up made it. If a rule is broken,
   // nothing is saved. Each `proved require` shows that no mutation can break the rule above it.
   fn rules(before: State, after: State, edit tx: saved_state.Tx) {
-    State { names, roads, farms, contacts } = after
+    State { names, roads, farms, contacts, visits } = after
     is_manager = tx.role >= Role.manager.rank()
 
     only_own_name = names.all_changes(before.names, (member_id, _, _) => member_id == tx.user_id)
@@ -60,11 +61,30 @@ pub State is saved_state.Stored {
 
     kept_farms = tx.keeps_rule("only a manager can change a farm's details", may_change_farms)
     proved require kept_farms
+
+    kept_answers =
+      tx.keeps_rule("an answer changes only by a visit", answers_have_visits(before, after))
+    proved require kept_answers
+
+    is_history_fixed = visits.all_changes(before.visits, (key, old_visit, _) => {
+      old_visit is none or not farms.has((key.0, key.1))
+    })
+
+    kept_history = tx.keeps_rule("a visit is never rewritten", is_history_fixed)
+    proved require kept_history
+
+    is_attributed = visits.all_changes(before.visits, (_, _, new_visit) => {
+      stored = new_visit else return true
+      stored.read(private_rows.read_as(tx.user_id))?.at == tx.now
+    })
+
+    kept_attributed = tx.keeps_rule("a visit says who recorded it, and when", is_attributed)
+    proved require kept_attributed
   }
 
   // These are checked after every change too, and on the saved rows when a new release starts.
   fn invariants(before: State, after: State, edit checks: saved_state.Checks) {
-    State { roads, farms, contacts, .. } = after
+    State { roads, farms, contacts, visits, .. } = after
 
     has_road = farms.all_changes(before.farms, (key, _, farm) => farm is none or roads.has(key.0))
       and roads.all_changes(before.roads, (id, _, _) => roads.has(id) or farms.count_under(id) == 0)
@@ -72,8 +92,24 @@ pub State is saved_state.Stored {
 
     is_whole = farms.all_changes(before.farms, (key, _, _) => after.is_whole(key))
       and contacts.all_changes(before.contacts, (key, _, _) => after.is_whole(key))
+      and visits.all_changes(before.visits, (key, _, _) => after.is_whole((key.0, key.1)))
     checks.guard_rule("a farm's private rows come and go with it", is_whole)
   }
 }
 
-fn State.is_whole(self, key: FarmKey) -> Bool { @farms.has(key) == @contacts.has(key) }
+fn State.is_whole(self, key: FarmKey) -> Bool {
+  if @farms.has(key) { return @contacts.has(key) }
+  not @contacts.has(key) and @visits.count_under(key) == 0
+}
+
+fn answers_have_visits(before: State, after: State) -> Bool {
+  after.farms.all_changes(before.farms, (key, old_farm, new_farm) => {
+    farm = new_farm else return true
+    if farm.answer == (old_farm?.answer else :not_asked) { return true }
+
+    visit_key: VisitKey = (key.0, key.1, farm.answer_id)
+    stored = after.visits.get(visit_key) else return false
+    visit = stored.read(private_rows.read_as(stored.owner)) else return false
+    visit.outcome.answer() == farm.answer and not before.visits.has(visit_key)
+  })
+}

@@ -1,5 +1,6 @@
 // These tests break each rule in `State.rules` on purpose. The mutations never do, so nothing else
 // would notice if a rule were weakened or removed.
+import ../share/answers { Outcome }
 import ../share/units
 
 const ames: FarmKey = ("elm", "ames")
@@ -8,6 +9,7 @@ fn sample_state() -> State {
   var sample = State {}
   sample.roads.insert("elm", Road { name: "Elm Road", starts_at: "", rate: 2 })
   put_farm(edit sample, ames, Farm { name: "Ames", miles: 1 })
+  put_visit(edit sample, "1", "ann", :signed)
   sample
 }
 
@@ -62,5 +64,50 @@ test "every farm is on a road, and has a contact" {
   expect breaks("on a road", :manager, db => put_farm(edit db, ("oak", "berg"), farm))
   expect breaks("on a road", :manager, db => db.roads.remove("elm"))
   expect breaks("come and go", :manager, db => db.contacts.remove(ames))
-  expect breaks("come and go", :manager, db => db.farms.remove(ames))
+  expect breaks("come and go", :manager, db => {
+    db.visits.clear()
+    db.farms.remove(ames)
+  })
+}
+
+fn put_visit(edit db: State, id: Str, by: Str, outcome: Outcome, at: Moment = Moment.epoch()) {
+  db.visits.put(("elm", "ames", id), Private(by, Visit { outcome, note: "", at }))
+}
+
+fn sign_ames(edit db: State, answer_id: Str) {
+  db.farms.put(ames, Farm { name: "Ames", miles: 1, answer: :signed, answer_id })
+}
+
+test "an answer changes only by a new visit that gave it" {
+  expect breaks(
+    "only by a visit",
+    each(Role.canvasser, Role.manager),
+    db => sign_ames(edit db, each("1", "2")),
+  )
+  for outcome in Outcome.all {
+    broken = broken_by(:canvasser, db => {
+      put_visit(edit db, "2", "ann", outcome)
+      sign_ames(edit db, "2")
+    })
+
+    expect (broken is none) == (outcome == :signed)
+  }
+}
+
+test "a visit can't be put in another's name, backdated, rewritten or removed" {
+  expect breaks("who recorded it", :manager, db => put_visit(edit db, "2", "bo", :nobody_home))
+  expect breaks(
+    "who recorded it",
+    :manager,
+    db => put_visit(edit db, "2", "ann", :nobody_home, Moment.epoch() - 1h),
+  )
+  expect breaks("never rewritten", :manager, db => put_visit(edit db, "1", "ann", :declined))
+  expect breaks("never rewritten", :manager, db => db.visits.remove(("elm", "ames", "1")))
+}
+
+test "a farm's visits don't outlast it" {
+  expect breaks("come and go", :manager, db => {
+    db.farms.remove(ames)
+    db.contacts.remove(ames)
+  })
 }

@@ -1,0 +1,18 @@
+// Where a household stands.
+
+pub table Answer | label: Str         | is_undecided: Bool {
+  signed         | "Signed up"        | false
+  thinking       | "Thinking it over" | true
+  not_asked      | "Not asked yet"    | true
+  declined       | "Said no"          | false
+}
+
+// What came of a knock on the door, or a call.
+pub type Outcome = signed | thinking | declined | nobody_home
+
+pub table Outcome.answer(self) -> Answer? {
+  :signed      => :signed
+  :thinking    => :thinking
+  :declined    => :declined
+  :nobody_home => none
+}

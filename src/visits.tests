@@ -1,0 +1,69 @@
+import tasks
+import server/scenarios { anonymous }
+import ./account { joined, signed_in }
+import ./fixtures { elm_road }
+import ./main { play }
+import ./farms
+
+with scenarios
+
+test "the latest answer stands, and finding nobody home doesn't undo it" {
+  play(() => {
+    (elm, ann) = (elm_road(signed_in("manager")), joined("ann"))
+    elm.record("Ames", :nobody_home)
+    expect elm.history("Ames").standing.answer == :not_asked
+    elm.record("Ames", :thinking)
+    ann.send(Server.visits.record(Seen.of(elm.history("Ames").standing), :signed, "At the fair"))
+    elm.record("Ames", :nobody_home)
+
+    ames = elm.history("Ames")
+    expect ames.standing.answer == :signed
+    expect ames.visits.map(visit => "{visit.canvasser} {visit.outcome.name}")
+      == ["Manager nobody_home", "ann signed", "Manager thinking", "Manager nobody_home"]
+    expect ames.visits[1].note == "At the fair"
+    expect elm.history("Berg").visits.is_empty()
+  })
+}
+
+test "of canvassers who record one household at once, one is saved and the rest are told" {
+  play(() => {
+    elm = elm_road(signed_in("manager"))
+    canvassers = ["ann", "bo", "cy"].map(name => joined(name))
+    seen = Seen.of(elm.history("Ames").standing)
+    simulate(only: [], () => {
+      replies = tasks.map_index(3, i => {
+        canvassers[i].post_call(Server.visits.record(seen, Outcome.all[i], ""))
+      })
+
+      expect replies.count(reply => reply.status() == 200) == 1
+      expect replies.count(reply => reply.contains("Someone else has just recorded")) == 2
+      expect elm.history("Ames").visits.size == 1
+    })
+  })
+}
+
+test "a stranger can't read or record an answer" {
+  play(() => {
+    elm = elm_road(signed_in("manager"))
+    ames = elm.history("Ames").standing
+    expect anonymous().send(Server.visits.history(elm.id, ames.farm_id)) fails e
+      and e.kind is :signed_out
+    expect anonymous().send(Server.visits.record(Seen.of(ames), :signed, "")) fails e
+      and e.kind is :signed_out
+  })
+}
+
+test "a farm isn't removed if it has signed since it was shown, and takes no answer once it is" {
+  play(() => {
+    elm = elm_road(signed_in("manager"))
+    unsigned = elm.farm("Ames")
+    elm.record("Ames", :signed)
+    expect elm.manager.send(Server.farms.remove(Seen.of(unsigned))) fails e
+      and e.code == "changed_elsewhere"
+
+    seen = Seen.of(elm.history("Ames").standing)
+    elm.manager.send(Server.farms.remove(Seen.of(elm.farm("Ames"))))
+    expect elm.manager.send(Server.visits.record(seen, :declined, "")) fails e
+      and e.message == "That farm isn't in the book. It may have been removed."
+  })
+}
