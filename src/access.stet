@@ -24,10 +24,10 @@ pub fn permit(user: User, action: Action) {
   if refusal(roles.with_rank(user.role), action) is some(reason) { fail calls.forbidden(reason) }
 }
 
-// Returns every road with its id, in the order of their names.
-pub fn roads(db: State, user: User) -> List<(Text, Road)> {
+// Returns every road's id, in the order of their names.
+pub fn road_ids(db: State, user: User) -> List<Text> {
   permit(user, :read)
-  db.roads.all_by(it => it.name).to_list()
+  db.roads.all_by(it => it.name).keys()
 }
 
 pub fn road(db: State, user: User, id: Str, action: Action) -> Road {

@@ -51,7 +51,8 @@ test "a stranger or a canvasser who has left can't tell what a household said" w
 // What a canvasser may use follows `except`, so that a route that's added later is refused too.
 const only_for_managers = """
   /_calls/* except /_calls/account/* /_calls/reset/* /_calls/session /_calls/sign_out
-  /_calls/roads/list /_calls/farms/one /_calls/visits/history /_calls/visits/record
+  /_calls/roads/list /_calls/roads/one /_calls/households/on_road
+  /_calls/farms/one /_calls/visits/history /_calls/visits/record
   """
 
 const only_signed_in = """

@@ -41,3 +41,18 @@ pub fn TestRoad.history(self, name: Str) -> History {
 pub fn TestRoad.record(self, name: Str, outcome: Outcome, note: Str = "") {
   @manager.send(Server.visits.record(Seen.of(@history(name).standing), outcome, note))
 }
+
+// The line reaches Berg, at mile 0.9. Engel and Frey are each one signup short, and Iver is three.
+//
+//   mile    0.4   0.9   1.2   1.6       1.9    2.4   2.5      3.2      4.0
+//   farm    Ames  Berg  Cole  Dahl      Engel  Frey  Gund     Holm     Iver
+//   answer  yes   yes   no    thinking  yes    yes   unasked  unasked  yes
+pub fn canvassed_road(manager: TestClient) -> TestRoad {
+  road = elm_road(manager)
+  for name in ["Ames", "Berg", "Engel", "Frey", "Iver"] { road.record(name, :signed) }
+  road.record("Cole", :declined)
+  road.record("Dahl", :thinking)
+  road
+}
+
+pub fn TestRoad.address(self) -> Text { "/roads/{@id}" }

@@ -5,14 +5,17 @@ import server/backend { Tx, User }
 import ../share/units { Rate }
 import ./access
 import ./book { Name, Place, Road }
+import ./outlook { Outlook }
 import ./state { State }
 
 pub data RoadDetails { name: Name, starts_at: Place = "", rate: Rate }
-pub data ListedRoad { key id: Text, details: RoadDetails }
+pub data ShownRoad { key id: Text, details: RoadDetails, outlook: Outlook }
 
-export query list(user: User, db: State) -> List<ListedRoad> {
-  access.roads(db, user).map(((id, road)) => ListedRoad { id, details: details_of(road) })
+export query list(user: User, db: State) -> List<ShownRoad> {
+  access.road_ids(db, user).map(id => shown(db, user, id))
 }
+
+export query one(user: User, db: State, id: Text) -> ShownRoad { shown(db, user, id) }
 
 // Returns the new road's id.
 export mutation add(user: User, edit db: State, edit tx: Tx, details: RoadDetails) -> Text {
@@ -22,7 +25,12 @@ export mutation add(user: User, edit db: State, edit tx: Tx, details: RoadDetail
   id
 }
 
-pub fn details_of(road: Road) -> RoadDetails {
+pub fn shown(db: State, user: User, id: Str) -> ShownRoad {
+  road = access.road(db, user, id, :read)
+  ShownRoad { id, details: details_of(road), outlook: Outlook(road.rate, db.farms_on(id)) }
+}
+
+fn details_of(road: Road) -> RoadDetails {
   RoadDetails { name: road.name, starts_at: road.starts_at, rate: road.rate }
 }
 

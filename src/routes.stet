@@ -4,6 +4,7 @@ import server/http
 import ./account
 import ./account_mail
 import ./farms
+import ./households
 import ./people
 import ./reset
 import ./roads
@@ -21,6 +22,7 @@ pub fn config() -> http.Config {
 pub fn add(edit router: backend.Router) {
   account.add_routes(edit router)
   farms.add_routes(edit router)
+  households.add_routes(edit router)
   people.add_routes(edit router)
   reset.add_routes(edit router)
   roads.add_routes(edit router)

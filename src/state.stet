@@ -20,6 +20,11 @@ pub type State {
 
 pub State is store.Tables
 
+// Returns a road's farms with their ids, in the order that they were entered.
+pub fn State.farms_on(self, road_id: Str) -> List<(Text, Farm)> {
+  @farms.all().under(road_id).to_list().map(((key, farm)) => (copy key.1, copy farm))
+}
+
 pub const database = saved_state.Database<State>.new()
 
 // Users sign in with an email address that they've shown is theirs. Their session is in a cookie.

@@ -6,6 +6,7 @@ import ./layout { Porch }
 import ./account_screen
 import ./people_screen
 import ./reset_screens
+import ./road_screen
 import ./roads_screen
 import ./sign_in { SignInForm }
 

@@ -1,5 +1,6 @@
 // The manager's forms for a road.
 import editing { Draft }
+import router
 import widgets/dialog
 import ../../src/roads { RoadDetails }
 import ./layout { Field, FormButtons }
@@ -13,9 +14,9 @@ pub view NewRoadDialog(on.close) {
       edits={edit @draft}
       key={1}
       on.submit={
-        _ = await Server.roads.add(form)
+        id = await Server.roads.add(form)
         form.reset()
-        on.close()
+        router.push("/roads/{id}")
       }
     >
       <RoadFields road={edit @draft}/>

@@ -29,7 +29,8 @@ view RoadsScreen() at "/" in Shell {
       <ul class="road-cards">
         for road in @all_roads {
           <li class="card">
-            <h2>{road.details.name}</h2><p>"Needs {wording.rate(road.details.rate)}"</p>
+            <h2><a href="/roads/{road.id}">{road.details.name}</a></h2>
+            <p>"Needs {wording.rate(road.details.rate)}"</p>
           </li>
         }
       </ul>

@@ -1,0 +1,50 @@
+// One road: how far the line can go, and where each household stands.
+import icons { Icon }
+import ../../src/households
+import ../../src/outlook { Outlook }
+import ../../src/roads { ShownRoad }
+import ./farm_table { FarmTable }
+import ./layout { Shell }
+import ./wording
+
+view RoadScreen(id: Text) at "/roads/{id}" in Shell {
+  live road = await Server.roads.one(id)
+  live farms = await Server.households.on_road(id)
+
+  <title>{@road.details.name}</title>
+  <main class="flow">
+    <RoadHeader road={@road}/>
+    if @farms.is_empty() {
+      <div class="empty">
+        <Icon name={icons.house}/>
+        <h2>"No farms on this road yet"</h2>
+        <p>"The manager enters each one with its distance from the existing line."</p>
+      </div>
+    } else {
+      <RoadFigures outlook={@road.outlook}/>
+      <section>
+        <h2>"Households"</h2>
+        <FarmTable households={@farms}/>
+      </section>
+    }
+  </main>
+}
+
+view RoadHeader(road: ShownRoad) {
+  <header>
+    <hgroup><h1>{road.details.name}</h1><p>{wording.terms(road.details)}</p></hgroup>
+  </header>
+}
+
+view RoadFigures(outlook: Outlook) {
+  live signed = outlook.stops.filter(stop => stop.answer == :signed)
+  live served = @signed.count(stop => stop.miles <= outlook.reach)
+
+  <dl class="stats">
+    <div><dt>"Reach today"</dt><dd>"{outlook.reach} mi"</dd></div>
+    <div><dt>"Signups within reach"</dt><dd>"{@served} of {@signed.size}"</dd></div>
+    <div>
+      <dt>"Undecided"</dt><dd>"{outlook.stops.count(stop => stop.answer.is_undecided)}"</dd>
+    </div>
+  </dl>
+}

@@ -1,0 +1,28 @@
+import test_tabs { css }
+import server/scenarios
+import ./account { joined, signed_in }
+import ./fixtures { canvassed_road }
+import ./main { play }
+
+with scenarios
+
+test "a road's screen gives its reach, and each household's outlook, nearest first" with test_tabs {
+  play(() => {
+    _ = canvassed_road(signed_in("manager"))
+    tab = joined("ann").open_tab("/")
+    tab.click("Elm Road")
+    expect tab.is_visible("Needs 2 signups a mile, counted from the church")
+    expect tab.texts(css(".stats dd")) == ["0.90 mi", "2 of 5", "3"]
+    expect tab.texts(css("tbody tr")) == [
+      "Ames 0.40 Signed up Within reach Mar 1, 2027",
+      "Berg 0.90 Signed up Within reach Mar 1, 2027",
+      "Cole 1.20 Said no Beyond reach Mar 1, 2027",
+      "Dahl 1.60 Thinking it over Beyond reach Mar 1, 2027",
+      "Engel 1.90 Signed up 1 signup short Mar 1, 2027",
+      "Frey 2.40 Signed up 1 signup short Mar 1, 2027",
+      "Gund 2.50 Not asked yet Beyond reach",
+      "Holm 3.20 Not asked yet Beyond reach",
+      "Iver 4.00 Signed up 3 signups short Mar 1, 2027",
+    ]
+  })
+}
