@@ -8,7 +8,12 @@ pub table Answer | label: Str         | is_undecided: Bool {
 }
 
 // What came of a knock on the door, or a call.
-pub type Outcome = signed | thinking | declined | nobody_home
+pub table Outcome | label: Str {
+  signed          | "Yes, signed up"
+  thinking        | "Thinking it over"
+  declined        | "No, thank you"
+  nobody_home     | "Nobody home"
+}
 
 pub table Outcome.answer(self) -> Answer? {
   :signed      => :signed

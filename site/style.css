@@ -21,3 +21,13 @@
 .sign-in-again > .row { order: -1 }
 .sign-in-again::backdrop { background: var(--background) }
 fieldset[name=code] { display: contents }
+
+/* A household's sheet. The answers are large, since they're tapped on a doorstep. */
+dialog.farm-sheet { width: min(28rem, 100vw); max-width: 100vw }
+.farm-sheet h2 { margin: 0; font-size: 1.5rem; overflow-wrap: anywhere }
+.whereabouts { display: grid; gap: .375rem; margin: 0; padding: 0; list-style: none }
+.whereabouts li { display: flex; align-items: center; gap: .5rem }
+.outcomes { display: grid; grid-template-columns: 1fr 1fr; gap: .5rem }
+.outcomes label { width: auto; padding: .875rem .75rem; border: 1px solid var(--border); border-radius: var(--radius); cursor: pointer }
+.outcomes label:has(:checked) { border-color: var(--ring); background: var(--selected) }
+.visits p { white-space: pre-line; overflow-wrap: anywhere }

@@ -56,3 +56,4 @@ pub fn canvassed_road(manager: TestClient) -> TestRoad {
 }
 
 pub fn TestRoad.address(self) -> Text { "/roads/{@id}" }
+pub fn TestRoad.farm_address(self, name: Str) -> Text { "/roads/{@id}/farms/{@farm_id(name)}" }

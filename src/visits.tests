@@ -1,7 +1,8 @@
 import tasks
+import test_tabs { becomes_true, css, wait }
 import server/scenarios { anonymous }
 import ./account { joined, signed_in }
-import ./fixtures { elm_road }
+import ./fixtures { canvassed_road, elm_road }
 import ./main { play }
 import ./farms
 
@@ -65,5 +66,59 @@ test "a farm isn't removed if it has signed since it was shown, and takes no ans
     elm.manager.send(Server.farms.remove(Seen.of(elm.farm("Ames"))))
     expect elm.manager.send(Server.visits.record(seen, :declined, "")) fails e
       and e.message == "That farm isn't in the book. It may have been removed."
+  })
+}
+
+// ## Through the page
+
+test "a canvasser records a yes, and the manager's open screen shows the new reach" with test_tabs {
+  play(() => {
+    elm = canvassed_road(signed_in("manager"))
+    wait(24h)
+    (office, tab) = (elm.manager.open_tab(elm.address()), joined("ann").open_tab(elm.address()))
+    tab.click(css("tbody a", text: "Dahl"))
+    tab.click("Yes, signed up")
+    tab.type("Note", "Wants it by harvest")
+    tab.click("Save answer")
+    expect tab.address() == elm.address() and tab.is_visible("Saved the visit to Dahl.")
+    expect becomes_true(15s, () => office.is_visible("2.40 mi") and office.is_visible("5 of 6"))
+    expect office.texts(css("tbody tr"))[2..4] == [
+      "Cole 1.20 Said no The line would pass it Mar 1, 2027",
+      "Dahl 1.60 Signed up Within reach Mar 2, 2027",
+    ]
+
+    tab.click(css("tbody a", text: "Dahl"))
+    expect tab.texts(css(".visits li")) == [
+      "Yes, signed up Wants it by harvest ann, Mar 2, 2027",
+      "Thinking it over Manager, Mar 1, 2027",
+    ]
+  })
+}
+
+test "a visit is saved once, whatever the network does" with test_tabs {
+  play(() => {
+    elm = elm_road(signed_in("manager"))
+    tab = elm.manager.open_tab(elm.farm_address("Ames"))
+    tab.click("Nobody home")
+    tab.set_network(each(:lost_request(1), :lost_reply(1), :repeat(5s)))
+    tab.click("Save answer")
+    wait(45s)
+    expect elm.history("Ames").visits.size == 1 and tab.address() == elm.address()
+  })
+}
+
+test "a canvasser is stopped once if the answer changed while they were typing" with test_tabs {
+  play(() => {
+    elm = elm_road(signed_in("manager"))
+    tab = joined("ann").open_tab(elm.farm_address("Ames"))
+    expect tab.is_visible("Nobody has called on this household yet.")
+    tab.click("No, thank you")
+    elm.record("Ames", :signed)
+    wait(5s)
+    tab.click("Save answer")
+    expect tab.has_text(css("dialog"), "has changed since")
+    expect elm.history("Ames").standing.answer == :signed
+    tab.click("Save answer")
+    expect elm.history("Ames").standing.answer == :declined
   })
 }

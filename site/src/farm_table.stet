@@ -10,6 +10,7 @@ import ./wording
 
 data FarmRow {
   id: Text,
+  road_id: Text,
   name: Text,
   miles: Distance,
   address: Text,
@@ -21,8 +22,17 @@ data FarmRow {
 FarmRow is fields.Fields
 
 fn FarmRow.new(household: Household) -> FarmRow {
-  Household { id, name, miles, address, answer, prospect, last_visit, .. } = household
-  FarmRow { id, name, miles, address, answer, prospect: wording.prospect(prospect), last_visit }
+  Household { id, road_id, name, miles, address, answer, prospect, last_visit, .. } = household
+  FarmRow {
+    id,
+    road_id,
+    name,
+    miles,
+    address,
+    answer,
+    prospect: wording.prospect(prospect),
+    last_visit,
+  }
 }
 
 pub view FarmTable(households: [Household]) {
@@ -41,6 +51,7 @@ pub view FarmTable(households: [Household]) {
   <DataTable table={@table} label="Households">
     view cell(row, field) {
       match field {
+        "name" => <a class="row-link" href="/roads/{row.road_id}/farms/{row.id}">{row.name}</a>
         "answer" => <AnswerBadge answer={row.answer}/>
         "last_visit" => if row.last_visit is some(at) { "{locale.moment_date(at)}" }
         else => "{@table.cell_text(row, field)}"

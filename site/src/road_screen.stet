@@ -7,7 +7,10 @@ import ./farm_table { FarmTable }
 import ./layout { Shell }
 import ./wording
 
-view RoadScreen(id: Text) at "/roads/{id}" in Shell {
+view RoadScreen(id: Text) at "/roads/{id}" in RoadLayout {}
+
+// The road is a layout, so that it stays in place behind a household's sheet.
+pub view RoadLayout(id: Text, children: view()) at "/roads/{id}" in Shell {
   live road = await Server.roads.one(id)
   live farms = await Server.households.on_road(id)
 
@@ -28,6 +31,7 @@ view RoadScreen(id: Text) at "/roads/{id}" in Shell {
       </section>
     }
   </main>
+  children()
 }
 
 view RoadHeader(road: ShownRoad) {

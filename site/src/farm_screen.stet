@@ -1,0 +1,42 @@
+// One household, in a sheet over its road. This is what a canvasser has open at the door.
+import icons { Icon }
+import router
+import widgets/dialog
+import ../../src/farms { FarmDetails }
+import ../../src/visits
+import ./answer_badge { AnswerBadge }
+import ./road_screen { RoadLayout }
+import ./visit_views { VisitForm, VisitList }
+
+view FarmScreen(id: Text, farm_id: Text) at "/roads/{id}/farms/{farm_id}" in RoadLayout {
+  live farm = await Server.farms.one(id, farm_id)
+  live history = await Server.visits.history(id, farm_id)
+
+  fn close() { router.return_to("/roads/{id}") }
+
+  <title>{@farm.details.name}</title>
+  <dialog.Sheet side={:right} class="farm-sheet" aria-label={@farm.details.name} on.close={close()}>
+    <div class="stack">
+      <header class="row">
+        <h2>{@farm.details.name}</h2>
+        <AnswerBadge answer={@history.standing.answer}/>
+        <button class="ghost icon end" aria-label="Close" on.click={close()}>
+          <Icon name={icons.x}/>
+        </button>
+      </header>
+      <Whereabouts farm={@farm.details}/>
+      <VisitForm standing={@history.standing} name={@farm.details.name} on.saved={close()}/>
+      <VisitList past={@history.visits}/>
+    </div>
+  </dialog.Sheet>
+}
+
+view Whereabouts(farm: FarmDetails) {
+  <ul class="whereabouts muted">
+    <li><Icon name={icons.milestone}/>"Mile {farm.miles}"</li>
+    if not farm.address.is_blank() { <li><Icon name={icons.map_pin}/>{farm.address}</li> }
+    if not farm.phone.is_blank() {
+      <li><Icon name={icons.phone}/><a href="tel:{farm.phone}">{farm.phone}</a></li>
+    }
+  </ul>
+}

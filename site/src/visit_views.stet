@@ -1,0 +1,55 @@
+// Recording what a household said, and reading what it has said before.
+import calls
+import locale
+import widgets/toasts
+import ../../share/answers { Outcome }
+import ../../src/visits { ShownVisit, Standing }
+
+pub view VisitForm(standing: Standing, name: Str, on.saved) {
+  live decision = calls.deciding_on(standing)
+
+  <form
+    key={standing.farm_id}
+    on.submit={
+      await Server.visits.record(@decision.seen, form)
+      form.reset()
+      toasts.show("Saved the visit to {name}.", kind: :success)
+      on.saved()
+    }
+  >
+    <fieldset name="outcome" class="outcomes">
+      <legend>"What did they say?"</legend>
+      for outcome in Outcome.all {
+        <label>
+          <input type="radio" name="outcome" value={outcome.name} required/>{outcome.label}
+        </label>
+      }
+    </fieldset>
+    <div>
+      <label>
+        "Note"
+        <textarea name="note" placeholder="Anything that the next caller should know"></textarea>
+      </label>
+    </div>
+    <button class="primary">"Save answer"</button>
+  </form>
+}
+
+pub view VisitList(past: [ShownVisit]) {
+  <h3>"Visits"</h3>
+  if past.is_empty() {
+    <p class="muted">"Nobody has called on this household yet."</p>
+  } else {
+    <ul class="list visits">
+      for visit in past {
+        <li>
+          <div>
+            <strong>{visit.outcome.label}</strong>
+            if not visit.note.is_blank() { <p>{visit.note}</p> }
+            <small>"{visit.canvasser}, {locale.moment_date(visit.at)}"</small>
+          </div>
+        </li>
+      }
+    </ul>
+  }
+}
