@@ -1,6 +1,7 @@
+import test_tabs { css }
 import server/scenarios { anonymous }
 import ./account { joined, signed_in }
-import ./fixtures { elm_road }
+import ./fixtures { canvassed_road, elm_road }
 import ./main { play }
 
 with scenarios
@@ -67,4 +68,55 @@ test "a full road takes no more farms, though another road does" {
   expect insert(edit db, ("elm", "extra"), extra) fails e
     and e.message == "A road holds up to 500 farms."
   insert(edit db, ("oak", "extra"), extra)
+}
+
+// ## Through the page
+
+test "the manager adds a farm, and a distance is never rounded for them" with test_tabs {
+  play(() => {
+    elm = elm_road(signed_in("manager"))
+    tab = elm.manager.open_tab(elm.address())
+    tab.click("Add a farm")
+    tab.type("Household name", "Zook")
+    tab.type("Street address", "12 Elm Rd")
+    tab.type("Phone", "(319) 555-0101")
+    for wrong in ["0", "-1", "100.01", "0.504", "far"] {
+      tab.type("Miles from the existing line", wrong)
+      tab.click("Add farm")
+      expect tab.count(css(".field-error")) == 1
+    }
+
+    tab.type("Miles from the existing line", ".5")
+    tab.click("Add farm")
+    expect tab.texts(css("tbody tr"))[1].starts_with("Zook 0.50 12 Elm Rd Not asked yet")
+    tab.click(css("tbody a", text: "Zook"))
+    expect tab.texts(css(".whereabouts li")) == ["Mile 0.50", "12 Elm Rd", "(319) 555-0101"]
+  })
+}
+
+test "moving a farm keeps its answer, and moving or removing it changes the reach" with test_tabs {
+  play(() => {
+    elm = canvassed_road(signed_in("manager"))
+    tab = elm.manager.open_tab(elm.farm_address("Engel"))
+    tab.click("Edit farm")
+    tab.type("Miles from the existing line", "1.5")
+    tab.click("Save")
+    tab.click("Close")
+    expect tab.texts(css(".stats dd"))[0] == "1.50 mi"
+
+    tab.click(css("tbody a", text: "Berg"))
+    tab.click("Remove farm")
+    tab.click("Remove")
+    expect tab.address() == elm.address() and tab.texts(css(".stats dd"))[0] == "0.40 mi"
+  })
+}
+
+test "a canvasser isn't offered the manager's buttons" with test_tabs {
+  play(() => {
+    elm = elm_road(signed_in("manager"))
+    tab = joined("ann").open_tab(elm.farm_address("Ames"))
+    expect not tab.is_visible("Edit farm") and not tab.is_visible("Remove farm")
+    tab.click("Close")
+    expect not tab.is_visible("Add a farm") and not tab.is_visible("More for this road")
+  })
 }

@@ -4,7 +4,7 @@ import server/scenarios { TestClient }
 import ../share/answers { Outcome }
 import ../share/units { Distance }
 import ./farms { FarmDetails, FarmEntry }
-import ./roads { RoadDetails }
+import ./roads { RoadDetails, ShownRoad }
 import ./visits { History }
 
 pub data TestRoad { id: Text, manager: TestClient, farm_ids: Map<Text, Text> = Map() }
@@ -28,6 +28,8 @@ pub fn TestRoad.add_farm(edit self, name: Str, miles: Distance) {
 }
 
 pub fn TestRoad.farm_id(self, name: Str) -> Text { @farm_ids.get(name) else panic("no such farm") }
+
+pub fn TestRoad.shown(self) -> ShownRoad { @manager.send(Server.roads.one(@id)) }
 
 // The farm as it's saved now.
 pub fn TestRoad.farm(self, name: Str) -> FarmEntry {

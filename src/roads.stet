@@ -1,10 +1,11 @@
 // The roads in the book. The page calls these as Server.roads.list and so on.
-import calls
+import calls { Edit, Seen }
 import unicode
 import server/backend { Tx, User }
 import ../share/units { Rate }
 import ./access
 import ./book { Name, Place, Road }
+import ./farms
 import ./outlook { Outlook }
 import ./state { State }
 
@@ -23,6 +24,25 @@ export mutation add(user: User, edit db: State, edit tx: Tx, details: RoadDetail
   id = tx.new_id()
   save(edit db, id, details)
   id
+}
+
+export mutation update(
+  user: User,
+  edit db: State,
+  id: Text,
+  change: Edit<RoadDetails>,
+) -> RoadDetails {
+  details = change.over(details_of(access.road(db, user, id, :keep_book)))
+  save(edit db, id, details)
+  details
+}
+
+export mutation remove(user: User, edit db: State, seen: Seen<ShownRoad>) {
+  access.permit(user, :keep_book)
+  id = seen.value.id
+  seen.check_unchanged(shown(db, user, id))
+  for key in db.farms.all().under(id).keys() { farms.erase(edit db, key) }
+  db.roads.remove(id)
 }
 
 pub fn shown(db: State, user: User, id: Str) -> ShownRoad {

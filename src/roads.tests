@@ -1,6 +1,7 @@
 import test_tabs { css, open_tab }
 import server/scenarios { anonymous, kill, start }
 import ./account { join_by_form, joined, signed_in }
+import ./fixtures { canvassed_road, elm_road }
 import ./main { play }
 
 with scenarios
@@ -59,5 +60,50 @@ test "a sign-out clears every tab" with test_tabs {
     expect tab.is_visible("Elm Road")
     open_tab("/").click("Sign out")
     expect tab.is_visible("Sign in") and not tab.is_visible("Elm Road")
+  })
+}
+
+test "a lower rate carries the line farther" with test_tabs {
+  play(() => {
+    elm = canvassed_road(signed_in("manager"))
+    tab = elm.manager.open_tab(elm.address())
+    tab.click("More for this road")
+    tab.click("Edit road or rate")
+    tab.type("Signups needed per mile", "1.25")
+    tab.click("Save")
+    expect tab.texts(css(".stats dd"))[0] == "4.00 mi"
+  })
+}
+
+test "removing a road takes its farms, and leaves other roads alone" with test_tabs {
+  play(() => {
+    elm = canvassed_road(signed_in("manager"))
+    oak_id = elm.manager.send(Server.roads.add(RoadDetails { name: "Oak Road", rate: 1 }))
+    _ = elm.manager.send(Server.farms.add(oak_id, elm.farm("Ames").details))
+    tab = elm.manager.open_tab(elm.address())
+    tab.click("More for this road")
+    tab.click("Remove road")
+    expect tab.has_text(css("dialog"), "Its 9 farms")
+    tab.click("Remove")
+    expect tab.texts(css(".road-cards h2")) == ["Oak Road"]
+    expect elm.farm("Ames") fails e and e.kind is :not_found
+    expect elm.manager.send(Server.roads.one(oak_id)).outlook.stops.size == 1
+  })
+}
+
+test "a road isn't changed or removed by a canvasser, or from a screen that's out of date" {
+  play(() => {
+    (elm, ann) = (elm_road(signed_in("manager")), joined("ann"))
+    seen = elm.shown()
+    lowering =
+      Server.roads.update(elm.id, Edit.of(seen.details, RoadDetails { ..seen.details, rate: 1 }))
+    removing = Server.roads.remove(Seen.of(seen))
+    expect ann.send(lowering) fails e and e.kind is :forbidden
+    expect ann.send(removing) fails e and e.kind is :forbidden
+
+    elm.record("Iver", :signed)
+    expect elm.manager.send(removing) fails e and e.code == "changed_elsewhere"
+    _ = elm.manager.send(lowering)
+    expect elm.manager.send(lowering) fails e and e.code == "changed_elsewhere"
   })
 }

@@ -2,15 +2,18 @@
 import icons { Icon }
 import router
 import widgets/dialog
+import ../../src/account
 import ../../src/farms { FarmDetails }
 import ../../src/visits
 import ./answer_badge { AnswerBadge }
+import ./farm_forms { FarmTools }
 import ./road_screen { RoadLayout }
 import ./visit_views { VisitForm, VisitList }
 
 view FarmScreen(id: Text, farm_id: Text) at "/roads/{id}/farms/{farm_id}" in RoadLayout {
   live farm = await Server.farms.one(id, farm_id)
   live history = await Server.visits.history(id, farm_id)
+  live is_manager = await Server.account.is_manager()
 
   fn close() { router.return_to("/roads/{id}") }
 
@@ -25,6 +28,7 @@ view FarmScreen(id: Text, farm_id: Text) at "/roads/{id}/farms/{farm_id}" in Roa
         </button>
       </header>
       <Whereabouts farm={@farm.details}/>
+      if @is_manager { <FarmTools farm={@farm}/> }
       <VisitForm standing={@history.standing} name={@farm.details.name} on.saved={close()}/>
       <VisitList past={@history.visits}/>
     </div>

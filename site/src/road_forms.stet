@@ -2,7 +2,7 @@
 import editing { Draft }
 import router
 import widgets/dialog
-import ../../src/roads { RoadDetails }
+import ../../src/roads { RoadDetails, ShownRoad }
 import ./layout { Field, FormButtons }
 
 pub view NewRoadDialog(on.close) {
@@ -21,6 +21,25 @@ pub view NewRoadDialog(on.close) {
     >
       <RoadFields road={edit @draft}/>
       <FormButtons submit="Add road" on.dismiss={on.close()}/>
+    </form>
+  </dialog.Dialog>
+}
+
+pub view RoadEditor(road: ShownRoad, on.close) {
+  var draft = Draft.of(road.details)
+
+  <dialog.Dialog aria-label="The road's details" on.close={on.close()}>
+    <h2>"The road's details"</h2>
+    <form
+      edits={edit @draft}
+      key={road.id}
+      on.submit={
+        await Server.roads.update(road.id, form)
+        on.close()
+      }
+    >
+      <RoadFields road={edit @draft}/>
+      <FormButtons submit="Save" on.dismiss={on.close()}/>
     </form>
   </dialog.Dialog>
 }

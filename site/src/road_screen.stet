@@ -1,10 +1,12 @@
 // One road: how far the line can go, and where each household stands.
 import icons { Icon }
+import ../../src/account
 import ../../src/households
 import ../../src/outlook { Outlook }
 import ../../src/roads { ShownRoad }
 import ./farm_table { FarmTable }
 import ./layout { Shell }
+import ./road_tools { RoadTools }
 import ./wording
 
 view RoadScreen(id: Text) at "/roads/{id}" in RoadLayout {}
@@ -13,10 +15,11 @@ view RoadScreen(id: Text) at "/roads/{id}" in RoadLayout {}
 pub view RoadLayout(id: Text, children: view()) at "/roads/{id}" in Shell {
   live road = await Server.roads.one(id)
   live farms = await Server.households.on_road(id)
+  live is_manager = await Server.account.is_manager()
 
   <title>{@road.details.name}</title>
   <main class="flow">
-    <RoadHeader road={@road}/>
+    <RoadHeader road={@road} is_manager={@is_manager}/>
     if @farms.is_empty() {
       <div class="empty">
         <Icon name={icons.house}/>
@@ -34,9 +37,10 @@ pub view RoadLayout(id: Text, children: view()) at "/roads/{id}" in Shell {
   children()
 }
 
-view RoadHeader(road: ShownRoad) {
+view RoadHeader(road: ShownRoad, is_manager: Bool) {
   <header>
     <hgroup><h1>{road.details.name}</h1><p>{wording.terms(road.details)}</p></hgroup>
+    if is_manager { <RoadTools road={road}/> }
   </header>
 }
 

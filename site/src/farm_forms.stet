@@ -1,0 +1,90 @@
+// The manager's forms and buttons for a farm.
+import calls
+import editing { Draft }
+import icons { Icon }
+import router
+import widgets/dialog
+import widgets/toasts
+import ../../src/farms { FarmDetails, FarmEntry }
+import ./layout { Field, FormButtons }
+
+pub view NewFarmDialog(road_id: Text, on.close) {
+  var draft = Draft<FarmDetails>.blank()
+
+  <dialog.Dialog aria-label="New farm" on.close={on.close()}>
+    <h2>"New farm"</h2>
+    <form
+      edits={edit @draft}
+      key={road_id}
+      on.submit={
+        _ = await Server.farms.add(road_id, form)
+        form.reset()
+        on.close()
+      }
+    >
+      <FarmFields farm={edit @draft}/>
+      <FormButtons submit="Add farm" on.dismiss={on.close()}/>
+    </form>
+  </dialog.Dialog>
+}
+
+pub view FarmTools(farm: FarmEntry) {
+  live decision = calls.deciding_on(farm)
+  var is_editing = false
+
+  action remove() {
+    skip if running
+
+    detail = "Its answer and its visits go too. This can't be undone."
+    if await dialog.confirm(
+      "Remove {farm.details.name}?",
+      detail,
+      accept: "Remove",
+      is_destructive: true,
+    ) {
+      await Server.farms.remove(@decision.seen)
+      toasts.show("The farm was removed.")
+      router.replace("/roads/{farm.road_id}")
+    }
+  }
+
+  <div class="row">
+    <button class="small" on.click={@is_editing = true}>
+      <Icon name={icons.pencil}/>"Edit farm"
+    </button>
+    <button class="small ghost" on.click={remove()}><Icon name={icons.trash}/>"Remove farm"</button>
+  </div>
+  if @is_editing { <FarmEditor farm={farm} on.close={@is_editing = false}/> }
+}
+
+view FarmEditor(farm: FarmEntry, on.close) {
+  var draft = Draft.of(farm.details)
+
+  <dialog.Dialog aria-label="The farm's details" on.close={on.close()}>
+    <h2>"The farm's details"</h2>
+    <form
+      edits={edit @draft}
+      key={farm.id}
+      on.submit={
+        await Server.farms.update(farm.road_id, farm.id, form)
+        on.close()
+      }
+    >
+      <FarmFields farm={edit @draft}/>
+      <FormButtons submit="Save" on.dismiss={on.close()}/>
+    </form>
+  </dialog.Dialog>
+}
+
+view FarmFields(edit farm: Draft<FarmDetails>) {
+  <Field label="Household name" value={edit @farm.name} required autofocus autocomplete="off"/>
+  <Field
+    label="Miles from the existing line"
+    hint="Along the road, to a hundredth of a mile, such as 1.25."
+    inputmode="decimal"
+    value={edit @farm.miles}
+    required
+  />
+  <Field label="Street address" value={edit @farm.address} autocomplete="off"/>
+  <Field label="Phone" type="tel" value={edit @farm.phone} autocomplete="off"/>
+}
