@@ -31,3 +31,9 @@ dialog.farm-sheet { width: min(28rem, 100vw); max-width: 100vw }
 .outcomes label { width: auto; padding: .875rem .75rem; border: 1px solid var(--border); border-radius: var(--radius); cursor: pointer }
 .outcomes label:has(:checked) { border-color: var(--ring); background: var(--selected) }
 .visits p { white-space: pre-line; overflow-wrap: anywhere }
+
+.star { display: inline-grid; flex: none; place-items: center; width: 1.75rem; height: 1.75rem; border-radius: 50%; background: #ffd34d; color: #5c4300 }
+.star svg { fill: currentColor }
+.openings li { flex-wrap: nowrap }
+.openings a { font-weight: 600 }
+.openings strong { white-space: nowrap }

@@ -4,7 +4,7 @@ import ../share/answers { Answer }
 import ../share/units { Distance }
 import ./access
 import ./book { FarmKey }
-import ./outlook { Prospect, Stop }
+import ../share/outlook { Prospect, Stop }
 import ./roads { ShownRoad }
 import ./state { State }
 import ./visits

@@ -1,4 +1,4 @@
-import test_tabs { css }
+import test_tabs { becomes_true, css }
 import server/scenarios
 import ./account { joined, signed_in }
 import ./fixtures { canvassed_road }
@@ -17,12 +17,35 @@ test "a road's screen gives its reach, and each household's outlook, nearest fir
       "Ames 0.40 Signed up Within reach Mar 1, 2027",
       "Berg 0.90 Signed up Within reach Mar 1, 2027",
       "Cole 1.20 Said no Beyond reach Mar 1, 2027",
-      "Dahl 1.60 Thinking it over Beyond reach Mar 1, 2027",
+      "Dahl 1.60 Thinking it over A yes reaches mile 2.40 Mar 1, 2027",
       "Engel 1.90 Signed up 1 signup short Mar 1, 2027",
       "Frey 2.40 Signed up 1 signup short Mar 1, 2027",
-      "Gund 2.50 Not asked yet Beyond reach",
+      "Gund 2.50 Not asked yet A yes reaches mile 2.50",
       "Holm 3.20 Not asked yet Beyond reach",
       "Iver 4.00 Signed up 3 signups short Mar 1, 2027",
     ]
+  })
+}
+
+test "the farms that are one yes away are listed best first, with their neighbors" with test_tabs {
+  play(() => {
+    elm = canvassed_road(signed_in("manager"))
+    tab = elm.manager.open_tab(elm.address())
+    for_dahl = "A yes carries the line to mile 2.40, and brings fiber to Engel and Frey."
+    expect tab.texts(css(".openings li")) == [
+      "Gund A yes carries the line to mile 2.50, and brings fiber to Engel and Frey. +1.60 mi",
+      "Dahl {for_dahl} +1.50 mi",
+    ]
+
+    tab.click(css(".openings a", text: "Dahl"))
+    expect tab.texts(css("dialog .alert")) == [for_dahl]
+    tab.click("No, thank you")
+    tab.click("Save answer")
+    expect tab.texts(css(".openings a")) == ["Gund"]
+    elm.record("Gund", :declined)
+    expect becomes_true(
+      15s,
+      () => tab.is_visible("No single yes would carry the line farther today."),
+    )
   })
 }

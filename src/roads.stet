@@ -6,7 +6,7 @@ import ../share/units { Rate }
 import ./access
 import ./book { Name, Place, Road }
 import ./farms
-import ./outlook { Outlook }
+import ../share/outlook { Outlook }
 import ./state { State }
 
 pub data RoadDetails { name: Name, starts_at: Place = "", rate: Rate }
@@ -47,7 +47,7 @@ export mutation remove(user: User, edit db: State, seen: Seen<ShownRoad>) {
 
 pub fn shown(db: State, user: User, id: Str) -> ShownRoad {
   road = access.road(db, user, id, :read)
-  ShownRoad { id, details: details_of(road), outlook: Outlook(road.rate, db.farms_on(id)) }
+  ShownRoad { id, details: details_of(road), outlook: Outlook(road.rate, db.stops_on(id)) }
 }
 
 fn details_of(road: Road) -> RoadDetails {

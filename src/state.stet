@@ -4,6 +4,7 @@ import server/members
 import server/private_rows { Private }
 import server/saved_state
 import server/store
+import ../share/outlook { Stop }
 import ./book { Contact, Farm, FarmIndexes, FarmKey, Name, Road, RoadIndexes, Visit, VisitKey }
 import ./roles { Role }
 
@@ -20,9 +21,11 @@ pub type State {
 
 pub State is store.Tables
 
-// Returns a road's farms with their ids, in the order that they were entered.
-pub fn State.farms_on(self, road_id: Str) -> List<(Text, Farm)> {
-  @farms.all().under(road_id).to_list().map(((key, farm)) => (copy key.1, copy farm))
+// Returns a road's farms, in the order that they were entered.
+pub fn State.stops_on(self, road_id: Str) -> List<Stop> {
+  @farms.all().under(road_id).to_list().map(((key, farm)) => {
+    Stop { id: key.1, name: farm.name, miles: farm.miles, answer: farm.answer }
+  })
 }
 
 pub const database = saved_state.Database<State>.new()

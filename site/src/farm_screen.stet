@@ -4,13 +4,16 @@ import router
 import widgets/dialog
 import ../../src/account
 import ../../src/farms { FarmDetails }
+import ../../src/roads
 import ../../src/visits
 import ./answer_badge { AnswerBadge }
 import ./farm_forms { FarmTools }
 import ./road_screen { RoadLayout }
 import ./visit_views { VisitForm, VisitList }
+import ./wording
 
 view FarmScreen(id: Text, farm_id: Text) at "/roads/{id}/farms/{farm_id}" in RoadLayout {
+  live road = await Server.roads.one(id)
   live farm = await Server.farms.one(id, farm_id)
   live history = await Server.visits.history(id, farm_id)
   live is_manager = await Server.account.is_manager()
@@ -29,6 +32,9 @@ view FarmScreen(id: Text, farm_id: Text) at "/roads/{id}/farms/{farm_id}" in Roa
       </header>
       <Whereabouts farm={@farm.details}/>
       if @is_manager { <FarmTools farm={@farm}/> }
+      if @road.outlook.opening_for(farm_id) is some(opening) {
+        <p class="alert warning">{wording.opening(@road.outlook, opening)}</p>
+      }
       <VisitForm standing={@history.standing} name={@farm.details.name} on.saved={close()}/>
       <VisitList past={@history.visits}/>
     </div>

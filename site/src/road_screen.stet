@@ -2,10 +2,11 @@
 import icons { Icon }
 import ../../src/account
 import ../../src/households
-import ../../src/outlook { Outlook }
+import ../../share/outlook { Outlook }
 import ../../src/roads { ShownRoad }
 import ./farm_table { FarmTable }
 import ./layout { Shell }
+import ./openings { OpeningList }
 import ./road_tools { RoadTools }
 import ./wording
 
@@ -28,6 +29,7 @@ pub view RoadLayout(id: Text, children: view()) at "/roads/{id}" in Shell {
       </div>
     } else {
       <RoadFigures outlook={@road.outlook}/>
+      <section><OpeningList road={@road}/></section>
       <section>
         <h2>"Households"</h2>
         <FarmTable households={@farms}/>
@@ -45,12 +47,12 @@ view RoadHeader(road: ShownRoad, is_manager: Bool) {
 }
 
 view RoadFigures(outlook: Outlook) {
-  live signed = outlook.stops.filter(stop => stop.answer == :signed)
-  live served = @signed.count(stop => stop.miles <= outlook.reach)
-
   <dl class="stats">
     <div><dt>"Reach today"</dt><dd>"{outlook.reach} mi"</dd></div>
-    <div><dt>"Signups within reach"</dt><dd>"{@served} of {@signed.size}"</dd></div>
+    <div>
+      <dt>"Signups within reach"</dt>
+      <dd>"{outlook.signups_up_to(outlook.reach)} of {outlook.signups()}"</dd>
+    </div>
     <div>
       <dt>"Undecided"</dt><dd>"{outlook.stops.count(stop => stop.answer.is_undecided)}"</dd>
     </div>

@@ -1,7 +1,7 @@
 // How figures are put into words, so that every screen says them alike.
 import locale
 import ../../share/units { Rate }
-import ../../src/outlook { Prospect }
+import ../../share/outlook { Opening, Outlook, Prospect }
 import ../../src/roads { RoadDetails }
 
 pub fn rate(needed: Rate) -> Text {
@@ -13,6 +13,7 @@ pub fn prospect(of_farm: Prospect) -> Text {
   match of_farm {
     :within_reach => "Within reach"
     :short_by(count) => "{count.with_noun("signup", "signups")} short"
+    :would_carry_to(miles) => "A yes reaches mile {miles}"
     :passed_by => "The line would pass it"
     :out_of_reach => "Beyond reach"
   }
@@ -21,4 +22,11 @@ pub fn prospect(of_farm: Prospect) -> Text {
 pub fn terms(road: RoadDetails) -> Text {
   start: Text = if road.starts_at.is_blank() { "the existing line" } else { road.starts_at }
   "Needs {rate(road.rate)}, counted from {start}"
+}
+
+pub fn opening(outlook: Outlook, chance: Opening) -> Text {
+  carries = "A yes carries the line to mile {chance.reach}"
+  names = outlook.neighbors(chance).map(stop => stop.name)
+  if names.is_empty() { return "{carries}." }
+  "{carries}, and brings fiber to {locale.list(names)}."
 }

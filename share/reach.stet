@@ -1,6 +1,6 @@
 // How far the signups on one road carry the line. `signed` is always the distance of each farm that
 // has signed up, in any order.
-import ../share/units { Distance, Miles, Rate }
+import ./units { Distance, Miles, Rate }
 
 // A rate and a distance are both counted in hundredths, so their product is in ten-thousandths.
 const one_signup = 10_000

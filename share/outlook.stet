@@ -1,0 +1,90 @@
+// Where one road stands today. The server works this out, and every screen draws from it, so they
+// can't disagree.
+import ./answers { Answer }
+import ./reach
+import ./units { Distance, Miles, Rate }
+
+// A farm, as a place on its road.
+pub data Stop { key id: Text, name: Text, miles: Distance, answer: Answer }
+
+pub fn Stop.is_signed(self) -> Bool { @answer == :signed }
+
+// An undecided farm whose yes alone would carry the line farther, to `reach`.
+pub data Opening { stop: Stop, reach: Miles }
+
+// The stops are nearest first, and the openings start with the one that goes farthest.
+pub data Outlook { rate: Rate, stops: List<Stop>, reach: Miles, openings: List<Opening> }
+
+pub fn Outlook.new(rate: Rate, farms: [Stop]) -> Outlook {
+  // The line ends at a farm that has signed, and only those that have signed count toward it.
+  claim result.reach == 0
+    or any farm in farms { farm.answer == :signed and farm.miles == result.reach }
+  claim reach.meets_rate(signed_distances(farms), rate, result.reach)
+
+  signed = signed_distances(farms)
+  today = reach.farthest(signed, rate)
+  stops = farms.sorted_by(stop => stop.miles)
+  openings = stops.filter_map(stop => opening_at(stop, signed, rate, today))
+  Outlook {
+    rate,
+    stops,
+    reach: today,
+    openings: openings.sorted_by(opening => -opening.reach.units),
+  }
+}
+
+pub fn signed_distances(stops: [Stop]) -> List<Distance> {
+  claim every point: Miles {
+    result.count(miles => miles <= point)
+      == stops.count(stop => stop.answer == :signed and stop.miles <= point)
+  }
+
+  stops.filter(stop => stop.is_signed()).map(stop => stop.miles)
+}
+
+fn opening_at(stop: Stop, signed: [Distance], rate: Rate, line_end: Miles) -> Opening? {
+  spec hoped = signed + [stop.miles]
+  claim (result is not none)
+    == (stop.answer is :thinking | :not_asked
+      and any miles in hoped { miles > line_end and reach.meets_rate(hoped, rate, miles) })
+
+  if not stop.answer.is_undecided { return none }
+  farther = reach.farthest(signed + [stop.miles], rate)
+  if farther > line_end { Opening { stop, reach: farther } } else { none }
+}
+
+// The point that a yes has to carry the line past.
+pub fn Outlook.line_end(self) -> Miles { @reach }
+
+pub fn Outlook.opening_for(self, farm_id: Str) -> Opening? {
+  @openings.first_where(opening => opening.stop.id == farm_id)
+}
+
+// The signed households that the line doesn't get to now, and would with this yes.
+pub fn Outlook.neighbors(self, opening: Opening) -> List<Stop> {
+  @stops.filter(stop => stop.is_signed() and @line_end() < stop.miles <= opening.reach)
+}
+
+pub fn Outlook.signups(self) -> Int { @stops.count(stop => stop.is_signed()) }
+
+pub fn Outlook.signups_up_to(self, point: Miles) -> Int {
+  @stops.count(stop => stop.is_signed() and stop.miles <= point)
+}
+
+// What today's signups mean for one farm.
+pub type Prospect =
+  | within_reach
+  | short_by(Int)  // It has signed, but needs this many more signups between it and mile 0.
+  | would_carry_to(Miles)
+  | passed_by  // It hasn't signed, but the cable would go past its gate.
+  | out_of_reach
+
+pub fn Outlook.prospect(self, stop: Stop) -> Prospect {
+  if @opening_for(stop.id) is some(opening) { return :would_carry_to(opening.reach) }
+  if not stop.is_signed() {
+    return if stop.miles <= @line_end() { :passed_by } else { :out_of_reach }
+  }
+
+  if stop.miles <= @reach { return :within_reach }
+  :short_by(reach.signups_needed(@rate, stop.miles) - @signups_up_to(stop.miles))
+}

@@ -1,0 +1,35 @@
+// The undecided farms whose yes alone would carry the line farther.
+import icons { Icon }
+import ../../share/outlook { Opening, Outlook }
+import ../../src/roads { ShownRoad }
+import ./wording
+
+pub view OpeningList(road: ShownRoad) {
+  <h2>"One yes away"</h2>
+  if road.outlook.openings.is_empty() {
+    <p class="muted">{why_none(road.outlook)}</p>
+  } else {
+    <ul class="list openings">
+      for opening in road.outlook.openings key opening.stop.id {
+        <li>
+          <span class="star"><Icon name={icons.star}/></span>
+          <div>
+            <a href="/roads/{road.id}/farms/{opening.stop.id}">{opening.stop.name}</a>
+            <small>{wording.opening(road.outlook, opening)}</small>
+          </div>
+          <strong class="number">"+{opening.reach - road.outlook.line_end()} mi"</strong>
+        </li>
+      }
+    </ul>
+  }
+}
+
+fn why_none(outlook: Outlook) -> Str {
+  if outlook.stops.all(stop => stop.miles <= outlook.line_end()) {
+    "The line already reaches the last farm."
+  } else if outlook.stops.any(stop => stop.answer.is_undecided) {
+    "No single yes would carry the line farther today."
+  } else {
+    "Every household has given its answer."
+  }
+}
