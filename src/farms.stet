@@ -68,10 +68,10 @@ pub fn insert(edit db: State, key: FarmKey, details: FarmDetails) {
   save(edit db, key, Farm { name: details.name, miles: details.miles }, details)
 }
 
-pub fn erase(edit db: State, key: FarmKey) {
-  for visit_key in db.visits.all().under(key).keys() { db.visits.remove(visit_key) }
-  db.contacts.remove(key)
+fn erase(edit db: State, key: FarmKey) {
   db.farms.remove(key)
+  db.contacts.remove(key)
+  _ = db.visits.remove_range(:under(key))
 }
 
 fn save(edit db: State, key: FarmKey, take farm: Farm, details: FarmDetails) {

@@ -5,7 +5,6 @@ import server/backend { Tx, User }
 import ../share/units { Rate }
 import ./access
 import ./book { Name, Place, Road }
-import ./farms
 import ../share/outlook { Outlook }
 import ./state { State }
 
@@ -41,7 +40,9 @@ export mutation remove(user: User, edit db: State, seen: Seen<ShownRoad>) {
   access.permit(user, :keep_book)
   id = seen.value.id
   seen.check_unchanged(shown(db, user, id))
-  for key in db.farms.all().under(id).keys() { farms.erase(edit db, key) }
+  _ = db.farms.remove_range(:under(id))
+  _ = db.contacts.remove_range(:under(id))
+  _ = db.visits.remove_range(:under(id))
   db.roads.remove(id)
 }
 

@@ -3,6 +3,7 @@ import server/scenarios { anonymous, kill, start }
 import ./account { join_by_form, joined, signed_in }
 import ./fixtures { canvassed_road, elm_road }
 import ./main { play }
+import ./farms
 
 with scenarios
 
