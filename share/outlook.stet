@@ -5,7 +5,7 @@ import ./reach
 import ./units { Distance, Miles, Rate }
 
 // A farm, as a place on its road.
-pub data Stop { key id: Text, name: Text, miles: Distance, answer: Answer }
+pub data Stop { key id: Text, name: Text, miles: Distance, answer: Answer, answer_id: Text = "" }
 
 pub fn Stop.is_signed(self) -> Bool { @answer == :signed }
 
@@ -13,9 +13,15 @@ pub fn Stop.is_signed(self) -> Bool { @answer == :signed }
 pub data Opening { stop: Stop, reach: Miles }
 
 // The stops are nearest first, and the openings start with the one that goes farthest.
-pub data Outlook { rate: Rate, stops: List<Stop>, reach: Miles, openings: List<Opening> }
+pub data Outlook {
+  rate: Rate,
+  stops: List<Stop>,
+  reach: Miles,
+  approved_to: Miles,
+  openings: List<Opening>,
+}
 
-pub fn Outlook.new(rate: Rate, farms: [Stop]) -> Outlook {
+pub fn Outlook.new(rate: Rate, farms: [Stop], approved_to: Miles = 0) -> Outlook {
   // The line ends at a farm that has signed, and only those that have signed count toward it.
   claim result.reach == 0
     or any farm in farms { farm.answer == :signed and farm.miles == result.reach }
@@ -24,11 +30,12 @@ pub fn Outlook.new(rate: Rate, farms: [Stop]) -> Outlook {
   signed = signed_distances(farms)
   today = reach.farthest(signed, rate)
   stops = farms.sorted_by(stop => stop.miles)
-  openings = stops.filter_map(stop => opening_at(stop, signed, rate, today))
+  openings = stops.filter_map(stop => opening_at(stop, signed, rate, max(today, approved_to)))
   Outlook {
     rate,
     stops,
     reach: today,
+    approved_to,
     openings: openings.sorted_by(opening => -opening.reach.units),
   }
 }
@@ -53,8 +60,9 @@ fn opening_at(stop: Stop, signed: [Distance], rate: Rate, line_end: Miles) -> Op
   if farther > line_end { Opening { stop, reach: farther } } else { none }
 }
 
-// The point that a yes has to carry the line past.
-pub fn Outlook.line_end(self) -> Miles { @reach }
+// The point that a yes has to carry the line past. More may be approved than today's signups reach,
+// as when a household has backed out since.
+pub fn Outlook.line_end(self) -> Miles { max(@reach, @approved_to) }
 
 pub fn Outlook.opening_for(self, farm_id: Str) -> Opening? {
   @openings.first_where(opening => opening.stop.id == farm_id)
@@ -73,6 +81,7 @@ pub fn Outlook.signups_up_to(self, point: Miles) -> Int {
 
 // What today's signups mean for one farm.
 pub type Prospect =
+  | approved
   | within_reach
   | short_by(Int)  // It has signed, but needs this many more signups between it and mile 0.
   | would_carry_to(Miles)
@@ -85,6 +94,7 @@ pub fn Outlook.prospect(self, stop: Stop) -> Prospect {
     return if stop.miles <= @line_end() { :passed_by } else { :out_of_reach }
   }
 
+  if stop.miles <= @approved_to { return :approved }
   if stop.miles <= @reach { return :within_reach }
   :short_by(reach.signups_needed(@rate, stop.miles) - @signups_up_to(stop.miles))
 }

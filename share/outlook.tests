@@ -51,3 +51,9 @@ test "signing an undecided farm does just what was foretold" (
       == (today.opening_for(farm.id)?.reach else today.reach)
   }
 }
+
+test "after a household backs out, a yes counts only if it gets past what's approved" {
+  farms = [at("A", 0.5, :signed), at("B", 1, :thinking), at("C", 2, :signed), at("D", 4, :signed)]
+  expect described(Outlook(1.5, farms)) == ["B to 2.00 for [C]"]
+  expect Outlook(1.5, farms, approved_to: 2).openings.is_empty()
+}

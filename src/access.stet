@@ -7,13 +7,14 @@ import ./book { Contact, Farm, FarmKey, Road, Visit }
 import ./roles { Role }
 import ./state { State }
 
-pub type Action = read | record_answer | keep_book
+pub type Action = read | record_answer | keep_book | decide
 
 // Says why someone in this role may not act, or gives none if they may. The first match wins.
 table refusal(role: Role, action: Action) -> Str? {
   :manager   | _                       => none
   :canvasser | :read or :record_answer => none
   :canvasser | :keep_book              => "Only the manager can change roads and farms."
+  :canvasser | :decide                 => "Only the manager can approve a stretch, or withdraw an approval."
 }
 
 pub fn may(user: User, action: Action) -> Bool {

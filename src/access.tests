@@ -1,14 +1,15 @@
-import calls { Seen }
+import calls { ExportCall, Seen }
 import server/access_test { Customer }
-import server/scenarios { anonymous }
+import server/scenarios { TestClient, anonymous }
 import server/two_worlds
+import ../share/answers { Outcome }
 import ./account { joined, signed_in }
-import ./farms { FarmDetails }
-import ./fixtures { elm_road }
+import ./fixtures { TestRoad }
 import ./main { play }
 import ./people { invited }
 import ./roads { RoadDetails }
 import ./visits
+import ./farms
 
 // Everyone who is signed in works on the same book, so its routes are shared. This finds each
 // export by itself, and fails if a canvasser can use one that's for managers, or a stranger or
@@ -30,6 +31,9 @@ test "only a manager can tell what a canvasser's email address is" with scenario
       () => manager.post_call(Server.people.invite("Ann", "ann@example.com", :canvasser)),
       () => manager.post_call(Server.people.invite("Ann", "amy@example.com", :canvasser)),
     )
+
+    road = set_up_road(manager, "Elm")
+    for outsider in [bo, anonymous()] { pry(outsider, road, road.approving()) }
   })
 }
 
@@ -38,14 +42,26 @@ test "a stranger or a canvasser who has left can't tell what a household said" w
   two_worlds.run(play, worlds => {
     (manager, (leaver, leaver_id)) = (signed_in("manager"), invited("bo"))
     manager.send(Server.people.set_disabled(leaver_id, true))
-    seen = Seen.of(elm_road(manager).history("Ames").standing)
+    elm = set_up_road(manager, "Elm")
+    (seen, approving) = (Seen.of(elm.history("Elm far").standing), elm.approving())
     _ = worlds.secretly_either(
       owner: manager,
       outsiders: [leaver, anonymous()],
       () => manager.post_call(Server.visits.record(seen, :signed, "Away until May")),
       () => manager.post_call(Server.visits.record(seen, :declined, "Money is tight")),
     )
+
+    for outsider in [leaver, anonymous()] { pry(outsider, elm, approving) }
   })
+}
+
+// These are the calls whose arguments have to agree, which two_worlds can't make up by itself.
+fn pry(outsider: TestClient, road: TestRoad, approving: ExportCall<()>) {
+  _ = outsider.post_call(approving)
+  for _, farm_id in road.farm_ids {
+    _ = outsider.post_call(Server.visits.history(road.id, farm_id))
+    _ = outsider.post_call(Server.farms.one(road.id, farm_id))
+  }
 }
 
 // What a canvasser may use follows `except`, so that a route that's added later is refused too.
@@ -66,8 +82,7 @@ fn set_up_users(name: Str) -> Customer {
   expect signed_out.post("/_calls/sign_out", "").status() == 204
   (leaver, leaver_id) = invited("left-{name}", :manager)
   manager.send(Server.people.set_disabled(leaver_id, true))
-  road_id = manager.send(Server.roads.add(RoadDetails { name: "{name} Road", rate: 2 }))
-  _ = manager.send(Server.farms.add(road_id, FarmDetails { name: "{name} farm", miles: 0.5 }))
+  _ = set_up_road(manager, name)
   Customer {
     people: [copy canvasser],
     staff: [manager],
@@ -78,4 +93,17 @@ fn set_up_users(name: Str) -> Customer {
       (leaver, only_signed_in),
     ],
   }
+}
+
+// The road has one stretch approved and another ready, so that every export has something to work
+// on.
+fn set_up_road(manager: TestClient, name: Str) -> TestRoad {
+  details = RoadDetails { name: "{name} Road", rate: 2 }
+  var road = TestRoad { id: manager.send(Server.roads.add(details)), manager }
+  road.add_farm("{name} near", 0.5)
+  road.add_farm("{name} far", 1)
+  for outcome in reverse Outcome.all { road.record("{name} near", outcome, "{name} called") }
+  road.approve()
+  road.record("{name} far", :signed)
+  road
 }

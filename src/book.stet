@@ -3,6 +3,7 @@
 import unicode
 import server/store
 import ../share/answers { Answer, Outcome }
+import ../share/stretch { Stretch }
 import ../share/units { Distance, Rate }
 
 pub type Name = Text
@@ -47,3 +48,21 @@ pub type Note = Text where it.char_count() <= 500, "Keep the note to 500 charact
 pub type VisitKey = (Text, Text, Text)
 
 pub data Visit { outcome: Outcome, note: Note, at: Moment }
+
+pub type Reason = Text
+  where not it.is_blank() and it.char_count() <= 500, "Say why, in up to 500 characters."
+
+pub data Withdrawal { manager_id: Text, at: Moment, reason: Reason }
+
+// A road's id, and then the approval's, which sorts after those of earlier approvals.
+pub type ApprovalKey = (Text, Text)
+
+// An approval keeps its own copy of the road's name and the signups, so it still says what was
+// decided after those have changed.
+pub data Approval {
+  road_name: Text,
+  stretch: Stretch,
+  manager_id: Text,
+  at: Moment,
+  withdrawal: Withdrawal? = none,
+}

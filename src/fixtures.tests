@@ -1,8 +1,9 @@
 // A small road for the scenes to share.
-import calls { Seen }
+import calls { Edit, ExportCall, Seen }
 import server/scenarios { TestClient }
 import ../share/answers { Outcome }
 import ../share/units { Distance }
+import ./approvals
 import ./farms { FarmDetails, FarmEntry }
 import ./roads { RoadDetails, ShownRoad }
 import ./visits { History }
@@ -59,3 +60,18 @@ pub fn canvassed_road(manager: TestClient) -> TestRoad {
 
 pub fn TestRoad.address(self) -> Text { "/roads/{@id}" }
 pub fn TestRoad.farm_address(self, name: Str) -> Text { "/roads/{@id}/farms/{@farm_id(name)}" }
+
+// Returns the call that approves the stretch as it's shown now, which can be sent later.
+pub fn TestRoad.approving(self) -> ExportCall<()> {
+  ready = @shown().next_stretch else panic("there's nothing to approve")
+  Server.approvals.approve(@id, Seen.of(ready))
+}
+
+pub fn TestRoad.approve(self) { @manager.send(@approving()) }
+
+pub fn TestRoad.edit_farm(self, name: Str, change: fn(edit FarmDetails)) {
+  farm = @farm(name)
+  var details = copy farm.details
+  change(edit details)
+  _ = @manager.send(Server.farms.update(@id, farm.id, Edit.of(farm.details, details)))
+}

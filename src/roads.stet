@@ -3,13 +3,14 @@ import calls { Edit, Seen }
 import unicode
 import server/backend { Tx, User }
 import ../share/units { Rate }
+import ../share/stretch { Stretch }
 import ./access
 import ./book { Name, Place, Road }
 import ../share/outlook { Outlook }
 import ./state { State }
 
 pub data RoadDetails { name: Name, starts_at: Place = "", rate: Rate }
-pub data ShownRoad { key id: Text, details: RoadDetails, outlook: Outlook }
+pub data ShownRoad { key id: Text, details: RoadDetails, outlook: Outlook, next_stretch: Stretch? }
 
 export query list(user: User, db: State) -> List<ShownRoad> {
   access.road_ids(db, user).map(id => shown(db, user, id))
@@ -40,6 +41,10 @@ export mutation remove(user: User, edit db: State, seen: Seen<ShownRoad>) {
   access.permit(user, :keep_book)
   id = seen.value.id
   seen.check_unchanged(shown(db, user, id))
+  if not db.approved_stretches(id).is_empty() {
+    fail calls.invalid("This road has an approved stretch. Withdraw that before removing the road.")
+  }
+
   _ = db.farms.remove_range(:under(id))
   _ = db.contacts.remove_range(:under(id))
   _ = db.visits.remove_range(:under(id))
@@ -48,7 +53,8 @@ export mutation remove(user: User, edit db: State, seen: Seen<ShownRoad>) {
 
 pub fn shown(db: State, user: User, id: Str) -> ShownRoad {
   road = access.road(db, user, id, :read)
-  ShownRoad { id, details: details_of(road), outlook: Outlook(road.rate, db.stops_on(id)) }
+  today = db.outlook_of(id, road)
+  ShownRoad { id, details: details_of(road), next_stretch: stretch.next(today), outlook: today }
 }
 
 fn details_of(road: Road) -> RoadDetails {

@@ -1,7 +1,7 @@
 // These tests break each rule in `State.rules` on purpose. The mutations never do, so nothing else
 // would notice if a rule were weakened or removed.
 import ../share/answers { Outcome }
-import ../share/units
+import ../share/stretch { Signup }
 
 const ames: FarmKey = ("elm", "ames")
 
@@ -10,6 +10,7 @@ fn sample_state() -> State {
   sample.roads.insert("elm", Road { name: "Elm Road", starts_at: "", rate: 2 })
   put_farm(edit sample, ames, Farm { name: "Ames", miles: 1 })
   put_visit(edit sample, "1", "ann", :signed)
+  add_pine_road(edit sample)
   sample
 }
 
@@ -109,5 +110,73 @@ test "a farm's visits don't outlast it" {
   expect breaks("come and go", :manager, db => {
     db.farms.remove(ames)
     db.contacts.remove(ames)
+  })
+}
+
+fn signup_at(miles: units.Distance) -> Signup {
+  Signup { farm_id: "{miles}", name: "Farm", miles, answer_id: "" }
+}
+
+// Pine Road's two signups reach mile 2, and its first mile is approved.
+fn add_pine_road(edit db: State) {
+  db.roads.insert("pine", Road { name: "Pine Road", starts_at: "", rate: 1 })
+  for signup in second_mile().stretch.signups {
+    put_farm(edit db, ("pine", signup.farm_id), Farm {
+      name: "Farm",
+      miles: signup.miles,
+      answer: :signed,
+    })
+  }
+
+  db.approvals.insert(("pine", "1"), first_mile())
+}
+
+fn first_mile() -> Approval {
+  by_ann(Stretch { from: 0, to: 1, rate: 1, signups: [signup_at(1)] })
+}
+
+fn second_mile() -> Approval {
+  by_ann(Stretch { from: 1, to: 2, rate: 1, signups: [signup_at(1), signup_at(2)] })
+}
+
+fn by_ann(approved: Stretch) -> Approval {
+  Approval { road_name: "Pine Road", stretch: approved, manager_id: "ann", at: Moment.epoch() }
+}
+
+test "only a manager can approve, and only in their own name" {
+  expect broken_by(:manager, db => db.approvals.put(("pine", "2"), second_mile())) is none
+  expect breaks(
+    "only a manager can approve",
+    :canvasser,
+    db => db.approvals.put(("pine", "2"), second_mile()),
+  )
+  forged = Approval { ..second_mile(), manager_id: "bo" }
+  expect breaks(
+    "only a manager can approve",
+    :manager,
+    db => db.approvals.put(("pine", "2"), forged),
+  )
+}
+
+test "an approval can't stop short of the reach, or cover a mile twice" {
+  short = by_ann(Stretch { from: 1, to: 1.5, rate: 1, signups: [signup_at(1), signup_at(1.5)] })
+  wrong = each(short, first_mile())
+  expect breaks("what the signups justify", :manager, db => db.approvals.put(("pine", "2"), wrong))
+  expect breaks("end to end", :manager, db => {
+    for id in ["2", "3"] { db.approvals.put(("pine", id), second_mile()) }
+  })
+}
+
+test "an approval is never rewritten or removed" {
+  expect breaks("only be withdrawn", :manager, db => db.approvals.remove(("pine", "1")))
+  renamed = Approval { ..first_mile(), road_name: "Oak Road" }
+  expect breaks("only be withdrawn", :manager, db => db.approvals.put(("pine", "1"), renamed))
+}
+
+test "a road stays while its approval stands" {
+  expect breaks("approved road", :manager, db => {
+    _ = db.farms.remove_range(:under("pine"))
+    _ = db.contacts.remove_range(:under("pine"))
+    db.roads.remove("pine")
   })
 }

@@ -11,6 +11,7 @@ pub fn rate(needed: Rate) -> Text {
 
 pub fn prospect(of_farm: Prospect) -> Text {
   match of_farm {
+    :approved => "Approved to build"
     :within_reach => "Within reach"
     :short_by(count) => "{count.with_noun("signup", "signups")} short"
     :would_carry_to(miles) => "A yes reaches mile {miles}"
