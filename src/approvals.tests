@@ -1,5 +1,6 @@
 import calls { Edit }
 import tasks
+import test_tabs { becomes_true, css, wait }
 import server/scenarios { anonymous, kill, start }
 import ./account { joined, signed_in }
 import ./farms
@@ -129,5 +130,82 @@ test "a road with an approved stretch can't be removed" {
     elm.approve()
     expect elm.manager.send(Server.roads.remove(Seen.of(elm.shown()))) fails e
       and e.message.starts_with("This road has an approved stretch")
+  })
+}
+
+// ## Through the page
+
+test "the manager reviews a second stretch, and approves it once" with test_tabs {
+  play(() => {
+    elm = canvassed_road(signed_in("manager"))
+    elm.approve()
+    for name in ["Cole", "Dahl"] { elm.record(name, :signed) }
+    tab = elm.manager.open_tab(elm.address())
+    expect tab.is_visible("Mile 0.90 to 2.40")
+    expect tab.is_visible("At 2 signups a mile, reaching mile 2.40 takes 5 signups, and it has 6.")
+    tab.click("Review and approve")
+    expect tab.texts(css(".signups li")) == [
+      "Ames Earlier stretch Mile 0.40", "Berg Earlier stretch Mile 0.90", "Cole Mile 1.20",
+      "Dahl Mile 1.60", "Engel Mile 1.90", "Frey Mile 2.40",
+    ]
+
+    tab.set_network(each(:ok, :lost_reply(1), :repeat(5s)))
+    tab.click("Approve")
+    wait(45s)
+    expect tab.count(css("dialog")) == 0
+    expect tab.texts(css(".stats dd")) == ["2.40 mi", "2.40 mi", "6 of 7", "2"]
+    expect tab.count(css("td", text: "Approved to build")) == 6
+  })
+}
+
+test "a review stays as it was when a signup changes, and says whose it was" with test_tabs {
+  play(() => {
+    elm = canvassed_road(signed_in("manager"))
+    tab = elm.manager.open_tab(elm.address())
+    tab.click("Review and approve")
+    elm.record("Berg", :declined)
+    expect becomes_true(15s, () => tab.is_disabled("Approve"))
+    expect tab.is_visible("The signups have changed since you opened this: Berg.")
+    expect tab.count(css(".signups li")) == 2
+
+    tab.click("Show the latest")
+    expect tab.texts(css(".signups li")) == ["Ames Mile 0.40"]
+    tab.click("Approve")
+    expect elm.shown().outlook.approved_to == 0.4
+  })
+}
+
+test "an approval that a canvasser's answer overtakes is refused, in plain words" with test_tabs {
+  play(() => {
+    elm = canvassed_road(signed_in("manager"))
+    tab = elm.manager.open_tab(elm.address())
+    tab.click("Review and approve")
+    tab.set_network(:late_request(5s))
+    tab.click("Approve")
+    elm.record("Ames", :declined)
+    expect becomes_true(15s, () => tab.is_visible(has_changed))
+    wait(10s)  // The page has tried again, and its first request is still on its way.
+    expect elm.shown().outlook.approved_to == 0
+  })
+}
+
+test "a canvasser sees what's waiting, and is warned if signups fall short afterward"
+    with test_tabs {
+  play(() => {
+    elm = canvassed_road(signed_in("manager"))
+    tab = joined("ann").open_tab(elm.address())
+    expect tab.is_visible("It's waiting for the manager's approval.")
+    expect not tab.is_visible("Review and approve")
+
+    elm.approve()
+    expect becomes_true(
+      15s,
+      () => tab.is_visible("All that today's signups reach has been approved."),
+    )
+    expect tab.count(css(".alert")) == 0
+    elm.record("Berg", :declined)
+    warning = "The line is approved to mile 0.90, but today's signups reach only mile 0.40."
+    expect becomes_true(15s, () => tab.is_visible(warning))
+    expect tab.texts(css(".stats dd")) == ["0.40 mi", "0.90 mi", "1 of 4", "3"]
   })
 }

@@ -12,7 +12,7 @@ test "a road's screen gives its reach, and each household's outlook, nearest fir
     tab = joined("ann").open_tab("/")
     tab.click("Elm Road")
     expect tab.is_visible("Needs 2 signups a mile, counted from the church")
-    expect tab.texts(css(".stats dd")) == ["0.90 mi", "2 of 5", "3"]
+    expect tab.texts(css(".stats dd")) == ["0.90 mi", "0.00 mi", "2 of 5", "3"]
     expect tab.texts(css("tbody tr")) == [
       "Ames 0.40 Signed up Within reach Mar 1, 2027",
       "Berg 0.90 Signed up Within reach Mar 1, 2027",

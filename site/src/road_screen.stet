@@ -6,6 +6,7 @@ import ../../share/outlook { Outlook }
 import ../../src/roads { ShownRoad }
 import ./farm_table { FarmTable }
 import ./layout { Shell }
+import ./next_stretch { NextStretch }
 import ./openings { OpeningList }
 import ./road_tools { RoadTools }
 import ./wording
@@ -21,6 +22,7 @@ pub view RoadLayout(id: Text, children: view()) at "/roads/{id}" in Shell {
   <title>{@road.details.name}</title>
   <main class="flow">
     <RoadHeader road={@road} is_manager={@is_manager}/>
+    <ShortfallWarning outlook={@road.outlook}/>
     if @farms.is_empty() {
       <div class="empty">
         <Icon name={icons.house}/>
@@ -29,7 +31,10 @@ pub view RoadLayout(id: Text, children: view()) at "/roads/{id}" in Shell {
       </div>
     } else {
       <RoadFigures outlook={@road.outlook}/>
-      <section><OpeningList road={@road}/></section>
+      <div class="columns">
+        <section class="wide"><OpeningList road={@road}/></section>
+        <section><NextStretch road={@road} is_manager={@is_manager}/></section>
+      </div>
       <section>
         <h2>"Households"</h2>
         <FarmTable households={@farms}/>
@@ -46,9 +51,19 @@ view RoadHeader(road: ShownRoad, is_manager: Bool) {
   </header>
 }
 
+view ShortfallWarning(outlook: Outlook) {
+  if outlook.reach < outlook.approved_to {
+    <p class="alert danger">
+      "The line is approved to mile {outlook.approved_to}, "
+      "but today's signups reach only mile {outlook.reach}."
+    </p>
+  }
+}
+
 view RoadFigures(outlook: Outlook) {
   <dl class="stats">
     <div><dt>"Reach today"</dt><dd>"{outlook.reach} mi"</dd></div>
+    <div><dt>"Approved"</dt><dd>"{outlook.approved_to} mi"</dd></div>
     <div>
       <dt>"Signups within reach"</dt>
       <dd>"{outlook.signups_up_to(outlook.reach)} of {outlook.signups()}"</dd>

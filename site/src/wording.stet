@@ -1,7 +1,9 @@
 // How figures are put into words, so that every screen says them alike.
 import locale
-import ../../share/units { Rate }
 import ../../share/outlook { Opening, Outlook, Prospect }
+import ../../share/reach
+import ../../share/stretch { Stretch }
+import ../../share/units { Rate }
 import ../../src/roads { RoadDetails }
 
 pub fn rate(needed: Rate) -> Text {
@@ -30,4 +32,11 @@ pub fn opening(outlook: Outlook, chance: Opening) -> Text {
   names = outlook.neighbors(chance).map(stop => stop.name)
   if names.is_empty() { return "{carries}." }
   "{carries}, and brings fiber to {locale.list(names)}."
+}
+
+pub fn span(cable: Stretch) -> Text { "Mile {cable.from} to {cable.to}" }
+
+pub fn justification(cable: Stretch) -> Text {
+  needed = reach.signups_needed(cable.rate, cable.to).with_noun("signup", "signups")
+  "At {rate(cable.rate)}, reaching mile {cable.to} takes {needed}, and it has {cable.signups.size}."
 }

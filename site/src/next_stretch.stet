@@ -1,0 +1,104 @@
+// The stretch that's ready to approve, and the manager's review of it.
+import calls { Seen }
+import locale
+import widgets/dialog
+import widgets/toasts
+import ../../share/outlook { Outlook }
+import ../../share/stretch { Signup, Stretch }
+import ../../src/approvals
+import ../../src/roads { ShownRoad }
+import ./wording
+
+pub view NextStretch(road: ShownRoad, is_manager: Bool) {
+  // This is a copy, so that what the manager is reading can't change under their eyes.
+  var reviewed: Stretch? = none
+
+  <h2>"Ready to approve"</h2>
+  if road.next_stretch is some(ready) {
+    <div class="card stack next-stretch">
+      <h3>{wording.span(ready)}</h3>
+      <p>{wording.justification(ready)}</p>
+      if is_manager {
+        <button class="primary" on.click={@reviewed = ready}>"Review and approve"</button>
+      } else {
+        <p class="muted">"It's waiting for the manager's approval."</p>
+      }
+    </div>
+  } else {
+    <p class="muted">{why_none(road.outlook)}</p>
+  }
+  if @reviewed is some(shown) {
+    <Review
+      road={road}
+      shown={shown}
+      on.refresh={@reviewed = road.next_stretch}
+      on.close={@reviewed = none}
+    />
+  }
+}
+
+view Review(road: ShownRoad, shown: Stretch, on.refresh, on.close) {
+  <dialog.Dialog aria-label="Approve this stretch?" on.close={on.close()}>
+    <h2>"Approve this stretch?"</h2>
+    <form
+      on.submit={
+        await Server.approvals.approve(road.id, Seen.of(shown))
+        toasts.show("The stretch is approved.", kind: :success)
+        on.close()
+      }
+    >
+      <p>
+        <strong>"{wording.span(shown)} of {road.details.name}. "</strong>
+        {wording.justification(shown)}
+      </p>
+      <SignupList of={shown}/>
+      if road.next_stretch != shown {
+        <div class="alert warning" role="alert">
+          <p>{what_changed(shown, road.next_stretch)}</p>
+          if road.next_stretch is not none {
+            <button type="button" class="small end" on.click={on.refresh()}>
+              "Show the latest"
+            </button>
+          }
+        </div>
+      }
+      <footer>
+        <button type="button" on.click={on.close()}>"Cancel"</button>
+        <button class="primary" disabled={road.next_stretch != shown}>"Approve"</button>
+      </footer>
+    </form>
+  </dialog.Dialog>
+}
+
+pub view SignupList(of: Stretch) {
+  <ul class="list signups">
+    for signup in of.signups {
+      <li>
+        <div>{signup.name}</div>
+        if signup.miles <= of.from { <span class="badge">"Earlier stretch"</span> }
+        <span class="number muted">"Mile {signup.miles}"</span>
+      </li>
+    }
+  </ul>
+}
+
+fn why_none(outlook: Outlook) -> Str {
+  if outlook.approved_to > 0 { return "All that today's signups reach has been approved." }
+  "Nothing yet. A stretch shows here as soon as its signups meet the rate."
+}
+
+fn what_changed(shown: Stretch, latest: Stretch?) -> Text {
+  current = latest else return "This stretch is no longer ready to approve."
+  differing =
+    missing_from(current.signups, shown.signups) + missing_from(shown.signups, current.signups)
+  names = Map.of(differing, signup => (signup.farm_id, signup.name)).values()
+  if names.is_empty() or current.rate != shown.rate {
+    return "The rate, or where this stretch starts, has changed since you opened it."
+  }
+
+  "The signups have changed since you opened this: {locale.list(names)}."
+}
+
+fn missing_from(others: [Signup], signups: [Signup]) -> List<Signup> {
+  signups.filter(signup => not others.has(signup))
+}
