@@ -1,4 +1,4 @@
-import test_tabs { css, open_tab }
+import test_tabs { becomes_true, css, open_tab }
 import server/scenarios { anonymous, kill, start }
 import ./account { join_by_form, joined, signed_in }
 import ./fixtures { canvassed_road, elm_road }
@@ -106,5 +106,19 @@ test "a road isn't changed or removed by a canvasser, or from a screen that's ou
     expect elm.manager.send(removing) fails e and e.code == "changed_elsewhere"
     _ = elm.manager.send(lowering)
     expect elm.manager.send(lowering) fails e and e.code == "changed_elsewhere"
+  })
+}
+
+test "only the manager is offered the sample roads, and only in an empty book" with test_tabs {
+  play(() => {
+    expect not joined("ann").open_tab("/").is_visible("Try it with sample roads")
+    tab = signed_in("manager").open_tab("/")
+    tab.click("Try it with sample roads")
+    expect becomes_true(1m, () => tab.is_visible("The sample roads are in the book."))
+    expect tab.texts(css(".road-cards h2"))
+      == ["Old Creamery Road", "Prairie Creek Road", "Windmill Ridge Road"]
+    expect not tab.is_visible("Try it with sample roads")
+    tab.click("Prairie Creek Road")
+    expect tab.texts(css(".stats dd")) == ["1.30 mi", "0.00 mi", "4 of 8", "4"]
   })
 }

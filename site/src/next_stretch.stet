@@ -42,6 +42,7 @@ view Review(road: ShownRoad, shown: Stretch, on.refresh, on.close) {
     <h2>"Approve this stretch?"</h2>
     <form
       on.submit={
+        // allow(unchecked-edit): `shown` is the copy that the manager read, which no refresh changes.
         await Server.approvals.approve(road.id, Seen.of(shown))
         toasts.show("The stretch is approved.", kind: :success)
         on.close()

@@ -4,6 +4,7 @@ import ../../src/account
 import ../../src/roads
 import ./layout { Shell }
 import ./road_forms { NewRoadDialog }
+import ./sample
 import ./wording
 
 view RoadsScreen() at "/" in Shell {
@@ -45,6 +46,7 @@ view EmptyBook(is_manager: Bool) {
     <h2>"The book has no roads yet"</h2>
     if is_manager {
       <p>"Add a road and its farms, and then invite your canvassers."</p>
+      <button on.click={sample.load()}>"Try it with sample roads"</button>
     } else {
       <p>"They'll show here as soon as the manager enters them."</p>
     }
