@@ -6,7 +6,7 @@
 :root { --font-heading: Charter, "Iowan Old Style", Georgia, "Liberation Serif", serif }
 
 .brand, .masthead strong { font-family: var(--font-heading) }
-.brand svg, .masthead svg { color: #e8650d }
+.masthead svg { color: var(--primary-text) }
 .hint { display: block; margin-top: .25rem }
 
 .porch { max-width: 28rem; padding-top: 10vh }
@@ -32,8 +32,36 @@ dialog.farm-sheet { width: min(28rem, 100vw); max-width: 100vw }
 .outcomes label:has(:checked) { border-color: var(--ring); background: var(--selected) }
 .visits p { white-space: pre-line; overflow-wrap: anywhere }
 
-.star { display: inline-grid; flex: none; place-items: center; width: 1.75rem; height: 1.75rem; border-radius: 50%; background: #ffd34d; color: #5c4300 }
+.star { display: inline-grid; flex: none; place-items: center; width: 1.75rem; height: 1.75rem; border-radius: 50%; background: var(--star); color: var(--star-ink) }
 .star svg { fill: currentColor }
 .openings li { flex-wrap: nowrap }
 .openings a { font-weight: 600 }
 .openings strong { white-space: nowrap }
+
+/* The colors that the drawings share. Fiber is buried in orange conduit. */
+:root {
+  --field: light-dark(#e6efd6, #1f2a1c);
+  --ripe-field: light-dark(#f0f0d2, #272d1c);
+  --gravel: light-dark(#d9cfbd, #4a4439);
+  --stones: light-dark(#b3a68f, #6d6555);
+  --possible: light-dark(#a87900, #e5b72e);
+  --star: #ffd34d;
+  --star-ink: #4d3800;
+}
+.existing { --cable: light-dark(#4b4740, #b9b2a6) }
+.approved { --cable: light-dark(#2f6b3a, #5cab6b) }
+.reached { --cable: #cc4e00 }
+.possible { --cable: var(--possible) }
+.signed { --answer: light-dark(#2f7a3f, #46975a) }
+.thinking { --answer: light-dark(#2b63b0, #82b1f2) }
+.not_asked { --answer: light-dark(#57524a, #cfc8bc) }
+.declined { --answer: light-dark(#a8655c, #c08a82) }
+
+.legend { display: flex; flex-wrap: wrap; gap: .5rem 1.125rem; font-size: .8125rem; color: var(--muted-foreground) }
+.legend span { display: inline-flex; align-items: center; gap: .375rem }
+.swatch { width: 1.25rem; border-top: 5px solid var(--cable) }
+.swatch.possible { border-top-style: dotted }
+
+.columns > .doors { flex-grow: 2.5 }
+.next-stretch { --gap: .75rem }
+.next-stretch h3 { font: 700 1.375rem var(--font-heading) }

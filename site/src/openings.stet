@@ -4,14 +4,14 @@ import ../../share/outlook { Opening, Outlook }
 import ../../src/roads { ShownRoad }
 import ./wording
 
-pub view OpeningList(road: ShownRoad) {
+pub view OpeningList(road: ShownRoad, on.spot: Text) {
   <h2>"One yes away"</h2>
   if road.outlook.openings.is_empty() {
     <p class="muted">{why_none(road.outlook)}</p>
   } else {
     <ul class="list openings">
       for opening in road.outlook.openings key opening.stop.id {
-        <li>
+        <li on.pointerenter={on.spot(opening.stop.id)} on.focusin={on.spot(opening.stop.id)}>
           <span class="star"><Icon name={icons.star}/></span>
           <div>
             <a href="/roads/{road.id}/farms/{opening.stop.id}">{opening.stop.name}</a>

@@ -8,6 +8,7 @@ import ./farm_table { FarmTable }
 import ./layout { Shell }
 import ./next_stretch { NextStretch }
 import ./openings { OpeningList }
+import ./road_map { RoadMap }
 import ./road_tools { RoadTools }
 import ./wording
 
@@ -31,10 +32,7 @@ pub view RoadLayout(id: Text, children: view()) at "/roads/{id}" in Shell {
       </div>
     } else {
       <RoadFigures outlook={@road.outlook}/>
-      <div class="columns">
-        <section class="wide"><OpeningList road={@road}/></section>
-        <section><NextStretch road={@road} is_manager={@is_manager}/></section>
-      </div>
+      <Prospects road={@road} is_manager={@is_manager}/>
       <section>
         <h2>"Households"</h2>
         <FarmTable households={@farms}/>
@@ -49,6 +47,18 @@ view RoadHeader(road: ShownRoad, is_manager: Bool) {
     <hgroup><h1>{road.details.name}</h1><p>{wording.terms(road.details)}</p></hgroup>
     if is_manager { <RoadTools road={road}/> }
   </header>
+}
+
+// The drawing previews the best opening, until someone points at another.
+view Prospects(road: ShownRoad, is_manager: Bool) {
+  var spotted_id = ""
+  live spotlight = road.outlook.opening_for(@spotted_id) else road.outlook.openings.first()
+
+  <RoadMap road={road} spotlight={@spotlight} on.spot={@spotted_id = value}/>
+  <div class="columns">
+    <section class="doors"><OpeningList road={road} on.spot={@spotted_id = value}/></section>
+    <section><NextStretch road={road} is_manager={is_manager}/></section>
+  </div>
 }
 
 view ShortfallWarning(outlook: Outlook) {

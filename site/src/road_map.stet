@@ -1,0 +1,158 @@
+// The drawing of a road, with its farms and its cable.
+import locale
+import router
+import extra/zoomable { Zoomable }
+import ../../share/answers { Answer }
+import ../../share/outlook { Opening, Outlook }
+import ../../share/units { Miles }
+import ../../src/roads { ShownRoad }
+import ./map_plan { Plan, Plot, shoulder }
+
+// `spotlight` is the opening whose yes is being previewed. `on.spot` asks for another, by farm id.
+pub view RoadMap(road: ShownRoad, spotlight: Opening?, on.spot: Text) {
+  live plan = Plan(road.outlook)
+  live neighbors = spotlight.map(opening => road.outlook.neighbors(opening)) else []
+
+  <figure class="road-map">
+    <Zoomable label="Drawing of {road.details.name}" most={max(4.0, F64(@plan.width) / 400.0)}>
+      <svg viewBox="0 0 {@plan.width} {@plan.height()}" width={@plan.width}>
+        <Countryside plan={@plan}/>
+        <Cables plan={@plan} outlook={road.outlook} spotlight={spotlight}/>
+        for plot in @plan.plots key plot.stop.id {
+          is_opening = road.outlook.opening_for(plot.stop.id) is not none
+          <g
+            class="farm {plot.stop.answer.name}"
+            class.opening={is_opening}
+            class.spotlit={spotlight?.stop.id == plot.stop.id}
+            class.neighbor={@neighbors.has(plot.stop)}
+            transform="translate({plot.x} {@plan.y(plot)})"
+            on.pointerenter={if is_opening { on.spot(plot.stop.id) }}
+            on.click={router.push("/roads/{road.id}/farms/{plot.stop.id}")}
+          >
+            <Farmstead plot={plot} is_opening={is_opening}/>
+          </g>
+        }
+      </svg>
+    </Zoomable>
+    <Legend/>
+  </figure>
+}
+
+view Countryside(plan: Plan) {
+  <rect class="field" width={plan.width} height={plan.ruler_y()}/>
+  for i, post in plan.mileposts() key i {
+    if i % 2 == 0 and plan.mileposts().get(i + 1) is some(next) {
+      <rect
+        class="field ripe"
+        x={plan.x(post)}
+        width={plan.x(next) - plan.x(post)}
+        height={plan.ruler_y()}
+      />
+    }
+    <line
+      class="tick"
+      x1={plan.x(post)}
+      x2={plan.x(post)}
+      y1={plan.ruler_y()}
+      y2={plan.ruler_y() + 6}
+    />
+    <text class="milepost" x={plan.x(post)} y={plan.ruler_y() + 22}>
+      if i == 0 { "Existing line" } else { "{locale.number(F64(post))} mi" }
+    </text>
+  }
+  for plot in plan.plots key plot.stop.id {
+    <line class="lane" x1={plot.x} x2={plot.x} y1={plan.road_y()} y2={plan.y(plot)}/>
+  }
+  <rect class="gravel" y={plan.road_y() - shoulder} width={plan.width} height={2 * shoulder}/>
+  for offset in [-11, -6, 7, 12] {
+    <line
+      class="stones"
+      x1={offset * 3}
+      x2={plan.width}
+      y1={plan.road_y() + offset}
+      y2={plan.road_y() + offset}
+    />
+  }
+}
+
+view Cables(plan: Plan, outlook: Outlook, spotlight: Opening?) {
+  if spotlight is some(opening) {
+    <g class="possible">
+      <Cable plan={plan} from={outlook.line_end()} to={opening.reach}/>
+      <Flag
+        plan={plan}
+        at={opening.reach}
+        y={44}
+        words="If {map_plan.shortened(opening.stop.name)} signs: mile {opening.reach}"
+      />
+    </g>
+  }
+  <g class="reached">
+    <Cable plan={plan} from={outlook.approved_to} to={outlook.reach}/>
+    <Flag plan={plan} at={outlook.reach} y={18} words="Reach today: mile {outlook.reach}"/>
+  </g>
+  <g class="approved"><Cable plan={plan} from={0} to={outlook.approved_to}/></g>
+  <g class="existing">
+    <line class="cable" x2={plan.x(0)} y1={plan.road_y()} y2={plan.road_y()}/>
+    <rect x={plan.x(0) - 12} y={plan.road_y() - 11} width="14" height="22" rx="3"/>
+  </g>
+}
+
+view Cable(plan: Plan, from: Miles, to: Miles) {
+  if from < to {
+    <line class="cable" x1={plan.x(from)} x2={plan.x(to)} y1={plan.road_y()} y2={plan.road_y()}/>
+  }
+}
+
+// A flag flies to the left of its pole, unless there's no room for it there.
+view Flag(plan: Plan, at: Miles, y: Int, words: Str) {
+  live x = plan.x(at)
+  live width = words.char_count() * 7 + 20
+  live left = if @x > @width { @x - @width } else { @x }
+
+  <line class="pole" x1={@x} x2={@x} y1={y - 11} y2={plan.road_y()}/>
+  <rect x={@left} y={y - 11} width={@width} height="22" rx="3"/>
+  <text class="flag" x={@left + @width / 2} y={y + 4}>{words}</text>
+}
+
+view Farmstead(plot: Plot, is_opening: Bool) {
+  <title>"{plot.stop.name}, mile {plot.stop.miles}: {plot.stop.answer.label}"</title>
+  <circle class="halo" r="21"/>
+  <House answer={plot.stop.answer}/>
+  if is_opening {
+    <path
+      class="spark"
+      d="M16 -25 l2.9 5.9 6.5 .9 -4.7 4.6 1.1 6.5 -5.8 -3.1 -5.8 3.1 1.1 -6.5 -4.7 -4.6 6.5 -.9z"
+    />
+  }
+  <text y={if plot.is_above() { -27 } else { 36 }}>
+    {plot.label}
+  </text>
+}
+
+// Each answer has a mark as well as a color.
+pub view House(answer: Answer) {
+  <g class="house {answer.name}">
+    <path class="walls" d="M0 -14 L15 -2 H11 V12 H-11 V-2 H-15 Z"/>
+    match answer {
+      :signed => <path class="mark" d="M-5 3 l3.5 3.5 6.5 -8"/>
+      :declined => <path class="mark" d="M-4 -1 l8 8 M4 -1 l-8 8"/>
+      :thinking => <path class="mark" d="M-3 -2 a3 3 0 1 1 4 3 l-1 2 M0 7.5 v.1"/>
+      :not_asked => {}
+    }
+  </g>
+}
+
+view Legend() {
+  <figcaption class="legend">
+    for answer in Answer.all {
+      <span>
+        <svg viewBox="-16 -16 32 32" aria-hidden="true"><House answer={answer}/></svg>{answer.label}
+      </span>
+    }
+    <span><i class="ring opening"></i>"One yes away"</span>
+    <span><i class="ring"></i>"Neighbor who'd benefit"</span>
+    <span><i class="swatch approved"></i>"Approved"</span>
+    <span><i class="swatch reached"></i>"Within reach"</span>
+  </figcaption>
+}

@@ -1,0 +1,43 @@
+import test_tabs { BrowserTab, css }
+import server/scenarios
+import ./account { signed_in }
+import ./fixtures { canvassed_road }
+import ./main { play }
+
+with scenarios, test_tabs
+
+// Elm Road is drawn 4 miles long, from x = 72 to x = 1072, so a mile is 250 units.
+fn cable(tab: BrowserTab, kind: Str) -> Text {
+  line = css(".road-map .{kind} .cable")
+  if tab.count(line) == 0 { return "none" }
+  "{tab.attribute(line, "x1") else ""} to {tab.attribute(line, "x2") else ""}"
+}
+
+test "the drawing shows the reach, who is one yes away, and who would benefit" {
+  play(() => {
+    elm = canvassed_road(signed_in("manager"))
+    tab = elm.manager.open_tab(elm.address())
+    expect cable(tab, "approved") == "none" and cable(tab, "reached") == "72 to 297"
+    expect cable(tab, "possible") == "297 to 697"
+    expect tab.texts(css(".flag")) == ["If Gund signs: mile 2.50", "Reach today: mile 0.90"]
+    expect tab.texts(css(".farm.signed text")) == ["Ames", "Berg", "Engel", "Frey", "Iver"]
+    expect tab.texts(css(".farm.opening text")) == ["Dahl", "Gund"]
+    expect tab.texts(css(".farm.neighbor text")) == ["Engel", "Frey"]
+
+    tab.hover(each(css(".openings a", text: "Dahl"), css(".farm text", text: "Dahl")))
+    expect cable(tab, "possible") == "297 to 672" and tab.is_visible("If Dahl signs: mile 2.40")
+    tab.click(css(".farm text", text: "Holm"))
+    expect tab.address() == elm.farm_address("Holm")
+  })
+}
+
+test "the drawing tells what's approved from what's only within reach" {
+  play(() => {
+    elm = canvassed_road(signed_in("manager"))
+    elm.approve()
+    elm.record("Gund", :signed)
+    tab = elm.manager.open_tab(elm.address())
+    expect cable(tab, "approved") == "72 to 297" and cable(tab, "reached") == "297 to 697"
+    expect cable(tab, "possible") == "none" and tab.count(css(".farm.neighbor")) == 0
+  })
+}
