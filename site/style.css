@@ -65,3 +65,12 @@ dialog.farm-sheet { width: min(28rem, 100vw); max-width: 100vw }
 .columns > .doors { flex-grow: 2.5 }
 .next-stretch { --gap: .75rem }
 .next-stretch h3 { font: 700 1.375rem var(--font-heading) }
+
+.road-cards { display: grid; grid-template-columns: repeat(auto-fill, minmax(min(30rem, 100%), 1fr)); gap: 1rem; padding: 0; list-style: none }
+.road-cards > li { position: relative; display: grid; align-content: space-between; gap: .5rem; margin: 0 }
+.road-cards > li:hover { border-color: var(--ring) }
+.road-cards h2 { margin: 0 auto 0 0; font: 700 1.25rem var(--font-heading); overflow-wrap: anywhere }
+.road-cards h2 a { color: inherit; text-decoration: none }
+.road-cards h2 a::after { content: ""; position: absolute; inset: 0 }
+.road-cards p { gap: .125rem 1rem }
+.road-cards strong { color: var(--foreground) }

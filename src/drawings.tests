@@ -1,7 +1,7 @@
 import test_tabs { BrowserTab, css }
 import server/scenarios
 import ./account { signed_in }
-import ./fixtures { canvassed_road }
+import ./fixtures { canvassed_road, oak_road }
 import ./main { play }
 
 with scenarios, test_tabs
@@ -39,5 +39,30 @@ test "the drawing tells what's approved from what's only within reach" {
     tab = elm.manager.open_tab(elm.address())
     expect cable(tab, "approved") == "72 to 297" and cable(tab, "reached") == "297 to 697"
     expect cable(tab, "possible") == "none" and tab.count(css(".farm.neighbor")) == 0
+  })
+}
+
+test "the first screen adds up the roads, and draws each one" {
+  play(() => {
+    elm = canvassed_road(signed_in("manager"))
+    oak = oak_road(elm.manager)
+    oak.approve()
+    oak.record("Pratt", :declined)
+
+    tab = elm.manager.open_tab("/")
+    expect tab.texts(css(".stats dd")) == ["1.90 mi", "2.00 mi", "6 of 12", "2"]
+    expect tab.texts(css(".road-cards li")) == [
+      "Elm Road Ready to approve 2 farms one yes away Reaches mile 0.90 5 of 9 signed up Needs 2 signups a mile",
+      "Oak Road Short of what's approved Reaches mile 1.00 1 of 3 signed up Needs 1 signup a mile",
+    ]
+
+    for (part, style) in [
+      ("li:first-child .possible", "width: 62.5%"),
+      ("li:first-child .reached", "width: 22.5%"),
+      ("li:first-child .thinking.opening", "left: 40%"),
+      ("li:last-child .approved", "width: 80%"),
+    ] {
+      expect (tab.attribute(css(".road-cards {part}"), "style") else "").contains(style)
+    }
   })
 }

@@ -1,4 +1,4 @@
-// A small road for the scenes to share.
+// Small roads for the scenes to share.
 import calls { Edit, ExportCall, Seen }
 import server/scenarios { TestClient }
 import ../share/answers { Outcome }
@@ -55,6 +55,17 @@ pub fn canvassed_road(manager: TestClient) -> TestRoad {
   for name in ["Ames", "Berg", "Engel", "Frey", "Iver"] { road.record(name, :signed) }
   road.record("Cole", :declined)
   road.record("Dahl", :thinking)
+  road
+}
+
+// Oak Road needs 1 signup a mile. The line reaches Pratt, at mile 2, and Quinn is one yes away.
+pub fn oak_road(manager: TestClient) -> TestRoad {
+  details = RoadDetails { name: "Oak Road", rate: 1 }
+  var road = TestRoad { id: manager.send(Server.roads.add(details)), manager }
+  road.add_farm("Ott", 1)
+  road.add_farm("Pratt", 2)
+  road.add_farm("Quinn", 2.5)
+  for name in ["Ott", "Pratt"] { road.record(name, :signed) }
   road
 }
 

@@ -1,9 +1,12 @@
 // The first screen, which has every road at a glance.
 import icons { Icon }
+import ../../share/outlook { Outlook }
+import ../../share/units { Hundredths }
 import ../../src/account
-import ../../src/roads
+import ../../src/roads { ShownRoad }
 import ./layout { Shell }
 import ./road_forms { NewRoadDialog }
+import ./road_strip { RoadStrip, StripLegend }
 import ./sample
 import ./wording
 
@@ -27,14 +30,11 @@ view RoadsScreen() at "/" in Shell {
     if @all_roads.is_empty() {
       <EmptyBook is_manager={@is_manager}/>
     } else {
+      <Totals outlooks={@all_roads.map(road => road.outlook)}/>
       <ul class="road-cards">
-        for road in @all_roads {
-          <li class="card">
-            <h2><a href="/roads/{road.id}">{road.details.name}</a></h2>
-            <p>"Needs {wording.rate(road.details.rate)}"</p>
-          </li>
-        }
+        for road in @all_roads { <RoadCard road={road}/> }
       </ul>
+      <StripLegend/>
     }
   </main>
   if @is_adding { <NewRoadDialog on.close={@is_adding = false}/> }
@@ -51,4 +51,46 @@ view EmptyBook(is_manager: Bool) {
       <p>"They'll show here as soon as the manager enters them."</p>
     }
   </div>
+}
+
+view Totals(outlooks: [Outlook]) {
+  live in_reach = outlooks.sum(road => Hundredths(road.reach))
+  live approved = outlooks.sum(road => Hundredths(road.approved_to))
+
+  <dl class="stats">
+    <div><dt>"Reach today"</dt><dd>"{@in_reach} mi"</dd></div>
+    <div><dt>"Approved"</dt><dd>"{@approved} mi"</dd></div>
+    <div>
+      <dt>"Households signed up"</dt>
+      <dd>"{outlooks.sum(road => road.signups())} of {outlooks.sum(road => road.stops.size)}"</dd>
+    </div>
+    <div><dt>"Farms one yes away"</dt><dd>"{outlooks.sum(road => road.openings.size)}"</dd></div>
+  </dl>
+}
+
+view RoadCard(road: ShownRoad) {
+  live today = road.outlook
+
+  <li class="card">
+    <div class="row">
+      <h2><a href="/roads/{road.id}">{road.details.name}</a></h2>
+      if road.next_stretch is not none { <span class="badge success">"Ready to approve"</span> }
+      if @today.reach < @today.approved_to {
+        <span class="badge danger">"Short of what's approved"</span>
+      }
+      if not @today.openings.is_empty() {
+        <span class="badge warning">
+          "{@today.openings.size.with_noun("farm", "farms")} one yes away"
+        </span>
+      }
+    </div>
+    <RoadStrip outlook={@today}/>
+    <p class="row muted">
+      <strong>
+        if @today.reach > 0 { "Reaches mile {@today.reach}" } else { "No reach yet" }
+      </strong>
+      <span>"{@today.signups()} of {@today.stops.size} signed up"</span>
+      <span>"Needs {wording.rate(road.details.rate)}"</span>
+    </p>
+  </li>
 }
