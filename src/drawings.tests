@@ -66,3 +66,19 @@ test "the first screen adds up the roads, and draws each one" {
     }
   })
 }
+
+test "a phone's drawing runs each kind of cable to the right farms" {
+  play(() => {
+    elm = canvassed_road(signed_in("manager"))
+    elm.approve()
+    elm.record("Cole", :signed)
+    tab = elm.manager.open_tab(elm.address())
+    tab.resize(390, 800)
+    expect tab.texts(css(".walk .approved + a strong")) == ["Ames", "Berg"]
+    expect tab.texts(css(".walk .reached + a strong")) == ["Cole", "Dahl", "Engel", "Frey"]
+    expect tab.texts(css(".walk .possible + a strong")) == ["Gund"]
+    expect tab.texts(css(".walk .opening small")) == ["A yes reaches mile 2.50"]
+    tab.click(css(".walk .opening a"))
+    expect tab.address() == elm.farm_address("Gund")
+  })
+}

@@ -9,7 +9,9 @@ import ./layout { Shell }
 import ./next_stretch { NextStretch }
 import ./openings { OpeningList }
 import ./road_map { RoadMap }
+import ./road_strip { RoadStrip, StripLegend }
 import ./road_tools { RoadTools }
+import ./road_walk { RoadWalk }
 import ./wording
 
 view RoadScreen(id: Text) at "/roads/{id}" in RoadLayout {}
@@ -35,7 +37,8 @@ pub view RoadLayout(id: Text, children: view()) at "/roads/{id}" in Shell {
       <Prospects road={@road} is_manager={@is_manager}/>
       <section>
         <h2>"Households"</h2>
-        <FarmTable households={@farms}/>
+        <div class="wide-only"><FarmTable households={@farms}/></div>
+        <div class="narrow-only"><RoadWalk road={@road}/></div>
       </section>
     }
   </main>
@@ -54,7 +57,10 @@ view Prospects(road: ShownRoad, is_manager: Bool) {
   var spotted_id = ""
   live spotlight = road.outlook.opening_for(@spotted_id) else road.outlook.openings.first()
 
-  <RoadMap road={road} spotlight={@spotlight} on.spot={@spotted_id = value}/>
+  <div class="wide-only">
+    <RoadMap road={road} spotlight={@spotlight} on.spot={@spotted_id = value}/>
+  </div>
+  <div class="narrow-only"><RoadStrip outlook={road.outlook}/><StripLegend/></div>
   <div class="columns">
     <section class="doors"><OpeningList road={road} on.spot={@spotted_id = value}/></section>
     <section><NextStretch road={road} is_manager={is_manager}/></section>

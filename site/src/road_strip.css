@@ -8,3 +8,4 @@
 .dot.opening { border-color: var(--possible); background: var(--star); scale: 1.3 }
 .strip .dot { position: absolute; top: -1rem; translate: -50% }
 .strip .dot:nth-of-type(even) { top: 1.25rem }
+.strip + .legend { padding-top: .75rem }
