@@ -27,3 +27,8 @@ pub fn next(outlook: Outlook) -> Stretch? {
 
   Stretch { from: outlook.approved_to, to: outlook.reach, rate: outlook.rate, signups }
 }
+
+pub fn Stretch.length(self) -> Miles { @to - @from }
+
+// How many of the signups this stretch serves, leaving out those on earlier ones.
+pub fn Stretch.new_households(self) -> Int { @signups.count(signup => signup.miles > @from) }

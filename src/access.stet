@@ -3,7 +3,7 @@
 import calls
 import server/backend { User }
 import server/private_rows { Private }
-import ./book { Contact, Farm, FarmKey, Road, Visit }
+import ./book { Approval, ApprovalKey, Contact, Farm, FarmKey, Road, Visit }
 import ./roles { Role }
 import ./state { State }
 
@@ -41,6 +41,16 @@ pub fn farm(db: State, user: User, key: FarmKey, action: Action) -> Farm {
   permit(user, action)
   db.farms.get(key)
     else fail calls.not_found("That farm isn't in the book. It may have been removed.")
+}
+
+pub fn approvals(db: State, user: User) -> List<(ApprovalKey, Approval)> {
+  permit(user, :read)
+  db.approvals.all().to_list()
+}
+
+pub fn approval(db: State, user: User, key: ApprovalKey, action: Action) -> Approval {
+  permit(user, action)
+  db.approvals.get(key) else fail calls.not_found("That approval isn't in the book.")
 }
 
 pub fn contact(db: State, user: User, key: FarmKey) -> Contact {

@@ -3,8 +3,32 @@ import calls { Seen }
 import server/backend { Tx, User }
 import ../share/stretch { Stretch }
 import ./access
-import ./book { Approval }
+import ./account
+import ./book { Approval, ApprovalKey, Reason, Withdrawal }
 import ./state { State }
+
+pub data ShownWithdrawal { manager: Text, at: Moment, reason: Text }
+
+pub data ShownApproval {
+  key id: Text,
+  road_id: Text,
+  road_name: Text,
+  stretch: Stretch,
+  manager: Text,
+  at: Moment,
+  withdrawal: ShownWithdrawal?,
+}
+
+// Returns every approval, newest first.
+export query list(user: User, db: State) -> List<ShownApproval> {
+  by_road = access.approvals(db, user).map(((key, approval)) => described(db, key, approval))
+  by_road.sorted_by(approval => approval.id[..]).reversed()
+}
+
+export query one(user: User, db: State, road_id: Text, id: Text) -> ShownApproval {
+  key: ApprovalKey = (road_id, id)
+  described(db, key, access.approval(db, user, key, :read))
+}
 
 const has_changed =
   "Nothing was approved, because this stretch or its signups have changed since it was shown."
@@ -37,4 +61,43 @@ fn unchanged(shown: Stretch, current: Stretch?) -> Stretch {
 
   if current is some(stretch) and stretch == shown { return stretch }
   fail calls.invalid(has_changed)
+}
+
+// An approval never changes in any other way, so its id says all that the manager saw.
+export mutation withdraw(
+  user: User,
+  edit db: State,
+  edit tx: Tx,
+  road_id: Text,
+  id: Text,
+  reason: Reason,
+) {
+  key: ApprovalKey = (road_id, id)
+  var approval = access.approval(db, user, key, :decide)
+  if approval.withdrawal is not none {
+    fail calls.invalid("That approval has already been withdrawn.")
+  }
+
+  if approval.stretch.to < db.approved_to(road_id) {
+    fail calls.invalid("A farther stretch of this road is fed by this one. Withdraw that first.")
+  }
+
+  approval.withdrawal = Withdrawal { manager_id: tx.user_id, at: tx.now, reason }
+  db.approvals.put(key, approval)
+}
+
+fn described(db: State, key: ApprovalKey, approval: Approval) -> ShownApproval {
+  ShownApproval {
+    id: key.1,
+    road_id: key.0,
+    road_name: approval.road_name,
+    stretch: approval.stretch,
+    manager: account.name_of(db, approval.manager_id),
+    at: approval.at,
+    withdrawal: approval.withdrawal.map(saved => ShownWithdrawal {
+      manager: account.name_of(db, saved.manager_id),
+      at: saved.at,
+      reason: saved.reason,
+    }),
+  }
 }

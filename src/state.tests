@@ -180,3 +180,10 @@ test "a road stays while its approval stands" {
     db.roads.remove("pine")
   })
 }
+
+test "only a manager can withdraw an approval" {
+  withdrawal = book.Withdrawal { manager_id: "ann", at: Moment.epoch(), reason: "A slip" }
+  withdrawn = Approval { ..first_mile(), withdrawal }
+  expect broken_by(:manager, db => db.approvals.put(("pine", "1"), withdrawn)) is none
+  expect breaks("approve or withdraw", :canvasser, db => db.approvals.put(("pine", "1"), withdrawn))
+}

@@ -4,6 +4,8 @@ import calls { CallError }
 import site
 import ./layout { Porch }
 import ./account_screen
+import ./approval_screen
+import ./approvals_screen
 import ./farm_screen
 import ./people_screen
 import ./reset_screens

@@ -69,6 +69,9 @@ view Sections(is_manager: Bool) {
     <a href="/" aria-current={if @section == "roads" { "page" }}>
       <Icon name={icons.route}/>"Roads"
     </a>
+    <a href="/approvals" aria-current={if @section == "approvals" { "page" }}>
+      <Icon name={icons.stamp}/>"Approvals"
+    </a>
     if is_manager {
       <a href="/people" aria-current={if @section == "people" { "page" }}>
         <Icon name={icons.users}/>"People"
