@@ -68,6 +68,8 @@ pub fn Outlook.opening_for(self, farm_id: Str) -> Opening? {
   @openings.first_where(opening => opening.stop.id == farm_id)
 }
 
+pub fn Outlook.gain(self, opening: Opening) -> Miles { opening.reach - @line_end() }
+
 // The signed households that the line doesn't get to now, and would with this yes.
 pub fn Outlook.neighbors(self, opening: Opening) -> List<Stop> {
   @stops.filter(stop => stop.is_signed() and @line_end() < stop.miles <= opening.reach)

@@ -1,7 +1,7 @@
 // The rows of the page's tables of households.
 import server/backend { User }
 import ../share/answers { Answer }
-import ../share/units { Distance }
+import ../share/units { Distance, Miles }
 import ./access
 import ./book { FarmKey }
 import ../share/outlook { Prospect, Stop }
@@ -25,6 +25,34 @@ pub data Household {
 export query on_road(user: User, db: State, road_id: Text) -> List<Household> {
   road = roads.shown(db, user, road_id)
   road.outlook.stops.map(stop => household(db, user, road, stop))
+}
+
+// An undecided household. `gain` is how much line its yes alone would add, if any.
+pub data Door { household: Household, road_name: Text, gain: Miles?, neighbors: List<Text> }
+
+// Returns the doors on every road, largest gain first, and otherwise by road and distance.
+export query undecided(user: User, db: State) -> List<Door> {
+  var doors = List<Door>()
+  for road_id in access.road_ids(db, user) {
+    road = roads.shown(db, user, road_id)
+    for stop in road.outlook.stops {
+      if stop.answer.is_undecided { doors.push(door(road, household(db, user, road, stop))) }
+    }
+  }
+
+  doors.sort_by(it => -(it.gain?.units else 0))
+  doors
+}
+
+fn door(road: ShownRoad, take home: Household) -> Door {
+  opening = road.outlook.opening_for(home.id)
+  neighbors = opening.map(found => road.outlook.neighbors(found)) else []
+  Door {
+    household: home,
+    road_name: road.details.name,
+    gain: opening.map(found => road.outlook.gain(found)),
+    neighbors: neighbors.map(stop => stop.name),
+  }
 }
 
 fn household(db: State, user: User, road: ShownRoad, stop: Stop) -> Household {

@@ -1,7 +1,7 @@
 import test_tabs { becomes_true, css }
 import server/scenarios
 import ./account { joined, signed_in }
-import ./fixtures { canvassed_road }
+import ./fixtures { canvassed_road, oak_road }
 import ./main { play }
 
 with scenarios
@@ -47,5 +47,24 @@ test "the farms that are one yes away are listed best first, with their neighbor
       15s,
       () => tab.is_visible("No single yes would carry the line farther today."),
     )
+  })
+}
+
+test "the doors to knock on are the undecided ones, by how much line a yes adds" with test_tabs {
+  play(() => {
+    tab = joined("ann").open_tab("/doors")
+    expect tab.is_visible("Nobody is left to ask.")
+    oak = oak_road(canvassed_road(signed_in("manager")).manager)
+    tab.reload()
+    expect tab.texts(css("tbody tr")) == [
+      "Gund +1.60 mi Engel and Frey Elm Road 2.50 Not asked yet",
+      "Dahl +1.50 mi Engel and Frey Elm Road 1.60 Thinking it over Mar 1, 2027",
+      "Quinn +0.50 mi Oak Road 2.50 Not asked yet",
+      "Holm Elm Road 3.20 Not asked yet",
+    ]
+
+    tab.click("Quinn")
+    expect tab.address() == oak.farm_address("Quinn")
+    expect tab.texts(css("dialog .alert")) == ["A yes carries the line to mile 2.50."]
   })
 }

@@ -6,6 +6,7 @@ import ./layout { Porch }
 import ./account_screen
 import ./approval_screen
 import ./approvals_screen
+import ./doors_screen
 import ./farm_screen
 import ./people_screen
 import ./reset_screens

@@ -69,6 +69,9 @@ view Sections(is_manager: Bool) {
     <a href="/" aria-current={if @section == "roads" { "page" }}>
       <Icon name={icons.route}/>"Roads"
     </a>
+    <a href="/doors" aria-current={if @section == "doors" { "page" }}>
+      <Icon name={icons.door_open}/>"Doors"
+    </a>
     <a href="/approvals" aria-current={if @section == "approvals" { "page" }}>
       <Icon name={icons.stamp}/>"Approvals"
     </a>

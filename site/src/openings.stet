@@ -17,7 +17,7 @@ pub view OpeningList(road: ShownRoad, on.spot: Text) {
             <a href="/roads/{road.id}/farms/{opening.stop.id}">{opening.stop.name}</a>
             <small>{wording.opening(road.outlook, opening)}</small>
           </div>
-          <strong class="number">"+{opening.reach - road.outlook.line_end()} mi"</strong>
+          <strong class="number">"+{road.outlook.gain(opening)} mi"</strong>
         </li>
       }
     </ul>

@@ -1,0 +1,70 @@
+// A canvasser's round: every undecided household, with those that matter most at the top.
+import fields
+import icons { Icon }
+import locale
+import extra/data_table { DataTable }
+import ../../share/answers { Answer }
+import ../../share/units { Distance, Miles }
+import ../../src/households { Door }
+import ./answer_badge { AnswerBadge }
+import ./layout { Shell }
+
+data DoorRow {
+  id: Text,
+  road_id: Text,
+  name: Text,
+  road: Text,
+  miles: Distance,
+  gain: Miles?,
+  neighbors: Text,
+  answer: Answer,
+  phone: Text,
+  last_visit: Moment?,
+}
+
+DoorRow is fields.Fields
+
+fn DoorRow.new(door: Door) -> DoorRow {
+  households.Household { id, road_id, name, miles, answer, phone, last_visit, .. } = door.household
+  (road, gain, neighbors) = (door.road_name, door.gain, locale.list(door.neighbors))
+  DoorRow { id, road_id, name, road, miles, gain, neighbors, answer, phone, last_visit }
+}
+
+view DoorsScreen() at "/doors" in Shell {
+  live doors = await Server.households.undecided()
+  live rows = @doors.map(door => DoorRow(door))
+  live columns = [
+    data_table.column("name", "Household"),
+    data_table.column("gain", "A yes adds", cell_class: "card-top"),
+    data_table.column("neighbors", "Brings fiber to", sortable: false, cell_class: "wrap"),
+    data_table.column("road", "Road", filter: true),
+    data_table.column("miles", "Mile"),
+    data_table.column("answer", "Answer", cell_class: "wide-only"),
+    data_table.column("phone", "Phone", sortable: false, cell_class: "wide-only"),
+    data_table.column("last_visit", "Last visit"),
+  ]
+  live table = data_table.table(@rows, row => row.id, @columns)
+
+  <title>"Doors to knock on"</title>
+  <main class="flow">
+    <header>
+      <hgroup>
+        <h1>"Doors to knock on"</h1>
+        <p>"Every undecided household, starting with those whose yes adds the most line."</p>
+      </hgroup>
+    </header>
+    <DataTable table={@table} label="Undecided households" empty="Nobody is left to ask.">
+      view cell(row, field) {
+        match field {
+          "name" => <a class="row-link" href="/roads/{row.road_id}/farms/{row.id}">{row.name}</a>
+          "gain" => if row.gain is some(miles) {
+            <span class="badge warning"><Icon name={icons.star}/>"+{miles} mi"</span>
+          }
+          "answer" => <AnswerBadge answer={row.answer}/>
+          "last_visit" => if row.last_visit is some(at) { "{locale.moment_date(at)}" }
+          else => "{@table.cell_text(row, field)}"
+        }
+      }
+    </DataTable>
+  </main>
+}
