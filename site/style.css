@@ -74,3 +74,5 @@ dialog.farm-sheet { width: min(28rem, 100vw); max-width: 100vw }
 .road-cards h2 a::after { content: ""; position: absolute; inset: 0 }
 .road-cards p { gap: .125rem 1rem }
 .road-cards strong { color: var(--foreground) }
+
+.farm-list { min-height: 10rem; max-height: 50vh }

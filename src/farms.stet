@@ -5,11 +5,15 @@ import server/private_rows { Private }
 import ../share/answers { Answer }
 import ../share/units { Distance }
 import ./access
-import ./book { Contact, Farm, FarmKey, Name, Phone, Place }
+import ./book { Contact, Farm, FarmKey }
 import ./state { State }
 
 // Every screen of a road works through all of its farms, so their number has a limit.
 const max_farms_on_a_road = 500
+
+pub type Name = book.Name
+pub type Phone = book.Phone
+pub type Place = book.Place
 
 pub data FarmDetails { name: Name, miles: Distance, address: Place = "", phone: Phone = "" }
 pub data FarmEntry { road_id: Text, key id: Text, details: FarmDetails, answer: Answer }
@@ -32,6 +36,25 @@ export mutation add(
   id
 }
 
+// If any of the farms is refused, none is added.
+export mutation add_many(
+  user: User,
+  edit db: State,
+  edit tx: Tx,
+  road_id: Text,
+  list: List<FarmDetails>,
+) {
+  _ = access.road(db, user, road_id, :keep_book)
+  for details in list {
+    invariant every key: FarmKey {
+      (db.farms.row(key)?.answer else :not_asked)
+        == ((old db).farms.row(key)?.answer else :not_asked)
+    }
+
+    insert(edit db, (road_id, tx.new_id()), details)
+  }
+}
+
 export mutation update(
   user: User,
   edit db: State,
@@ -52,14 +75,14 @@ export mutation remove(user: User, edit db: State, seen: Seen<FarmEntry>) {
   erase(edit db, key)
 }
 
-pub fn entry(db: State, user: User, key: FarmKey, action: access.Action) -> FarmEntry {
+fn entry(db: State, user: User, key: FarmKey, action: access.Action) -> FarmEntry {
   farm = access.farm(db, user, key, action)
   Contact { address, phone } = access.contact(db, user, key)
   details = FarmDetails { name: farm.name, miles: farm.miles, address, phone }
   FarmEntry { road_id: key.0, id: key.1, details, answer: farm.answer }
 }
 
-pub fn insert(edit db: State, key: FarmKey, details: FarmDetails) {
+fn insert(edit db: State, key: FarmKey, details: FarmDetails) {
   if db.farms.has(key) { panic("a new farm has a new id") }
   if db.farms.count_under(key.0) >= max_farms_on_a_road {
     fail calls.invalid("A road holds up to {max_farms_on_a_road} farms.")

@@ -120,3 +120,23 @@ test "a canvasser isn't offered the manager's buttons" with test_tabs {
     expect not tab.is_visible("Add a farm") and not tab.is_visible("More for this road")
   })
 }
+
+test "a pasted list goes in whole or not at all" with test_tabs {
+  play(() => {
+    elm = elm_road(signed_in("manager"))
+    adding = Server.farms.add_many(elm.id, [FarmDetails { name: "Zook", miles: 5 }])
+    expect joined("ann").send(adding) fails e and e.kind is :forbidden
+
+    tab = elm.manager.open_tab(elm.address())
+    tab.click("More for this road")
+    tab.click("Paste a list of farms")
+    tab.type("Farms", "Zook, 5\nAmes, 0.4")
+    tab.click("Add farms")
+    expect tab.is_visible("Ames is already in the book at mile 0.40.")
+    expect elm.shown().outlook.stops.size == 9
+
+    tab.type("Farms", "Zook, 5\nYoder, 0.4")
+    tab.click("Add farms")
+    expect tab.is_visible("Added 2 farms.") and tab.count(css("tbody tr")) == 11
+  })
+}

@@ -6,6 +6,7 @@ import router
 import widgets/dialog
 import widgets/toasts
 import ../../src/farms { FarmDetails, FarmEntry }
+import ./farm_list
 import ./layout { Field, FormButtons }
 
 pub view NewFarmDialog(road_id: Text, on.close) {
@@ -24,6 +25,42 @@ pub view NewFarmDialog(road_id: Text, on.close) {
     >
       <FarmFields farm={edit @draft}/>
       <FormButtons submit="Add farm" on.dismiss={on.close()}/>
+    </form>
+  </dialog.Dialog>
+}
+
+pub view FarmListDialog(road_id: Text, on.close) {
+  fn add(text: Text) {
+    list = farm_list.parse(text)
+    await Server.farms.add_many(road_id, list)
+    toasts.show("Added {list.size.with_noun("farm", "farms")}.", kind: :success)
+  }
+
+  <dialog.Dialog aria-label="A list of farms" on.close={on.close()}>
+    <h2>"A list of farms"</h2>
+    <form
+      key={road_id}
+      on.submit={
+        await add(form)
+        form.reset()
+        on.close()
+      }
+    >
+      <p class="muted">
+        "Copy rows from a spreadsheet, without their headings, or type a farm on each line. "
+        "Give its name and miles, and then its address and phone if you have them."
+      </p>
+      <label>
+        "Farms"
+        <textarea
+          name="text"
+          class="farm-list"
+          placeholder="Hansen, 0.25, 1025 Elm Rd, 641-555-0100"
+          required
+          autofocus
+        ></textarea>
+      </label>
+      <FormButtons submit="Add farms" on.dismiss={on.close()}/>
     </form>
   </dialog.Dialog>
 }

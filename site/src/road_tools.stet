@@ -6,10 +6,10 @@ import widgets/dialog
 import widgets/menus
 import widgets/toasts
 import ../../src/roads { ShownRoad }
-import ./farm_forms { NewFarmDialog }
+import ./farm_forms { FarmListDialog, NewFarmDialog }
 import ./road_forms { RoadEditor }
 
-type Tool = new_farm | road_editor
+type Tool = new_farm | farm_list | road_editor
 
 pub view RoadTools(road: ShownRoad) {
   live decision = calls.deciding_on(road)
@@ -36,6 +36,7 @@ pub view RoadTools(road: ShownRoad) {
     <button on.click={@open = :new_farm}><Icon name={icons.plus}/>"Add a farm"</button>
     <menus.Menu class="icon" aria-label="More for this road">
       view label() { <Icon name={icons.ellipsis}/> }
+      <menus.MenuItem on.click={@open = :farm_list}>"Paste a list of farms"</menus.MenuItem>
       <menus.MenuItem on.click={@open = :road_editor}>"Edit road or rate"</menus.MenuItem>
       <menus.MenuItem on.click={remove()}>"Remove road"</menus.MenuItem>
     </menus.Menu>
@@ -43,6 +44,7 @@ pub view RoadTools(road: ShownRoad) {
   if @open is some(tool) {
     match tool {
       :new_farm => <NewFarmDialog road_id={road.id} on.close={@open = none}/>
+      :farm_list => <FarmListDialog road_id={road.id} on.close={@open = none}/>
       :road_editor => <RoadEditor road={road} on.close={@open = none}/>
     }
   }
