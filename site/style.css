@@ -7,6 +7,7 @@
 
 .brand, .masthead strong { font-family: var(--font-heading) }
 .masthead svg { color: var(--primary-text) }
+.stats { padding-bottom: .75rem }
 .hint { display: block; margin-top: .25rem }
 
 .porch { max-width: 28rem; padding-top: 10vh }
@@ -30,11 +31,13 @@ dialog.farm-sheet { width: min(28rem, 100vw); max-width: 100vw }
 .outcomes { display: grid; grid-template-columns: 1fr 1fr; gap: .5rem }
 .outcomes label { width: auto; padding: .875rem .75rem; border: 1px solid var(--border); border-radius: var(--radius); cursor: pointer }
 .outcomes label:has(:checked) { border-color: var(--ring); background: var(--selected) }
+.farm-sheet h3 { margin-block: .75rem -.75rem }
 .visits p { white-space: pre-line; overflow-wrap: anywhere }
 
 .star { display: inline-grid; flex: none; place-items: center; width: 1.75rem; height: 1.75rem; border-radius: 50%; background: var(--star); color: var(--star-ink) }
 .star svg { fill: currentColor }
 .openings li { flex-wrap: nowrap }
+.openings small { white-space: normal }
 .openings a { font-weight: 600 }
 .openings strong { white-space: nowrap }
 
@@ -57,12 +60,11 @@ dialog.farm-sheet { width: min(28rem, 100vw); max-width: 100vw }
 .not_asked { --answer: light-dark(#57524a, #cfc8bc) }
 .declined { --answer: light-dark(#a8655c, #c08a82) }
 
-.legend { display: flex; flex-wrap: wrap; gap: .5rem 1.125rem; font-size: .8125rem; color: var(--muted-foreground) }
+.legend { display: flex; max-width: none; flex-wrap: wrap; gap: .5rem 1.125rem; font-size: .8125rem; color: var(--muted-foreground) }
 .legend span { display: inline-flex; align-items: center; gap: .375rem }
 .swatch { width: 1.25rem; border-top: 5px solid var(--cable) }
 .swatch.possible { border-top-style: dotted }
 
-.columns > .doors { flex-grow: 2.5 }
 .next-stretch { --gap: .75rem }
 .next-stretch h3 { font: 700 1.375rem var(--font-heading) }
 
@@ -76,3 +78,6 @@ dialog.farm-sheet { width: min(28rem, 100vw); max-width: 100vw }
 .road-cards strong { color: var(--foreground) }
 
 .farm-list { min-height: 10rem; max-height: 50vh }
+
+/* A refusal that takes the place of a household's sheet would otherwise be lost below the road. */
+main:has(~ .error-page) { display: none }

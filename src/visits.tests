@@ -122,3 +122,15 @@ test "a canvasser is stopped once if the answer changed while they were typing" 
     expect elm.history("Ames").standing.answer == :declined
   })
 }
+
+test "a canvasser is told if the farm that they have open is removed" with test_tabs {
+  play(() => {
+    elm = elm_road(signed_in("manager"))
+    tab = joined("ann").open_tab(elm.farm_address("Ames"))
+    elm.manager.send(Server.farms.remove(Seen.of(elm.farm("Ames"))))
+    expect becomes_true(
+      15s,
+      () => tab.is_visible("That farm isn't in the book. It may have been removed."),
+    )
+  })
+}

@@ -21,8 +21,8 @@ pub view Layout(children: view()) {
   if Server.session_ended { <title>"Sign in again"</title> }
 }
 
-// Goes around the screens that a visitor can see.
-pub view Porch(children: view()) in Layout {
+// Frames what a visitor can see.
+pub view Porch(children: view()) {
   <main class="flow narrow porch">
     <hgroup class="masthead">
       <Icon name={icons.cable}/>
@@ -32,6 +32,8 @@ pub view Porch(children: view()) in Layout {
     children()
   </main>
 }
+
+pub view VisitorLayout(children: view()) in Layout { <Porch>children()</Porch> }
 
 // Goes around the screens that need an account.
 pub view Shell(children: view()) in Layout {

@@ -5,7 +5,7 @@ import ../../share/units { Hundredths, Miles }
 // These are in the drawing's own units, which are about a pixel each.
 const margin = 72
 const least_width = 1144
-const width_per_farm = 48
+const width_per_farm = 32
 const letter_width = 8
 const row_height = 58
 const flag_room = 62

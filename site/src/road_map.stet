@@ -13,6 +13,8 @@ pub view RoadMap(road: ShownRoad, spotlight: Opening?, on.spot: Text) {
   live plan = Plan(road.outlook)
   live neighbors = spotlight.map(opening => road.outlook.neighbors(opening)) else []
 
+  fn open(farm_id: Str) { router.push("/roads/{road.id}/farms/{farm_id}") }
+
   <figure class="road-map">
     <Zoomable label="Drawing of {road.details.name}" most={max(4.0, F64(@plan.width) / 400.0)}>
       <svg viewBox="0 0 {@plan.width} {@plan.height()}" width={@plan.width}>
@@ -21,13 +23,16 @@ pub view RoadMap(road: ShownRoad, spotlight: Opening?, on.spot: Text) {
         for plot in @plan.plots key plot.stop.id {
           is_opening = road.outlook.opening_for(plot.stop.id) is not none
           <g
+            role="link"
+            tabindex="0"
             class="farm {plot.stop.answer.name}"
             class.opening={is_opening}
             class.spotlit={spotlight?.stop.id == plot.stop.id}
             class.neighbor={@neighbors.has(plot.stop)}
             transform="translate({plot.x} {@plan.y(plot)})"
             on.pointerenter={if is_opening { on.spot(plot.stop.id) }}
-            on.click={router.push("/roads/{road.id}/farms/{plot.stop.id}")}
+            on.click={open(plot.stop.id)}
+            on.keydown.enter={open(plot.stop.id)}
           >
             <Farmstead plot={plot} is_opening={is_opening}/>
           </g>
@@ -82,14 +87,14 @@ view Cables(plan: Plan, outlook: Outlook, spotlight: Opening?) {
       <Flag
         plan={plan}
         at={opening.reach}
-        y={44}
+        y={20}
         words="If {map_plan.shortened(opening.stop.name)} signs: mile {opening.reach}"
       />
     </g>
   }
   <g class="reached">
     <Cable plan={plan} from={outlook.approved_to} to={outlook.reach}/>
-    <Flag plan={plan} at={outlook.reach} y={18} words="Reach today: mile {outlook.reach}"/>
+    <Flag plan={plan} at={outlook.reach} y={46} words="Reach today: mile {outlook.reach}"/>
   </g>
   <g class="approved"><Cable plan={plan} from={0} to={outlook.approved_to}/></g>
   <g class="existing">

@@ -30,7 +30,11 @@ pub view RoadLayout(id: Text, children: view()) at "/roads/{id}" in Shell {
       <div class="empty">
         <Icon name={icons.house}/>
         <h2>"No farms on this road yet"</h2>
-        <p>"The manager enters each one with its distance from the existing line."</p>
+        if @is_manager {
+          <p>"Add them one at a time, or paste a whole list from the menu beside “Add a farm”."</p>
+        } else {
+          <p>"They'll show here as soon as the manager enters them."</p>
+        }
       </div>
     } else {
       <RoadFigures outlook={@road.outlook}/>
@@ -62,7 +66,7 @@ view Prospects(road: ShownRoad, is_manager: Bool) {
   </div>
   <div class="narrow-only"><RoadStrip outlook={road.outlook}/><StripLegend/></div>
   <div class="columns">
-    <section class="doors"><OpeningList road={road} on.spot={@spotted_id = value}/></section>
+    <section class="wide"><OpeningList road={road} on.spot={@spotted_id = value}/></section>
     <section><NextStretch road={road} is_manager={is_manager}/></section>
   </div>
 }
