@@ -1,0 +1,97 @@
+// What each rule in `State.rules` and `State.invariants` tests. They look only at the rows that a
+// change has touched, so they stay cheap as the book grows.
+import server/private_rows
+import ../share/stretch { Stretch }
+import ../share/units { Miles }
+import ./book { FarmKey, VisitKey }
+import ./state { State }
+
+pub fn farms_keep_their_details(before: State, after: State) -> Bool {
+  after.contacts.all_changes(before.contacts, (_, _, _) => false)
+    and after.farms.all_changes(before.farms, (_, old_farm, new_farm) => {
+      (some(was), some(now)) = (old_farm, new_farm) else return false
+      was.name == now.name and was.miles == now.miles
+    })
+}
+
+pub fn answers_have_visits(before: State, after: State) -> Bool {
+  after.farms.all_changes(before.farms, (key, old_farm, new_farm) => {
+    farm = new_farm else return true
+    if farm.answer == (old_farm?.answer else :not_asked) { return true }
+
+    visit_key: VisitKey = (key.0, key.1, farm.answer_id)
+    stored = after.visits.get(visit_key) else return false
+    visit = stored.read(private_rows.read_as(stored.owner)) else return false
+    visit.outcome.answer() == farm.answer and not before.visits.has(visit_key)
+  })
+}
+
+// A visit goes only with its farm.
+pub fn visits_are_final(before: State, after: State) -> Bool {
+  after.visits.all_changes(before.visits, (key, old_visit, _) => {
+    old_visit is none or not after.farms.has((key.0, key.1))
+  })
+}
+
+// A visit's owner is whoever recorded it, so reading one as anyone else gives none.
+pub fn visits_are_by(user_id: Str, now: Moment, before: State, after: State) -> Bool {
+  after.visits.all_changes(before.visits, (_, _, new_visit) => {
+    stored = new_visit else return true
+    stored.read(private_rows.read_as(user_id))?.at == now
+  })
+}
+
+pub fn approvals_are_justified(before: State, after: State) -> Bool {
+  after.approvals.all_changes(before.approvals, (key, old_approval, new_approval) => {
+    old_approval is not none or new_approval?.stretch == before.next_stretch(key.0)
+  })
+}
+
+pub fn approvals_are_final(before: State, after: State) -> Bool {
+  after.approvals.all_changes(before.approvals, (_, old_approval, new_approval) => {
+    was = old_approval else return true
+    new_approval is some(now) and was == book.Approval { ..now, withdrawal: none }
+  })
+}
+
+// ## Invariants
+
+pub fn farms_have_roads(before: State, after: State) -> Bool {
+  State { roads, farms, .. } = after
+  farms.all_changes(before.farms, (key, _, farm) => farm is none or roads.has(key.0))
+    and roads.all_changes(before.roads, (id, _, _) => roads.has(id) or farms.count_under(id) == 0)
+}
+
+pub fn farms_are_whole(before: State, after: State) -> Bool {
+  after.farms.all_changes(before.farms, (key, _, _) => is_whole(after, key))
+    and after.contacts.all_changes(before.contacts, (key, _, _) => is_whole(after, key))
+    and after.visits.all_changes(before.visits, (key, _, _) => is_whole(after, (key.0, key.1)))
+}
+
+fn is_whole(db: State, key: FarmKey) -> Bool {
+  if db.farms.has(key) { return db.contacts.has(key) }
+  not db.contacts.has(key) and db.visits.count_under(key) == 0
+}
+
+pub fn lines_are_unbroken(before: State, after: State) -> Bool {
+  after.approvals.all_changes(before.approvals, (key, _, _) => {
+    run_end_to_end(after.approved_stretches(key.0))
+  })
+}
+
+fn run_end_to_end(stretches: [Stretch]) -> Bool {
+  var end: Miles = 0
+  for next in stretches {
+    if next.from != end { return false }
+    end = next.to
+  }
+
+  true
+}
+
+pub fn approved_roads_stay(before: State, after: State) -> Bool {
+  after.roads.all_changes(
+    before.roads,
+    (id, _, road) => road is not none or after.approved_to(id) == 0,
+  )
+}
