@@ -27,6 +27,13 @@ pub fn Outlook.new(rate: Rate, farms: [Stop], approved_to: Miles = 0) -> Outlook
     or any farm in farms { farm.answer == :signed and farm.miles == result.reach }
   claim reach.meets_rate(signed_distances(farms), rate, result.reach)
 
+  // No signed farm that meets the rate is left beyond the end of the line.
+  claim every farm in farms {
+    if farm.answer == :signed and farm.miles > result.reach {
+      not reach.meets_rate(signed_distances(farms), rate, farm.miles)
+    }
+  }
+
   signed = signed_distances(farms)
   today = reach.farthest(signed, rate)
   stops = farms.sorted_by(stop => stop.miles)
@@ -54,6 +61,9 @@ fn opening_at(stop: Stop, signed: [Distance], rate: Rate, line_end: Miles) -> Op
   claim (result is not none)
     == (stop.answer is :thinking | :not_asked
       and any miles in hoped { miles > line_end and reach.meets_rate(hoped, rate, miles) })
+
+  // Nobody is promised more line than their yes would justify.
+  claim if result is some(opening) { reach.meets_rate(hoped, rate, opening.reach) }
 
   if not stop.answer.is_undecided { return none }
   farther = reach.farthest(signed + [stop.miles], rate)
