@@ -124,6 +124,17 @@ test "of two managers who approve one stretch at once, only one succeeds" {
   })
 }
 
+test "a stretch is approved once, even if the server crashes or its disk fails" {
+  set_time_limit(120s)
+  play(() => {
+    elm = canvassed_road(signed_in("manager"))
+    (same_call, approving) = (elm.manager.with_header("idempotency-key", "k1"), elm.approving())
+    _ = simulate(() => same_call.post_call(approving))
+    same_call.send(approving)
+    expect elm.manager.send(Server.approvals.list()).size == 1
+  })
+}
+
 test "a road with an approved stretch can't be removed" {
   play(() => {
     elm = canvassed_road(signed_in("manager"))
