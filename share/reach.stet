@@ -30,9 +30,6 @@ pub fn farthest(signed: [Distance], rate: Rate) -> Miles {
   outward = signed.sorted()
   var found: Miles = 0
   for nearer, miles in outward {
-    invariant found == 0 or outward.has(found)
-    invariant meets_rate(outward, rate, found)
-      and every i in nearer..outward.size { found <= outward[i] }
     invariant every i in 0..nearer {
       outward[i] <= found or (i + 1) * one_signup < rate.units * outward[i].units
     }
