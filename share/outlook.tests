@@ -57,3 +57,10 @@ test "after a household backs out, a yes counts only if it gets past what's appr
   expect described(Outlook(1.5, farms)) == ["B to 2.00 for [C]"]
   expect Outlook(1.5, farms, approved_to: 2).openings.is_empty()
 }
+
+test "a yes isn't credited with line or neighbors that are approved already" {
+  farms = [at("A", 0.5, :signed), at("B", 2.5, :signed), at("C", 3, :thinking), at("D", 4, :signed)]
+  outlook = Outlook(1, farms, approved_to: 2.5)
+  expect outlook.reach == 0.5 and described(outlook) == ["C to 4.00 for [D]"]
+  expect outlook.gain(outlook.openings[0]) == 1.5
+}

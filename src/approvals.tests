@@ -220,3 +220,16 @@ test "a canvasser sees what's waiting, and is warned if signups fall short after
     expect tab.texts(css(".stats dd")) == ["0.40 mi", "0.90 mi", "1 of 4", "3"]
   })
 }
+
+test "a review says if the rate has changed, or if there's nothing left to approve" with test_tabs {
+  play(() => {
+    elm = canvassed_road(signed_in("manager"))
+    tab = elm.manager.open_tab(elm.address())
+    tab.click("Review and approve")
+    cause(:new_rate, elm)
+    expect becomes_true(15s, () => tab.has_text(css("dialog .alert"), "The rate"))
+    elm.approve()
+    expect becomes_true(15s, () => tab.is_visible("This stretch is no longer ready to approve."))
+    expect tab.is_disabled("Approve") and not tab.is_visible("Show the latest")
+  })
+}
