@@ -1,10 +1,7 @@
 # Notes
 
 ## Open questions about the spec
-- **Does approving a stretch move "the existing line"?** We say no. Distances and the rate are always counted from mile 0, "over the whole distance", so spare signups near town help the next stretch too. If each stretch should pay for itself, enter the rest as a new road.
-- **What if a household backs out after approval?** We record it, and the approval stands. The road warns that its signups no longer justify all that's approved, and the manager may withdraw the approval.
-- **Who are "the neighbors who would benefit"?** We take them to be the signed households that the line doesn't get to now, and would with that one yes.
-- **Is there just one manager?** We let a manager name others, so that the cooperative isn't stuck when one leaves.
+None.
 
 ## Rules that must always hold
 Who may do what:
@@ -13,11 +10,13 @@ Who may do what:
 - Only a manager enters, changes or removes roads, farms, distances and rates.
 - Only a manager approves a stretch, or withdraws an approval.
 - Only a manager sees the list of accounts, invites people, gives roles or disables someone.
+- There may be several managers, and a manager can name others.
 
 The reach:
 - The reach is the farthest signed farm where all the signups up to it meet the rate over the whole distance. A thin patch on the way doesn't stop it. With no such farm, it's mile 0.
 - Nothing is rounded in anyone's favor, and meeting the rate exactly is enough. Farms at the same distance all count.
 - An undecided farm is highlighted exactly when its yes alone would carry the line farther.
+- Its neighbors are the signed households that the line doesn't get to now, and would with that one yes.
 - No farm is in the book twice, with the same road, name and distance.
 
 Answers:
@@ -28,6 +27,8 @@ Answers:
 Approvals:
 - An approved stretch runs from the end of the last one to the reach, as it was at that moment. So no mile is approved twice, or without the signups to justify it.
 - Approval is refused if the stretch's signups have changed since it was shown, even if their number and the reach are the same.
+- Approval doesn't move mile 0. Distances and the rate are always counted from there, so spare signups near town help the next stretch too.
+- An approval stands when a household backs out. The road warns if its signups no longer justify all that's approved, and a manager may withdraw the approval.
 - An approval is never rewritten or removed. It can only be marked as withdrawn, farthest stretch first.
 
 ## Other rules that a user would notice

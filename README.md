@@ -12,7 +12,7 @@ Open http://127.0.0.1:8081 and sign in with those, as the manager. An empty book
 To check it, run `stet prove --thorough` and `stet test --thorough --scripts`. After changing a saved type, run `stet accept`.
 
 ## Reading it
-NOTES.md has the rules, and the questions that the spec leaves open.
+NOTES.md has the rules.
 
 - share/ has the arithmetic: reach.stet, then outlook.stet and stretch.stet.
 - src/ is the server. book.stet has the saved rows, state.stet lists the rules that every change has to pass, and access.stet says who may do what.
