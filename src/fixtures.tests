@@ -1,8 +1,9 @@
 // Small roads for the scenes to share.
 import calls { Edit, ExportCall, Seen }
+import test_tabs { becomes_true }
 import server/scenarios { TestClient }
 import ../share/answers { Outcome }
-import ../share/units { Distance }
+import ../share/units { Distance, Rate }
 import ./approvals
 import ./farms { FarmDetails, FarmEntry }
 import ./roads { RoadDetails, ShownRoad }
@@ -67,6 +68,29 @@ pub fn oak_road(manager: TestClient) -> TestRoad {
   road.add_farm("Quinn", 2.5)
   for name in ["Ott", "Pratt"] { road.record(name, :signed) }
   road
+}
+
+// Nobody on this road has been asked yet.
+pub fn road_with(manager: TestClient, rate: Rate, places: [(Text, Distance)]) -> TestRoad {
+  id = manager.send(Server.roads.add(RoadDetails { name: "Ash Road", rate }))
+  manager.send(Server.farms.add_many(id, places.map(((name, miles)) => FarmDetails { name, miles })))
+  road_named(manager, "Ash Road")
+}
+
+// Enters the sample roads in an empty book, and returns one of them.
+pub fn sample_road(manager: TestClient, name: Str) -> TestRoad {
+  tab = manager.open_tab("/")
+  tab.click("Try it with sample roads")
+  expect becomes_true(1m, () => tab.is_visible("The sample roads are in the book."))
+  tab.close()
+  road_named(manager, name)
+}
+
+fn road_named(manager: TestClient, name: Str) -> TestRoad {
+  listed = manager.send(Server.roads.list())
+  road = listed.first_where(it => it.details.name == name) else panic("no such road")
+  farm_ids = Map.of(road.outlook.stops, stop => (stop.name, stop.id))
+  TestRoad { id: road.id, manager, farm_ids }
 }
 
 pub fn TestRoad.address(self) -> Text { "/roads/{@id}" }

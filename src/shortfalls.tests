@@ -1,0 +1,108 @@
+// What a household that has signed is told about how close it is to getting fiber.
+import test_tabs { css }
+import server/scenarios
+import ../share/units { Distance }
+import ./account { signed_in }
+import ./fixtures { TestRoad, oak_road, road_with, sample_road }
+import ./main { play }
+
+with scenarios, test_tabs
+
+// Reads these households' outlooks, in the table and then on a phone.
+fn expect_outlooks(road: TestRoad, names: [Str], words: Str) {
+  tab = road.manager.open_tab(road.address())
+  tab.resize(1280, 800)
+  listed = tab.texts(css("tbody a"))
+  in_table = tab.texts(css("tbody tr > :nth-child(5)"))
+  tab.resize(390, 800)
+  on_phone = tab.texts(css(".walk small"))
+  tab.close()
+  for name in names {
+    row = listed.find(name) else panic("no such household")
+    expect (name, in_table[row], on_phone[row]) == (name, words, words)
+  }
+}
+
+fn stars(road: TestRoad) -> List<Text> {
+  road.shown().outlook.openings.map(opening => "{opening.stop.name} to {opening.reach}")
+}
+
+const cluster: [Str] = ["Adams", "Baker", "Clark", "Dietz", "Evans"]
+
+// Five households have signed, and Fox, just past them, is thinking it over.
+fn cluster_road(fox_at: Distance) -> TestRoad {
+  places: List<(Text, Distance)> = [
+    ("Adams", 1.5),
+    ("Baker", 1.6),
+    ("Clark", 1.7),
+    ("Dietz", 1.8),
+    ("Evans", 1.9),
+    ("Fox", fox_at),
+  ]
+  road = road_with(signed_in("manager"), 3, places)
+  for name in cluster { road.record(name, :signed) }
+  road.record("Fox", :thinking)
+  road
+}
+
+test "households that one yes farther out would reach are 1 signup short" {
+  play(() => {
+    road = cluster_road(fox_at: 2)
+    expect_outlooks(road, cluster, "1 signup short")
+    road.record("Fox", :signed)
+    expect road.shown().outlook.reach == 2
+    expect_outlooks(road, cluster + ["Fox"], "Within reach")
+  })
+}
+
+test "there's no number once the farm that was needed has said no" {
+  play(() => {
+    road = cluster_road(fox_at: 2)
+    road.record("Fox", :declined)
+    expect_outlooks(road, cluster, "Too few undecided farms")
+  })
+}
+
+test "there's no number if the last undecided farm is a hundredth of a mile too far" {
+  play(() => expect_outlooks(cluster_road(fox_at: 2.01), cluster, "Too few undecided farms"))
+}
+
+test "on Windmill Ridge Road, Nyquist needs no more yeses than Kessler, who is farther out" {
+  play(() => {
+    road = sample_road(signed_in("manager"), "Windmill Ridge Road")
+    expect_outlooks(road, ["Nyquist", "Kessler"], "2 signups short")
+    road.record("Fischer", :signed)
+    expect_outlooks(road, ["Nyquist", "Kessler"], "1 signup short")
+    expect stars(road) == ["Bauer to 1.30"]
+  })
+}
+
+test "on Prairie Creek Road, three households are 1 short, and Kuehl is 3" {
+  play(() => {
+    road = sample_road(signed_in("manager"), "Prairie Creek Road")
+    expect_outlooks(road, ["Yoder", "Ramirez", "Dvorak"], "1 signup short")
+    expect_outlooks(road, ["Kuehl"], "3 signups short")
+  })
+}
+
+test "yeses from farther out have to pay for the longer line too" {
+  play(() => {
+    road = road_with(signed_in("manager"), 2, [("Ames", 1), ("Berg", 1.4), ("Cole", 1.5)])
+    road.record("Ames", :signed)
+    expect stars(road).is_empty()
+    expect_outlooks(road, ["Ames"], "2 signups short")
+  })
+}
+
+test "after a household backs out, only those past what's approved are short" {
+  play(() => {
+    var oak = oak_road(signed_in("manager"))
+    oak.add_farm("Reed", 3)
+    oak.approve()
+    oak.record("Ott", :declined)
+    oak.record("Reed", :signed)
+    expect_outlooks(oak, ["Pratt"], "Approved to build")
+    expect_outlooks(oak, ["Reed"], "1 signup short")
+    expect stars(oak) == ["Quinn to 3.00"]
+  })
+}
