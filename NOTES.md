@@ -19,6 +19,11 @@ The reach:
 - Its neighbors are the signed households that the line doesn't get to now, and would with that one yes.
 - No farm is in the book twice, with the same road, name and distance.
 
+Signups short, for a signed household beyond both the reach and what's approved:
+- When it's shown as N short, some N of its road's undecided farms' yeses would bring the reach to it or past it, and no fewer would. Those farms may be nearer or farther out, and farms that said no don't count.
+- If all the undecided farms together wouldn't do it, it reads "Too few undecided farms", with no number.
+- It's "1 signup short" exactly when it's named as a neighbor of a starred farm.
+
 Answers:
 - A household's answer changes only by a recorded visit, which says who recorded it and when.
 - A visit is never rewritten. It goes only when its farm is removed.

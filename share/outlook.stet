@@ -110,3 +110,53 @@ pub fn Outlook.prospect(self, stop: Stop) -> Prospect {
   if stop.miles <= @reach { return :within_reach }
   :short_by(reach.signups_needed(@rate, stop.miles) - @signups_up_to(stop.miles))
 }
+
+spec fn undecided_distances(stops: [Stop]) -> [Distance] {
+  stops.filter(stop => stop.answer is :thinking | :not_asked).map(stop => stop.miles)
+}
+
+// Whether these signups would bring the reach to a point, or past it.
+spec fn gets_to(signed: [Distance], rate: Rate, point: Distance) -> Bool {
+  any miles in signed { miles >= point and reach.meets_rate(signed, rate, miles) }
+}
+
+// If a household is shown as N short, the nearest N undecided farms would bring the line to it.
+pub proof fn that_many_yeses_do(rate: Rate, farms: [Stop], approved_to: Miles, home: Stop) {
+  require farms.has(home)
+
+  spec today = Outlook(rate, farms, approved_to)
+  spec undecided = undecided_distances(today.stops)
+  claim if today.prospect(home) is :short_by(count) {
+    1 <= count <= undecided.size
+      and gets_to(signed_distances(farms) + undecided[..count], rate, home.miles)
+  }
+}
+
+// If any choice of undecided farms would bring the line to a household that's waiting for it, then
+// that household is shown a number, which is no more than theirs.
+pub proof fn no_fewer_yeses_do(
+  rate: Rate,
+  farms: [Stop],
+  approved_to: Miles,
+  home: Stop,
+  yeses: [Distance],
+  others: [Distance],
+) {
+  require farms.has(home), home.answer == :signed
+  require is_permutation(yeses + others, undecided_distances(farms))
+  require gets_to(signed_distances(farms) + yeses, rate, home.miles)
+
+  spec today = Outlook(rate, farms, approved_to)
+  claim if home.miles > today.reach and home.miles > approved_to {
+    today.prospect(home) is :short_by(count) and count <= yeses.size
+  }
+}
+
+// A household is 1 signup short exactly when it's named as a neighbor of a starred farm.
+pub proof fn one_short_is_a_neighbor(rate: Rate, farms: [Stop], approved_to: Miles, home: Stop) {
+  require farms.has(home)
+
+  spec today = Outlook(rate, farms, approved_to)
+  claim (today.prospect(home) == :short_by(1))
+    == any opening in today.openings { today.neighbors(opening).has(home) }
+}

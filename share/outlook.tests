@@ -64,3 +64,58 @@ test "a yes isn't credited with line or neighbors that are approved already" {
   expect outlook.reach == 0.5 and described(outlook) == ["C to 4.00 for [D]"]
   expect outlook.gain(outlook.openings[0]) == 1.5
 }
+
+// Tries every choice of undecided farms, and returns the size of the smallest one whose yeses would
+// bring the reach to a point.
+fn fewest_by_trial(farms: [Stop], rate: Rate, point: Distance) -> Int? {
+  next = farms.find_where(farm => farm.answer is :thinking | :not_asked) else {
+    return if reach.farthest(signed_distances(farms), rate) >= point { 0 } else { none }
+  }
+
+  var deciding: List<Stop> = copy farms, sizes = List<Int>()
+  deciding[next].answer = :declined
+  if fewest_by_trial(deciding, rate, point) is some(size) { sizes.push(size) }
+  deciding[next].answer = :signed
+  if fewest_by_trial(deciding, rate, point) is some(size) { sizes.push(size + 1) }
+  sizes.min()
+}
+
+fn expect_true_shortfalls(rate: Rate, farms: [Stop], approved_to: Miles) {
+  today = Outlook(rate, farms, approved_to)
+  for home in farms {
+    shown = today.prospect(home)
+    is_neighbor = today.openings.any(opening => today.neighbors(opening).has(home))
+    expect (shown == :short_by(1)) == is_neighbor
+
+    is_waiting = home.answer == :signed and home.miles > today.reach and home.miles > approved_to
+    if is_waiting and fewest_by_trial(farms, rate, home.miles) is some(fewest) {
+      expect shown == :short_by(fewest)
+    } else {
+      expect shown is not :short_by(_)
+    }
+  }
+}
+
+type FewPlaces = List<(Quarters, Answer)> where it.size <= 10
+
+test "a household is short by the fewest yeses that would bring it the line" (
+  places: FewPlaces,
+  quarters: Quarters,
+  approved: Quarters?,
+) {
+  farms = List.filled_by(places.size, i => at("{i}", in_quarters(places[i].0), places[i].1))
+  approved_to: Miles = if approved is some(count) { in_quarters(count) } else { 0 }
+  expect_true_shortfalls(in_quarters(quarters), farms, approved_to)
+}
+
+// The farms are out of order, two share a gate, and each rate can be met exactly.
+test "the shortfalls are true however six farms answer" {
+  places: [Distance] = [2, 0.5, 1.5, 3, 2, 1.75]
+  answers = [Answer.signed, :thinking, :declined]
+  rate: Rate = each(1.5, 2, 2.5)
+  for choice in 0..3.pow(places.size) {
+    farms = List.filled_by(places.size, i => at("{i}", places[i], answers[choice / 3.pow(i) % 3]))
+    expect_true_shortfalls(rate, farms, approved_to: 0)
+    expect_true_shortfalls(rate, farms, approved_to: 1.75)
+  }
+}
