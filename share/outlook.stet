@@ -95,20 +95,36 @@ pub fn Outlook.signups_up_to(self, point: Miles) -> Int {
 pub type Prospect =
   | approved
   | within_reach
-  | short_by(Int)  // It has signed, but needs this many more signups between it and mile 0.
+  | short_by(Int)      // It has signed, and the line would get to it with this many more yeses.
+  | too_few_undecided  // It has signed, but all the yeses that are left wouldn't be enough.
   | would_carry_to(Miles)
   | passed_by  // It hasn't signed, but the cable would go past its gate.
   | out_of_reach
 
 pub fn Outlook.prospect(self, stop: Stop) -> Prospect {
-  if @opening_for(stop.id) is some(opening) { return :would_carry_to(opening.reach) }
   if not stop.is_signed() {
+    if @opening_for(stop.id) is some(opening) { return :would_carry_to(opening.reach) }
     return if stop.miles <= @line_end() { :passed_by } else { :out_of_reach }
   }
 
   if stop.miles <= @approved_to { return :approved }
   if stop.miles <= @reach { return :within_reach }
-  :short_by(reach.signups_needed(@rate, stop.miles) - @signups_up_to(stop.miles))
+  if @fewest_yeses_to(stop.miles) is some(count) { :short_by(count) } else { :too_few_undecided }
+}
+
+// The line may end at any farm from this point on, if there are enough undecided farms on the way
+// to make up what's missing there. A cluster can make a farther end take fewer yeses.
+fn Outlook.fewest_yeses_to(self, point: Distance) -> Int? {
+  var signups = 0, undecided = 0, fewest: Int? = none
+  for end in @stops {
+    if end.is_signed() { signups += 1 }
+    if end.answer.is_undecided { undecided += 1 }
+    if end.miles < point { continue }
+    missing = reach.signups_needed(@rate, end.miles) - signups
+    if missing <= undecided { fewest = min(missing, fewest else missing) }
+  }
+
+  fewest
 }
 
 spec fn undecided_distances(stops: [Stop]) -> [Distance] {

@@ -92,6 +92,7 @@ fn expect_true_shortfalls(rate: Rate, farms: [Stop], approved_to: Miles) {
       expect shown == :short_by(fewest)
     } else {
       expect shown is not :short_by(_)
+      expect (shown == :too_few_undecided) == is_waiting
     }
   }
 }

@@ -73,7 +73,11 @@ pub fn oak_road(manager: TestClient) -> TestRoad {
 // Nobody on this road has been asked yet.
 pub fn road_with(manager: TestClient, rate: Rate, places: [(Text, Distance)]) -> TestRoad {
   id = manager.send(Server.roads.add(RoadDetails { name: "Ash Road", rate }))
-  manager.send(Server.farms.add_many(id, places.map(((name, miles)) => FarmDetails { name, miles })))
+  manager.send(Server.farms.add_many(id, places.map(((name, miles)) => FarmDetails {
+    name,
+    miles,
+  })))
+
   road_named(manager, "Ash Road")
 }
 

@@ -1,7 +1,7 @@
 // What a household that has signed is told about how close it is to getting fiber.
 import test_tabs { css }
 import server/scenarios
-import ../share/units { Distance }
+import ../share/units { Distance, Hundredths }
 import ./account { signed_in }
 import ./fixtures { TestRoad, oak_road, road_with, sample_road }
 import ./main { play }
@@ -104,5 +104,19 @@ test "after a household backs out, only those past what's approved are short" {
     expect_outlooks(oak, ["Pratt"], "Approved to build")
     expect_outlooks(oak, ["Reed"], "1 signup short")
     expect stars(oak) == ["Quinn to 3.00"]
+  })
+}
+
+test "the last of 500 farms, which alone has signed, is 249 short" {
+  set_time_limit(120s)
+  play(() => {
+    places = List.filled_by(500, i => ("Farm {i + 1}", Distance(Hundredths.units((i + 1) * 20))))
+    road = road_with(signed_in("manager"), 2.5, places)
+    road.record("Farm 500", :signed)
+    tab = road.manager.open_tab(road.address())
+    tab.type(css("input[type=search]"), "Farm 500")
+    expect tab.texts(css("tbody tr")) == ["Farm 500 100.00 Signed up 249 signups short Mar 1, 2027"]
+    tab.resize(390, 800)
+    expect tab.texts(css(".walk li:last-child small")) == ["249 signups short"]
   })
 }

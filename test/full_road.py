@@ -34,9 +34,8 @@ def wait_until_serving():
     raise SystemExit("the server didn't start")
 
 
-def check_full_road():
-    call("account/sign_in", **MANAGER)
-    road_id = call("roads/add", details={"name": "Long Road", "starts_at": "", "rate": 2.5})
+def add_full_road(name):
+    road_id = call("roads/add", details={"name": name, "starts_at": "", "rate": 2.5})
 
     # There's a farm every fifth of a mile out to mile 100, and each field is as long as it may be.
     farms = [
@@ -44,9 +43,18 @@ def check_full_road():
         for n in range(1, 501)
     ]
     call("farms/add_many", road_id=road_id, list=farms)
-    for stop in call("roads/one", id=road_id)["outlook"]["stops"][:200]:
+    return road_id, call("roads/one", id=road_id)["outlook"]["stops"]
+
+
+def sign(road_id, stops):
+    for stop in stops:
         seen = {"road_id": road_id, "farm_id": stop["id"], "answer": "not_asked", "answer_id": ""}
         call("visits/record", seen=seen, outcome="signed", note="n" * 500)
+
+
+def check_full_road():
+    road_id, stops = add_full_road("Long Road")
+    sign(road_id, stops[:200])
 
     # The nearest 200 reach mile 40. One more would justify 80.4 miles, which takes in 202 farms.
     started = time.monotonic()
@@ -60,12 +68,27 @@ def check_full_road():
     print(f"Reading and approving the road took {time.monotonic() - started:.2f} seconds.")
 
 
+def check_shortfalls():
+    road_id, stops = add_full_road("Lonely Road")
+    sign(road_id, stops[-1:])
+    assert call("households/on_road", road_id=road_id)[-1]["prospect"] == {"short_by": 249}
+
+    # Mile 100 takes 250 signups, so with the farthest 249, one more yes would reach them all.
+    sign(road_id, stops[-249:-1])
+    started = time.monotonic()
+    households = call("households/on_road", road_id=road_id)
+    assert [home["prospect"] for home in households[-249:]] == [{"short_by": 1}] * 249
+    print(f"Listing 249 households that are short took {time.monotonic() - started:.2f} seconds.")
+
+
 with tempfile.TemporaryDirectory() as folder:
     settings = {"ADMIN_EMAIL": MANAGER["email"], "ADMIN_PASSWORD": MANAGER["password"]}
     server = subprocess.Popen([os.environ["PROGRAM"]], cwd=folder, env={**os.environ, **settings})
     try:
         wait_until_serving()
+        call("account/sign_in", **MANAGER)
         check_full_road()
+        check_shortfalls()
     finally:
         server.terminate()
         server.wait()

@@ -16,6 +16,7 @@ pub fn prospect(of_farm: Prospect) -> Text {
     :approved => "Approved to build"
     :within_reach => "Within reach"
     :short_by(count) => "{count.with_noun("signup", "signups")} short"
+    :too_few_undecided => "Too few undecided farms"
     :would_carry_to(miles) => "A yes reaches mile {miles}"
     :passed_by => "The line would pass it"
     :out_of_reach => "Beyond reach"
