@@ -14,7 +14,7 @@ To check it, run `stet prove --thorough` and `stet test --thorough --scripts`. A
 ## Reading it
 NOTES.md has the rules.
 
-- share/ has the arithmetic: reach.stet, then outlook.stet and stretch.stet.
+- share/ has the arithmetic: reach.stet, then outlook.stet and stretch.stet. The lemmas behind "signups short" are in share/proofs/.
 - src/ is the server. book.stet has the saved rows, state.stet lists the rules that every change has to pass, and access.stet says who may do what.
 - site/ is the page, which starts in site/src/app.stet.
 
@@ -22,6 +22,8 @@ NOTES.md has the rules.
 **Proved,** for any farms and rate that the arithmetic is given:
 - The reach is the farthest signed farm where the signups up to it meet the rate over the whole distance. It's never more cable than all the road's signups could justify.
 - The test for "one yes away" passes a farm exactly when it's undecided and its yes would meet the rate at a signed farm past a given point. It never promises more line than that yes would justify.
+- When a household is N signups short, yeses from the road's nearest N undecided farms would bring the line to it, and no smaller choice of undecided farms would. A signed household beyond the reach and what's approved gets "Too few undecided farms" exactly when no choice of them would.
+- A household is 1 signup short exactly when it's a neighbor of a starred farm.
 - The next stretch runs from the approved mile that it's given to the reach.
 - The check before an approval passes exactly when the stretch that was shown, with its signups, equals the current one.
 
@@ -32,7 +34,7 @@ NOTES.md has the rules.
 
 **Checked on every save,** but not proved: an approval is for just the stretch that the book justifies at that moment, approved stretches run end to end from mile 0, an approved road isn't removed, and no farm is entered twice or outlasts its road.
 
-**Only tested:** reading a road's farms and approvals from the store for the arithmetic, that approving calls its check, the lists of starred farms and their neighbors, that an answer isn't saved over one that wasn't seen, that strangers and people who have left see nothing, and everything on the page. The compiler checks that phone numbers, addresses and notes are opened only by the rules and by one function, which needs a signed-in user. The tests also cover races, lost replies, crashes and a road of 500 farms.
+**Only tested:** reading a road's farms and approvals from the store for the arithmetic, that approving calls its check, the list of starred farms and which of them each neighbor is named for, that an answer isn't saved over one that wasn't seen, that strangers and people who have left see nothing, and everything on the page. The compiler checks that phone numbers, addresses and notes are opened only by the rules and by one function, which needs a signed-in user. The tests also cover races, lost replies, crashes and a road of 500 farms.
 
 ## Stet's parts
 The page uses the starter's look, data_table, zoomable, dialog, menus, toasts, icons and avatar. There's no part for charts, so the roads are drawn by hand. It leaves out tooltips, since a farm's details have to work by touch and are in its sheet; tabs and panes, since the drawing and its lists are read together on one page; and combobox and shortcuts, since the tables have their own search and no list of choices is long.

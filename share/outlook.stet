@@ -4,6 +4,8 @@ import ./answers { Answer }
 import ./reach
 import ./units { Distance, Miles, Rate }
 
+part proofs/outlook
+
 // A farm, as a place on its road.
 pub data Stop { key id: Text, name: Text, miles: Distance, answer: Answer, answer_id: Text = "" }
 
@@ -102,6 +104,9 @@ pub type Prospect =
   | out_of_reach
 
 pub fn Outlook.prospect(self, stop: Stop) -> Prospect {
+  claim (result is :short_by(_) | :too_few_undecided)
+    == (stop.answer == :signed and stop.miles > @reach and stop.miles > @approved_to)
+
   if not stop.is_signed() {
     if @opening_for(stop.id) is some(opening) { return :would_carry_to(opening.reach) }
     return if stop.miles <= @line_end() { :passed_by } else { :out_of_reach }
@@ -115,8 +120,14 @@ pub fn Outlook.prospect(self, stop: Stop) -> Prospect {
 // The line may end at any farm from this point on, if there are enough undecided farms on the way
 // to make up what's missing there. A cluster can make a farther end take fewer yeses.
 fn Outlook.fewest_yeses_to(self, point: Distance) -> Int? {
+  claim is_least_missing(result, @stops, @rate, point, @stops.size)
+
   var signups = 0, undecided = 0, fewest: Int? = none
-  for end in @stops {
+  for passed, end in @stops {
+    invariant signups == @stops[..passed].count(stop => stop.answer == :signed)
+    invariant undecided == @stops[..passed].count(stop => stop.answer is :thinking | :not_asked)
+    invariant is_least_missing(fewest, @stops, @rate, point, passed)
+
     if end.is_signed() { signups += 1 }
     if end.answer.is_undecided { undecided += 1 }
     if end.miles < point { continue }
@@ -128,6 +139,10 @@ fn Outlook.fewest_yeses_to(self, point: Distance) -> Int? {
 }
 
 spec fn undecided_distances(stops: [Stop]) -> [Distance] {
+  claim every point: Miles {
+    result.count(miles => miles <= point) == undecided_up_to(stops, point)
+  }
+
   stops.filter(stop => stop.answer is :thinking | :not_asked).map(stop => stop.miles)
 }
 
@@ -145,6 +160,11 @@ pub proof fn that_many_yeses_do(rate: Rate, farms: [Stop], approved_to: Miles, h
   claim if today.prospect(home) is :short_by(count) {
     1 <= count <= undecided.size
       and gets_to(signed_distances(farms) + undecided[..count], rate, home.miles)
+  }
+
+  stops_are_the_farms(rate, farms, approved_to)
+  if today.prospect(home) is :short_by(count) {
+    nearest_yeses_do(today, signed_distances(farms), home.miles, count)
   }
 }
 
@@ -166,6 +186,15 @@ pub proof fn no_fewer_yeses_do(
   claim if home.miles > today.reach and home.miles > approved_to {
     today.prospect(home) is :short_by(count) and count <= yeses.size
   }
+
+  stops_are_the_farms(rate, farms, approved_to)
+  prove every point: Miles {
+    yeses.count(miles => miles <= point) <= undecided_up_to(farms, point)
+  } by {
+    prove (yeses + others).count(miles => miles <= point) == undecided_up_to(farms, point)
+  }
+
+  no_choice_takes_fewer(today, signed_distances(farms), home, yeses)
 }
 
 // A household is 1 signup short exactly when it's named as a neighbor of a starred farm.
@@ -175,4 +204,15 @@ pub proof fn one_short_is_a_neighbor(rate: Rate, farms: [Stop], approved_to: Mil
   spec today = Outlook(rate, farms, approved_to)
   claim (today.prospect(home) == :short_by(1))
     == any opening in today.openings { today.neighbors(opening).has(home) }
+
+  stops_are_the_farms(rate, farms, approved_to)
+  prove every opening in today.openings {
+    today.neighbors(opening).has(home)
+      == (home.is_signed() and today.line_end() < home.miles <= opening.reach)
+  }
+
+  if home.is_signed() and home.miles > today.line_end() {
+    one_short_takes_one_farm(rate, farms, approved_to, home)
+    some_opening_gets_to(rate, farms, approved_to, home.miles)
+  }
 }

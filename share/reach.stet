@@ -49,7 +49,7 @@ pub fn farthest(signed: [Distance], rate: Rate) -> Miles {
 
 // In order of distance, the farms up to a point are the first ones, so a position gives their
 // count.
-proof fn counted_come_first(outward: [Distance], point: Miles) {
+pub proof fn counted_come_first(outward: [Distance], point: Miles) {
   require every i in 0..outward.size {
     every j in i..outward.size { outward[i] <= outward[j] }
   }

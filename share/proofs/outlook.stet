@@ -1,0 +1,231 @@
+// Why one pass over a road's farms finds the fewest yeses. The claims are in ../outlook.stet.
+part of outlook
+
+spec fn is_nearest_first(stops: [Stop]) -> Bool {
+  every i in 0..stops.size {
+    every j in i..stops.size { stops[i].miles <= stops[j].miles }
+  }
+}
+
+spec fn signed_up_to(stops: [Stop], point: Miles) -> Int {
+  stops.count(stop => stop.answer == :signed and stop.miles <= point)
+}
+
+spec fn undecided_up_to(stops: [Stop], point: Miles) -> Int {
+  stops.count(stop => stop.answer is :thinking | :not_asked and stop.miles <= point)
+}
+
+// The signups that a line ending at this stop lacks, counting the stops up to it in the list.
+spec fn missing_at(stops: [Stop], rate: Rate, end: Int) -> Int {
+  reach.signups_needed(rate, stops[end].miles)
+    - stops[..end + 1].count(stop => stop.answer == :signed)
+}
+
+spec fn can_end_at(stops: [Stop], rate: Rate, point: Distance, end: Int) -> Bool {
+  stops[end].miles >= point
+    and missing_at(stops, rate, end)
+      <= stops[..end + 1].count(stop => stop.answer is :thinking | :not_asked)
+}
+
+// Whether `fewest` is the least that's missing at any of the first stops where the line can end.
+spec fn is_least_missing(
+  fewest: Int?,
+  stops: [Stop],
+  rate: Rate,
+  point: Distance,
+  passed: Int,
+) -> Bool {
+  (every end in 0..passed {
+    if can_end_at(stops, rate, point, end) {
+      fewest is some(count) and count <= missing_at(stops, rate, end)
+    }
+  })
+    and (if fewest is some(count) {
+      any end in 0..passed {
+        can_end_at(stops, rate, point, end) and count == missing_at(stops, rate, end)
+      }
+    } else {
+      true
+    })
+}
+
+// The stops up to one in the list are among those up to its distance. Others may share its gate.
+proof fn listed_are_counted(stops: [Stop], listed: Int, point: Miles) {
+  require 0 <= listed <= stops.size, every i in 0..listed { stops[i].miles <= point }
+
+  claim stops[..listed].count(stop => stop.answer == :signed) <= signed_up_to(stops, point)
+  claim stops[..listed].count(stop => stop.answer is :thinking | :not_asked)
+    <= undecided_up_to(stops, point)
+
+  if stops.size > 0 {
+    listed_are_counted(stops[..stops.size - 1], min(listed, stops.size - 1), point)
+  }
+}
+
+// The stops up to a distance are the first ones in the list.
+proof fn counted_are_listed(stops: [Stop], point: Miles) {
+  require is_nearest_first(stops)
+
+  spec listed = stops.count(stop => stop.miles <= point)
+  claim every i, stop in stops { (stop.miles <= point) == (i < listed) }
+  claim stops[..listed].count(stop => stop.answer == :signed) == signed_up_to(stops, point)
+  claim stops[..listed].count(stop => stop.answer is :thinking | :not_asked)
+    == undecided_up_to(stops, point)
+
+  if stops.size > 0 { counted_are_listed(stops[..stops.size - 1], point) }
+}
+
+proof fn no_end_takes_fewer(today: Outlook, home: Stop, end: Distance, yeses: Int) {
+  require is_nearest_first(today.stops), today.stops.has(home), home.miles <= end
+  require yeses <= undecided_up_to(today.stops, end)
+  require (signed_up_to(today.stops, end) + yeses) * 100 * 100 >= today.rate.units * end.units
+
+  claim today.fewest_yeses_to(home.miles) is some(count) and count <= yeses
+
+  counted_are_listed(today.stops, end)
+  spec last = today.stops.count(stop => stop.miles <= end) - 1
+  prove last >= 0 and home.miles <= today.stops[last].miles <= end
+  prove today.rate.units * today.stops[last].miles.units <= today.rate.units * end.units
+  prove missing_at(today.stops, today.rate, last) <= yeses
+  prove can_end_at(today.stops, today.rate, home.miles, last)
+}
+
+// If the rate is met at some point, it's met at the last signed farm before that.
+proof fn last_signed_meets_rate(signed: [Distance], rate: Rate, home: Distance, end: Distance) {
+  require signed.has(home), home <= end, reach.meets_rate(signed, rate, end)
+
+  claim gets_to(signed, rate, home)
+
+  if not signed.has(end) {
+    spec nearer = Distance(end - 0.01)
+    count_same(signed, miles => miles <= nearer, miles => miles <= end)
+    last_signed_meets_rate(signed, rate, home, nearer)
+  }
+}
+
+proof fn undecided_are_nearest_first(stops: [Stop]) {
+  require is_nearest_first(stops)
+
+  spec undecided = undecided_distances(stops)
+  claim every i in 0..undecided.size {
+    every j in i..undecided.size { undecided[i] <= undecided[j] }
+  }
+}
+
+proof fn nearest_yeses_do(today: Outlook, signed: [Distance], home: Distance, count: Int) {
+  require is_nearest_first(today.stops), today.fewest_yeses_to(home) == count
+  require every point: Miles {
+    signed.count(miles => miles <= point) == signed_up_to(today.stops, point)
+  }
+
+  require signed.has(home), not gets_to(signed, today.rate, home)
+
+  spec undecided = undecided_distances(today.stops)
+  claim 1 <= count <= undecided.size and gets_to(signed + undecided[..count], today.rate, home)
+
+  undecided_are_nearest_first(today.stops)
+  prove every i, end in today.stops {
+    if can_end_at(today.stops, today.rate, home, i)
+        and count == missing_at(today.stops, today.rate, i) {
+      1 <= count <= undecided.size and gets_to(signed + undecided[..count], today.rate, home)
+    }
+  } by {
+    listed_are_counted(today.stops, i + 1, end.miles)
+    if count <= 0 { last_signed_meets_rate(signed, today.rate, home, end.miles) }
+    reach.counted_come_first(undecided, end.miles)
+    prove 1 <= count <= undecided.count(miles => miles <= end.miles)
+    prove undecided[..count].count(miles => miles <= end.miles) == count
+    last_signed_meets_rate(signed + undecided[..count], today.rate, home, end.miles)
+  }
+}
+
+proof fn stops_are_the_farms(rate: Rate, farms: [Stop], approved_to: Miles) {
+  spec stops = Outlook(rate, farms, approved_to).stops
+  claim is_nearest_first(stops) and is_permutation(stops, farms)
+  claim every point: Miles { signed_up_to(stops, point) == signed_up_to(farms, point) }
+  claim every point: Miles {
+    undecided_up_to(stops, point) == undecided_up_to(farms, point)
+  }
+}
+
+// A farm's opening gets to a point past the line just when that farm's yes would.
+proof fn opening_gets_to(
+  farm: Stop,
+  signed: [Distance],
+  rate: Rate,
+  line_end: Miles,
+  point: Distance,
+) {
+  require point > line_end
+
+  claim (opening_at(farm, signed, rate, line_end) is some(opening) and opening.reach >= point)
+    == (farm.answer is :thinking | :not_asked and gets_to(signed + [farm.miles], rate, point))
+}
+
+proof fn some_opening_gets_to(rate: Rate, farms: [Stop], approved_to: Miles, point: Distance) {
+  spec today = Outlook(rate, farms, approved_to)
+  spec signed = signed_distances(farms)
+
+  require point > today.line_end()
+
+  claim (any opening in today.openings { opening.reach >= point }) == any farm in today.stops {
+    farm.answer is :thinking | :not_asked and gets_to(signed + [farm.miles], rate, point)
+  }
+
+  prove every farm in today.stops {
+    (opening_at(farm, signed, rate, today.line_end()) is some(opening) and opening.reach >= point)
+      == (farm.answer is :thinking | :not_asked and gets_to(signed + [farm.miles], rate, point))
+  } by {
+    opening_gets_to(farm, signed, rate, today.line_end(), point)
+  }
+}
+
+proof fn one_short_takes_one_farm(rate: Rate, farms: [Stop], approved_to: Miles, home: Stop) {
+  spec today = Outlook(rate, farms, approved_to)
+  spec signed = signed_distances(farms)
+
+  require farms.has(home), home.answer == :signed, home.miles > today.line_end()
+
+  claim (today.prospect(home) == :short_by(1)) == any farm in today.stops {
+    farm.answer is :thinking | :not_asked and gets_to(signed + [farm.miles], rate, home.miles)
+  }
+
+  stops_are_the_farms(rate, farms, approved_to)
+  that_many_yeses_do(rate, farms, approved_to, home)
+  if today.prospect(home) == :short_by(1) {
+    spec nearest = today.stops.filter(stop => stop.answer is :thinking | :not_asked)[0]
+    prove undecided_distances(today.stops)[..1] == [nearest.miles]
+    prove today.stops.has(nearest) and gets_to(signed + [nearest.miles], rate, home.miles)
+  } else {
+    prove every farm in today.stops {
+      if farm.answer is :thinking | :not_asked {
+        not gets_to(signed + [farm.miles], rate, home.miles)
+      }
+    } by {
+      no_choice_takes_fewer(today, signed, home, [farm.miles])
+    }
+  }
+}
+
+proof fn no_choice_takes_fewer(today: Outlook, signed: [Distance], home: Stop, yeses: [Distance]) {
+  require is_nearest_first(today.stops), today.stops.has(home)
+  require every point: Miles {
+    signed.count(miles => miles <= point) == signed_up_to(today.stops, point)
+  }
+
+  require every point: Miles {
+    yeses.count(miles => miles <= point) <= undecided_up_to(today.stops, point)
+  }
+
+  claim if gets_to(signed + yeses, today.rate, home.miles) {
+    today.fewest_yeses_to(home.miles) is some(count) and count <= yeses.size
+  }
+
+  prove every end in signed + yeses {
+    if end >= home.miles and reach.meets_rate(signed + yeses, today.rate, end) {
+      today.fewest_yeses_to(home.miles) is some(count) and count <= yeses.size
+    }
+  } by {
+    no_end_takes_fewer(today, home, end, yeses.count(miles => miles <= end))
+  }
+}
