@@ -126,6 +126,8 @@ fn Outlook.fewest_yeses_to(self, point: Distance) -> Int? {
   for passed, end in @stops {
     invariant signups == @stops[..passed].count(stop => stop.answer == :signed)
     invariant undecided == @stops[..passed].count(stop => stop.answer is :thinking | :not_asked)
+
+    // Of the ends so far that enough yeses could pay for, it's the one that takes the fewest.
     invariant is_least_missing(fewest, @stops, @rate, point, passed)
 
     if end.is_signed() { signups += 1 }
@@ -188,12 +190,6 @@ pub proof fn no_fewer_yeses_do(
   }
 
   stops_are_the_farms(rate, farms, approved_to)
-  prove every point: Miles {
-    yeses.count(miles => miles <= point) <= undecided_up_to(farms, point)
-  } by {
-    prove (yeses + others).count(miles => miles <= point) == undecided_up_to(farms, point)
-  }
-
   no_choice_takes_fewer(today, signed_distances(farms), home, yeses)
 }
 
@@ -205,7 +201,6 @@ pub proof fn one_short_is_a_neighbor(rate: Rate, farms: [Stop], approved_to: Mil
   claim (today.prospect(home) == :short_by(1))
     == any opening in today.openings { today.neighbors(opening).has(home) }
 
-  stops_are_the_farms(rate, farms, approved_to)
   prove every opening in today.openings {
     today.neighbors(opening).has(home)
       == (home.is_signed() and today.line_end() < home.miles <= opening.reach)

@@ -85,9 +85,6 @@ proof fn no_end_takes_fewer(today: Outlook, home: Stop, end: Distance, yeses: In
   counted_are_listed(today.stops, end)
   spec last = today.stops.count(stop => stop.miles <= end) - 1
   prove last >= 0 and home.miles <= today.stops[last].miles <= end
-  prove today.rate.units * today.stops[last].miles.units <= today.rate.units * end.units
-  prove missing_at(today.stops, today.rate, last) <= yeses
-  prove can_end_at(today.stops, today.rate, home.miles, last)
 }
 
 // If the rate is met at some point, it's met at the last signed farm before that.
@@ -98,7 +95,6 @@ proof fn last_signed_meets_rate(signed: [Distance], rate: Rate, home: Distance, 
 
   if not signed.has(end) {
     spec nearer = Distance(end - 0.01)
-    count_same(signed, miles => miles <= nearer, miles => miles <= end)
     last_signed_meets_rate(signed, rate, home, nearer)
   }
 }
@@ -133,7 +129,6 @@ proof fn nearest_yeses_do(today: Outlook, signed: [Distance], home: Distance, co
     listed_are_counted(today.stops, i + 1, end.miles)
     if count <= 0 { last_signed_meets_rate(signed, today.rate, home, end.miles) }
     reach.counted_come_first(undecided, end.miles)
-    prove 1 <= count <= undecided.count(miles => miles <= end.miles)
     prove undecided[..count].count(miles => miles <= end.miles) == count
     last_signed_meets_rate(signed + undecided[..count], today.rate, home, end.miles)
   }
@@ -146,20 +141,6 @@ proof fn stops_are_the_farms(rate: Rate, farms: [Stop], approved_to: Miles) {
   claim every point: Miles {
     undecided_up_to(stops, point) == undecided_up_to(farms, point)
   }
-}
-
-// A farm's opening gets to a point past the line just when that farm's yes would.
-proof fn opening_gets_to(
-  farm: Stop,
-  signed: [Distance],
-  rate: Rate,
-  line_end: Miles,
-  point: Distance,
-) {
-  require point > line_end
-
-  claim (opening_at(farm, signed, rate, line_end) is some(opening) and opening.reach >= point)
-    == (farm.answer is :thinking | :not_asked and gets_to(signed + [farm.miles], rate, point))
 }
 
 proof fn some_opening_gets_to(rate: Rate, farms: [Stop], approved_to: Miles, point: Distance) {
@@ -175,8 +156,6 @@ proof fn some_opening_gets_to(rate: Rate, farms: [Stop], approved_to: Miles, poi
   prove every farm in today.stops {
     (opening_at(farm, signed, rate, today.line_end()) is some(opening) and opening.reach >= point)
       == (farm.answer is :thinking | :not_asked and gets_to(signed + [farm.miles], rate, point))
-  } by {
-    opening_gets_to(farm, signed, rate, today.line_end(), point)
   }
 }
 
@@ -195,7 +174,6 @@ proof fn one_short_takes_one_farm(rate: Rate, farms: [Stop], approved_to: Miles,
   if today.prospect(home) == :short_by(1) {
     spec nearest = today.stops.filter(stop => stop.answer is :thinking | :not_asked)[0]
     prove undecided_distances(today.stops)[..1] == [nearest.miles]
-    prove today.stops.has(nearest) and gets_to(signed + [nearest.miles], rate, home.miles)
   } else {
     prove every farm in today.stops {
       if farm.answer is :thinking | :not_asked {
