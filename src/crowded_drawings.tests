@@ -1,0 +1,62 @@
+// These measure the drawing, so they run in Chromium.
+import test_tabs { BoundingBox, BrowserTab, css }
+import server/scenarios
+import ../share/units { Hundredths }
+import ./account { signed_in }
+import ./fixtures { TestRoad, sample_road }
+import ./main { play }
+
+with scenarios, test_tabs
+
+fn opened(road: TestRoad) -> BrowserTab {
+  tab = road.manager.open_tab(road.address())
+  tab.resize(1280, 900)
+  tab
+}
+
+fn is_inside(box: BoundingBox, frame: BoundingBox) -> Bool {
+  frame.x <= box.x
+    and box.x + box.width <= frame.x + frame.width
+    and frame.y <= box.y
+    and box.y + box.height <= frame.y + frame.height
+}
+
+// Returns those of the drawing's parts that are wholly within its frame.
+fn in_view(tab: BrowserTab, selector: Str) -> List<BoundingBox> {
+  frame = tab.bounding_box(css(".zoomable-frame"))
+  tab.bounding_boxes(css(selector)).filter(box => is_inside(box, frame))
+}
+
+// On a road with few farms, a line of the drawing's smallest type is about 14 pixels tall.
+fn expect_readable(tab: BrowserTab) {
+  for box in tab.bounding_boxes(css(".road-map text")) { expect 13.0 <= box.height <= 20.0 }
+  expect in_view(tab, ".milepost").size >= 2
+}
+
+fn paste_sixty_farms(tab: BrowserTab) {
+  lines = List.filled_by(60, i => "Newcomer {i + 1}, {Hundredths.units(5 + i * 1195 / 59)}")
+  tab.click("More for this road")
+  tab.click("Paste a list of farms")
+  tab.type("Farms", lines.join("\n"))
+  tab.click("Add farms")
+}
+
+test "74 farms on 12 miles open at a readable size, with the whole road one click away" {
+  set_time_limit(120s)
+  play(() => {
+    tab = opened(sample_road(signed_in("manager"), "Prairie Creek Road"))
+    olson = css(".farm text", text: "Olson")
+    before = tab.bounding_box(olson)
+    expect_readable(tab)
+
+    paste_sixty_farms(tab)
+    if each(false, true) { tab.reload() }
+    expect 0.95 <= tab.bounding_box(olson).width / before.width <= 1.05
+    expect_readable(tab)
+    expect tab.texts(css(".reached .flag")) == ["Reach today: mile 1.30"]
+    expect in_view(tab, ".reached .flag").size == 1
+
+    tab.click("Show all")
+    expect in_view(tab, ".farm").size == 74
+  })
+}
