@@ -1,9 +1,9 @@
 // These measure the drawing, so they run in Chromium.
 import test_tabs { BoundingBox, BrowserTab, css }
 import server/scenarios
-import ../share/units { Hundredths }
+import ../share/units { Distance, Hundredths }
 import ./account { signed_in }
-import ./fixtures { TestRoad, sample_road }
+import ./fixtures { TestRoad, road_with, sample_road }
 import ./main { play }
 
 with scenarios, test_tabs
@@ -58,5 +58,30 @@ test "74 farms on 12 miles open at a readable size, with the whole road one clic
 
     tab.click("Show all")
     expect in_view(tab, ".farm").size == 74
+  })
+}
+
+// The farms are evenly spaced, and the rate is so low that the line reaches any farm that signs.
+fn even_road(farms: Int, miles: Int) -> TestRoad {
+  places = List.filled_by(farms, i => {
+    ("Farm {i + 1}", Distance(Hundredths.units(((i + 1) * miles * 100).ceil_div(farms))))
+  })
+
+  road_with(signed_in("manager"), 0.01, places)
+}
+
+test "a road of any size opens readable, wherever its line ends" {
+  set_time_limit(240s)
+  (farms, miles) = each((4, 100), (45, 1), (150, 12), (500, 100))
+  last_signed = each(0, farms / 2, farms)
+  play(() => {
+    road = even_road(farms, miles)
+    if last_signed > 0 { road.record("Farm {last_signed}", :signed) }
+    tab = opened(road)
+    expect_readable(tab)
+    expect in_view(tab, ".reached .flag, .reached .pole").size == 2
+
+    if farms > 4 { tab.click("Show all") }
+    expect in_view(tab, ".farm").size == farms
   })
 }
