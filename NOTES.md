@@ -46,3 +46,5 @@ Approvals:
 - Removing a farm removes its visits, and removing a road removes its farms. A road can't be removed while it has an approval that stands.
 - A pasted list of farms goes in whole, or not at all.
 - Withdrawing an approval takes a reason, and the stretch can then be approved again.
+- A road's drawing opens at a readable size however many farms it has, with the end of the line in view. That's the reach, or the end of what's approved if that's farther. "Show all" shows the whole road.
+- The drawing stays readable as farms are added, unless someone has zoomed or dragged it. Their view is then left alone.

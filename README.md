@@ -3,7 +3,7 @@
 A telephone cooperative's signup book. The manager enters roads, farms and the signups that each mile needs, and canvassers record what each household says. The app draws how far the fiber can reach today, and stars the undecided farms whose one yes would carry it farther, with the neighbors who would benefit. The manager then approves each stretch.
 
 ## Starting it
-It's written in Stet, and its tests and `stet run --watch` need Node 22.15 or later.
+It's written in Stet, and its tests and `stet run --watch` need Node 22.15 or later. The tests that measure the drawing need Chromium too.
 
     ADMIN_EMAIL=you@example.com ADMIN_PASSWORD='a long password' stet run --watch
 

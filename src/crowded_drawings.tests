@@ -37,7 +37,7 @@ fn paste_sixty_farms(tab: BrowserTab) {
   lines = List.filled_by(60, i => "Newcomer {i + 1}, {Hundredths.units(5 + i * 1195 / 59)}")
   tab.click("More for this road")
   tab.click("Paste a list of farms")
-  tab.type("Farms", lines.join("\n"))
+  tab.paste("Farms", lines.join("\n"))
   tab.click("Add farms")
 }
 
@@ -83,5 +83,40 @@ test "a road of any size opens readable, wherever its line ends" {
 
     if farms > 4 { tab.click("Show all") }
     expect in_view(tab, ".farm").size == farms
+  })
+}
+
+test "if more is approved than is reached, the drawing opens at the end of what's approved" {
+  set_time_limit(120s)
+  play(() => {
+    road = even_road(150, 12)
+    road.record("Farm 100", :signed)
+    road.approve()
+    road.record("Farm 100", :declined)
+    expect in_view(opened(road), ".farm.declined").size == 1
+  })
+}
+
+test "a view that someone has chosen stays as farms are added" {
+  set_time_limit(120s)
+  play(() => {
+    tab = opened(even_road(45, 12))
+    is_chosen = each(false, true)
+    if is_chosen { tab.click("Show all") }
+    paste_sixty_farms(tab)
+    if is_chosen { expect in_view(tab, ".farm").size == 105 } else { expect_readable(tab) }
+  })
+}
+
+test "a farm outside the frame comes into view when the keyboard gets to it" {
+  set_time_limit(120s)
+  play(() => {
+    tab = opened(even_road(74, 12))
+    tab.focus("Zoom in")
+    tab.press("shift+tab")
+    expect tab.texts(css(".farm:focus text")) == ["Farm 74"]
+    expect in_view(tab, ".farm:focus").size == 1
+    tab.click("Show all")
+    expect in_view(tab, ".farm").size == 74
   })
 }

@@ -4,7 +4,7 @@ import ../../share/units { Hundredths, Miles }
 
 // These are in the drawing's own units, which are about a pixel each.
 const margin = 72
-const least_width = 1144
+pub const frame_width = 1144  // how much can be seen at once, at a readable size
 const width_per_farm = 32
 const letter_width = 8
 const row_height = 58
@@ -20,7 +20,7 @@ pub data Plot { stop: Stop, label: Text, x: Int, row: Int }
 pub type Plan { pub readonly width: Int, length: Int, pub readonly plots: List<Plot> = [] }
 
 pub fn Plan.new(outlook: Outlook) -> Plan {
-  width = max(least_width, outlook.stops.size * width_per_farm)
+  width = max(frame_width, outlook.stops.size * width_per_farm)
   var plan = Plan { width, length: drawn_length(outlook) }
   var row_ends = Map<Int, Int>()
   for i, stop in outlook.stops {
@@ -63,8 +63,10 @@ pub fn Plan.y(self, plot: Plot) -> Int {
 
 pub fn Plot.is_above(self) -> Bool { @row % 2 == 0 }
 
+// A wider drawing has more of them, so that there are always some in the frame.
 pub fn Plan.mileposts(self) -> List<Miles> {
-  step = [10, 25, 50, 100, 200, 500].first_where(gap => @length / gap <= 10) else 1000
+  most = 10 * @width / frame_width
+  step = [10, 25, 50, 100, 200, 500].first_where(gap => @length / gap <= most) else 1000
   List.filled_by(@length / step + 1, i => Miles(Hundredths.units(i * step)))
 }
 

@@ -1,22 +1,28 @@
 // The drawing of a road, with its farms and its cable.
 import locale
 import router
-import extra/zoomable { Zoomable }
+import extra/zoomable { Zoom, Zoomable }
 import ../../share/answers { Answer }
 import ../../share/outlook { Opening, Outlook }
 import ../../share/units { Miles }
 import ../../src/roads { ShownRoad }
-import ./map_plan { Plan, Plot, shoulder }
+import ./map_plan { Plan, Plot, frame_width, shoulder }
 
 // `spotlight` is the opening whose yes is being previewed. `on.spot` asks for another, by farm id.
 pub view RoadMap(road: ShownRoad, spotlight: Opening?, on.spot: Text) {
+  var tabbed_to: Miles? = none
   live plan = Plan(road.outlook)
   live neighbors = spotlight.map(opening => road.outlook.neighbors(opening)) else []
 
   fn open(farm_id: Str) { router.push("/roads/{road.id}/farms/{farm_id}") }
 
   <figure class="road-map">
-    <Zoomable label="Drawing of {road.details.name}" most={max(4.0, F64(@plan.width) / 400.0)}>
+    <Frame
+      label="Drawing of {road.details.name}"
+      plan={@plan}
+      line_end={road.outlook.line_end()}
+      tabbed_to={@tabbed_to}
+    >
       <svg viewBox="0 0 {@plan.width} {@plan.height()}" width={@plan.width}>
         <Countryside plan={@plan}/>
         <Cables plan={@plan} outlook={road.outlook} spotlight={spotlight}/>
@@ -33,14 +39,55 @@ pub view RoadMap(road: ShownRoad, spotlight: Opening?, on.spot: Text) {
             on.pointerenter={if is_opening { on.spot(plot.stop.id) }}
             on.click={open(plot.stop.id)}
             on.keydown.enter={open(plot.stop.id)}
+            on.keyup={if event.key == "Tab" { @tabbed_to = plot.stop.miles }}
           >
             <Farmstead plot={plot} is_opening={is_opening}/>
           </g>
         }
       </svg>
-    </Zoomable>
+    </Frame>
     <Legend/>
   </figure>
+}
+
+// The drawing opens at a readable size, round the end of the line. The frame is as tall as the
+// drawing is at that size, so a crowded road is cut off only at the sides.
+view Frame(label: Str, plan: Plan, line_end: Miles, tabbed_to: Miles?, children: view()) {
+  var zoom = readable_zoom(plan, line_end)
+  var offered = readable_zoom(plan, line_end)
+
+  // Adding or removing farms changes the drawing's width, and so the scale that can be read. But a
+  // view that someone has chosen is left alone.
+  task stay_readable {
+    restart on plan.width
+
+    readable = readable_zoom(plan, line_end)
+    if @zoom == @offered { @zoom = readable }
+    @offered = readable
+  }
+
+  task follow_keyboard {
+    restart on tabbed_to
+
+    if tabbed_to is some(point) { @zoom = centered(plan, point, @zoom.scale, @zoom.y) }
+  }
+
+  <div style.aspect-ratio="{frame_width} / {plan.height()}">
+    <Zoomable label={label} zoom={edit @zoom} most={max(4.0, F64(plan.width) / 400.0)} fills={true}>
+      children()
+    </Zoomable>
+  </div>
+}
+
+fn readable_zoom(plan: Plan, line_end: Miles) -> Zoom {
+  centered(plan, line_end, scale: F64(plan.width) / F64(frame_width), y: 0.5)
+}
+
+// Puts a point as near to the middle of the frame as the ends of the drawing allow.
+fn centered(plan: Plan, point: Miles, scale: F64, y: F64) -> Zoom {
+  half_frame = 0.5 / scale
+  x = F64(plan.x(point)) / F64(plan.width)
+  Zoom(scale, x.clamp(half_frame, 1.0 - half_frame), y)
 }
 
 view Countryside(plan: Plan) {
