@@ -1,5 +1,5 @@
 // A length of new cable, with all that a manager's approval of it rests on.
-import ./outlook { Outlook }
+import ./outlook { Outlook, Stop }
 import ./units { Distance, Miles, Rate }
 
 pub data Signup { key farm_id: Text, name: Text, miles: Distance, answer_id: Text }
@@ -12,8 +12,10 @@ pub data Stretch { from: Miles, to: Miles, rate: Rate, signups: List<Signup> }
 pub fn next(outlook: Outlook) -> Stretch? {
   claim (result is none) == (outlook.reach <= outlook.approved_to)
   claim if result is some(found) {
-    found.from == outlook.approved_to and found.to == outlook.reach
+    found.from == outlook.approved_to and found.to == outlook.reach and found.rate == outlook.rate
   }
+
+  claim if result is some(found) { found.lists_the_signed(outlook.stops) }
 
   if outlook.reach <= outlook.approved_to { return none }
   signups = outlook.stops
@@ -28,7 +30,42 @@ pub fn next(outlook: Outlook) -> Stretch? {
   Stretch { from: outlook.approved_to, to: outlook.reach, rate: outlook.rate, signups }
 }
 
+// Whether its signups are the signed farms up to its end, with none left out, added or repeated.
+pub spec fn Stretch.lists_the_signed(self, farms: [Stop]) -> Bool {
+  @signups.size == farms.count(farm => farm.answer == :signed and farm.miles <= @to)
+    and (every farm in farms {
+      if farm.answer == :signed and farm.miles <= @to {
+        any signup in @signups { signup.is_of(farm) }
+      }
+    })
+    and (every signup in @signups {
+      any farm in farms {
+        farm.answer == :signed and farm.miles <= @to and signup.is_of(farm)
+      }
+    })
+}
+
+pub spec fn Signup.is_of(self, farm: Stop) -> Bool {
+  @farm_id == farm.id
+    and @name == farm.name
+    and @miles == farm.miles
+    and @answer_id == farm.answer_id
+}
+
 pub fn Stretch.length(self) -> Miles { @to - @from }
 
 // How many of the signups this stretch serves, leaving out those on earlier ones.
 pub fn Stretch.new_households(self) -> Int { @signups.count(signup => signup.miles > @from) }
+
+// An approval is refused unless the stretch that was shown equals today's. If it does, the rate is
+// as it was, and nobody on the way to its end has signed, backed out, moved or been renamed since.
+pub proof fn an_equal_stretch_hides_no_change(shown: Outlook, today: Outlook, both: Stretch) {
+  require next(shown) == both, next(today) == both
+
+  claim shown.rate == today.rate
+  claim every farm: Stop {
+    if farm.answer == :signed and farm.miles <= both.to {
+      shown.stops.has(farm) == today.stops.has(farm)
+    }
+  }
+}
