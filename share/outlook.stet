@@ -36,6 +36,9 @@ pub fn Outlook.new(rate: Rate, farms: [Stop], approved_to: Miles = 0) -> Outlook
     }
   }
 
+  claim result.rate == rate and result.approved_to == approved_to
+  claim is_permutation(result.stops, farms)
+
   signed = signed_distances(farms)
   today = reach.farthest(signed, rate)
   stops = farms.sorted_by(stop => stop.miles)
@@ -66,6 +69,11 @@ fn opening_at(stop: Stop, signed: [Distance], rate: Rate, line_end: Miles) -> Op
 
   // Nobody is promised more line than their yes would justify.
   claim if result is some(opening) { reach.meets_rate(hoped, rate, opening.reach) }
+  claim if result is some(opening) {
+    opening.stop == stop
+      and opening.reach > line_end
+      and reach.is_the_reach(hoped, rate, opening.reach)
+  }
 
   if not stop.answer.is_undecided { return none }
   farther = reach.farthest(signed + [stop.miles], rate)
@@ -151,6 +159,48 @@ spec fn undecided_distances(stops: [Stop]) -> [Distance] {
 // Whether these signups would bring the reach to a point, or past it.
 spec fn gets_to(signed: [Distance], rate: Rate, point: Distance) -> Bool {
   any miles in signed { miles >= point and reach.meets_rate(signed, rate, miles) }
+}
+
+// Whether a farm is undecided, and its yes alone would carry the line past both the reach and
+// what's approved.
+spec fn is_one_yes_away(farm: Stop, rate: Rate, farms: [Stop], approved_to: Miles) -> Bool {
+  hoped = signed_distances(farms) + [farm.miles]
+  today = Outlook(rate, farms, approved_to)
+  farm.answer is :thinking | :not_asked and any miles in hoped {
+    miles > today.reach and miles > approved_to and reach.meets_rate(hoped, rate, miles)
+  }
+}
+
+// The starred farms are just those whose one yes would carry the line farther, once each.
+pub proof fn stars_are_one_yes_away(rate: Rate, farms: [Stop], approved_to: Miles) {
+  spec openings = Outlook(rate, farms, approved_to).openings
+  claim every farm: Stop {
+    (any opening in openings { opening.stop == farm })
+      == (farms.has(farm) and is_one_yes_away(farm, rate, farms, approved_to))
+  }
+
+  claim openings.size == farms.count(farm => is_one_yes_away(farm, rate, farms, approved_to))
+}
+
+// A starred farm is given the mile that the reach would move to if it signed. Its neighbors are the
+// signed farms that the line doesn't get to now, and would then, once each.
+pub proof fn a_star_tells_what_its_yes_would_do(
+  rate: Rate,
+  farms: [Stop],
+  approved_to: Miles,
+  opening: Opening,
+) {
+  spec today = Outlook(rate, farms, approved_to)
+
+  require today.openings.has(opening)
+
+  spec line_end = max(today.reach, approved_to)
+  claim reach.is_the_reach(signed_distances(farms) + [opening.stop.miles], rate, opening.reach)
+  claim today.gain(opening) > 0 and line_end + today.gain(opening) == opening.reach
+  claim is_permutation(
+    today.neighbors(opening),
+    farms.filter(farm => farm.answer == :signed and line_end < farm.miles <= opening.reach),
+  )
 }
 
 // If a household is shown as N short, the nearest N undecided farms would bring the line to it.

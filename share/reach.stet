@@ -10,6 +10,13 @@ pub spec fn meets_rate(signed: [Distance], rate: Rate, point: Miles) -> Bool {
   signed.count(miles => miles <= point) * 100 * 100 >= rate.units * point.units
 }
 
+// The reach is the farthest signed farm that meets the rate, or mile 0 if none does.
+pub spec fn is_the_reach(signed: [Distance], rate: Rate, point: Miles) -> Bool {
+  (point == 0 or any miles in signed { miles == point })
+    and meets_rate(signed, rate, point)
+    and every miles in signed { miles <= point or not meets_rate(signed, rate, miles) }
+}
+
 // The fewest signups that justify this much cable.
 pub fn signups_needed(rate: Rate, length: Miles) -> Int {
   claim (result - 1) * 100 * 100 < rate.units * length.units <= result * 100 * 100
