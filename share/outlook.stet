@@ -112,6 +112,9 @@ pub type Prospect =
   | out_of_reach
 
 pub fn Outlook.prospect(self, stop: Stop) -> Prospect {
+  claim (result == :approved) == (stop.answer == :signed and stop.miles <= @approved_to)
+  claim (result == :within_reach)
+    == (stop.answer == :signed and @approved_to < stop.miles <= @reach)
   claim (result is :short_by(_) | :too_few_undecided)
     == (stop.answer == :signed and stop.miles > @reach and stop.miles > @approved_to)
 
@@ -201,6 +204,40 @@ pub proof fn a_star_tells_what_its_yes_would_do(
     today.neighbors(opening),
     farms.filter(farm => farm.answer == :signed and line_end < farm.miles <= opening.reach),
   )
+}
+
+pub spec fn have_their_own_ids(farms: [Stop]) -> Bool {
+  every i in 0..farms.size {
+    every j in 0..i { farms[i].id != farms[j].id }
+  }
+}
+
+// A farm that hasn't signed is told how far its yes would carry the line, if that's any farther.
+// Otherwise, it's told whether the line would pass its gate.
+pub proof fn what_an_unsigned_farm_is_told(
+  rate: Rate,
+  farms: [Stop],
+  approved_to: Miles,
+  farm: Stop,
+) {
+  require have_their_own_ids(farms), farms.has(farm), farm.answer != :signed
+
+  spec today = Outlook(rate, farms, approved_to)
+  spec told = today.prospect(farm)
+  claim if is_one_yes_away(farm, rate, farms, approved_to) {
+    told is :would_carry_to(end)
+      and reach.is_the_reach(signed_distances(farms) + [farm.miles], rate, end)
+      and today.opening_for(farm.id) == Opening { stop: farm, reach: end }
+  } else {
+    is_passed = farm.miles <= today.reach or farm.miles <= approved_to
+    today.opening_for(farm.id) is none
+      and told == if is_passed { :passed_by } else { :out_of_reach }
+  }
+
+  // No star sends a canvasser back to a household that has said no.
+  claim if farm.answer == :declined { told is not :would_carry_to(_) }
+
+  an_id_finds_its_opening(rate, farms, approved_to, farm)
 }
 
 // If a household is shown as N short, the nearest N undecided farms would bring the line to it.

@@ -120,3 +120,20 @@ test "the shortfalls are true however six farms answer" {
     expect_true_shortfalls(rate, farms, approved_to: 1.75)
   }
 }
+
+test "each farm's outlook is right at the very end of what's approved, and of the reach" {
+  farms = [
+    at("A", 1, :signed), at("B", 1.01, :signed), at("C", 3, :signed), at("D", 3, :declined),
+    at("E", 3.01, :declined), at("F", 4, :thinking), at("G", 4.01, :not_asked),
+  ]
+
+  today = Outlook(1, farms, approved_to: 1)
+  expect farms.map(farm => today.prospect(farm)) == [
+    :approved, :within_reach, :within_reach, :passed_by, :out_of_reach, :would_carry_to(4),
+    :out_of_reach,
+  ]
+
+  overbuilt = Outlook(1, farms, approved_to: 4)
+  expect farms.map(farm => overbuilt.prospect(farm))
+    == [:approved, :approved, :approved, :passed_by, :passed_by, :passed_by, :out_of_reach]
+}

@@ -1,4 +1,5 @@
-// Why one pass over a road's farms finds the fewest yeses. The claims are in ../outlook.stet.
+// The lemmas behind the claims in ../outlook.stet. Most show why one pass over a road's farms finds
+// the fewest yeses.
 part of outlook
 
 spec fn is_nearest_first(stops: [Stop]) -> Bool {
@@ -206,4 +207,15 @@ proof fn no_choice_takes_fewer(today: Outlook, signed: [Distance], home: Stop, y
   } by {
     no_end_takes_fewer(today, home, end, yeses.count(miles => miles <= end))
   }
+}
+
+proof fn an_id_finds_its_opening(rate: Rate, farms: [Stop], approved_to: Miles, farm: Stop) {
+  require farms.has(farm), every other in farms { other.id != farm.id or other == farm }
+
+  spec today = Outlook(rate, farms, approved_to)
+  spec own = opening_at(farm, signed_distances(farms), rate, today.line_end())
+  claim today.opening_for(farm.id) == own
+
+  prove every opening in today.openings { opening.stop.id != farm.id or own == opening }
+  prove if own is some(opening) { today.openings.has(opening) }
 }
