@@ -49,6 +49,7 @@ export mutation add_many(
     invariant every key: FarmKey {
       (db.farms.row(key)?.answer else :not_asked)
         == ((old db).farms.row(key)?.answer else :not_asked)
+        and (db.farms.row(key)?.answer_id else "") == ((old db).farms.row(key)?.answer_id else "")
     }
 
     insert(edit db, (road_id, tx.new_id()), details)

@@ -26,6 +26,15 @@ pub fn answers_have_visits(before: State, after: State) -> Bool {
   })
 }
 
+// A new `answer_id` would pass for a change of mind, and an old one would hide a real change from
+// someone whose screen is out of date.
+pub fn answers_keep_their_ids(before: State, after: State) -> Bool {
+  after.farms.all_changes(before.farms, (_, old_farm, new_farm) => {
+    farm = new_farm else return true
+    farm.answer != (old_farm?.answer else :not_asked) or farm.answer_id == (old_farm?.answer_id else "")
+  })
+}
+
 // A visit goes only with its farm.
 pub fn visits_are_final(before: State, after: State) -> Bool {
   after.visits.all_changes(before.visits, (key, old_visit, _) => {
@@ -38,6 +47,17 @@ pub fn visits_are_by(user_id: Str, now: Moment, before: State, after: State) -> 
   after.visits.all_changes(before.visits, (_, _, new_visit) => {
     stored = new_visit else return true
     stored.read(private_rows.read_as(user_id))?.at == now
+  })
+}
+
+// An approval can't be added as already withdrawn, which would leave its own name and time untested.
+pub fn decisions_are_by(user_id: Str, now: Moment, before: State, after: State) -> Bool {
+  after.approvals.all_changes(before.approvals, (_, old_approval, new_approval) => {
+    approval = new_approval else return true
+    match approval.withdrawal {
+      none => approval.manager_id == user_id and approval.at == now
+      some(withdrawal) => old_approval is not none and withdrawal.manager_id == user_id and withdrawal.at == now
+    }
   })
 }
 

@@ -100,6 +100,10 @@ pub State is saved_state.Stored {
     kept_answers = tx.keeps_rule("an answer changes only by a visit", has_visits)
     proved require kept_answers
 
+    keeps_ids = rules.answers_keep_their_ids(before, after)
+    kept_ids = tx.keeps_rule("an answer keeps its id until it changes", keeps_ids)
+    proved require kept_ids
+
     kept_visits = tx.keeps_rule("a visit is never rewritten", rules.visits_are_final(before, after))
     proved require kept_visits
 
@@ -111,6 +115,10 @@ pub State is saved_state.Stored {
       and approvals.all_new_values(before.approvals, it => it.manager_id, id => id == tx.user_id)
     kept_deciders = tx.keeps_rule("only a manager can approve or withdraw", may_decide)
     proved require kept_deciders
+
+    is_signed = rules.decisions_are_by(tx.user_id, tx.now, before, after)
+    kept_signed = tx.keeps_rule("a decision says who made it, and when", is_signed)
+    proved require kept_signed
 
     is_justified = rules.approvals_are_justified(before, after)
     tx.guard_rule("an approval is for what the signups justify", is_justified)

@@ -95,6 +95,16 @@ test "an answer changes only by a new visit that gave it" {
   }
 }
 
+test "an answer keeps its id until it changes, and a new farm has none" {
+  expect breaks("keeps its id", :canvasser, db => {
+    put_visit(edit db, "2", "ann", :nobody_home)
+    db.farms.put(ames, Farm { name: "Ames", miles: 1, answer_id: "2" })
+  })
+
+  berg = Farm { name: "Berg", miles: 1, answer_id: "1" }
+  expect breaks("keeps its id", :manager, db => put_farm(edit db, ("elm", "berg"), berg))
+}
+
 test "a visit can't be put in another's name, backdated, rewritten or removed" {
   expect breaks("who recorded it", :manager, db => put_visit(edit db, "2", "bo", :nobody_home))
   expect breaks(
@@ -186,4 +196,25 @@ test "only a manager can withdraw an approval" {
   withdrawn = Approval { ..first_mile(), withdrawal }
   expect broken_by(:manager, db => db.approvals.put(("pine", "1"), withdrawn)) is none
   expect breaks("approve or withdraw", :canvasser, db => db.approvals.put(("pine", "1"), withdrawn))
+}
+
+test "an approval can't be misdated, or added as already withdrawn" {
+  withdrawal = book.Withdrawal { manager_id: "ann", at: Moment.epoch(), reason: "A slip" }
+  forged = each(
+    Approval { ..second_mile(), at: Moment.epoch() - 1h },
+    Approval { ..second_mile(), at: Moment.epoch() + 1h },
+    Approval { ..second_mile(), withdrawal },
+  )
+  expect breaks("who made it", :manager, db => db.approvals.put(("pine", "2"), forged))
+}
+
+test "a withdrawal can't be put in another's name, or misdated" {
+  now = Moment.epoch()
+  (manager_id, at): (Text, Moment) = each(("bo", now), ("ann", now - 1h), ("ann", now + 1h))
+  forged = Approval {
+    ..first_mile(),
+    withdrawal: book.Withdrawal { manager_id, at, reason: "A slip" },
+  }
+
+  expect breaks("who made it", :manager, db => db.approvals.put(("pine", "1"), forged))
 }
