@@ -5,6 +5,7 @@ import ../share/stretch { Stretch }
 import ./access
 import ./account
 import ./book { Approval, ApprovalKey, Reason, Withdrawal }
+import ./roles { Role }
 import ./state { State }
 
 pub data ShownWithdrawal { manager: Text, at: Moment, reason: Text }
@@ -41,6 +42,19 @@ export mutation approve(
   road_id: Text,
   seen: Seen<Stretch>,
 ) {
+  // A manager is refused only if the stretch that they saw isn't today's. Anyone else always is.
+  claim succeeds
+    == (user.role >= Role.manager.rank() and (old db).next_stretch(road_id) == seen.value)
+
+  // It saves the stretch that they saw, and touches no other approval.
+  claim if succeeds {
+    any id: Text {
+      db.approvals.differs_only_at(old db.approvals, (road_id, id))
+        and (old db).approvals.row((road_id, id)) is none
+        and db.approvals.row((road_id, id))?.stretch == seen.value
+    }
+  }
+
   road = access.road(db, user, road_id, :decide)
   approved = unchanged(seen.value, db.next_stretch(road_id))
   approval = Approval {

@@ -30,6 +30,13 @@ pub State is store.Tables
 
 // Returns a road's farms, in the order that they were entered.
 pub fn State.stops_on(self, road_id: Str) -> List<Stop> {
+  claim every stop in result { @stop_at(road_id, stop.id) == stop }
+  claim every id: Text {
+    if @stop_at(road_id, id) is some(stop) { result.has(stop) }
+  }
+
+  claim outlook.have_their_own_ids(result)
+
   @farms.all().under(road_id).to_list().map(((key, farm)) => {
     Stop {
       id: key.1,
@@ -39,6 +46,12 @@ pub fn State.stops_on(self, road_id: Str) -> List<Stop> {
       answer_id: farm.answer_id,
     }
   })
+}
+
+// A farm as the book has it, if it's on this road.
+spec fn State.stop_at(self, road_id: Str, id: Str) -> Stop? {
+  Farm { name, miles, answer, answer_id } = try @farms.row((road_id, id))
+  Stop { id, name, miles, answer, answer_id }
 }
 
 // Returns the stretches whose approval stands, oldest first.
@@ -121,7 +134,8 @@ pub State is saved_state.Stored {
     proved require kept_signed
 
     is_justified = rules.approvals_are_justified(before, after)
-    tx.guard_rule("an approval is for what the signups justify", is_justified)
+    kept_justified = tx.keeps_rule("an approval is for what the signups justify", is_justified)
+    proved require kept_justified
 
     is_final = rules.approvals_are_final(before, after)
     kept_final = tx.keeps_rule("an approval can only be withdrawn, and only once", is_final)
