@@ -56,15 +56,77 @@ spec fn State.stop_at(self, road_id: Str, id: Str) -> Stop? {
 
 // Returns the stretches whose approval stands, oldest first.
 pub fn State.approved_stretches(self, road_id: Str) -> List<Stretch> {
-  @approvals.all()
-    .under(road_id)
-    .values()
-    .filter(approval => approval.withdrawal is none)
-    .map(approval => approval.stretch)
+  claim every approved in result {
+    any id: Text { @standing(road_id, id) == approved }
+  }
+
+  claim every id: Text {
+    if @standing(road_id, id) is some(approved) { result.has(approved) }
+  }
+
+  rows = @approvals.all().under(road_id).to_list()
+  prove every row in rows { @approvals.row((road_id, row.0.1)) == row.1 }
+  prove every row in rows {
+    if row.1.withdrawal is none { @standing(road_id, row.0.1) == row.1.stretch }
+  }
+
+  prove every id: Text {
+    if @approvals.row((road_id, id)) is some(approval) { rows.has(((road_id, id), approval)) }
+  } by {
+    prove rows.map(row => row.0).has((road_id, id))
+  }
+
+  prove every id: Text {
+    if @standing(road_id, id) is some(approved) {
+      any row in rows { row.1.withdrawal is none and row.1.stretch == approved }
+    }
+  }
+
+  rows
+    .filter(((_, approval)) => approval.withdrawal is none)
+    .map(((_, approval)) => approval.stretch)
 }
 
 pub fn State.approved_to(self, road_id: Str) -> Miles {
-  @approved_stretches(road_id).last()?.to else 0
+  claim every id: Text {
+    if @standing(road_id, id) is some(approved) { approved.to <= result }
+  }
+
+  claim result == 0 or any id: Text { @standing(road_id, id)?.to == result }
+
+  @approved_stretches(road_id).map(approved => approved.to).max() else 0
+}
+
+// An approval's stretch, unless it has been withdrawn.
+pub spec fn State.standing(self, road_id: Str, id: Str) -> Stretch? {
+  approval = try @approvals.row((road_id, id))
+  if approval.withdrawal is none { approval.stretch } else { none }
+}
+
+// Each approved stretch is fed from mile 0, or from the end of another.
+spec fn State.has_no_gaps(self) -> Bool {
+  every key: ApprovalKey {
+    if @standing(key.0, key.1) is some(approved) {
+      approved.from == 0 or any id: Text { @standing(key.0, id)?.to == approved.from }
+    }
+  }
+}
+
+// No mile of a road is approved twice.
+spec fn State.has_no_overlaps(self) -> Bool {
+  every key: ApprovalKey {
+    every id: Text {
+      if id != key.1
+          and @standing(key.0, key.1) is some(one)
+          and @standing(key.0, id) is some(other) {
+        one.to <= other.from or other.to <= one.from
+      }
+    }
+  }
+}
+
+pub proof fn a_new_book_runs_end_to_end() {
+  claim State {}.has_no_gaps() and State {}.has_no_overlaps()
 }
 
 pub fn State.outlook_of(self, road_id: Str, road: Road) -> Outlook {
@@ -140,6 +202,12 @@ pub State is saved_state.Stored {
     is_final = rules.approvals_are_final(before, after)
     kept_final = tx.keeps_rule("an approval can only be withdrawn, and only once", is_final)
     proved require kept_final
+
+    // No mutation would break the line, even without the guard on it in `invariants`.
+    if not tx.skips_proof {
+      proved require if before.has_no_gaps() { after.has_no_gaps() }
+      proved require if before.has_no_overlaps() { after.has_no_overlaps() }
+    }
   }
 
   // These are checked after every change too, and on the saved rows when a new release starts.

@@ -21,7 +21,10 @@ fn put_farm(edit db: State, key: FarmKey, farm: Farm) {
 
 // Returns the name of the rule that Ann would break by making this edit in this role, if any.
 fn broken_by(role: Role, make_edit: fn(edit State)) -> Text? {
-  before = sample_state()
+  broken_from(sample_state(), role, make_edit)
+}
+
+fn broken_from(before: State, role: Role, make_edit: fn(edit State)) -> Text? {
   var after = copy before, tx = saved_state.fake_tx("ann", Moment.epoch(), role.rank())
   make_edit(edit after)
   saved_state.run_rules(before, after, edit tx)
@@ -217,4 +220,29 @@ test "a withdrawal can't be put in another's name, or misdated" {
   }
 
   expect breaks("who made it", :manager, db => db.approvals.put(("pine", "1"), forged))
+}
+
+fn withdrawn_for(reason: book.Reason, approval: Approval) -> Approval {
+  Approval {
+    ..approval,
+    withdrawal: book.Withdrawal { manager_id: "ann", at: Moment.epoch(), reason },
+  }
+}
+
+test "a stretch can't be withdrawn while it feeds another" {
+  var both = sample_state()
+  both.approvals.put(("pine", "2"), second_mile())
+  (near, far) = (withdrawn_for("A slip", first_mile()), withdrawn_for("A slip", second_mile()))
+  expect broken_from(both, :manager, db => db.approvals.put(("pine", "2"), far)) is none
+  expect broken_from(both, :manager, db => db.approvals.put(("pine", "1"), near)) is some(rule)
+    and rule.contains("end to end")
+}
+
+test "a withdrawal can't be undone or reworded" {
+  var withdrawn = sample_state()
+  withdrawn.approvals.put(("pine", "1"), withdrawn_for("A slip", first_mile()))
+  again = each(first_mile(), withdrawn_for("No easement", first_mile()))
+  expect broken_from(withdrawn, :manager, db => db.approvals.put(("pine", "1"), again))
+      is some(rule)
+    and rule.contains("only once")
 }
