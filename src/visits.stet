@@ -30,6 +30,18 @@ export mutation record(
   outcome: Outcome,
   note: Note = "",
 ) {
+  spec place = (seen.value.road_id, seen.value.farm_id)
+  spec was = (old db).farms.row(place)
+
+  // A visit is saved exactly when the household's answer is still the one that was seen.
+  claim succeeds == (was?.answer == seen.value.answer and was?.answer_id == seen.value.answer_id)
+  claim if succeeds {
+    db.farms.row(place)?.answer == (outcome.answer() else seen.value.answer)
+  }
+
+  // No other household's answer is touched.
+  claim db.farms.differs_only_at(old db.farms, place)
+
   key: FarmKey = (seen.value.road_id, seen.value.farm_id)
   farm = access.farm(db, user, key, :record_answer)
   seen.check_unchanged(
@@ -39,7 +51,7 @@ export mutation record(
   save(edit db, edit tx, key, outcome, note)
 }
 
-pub fn save(edit db: State, edit tx: Tx, key: FarmKey, outcome: Outcome, note: Note) {
+fn save(edit db: State, edit tx: Tx, key: FarmKey, outcome: Outcome, note: Note) {
   id = tx.new_id()
   db.visits.insert((key.0, key.1, id), Private(tx.user_id, Visit { outcome, note, at: tx.now }))
 
