@@ -9,6 +9,11 @@ limits src/main.stet
   may edit ($DATA or data) including $MORE_DATA
   // No mutation may excuse itself from the proofs in `State.rules`.
   nobody may use saved_state.Tx.skip_proof
+  // A stranger gets only the page, and the calls for signing in and choosing a password. An export
+  // that says `by anyone` in any other file doesn't compile.
+  only src/account, src/reset may use http.IfSignedIn.enter
+  only src/account, src/reset, src/main may use http.Anyone.enter
+  nobody may use http.Visitor.enter
 
 // The sites that the page may load from or send to. It checks each address against this as it runs (stet doc NEEDS, Pages).
 limits site

@@ -22,6 +22,8 @@ pub fn may(user: User, action: Action) -> Bool {
 }
 
 pub fn permit(user: User, action: Action) {
+  claim succeeds == (user.role >= Role.manager.rank() or action is :read | :record_answer)
+
   if refusal(roles.with_rank(user.role), action) is some(reason) { fail calls.forbidden(reason) }
 }
 

@@ -1,4 +1,5 @@
 import calls { ExportCall, Seen }
+import test_tabs { becomes_true, browser_only, wait }
 import server/access_test { Customer }
 import server/scenarios { TestClient, anonymous }
 import server/two_worlds
@@ -55,6 +56,54 @@ test "a stranger or a canvasser who has left can't tell what a household said" w
   })
 }
 
+test "a stranger or a manager who has left can't tell that a road was added" with scenarios {
+  set_time_limit(5m)
+  two_worlds.run(play, worlds => {
+    (manager, (leaver, leaver_id)) = (signed_in("manager"), invited("bo", :manager))
+    manager.send(Server.people.set_disabled(leaver_id, true))
+    elm = set_up_road(manager, "Elm")
+    _ = worlds.secretly(
+      owner: manager,
+      outsiders: [leaver, anonymous()],
+      () => manager.post_call(Server.roads.add(RoadDetails { name: "Oak Road", rate: 2 })),
+    )
+
+    for outsider in [leaver, anonymous()] { pry(outsider, elm, elm.approving()) }
+  })
+}
+
+// The server draws the first screen itself, so a page's HTML can hold a query's results.
+test "a page's HTML has the book in it only for someone who is still signed in"
+    with test_tabs, scenarios {
+  browser_only()
+  play(() => {
+    (manager, (bo, bo_id)) = (signed_in("manager"), invited("bo"))
+    elm = set_up_road(manager, "Elm")
+    addresses: List<Text> = ["/", "/approvals", elm.address(), elm.farm_address("Elm near")]
+    for address in addresses { expect bo.get(address).contains("Elm Road") }
+    manager.send(Server.people.set_disabled(bo_id, true))
+    for address in addresses {
+      for outsider in [bo, anonymous()] { expect not outsider.get(address).contains("Elm ") }
+    }
+  })
+}
+
+test "an open screen stops following the book once its canvasser has left"
+    with scenarios, test_tabs {
+  play(() => {
+    (manager, (bo, bo_id)) = (signed_in("manager"), invited("bo"))
+    var elm = set_up_road(manager, "Elm")
+    tab = bo.open_tab(elm.address())
+    elm.add_farm("Yoder", 2)
+    expect becomes_true(15s, () => tab.screen().contains("Yoder"))
+
+    manager.send(Server.people.set_disabled(bo_id, true))
+    elm.add_farm("Zook", 3)
+    expect not becomes_true(1m, () => tab.screen().contains("Zook"))
+    expect not tab.screen().contains("Yoder")
+  })
+}
+
 // These are the calls whose arguments have to agree, which two_worlds can't make up by itself.
 fn pry(outsider: TestClient, road: TestRoad, approving: ExportCall<()>) {
   _ = outsider.post_call(approving)
@@ -73,8 +122,8 @@ const only_for_managers = """
   """
 
 const only_signed_in = """
-  /_calls/* except /_calls/account/sign_in /_calls/account/join /_calls/reset/* /_calls/session
-  /_calls/sign_out
+  /_calls/* except /_calls/account/sign_in /_calls/account/join /_calls/reset/send_link
+  /_calls/reset/set_password /_calls/session /_calls/sign_out
   """
 
 // This is called for each of two canvassers, on one server.
