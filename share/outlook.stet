@@ -38,6 +38,10 @@ pub fn Outlook.new(rate: Rate, farms: [Stop], approved_to: Miles = 0) -> Outlook
 
   claim result.rate == rate and result.approved_to == approved_to
   claim is_permutation(result.stops, farms)
+  claim every point: Miles {
+    result.stops.count(farm => farm.answer == :signed and farm.miles <= point)
+      == farms.count(farm => farm.answer == :signed and farm.miles <= point)
+  }
 
   signed = signed_distances(farms)
   today = reach.farthest(signed, rate)

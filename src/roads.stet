@@ -52,6 +52,13 @@ export mutation remove(user: User, edit db: State, seen: Seen<ShownRoad>) {
 }
 
 pub fn shown(db: State, user: User, id: Str) -> ShownRoad {
+  // The page is sent the road as the book has it, with the stretch that approving would accept.
+  claim if succeeds {
+    db.roads.row(id) is some(saved)
+      and result.outlook == Outlook(saved.rate, db.stops_on(id), db.approved_to(id))
+      and result.next_stretch == db.next_stretch(id)
+  }
+
   road = access.road(db, user, id, :read)
   today = db.outlook_of(id, road)
   ShownRoad { id, details: details_of(road), next_stretch: stretch.next(today), outlook: today }

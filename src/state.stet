@@ -5,6 +5,7 @@ import server/private_rows { Private }
 import server/saved_state
 import server/store
 import ../share/outlook { Outlook, Stop }
+import ../share/reach
 import ../share/stretch { Stretch }
 import ../share/units { Miles }
 import ./book {
@@ -134,6 +135,23 @@ pub fn State.outlook_of(self, road_id: Str, road: Road) -> Outlook {
 }
 
 pub fn State.next_stretch(self, road_id: Str) -> Stretch? {
+  spec farms = @stops_on(road_id)
+  claim if result is some(found) {
+    @roads.row(road_id)?.rate == found.rate
+      and found.from == @approved_to(road_id)
+      and reach.is_the_reach(outlook.signed_distances(farms), found.rate, found.to)
+      and found.lists_the_signed(farms)
+  }
+
+  // No signed farm that meets the rate is left waiting with nothing to approve.
+  claim if result is none and @roads.row(road_id) is some(road) {
+    every farm in farms {
+      if farm.answer == :signed and farm.miles > @approved_to(road_id) {
+        not reach.meets_rate(outlook.signed_distances(farms), road.rate, farm.miles)
+      }
+    }
+  }
+
   stretch.next(@outlook_of(road_id, try @roads.get(road_id)))
 }
 
@@ -215,6 +233,9 @@ pub State is saved_state.Stored {
     checks.guard_rule("every farm is on a road", rules.farms_have_roads(before, after))
     checks.guard_rule("a farm's rows come and go with it", rules.farms_are_whole(before, after))
     checks.guard_rule("approved stretches run end to end", rules.lines_are_unbroken(before, after))
-    checks.guard_rule("an approved road isn't removed", rules.approved_roads_stay(before, after))
+
+    roads_stay = rules.approved_roads_stay(before, after)
+    kept_approved = checks.keeps_rule("an approved road isn't removed", roads_stay)
+    proved require kept_approved
   }
 }
