@@ -22,6 +22,7 @@ pub table Outcome.answer(self) -> Answer? {
   :nobody_home => none
 }
 
-// Nobody is counted as signed up who didn't say yes, and a household that said no isn't asked again.
+// Nobody is counted as signed up who didn't say yes, and a household that said no isn't asked
+// again.
 claim every outcome: Outcome { (outcome.answer() == :signed) == (outcome == :signed) }
 claim every outcome: Outcome { (outcome.answer() == :declined) == (outcome == :declined) }

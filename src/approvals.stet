@@ -87,8 +87,13 @@ export mutation withdraw(
   reason: Reason,
 ) {
   // A manager can withdraw a road's farthest approved stretch, and no other.
-  claim succeeds == (user.role >= Role.manager.rank() and (old db).standing(road_id, id)?.to == (old db).approved_to(road_id))
-  claim if succeeds { db.approvals.row((road_id, id))?.withdrawal?.reason == reason }
+  claim succeeds
+    == (user.role >= Role.manager.rank()
+      and (old db).standing(road_id, id)?.to == (old db).approved_to(road_id))
+  claim if succeeds {
+    db.approvals.row((road_id, id))?.withdrawal?.reason == reason
+  }
+
   claim db.approvals.differs_only_at(old db.approvals, (road_id, id))
 
   key: ApprovalKey = (road_id, id)

@@ -48,7 +48,7 @@ export mutation add_many(
   for details in list {
     invariant every key: FarmKey {
       (db.farms.row(key)?.answer else :not_asked)
-        == ((old db).farms.row(key)?.answer else :not_asked)
+          == ((old db).farms.row(key)?.answer else :not_asked)
         and (db.farms.row(key)?.answer_id else "") == ((old db).farms.row(key)?.answer_id else "")
     }
 

@@ -31,7 +31,8 @@ pub fn answers_have_visits(before: State, after: State) -> Bool {
 pub fn answers_keep_their_ids(before: State, after: State) -> Bool {
   after.farms.all_changes(before.farms, (_, old_farm, new_farm) => {
     farm = new_farm else return true
-    farm.answer != (old_farm?.answer else :not_asked) or farm.answer_id == (old_farm?.answer_id else "")
+    farm.answer != (old_farm?.answer else :not_asked)
+      or farm.answer_id == (old_farm?.answer_id else "")
   })
 }
 
@@ -50,13 +51,15 @@ pub fn visits_are_by(user_id: Str, now: Moment, before: State, after: State) -> 
   })
 }
 
-// An approval can't be added as already withdrawn, which would leave its own name and time untested.
+// An approval can't be added as already withdrawn, which would leave its own name and time
+// untested.
 pub fn decisions_are_by(user_id: Str, now: Moment, before: State, after: State) -> Bool {
   after.approvals.all_changes(before.approvals, (_, old_approval, new_approval) => {
     approval = new_approval else return true
     match approval.withdrawal {
       none => approval.manager_id == user_id and approval.at == now
-      some(withdrawal) => old_approval is not none and withdrawal.manager_id == user_id and withdrawal.at == now
+      some(withdrawal) =>
+        old_approval is not none and withdrawal.manager_id == user_id and withdrawal.at == now
     }
   })
 }

@@ -11,8 +11,9 @@ import urllib.request
 
 URL = os.environ["URL"].rstrip("/")
 MANAGER = {"email": "manager@example.com", "password": "a long enough password"}
+cookies = http.cookiejar.CookieJar()
 browser = urllib.request.build_opener(
-    urllib.request.ProxyHandler({}), urllib.request.HTTPCookieProcessor(http.cookiejar.CookieJar())
+    urllib.request.ProxyHandler({}), urllib.request.HTTPCookieProcessor(cookies)
 )
 
 
@@ -81,6 +82,29 @@ def check_shortfalls():
     print(f"Listing 249 households that are short took {time.monotonic() - started:.2f} seconds.")
 
 
+def html_of(address, cookie):
+    request = urllib.request.Request(URL + address, headers={"accept": "text/html", "cookie": cookie})
+    visitor = urllib.request.build_opener(urllib.request.ProxyHandler({}))
+    try:
+        return visitor.open(request, timeout=30).read().decode()
+    except urllib.error.HTTPError as refusal:
+        return refusal.read().decode()
+
+
+def check_outsiders():
+    """The built server puts the first screen's data in its HTML, which a simulated one doesn't."""
+    road_id = call("roads/add", details={"name": "Quiet Road", "starts_at": "", "rate": 2})
+    addresses = ["/", f"/roads/{road_id}"]
+    session = "; ".join(f"{cookie.name}={cookie.value}" for cookie in cookies)
+    for address in addresses:
+        assert "Quiet Road" in html_of(address, session)
+        assert "Quiet Road" not in html_of(address, "")
+
+    call("sign_out")
+    for address in addresses:
+        assert "Quiet Road" not in html_of(address, session)
+
+
 with tempfile.TemporaryDirectory() as folder:
     settings = {"ADMIN_EMAIL": MANAGER["email"], "ADMIN_PASSWORD": MANAGER["password"]}
     server = subprocess.Popen([os.environ["PROGRAM"]], cwd=folder, env={**os.environ, **settings})
@@ -89,6 +113,7 @@ with tempfile.TemporaryDirectory() as folder:
         call("account/sign_in", **MANAGER)
         check_full_road()
         check_shortfalls()
+        check_outsiders()
     finally:
         server.terminate()
         server.wait()
