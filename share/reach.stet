@@ -47,6 +47,7 @@ pub fn farthest(signed: [Distance], rate: Rate) -> Miles {
   }
 
   prove every miles in outward { miles <= found or not meets_rate(outward, rate, miles) } by {
+    // Of the farms at one distance, it's the last whose position counts them all.
     counted_come_first(outward, miles)
     prove outward[outward.count(other => other <= miles) - 1] == miles
   }

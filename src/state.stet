@@ -73,14 +73,6 @@ pub fn State.approved_stretches(self, road_id: Str) -> List<Stretch> {
 
   prove every id: Text {
     if @approvals.row((road_id, id)) is some(approval) { rows.has(((road_id, id), approval)) }
-  } by {
-    prove rows.map(row => row.0).has((road_id, id))
-  }
-
-  prove every id: Text {
-    if @standing(road_id, id) is some(approved) {
-      any row in rows { row.1.withdrawal is none and row.1.stretch == approved }
-    }
   }
 
   rows

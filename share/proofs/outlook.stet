@@ -130,7 +130,6 @@ proof fn nearest_yeses_do(today: Outlook, signed: [Distance], home: Distance, co
     listed_are_counted(today.stops, i + 1, end.miles)
     if count <= 0 { last_signed_meets_rate(signed, today.rate, home, end.miles) }
     reach.counted_come_first(undecided, end.miles)
-    prove undecided[..count].count(miles => miles <= end.miles) == count
     last_signed_meets_rate(signed + undecided[..count], today.rate, home, end.miles)
   }
 }
@@ -170,7 +169,6 @@ proof fn one_short_takes_one_farm(rate: Rate, farms: [Stop], approved_to: Miles,
     farm.answer is :thinking | :not_asked and gets_to(signed + [farm.miles], rate, home.miles)
   }
 
-  stops_are_the_farms(rate, farms, approved_to)
   that_many_yeses_do(rate, farms, approved_to, home)
   if today.prospect(home) == :short_by(1) {
     spec nearest = today.stops.filter(stop => stop.answer is :thinking | :not_asked)[0]
