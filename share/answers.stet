@@ -22,7 +22,7 @@ pub table Outcome.answer(self) -> Answer? {
   :nobody_home => none
 }
 
-// Nobody is counted as signed up who didn't say yes, and a household that said no isn't asked
-// again.
+// No visit puts words in a household's mouth, and only "Nobody home" leaves its answer alone.
 claim every outcome: Outcome { (outcome.answer() == :signed) == (outcome == :signed) }
 claim every outcome: Outcome { (outcome.answer() == :declined) == (outcome == :declined) }
+claim every outcome: Outcome { (outcome.answer() is none) == (outcome == :nobody_home) }
