@@ -27,6 +27,7 @@ Signups short, for a signed household beyond both the reach and what's approved:
 Answers:
 - A household's answer changes only by a recorded visit, which says who recorded it and when.
 - A visit is never rewritten. It goes only when its farm is removed.
+- Hearing the same answer again isn't a change: a farm's `answer_id` stays until its answer changes.
 - Nobody overwrites an answer that they haven't seen.
 
 Approvals:
@@ -34,6 +35,7 @@ Approvals:
 - Approval is refused if the stretch's signups have changed since it was shown, even if their number and the reach are the same.
 - Approval doesn't move mile 0. Distances and the rate are always counted from there, so spare signups near town help the next stretch too.
 - An approval stands when a household backs out. The road warns if its signups no longer justify all that's approved, and a manager may withdraw the approval.
+- An approval or a withdrawal says which manager made it, and when.
 - An approval is never rewritten or removed. It can only be marked as withdrawn, farthest stretch first.
 
 ## Other rules that a user would notice

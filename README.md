@@ -14,27 +14,44 @@ To check it, run `stet prove --thorough` and `stet test --thorough --scripts`. A
 ## Reading it
 NOTES.md has the rules.
 
-- share/ has the arithmetic: reach.stet, then outlook.stet and stretch.stet. The lemmas behind "signups short" are in share/proofs/.
+- share/ has the arithmetic: reach.stet, then outlook.stet and stretch.stet. The lemmas behind outlook.stet's claims are in share/proofs/.
 - src/ is the server. book.stet has the saved rows, state.stet lists the rules that every change has to pass, and access.stet says who may do what.
 - site/ is the page, which starts in site/src/app.stet.
 
 ## What's proved, and what's tested
-**Proved,** for any farms and rate that the arithmetic is given:
+**Proved,** for any road's farms and rate:
 - The reach is the farthest signed farm where the signups up to it meet the rate over the whole distance. It's never more cable than all the road's signups could justify.
-- The test for "one yes away" passes a farm exactly when it's undecided and its yes would meet the rate at a signed farm past a given point. It never promises more line than that yes would justify.
+- A farm is starred exactly when it's undecided, and its one yes would carry the line past both the reach and what's approved. It's given the mile that the reach would move to, and its neighbors are just the signed farms that the line would newly get to.
+- A signed household is "Approved to build" exactly when it's within what's approved, and "Within reach" exactly when it's beyond that but within the reach.
+- A farm that hasn't signed is told how far its yes would carry the line if it's starred, and otherwise whether the line would pass it. One that said no is never starred.
 - When a household is N signups short, yeses from the road's nearest N undecided farms would bring the line to it, and no smaller choice of undecided farms would. A signed household beyond the reach and what's approved gets "Too few undecided farms" exactly when no choice of them would.
 - A household is 1 signup short exactly when it's a neighbor of a starred farm.
-- The next stretch runs from the approved mile that it's given to the reach.
-- The check before an approval passes exactly when the stretch that was shown, with its signups, equals the current one.
+- The next stretch runs from the end of what's approved to the reach. It has the road's rate, and its signups are exactly the signed farms up to its end. So if two stretches are equal, so are their rates, and those farms' names, distances and answers.
 
-**Proved** for every change that the server can make, trusting Stet's store:
+**Proved** of the server's calls, for any saved book:
+- A road's outlook and next stretch are worked out from its saved rate, all of its own farms and no others, and its farthest approval that stands.
+- Approving is accepted exactly when the caller is a manager and the stretch that they saw is the current one. It saves that stretch, and touches no other approval.
+- Withdrawing is accepted exactly when the caller is a manager and it's the road's farthest approved stretch.
+- A visit is accepted exactly when the household's answer is still the very one that the canvasser saw. The household then has the answer that it gave, or its old one if nobody was home, and no other's changes.
+
+**Proved** for every change that the server can make, including by calls that are added later:
 - Only a manager changes roads, rates or a farm's details, or approves or withdraws a stretch.
-- An answer changes only by a new visit that gave it. A visit says who recorded it and when, and stays as it is for as long as its farm does.
-- An approval is never removed or rewritten, except to mark it as withdrawn, once.
+- An answer changes only by a new visit that gave it, and keeps its `answer_id` until it changes. A visit says who recorded it and when, and stays as it is for as long as its farm does.
+- An approval is for just the stretch that the book justifies at that moment.
+- If a road's approved stretches run end to end from mile 0, with no gap and no mile approved twice, they still do afterward. That's so of a new book. A road isn't removed while an approval of it stands.
+- An approval or a withdrawal names the manager who made it, and has the time that it was made. An approval is never removed or rewritten, except to mark it as withdrawn, once.
 
-**Checked on every save,** but not proved: an approval is for just the stretch that the book justifies at that moment, approved stretches run end to end from mile 0, an approved road isn't removed, and no farm is entered twice or outlasts its road.
+**Where the proofs stop.** They trust Stet's store, its clock, and its sign-in to say who is calling and in which role. They say nothing of a call that panics, which saves nothing. A call that's accepted still has to pass the checks on saving, and reach the disk. What someone "saw" is whatever their page sends, and a new call that records answers or approves would need its own claim about that.
 
-**Only tested:** reading a road's farms and approvals from the store for the arithmetic, that approving calls its check, the list of starred farms and which of them each neighbor is named for, that an answer isn't saved over one that wasn't seen, that strangers and people who have left see nothing, and everything on the page. The compiler checks that phone numbers, addresses and notes are opened only by the rules and by one function, which needs a signed-in user. The tests also cover races, lost replies, crashes and a road of 500 farms.
+**Checked by the compiler:** only src/account.stet and src/reset.stet can have calls that are open to strangers, and src/main.stet serves them the page. Phone numbers, addresses and notes are opened only by the rules and by one function, which needs a signed-in user. No change may skip the proofs.
+
+**Checked on every save,** but not proved: no farm is entered twice or outlasts its road, a farm's contact and visits go with it, no two roads share a name, and only a manager sets someone else's name. Approvals that an earlier release saved are checked to run end to end when this one first starts.
+
+**Only tested:**
+- That strangers and people who have left see nothing. Stet's sign-in has to turn them away, and the four calls that are open to them have to give nothing away. The tests try every call, a screen that's left open, and the page's HTML. The test of the HTML for someone who has left runs only with `stet test --browser`.
+- Invitations, roles and disabling an account.
+- Putting each farm's outlook into the tables of households and doors, and everything on the page, including that it sends the stretch or the answer that it showed.
+- Races, lost replies, crashes and a road of 500 farms.
 
 ## Stet's parts
 The page uses the starter's look, data_table, zoomable, dialog, menus, toasts, icons and avatar. There's no part for charts, so the roads are drawn by hand. It leaves out tooltips, since a farm's details have to work by touch and are in its sheet; tabs and panes, since the drawing and its lists are read together on one page; and combobox and shortcuts, since the tables have their own search and no list of choices is long.
