@@ -33,6 +33,16 @@ test "a farm can't be entered twice, but relatives down the road can share its n
   })
 }
 
+test "a farm can't be entered again with a phone's apostrophe, or an extra space" {
+  play(() => {
+    var elm = elm_road(signed_in("manager"))
+    (name, again): (Text, Text) = each(("O'Brien", "O’Brien"), ("Van Wyk", "Van  Wyk"))
+    elm.add_farm(name, 1)
+    expect elm.manager.send(Server.farms.add(elm.id, FarmDetails { name: again, miles: 1 })) fails e
+      and e.message == "{again} is already in the book at mile 1.00."
+  })
+}
+
 test "a farm isn't changed or removed from a screen that's out of date" {
   play(() => {
     manager = signed_in("manager")
