@@ -1,0 +1,86 @@
+// Names that a reader can't tell apart are one name, however they come into the book.
+import calls { Edit }
+import server/scenarios { TestClient }
+import ../share/units
+import ./account { signed_in }
+import ./farms { FarmDetails }
+import ./fixtures { TestRoad, road_with }
+import ./main { play }
+import ./roads { RoadDetails }
+
+with scenarios
+
+// Each row is one name, as keyboards, spreadsheets and web pages may write it.
+const spellings: List<List<Text>> = [
+  [
+    "Van Wyk", "VAN WYK", " Van Wyk ", "Van  Wyk", "Van\u{a0}Wyk", "Van\tWyk", "Van\nWyk",
+    "Van \u{200b} Wyk", "\u{200e}Van Wyk\u{200e}", "Van W\u{ad}yk",
+  ],
+  ["O'Brien", "O’Brien", "O‘Brien", "OʼBrien"],
+  ["Al \"Bud\" Ames", "Al “Bud” Ames"],
+  ["Berg-Cole", "Berg\u{2010}Cole", "Berg\u{2011}Cole", "Berg–Cole", "Berg—Cole"],
+  ["Peña", "Pen\u{303}a", "PEÑA"],
+  ["Pena"],
+  ["Al Bert"],
+  ["Albert"],
+  ["Berg Cole"],
+]
+
+// Every spelling in turn, with whether it's the first of its name.
+fn offers() -> List<(Text, Bool)> {
+  spellings.flat_map(row => List.filled_by(row.size, i => (copy row[i], i == 0)))
+}
+
+type Way = added | pasted | renamed | moved
+
+// To rename or move a farm, this first adds one that `serial` keeps apart from all the others.
+fn enter_farm(road: TestRoad, way: Way, name: Text, serial: Int) {
+  farm = FarmDetails { name, miles: 1 }
+  first = match way {
+    :added | :pasted => farm
+    :renamed => FarmDetails { ..farm, name: "Farm {serial}" }
+    :moved => FarmDetails { ..farm, miles: units.Hundredths(serial + 2) }
+  }
+
+  if way == :pasted {
+    return road.manager.send(Server.farms.add_many(road.id, [first]))
+  }
+
+  id = road.manager.send(Server.farms.add(road.id, first))
+  _ = road.manager.send(Server.farms.update(road.id, id, Edit.of(first, farm)))
+}
+
+test "a gate takes each household's name once, however it's spelled or entered" {
+  play(() => {
+    (ash, way) = (road_with(signed_in("manager"), 1, []), each(Way.all))
+    for serial, (name, is_new) in offers() {
+      if is_new {
+        expect enter_farm(ash, way, name, serial) succeeds
+      } else {
+        expect enter_farm(ash, way, name, serial) fails e
+          and e.message.contains("already in the book")
+      }
+    }
+  })
+}
+
+fn enter_road(manager: TestClient, way: Way, name: Text, serial: Int) {
+  road = RoadDetails { name, rate: 1 }
+  first = if way == :renamed { RoadDetails { ..road, name: "Road {serial}" } } else { road }
+  id = manager.send(Server.roads.add(first))
+  _ = manager.send(Server.roads.update(id, Edit.of(first, road)))
+}
+
+test "the book takes each road's name once, however it's spelled or entered" {
+  play(() => {
+    (manager, way) = (signed_in("manager"), each(Way.added, Way.renamed))
+    for serial, (name, is_new) in offers() {
+      if is_new {
+        expect enter_road(manager, way, name, serial) succeeds
+      } else {
+        expect enter_road(manager, way, name, serial) fails e
+          and e.message.contains("already a road")
+      }
+    }
+  })
+}
