@@ -42,7 +42,8 @@ Approvals:
 - "Undecided" means not asked yet, or thinking it over. A farm that said no isn't highlighted, but its answer can be changed.
 - "Nobody home" is kept as a visit, and leaves the answer as it was.
 - Distances run from 0.01 to 100 miles, and rates from 0.01 to 100 signups a mile, both in hundredths. Each road has its own rate.
-- No two roads have the same name, whatever their capitals. A road holds up to 500 farms.
+- No two roads have the same name. A road holds up to 500 farms.
+- Two names are the same if they differ only in capitals, spacing, invisible characters, or the kind of quotation mark or dash. Such a pair that an earlier release saved stays, and both count, until a manager removes or renames one.
 - A stretch's signups are all those from mile 0 to its end. Approval is also refused if the rate or either end has changed, or if one of those farms was renamed, moved, or backed out and signed again. A note, a phone number or an answer that leaves the stretch as it was doesn't stop it.
 - Where more is approved than today's signups reach, a yes is highlighted only if it carries the line past what's approved.
 - Removing a farm removes its visits, and removing a road removes its farms. A road can't be removed while it has an approval that stands.

@@ -45,7 +45,7 @@ NOTES.md has the rules.
 
 **Checked by the compiler:** only src/account.stet and src/reset.stet can have calls that are open to strangers, and src/main.stet serves them the page. Phone numbers, addresses and notes are opened only by the rules and by one function, which needs a signed-in user. No change may skip the proofs.
 
-**Checked on every save,** but not proved: no farm is entered twice or outlasts its road, a farm's contact and visits go with it, no two roads share a name, and only a manager sets someone else's name. Approvals that an earlier release saved are checked to run end to end when this one first starts.
+**Checked on every save,** but not proved: no farm is entered twice or outlasts its road, a farm's contact and visits go with it, no road takes another's name, and only a manager sets someone else's name. Approvals that an earlier release saved are checked to run end to end when this one first starts.
 
 **Only tested:**
 - That strangers and people who have left see nothing. Stet's sign-in has to turn them away, and the four calls that are open to them have to give nothing away. The tests try every call, a screen that's left open, and the page's HTML. The test of the HTML for someone who has left runs only with `stet test --browser`.

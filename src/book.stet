@@ -9,15 +9,37 @@ import ../share/units { Distance, Rate }
 pub type Name = Text
   where not it.is_blank() and it.char_count() <= 100, "Enter a name of up to 100 characters."
 
+// Names that read the same have the same key, whatever their capitals, spacing or invisible
+// characters, and whichever kind of quotation mark or dash was typed.
+pub fn name_key(name: Str) -> Text {
+  var plain = ""
+  for c in name.chars {
+    if not unicode.is_default_ignorable(c) { plain.push_char(as_on_a_keyboard(c)) }
+  }
+
+  unicode.name_key(unicode.words(plain).join(" "))
+}
+
+fn as_on_a_keyboard(c: Char) -> Char {
+  match c {
+    '‘' | '’' | 'ʼ' => '\''
+    '“' | '”' => '"'
+    '\u{2010}'..='\u{2015}' => '-'
+    else => c
+  }
+}
+
 pub type Place = Text where it.char_count() <= 120, "Keep this to 120 characters."
 
 // `starts_at` says where the existing line ends, which is the road's mile 0.
 pub data Road { name: Name, starts_at: Place, rate: Rate }
 
+// Neither this index nor the farms' is unique, since a store doesn't open with two rows on a unique
+// key, and an earlier release may have saved look-alikes. `State.rules` keeps new ones out.
 pub data RoadIndexes { name: store.Index<Text> }
 
 pub RoadIndexes is store.Indexes<Text, Road> {
-  fn add_keys(edit self, _id: Text, road: Road) { @name.add_unique(unicode.name_key(road.name)) }
+  fn add_keys(edit self, _id: Text, road: Road) { @name.add(name_key(road.name)) }
 }
 
 // A road's id, and then the farm's.
@@ -31,11 +53,11 @@ pub data Farm { name: Name, miles: Distance, answer: Answer = :not_asked, answer
 pub data FarmIndexes { identity: store.Index<(Text, Text, Int)> }
 
 pub FarmIndexes is store.Indexes<FarmKey, Farm> {
-  fn add_keys(edit self, key: FarmKey, farm: Farm) { @identity.add_unique(farm.identity(key.0)) }
+  fn add_keys(edit self, key: FarmKey, farm: Farm) { @identity.add(farm.identity(key.0)) }
 }
 
 pub fn Farm.identity(self, road_id: Str) -> (Text, Text, Int) {
-  (road_id, unicode.name_key(@name), @miles.units)
+  (road_id, name_key(@name), @miles.units)
 }
 
 pub type Phone = Text where it.char_count() <= 40, "Keep the phone number to 40 characters."

@@ -99,8 +99,9 @@ fn erase(edit db: State, key: FarmKey) {
 }
 
 fn save(edit db: State, key: FarmKey, take farm: Farm, details: FarmDetails) {
-  twin = db.farms.find(it => it.identity, farm.identity(key.0))
-  if twin is some((other_key, _)) and other_key != key {
+  identity = farm.identity(key.0)
+  is_new_identity = db.farms.get(key)?.identity(key.0) != identity
+  if is_new_identity and db.farms.count_by(it => it.identity, identity) > 0 {
     fail calls.invalid("{farm.name} is already in the book at mile {farm.miles}.")
   }
 

@@ -80,6 +80,15 @@ test "a full road takes no more farms, though another road does" {
   insert(edit db, ("oak", "extra"), extra)
 }
 
+test "a look-alike that an earlier release saved can still be given a phone number" {
+  var db = State {}
+  twin = Farm { name: "O’Brien", miles: 1 }
+  db.farms.insert(("elm", "first"), Farm { name: "O'Brien", miles: 1 })
+  db.farms.insert(("elm", "twin"), twin)
+  details = FarmDetails { name: twin.name, miles: 1, phone: "555-0101" }
+  expect save(edit db, ("elm", "twin"), twin, details) succeeds
+}
+
 // ## Through the page
 
 test "the manager adds a farm, and a distance is never rounded for them" with test_tabs {

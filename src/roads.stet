@@ -1,6 +1,5 @@
 // The roads in the book. The page calls these as Server.roads.list and so on.
 import calls { Edit, Seen }
-import unicode
 import server/backend { Tx, User }
 import ../share/units { Rate }
 import ../share/stretch { Stretch }
@@ -69,8 +68,9 @@ fn details_of(road: Road) -> RoadDetails {
 }
 
 fn save(edit db: State, id: Str, details: RoadDetails) {
-  namesake = db.roads.find(it => it.name, unicode.name_key(details.name))
-  if namesake is some((other_id, _)) and other_id != id {
+  name = book.name_key(details.name)
+  is_new_name = db.roads.get(id).map(road => book.name_key(road.name)) != name
+  if is_new_name and db.roads.count_by(it => it.name, name) > 0 {
     fail calls.invalid("There's already a road with that name.", field: "name")
   }
 

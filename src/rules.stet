@@ -14,6 +14,21 @@ pub fn farms_keep_their_details(before: State, after: State) -> Bool {
     })
 }
 
+pub fn new_road_names_are_free(before: State, after: State) -> Bool {
+  after.roads.all_new_values(
+    before.roads,
+    road => book.name_key(road.name),
+    name => after.roads.count_by(it => it.name, name) == 1,
+  )
+}
+
+pub fn no_farm_is_repeated(before: State, after: State) -> Bool {
+  after.farms.all_changes(before.farms, (key, old_farm, new_farm) => {
+    identity = new_farm?.identity(key.0) else return true
+    old_farm?.identity(key.0) == identity or after.farms.count_by(it => it.identity, identity) == 1
+  })
+}
+
 pub fn answers_have_visits(before: State, after: State) -> Bool {
   after.farms.all_changes(before.farms, (key, old_farm, new_farm) => {
     farm = new_farm else return true

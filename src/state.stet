@@ -173,6 +173,9 @@ pub State is saved_state.Stored {
     only_own_name = names.all_changes(before.names, (member_id, _, _) => member_id == tx.user_id)
     tx.guard_rule("only a manager can set someone else's name", only_own_name or is_manager)
 
+    tx.guard_rule("no road takes another's name", rules.new_road_names_are_free(before, after))
+    tx.guard_rule("no farm is entered twice", rules.no_farm_is_repeated(before, after))
+
     may_change_roads = roads.all_changes(before.roads, (_, _, _) => is_manager)
     kept_roads = tx.keeps_rule("only a manager can change a road", may_change_roads)
     proved require kept_roads

@@ -57,6 +57,23 @@ test "only a manager can add, rename, move or remove a farm" {
   expect breaks("a farm's details", :canvasser, db => db.farms.remove(ames))
 }
 
+test "even a manager can't repeat a road's name or a farm" {
+  (road, farm) =
+    (Road { name: "elm  road", starts_at: "", rate: 1 }, Farm { name: "AMES", miles: 1 })
+  expect breaks("another's name", :manager, db => db.roads.put(each("oak", "pine"), road))
+  expect breaks("entered twice", :manager, db => put_farm(edit db, ("elm", "twin"), farm))
+}
+
+test "look-alikes that an earlier release saved can still be worked on" {
+  var saved = sample_state()
+  saved.roads.insert("twin", Road { name: "Elm  Road", starts_at: "", rate: 2 })
+  put_farm(edit saved, ("elm", "twin"), Farm { name: "Ames\u{200e}", miles: 1 })
+  expect broken_from(saved, :manager, db => {
+    db.roads.put("twin", Road { name: "Elm  Road", starts_at: "", rate: 3 })
+    put_farm(edit db, ("elm", "twin"), Farm { name: "AMES", miles: 1 })
+  }) is none
+}
+
 test "only a manager can change a phone number" {
   contact = Private("ames", Contact { address: "", phone: "555-0101" })
   expect broken_by(:manager, db => db.contacts.put(ames, contact)) is none
