@@ -7,6 +7,19 @@ test "lines may be typed with commas, or pasted with tabs" {
     ]
 }
 
+test "a typed part may be in quotes after a space, as the refusal advises" {
+  expect parse(`Hansen, 0.25, 1025 Elm Rd, Ames, 555-0100`) fails e
+    and e.message.contains("Put quotes")
+  expect parse(`Hansen, 0.25, "1025 Elm Rd, Ames", 555-0100`) == [
+    FarmDetails { name: "Hansen", miles: 0.25, address: "1025 Elm Rd, Ames", phone: "555-0100" },
+  ]
+}
+
+test "a spreadsheet's rows may have a nickname, an address of two lines, or empty columns" {
+  expect parse("Al \"Bud\" Ames\t1\t\"12 Elm Rd\nRadcliffe\"\t\t\t\n")
+    == [FarmDetails { name: `Al "Bud" Ames`, miles: 1, address: "12 Elm Rd Radcliffe" }]
+}
+
 test "a line that can't be read is named" {
   line: Text =
     each("Berg", "Berg, far", "Berg, 0", "Berg, 1.255", ", 1", "B\"erg, 1", "Berg, 1, a, b, c")
