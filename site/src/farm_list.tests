@@ -27,3 +27,73 @@ test "a line that can't be read is named" {
 }
 
 expect parse(" \n") fails e and e.message == "Enter at least one farm."
+
+// ## Lists that are written as people and spreadsheets write them
+
+table Words      | written: Str               | meant: Str {
+  plain          | "Ames"                     | "Ames"
+  comma          | "Berg, Al"                 | "Berg, Al"
+  nickname       | `Al "Bud" Cole`            | `Al "Bud" Cole`
+  nickname_first | `"Bud" Dahl`               | `"Bud" Dahl`
+  inches         | `By the 12" culvert`       | `By the 12" culvert`
+  two_lines      | "12 Elm Rd\nRadcliffe, IA" | "12 Elm Rd Radcliffe, IA"
+  padded         | "\u{a0}Peña "              | "Peña"
+}
+
+// Some spreadsheets put a cell in quotes if it has any, and others only if it has a line break.
+type Writer = typist | terse_typist | spreadsheet | quoting_spreadsheet
+
+data Entry {
+  writer: Writer,
+  name: Words,
+  miles: Distance,
+  address: Words?,
+  has_phone: Bool,
+  has_spare_columns: Bool,
+}
+
+fn Writer.is_typing(self) -> Bool { self is :typist | :terse_typist }
+
+fn Writer.cell(self, words: Words) -> Text {
+  text = if @is_typing() { words.meant } else { words.written }
+  needs_quotes = match self {
+    :typist | :terse_typist => text.has(',') or text.has('"')
+    :spreadsheet => text.has('\n')
+    :quoting_spreadsheet => text.has('\n') or text.has('"')
+  }
+
+  if needs_quotes { "\"{text.replace(`"`, `""`)}\"" } else { text }
+}
+
+fn Entry.row(self) -> Text {
+  address = @address.map(words => @writer.cell(words)) else ""
+  var cells: List<Text> = [@writer.cell(@name), "{@miles}", address, @meant().phone]
+  if @has_spare_columns { cells += ["", ""] }
+  cells.join(match @writer {
+    :typist => ", "
+    :terse_typist => ","
+    else => "\t"
+  })
+}
+
+fn Entry.meant(self) -> FarmDetails {
+  phone: Phone = if @has_phone { "555-0101" } else { "" }
+  FarmDetails { name: @name.meant, miles: @miles, address: @address?.meant else "", phone }
+}
+
+test "a list is read as it was meant, whoever wrote each row" (
+  first: Entry,
+  rest: List<Entry>,
+  has_crlf: Bool,
+) {
+  entries = [first] + rest
+  text = entries.map(entry => entry.row()).join(if has_crlf { "\r\n" } else { "\n" })
+  expect parse(text) == entries.map(entry => entry.meant())
+}
+
+test "a quotation mark that's left open never swallows the farms after it" {
+  (gap, address) = (each(", ", "\t"), each(`"`, `"12 Elm Rd`))
+  last: Text = each(`"`, `14 Elm Rd"`, "14 Elm Rd")
+  rows = ["Ames{gap}1", "Berg{gap}2{gap}{address}", "Cole{gap}3{gap}{last}"]
+  expect parse(rows.join("\n")) fails e and e.message == "Line 2 has a stray quotation mark."
+}
