@@ -47,7 +47,7 @@ Approvals:
 - A stretch's signups are all those from mile 0 to its end. Approval is also refused if the rate or either end has changed, or if one of those farms was renamed, moved, or backed out and signed again. A note, a phone number or an answer that leaves the stretch as it was doesn't stop it.
 - Where more is approved than today's signups reach, a yes is highlighted only if it carries the line past what's approved.
 - Removing a farm removes its visits, and removing a road removes its farms. A road can't be removed while it has an approval that stands.
-- A pasted list of farms goes in whole, or not at all.
+- A pasted list of farms goes in whole, or not at all. In a typed line, a part with a comma or a quotation mark goes in quotes. A line break in a spreadsheet's cell becomes a space.
 - Withdrawing an approval takes a reason, and the stretch can then be approved again.
 - A road's drawing opens at a readable size however many farms it has, with the end of the line in view. That's the reach, or the end of what's approved if that's farther. "Show all" shows the whole road.
 - The drawing stays readable as farms are added, unless someone has zoomed or dragged it. Their view is then left alone.

@@ -1,27 +1,62 @@
 // Reads a list of farms that was typed, or copied from a spreadsheet.
 import calls
-import csv
+import csv { Leniency }
+import unicode
 import ../../share/units { Distance, Hundredths }
 import ../../src/farms { FarmDetails, Name, Phone, Place }
 
-// Each line has a name and a distance, and then may have an address and a phone number.
+const stray_quote = "has a stray quotation mark"
+
+// Each row has a name and a distance, and then may have an address and a phone number. A row is one
+// line, unless a spreadsheet's cell has a line break in it.
 pub fn parse(text: Str) -> List<FarmDetails> {
-  var found = List<FarmDetails>()
+  var found = List<FarmDetails>(), row = "", first_line = 0
   for index, line in text.lines() {
-    if not line.is_blank() { found.push(parse_line(line, index + 1)) }
+    if row.is_empty() {
+      if line.is_blank() { continue }
+      first_line = index + 1
+    }
+
+    row.add("{line}\n")
+    if cells_of(row, first_line) is some(cells) {
+      found.push(farm_in(cells, first_line))
+      row.clear()
+    }
   }
 
+  if not row.is_empty() { fail problem(first_line, stray_quote) }
   if found.is_empty() { fail calls.invalid("Enter at least one farm.") }
   found
 }
 
-fn parse_line(line: Str, number: Int) -> FarmDetails {
-  rows = csv.rows(line, if line.has('\t') { '\t' } else { ',' }) catch _ {
-    fail problem(number, "has a stray quotation mark")
+// Returns none if the row stops inside quotes.
+fn cells_of(row: Str, number: Int) -> List<Text>? {
+  is_copied = row.has('\t')
+  separator: csv.Separator = if is_copied { '\t' } else { ',' }
+
+  // A spreadsheet may leave a cell's own quotes as they are. A typist puts a space after a comma.
+  leniency = if is_copied {
+    Leniency { quotes: :allow_stray }
+  } else {
+    Leniency { trim_around_quotes: true }
   }
 
-  cells = rows.first() else []
-  if cells.size > 4 {
+  rows = csv.rows(csv.repair(row, separator, leniency), separator) catch e {
+    if e.kind == :unclosed_quote { return none }
+    fail problem(number, stray_quote)
+  }
+
+  // Two stray quotes, such as ditto marks, would make one cell of the farms between them.
+  [cells] = rows else fail problem(number, stray_quote)
+  if cells.any(part => part.has('\n') and (part.has('\t') or not is_copied)) {
+    fail problem(number, stray_quote)
+  }
+
+  cells.map(part => unicode.words(part).join(" "))
+}
+
+fn farm_in(cells: [Text], number: Int) -> FarmDetails {
+  if cells.find_last_where(part => not part.is_empty()) is some(last) and last >= 4 {
     fail problem(number, "has too many parts. Put quotes around one with a comma")
   }
 
@@ -36,7 +71,7 @@ fn parse_line(line: Str, number: Int) -> FarmDetails {
   }
 }
 
-fn cell(cells: [Text], index: Size) -> Text { cells.get(index)?.trim() else "" }
+fn cell(cells: [Text], index: Size) -> Text { cells.get(index) else "" }
 
 fn distance(text: Str) -> Distance? { Distance.of(try Hundredths.read(text)) }
 
