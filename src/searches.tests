@@ -33,3 +33,20 @@ test "a search finds the doors with an answer, and the approvals with a status" 
       == ["Elm Road Mile 0.00 to 0.90 0.90 2 Mar 1, 2027 Withdrawn"]
   })
 }
+
+test "in every table, a search for what a cell shows finds its row" {
+  play(() => {
+    elm = busy_road()
+    address: Text = each(elm.address(), "/doors", "/approvals")
+    tab = elm.manager.open_tab(address)
+    (rows, cells) = (tab.texts(css("tbody tr")), tab.texts(css("tbody td, tbody th")))
+    expect rows.size >= 2 and cells.size % rows.size == 0
+
+    var missed = List<Text>()
+    for i, cell in cells {
+      if not rows_found(tab, cell).has(rows[i / (cells.size / rows.size)]) { missed.push(cell) }
+    }
+
+    expect missed == []
+  })
+}
