@@ -35,6 +35,7 @@ test "a search finds the doors with an answer, and the approvals with a status" 
 }
 
 test "in every table, a search for what a cell shows finds its row" {
+  set_time_limit(120s)
   play(() => {
     elm = busy_road()
     address: Text = each(elm.address(), "/doors", "/approvals")

@@ -7,6 +7,8 @@ import ../../src/approvals { ShownApproval }
 import ./layout { Shell }
 import ./wording
 
+type Status = approved | withdrawn
+
 data ApprovalRow {
   id: Text,
   road_id: Text,
@@ -15,7 +17,7 @@ data ApprovalRow {
   length: Miles,
   households: Int,
   at: Moment,
-  is_withdrawn: Bool,
+  status: Status,
 }
 
 ApprovalRow is fields.Fields
@@ -29,7 +31,7 @@ fn ApprovalRow.new(approval: ShownApproval) -> ApprovalRow {
     length: approval.stretch.length(),
     households: approval.stretch.new_households(),
     at: approval.at,
-    is_withdrawn: approval.withdrawal is not none,
+    status: if approval.withdrawal is none { :approved } else { :withdrawn },
   }
 }
 
@@ -42,7 +44,7 @@ view ApprovalsScreen() at "/approvals" in Shell {
     data_table.column("length", "Miles of cable"),
     data_table.column("households", "Households"),
     data_table.column("at", "Approved on"),
-    data_table.column("is_withdrawn", "Status"),
+    data_table.column("status", "Status"),
   ]
   live table = data_table.table(@rows, row => row.id, @columns)
 
@@ -58,7 +60,7 @@ view ApprovalsScreen() at "/approvals" in Shell {
         match field {
           "road" => <a class="row-link" href="/approvals/{row.road_id}/{row.id}">{row.road}</a>
           "at" => "{locale.moment_date(row.at)}"
-          "is_withdrawn" => if row.is_withdrawn {
+          "status" => if row.status == :withdrawn {
             <span class="badge">"Withdrawn"</span>
           } else {
             <span class="badge success">"Approved"</span>

@@ -9,6 +9,7 @@ import ../../src/households { Door }
 import ./answer_badge { AnswerBadge }
 import ./layout { Shell }
 
+// A search reads a row's fields, and not its cells, so the badges' words are fields too.
 data DoorRow {
   id: Text,
   road_id: Text,
@@ -16,8 +17,10 @@ data DoorRow {
   road: Text,
   miles: Distance,
   gain: Miles?,
+  gain_label: Text,
   neighbors: Text,
   answer: Answer,
+  answer_label: Text,
   phone: Text,
   last_visit: Moment?,
 }
@@ -27,7 +30,21 @@ DoorRow is fields.Fields
 fn DoorRow.new(door: Door) -> DoorRow {
   households.Household { id, road_id, name, miles, answer, phone, last_visit, .. } = door.household
   (road, gain, neighbors) = (door.road_name, door.gain, locale.list(door.neighbors))
-  DoorRow { id, road_id, name, road, miles, gain, neighbors, answer, phone, last_visit }
+  gain_label = gain.map(added => "+{added} mi") else ""
+  DoorRow {
+    id,
+    road_id,
+    name,
+    road,
+    miles,
+    gain,
+    gain_label,
+    neighbors,
+    answer,
+    answer_label: answer.label,
+    phone,
+    last_visit,
+  }
 }
 
 view DoorsScreen() at "/doors" in Shell {
@@ -35,11 +52,11 @@ view DoorsScreen() at "/doors" in Shell {
   live rows = @doors.map(door => DoorRow(door))
   live columns = [
     data_table.column("name", "Household"),
-    data_table.column("gain", "A yes adds", cell_class: "card-top"),
+    data_table.column("gain", "A yes adds", cell_class: "card-top", also_shows: ["gain_label"]),
     data_table.column("neighbors", "Brings fiber to", sortable: false, cell_class: "wrap"),
     data_table.column("road", "Road", filter: true),
     data_table.column("miles", "Mile"),
-    data_table.column("answer", "Answer", cell_class: "wide-only"),
+    data_table.column("answer", "Answer", cell_class: "wide-only", also_shows: ["answer_label"]),
     data_table.column("phone", "Phone", sortable: false, cell_class: "wide-only"),
     data_table.column("last_visit", "Last visit"),
   ]
@@ -57,8 +74,8 @@ view DoorsScreen() at "/doors" in Shell {
       view cell(row, field) {
         match field {
           "name" => <a class="row-link" href="/roads/{row.road_id}/farms/{row.id}">{row.name}</a>
-          "gain" => if row.gain is some(miles) {
-            <span class="badge warning"><Icon name={icons.star}/>"+{miles} mi"</span>
+          "gain" => if row.gain is not none {
+            <span class="badge warning"><Icon name={icons.star}/>{row.gain_label}</span>
           }
           "answer" => <AnswerBadge answer={row.answer}/>
           "last_visit" => if row.last_visit is some(at) { "{locale.moment_date(at)}" }
