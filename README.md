@@ -32,7 +32,7 @@ NOTES.md has the rules.
 - A road's outlook and next stretch are worked out from its saved rate, all of its own farms and no others, and its farthest approval that stands.
 - Approving is accepted exactly when the caller is a manager and the stretch that they saw is the current one. It saves that stretch, and touches no other approval.
 - Withdrawing is accepted exactly when the caller is a manager and it's the road's farthest approved stretch.
-- A visit is accepted exactly when the household's answer is still the very one that the canvasser saw. The household then has the answer that it gave, or its old one if nobody was home, and no other's changes.
+- A visit is accepted exactly when the household's answer is still the very one that the canvasser saw. It's saved with its note. The household then has the answer that it gave, or its old one if nobody was home, and no other's changes.
 
 **Proved** for every change that the server can make, including by calls that are added later:
 - Only a manager changes roads, rates or a farm's details, or approves or withdraws a stretch.

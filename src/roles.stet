@@ -11,3 +11,6 @@ pub table Role.rank(self) -> Int {
 pub fn with_rank(rank: Int) -> Role {
   if rank >= Role.manager.rank() { :manager } else { :canvasser }
 }
+
+// Every rule for managers goes by rank, so a canvasser's mustn't be enough to pass for one.
+claim Role.canvasser.rank() < Role.manager.rank()

@@ -39,6 +39,15 @@ export mutation record(
     db.farms.row(place)?.answer == (outcome.answer() else seen.value.answer)
   }
 
+  // A visit that's accepted is kept, with its note, even if nobody was home.
+  claim if succeeds {
+    any id: Text {
+      (old db).visits.row((place.0, place.1, id)) is none
+        and db.visits.row((place.0, place.1, id))
+          == Private(tx.user_id, Visit { outcome, note, at: tx.now })
+    }
+  }
+
   // No other household's answer is touched.
   claim db.farms.differs_only_at(old db.farms, place)
 
