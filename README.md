@@ -48,7 +48,7 @@ NOTES.md has the rules.
 **Checked on every save,** but not proved: no farm is entered twice or outlasts its road, a farm's contact and visits go with it, no road takes another's name, and only a manager sets someone else's name. Approvals that an earlier release saved are checked to run end to end when this one first starts.
 
 **Only tested:**
-- That strangers and people who have left see nothing. Stet's sign-in has to turn them away, and the four calls that are open to them have to give nothing away. The tests try every call, a screen that's left open, and the page's HTML. The test of the HTML for someone who has left runs only with `stet test --browser`.
+- That strangers and people who have left see nothing. Stet's sign-in has to turn them away, and the four calls that are open to them have to give nothing away. The tests try every call, a screen that's left open, and the page's HTML.
 - Invitations, roles and disabling an account.
 - Putting each farm's outlook into the tables of households and doors, and everything on the page, including that it sends the stretch or the answer that it showed.
 - Races, lost replies, crashes and a road of 500 farms.

@@ -3,6 +3,7 @@
 import http.cookiejar
 import json
 import os
+import re
 import subprocess
 import tempfile
 import time
@@ -11,6 +12,7 @@ import urllib.request
 
 URL = os.environ["URL"].rstrip("/")
 MANAGER = {"email": "manager@example.com", "password": "a long enough password"}
+CANVASSER = {"email": "bo@example.com", "password": "another long password"}
 cookies = http.cookiejar.CookieJar()
 browser = urllib.request.build_opener(
     urllib.request.ProxyHandler({}), urllib.request.HTTPCookieProcessor(cookies)
@@ -91,29 +93,66 @@ def html_of(address, cookie):
         return refusal.read().decode()
 
 
-def check_outsiders():
+def session_cookie():
+    return "; ".join(f"{cookie.name}={cookie.value}" for cookie in cookies)
+
+
+def mailed_code(log_path):
+    for _ in range(300):
+        with open(log_path) as log:
+            if link := re.search(r"/reset#([\w.~-]+)", log.read()):
+                return link[1]
+        time.sleep(0.1)
+    raise SystemExit("the invitation wasn't mailed")
+
+
+def invite_canvasser(log_path):
+    """Returns their id and their cookie, and leaves the manager signed in."""
+    call("people/invite", name="Bo", email=CANVASSER["email"], role="canvasser")
+    cookies.clear()
+    call("reset/set_password", code=mailed_code(log_path), password=CANVASSER["password"])
+    call("account/sign_in", **CANVASSER)
+    session = session_cookie()
+    cookies.clear()
+    call("account/sign_in", **MANAGER)
+    return next(person["id"] for person in call("people/list") if person["name"] == "Bo"), session
+
+
+def check_outsiders(log_path):
     """The built server puts the first screen's data in its HTML, which a simulated one doesn't."""
     road_id = call("roads/add", details={"name": "Quiet Road", "starts_at": "", "rate": 2})
     addresses = ["/", f"/roads/{road_id}"]
-    session = "; ".join(f"{cookie.name}={cookie.value}" for cookie in cookies)
+    leaver_id, leaver_session = invite_canvasser(log_path)
+    session = session_cookie()
     for address in addresses:
         assert "Quiet Road" in html_of(address, session)
+        assert "Quiet Road" in html_of(address, leaver_session)
         assert "Quiet Road" not in html_of(address, "")
 
+    call("people/set_disabled", id=leaver_id, is_disabled=True)
     call("sign_out")
     for address in addresses:
+        assert "Quiet Road" not in html_of(address, leaver_session)
         assert "Quiet Road" not in html_of(address, session)
 
 
 with tempfile.TemporaryDirectory() as folder:
-    settings = {"ADMIN_EMAIL": MANAGER["email"], "ADMIN_PASSWORD": MANAGER["password"]}
-    server = subprocess.Popen([os.environ["PROGRAM"]], cwd=folder, env={**os.environ, **settings})
+    settings = {"ADMIN_EMAIL": MANAGER["email"], "ADMIN_PASSWORD": MANAGER["password"], "SMTP": "log"}
+    log_path = os.path.join(folder, "log")
+    with open(log_path, "w") as log:
+        server = subprocess.Popen(
+            [os.environ["PROGRAM"]], cwd=folder, env={**os.environ, **settings}, stdout=log, stderr=log
+        )
     try:
         wait_until_serving()
         call("account/sign_in", **MANAGER)
         check_full_road()
         check_shortfalls()
-        check_outsiders()
+        check_outsiders(log_path)
+    except BaseException:
+        with open(log_path) as log:
+            print("The server's log ends:", *log.readlines()[-20:])
+        raise
     finally:
         server.terminate()
         server.wait()
