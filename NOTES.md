@@ -1,7 +1,12 @@
 # Notes
 
 ## Open questions about the spec
-None.
+- **Should a yes outlast a change of the household's name?** Today it does, so that a typo can be mended. But if a farm is sold and renamed, the new owners count as signed though nobody has asked them. A renaming could instead ask whether it's the same household.
+- **Should a withdrawal stop a review that was already open?** Today it doesn't. If one manager approves a stretch and withdraws it, for want of a permit say, another who had the review open can still approve it, and isn't shown the reason. The review could show it, or be refused.
+- **Should a yes that would make good an approved stretch be starred?** Today it isn't, since it adds no line. After a household backs out, the road warns, but doesn't point to the door that would mend it.
+- **Should a new note stop a removal?** Today a changed answer does, but a visit that leaves the answer as it was doesn't. So a note that's saved while the manager is confirming goes with its farm or road, unread.
+- **Should people be able to change their names?** Today nobody can, and everyone who is added by ADMIN_EMAIL is called "Manager". If there are two, the page doesn't tell their approvals apart, though the saved book does.
+- **Should a typed list refuse a line that may have a comma too many?** Today every comma outside quotes starts a new part. So `Hansen, 1,25` is a farm at mile 1 with the address "25", and `Hansen, 1, 12 Elm Rd, Ames` has the phone number "Ames". The list could be shown for checking before it's added.
 
 ## Rules that must always hold
 Who may do what:
