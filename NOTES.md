@@ -1,12 +1,7 @@
 # Notes
 
 ## Open questions about the spec
-- **Should a yes outlast a change of the household's name?** Today it does, so that a typo can be mended. But if a farm is sold and renamed, the new owners count as signed though nobody has asked them. A renaming could instead ask whether it's the same household.
-- **Should a withdrawal stop a review that was already open?** Today it doesn't. If one manager approves a stretch and withdraws it, for want of a permit say, another who had the review open can still approve it, and isn't shown the reason. The review could show it, or be refused.
-- **Should a yes that would make good an approved stretch be starred?** Today it isn't, since it adds no line. After a household backs out, the road warns, but doesn't point to the door that would mend it.
-- **Should a new note stop a removal?** Today a changed answer does, but a visit that leaves the answer as it was doesn't. So a note that's saved while the manager is confirming goes with its farm or road, unread.
-- **Should people be able to change their names?** Today nobody can, and everyone who is added by ADMIN_EMAIL is called "Manager". If there are two, the page doesn't tell their approvals apart, though the saved book does.
-- **Should a typed list refuse a line that may have a comma too many?** Today every comma outside quotes starts a new part. So `Hansen, 1,25` is a farm at mile 1 with the address "25", and `Hansen, 1, 12 Elm Rd, Ames` has the phone number "Ames". The list could be shown for checking before it's added.
+None.
 
 ## Rules that must always hold
 Who may do what:
@@ -15,6 +10,7 @@ Who may do what:
 - Only a manager enters, changes or removes roads, farms, distances and rates.
 - Only a manager approves a stretch, or withdraws an approval.
 - Only a manager sees the list of accounts, invites people, gives roles or disables someone.
+- Only a manager changes a person's name. A canvasser can't change even their own.
 - There may be several managers, and a manager can name others.
 
 The reach:
@@ -40,6 +36,8 @@ Approvals:
 - Approval is refused if the stretch's signups have changed since it was shown, even if their number and the reach are the same.
 - Approval doesn't move mile 0. Distances and the rate are always counted from there, so spare signups near town help the next stretch too.
 - An approval stands when a household backs out. The road warns if its signups no longer justify all that's approved, and a manager may withdraw the approval.
+- A farm is named in that warning exactly when it's undecided, and its yes alone would end the warning.
+- No manager approves miles that were once withdrawn without having been shown each such withdrawal.
 - An approval or a withdrawal says which manager made it, and when.
 - An approval is never rewritten or removed. It can only be marked as withdrawn, farthest stretch first.
 
@@ -51,8 +49,15 @@ Approvals:
 - Two names are the same if they differ only in capitals, spacing, invisible characters, or the kind of quotation mark or dash. Such a pair that an earlier release saved stays, and both count, until a manager removes or renames one.
 - A stretch's signups are all those from mile 0 to its end. Approval is also refused if the rate or either end has changed, or if one of those farms was renamed, moved, or backed out and signed again. A note, a phone number or an answer that leaves the stretch as it was doesn't stop it.
 - Where more is approved than today's signups reach, a yes is highlighted only if it carries the line past what's approved.
+- The warning that signups fall short names its farms nearest first, each with a link to its household. With none, it adds "No single yes would make it good." Being named there doesn't earn a star, which always means more line.
+- Renaming a farm keeps its answer. Unless that's "Not asked yet", "Edit farm" says so, and that for new owners the farm should be removed and added.
+- A changed answer stops a removal that's being confirmed, but a new note doesn't. The note goes with its farm or road.
 - Removing a farm removes its visits, and removing a road removes its farms. A road can't be removed while it has an approval that stands.
 - A pasted list of farms goes in whole, or not at all. In a typed line, a part with a comma or a quotation mark goes in quotes. A line break in a spreadsheet's cell becomes a space.
+- A list is refused, naming the line, if a typed line has a distance with no decimal point followed by a part that's all digits, or a phone number that isn't empty and has no digit. Nothing more is guessed at, and neither rule applies to a spreadsheet's row or the form for one farm.
 - Withdrawing an approval takes a reason, and the stretch can then be approved again.
+- "Ready to approve" and the review list each withdrawn approval of the road that shares some length with the stretch, latest withdrawal first, with its miles, who withdrew it, when and why. One that only touches an end isn't listed.
+- If such a withdrawal is made after the review was shown, approval is refused. The review says so, and offers "Show the latest".
+- A manager can change anyone's name under People, their own too. Earlier visits, approvals and withdrawals show the new name, and still belong to the same account.
 - A road's drawing opens at a readable size however many farms it has, with the end of the line in view. That's the reach, or the end of what's approved if that's farther. "Show all" shows the whole road.
 - The drawing stays readable as farms are added, unless someone has zoomed or dragged it. Their view is then left alone.
