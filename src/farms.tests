@@ -159,3 +159,20 @@ test "a pasted list goes in whole or not at all" with test_tabs {
     expect tab.is_visible("Added 2 farms.") and tab.count(css("tbody tr")) == 11
   })
 }
+
+test "a slipped comma keeps the whole list out, until it's mended" with test_tabs {
+  play(() => {
+    ash = fixtures.road_with(signed_in("manager"), 1, [])
+    tab = ash.manager.open_tab(ash.address())
+    tab.click("More for this road")
+    tab.click("Paste a list of farms")
+    tab.type("Farms", "Ames, 0.5\nHansen, 1,25")
+    tab.click("Add farms")
+    expect ash.shown().outlook.stops.is_empty()
+    expect tab.has_text(css("dialog"), "Line 2 may have a comma in its distance.")
+
+    tab.type("Farms", "Ames, 0.5\nHansen, 1.25")
+    tab.click("Add farms")
+    expect ash.shown().outlook.stops.map(stop => stop.miles) == [0.5, 1.25]
+  })
+}

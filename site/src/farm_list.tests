@@ -28,6 +28,40 @@ test "a line that can't be read is named" {
 
 expect parse(" \n") fails e and e.message == "Enter at least one farm."
 
+// ## Slipped commas
+
+test "a typed distance with a comma for its point is refused" {
+  expect parse("Ames, 0.5\nHansen, 1,25") fails e
+    and e.message
+      == "Line 2 may have a comma in its distance. Write the distance with a point, such as 1.25 or 1.00."
+  expect parse("Cole, 3,50, 14 Elm Rd") fails e
+    and e.message.starts_with("Line 1 may have a comma in its distance.")
+}
+
+test "a typed town isn't taken for a phone number" {
+  expect parse("Berg, 2, 12 Elm Rd, Ames") fails e
+    and e.message
+      == "Line 1 has a phone number with no digit. Put quotes around an address with a comma."
+}
+
+test "a line that only looks like a slip goes in, and so does a spreadsheet's row" {
+  lines: List<Text> = [
+    "Hansen, 1.00, 25",
+    "Dahl, 2, 25 Elm Rd",
+    `Berg, 2, "12 Elm Rd, Ames", 555-0100`,
+    "Engel, 3, , 5550100",
+    "Frey\t4\t1025\tnone",
+  ]
+
+  expect parse(lines.join("\n")) == [
+    FarmDetails { name: "Hansen", miles: 1, address: "25" },
+    FarmDetails { name: "Dahl", miles: 2, address: "25 Elm Rd" },
+    FarmDetails { name: "Berg", miles: 2, address: "12 Elm Rd, Ames", phone: "555-0100" },
+    FarmDetails { name: "Engel", miles: 3, phone: "5550100" },
+    FarmDetails { name: "Frey", miles: 4, address: "1025", phone: "none" },
+  ]
+}
+
 // ## Lists that are written as people and spreadsheets write them
 
 table Words      | written: Str               | meant: Str {
