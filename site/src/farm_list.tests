@@ -131,3 +131,52 @@ test "a quotation mark that's left open never swallows the farms after it" {
   rows = ["Ames{gap}1", "Berg{gap}2{gap}{address}", "Cole{gap}3{gap}{last}"]
   expect parse(rows.join("\n")) fails e and e.message == "Line 2 has a stray quotation mark."
 }
+
+// ## Typists who slip
+
+// A distance of 1.50 is written 1.50, 1.5 or 1,5, and one of 2.00 may be just 2.
+data Typing {
+  is_terse: Bool,
+  drops_zeros: Bool,
+  has_decimal_comma: Bool,
+  leaves_town_unquoted: Bool,
+  has_spare_commas: Bool,
+}
+
+fn Typing.distance(self, miles: Distance) -> Text {
+  var text = "{miles}"
+  if @drops_zeros {
+    text = text.strip_suffix(".00") else text.strip_suffix("0") else text
+  }
+
+  if @has_decimal_comma { text.replace(".", ",") } else { text }
+}
+
+fn Typing.line(self, farm: FarmDetails) -> Text {
+  is_quoted = farm.address.has(',') and not @leaves_town_unquoted
+  address: Text = if is_quoted { "\"{farm.address}\"" } else { farm.address }
+  var parts: List<Text> = [farm.name, @distance(farm.miles), address, farm.phone]
+  while not @has_spare_commas and parts.last() == "" { _ = parts.pop() }
+  parts.join(if @is_terse { "," } else { ", " })
+}
+
+test "a typed farm goes in as it was meant, or its line is refused for the slip that it has" (
+  typing: Typing,
+  miles: Distance,
+) {
+  address: Place = each("", "12 Elm Rd", "12 Elm Rd, Ames", "RR 2, Radcliffe, IA")
+  phone: Phone = each("", "5550100", "ext. 7")
+  farm = FarmDetails { name: "Hansen", miles, address, phone }
+  text = "Ames, 0.5\n{typing.line(farm)}"
+  if typing.distance(miles).has(',') {
+    expect parse(text) fails e
+      and e.message.starts_with("Line 2 ")
+      and e.message.contains("Write the distance with a point")
+  } else if address.has(',') and typing.leaves_town_unquoted {
+    expect parse(text) fails e
+      and e.message.starts_with("Line 2 ")
+      and e.message.contains("Put quotes around an address with a comma")
+  } else {
+    expect parse(text) == [FarmDetails { name: "Ames", miles: 0.5 }, farm]
+  }
+}
