@@ -9,6 +9,8 @@ It's written in Stet, and its tests and `stet run --watch` need Node 22.15 or la
 
 Open http://127.0.0.1:8081 and sign in with those, as the manager. An empty book offers sample roads. Nobody can join by themselves, so invite your canvassers under People. `stet run` prints the mail that it would send them.
 
+A typed list of farms is refused if a line seems to have a comma in its distance, as `Hansen, 1,25` does, or has a phone number with no digit, as `Berg, 2, 12 Elm Rd, Ames` does. Other slipped commas aren't caught: `Berg, 2, 12 Elm Rd, Ames 50010` goes in with the phone number "Ames 50010".
+
 To check it, run `stet prove --thorough` and `stet test --thorough --scripts`. After changing a saved type, run `stet accept`.
 
 ## Reading it

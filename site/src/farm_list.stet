@@ -19,6 +19,7 @@ pub fn parse(text: Str) -> List<FarmDetails> {
 
     row.add("{line}\n")
     if cells_of(row, first_line) is some(cells) {
+      if not is_copied(row) { check_commas(cells, first_line) }
       found.push(farm_in(cells, first_line))
       row.clear()
     }
@@ -29,13 +30,14 @@ pub fn parse(text: Str) -> List<FarmDetails> {
   found
 }
 
+fn is_copied(row: Str) -> Bool { row.has('\t') }
+
 // Returns none if the row stops inside quotes.
 fn cells_of(row: Str, number: Int) -> List<Text>? {
-  is_copied = row.has('\t')
-  separator: csv.Separator = if is_copied { '\t' } else { ',' }
+  separator: csv.Separator = if is_copied(row) { '\t' } else { ',' }
 
   // A spreadsheet may leave a cell's own quotes as they are. A typist puts a space after a comma.
-  leniency = if is_copied {
+  leniency = if is_copied(row) {
     Leniency { quotes: :allow_stray }
   } else {
     Leniency { trim_around_quotes: true }
@@ -48,12 +50,34 @@ fn cells_of(row: Str, number: Int) -> List<Text>? {
 
   // Two stray quotes, such as ditto marks, would make one cell of the farms between them.
   [cells] = rows else fail problem(number, stray_quote)
-  if cells.any(part => part.has('\n') and (part.has('\t') or not is_copied)) {
+  if cells.any(part => part.has('\n') and (part.has('\t') or not is_copied(row))) {
     fail problem(number, stray_quote)
   }
 
   cells.map(part => unicode.words(part).join(" "))
 }
+
+// A comma that was meant as part of a typed distance or address pushes what follows it into the
+// next part. These are the two signs of that which a line is refused for.
+fn check_commas(cells: [Text], number: Int) {
+  (miles, address, phone) = (cell(cells, 1), cell(cells, 2), cell(cells, 3))
+  if Hundredths.read(miles) is none { return }  // It's refused for having no distance.
+  if not miles.has('.') and not address.is_empty() and digits_in(address) == address.char_count() {
+    fail problem(
+      number,
+      "may have a comma in its distance. Write the distance with a point, such as 1.25 or 1.00",
+    )
+  }
+
+  if not phone.is_empty() and digits_in(phone) == 0 {
+    fail problem(
+      number,
+      "has a phone number with no digit. Put quotes around an address with a comma",
+    )
+  }
+}
+
+fn digits_in(text: Str) -> Int { text.chars.list().count(c => unicode.is_digit(c)) }
 
 fn farm_in(cells: [Text], number: Int) -> FarmDetails {
   if cells.find_last_where(part => not part.is_empty()) is some(last) and last >= 4 {

@@ -26,6 +26,9 @@ test "a line that can't be read is named" {
   expect parse("Ames, 1\n\n{line}") fails e and e.message.starts_with("Line 3 ")
 }
 
+expect parse("Berg, 1, 12 Elm Rd, Apt 2, 555-0100") fails e and e.message.contains("too many parts")
+expect parse("Berg, Al, 2, Elm Rd") fails e and e.message.contains("needs a distance")
+
 expect parse(" \n") fails e and e.message == "Enter at least one farm."
 
 // ## Slipped commas
