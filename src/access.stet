@@ -50,6 +50,11 @@ pub fn approvals(db: State, user: User) -> List<(ApprovalKey, Approval)> {
   db.approvals.all().to_list()
 }
 
+pub fn approvals_on(db: State, user: User, road_id: Str) -> List<(ApprovalKey, Approval)> {
+  permit(user, :read)
+  db.approvals.all().under(road_id).to_list()
+}
+
 pub fn approval(db: State, user: User, key: ApprovalKey, action: Action) -> Approval {
   permit(user, action)
   db.approvals.get(key) else fail calls.not_found("That approval isn't in the book.")

@@ -118,7 +118,8 @@ const only_for_managers = """
   /_calls/* except /_calls/account/* /_calls/reset/* /_calls/session /_calls/sign_out
   /_calls/roads/list /_calls/roads/one /_calls/households/on_road
   /_calls/farms/one /_calls/visits/history /_calls/visits/record
-  /_calls/approvals/list /_calls/approvals/one /_calls/households/undecided
+  /_calls/approvals/list /_calls/approvals/one /_calls/approvals/withdrawn_on
+  /_calls/households/undecided
   """
 
 const only_signed_in = """

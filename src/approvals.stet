@@ -2,13 +2,12 @@
 import calls { Seen }
 import server/backend { Tx, User }
 import ../share/stretch { Stretch }
+import ../share/withdrawals { ShownWithdrawal }
 import ./access
 import ./account
 import ./book { Approval, ApprovalKey, Reason, Withdrawal }
 import ./roles { Role }
 import ./state { State }
-
-pub data ShownWithdrawal { manager: Text, at: Moment, reason: Text }
 
 pub data ShownApproval {
   key id: Text,
@@ -29,6 +28,11 @@ export query list(user: User, db: State) -> List<ShownApproval> {
 export query one(user: User, db: State, road_id: Text, id: Text) -> ShownApproval {
   key: ApprovalKey = (road_id, id)
   described(db, key, access.approval(db, user, key, :read))
+}
+
+export query withdrawn_on(user: User, db: State, road_id: Text) -> List<ShownWithdrawal> {
+  access.approvals_on(db, user, road_id)
+    .filter_map(((key, approval)) => withdrawal_of(db, key.1, approval))
 }
 
 const has_changed =
@@ -118,10 +122,18 @@ fn described(db: State, key: ApprovalKey, approval: Approval) -> ShownApproval {
     stretch: approval.stretch,
     manager: account.name_of(db, approval.manager_id),
     at: approval.at,
-    withdrawal: approval.withdrawal.map(saved => ShownWithdrawal {
-      manager: account.name_of(db, saved.manager_id),
-      at: saved.at,
-      reason: saved.reason,
-    }),
+    withdrawal: withdrawal_of(db, key.1, approval),
+  }
+}
+
+fn withdrawal_of(db: State, approval_id: Str, approval: Approval) -> ShownWithdrawal? {
+  saved = try approval.withdrawal
+  ShownWithdrawal {
+    approval_id,
+    from: approval.stretch.from,
+    to: approval.stretch.to,
+    manager: account.name_of(db, saved.manager_id),
+    at: saved.at,
+    reason: saved.reason,
   }
 }

@@ -108,6 +108,13 @@ pub fn TestRoad.approving(self) -> ExportCall<()> {
 
 pub fn TestRoad.approve(self) { @manager.send(@approving()) }
 
+// Withdraws the road's farthest approval that stands.
+pub fn TestRoad.withdraw(self, reason: Str) {
+  newest_first = @manager.send(Server.approvals.list())
+  farthest = newest_first.first_where(it => it.road_id == @id and it.withdrawal is none)
+  @manager.send(Server.approvals.withdraw(@id, farthest?.id else panic("none stands"), reason))
+}
+
 pub fn TestRoad.edit_farm(self, name: Str, change: fn(edit FarmDetails)) {
   farm = @farm(name)
   var details = copy farm.details

@@ -1,5 +1,5 @@
 import calls { Seen }
-import test_tabs { css, wait }
+import test_tabs { BrowserTab, becomes_true, css, wait }
 import server/scenarios
 import ./account { joined, signed_in }
 import ./approvals
@@ -77,5 +77,75 @@ test "only a manager withdraws, farthest stretch first, and the record outlasts 
 
     elm.manager.send(Server.roads.remove(Seen.of(elm.shown())))
     expect elm.manager.send(Server.approvals.list()).count(it => it.road_name == "Elm Road") == 2
+  })
+}
+
+// ## Approving withdrawn miles again
+
+const no_easement = "Mile 0.00 to 2.00 was approved before. Withdrawn by Manager on Mar 1, 2027: No easement across Pratt"
+
+fn once_withdrawn() -> TestRoad {
+  oak = oak_road(signed_in("manager"))
+  oak.approve()
+  oak.withdraw("No easement across Pratt")
+  oak
+}
+
+fn on_the_card(tab: BrowserTab) -> List<Text> { tab.texts(css(".next-stretch .withdrawals li")) }
+fn in_the_review(tab: BrowserTab) -> List<Text> { tab.texts(css("dialog .withdrawals li")) }
+
+test "a withdrawn stretch comes back with its reason, even when it has grown" {
+  play(() => {
+    oak = once_withdrawn()
+    expect on_the_card(joined("ann").open_tab(oak.address())) == [no_easement]
+    tab = oak.manager.open_tab(oak.address())
+    expect on_the_card(tab) == [no_easement]
+    tab.click("Review and approve")
+    expect in_the_review(tab) == [no_easement]
+    tab.click("Cancel")
+
+    oak.record("Quinn", :signed)
+    expect becomes_true(15s, () => tab.is_visible("Mile 0.00 to 2.50"))
+    tab.click("Review and approve")
+    expect in_the_review(tab) == [no_easement]
+    tab.click("Approve")
+    expect oak.shown().outlook.approved_to == 2.5
+  })
+}
+
+test "a withdrawal isn't listed if it only touches the stretch, or was on another road" {
+  play(() => {
+    oak = once_withdrawn()
+    oak.approve()
+    oak.record("Quinn", :signed)
+    (address, span): (Text, Text) = each(
+      (oak.address(), "Mile 2.00 to 2.50"),
+      (canvassed_road(oak.manager).address(), "Mile 0.00 to 0.90"),
+    )
+    tab = oak.manager.open_tab(address)
+    tab.click("Review and approve")
+    expect tab.has_text(css("dialog"), span) and tab.count(css(".withdrawals")) == 0
+  })
+}
+
+test "withdrawals are listed by when they were made, and name who made them" {
+  play(() => {
+    elm = twice_approved()
+    TestRoad { ..elm, manager: invited("bo", :manager).0 }.withdraw("No permit")
+    wait(24h)
+    elm.withdraw("No crew")
+    elm.approve()
+    wait(24h)
+    elm.withdraw("No cable")
+
+    tab = elm.manager.open_tab(elm.address())
+    tab.click("Review and approve")
+    expect in_the_review(tab) == [
+      "Mile 0.00 to 2.40 was approved before. Withdrawn by Manager on Mar 4, 2027: No cable",
+      "Mile 0.00 to 0.90 was approved before. Withdrawn by Manager on Mar 3, 2027: No crew",
+      "Mile 0.90 to 2.40 was approved before. Withdrawn by bo on Mar 2, 2027: No permit",
+    ]
+
+    expect on_the_card(tab) == in_the_review(tab)
   })
 }

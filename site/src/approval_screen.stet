@@ -24,10 +24,7 @@ view ApprovalScreen(road_id: Text, id: Text) at "/approvals/{road_id}/{id}" in S
       }
     </header>
     if @approval.withdrawal is some(withdrawal) {
-      <p class="alert danger">
-        "Withdrawn by {withdrawal.manager} on {locale.moment_date(withdrawal.at)}: "
-        {withdrawal.reason}
-      </p>
+      <p class="alert danger">{wording.withdrawal(withdrawal)}</p>
     }
     <section>
       <h2>{wording.span(@approval.stretch)}</h2>

@@ -5,11 +5,13 @@ import widgets/dialog
 import widgets/toasts
 import ../../share/outlook { Outlook }
 import ../../share/stretch { Signup, Stretch }
+import ../../share/withdrawals { ShownWithdrawal }
 import ../../src/approvals
 import ../../src/roads { ShownRoad }
 import ./wording
 
-pub view NextStretch(road: ShownRoad, is_manager: Bool) {
+// `withdrawn` has all of the road's withdrawals.
+pub view NextStretch(road: ShownRoad, withdrawn: [ShownWithdrawal], is_manager: Bool) {
   // This is a copy, so that what the manager is reading can't change under their eyes.
   var reviewed: Stretch? = none
 
@@ -18,6 +20,7 @@ pub view NextStretch(road: ShownRoad, is_manager: Bool) {
     <div class="card stack next-stretch">
       <h3>{wording.span(ready)}</h3>
       <p>{wording.justification(ready)}</p>
+      <WithdrawalList listed={withdrawals.along(ready, withdrawn)}/>
       if is_manager {
         <button class="primary" on.click={@reviewed = ready}>"Review and approve"</button>
       } else {
@@ -30,6 +33,7 @@ pub view NextStretch(road: ShownRoad, is_manager: Bool) {
   if @reviewed is some(shown) {
     <Review
       road={road}
+      withdrawn={withdrawn}
       shown={shown}
       on.refresh={@reviewed = road.next_stretch}
       on.close={@reviewed = none}
@@ -37,7 +41,7 @@ pub view NextStretch(road: ShownRoad, is_manager: Bool) {
   }
 }
 
-view Review(road: ShownRoad, shown: Stretch, on.refresh, on.close) {
+view Review(road: ShownRoad, withdrawn: [ShownWithdrawal], shown: Stretch, on.refresh, on.close) {
   <dialog.Dialog aria-label="Approve this stretch?" on.close={on.close()}>
     <h2>"Approve this stretch?"</h2>
     <form
@@ -53,6 +57,7 @@ view Review(road: ShownRoad, shown: Stretch, on.refresh, on.close) {
         {wording.justification(shown)}
       </p>
       <SignupList of={shown}/>
+      <WithdrawalList listed={withdrawals.along(shown, withdrawn)}/>
       if road.next_stretch != shown {
         <div class="alert warning" role="alert">
           <p>{what_changed(shown, road.next_stretch)}</p>
@@ -81,6 +86,21 @@ pub view SignupList(of: Stretch) {
       </li>
     }
   </ul>
+}
+
+view WithdrawalList(listed: [ShownWithdrawal]) {
+  if not listed.is_empty() {
+    <ul class="withdrawals" aria-label="Withdrawn approvals of these miles">
+      for withdrawal in listed {
+        <li class="alert warning">
+          <div>
+            <strong>"Mile {withdrawal.from} to {withdrawal.to} was approved before."</strong>
+            <p>{wording.withdrawal(withdrawal)}</p>
+          </div>
+        </li>
+      }
+    </ul>
+  }
 }
 
 fn why_none(outlook: Outlook) -> Str {

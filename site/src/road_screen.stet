@@ -1,8 +1,10 @@
 // One road: how far the line can go, and where each household stands.
 import icons { Icon }
 import ../../src/account
+import ../../src/approvals
 import ../../src/households
 import ../../share/outlook { Outlook }
+import ../../share/withdrawals { ShownWithdrawal }
 import ../../src/roads { ShownRoad }
 import ./farm_table { FarmTable }
 import ./layout { Shell }
@@ -20,6 +22,7 @@ view RoadScreen(id: Text) at "/roads/{id}" in RoadLayout {}
 pub view RoadLayout(id: Text, children: view()) at "/roads/{id}" in Shell {
   live road = await Server.roads.one(id)
   live farms = await Server.households.on_road(id)
+  live withdrawn = await Server.approvals.withdrawn_on(id)
   live is_manager = await Server.account.is_manager()
 
   <title>{@road.details.name}</title>
@@ -38,7 +41,7 @@ pub view RoadLayout(id: Text, children: view()) at "/roads/{id}" in Shell {
       </div>
     } else {
       <RoadFigures outlook={@road.outlook}/>
-      <Prospects road={@road} is_manager={@is_manager}/>
+      <Prospects road={@road} withdrawn={@withdrawn} is_manager={@is_manager}/>
       <section>
         <h2>"Households"</h2>
         <div class="wide-only"><FarmTable households={@farms}/></div>
@@ -57,7 +60,7 @@ view RoadHeader(road: ShownRoad, is_manager: Bool) {
 }
 
 // The drawing previews the best opening, until someone points at another.
-view Prospects(road: ShownRoad, is_manager: Bool) {
+view Prospects(road: ShownRoad, withdrawn: [ShownWithdrawal], is_manager: Bool) {
   var spotted_id = ""
   live spotlight = road.outlook.opening_for(@spotted_id) else road.outlook.openings.first()
 
@@ -67,7 +70,7 @@ view Prospects(road: ShownRoad, is_manager: Bool) {
   <div class="narrow-only"><RoadStrip outlook={road.outlook}/><StripLegend/></div>
   <div class="columns">
     <section class="wide"><OpeningList road={road} on.spot={@spotted_id = value}/></section>
-    <section><NextStretch road={road} is_manager={is_manager}/></section>
+    <section><NextStretch road={road} withdrawn={withdrawn} is_manager={is_manager}/></section>
   </div>
 }
 

@@ -4,6 +4,7 @@ import ../../share/outlook { Opening, Outlook, Prospect }
 import ../../share/reach
 import ../../share/stretch { Stretch }
 import ../../share/units { Rate }
+import ../../share/withdrawals { ShownWithdrawal }
 import ../../src/roads { RoadDetails }
 
 pub fn rate(needed: Rate) -> Text {
@@ -40,4 +41,8 @@ pub fn span(cable: Stretch) -> Text { "Mile {cable.from} to {cable.to}" }
 pub fn justification(cable: Stretch) -> Text {
   needed = reach.signups_needed(cable.rate, cable.to).with_noun("signup", "signups")
   "At {rate(cable.rate)}, reaching mile {cable.to} takes {needed}, and it has {cable.signups.size}."
+}
+
+pub fn withdrawal(made: ShownWithdrawal) -> Text {
+  "Withdrawn by {made.manager} on {locale.moment_date(made.at)}: {made.reason}"
 }

@@ -1,0 +1,26 @@
+import ./stretch { Signup }
+
+fn made(from: Miles, to: Miles) -> ShownWithdrawal {
+  ShownWithdrawal {
+    approval_id: "{from}-{to}",
+    from,
+    to,
+    manager: "",
+    at: Moment.epoch(),
+    reason: "",
+  }
+}
+
+fn listed(on_road: [ShownWithdrawal]) -> List<Text> {
+  signup = Signup { farm_id: "", name: "", miles: 2, answer_id: "" }
+  along(Stretch { from: 1, to: 2, rate: 0.5, signups: [signup] }, on_road).map(it => it.approval_id)
+}
+
+test "a hundredth of a mile in common is enough, and touching an end isn't" {
+  expect listed([each(made(0, 1.01), made(1.99, 3), made(1.2, 1.3), made(0, 3))]).size == 1
+  expect listed([made(0, 0.5), made(0, 1), made(2, 3), made(2.5, 3)]).is_empty()
+}
+
+test "of two withdrawals in one instant, the nearer stretch's was the later" {
+  expect listed([made(1, 1.5), made(1.5, 2)]) == ["1.00-1.50", "1.50-2.00"]
+}
