@@ -31,24 +31,33 @@ export query one(user: User, db: State, road_id: Text, id: Text) -> ShownApprova
 }
 
 export query withdrawn_on(user: User, db: State, road_id: Text) -> List<ShownWithdrawal> {
-  access.approvals_on(db, user, road_id)
-    .filter_map(((key, approval)) => withdrawal_of(db, key.1, approval))
+  withdrawals_on(db, user, road_id)
 }
 
 const has_changed =
   "Nothing was approved, because this stretch or its signups have changed since it was shown."
 
+pub const was_withdrawn =
+  "Nothing was approved, because there has been a withdrawal on this stretch since it was shown."
+
 // `seen` comes from the browser, so it's only compared. What's saved is worked out from the book.
+// `withdrawals_seen` has the ids of the withdrawn approvals that were shown with it.
 export mutation approve(
   user: User,
   edit db: State,
   edit tx: Tx,
   road_id: Text,
   seen: Seen<Stretch>,
+  withdrawals_seen: List<Text> = [],
 ) {
-  // A manager is refused only if the stretch that they saw isn't today's. Anyone else always is.
+  // A manager is refused only if the stretch that they saw isn't today's, or they weren't shown a
+  // withdrawal of some of its miles. Anyone else always is.
   claim succeeds
-    == (user.role >= Role.manager.rank() and (old db).next_stretch(road_id) == seen.value)
+    == (user.role >= Role.manager.rank()
+      and (old db).next_stretch(road_id) == seen.value
+      and every id: Text {
+        if was_withdrawn_along(old db, (road_id, id), seen.value) { withdrawals_seen.has(id) }
+      })
 
   // It saves the stretch that they saw, and touches no other approval.
   claim if succeeds {
@@ -61,6 +70,10 @@ export mutation approve(
 
   road = access.road(db, user, road_id, :decide)
   approved = unchanged(seen.value, db.next_stretch(road_id))
+  if withdrawals.has_unseen(approved, withdrawals_on(db, user, road_id), withdrawals_seen) {
+    fail calls.invalid(was_withdrawn)
+  }
+
   approval = Approval {
     road_name: road.name,
     stretch: approved,
@@ -69,6 +82,12 @@ export mutation approve(
   }
 
   db.approvals.insert((road_id, tx.new_id()), approval)
+}
+
+spec fn was_withdrawn_along(db: State, key: ApprovalKey, cable: Stretch) -> Bool {
+  db.approvals.row(key) is some(earlier)
+    and earlier.withdrawal is not none
+    and max(earlier.stretch.from, cable.from) < min(earlier.stretch.to, cable.to)
 }
 
 fn unchanged(shown: Stretch, current: Stretch?) -> Stretch {
@@ -124,6 +143,11 @@ fn described(db: State, key: ApprovalKey, approval: Approval) -> ShownApproval {
     at: approval.at,
     withdrawal: withdrawal_of(db, key.1, approval),
   }
+}
+
+fn withdrawals_on(db: State, user: User, road_id: Str) -> List<ShownWithdrawal> {
+  access.approvals_on(db, user, road_id)
+    .filter_map(((key, approval)) => withdrawal_of(db, key.1, approval))
 }
 
 fn withdrawal_of(db: State, approval_id: Str, approval: Approval) -> ShownWithdrawal? {

@@ -4,6 +4,7 @@ import test_tabs { becomes_true }
 import server/scenarios { TestClient }
 import ../share/answers { Outcome }
 import ../share/units { Distance, Rate }
+import ../share/withdrawals
 import ./approvals
 import ./farms { FarmDetails, FarmEntry }
 import ./roads { RoadDetails, ShownRoad }
@@ -103,7 +104,8 @@ pub fn TestRoad.farm_address(self, name: Str) -> Text { "/roads/{@id}/farms/{@fa
 // Returns the call that approves the stretch as it's shown now, which can be sent later.
 pub fn TestRoad.approving(self) -> ExportCall<()> {
   ready = @shown().next_stretch else panic("there's nothing to approve")
-  Server.approvals.approve(@id, Seen.of(ready))
+  listed = withdrawals.along(ready, @manager.send(Server.approvals.withdrawn_on(@id)))
+  Server.approvals.approve(@id, Seen.of(ready), listed.map(it => it.approval_id))
 }
 
 pub fn TestRoad.approve(self) { @manager.send(@approving()) }

@@ -1,4 +1,5 @@
 import calls { Seen }
+import tasks
 import test_tabs { BrowserTab, becomes_true, css, wait }
 import server/scenarios
 import ./account { joined, signed_in }
@@ -147,5 +148,103 @@ test "withdrawals are listed by when they were made, and name who made them" {
     ]
 
     expect on_the_card(tab) == in_the_review(tab)
+  })
+}
+
+// ## A withdrawal while a review is open
+
+const new_withdrawal = "There has been a withdrawal on this stretch since you opened it."
+
+test "a review that a withdrawal overtakes is refused, until its reason has been shown" {
+  play(() => {
+    (oak, (bo, _)) = (oak_road(signed_in("manager")), invited("bo", :manager))
+    tab = bo.open_tab(oak.address())
+    tab.click("Review and approve")
+
+    // The page either hears of it in time, or has already sent its approval.
+    has_sent = each(false, true)
+    if has_sent {
+      tab.set_network(:late_request(5s))
+      tab.click("Approve")
+    }
+
+    oak.approve()
+    oak.withdraw("No easement across Pratt")
+    wait(30s)
+    expect tab.is_visible(approvals.was_withdrawn) == has_sent
+    expect tab.is_visible(new_withdrawal) and tab.is_disabled("Approve")
+    expect in_the_review(tab).is_empty() and bo.send(Server.approvals.list()).size == 1
+
+    tab.set_network(:ok)
+    tab.click("Show the latest")
+    expect in_the_review(tab) == [no_easement] and not tab.is_visible(new_withdrawal)
+    expect not tab.is_visible(approvals.was_withdrawn)
+    tab.click("Approve")
+    expect oak.shown().outlook.approved_to == 2
+  })
+}
+
+test "a review tells of a withdrawal even if its signups have changed too" {
+  play(() => {
+    oak = oak_road(signed_in("manager"))
+    tab = oak.manager.open_tab(oak.address())
+    tab.click("Review and approve")
+    oak.approve()
+    oak.withdraw("No easement across Pratt")
+    oak.record("Quinn", :signed)
+    expect becomes_true(
+      15s,
+      () => tab.is_visible("The signups have changed since you opened this: Quinn."),
+    )
+    expect tab.is_visible(new_withdrawal)
+  })
+}
+
+test "having seen one withdrawal doesn't cover the next, even with the same reason" {
+  play(() => {
+    oak = once_withdrawn()
+    as_shown = oak.approving()
+    oak.approve()
+    oak.withdraw("No easement across Pratt")
+    expect oak.manager.send(as_shown) fails e and e.message == approvals.was_withdrawn
+    expect oak.manager.send(Server.approvals.list()).size == 2
+  })
+}
+
+test "a new withdrawal on another road doesn't stop an approval, nor an old one farther out" {
+  play(() => {
+    oak = once_withdrawn()
+    oak.approve()
+    oak.record("Quinn", :signed)
+    oak.approve()
+    for _ in 0..2 { oak.withdraw("No permit") }
+    oak.record("Quinn", :declined)
+    tab = oak.manager.open_tab(oak.address())
+    tab.click("Review and approve")
+    expect in_the_review(tab).size == 2
+
+    elm = canvassed_road(oak.manager)
+    elm.approve()
+    elm.withdraw("No crew")
+    wait(15s)
+    tab.click("Approve")
+    expect oak.shown().outlook.approved_to == 2
+  })
+}
+
+test "an old review is refused whether it arrives before or after a withdrawal" {
+  play(() => {
+    (oak, (bo, _)) = (oak_road(signed_in("manager")), invited("bo", :manager))
+    as_shown = oak.approving()
+    oak.approve()
+    id = copy bo.send(Server.approvals.list())[0].id
+    racing = [Server.approvals.withdraw(oak.id, id, "No permit"), as_shown, as_shown]
+    managers = [copy oak.manager, bo, copy oak.manager]
+    simulate(only: [], () => {
+      replies = tasks.map_index(3, i => managers[i].post_call(racing[i]))
+      expect replies.map(reply => reply.status() == 200) == [true, false, false]
+    })
+
+    expect oak.shown().outlook.approved_to == 0
   })
 }

@@ -10,17 +10,22 @@ import ../../src/approvals
 import ../../src/roads { ShownRoad }
 import ./wording
 
+// A stretch, with the withdrawals that share some of its miles.
+data Proposal { stretch: Stretch, withdrawals: List<ShownWithdrawal> }
+
 // `withdrawn` has all of the road's withdrawals.
 pub view NextStretch(road: ShownRoad, withdrawn: [ShownWithdrawal], is_manager: Bool) {
+  live latest = road.next_stretch.map(ready => Proposal { stretch: ready, withdrawals: withdrawals.along(ready, withdrawn) })
+
   // This is a copy, so that what the manager is reading can't change under their eyes.
-  var reviewed: Stretch? = none
+  var reviewed: Proposal? = none
 
   <h2>"Ready to approve"</h2>
-  if road.next_stretch is some(ready) {
+  if @latest is some(ready) {
     <div class="card stack next-stretch">
-      <h3>{wording.span(ready)}</h3>
-      <p>{wording.justification(ready)}</p>
-      <WithdrawalList listed={withdrawals.along(ready, withdrawn)}/>
+      <h3>{wording.span(ready.stretch)}</h3>
+      <p>{wording.justification(ready.stretch)}</p>
+      <WithdrawalList listed={ready.withdrawals}/>
       if is_manager {
         <button class="primary" on.click={@reviewed = ready}>"Review and approve"</button>
       } else {
@@ -35,34 +40,50 @@ pub view NextStretch(road: ShownRoad, withdrawn: [ShownWithdrawal], is_manager: 
       road={road}
       withdrawn={withdrawn}
       shown={shown}
-      on.refresh={@reviewed = road.next_stretch}
+      on.refresh={@reviewed = @latest}
       on.close={@reviewed = none}
     />
   }
 }
 
-view Review(road: ShownRoad, withdrawn: [ShownWithdrawal], shown: Stretch, on.refresh, on.close) {
+view Review(road: ShownRoad, withdrawn: [ShownWithdrawal], shown: Proposal, on.refresh, on.close) {
+  live seen_ids = shown.withdrawals.map(withdrawal => withdrawal.approval_id)
+  live has_new_withdrawal = withdrawals.has_unseen(shown.stretch, withdrawn, @seen_ids)
+  live has_changed = road.next_stretch != shown.stretch
+
   <dialog.Dialog aria-label="Approve this stretch?" on.close={on.close()}>
     <h2>"Approve this stretch?"</h2>
     <form
       on.submit={
         // allow(unchecked-edit): `shown` is the copy that the manager read, which no refresh changes.
-        await Server.approvals.approve(road.id, Seen.of(shown))
+        await Server.approvals.approve(road.id, Seen.of(shown.stretch), @seen_ids)
         toasts.show("The stretch is approved.", kind: :success)
         on.close()
       }
     >
       <p>
-        <strong>"{wording.span(shown)} of {road.details.name}. "</strong>
-        {wording.justification(shown)}
+        <strong>"{wording.span(shown.stretch)} of {road.details.name}. "</strong>
+        {wording.justification(shown.stretch)}
       </p>
-      <SignupList of={shown}/>
-      <WithdrawalList listed={withdrawals.along(shown, withdrawn)}/>
-      if road.next_stretch != shown {
+      <SignupList of={shown.stretch}/>
+      <WithdrawalList listed={shown.withdrawals}/>
+      if @has_changed or @has_new_withdrawal {
         <div class="alert warning" role="alert">
-          <p>{what_changed(shown, road.next_stretch)}</p>
+          <div>
+            if @has_new_withdrawal {
+              <p>"There has been a withdrawal on this stretch since you opened it."</p>
+            }
+            if @has_changed { <p>{what_changed(shown.stretch, road.next_stretch)}</p> }
+          </div>
           if road.next_stretch is not none {
-            <button type="button" class="small end" on.click={on.refresh()}>
+            <button
+              type="button"
+              class="small end"
+              on.click={
+                form.reset()  // This clears any refusal, which was of the review before.
+                on.refresh()
+              }
+            >
               "Show the latest"
             </button>
           }
@@ -70,7 +91,7 @@ view Review(road: ShownRoad, withdrawn: [ShownWithdrawal], shown: Stretch, on.re
       }
       <footer>
         <button type="button" on.click={on.close()}>"Cancel"</button>
-        <button class="primary" disabled={road.next_stretch != shown}>"Approve"</button>
+        <button class="primary" disabled={@has_changed or @has_new_withdrawal}>"Approve"</button>
       </footer>
     </form>
   </dialog.Dialog>
