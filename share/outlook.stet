@@ -99,6 +99,18 @@ pub fn Outlook.neighbors(self, opening: Opening) -> List<Stop> {
   @stops.filter(stop => stop.is_signed() and @line_end() < stop.miles <= opening.reach)
 }
 
+// Whether today's signups no longer justify all that's approved.
+pub fn Outlook.falls_short(self) -> Bool { @reach < @approved_to }
+
+// The undecided farms whose yes alone would make good what's approved, nearest first.
+pub fn Outlook.menders(self) -> List<Stop> {
+  if not @falls_short() { return [] }
+  signed = signed_distances(@stops)
+  @stops.filter(stop => {
+    opening_at(stop, signed, @rate, @reach) is some(opening) and opening.reach >= @approved_to
+  })
+}
+
 pub fn Outlook.signups(self) -> Int { @stops.count(stop => stop.is_signed()) }
 
 pub fn Outlook.signups_up_to(self, point: Miles) -> Int {

@@ -137,3 +137,37 @@ test "each farm's outlook is right at the very end of what's approved, and of th
   expect farms.map(farm => overbuilt.prospect(farm))
     == [:approved, :approved, :approved, :passed_by, :passed_by, :passed_by, :out_of_reach]
 }
+
+// ## Making good what's approved
+
+fn expect_true_menders(rate: Rate, farms: [Stop], approved_to: Miles) {
+  today = Outlook(rate, farms, approved_to)
+  var mending = List<Stop>()
+  for i, farm in farms {
+    var signing: List<Stop> = copy farms
+    signing[i].answer = :signed
+    ends_warning = today.reach < approved_to and Outlook(rate, signing).reach >= approved_to
+    if farm.answer is :thinking | :not_asked and ends_warning { mending.push(farm) }
+  }
+
+  expect today.menders() == mending.sorted_by(farm => farm.miles)
+}
+
+test "the farms that would make good a shortfall are those found by signing each in turn" (
+  places: List<(Quarters, Answer)>,
+  quarters: Quarters,
+  approved: Quarters,
+) {
+  farms = List.filled_by(places.size, i => at("{i}", in_quarters(places[i].0), places[i].1))
+  expect_true_menders(in_quarters(quarters), farms, in_quarters(approved))
+}
+
+test "the right farms would make good a shortfall, however six farms answer" {
+  places: [Distance] = [2, 0.5, 1.5, 3, 2, 1.75]
+  answers = [Answer.signed, :not_asked, :declined]
+  (rate, approved_to): (Rate, Miles) = (each(1, 2), each(0, 1.75, 2, 2.01))
+  for choice in 0..3.pow(places.size) {
+    farms = List.filled_by(places.size, i => at("{i}", places[i], answers[choice / 3.pow(i) % 3]))
+    expect_true_menders(rate, farms, approved_to)
+  }
+}

@@ -27,8 +27,8 @@ pub fn along(cable: Stretch, on_road: [ShownWithdrawal]) -> List<ShownWithdrawal
     .reversed()
 }
 
-// Whether the stretch has a withdrawal that isn't among those seen. It goes by their approvals' ids,
-// so that a manager's change of name doesn't pass for a new withdrawal.
+// Whether the stretch has a withdrawal that isn't among those seen. It goes by their approvals'
+// ids, so that a manager's change of name doesn't pass for a new withdrawal.
 pub fn has_unseen(cable: Stretch, on_road: [ShownWithdrawal], seen_ids: [Text]) -> Bool {
   along(cable, on_road).any(it => not seen_ids.has(it.approval_id))
 }

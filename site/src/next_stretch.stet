@@ -15,7 +15,10 @@ data Proposal { stretch: Stretch, withdrawals: List<ShownWithdrawal> }
 
 // `withdrawn` has all of the road's withdrawals.
 pub view NextStretch(road: ShownRoad, withdrawn: [ShownWithdrawal], is_manager: Bool) {
-  live latest = road.next_stretch.map(ready => Proposal { stretch: ready, withdrawals: withdrawals.along(ready, withdrawn) })
+  live latest = road.next_stretch.map(ready => Proposal {
+    stretch: ready,
+    withdrawals: withdrawals.along(ready, withdrawn),
+  })
 
   // This is a copy, so that what the manager is reading can't change under their eyes.
   var reviewed: Proposal? = none

@@ -28,7 +28,7 @@ pub view RoadLayout(id: Text, children: view()) at "/roads/{id}" in Shell {
   <title>{@road.details.name}</title>
   <main class="flow">
     <RoadHeader road={@road} is_manager={@is_manager}/>
-    <ShortfallWarning outlook={@road.outlook}/>
+    if @road.outlook.falls_short() { <ShortfallWarning road={@road}/> }
     if @farms.is_empty() {
       <div class="empty">
         <Icon name={icons.house}/>
@@ -74,13 +74,31 @@ view Prospects(road: ShownRoad, withdrawn: [ShownWithdrawal], is_manager: Bool) 
   </div>
 }
 
-view ShortfallWarning(outlook: Outlook) {
-  if outlook.reach < outlook.approved_to {
-    <p class="alert danger">
-      "The line is approved to mile {outlook.approved_to}, "
-      "but today's signups reach only mile {outlook.reach}."
-    </p>
-  }
+view ShortfallWarning(road: ShownRoad) {
+  live menders = road.outlook.menders()
+
+  <div class="alert danger shortfall">
+    <div>
+      <p>
+        "The line is approved to mile {road.outlook.approved_to}, "
+        "but today's signups reach only mile {road.outlook.reach}."
+      </p>
+      if @menders.is_empty() {
+        <p>"No single yes would make it good."</p>
+      } else {
+        <p>
+          "One yes would make it good, from "
+          for i, stop in @menders {
+            if i > 0 {
+              {if i == @menders.size - 1 { " or " } else { ", " }}
+            }
+            <a href="/roads/{road.id}/farms/{stop.id}">{stop.name}</a>" (mile {stop.miles})"
+          }
+          "."
+        </p>
+      }
+    </div>
+  </div>
 }
 
 view RoadFigures(outlook: Outlook) {

@@ -75,7 +75,7 @@ view RoadCard(road: ShownRoad) {
     <div class="row">
       <h2><a href="/roads/{road.id}">{road.details.name}</a></h2>
       if road.next_stretch is not none { <span class="badge success">"Ready to approve"</span> }
-      if @today.reach < @today.approved_to {
+      if @today.falls_short() {
         <span class="badge danger">"Short of what's approved"</span>
       }
       if not @today.openings.is_empty() {

@@ -1,0 +1,61 @@
+// The road's warning, once a household has backed out of an approved stretch.
+import test_tabs { BrowserTab, becomes_true, css }
+import server/scenarios
+import ../share/units { Distance }
+import ./account { joined, signed_in }
+import ./fixtures { TestRoad, road_with }
+import ./main { play }
+
+with scenarios, test_tabs
+
+const shortfall = "The line is approved to mile 2.00, but today's signups reach only mile 0.00."
+
+// Ott and Pratt got mile 0 to 2 approved, and then Ott said no.
+fn backed_out_of() -> TestRoad {
+  places: List<(Text, Distance)> = [
+    ("Reed", 3), ("Ott", 1), ("Nye", 1.5), ("Pratt", 2), ("Quinn", 2.5),
+  ]
+  ash = road_with(signed_in("manager"), 1, places)
+  for name in ["Ott", "Pratt"] { ash.record(name, :signed) }
+  ash.approve()
+  ash.record("Ott", :declined)
+  ash
+}
+
+fn warning(tab: BrowserTab) -> List<Text> { tab.texts(css(".shortfall p")) }
+
+test "the warning links to the door that would mend it, which isn't starred" {
+  play(() => {
+    ash = backed_out_of()
+    tab = joined("ann").open_tab(ash.address())
+    expect warning(tab) == [shortfall, "One yes would make it good, from Nye (mile 1.50)."]
+    expect ash.shown().outlook.openings.is_empty() and tab.count(css(".openings li")) == 0
+
+    tab.click(css(".shortfall a", text: "Nye"))
+    expect tab.address() == ash.farm_address("Nye")
+    tab.click("Yes, signed up")
+    tab.click("Save answer")
+    expect tab.count(css(".shortfall")) == 0
+  })
+}
+
+test "the warning says when no single yes would mend it" {
+  play(() => {
+    ash = backed_out_of()
+    tab = ash.manager.open_tab(ash.address())
+    ash.record("Nye", :declined)
+    expect becomes_true(15s, () => warning(tab) == [shortfall, "No single yes would make it good."])
+  })
+}
+
+test "the warning names farms nearest first, while the stars still go by the line they'd add" {
+  play(() => {
+    ash = backed_out_of()
+    ash.record("Quinn", :signed)
+    tab = ash.manager.open_tab(ash.address())
+    expect warning(tab)
+      == [shortfall, "One yes would make it good, from Nye (mile 1.50) or Reed (mile 3.00)."]
+    expect ash.shown().outlook.openings.map(it => "{it.stop.name} to {it.reach}")
+      == ["Reed to 3.00", "Nye to 2.50"]
+  })
+}
