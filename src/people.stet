@@ -1,8 +1,9 @@
-// What managers do to other people's accounts. They can also demote or disable each other. Nobody
-// can change their own, so a manager is always left. Only a manager counts as `Staff`.
+// What managers do to people's accounts. They can also demote or disable each other. Nobody can do
+// that to themselves, so a manager is always left. Only a manager counts as `Staff`.
 //
 // Nothing here sets a password or an address, since whoever can do that can sign in as anyone, and
 // read what's private to them. People choose their own passwords, by a link that's mailed to them.
+import calls { Edit }
 import server/backend { After, Staff, Tx }
 import server/members
 import server/password_reset
@@ -69,6 +70,14 @@ Invitation is backend.Change {
 export mutation withdraw(staff: Staff, edit db: State, edit tx: Tx, id: Text) {
   members.withdraw_invitation(edit tx, id, members.as_staff(staff), database)
   db.names.remove(id)
+}
+
+// Visits, approvals and withdrawals are saved with an account's id, so they show the new name too.
+export mutation rename(_: Staff, edit db: State, id: Text, change: Edit<UserName>) -> UserName {
+  saved = db.names.get(id) else fail calls.not_found("That person no longer has an account.")
+  name = change.over(saved)
+  db.names.put(id, name)
+  name
 }
 
 export mutation set_role(staff: Staff, edit _db: State, edit tx: Tx, id: Text, role: Role) {

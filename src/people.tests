@@ -1,6 +1,9 @@
-import test_tabs { open_tab }
-import server/scenarios { TestClient, anonymous, checkpoint }
+import tasks
+import test_tabs { css, open_tab, wait }
+import server/scenarios { TestClient, anonymous, checkpoint, kill, start }
 import ./account { mailed_code, signed_in }
+import ./approvals
+import ./fixtures { oak_road }
 import ./main { play }
 import ./people
 import ./reset
@@ -60,5 +63,100 @@ test "a manager can disable another, even the first, but not themselves" with sc
     ann.send(Server.people.set_disabled(id_of(ann, "manager"), true))
     expect first.send(Server.people.list()) fails e and e.kind is :signed_out
     expect ann.send(Server.people.set_disabled(ann_id, true)) fails e and e.kind is :forbidden
+  })
+}
+
+// ## Changing a name
+
+fn names_seen_by(manager: TestClient) -> List<Text> {
+  manager.send(Server.people.list()).map(person => person.name).sorted()
+}
+
+test "a manager changes their own name, and their approval shows it" with scenarios, test_tabs {
+  play(() => {
+    oak = oak_road(signed_in("manager"))
+    oak.approve()
+    wait(24h)
+    tab = oak.manager.open_tab("/people")
+    tab.click("Rename manager@example.com")
+    for wrong in ["", "  ", "x".repeat(101)] {
+      tab.type("Name", wrong)
+      tab.click("Save")
+      expect tab.count(css(".field-error")) == 1 and names_seen_by(oak.manager) == ["Manager"]
+    }
+
+    tab.type("Name", "Treasurer")
+    tab.click("Save")
+    expect tab.has_text(css("main li"), "Treasurer (manager@example.com)")
+    tab.click("Approvals")
+    tab.click("Oak Road")
+    expect tab.is_visible("Approved by Treasurer on Mar 1, 2027")
+    expect tab.texts(css(".signups li")) == ["Ott Mile 1.00", "Pratt Mile 2.00"]
+
+    tab.close()
+    kill()
+    start([])
+    expect names_seen_by(oak.manager) == ["Treasurer"]
+  })
+}
+
+test "visits and withdrawals follow their account, even after it has shared a name" with scenarios {
+  play(() => {
+    (oak, (bo, bo_id)) = (oak_road(signed_in("manager")), invited("bo", :manager))
+    oak.approve()
+    as_bo = fixtures.TestRoad { ..oak, manager: bo }
+    as_bo.withdraw("No permit")
+    as_bo.record("Ott", :nobody_home)
+    as_shown = oak.approving()
+    _ = oak.manager.send(Server.people.rename(bo_id, Edit.of("bo", "Manager")))
+    _ = oak.manager.send(Server.people.rename(bo_id, Edit.of("Manager", "Bo Berg")))
+
+    expect oak.history("Ott").visits.map(visit => visit.canvasser) == ["Bo Berg", "Manager"]
+    approval = copy bo.send(Server.approvals.list())[0]
+    expect approval.manager == "Manager" and approval.withdrawal?.manager == "Bo Berg"
+
+    // The withdrawal is still the one that the review showed.
+    expect oak.manager.send(as_shown) succeeds
+  })
+}
+
+test "a canvasser can't change any name, even their own" with scenarios {
+  play(() => {
+    ((ann, _), _, manager) = (invited("ann"), invited("bo"), signed_in("manager"))
+    for person in manager.send(Server.people.list()) {
+      renaming = Server.people.rename(person.id, Edit.of(person.name, "Cy"))
+      expect ann.send(renaming) fails e and e.kind is :forbidden
+    }
+
+    expect names_seen_by(manager) == ["Manager", "ann", "bo"]
+  })
+}
+
+test "an invited person's name can be corrected, until their invitation is deleted" with scenarios {
+  play(() => {
+    manager = signed_in("manager")
+    manager.send(Server.people.invite("Anne", "ann@example.com", :canvasser))
+    id = id_of(manager, "ann")
+    _ = manager.send(Server.people.rename(id, Edit.of("Anne", "Ann")))
+    expect names_seen_by(manager) == ["Ann", "Manager"]
+    manager.send(Server.people.withdraw(id))
+    expect manager.send(Server.people.rename(id, Edit.of("Ann", "Amy"))) fails e
+      and e.kind is :not_found
+  })
+}
+
+test "of two managers who change one name at once, only one succeeds" with scenarios {
+  play(() => {
+    (bo, id) = invited("bo", :manager)
+    managers = [signed_in("manager"), copy bo]
+    renamings = [
+      Server.people.rename(id, Edit.of("bo", "Bob")),
+      Server.people.rename(id, Edit.of("bo", "Beau")),
+    ]
+    simulate(only: [], () => {
+      saved = tasks.map_index(2, i => managers[i].post_call(renamings[i]).status() == 200)
+      expect saved[0] != saved[1]
+      expect bo.send(Server.account.my_name()) == if saved[0] { "Bob" } else { "Beau" }
+    })
   })
 }

@@ -41,6 +41,18 @@ test "only a manager can set someone else's name" {
   expect broken_by(:manager, db => db.names.put("bo", "Bo")) is none
 }
 
+test "only a manager can change or remove a name, even one's own" {
+  var named = sample_state()
+  named.names.put("ann", "Ann")
+  expect broken_from(named, :manager, db => db.names.put("ann", "Annie")) is none
+  for broken in [
+    broken_from(named, :canvasser, db => db.names.put("ann", "Annie")),
+    broken_from(named, :canvasser, db => db.names.remove("ann")),
+  ] {
+    expect broken is some(rule) and rule.contains("change a name")
+  }
+}
+
 test "only a manager can add, change or remove a road" {
   (id, road) = (each("elm", "oak"), Road { name: "Oak Road", starts_at: "", rate: 1 })
   expect broken_by(:manager, db => db.roads.put(id, road)) is none

@@ -1,7 +1,10 @@
 // A manager's list of accounts. For anyone else the query is refused, and they get the error page.
+import editing { Draft }
+import widgets/dialog
+import ../../src/account { UserName }
 import ../../src/people { Person }
 import ../../src/roles { Role }
-import ./layout { Field, Shell }
+import ./layout { Field, FormButtons, Shell }
 
 view PeopleScreen() at "/people" in Shell {
   live everyone = await Server.people.list()
@@ -40,6 +43,8 @@ view PeopleScreen() at "/people" in Shell {
 }
 
 view PersonRow(person: Person) {
+  var is_renaming = false
+
   <li tabindex="-1">
     <div>
       "{person.name} ({person.email})"
@@ -48,6 +53,10 @@ view PersonRow(person: Person) {
         if person.is_invited { ", invited" }
       </small>
     </div>
+    <button aria-label="Rename {person.email}" on.click={@is_renaming = true}>"Rename"</button>
+    if @is_renaming {
+      <RenameDialog person={person} on.close={@is_renaming = false}/>
+    }
     if person.may_change {
       for role in Role.all.filter(it => it != person.role) key role {
         <button
@@ -74,4 +83,30 @@ view PersonRow(person: Person) {
       }
     }
   </li>
+}
+
+view RenameDialog(person: Person, on.close) {
+  var draft = Draft<UserName>.of(person.name)
+
+  <dialog.Dialog aria-label="Change a name" on.close={on.close()}>
+    <h2>"Change a name"</h2>
+    <form
+      edits={edit @draft}
+      key={person.id}
+      on.submit={
+        await Server.people.rename(person.id, form)
+        on.close()
+      }
+    >
+      <Field
+        label="Name"
+        hint="Earlier visits, approvals and withdrawals by {person.email} will show it too."
+        value={edit @draft}
+        required
+        autofocus
+        autocomplete="off"
+      />
+      <FormButtons submit="Save" on.dismiss={on.close()}/>
+    </form>
+  </dialog.Dialog>
 }
