@@ -1,5 +1,6 @@
 import test_tabs { css }
 import server/scenarios { anonymous }
+import ../share/answers { Outcome }
 import ./account { joined, signed_in }
 import ./fixtures { canvassed_road, elm_road }
 import ./main { play }
@@ -127,6 +128,21 @@ test "moving a farm keeps its answer, and moving or removing it changes the reac
     tab.click("Remove farm")
     tab.click("Remove")
     expect tab.address() == elm.address() and tab.texts(css(".stats dd"))[0] == "0.40 mi"
+  })
+}
+
+test "renaming a farm keeps its answer, and the form says so if it has one" with test_tabs {
+  play(() => {
+    (elm, outcome) = (elm_road(signed_in("manager")), each(Outcome.all))
+    elm.record("Ames", outcome)
+    before = elm.history("Ames")
+    tab = elm.manager.open_tab(elm.farm_address("Ames"))
+    tab.click("Edit farm")
+    advice = "Changing the name keeps this household's answer. For new owners, remove the farm and add them."
+    expect tab.is_visible(advice) == (outcome != :nobody_home)
+    tab.type("Household name", "Yoder")
+    tab.click("Save")
+    expect elm.farm("Ames").details.name == "Yoder" and elm.history("Ames") == before
   })
 }
 

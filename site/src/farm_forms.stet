@@ -107,6 +107,12 @@ view FarmEditor(farm: FarmEntry, on.close) {
         on.close()
       }
     >
+      if farm.answer != :not_asked {
+        <p class="muted">
+          "Changing the name keeps this household's answer. "
+          "For new owners, remove the farm and add them."
+        </p>
+      }
       <FarmFields farm={edit @draft}/>
       <FormButtons submit="Save" on.dismiss={on.close()}/>
     </form>
