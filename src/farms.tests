@@ -4,6 +4,7 @@ import ../share/answers { Outcome }
 import ./account { joined, signed_in }
 import ./fixtures { canvassed_road, elm_road }
 import ./main { play }
+import ./roads
 
 with scenarios
 
@@ -59,6 +60,23 @@ test "a farm isn't changed or removed from a screen that's out of date" {
 
     manager.send(Server.farms.remove(Seen.of(elm.farm("Ames"))))
     expect elm.farm("Ames") fails e and e.kind is :not_found
+  })
+}
+
+test "a changed answer stops the removal of a farm or its road, but a new note doesn't" {
+  play(() => {
+    (elm, outcome) = (canvassed_road(signed_in("manager")), each(Outcome.all))
+    removal = each(
+      Server.farms.remove(Seen.of(elm.farm("Ames"))),
+      Server.roads.remove(Seen.of(elm.shown())),
+    )
+    elm.record("Ames", outcome, "Call after chores")
+    if outcome is :signed | :nobody_home {
+      elm.manager.send(removal)
+      expect elm.farm("Ames") fails e and e.kind is :not_found
+    } else {
+      expect elm.manager.send(removal) fails e and e.code == "changed_elsewhere"
+    }
   })
 }
 
