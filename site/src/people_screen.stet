@@ -98,14 +98,10 @@ view RenameDialog(person: Person, on.close) {
         on.close()
       }
     >
-      <Field
-        label="Name"
-        hint="Earlier visits, approvals and withdrawals by {person.email} will show it too."
-        value={edit @draft}
-        required
-        autofocus
-        autocomplete="off"
-      />
+      <p class="muted">
+        "Earlier visits, approvals and withdrawals by {person.email} will show it too."
+      </p>
+      <Field label="Name" value={edit @draft} required autofocus autocomplete="off"/>
       <FormButtons submit="Save" on.dismiss={on.close()}/>
     </form>
   </dialog.Dialog>
