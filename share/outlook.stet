@@ -314,3 +314,47 @@ pub proof fn one_short_is_a_neighbor(rate: Rate, farms: [Stop], approved_to: Mil
     some_opening_gets_to(rate, farms, approved_to, home.miles)
   }
 }
+
+// The road's warning names a farm exactly when it's undecided, and the warning would be gone once
+// that farm alone had signed.
+pub proof fn a_named_yes_ends_the_warning(
+  rate: Rate,
+  approved_to: Miles,
+  earlier: [Stop],
+  farm: Stop,
+  later: [Stop],
+  farms: [Stop],
+  afterward: [Stop],
+) {
+  require farms == earlier + [farm] + later
+  require afterward == earlier + [Stop { ..farm, answer: :signed }] + later
+
+  spec today = Outlook(rate, farms, approved_to)
+  spec then = Outlook(rate, afterward, approved_to)
+  claim today.falls_short() == (today.reach < approved_to)
+  claim today.menders().has(farm)
+    == (farm.answer is :thinking | :not_asked and today.falls_short() and not then.falls_short())
+
+  if farm.answer is :thinking | :not_asked {
+    spec hoped = signed_distances(today.stops) + [farm.miles]
+    prove every point: Miles {
+      signed_up_to(afterward, point)
+        == signed_up_to(farms, point) + if farm.miles <= point { 1 } else { 0 }
+    }
+
+    counts_decide_the_reach(hoped, signed_distances(afterward), rate)
+    counts_decide_the_reach(signed_distances(afterward), hoped, rate)
+    prove reach.farthest(signed_distances(afterward), rate) == then.reach
+    prove reach.farthest(hoped, rate) == then.reach
+    prove today.stops.has(farm)
+  }
+}
+
+// The warning names only the road's own farms, nearest first, and none more often than it's there.
+pub proof fn the_warning_goes_nearest_first(rate: Rate, farms: [Stop], approved_to: Miles) {
+  spec named = Outlook(rate, farms, approved_to).menders()
+  claim is_nearest_first(named)
+  claim every farm: Stop {
+    named.count(it => it == farm) <= farms.count(it => it == farm)
+  }
+}

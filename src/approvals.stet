@@ -146,6 +146,26 @@ fn described(db: State, key: ApprovalKey, approval: Approval) -> ShownApproval {
 }
 
 fn withdrawals_on(db: State, user: User, road_id: Str) -> List<ShownWithdrawal> {
+  // They're all of this road's withdrawals, and no others, each as the book has it.
+  claim if succeeds {
+    every shown in result {
+      db.approvals.row((road_id, shown.approval_id)) is some(approval)
+        and approval.withdrawal is some(saved)
+        and (shown.from, shown.to) == (approval.stretch.from, approval.stretch.to)
+        and shown.at == saved.at
+        and shown.reason == saved.reason
+        and shown.manager == (db.names.row(saved.manager_id) else "")
+    }
+  }
+
+  claim if succeeds {
+    every id: Text {
+      if db.approvals.row((road_id, id))?.withdrawal is not none {
+        any shown in result { shown.approval_id == id }
+      }
+    }
+  }
+
   access.approvals_on(db, user, road_id)
     .filter_map(((key, approval)) => withdrawal_of(db, key.1, approval))
 }

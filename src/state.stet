@@ -174,7 +174,8 @@ pub State is saved_state.Stored {
     tx.guard_rule("only a manager can set someone else's name", only_own_name or is_manager)
 
     may_rename = names.all_changes(before.names, (_, old_name, _) => old_name is none or is_manager)
-    tx.guard_rule("only a manager can change a name", may_rename)
+    kept_names = tx.keeps_rule("only a manager can change a name", may_rename)
+    proved require kept_names
 
     tx.guard_rule("no road takes another's name", rules.new_road_names_are_free(before, after))
     tx.guard_rule("no farm is entered twice", rules.no_farm_is_repeated(before, after))

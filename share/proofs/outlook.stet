@@ -217,3 +217,33 @@ proof fn an_id_finds_its_opening(rate: Rate, farms: [Stop], approved_to: Miles, 
   prove every opening in today.openings { opening.stop.id != farm.id or own == opening }
   prove if own is some(opening) { today.openings.has(opening) }
 }
+
+// Signups that are as many up to each point reach as far, whatever order they're listed in.
+proof fn counts_decide_the_reach(one: [Distance], other: [Distance], rate: Rate) {
+  require every point: Miles {
+    one.count(miles => miles <= point) == other.count(miles => miles <= point)
+  }
+
+  claim reach.farthest(one, rate) <= reach.farthest(other, rate)
+
+  spec end = reach.farthest(one, rate)
+  if end > 0 {
+    a_signup_raises_the_count(one, Distance(end))
+    a_signup_raises_the_count(other, Distance(end))
+    spec nearer = Miles(end - 0.01)
+    prove one.has(Distance(end))
+    prove one.count(miles => miles <= end) > one.count(miles => miles <= nearer)
+    prove one.count(miles => miles <= nearer) == other.count(miles => miles <= nearer)
+    prove one.count(miles => miles <= end) == other.count(miles => miles <= end)
+    prove other.has(Distance(end)) and reach.meets_rate(other, rate, end)
+  }
+}
+
+proof fn a_signup_raises_the_count(signed: [Distance], point: Distance) {
+  spec nearer = Miles(point - 0.01)
+  claim signed.count(miles => miles <= point) >= signed.count(miles => miles <= nearer)
+  claim signed.has(point)
+    == (signed.count(miles => miles <= point) > signed.count(miles => miles <= nearer))
+
+  if signed.size > 0 { a_signup_raises_the_count(signed[..signed.size - 1], point) }
+}
