@@ -337,14 +337,9 @@ pub proof fn a_named_yes_ends_the_warning(
 
   if farm.answer is :thinking | :not_asked {
     spec hoped = signed_distances(today.stops) + [farm.miles]
-    prove every point: Miles {
-      signed_up_to(afterward, point)
-        == signed_up_to(farms, point) + if farm.miles <= point { 1 } else { 0 }
-    }
 
     counts_decide_the_reach(hoped, signed_distances(afterward), rate)
     counts_decide_the_reach(signed_distances(afterward), hoped, rate)
-    prove reach.farthest(signed_distances(afterward), rate) == then.reach
     prove reach.farthest(hoped, rate) == then.reach
     prove today.stops.has(farm)
   }

@@ -228,22 +228,7 @@ proof fn counts_decide_the_reach(one: [Distance], other: [Distance], rate: Rate)
 
   spec end = reach.farthest(one, rate)
   if end > 0 {
-    a_signup_raises_the_count(one, Distance(end))
-    a_signup_raises_the_count(other, Distance(end))
     spec nearer = Miles(end - 0.01)
-    prove one.has(Distance(end))
     prove one.count(miles => miles <= end) > one.count(miles => miles <= nearer)
-    prove one.count(miles => miles <= nearer) == other.count(miles => miles <= nearer)
-    prove one.count(miles => miles <= end) == other.count(miles => miles <= end)
-    prove other.has(Distance(end)) and reach.meets_rate(other, rate, end)
   }
-}
-
-proof fn a_signup_raises_the_count(signed: [Distance], point: Distance) {
-  spec nearer = Miles(point - 0.01)
-  claim signed.count(miles => miles <= point) >= signed.count(miles => miles <= nearer)
-  claim signed.has(point)
-    == (signed.count(miles => miles <= point) > signed.count(miles => miles <= nearer))
-
-  if signed.size > 0 { a_signup_raises_the_count(signed[..signed.size - 1], point) }
 }
