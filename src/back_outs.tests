@@ -1,7 +1,7 @@
 // The road's warning, once a household has backed out of an approved stretch.
 import test_tabs { BrowserTab, becomes_true, css }
 import server/scenarios
-import ../share/units { Distance }
+import ../share/units { Distance, Hundredths }
 import ./account { joined, signed_in }
 import ./fixtures { TestRoad, road_with }
 import ./main { play }
@@ -57,5 +57,19 @@ test "the warning names farms nearest first, while the stars still go by the lin
       == [shortfall, "One yes would make it good, from Nye (mile 1.50) or Reed (mile 3.00)."]
     expect ash.shown().outlook.openings.map(it => "{it.stop.name} to {it.reach}")
       == ["Reed to 3.00", "Nye to 2.50"]
+  })
+}
+
+test "on a full road, the warning names every farm that would mend it" {
+  set_time_limit(120s)
+  play(() => {
+    places =
+      List.filled_by(500, i => ("{i}".pad_end(100, 'x'), Distance(Hundredths.units(20 * i + 20))))
+    ash = road_with(signed_in("manager"), 0.02, places)
+    for i in [0, 499] { ash.record(places[i].0, :signed) }
+    ash.approve()
+    ash.record(places[0].0, :declined)
+    tab = ash.manager.open_tab(ash.address())
+    expect tab.texts(css(".shortfall a")) == places[1..499].map(place => copy place.0)
   })
 }

@@ -84,6 +84,24 @@ def check_shortfalls():
     print(f"Listing 249 households that are short took {time.monotonic() - started:.2f} seconds.")
 
 
+def check_withdrawals():
+    road_id, stops = add_full_road("Troubled Road")
+    sign(road_id, stops[-250:])
+    ready = call("roads/one", id=road_id)["next_stretch"]
+
+    def approve():
+        seen = [it["approval_id"] for it in call("approvals/withdrawn_on", road_id=road_id)]
+        call("approvals/approve", road_id=road_id, seen=ready, withdrawals_seen=seen)
+        return len(seen)
+
+    for _ in range(20):
+        approve()
+        call("approvals/withdraw", road_id=road_id, id=call("approvals/list")[0]["id"], reason="r" * 500)
+    started = time.monotonic()
+    assert approve() == 20
+    print(f"Approving after 20 withdrawals took {time.monotonic() - started:.2f} seconds.")
+
+
 def html_of(address, cookie):
     request = urllib.request.Request(URL + address, headers={"accept": "text/html", "cookie": cookie})
     visitor = urllib.request.build_opener(urllib.request.ProxyHandler({}))
@@ -148,6 +166,7 @@ with tempfile.TemporaryDirectory() as folder:
         call("account/sign_in", **MANAGER)
         check_full_road()
         check_shortfalls()
+        check_withdrawals()
         check_outsiders(log_path)
     except BaseException:
         with open(log_path) as log:
