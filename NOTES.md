@@ -1,7 +1,7 @@
 # Notes
 
 ## Open questions about the spec
-None.
+- **Should a road that's removed and entered again bring back its withdrawals?** Today it's a new road, even with the same name, so its review lists none of the old one's. They stay under Approvals. Removing a road that has a withdrawal could be refused instead.
 
 ## Rules that must always hold
 Who may do what:

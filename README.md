@@ -16,7 +16,7 @@ To check it, run `stet prove --thorough` and `stet test --thorough --scripts`. A
 ## Reading it
 NOTES.md has the rules.
 
-- share/ has the arithmetic: reach.stet, then outlook.stet and stretch.stet. The lemmas behind outlook.stet's claims are in share/proofs/.
+- share/ has the arithmetic: reach.stet, then outlook.stet, stretch.stet and withdrawals.stet. The lemmas behind outlook.stet's claims are in share/proofs/.
 - src/ is the server. book.stet has the saved rows, state.stet lists the rules that every change has to pass, and access.stet says who may do what.
 - site/ is the page, which starts in site/src/app.stet.
 
@@ -28,16 +28,19 @@ NOTES.md has the rules.
 - A farm that hasn't signed is told how far its yes would carry the line if it's starred, and otherwise whether the line would pass it. One that said no is never starred.
 - When a household is N signups short, yeses from the road's nearest N undecided farms would bring the line to it, and no smaller choice of undecided farms would. A signed household beyond the reach and what's approved gets "Too few undecided farms" exactly when no choice of them would.
 - A household is 1 signup short exactly when it's a neighbor of a starred farm.
+- When the signups fall short of what's approved, the warning names a farm exactly when it's undecided, and its yes alone would end the warning. It names them nearest first.
 - The next stretch runs from the end of what's approved to the reach. It has the road's rate, and its signups are exactly the signed farms up to its end. So if two stretches are equal, so are their rates, and those farms' names, distances and answers.
 
 **Proved** of the server's calls, for any saved book:
 - A road's outlook and next stretch are worked out from its saved rate, all of its own farms and no others, and its farthest approval that stands.
-- Approving is accepted exactly when the caller is a manager and the stretch that they saw is the current one. It saves that stretch, and touches no other approval.
+- Approving is accepted exactly when the caller is a manager, the stretch that they saw is the current one, and they saw each withdrawn approval of that road that shares some length with it. It saves that stretch, and touches no other approval.
+- A road's withdrawals are all of its own and no others, each with its saved miles, time and reason, and its manager's present name. Those picked out for a stretch are just the ones that share some length with it, latest first.
 - Withdrawing is accepted exactly when the caller is a manager and it's the road's farthest approved stretch.
 - A visit is accepted exactly when the household's answer is still the very one that the canvasser saw. It's saved with its note. The household then has the answer that it gave, or its old one if nobody was home, and no other's changes.
 
 **Proved** for every change that the server can make, including by calls that are added later:
 - Only a manager changes roads, rates or a farm's details, or approves or withdraws a stretch.
+- Only a manager changes or removes a person's name.
 - An answer changes only by a new visit that gave it, and keeps its `answer_id` until it changes. A visit says who recorded it and when, and stays as it is for as long as its farm does.
 - An approval is for just the stretch that the book justifies at that moment.
 - If a road's approved stretches run end to end from mile 0, with no gap and no mile approved twice, they still do afterward. That's so of a new book. A road isn't removed while an approval of it stands.
@@ -47,13 +50,13 @@ NOTES.md has the rules.
 
 **Checked by the compiler:** only src/account.stet and src/reset.stet can have calls that are open to strangers, and src/main.stet serves them the page. Phone numbers, addresses and notes are opened only by the rules and by one function, which needs a signed-in user. No change may skip the proofs.
 
-**Checked on every save,** but not proved: no farm is entered twice or outlasts its road, a farm's contact and visits go with it, no road takes another's name, and only a manager sets someone else's name. Approvals that an earlier release saved are checked to run end to end when this one first starts.
+**Checked on every save,** but not proved: no farm is entered twice or outlasts its road, a farm's contact and visits go with it, no road takes another's name, and only a manager enters a name for someone else. Approvals that an earlier release saved are checked to run end to end when this one first starts.
 
 **Only tested:**
 - That strangers and people who have left see nothing. Stet's sign-in has to turn them away, and the four calls that are open to them have to give nothing away. The tests try every call, a screen that's left open, and the page's HTML.
-- Invitations, roles and disabling an account.
-- Reading a pasted list of farms, and telling whether two names are the same.
-- Putting each farm's outlook into the tables of households and doors, and everything on the page, including that it sends the stretch or the answer that it showed.
+- Invitations, roles and disabling an account, and that earlier visits and approvals show a changed name.
+- Reading a pasted list of farms, catching its slipped commas, and telling whether two names are the same.
+- Putting each farm's outlook into the tables of households and doors, and everything on the page, including that it sends the stretch, the withdrawals or the answer that it showed.
 - Races, lost replies, crashes and a road of 500 farms.
 
 ## Stet's parts
