@@ -31,7 +31,28 @@ export query one(user: User, db: State, road_id: Text, id: Text) -> ShownApprova
 }
 
 export query withdrawn_on(user: User, db: State, road_id: Text) -> List<ShownWithdrawal> {
-  withdrawals_on(db, user, road_id)
+  // They're all of this road's withdrawals, and no others, each as the book has it.
+  claim if succeeds {
+    every shown in result {
+      db.approvals.row((road_id, shown.approval_id)) is some(approval)
+        and approval.withdrawal is some(saved)
+        and (shown.from, shown.to) == (approval.stretch.from, approval.stretch.to)
+        and shown.at == saved.at
+        and shown.reason == saved.reason
+        and shown.manager == (db.names.row(saved.manager_id) else "")
+    }
+  }
+
+  claim if succeeds {
+    every id: Text {
+      if db.approvals.row((road_id, id))?.withdrawal is not none {
+        any shown in result { shown.approval_id == id }
+      }
+    }
+  }
+
+  access.approvals_on(db, user, road_id)
+    .filter_map(((key, approval)) => withdrawal_of(db, key.1, approval))
 }
 
 const has_changed =
@@ -70,7 +91,7 @@ export mutation approve(
 
   road = access.road(db, user, road_id, :decide)
   approved = unchanged(seen.value, db.next_stretch(road_id))
-  if withdrawals.has_unseen(approved, withdrawals_on(db, user, road_id), withdrawals_seen) {
+  if withdrawals.has_unseen(approved, withdrawn_on(user, db, road_id), withdrawals_seen) {
     fail calls.invalid(was_withdrawn)
   }
 
@@ -143,31 +164,6 @@ fn described(db: State, key: ApprovalKey, approval: Approval) -> ShownApproval {
     at: approval.at,
     withdrawal: withdrawal_of(db, key.1, approval),
   }
-}
-
-fn withdrawals_on(db: State, user: User, road_id: Str) -> List<ShownWithdrawal> {
-  // They're all of this road's withdrawals, and no others, each as the book has it.
-  claim if succeeds {
-    every shown in result {
-      db.approvals.row((road_id, shown.approval_id)) is some(approval)
-        and approval.withdrawal is some(saved)
-        and (shown.from, shown.to) == (approval.stretch.from, approval.stretch.to)
-        and shown.at == saved.at
-        and shown.reason == saved.reason
-        and shown.manager == (db.names.row(saved.manager_id) else "")
-    }
-  }
-
-  claim if succeeds {
-    every id: Text {
-      if db.approvals.row((road_id, id))?.withdrawal is not none {
-        any shown in result { shown.approval_id == id }
-      }
-    }
-  }
-
-  access.approvals_on(db, user, road_id)
-    .filter_map(((key, approval)) => withdrawal_of(db, key.1, approval))
 }
 
 fn withdrawal_of(db: State, approval_id: Str, approval: Approval) -> ShownWithdrawal? {
