@@ -3,10 +3,10 @@
 
 pub type Hundredths = Decimal(2)
 
-// A point on a road, counted from the existing line, or the length between two such points.
+// A point on a road, counted from its mile 0, or the length between two such points.
 pub type Miles = Hundredths where 0 <= it <= 100
 
-// How far a farm is from the existing line. One at mile 0 would need no new cable.
+// How far along its road a farm or a corner is. One at mile 0 would need no new cable.
 pub type Distance = Hundredths where 0.01 <= it <= 100, "Enter a distance from 0.01 to 100 miles."
 
 // The signups that each mile of cable needs.

@@ -3,6 +3,7 @@
 import unicode
 import server/store
 import ../share/answers { Answer, Outcome }
+import ../share/corners { Corner }
 import ../share/stretch { Stretch }
 import ../share/units { Distance, Rate }
 
@@ -31,15 +32,19 @@ fn as_on_a_keyboard(c: Char) -> Char {
 
 pub type Place = Text where it.char_count() <= 120, "Keep this to 120 characters."
 
-// `starts_at` says where the existing line ends, which is the road's mile 0.
-pub data Road { name: Name, starts_at: Place, rate: Rate }
+// A road's mile 0 is its corner if it has one. Otherwise it's where the existing line ends, which
+// `starts_at` puts in words.
+pub data Road { name: Name, starts_at: Place, rate: Rate, corner: Corner? = none }
 
-// Neither this index nor the farms' is unique, since a store doesn't open with two rows on a unique
+// Neither `name` nor the farms' index is unique, since a store doesn't open with two rows on a unique
 // key, and an earlier release may have saved look-alikes. `State.rules` keeps new ones out.
-pub data RoadIndexes { name: store.Index<Text> }
+pub data RoadIndexes { name: store.Index<Text>, feeder: store.Index<Text> }
 
 pub RoadIndexes is store.Indexes<Text, Road> {
-  fn add_keys(edit self, _id: Text, road: Road) { @name.add(name_key(road.name)) }
+  fn add_keys(edit self, _id: Text, road: Road) {
+    @name.add(name_key(road.name))
+    if road.corner is some(corner) { @feeder.add(corner.feeder_id) }
+  }
 }
 
 // A road's id, and then the farm's.

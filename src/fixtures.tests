@@ -3,6 +3,7 @@ import calls { Edit, ExportCall, Seen }
 import test_tabs { becomes_true }
 import server/scenarios { TestClient }
 import ../share/answers { Outcome }
+import ../share/corners { Corner }
 import ../share/units { Distance, Rate }
 import ../share/withdrawals
 import ./approvals
@@ -81,6 +82,62 @@ pub fn road_with(manager: TestClient, rate: Rate, places: [(Text, Distance)]) ->
 
   road_named(manager, "Ash Road")
 }
+
+// Those whose names are in `signed` have signed, and the rest haven't been asked.
+fn entered(
+  manager: TestClient,
+  details: RoadDetails,
+  places: [(Text, Distance)],
+  signed: [Str],
+) -> TestRoad {
+  var road = TestRoad { id: manager.send(Server.roads.add(details)), manager }
+  for (name, miles) in places { road.add_farm(name, miles) }
+  for name in signed { road.record(name, :signed) }
+  road
+}
+
+// Oak Road needs 1 signup a mile, and Mill Lane, which branches from it, needs 2.
+//
+//   Oak Road   mile    1    2        3          Mill Lane   0.5   1     1.5      2
+//              farm    Ott  Pratt    Quinn                  Ames  Berg  Cole     Dahl
+//              answer  yes  unasked  unasked                yes   yes   unasked  yes
+pub fn oak_and_mill(manager: TestClient, corner: Distance = 2) -> (TestRoad, TestRoad) {
+  oak = entered(
+    manager,
+    RoadDetails { name: "Oak Road", rate: 1 },
+    [("Ott", 1), ("Pratt", 2), ("Quinn", 3)],
+    signed: ["Ott"],
+  )
+  mill = entered(
+    manager,
+    RoadDetails { name: "Mill Lane", rate: 2, corner: oak.corner_at(corner) },
+    [("Ames", 0.5), ("Berg", 1), ("Cole", 1.5), ("Dahl", 2)],
+    signed: ["Ames", "Berg", "Dahl"],
+  )
+  (oak, mill)
+}
+
+// Pond Spur needs 1 signup a mile, and Engel, at mile 0.75, has signed.
+pub fn pond_spur(feeder: TestRoad, corner: Distance) -> TestRoad {
+  details = RoadDetails { name: "Pond Spur", rate: 1, corner: feeder.corner_at(corner) }
+  entered(feeder.manager, details, [("Engel", 0.75)], signed: ["Engel"])
+}
+
+pub fn TestRoad.corner_at(self, miles: Distance) -> Corner { Corner { feeder_id: @id, miles } }
+
+// Returns the call that changes the road's details from how they're shown now.
+pub fn TestRoad.editing(self, change: fn(edit RoadDetails)) -> ExportCall<RoadDetails> {
+  saved = @shown().details
+  var details = copy saved
+  change(edit details)
+  Server.roads.update(@id, Edit.of(saved, details))
+}
+
+pub fn TestRoad.moving_to(self, corner: Corner?) -> ExportCall<RoadDetails> {
+  @editing(road => { road.corner = corner })
+}
+
+pub fn TestRoad.move_to(self, corner: Corner?) { _ = @manager.send(@moving_to(corner)) }
 
 // Enters the sample roads in an empty book, and returns one of them.
 pub fn sample_road(manager: TestClient, name: Str) -> TestRoad {

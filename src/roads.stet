@@ -1,14 +1,15 @@
 // The roads in the book. The page calls these as Server.roads.list and so on.
 import calls { Edit, Seen }
 import server/backend { Tx, User }
+import ../share/corners { Corner }
 import ../share/units { Rate }
 import ../share/stretch { Stretch }
 import ./access
 import ./book { Name, Place, Road }
 import ../share/outlook { Outlook }
-import ./state { State }
+import ./state { SideRoad, State }
 
-pub data RoadDetails { name: Name, starts_at: Place = "", rate: Rate }
+pub data RoadDetails { name: Name, starts_at: Place = "", rate: Rate, corner: Corner? = none }
 pub data ShownRoad { key id: Text, details: RoadDetails, outlook: Outlook, next_stretch: Stretch? }
 
 export query list(user: User, db: State) -> List<ShownRoad> {
@@ -39,6 +40,11 @@ export mutation update(
 export mutation remove(user: User, edit db: State, seen: Seen<ShownRoad>) {
   access.permit(user, :keep_book)
   id = seen.value.id
+  side_roads = db.side_roads_of(id)
+  if not side_roads.is_empty() {
+    fail calls.invalid("This road can't be removed while it feeds {names_of(side_roads)}.")
+  }
+
   seen.check_unchanged(shown(db, user, id))
   if not db.approved_stretches(id).is_empty() {
     fail calls.invalid("This road has an approved stretch. Withdraw that before removing the road.")
@@ -64,7 +70,7 @@ pub fn shown(db: State, user: User, id: Str) -> ShownRoad {
 }
 
 fn details_of(road: Road) -> RoadDetails {
-  RoadDetails { name: road.name, starts_at: road.starts_at, rate: road.rate }
+  RoadDetails { name: road.name, starts_at: road.starts_at, rate: road.rate, corner: road.corner }
 }
 
 fn save(edit db: State, id: Str, details: RoadDetails) {
@@ -74,5 +80,35 @@ fn save(edit db: State, id: Str, details: RoadDetails) {
     fail calls.invalid("There's already a road with that name.", field: "name")
   }
 
-  db.roads.put(id, Road { name: details.name, starts_at: details.starts_at, rate: details.rate })
+  RoadDetails { starts_at, rate, corner, .. } = details
+  if corner != db.roads.get(id)?.corner and db.approved_to(id) > 0 {
+    fail calls.invalid(
+      "This road has an approved stretch. Withdraw that before changing where the road starts."
+    )
+  }
+
+  if corner is some(place) and not db.roads.has(place.feeder_id) {
+    fail calls.invalid(
+      "The road that it branches from isn't in the book. It may have been removed."
+    )
+  }
+
+  db.roads.put(id, Road { name: details.name, starts_at, rate, corner })
+  if db.leads_to_a_loop(id) {
+    fail calls.invalid("A road can't branch from itself, or from a road that it feeds.")
+  }
+}
+
+// Lists them as a sentence would, for a refusal.
+pub fn names_of(side_roads: [SideRoad]) -> Text {
+  var names = ""
+  for i, side in side_roads {
+    if i > 0 {
+      names.add(if i == side_roads.size - 1 { " and " } else { ", " })
+    }
+
+    names.add(side.road.name)
+  }
+
+  names
 }

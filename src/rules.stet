@@ -22,6 +22,12 @@ pub fn new_road_names_are_free(before: State, after: State) -> Bool {
   )
 }
 
+pub fn approved_roads_keep_their_corners(before: State, after: State) -> Bool {
+  after.roads.all_changes(before.roads, (id, old_road, new_road) => {
+    old_road?.corner == new_road?.corner or after.approved_to(id) == 0
+  })
+}
+
 pub fn no_farm_is_repeated(before: State, after: State) -> Bool {
   after.farms.all_changes(before.farms, (key, old_farm, new_farm) => {
     identity = new_farm?.identity(key.0) else return true
@@ -109,6 +115,19 @@ pub fn farms_are_whole(before: State, after: State) -> Bool {
 fn is_whole(db: State, key: FarmKey) -> Bool {
   if db.farms.has(key) { return db.contacts.has(key) }
   not db.contacts.has(key) and db.visits.count_under(key) == 0
+}
+
+pub fn corners_have_feeders(before: State, after: State) -> Bool {
+  after.roads.all_changes(before.roads, (id, _, new_road) => {
+    road = new_road else return after.side_roads_of(id).is_empty()
+    corner = road.corner else return true
+    after.roads.has(corner.feeder_id)
+  })
+}
+
+// A new loop has to go through a road whose row has changed.
+pub fn no_road_feeds_itself(before: State, after: State) -> Bool {
+  after.roads.all_changes(before.roads, (id, _, _) => not after.leads_to_a_loop(id))
 }
 
 pub fn lines_are_unbroken(before: State, after: State) -> Bool {

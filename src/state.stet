@@ -7,7 +7,7 @@ import server/store
 import ../share/outlook { Outlook, Stop }
 import ../share/reach
 import ../share/stretch { Stretch }
-import ../share/units { Miles }
+import ../share/units { Distance, Miles }
 import ./book {
   Approval, ApprovalKey, Contact, Farm, FarmIndexes, FarmKey, Name, Road, RoadIndexes, Visit,
   VisitKey,
@@ -53,6 +53,26 @@ pub fn State.stops_on(self, road_id: Str) -> List<Stop> {
 spec fn State.stop_at(self, road_id: Str, id: Str) -> Stop? {
   Farm { name, miles, answer, answer_id } = try @farms.row((road_id, id))
   Stop { id, name, miles, answer, answer_id }
+}
+
+// A road that branches off another, with the mile of its corner there.
+pub data SideRoad { id: Text, road: Road, miles: Distance }
+
+// Returns the roads that branch straight off this one, nearest corner first.
+pub fn State.side_roads_of(self, road_id: Str) -> List<SideRoad> {
+  @roads
+    .all_with_key(it => it.feeder, road_id)
+    .to_list()
+    .map(((id, road)) => SideRoad { id, road, miles: road.corner?.miles else never })
+    .sorted_by(side => side.miles)
+}
+
+// Whether going from this road to its feeder, and on to that one's, never comes to the existing
+// line or to a road that's missing.
+pub fn State.leads_to_a_loop(self, road_id: Str) -> Bool {
+  var at: Text = road_id
+  for _ in 0..=@roads.size() { at = @roads.get(at)?.corner?.feeder_id else return false }
+  true
 }
 
 // Returns the stretches whose approval stands, oldest first.
@@ -184,6 +204,10 @@ pub State is saved_state.Stored {
     kept_roads = tx.keeps_rule("only a manager can change a road", may_change_roads)
     proved require kept_roads
 
+    corners_stay = rules.approved_roads_keep_their_corners(before, after)
+    kept_corners = tx.keeps_rule("an approved road keeps its corner", corners_stay)
+    proved require kept_corners
+
     may_change_farms = is_manager or rules.farms_keep_their_details(before, after)
     kept_farms = tx.keeps_rule("only a manager can change a farm's details", may_change_farms)
     proved require kept_farms
@@ -231,6 +255,8 @@ pub State is saved_state.Stored {
   fn invariants(before: State, after: State, edit checks: saved_state.Checks) {
     checks.guard_rule("every farm is on a road", rules.farms_have_roads(before, after))
     checks.guard_rule("a farm's rows come and go with it", rules.farms_are_whole(before, after))
+    checks.guard_rule("every corner is on a road", rules.corners_have_feeders(before, after))
+    checks.guard_rule("no road feeds itself", rules.no_road_feeds_itself(before, after))
     checks.guard_rule("approved stretches run end to end", rules.lines_are_unbroken(before, after))
 
     roads_stay = rules.approved_roads_stay(before, after)

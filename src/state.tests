@@ -1,6 +1,7 @@
 // These tests break each rule in `State.rules` on purpose. The mutations never do, so nothing else
 // would notice if a rule were weakened or removed.
 import ../share/answers { Outcome }
+import ../share/corners { Corner }
 import ../share/stretch { Signup }
 
 const ames: FarmKey = ("elm", "ames")
@@ -274,4 +275,32 @@ test "a withdrawal can't be undone or reworded" {
   expect broken_from(withdrawn, :manager, db => db.approvals.put(("pine", "1"), again))
       is some(rule)
     and rule.contains("only once")
+}
+
+// ## Side roads
+
+fn branch(edit db: State, id: Str, feeder_id: Str, miles: Distance = 1) {
+  is_found = db.roads.update(id, road => { road.corner = Corner { feeder_id, miles } })
+  expect is_found
+}
+
+test "only a manager can set a corner, which has to be on a road" {
+  expect broken_by(:manager, db => branch(edit db, "elm", "pine")) is none
+  expect breaks("change a road", :canvasser, db => branch(edit db, "elm", "pine"))
+  expect breaks("corner is on a road", :manager, db => branch(edit db, "elm", "oak"))
+}
+
+test "a feeder isn't removed, and no road feeds itself" {
+  var saved = sample_state()
+  saved.roads.insert("oak", Road { name: "Oak Road", starts_at: "", rate: 1 })
+  branch(edit saved, "elm", "oak")
+  expect broken_from(saved, :manager, db => db.roads.remove("oak")) is some(rule)
+    and rule.contains("corner is on a road")
+  expect broken_from(saved, :manager, db => branch(edit db, "oak", each("oak", "elm")))
+      is some(rule)
+    and rule.contains("feeds itself")
+}
+
+test "an approved road keeps its corner" {
+  expect breaks("keeps its corner", :manager, db => branch(edit db, "pine", "elm"))
 }

@@ -1,0 +1,101 @@
+// Entering a side road, and changing where a road starts.
+import calls { Seen }
+import tasks
+import server/scenarios { kill, start }
+import ../share/corners { Corner }
+import ./account { joined, signed_in }
+import ./fixtures { oak_and_mill, oak_road, pond_spur, road_with }
+import ./main { play }
+import ./people { invited }
+import ./roads { RoadDetails }
+
+with scenarios
+
+test "a corner is set, moved and cleared, can be shared, and outlasts a restart" {
+  play(() => {
+    (oak, mill) = oak_and_mill(signed_in("manager"))
+    pond = pond_spur(oak, 2)
+    kill()
+    start([])
+    expect [oak, mill, pond].map(road => road.shown().details.corner)
+      == [none, oak.corner_at(2), oak.corner_at(2)]
+
+    for corner in [some(pond.corner_at(100)), oak.corner_at(0.01), none] {
+      mill.move_to(corner)
+      expect mill.shown().details.corner == corner
+    }
+  })
+}
+
+test "a road can't feed itself, directly or through others" {
+  play(() => {
+    (oak, mill) = oak_and_mill(signed_in("manager"))
+    for feeder in [pond_spur(mill, 1), mill, copy oak] {
+      expect oak.move_to(feeder.corner_at(0.5)) fails e
+        and e.message == "A road can't branch from itself, or from a road that it feeds."
+    }
+
+    expect oak.shown().details.corner is none
+  })
+}
+
+test "a corner has to be on a road that's in the book" {
+  play(() => {
+    details = RoadDetails { name: "Mill Lane", rate: 2, corner: Corner { feeder_id: "", miles: 1 } }
+    expect signed_in("manager").send(Server.roads.add(details)) fails e
+      and e.message.starts_with("The road that it branches from isn't in the book.")
+  })
+}
+
+test "a canvasser can't set, move or clear a corner" {
+  play(() => {
+    ((oak, mill), ann) = (oak_and_mill(signed_in("manager")), joined("ann"))
+    ash = road_with(oak.manager, 1, [])
+    for call in [
+      ash.moving_to(oak.corner_at(1)), mill.moving_to(oak.corner_at(1)), mill.moving_to(none),
+    ] {
+      expect ann.send(call) fails e and e.kind is :forbidden
+    }
+  })
+}
+
+test "a feeder isn't removed until its side roads are, and the refusal names them" {
+  play(() => {
+    (oak, mill) = oak_and_mill(signed_in("manager"))
+    pond = pond_spur(mill, 1)
+    expect oak.manager.send(Server.roads.remove(Seen.of(mill.shown()))) fails e
+      and e.message == "This road can't be removed while it feeds Pond Spur."
+
+    pond.move_to(oak.corner_at(1))
+    expect oak.manager.send(Server.roads.remove(Seen.of(oak.shown()))) fails e
+      and e.message == "This road can't be removed while it feeds Pond Spur and Mill Lane."
+    for road in [mill, pond, copy oak] {
+      oak.manager.send(Server.roads.remove(Seen.of(road.shown())))
+    }
+  })
+}
+
+test "an approved road isn't given a corner until its approval is withdrawn" {
+  play(() => {
+    oak = oak_road(signed_in("manager"))
+    corner = road_with(oak.manager, 1, []).corner_at(1)
+    oak.approve()
+    expect oak.move_to(corner) fails e
+      and e.message.starts_with("This road has an approved stretch")
+    oak.withdraw("It starts at Ash Road")
+    oak.move_to(corner)
+  })
+}
+
+test "of two managers who would each close half of a loop at once, only one succeeds" {
+  play(() => {
+    oak = oak_road(signed_in("manager"))
+    ash = road_with(invited("bo", :manager).0, 1, [])
+    racing = [oak.moving_to(ash.corner_at(1)), ash.moving_to(oak.corner_at(1))]
+    managers = [copy oak.manager, copy ash.manager]
+    simulate(only: [], () => {
+      replies = tasks.map_index(2, i => managers[i].post_call(racing[i]))
+      expect replies.count(reply => reply.status() == 200) == 1
+    })
+  })
+}
