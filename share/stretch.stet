@@ -1,21 +1,23 @@
 // A length of new cable, with all that a manager's approval of it rests on.
+import ./corners { Corner }
 import ./outlook { Outlook, Stop }
 import ./units { Distance, Miles, Rate }
 
 pub data Signup { key farm_id: Text, name: Text, miles: Distance, answer_id: Text }
 
-// The rate is met over the whole distance, so the signups are all those from mile 0 to `to`.
-pub data Stretch { from: Miles, to: Miles, rate: Rate, signups: List<Signup> }
+// The rate is met over the whole distance, so the signups are all those from mile 0 to `to`. On a
+// side road, that's from `corner`.
+pub data Stretch { from: Miles, to: Miles, rate: Rate, signups: List<Signup>, corner: Corner? = none }
   where from < to, signups.count(signup => signup.miles <= to) * 100 * 100 >= rate.units * to.units
 
 // Returns what could be approved today, if the reach is past what's approved already.
-pub fn next(outlook: Outlook) -> Stretch? {
+pub fn next(outlook: Outlook, corner: Corner?) -> Stretch? {
   claim (result is none) == (outlook.reach <= outlook.approved_to)
   claim if result is some(found) {
     found.from == outlook.approved_to and found.to == outlook.reach and found.rate == outlook.rate
   }
 
-  claim if result is some(found) { found.lists_the_signed(outlook.stops) }
+  claim if result is some(found) { found.corner == corner and found.lists_the_signed(outlook.stops) }
 
   if outlook.reach <= outlook.approved_to { return none }
   signups = outlook.stops
@@ -27,7 +29,7 @@ pub fn next(outlook: Outlook) -> Stretch? {
       answer_id: stop.answer_id,
     })
 
-  Stretch { from: outlook.approved_to, to: outlook.reach, rate: outlook.rate, signups }
+  Stretch { from: outlook.approved_to, to: outlook.reach, rate: outlook.rate, signups, corner }
 }
 
 // Whether its signups are the signed farms up to its end, with none left out, added or repeated.
@@ -57,12 +59,13 @@ pub fn Stretch.length(self) -> Miles { @to - @from }
 // How many of the signups this stretch serves, leaving out those on earlier ones.
 pub fn Stretch.new_households(self) -> Int { @signups.count(signup => signup.miles > @from) }
 
-// An approval is refused unless the stretch that was shown equals today's. If it does, the rate is
-// as it was, and nobody on the way to its end has signed, backed out, moved or been renamed since.
-pub proof fn an_equal_stretch_hides_no_change(shown: Outlook, today: Outlook, both: Stretch) {
-  require next(shown) == both, next(today) == both
+// An approval is refused unless the stretch that was shown equals today's. If it does, the rate and
+// the corner are as they were, and nobody on the way to its end has signed, backed out, moved or
+// been renamed since.
+pub proof fn an_equal_stretch_hides_no_change(shown: Outlook, shown_corner: Corner?, today: Outlook, corner: Corner?, both: Stretch) {
+  require next(shown, shown_corner) == both, next(today, corner) == both
 
-  claim shown.rate == today.rate
+  claim shown.rate == today.rate and shown_corner == corner
   claim every farm: Stop {
     if farm.answer == :signed and farm.miles <= both.to {
       shown.stops.has(farm) == today.stops.has(farm)

@@ -2,10 +2,12 @@
 import calls { Seen }
 import server/backend { Tx, User }
 import ../share/stretch { Stretch }
+import ../share/units { Miles }
 import ../share/withdrawals { ShownWithdrawal }
 import ./access
 import ./account
 import ./book { Approval, ApprovalKey, Reason, Withdrawal }
+import ./roads
 import ./roles { Role }
 import ./state { State }
 
@@ -58,6 +60,9 @@ export query withdrawn_on(user: User, db: State, road_id: Text) -> List<ShownWit
 const has_changed =
   "Nothing was approved, because this stretch or its signups have changed since it was shown."
 
+pub const has_moved =
+  "Nothing was approved, because where this road starts has changed since it was shown."
+
 pub const was_withdrawn =
   "Nothing was approved, because there has been a withdrawal on this stretch since it was shown."
 
@@ -90,6 +95,14 @@ export mutation approve(
   }
 
   road = access.road(db, user, road_id, :decide)
+  if road.corner is some(corner) and not db.is_approved_up_to(corner) {
+    feeder = access.road(db, user, corner.feeder_id, :decide)
+    fail calls.invalid(
+      "Nothing was approved, because {feeder.name} must be approved to mile {corner.miles} first."
+    )
+  }
+
+  if road.corner != seen.value.corner { fail calls.invalid(has_moved) }
   approved = unchanged(seen.value, db.next_stretch(road_id))
   if withdrawals.has_unseen(approved, withdrawn_on(user, db, road_id), withdrawals_seen) {
     fail calls.invalid(was_withdrawn)
@@ -130,10 +143,13 @@ export mutation withdraw(
   id: Text,
   reason: Reason,
 ) {
-  // A manager can withdraw a road's farthest approved stretch, and no other.
+  // A manager can withdraw a road's farthest approved stretch, and no other, unless an approved
+  // side road needs it.
   claim succeeds
     == (user.role >= Role.manager.rank()
-      and (old db).standing(road_id, id)?.to == (old db).approved_to(road_id))
+      and (old db).standing(road_id, id) is some(farthest)
+      and farthest.to == (old db).approved_to(road_id)
+      and not feeds_cable_past(old db, road_id, farthest.from))
   claim if succeeds {
     db.approvals.row((road_id, id))?.withdrawal?.reason == reason
   }
@@ -150,8 +166,26 @@ export mutation withdraw(
     fail calls.invalid("A farther stretch of this road is fed by this one. Withdraw that first.")
   }
 
+  cut_off = db.side_roads_of(road_id)
+    .filter(side => side.miles > approval.stretch.from and db.approved_to(side.id) > 0)
+  if not cut_off.is_empty() {
+    fail calls.invalid(
+      "This stretch feeds what's approved on {roads.names_of(cut_off)}. Withdraw that first."
+    )
+  }
+
   approval.withdrawal = Withdrawal { manager_id: tx.user_id, at: tx.now, reason }
   db.approvals.put(key, approval)
+}
+
+// Whether a side road that has an approval branches off this one beyond a point.
+spec fn feeds_cable_past(db: State, road_id: Str, point: Miles) -> Bool {
+  any id: Text {
+    db.roads.row(id)?.corner is some(corner)
+      and corner.feeder_id == road_id
+      and corner.miles > point
+      and db.approved_to(id) > 0
+  }
 }
 
 fn described(db: State, key: ApprovalKey, approval: Approval) -> ShownApproval {

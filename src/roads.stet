@@ -66,7 +66,9 @@ pub fn shown(db: State, user: User, id: Str) -> ShownRoad {
 
   road = access.road(db, user, id, :read)
   today = db.outlook_of(id, road)
-  ShownRoad { id, details: details_of(road), next_stretch: stretch.next(today), outlook: today }
+  is_fed = db.is_approved_up_to(road.corner)
+  next_stretch = if is_fed { stretch.next(today, road.corner) } else { none }
+  ShownRoad { id, details: details_of(road), next_stretch, outlook: today }
 }
 
 fn details_of(road: Road) -> RoadDetails {

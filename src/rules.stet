@@ -146,6 +146,18 @@ fn run_end_to_end(stretches: [Stretch]) -> Bool {
   true
 }
 
+// A new approval or a new corner could break this on its own road, and a withdrawal on a side road.
+pub fn approved_side_roads_are_fed(before: State, after: State) -> Bool {
+  after.roads.all_changes(before.roads, (id, _, _) => is_fed(after, id))
+    and after.approvals.all_changes(before.approvals, (key, _, _) => {
+      is_fed(after, key.0) and after.side_roads_of(key.0).all(side => is_fed(after, side.id))
+    })
+}
+
+fn is_fed(db: State, road_id: Str) -> Bool {
+  db.approved_to(road_id) == 0 or db.is_approved_up_to(db.roads.get(road_id)?.corner)
+}
+
 pub fn approved_roads_stay(before: State, after: State) -> Bool {
   after.roads.all_changes(
     before.roads,

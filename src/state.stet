@@ -4,6 +4,7 @@ import server/members
 import server/private_rows { Private }
 import server/saved_state
 import server/store
+import ../share/corners { Corner }
 import ../share/outlook { Outlook, Stop }
 import ../share/reach
 import ../share/stretch { Stretch }
@@ -142,6 +143,13 @@ pub proof fn a_new_book_runs_end_to_end() {
   claim State {}.has_no_gaps() and State {}.has_no_overlaps()
 }
 
+// Whether approved cable gets to where a road starts, which is the existing line if it has no
+// corner.
+pub fn State.is_approved_up_to(self, start: Corner?) -> Bool {
+  corner = start else return true
+  corner.miles <= @approved_to(corner.feeder_id)
+}
+
 pub fn State.outlook_of(self, road_id: Str, road: Road) -> Outlook {
   Outlook(road.rate, @stops_on(road_id), @approved_to(road_id))
 }
@@ -153,10 +161,15 @@ pub fn State.next_stretch(self, road_id: Str) -> Stretch? {
       and found.from == @approved_to(road_id)
       and reach.is_the_reach(outlook.signed_distances(farms), found.rate, found.to)
       and found.lists_the_signed(farms)
+      and @roads.row(road_id)?.corner == found.corner
+      and @is_approved_up_to(found.corner)
   }
 
-  // No signed farm that meets the rate is left waiting with nothing to approve.
-  claim if result is none and @roads.row(road_id) is some(road) {
+  // Once approved cable gets to its road, no signed farm that meets the rate is left with nothing
+  // to approve.
+  claim if result is none
+      and @roads.row(road_id) is some(road)
+      and @is_approved_up_to(road.corner) {
     every farm in farms {
       if farm.answer == :signed and farm.miles > @approved_to(road_id) {
         not reach.meets_rate(outlook.signed_distances(farms), road.rate, farm.miles)
@@ -164,7 +177,9 @@ pub fn State.next_stretch(self, road_id: Str) -> Stretch? {
     }
   }
 
-  stretch.next(@outlook_of(road_id, try @roads.get(road_id)))
+  saved = try @roads.get(road_id)
+  if not @is_approved_up_to(saved.corner) { return none }
+  stretch.next(@outlook_of(road_id, saved), saved.corner)
 }
 
 pub const database = saved_state.Database<State>.new()
@@ -258,6 +273,9 @@ pub State is saved_state.Stored {
     checks.guard_rule("every corner is on a road", rules.corners_have_feeders(before, after))
     checks.guard_rule("no road feeds itself", rules.no_road_feeds_itself(before, after))
     checks.guard_rule("approved stretches run end to end", rules.lines_are_unbroken(before, after))
+
+    are_fed = rules.approved_side_roads_are_fed(before, after)
+    checks.guard_rule("an approved side road has approved cable to its corner", are_fed)
 
     roads_stay = rules.approved_roads_stay(before, after)
     kept_approved = checks.keeps_rule("an approved road isn't removed", roads_stay)

@@ -304,3 +304,29 @@ test "a feeder isn't removed, and no road feeds itself" {
 test "an approved road keeps its corner" {
   expect breaks("keeps its corner", :manager, db => branch(edit db, "pine", "elm"))
 }
+
+// Elm Road branches from Pine Road, and Ames has signed, which reaches its first mile.
+fn with_elm_at(corner: Distance) -> State {
+  var saved = sample_state()
+  saved.roads.put("elm", Road { name: "Elm Road", starts_at: "", rate: 1 })
+  branch(edit saved, "elm", "pine", corner)
+  sign_ames(edit saved, "1")
+  saved
+}
+
+fn approve_elm(edit db: State) {
+  signups: List<Signup> = [Signup { farm_id: "ames", name: "Ames", miles: 1, answer_id: "1" }]
+  corner = db.roads.get("elm")?.corner
+  db.approvals.put(("elm", "3"), by_ann(Stretch { from: 0, to: 1, rate: 1, signups, corner }))
+}
+
+test "a side road is approved only up against approved cable, which then stays" {
+  expect broken_from(with_elm_at(1), :manager, db => approve_elm(edit db)) is none
+  expect broken_from(with_elm_at(1.01), :manager, db => approve_elm(edit db)) is not none
+
+  var both = with_elm_at(1)
+  approve_elm(edit both)
+  withdrawn = withdrawn_for("A slip", first_mile())
+  expect broken_from(both, :manager, db => db.approvals.put(("pine", "1"), withdrawn)) is some(rule)
+    and rule.contains("cable to its corner")
+}

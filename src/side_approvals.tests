@@ -1,0 +1,112 @@
+// Approving a side road, and withdrawing the cable that feeds one.
+import calls { Seen }
+import tasks
+import server/scenarios
+import ../share/stretch
+import ./account { signed_in }
+import ./approvals
+import ./fixtures { TestRoad, oak_and_mill, pond_spur }
+import ./main { play }
+import ./people { invited }
+
+with scenarios
+
+const oak_first = "Nothing was approved, because Oak Road must be approved to mile 2.00 first."
+
+// Pratt has signed, and Oak Road is approved to Mill Lane's corner.
+fn with_oak_approved() -> (TestRoad, TestRoad) {
+  (oak, mill) = oak_and_mill(signed_in("manager"))
+  oak.record("Pratt", :signed)
+  oak.approve()
+  (oak, mill)
+}
+
+fn with_both_approved() -> (TestRoad, TestRoad) {
+  (oak, mill) = with_oak_approved()
+  mill.approve()
+  (oak, mill)
+}
+
+test "a side road is approved only once its feeder is approved to the corner" {
+  play(() => {
+    (oak, mill) = oak_and_mill(signed_in("manager"))
+    if each(false, true) { oak.approve() }
+    oak.record("Pratt", :signed)
+    expect mill.shown().next_stretch is none
+    first_mile = stretch.next(mill.shown().outlook, oak.corner_at(2)) else panic("Berg is reached")
+    approving = Server.approvals.approve(mill.id, Seen.of(first_mile))
+    expect mill.manager.send(approving) fails e and e.message == oak_first
+
+    oak.approve()
+    mill.manager.send(approving)
+    expect mill.shown().outlook.approved_to == 1
+  })
+}
+
+test "a withdrawal is refused only while it would cut off an approved side road" {
+  play(() => {
+    (oak, mill) = with_both_approved()
+    oak.record("Quinn", :signed)
+    oak.approve()
+    oak.withdraw("No permit")
+    expect oak.withdraw("No crew") fails e
+      and e.message == "This stretch feeds what's approved on Mill Lane. Withdraw that first."
+    mill.withdraw("No crew")
+    oak.withdraw("No crew")
+    expect oak.shown().outlook.approved_to == 0
+  })
+}
+
+test "a refused withdrawal names each side road that it would cut off" {
+  play(() => {
+    (oak, _) = with_both_approved()
+    pond_spur(oak, 0.01).approve()
+    expect oak.withdraw("No crew") fails e and e.message.contains("on Pond Spur and Mill Lane.")
+  })
+}
+
+test "an approved side road can be renamed, but its corner can't be moved or cleared" {
+  play(() => {
+    (oak, mill) = with_both_approved()
+    for corner in [some(oak.corner_at(1.5)), none] {
+      expect mill.move_to(corner) fails e and e.message.contains("where the road starts")
+    }
+
+    _ = mill.manager.send(mill.editing(road => { road.name = "Mill Road" }))
+    expect mill.shown().details.name == "Mill Road"
+  })
+}
+
+test "approval is refused if where the road starts has changed, but not its feeder's name" {
+  play(() => {
+    (oak, mill) = with_oak_approved()
+    pond = pond_spur(oak, 1)
+    pond.approve()
+    as_shown = mill.approving()
+    for corner in [some(oak.corner_at(1.5)), pond.corner_at(0.5), none] {
+      mill.move_to(corner)
+      expect mill.manager.send(as_shown) fails e and e.message == approvals.has_moved
+    }
+
+    from_the_existing_line = mill.approving()
+    mill.move_to(oak.corner_at(2))
+    expect mill.manager.send(from_the_existing_line) fails e and e.message == approvals.has_moved
+    _ = oak.manager.send(oak.editing(road => { road.name = "Oak Avenue" }))
+    mill.manager.send(as_shown)
+  })
+}
+
+test "of a side road's approval and its feeder's withdrawal at once, only one succeeds" {
+  play(() => {
+    ((oak, mill), (bo, _)) = (with_oak_approved(), invited("bo", :manager))
+    id = copy bo.send(Server.approvals.list())[0].id
+    racing = [mill.approving(), Server.approvals.withdraw(oak.id, id, "No permit")]
+    managers = [copy oak.manager, bo]
+    simulate(only: [], () => {
+      replies = tasks.map_index(2, i => managers[i].post_call(racing[i]))
+      expect replies.count(reply => reply.status() == 200) == 1
+    })
+
+    expect (oak.shown().outlook.approved_to, mill.shown().outlook.approved_to) is (2, 1) | (0, 0)
+  })
+}
