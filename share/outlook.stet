@@ -14,6 +14,10 @@ pub fn Stop.is_signed(self) -> Bool { @answer == :signed }
 // An undecided farm whose yes alone would carry the line farther, to `reach`.
 pub data Opening { stop: Stop, reach: Miles }
 
+// A side road waits until its feeder's line gets to the corner. `own_reach` is how far its own
+// signups would then carry it. `yeses` is the fewest that would end the wait, if any would.
+pub data Wait { own_reach: Miles, yeses: Int? }
+
 // The stops are nearest first, and the openings start with the one that goes farthest.
 pub data Outlook {
   rate: Rate,
@@ -21,8 +25,10 @@ pub data Outlook {
   reach: Miles,
   approved_to: Miles,
   openings: List<Opening>,
+  wait: Wait? = none,
 }
 
+// This takes it that the line gets to the road's mile 0. network.stet works out whether it does.
 pub fn Outlook.new(rate: Rate, farms: [Stop], approved_to: Miles = 0) -> Outlook {
   // The line ends at a farm that has signed, and only those that have signed count toward it.
   claim result.reach == 0
@@ -54,6 +60,10 @@ pub fn Outlook.new(rate: Rate, farms: [Stop], approved_to: Miles = 0) -> Outlook
     approved_to,
     openings: openings.sorted_by(opening => -opening.reach.units),
   }
+}
+
+pub fn Outlook.waiting_for(self, yeses: Int?) -> Outlook {
+  Outlook { ..self, reach: 0, openings: [], wait: Wait { own_reach: @reach, yeses } }
 }
 
 pub fn signed_distances(stops: [Stop]) -> List<Distance> {
@@ -141,11 +151,19 @@ pub fn Outlook.prospect(self, stop: Stop) -> Prospect {
 
   if stop.miles <= @approved_to { return :approved }
   if stop.miles <= @reach { return :within_reach }
-  if @fewest_yeses_to(stop.miles) is some(count) { :short_by(count) } else { :too_few_undecided }
+  if @yeses_in_all_to(stop.miles) is some(count) { :short_by(count) } else { :too_few_undecided }
 }
 
-// The line may end at any farm from this point on, if there are enough undecided farms on the way
-// to make up what's missing there. A cluster can make a farther end take fewer yeses.
+// The fewest yeses that would bring the reach to a point, on this road and those that lead to it.
+// A signup counts only on its own road, so no yes can serve for both.
+pub fn Outlook.yeses_in_all_to(self, point: Distance) -> Int? {
+  to_the_corner = if @wait is some(wait) { try wait.yeses } else { 0 }
+  to_the_corner + try @fewest_yeses_to(point)
+}
+
+// The line may end at any farm from this point on that hasn't said no, if there are enough
+// undecided farms on the way to make up what's missing there. A cluster can make a farther end take
+// fewer yeses.
 fn Outlook.fewest_yeses_to(self, point: Distance) -> Int? {
   claim is_least_missing(result, @stops, @rate, point, @stops.size)
 
@@ -159,8 +177,11 @@ fn Outlook.fewest_yeses_to(self, point: Distance) -> Int? {
 
     if end.is_signed() { signups += 1 }
     if end.answer.is_undecided { undecided += 1 }
-    if end.miles < point { continue }
-    missing = reach.signups_needed(@rate, end.miles) - signups
+    if end.miles < point or end.answer == :declined { continue }
+
+    // The line ends only at a farm that has signed, however many signups there are to spare.
+    at_the_end = if end.is_signed() { 0 } else { 1 }
+    missing = max(reach.signups_needed(@rate, end.miles) - signups, at_the_end)
     if missing <= undecided { fewest = min(missing, fewest else missing) }
   }
 

@@ -33,8 +33,7 @@ pub data Door { household: Household, road_name: Text, gain: Miles?, neighbors: 
 // Returns the doors on every road, largest gain first, and otherwise by road and distance.
 export query undecided(user: User, db: State) -> List<Door> {
   var doors = List<Door>()
-  for road_id in access.road_ids(db, user) {
-    road = roads.shown(db, user, road_id)
+  for road in roads.list(user, db) {
     for stop in road.outlook.stops {
       if stop.answer.is_undecided { doors.push(door(road, household(db, user, road, stop))) }
     }

@@ -2,6 +2,7 @@
 import calls { Edit, Seen }
 import server/backend { Tx, User }
 import ../share/corners { Corner }
+import ../share/network
 import ../share/units { Rate }
 import ../share/stretch { Stretch }
 import ./access
@@ -13,7 +14,14 @@ pub data RoadDetails { name: Name, starts_at: Place = "", rate: Rate, corner: Co
 pub data ShownRoad { key id: Text, details: RoadDetails, outlook: Outlook, next_stretch: Stretch? }
 
 export query list(user: User, db: State) -> List<ShownRoad> {
-  access.road_ids(db, user).map(id => shown(db, user, id))
+  ids = access.road_ids(db, user)
+  var by_id = Map<Text, ShownRoad>()
+  for id in ids {
+    if by_id.has(id) { continue }
+    for road in take shown_with(db, user, id) { by_id[road.id] = road }
+  }
+
+  ids.map(id => by_id.swap_remove(id) else panic("a road is in its network"))
 }
 
 export query one(user: User, db: State, id: Text) -> ShownRoad { shown(db, user, id) }
@@ -58,14 +66,26 @@ export mutation remove(user: User, edit db: State, seen: Seen<ShownRoad>) {
 
 pub fn shown(db: State, user: User, id: Str) -> ShownRoad {
   // The page is sent the road as the book has it, with the stretch that approving would accept.
+  claim if succeeds { result.id == id and result.next_stretch == db.next_stretch(id) }
   claim if succeeds {
-    db.roads.row(id) is some(saved)
-      and result.outlook == Outlook(saved.rate, db.stops_on(id), db.approved_to(id))
-      and result.next_stretch == db.next_stretch(id)
+    any at, member in db.network_of(id) {
+      member.id == id and result.outlook == network.outlooks(db.network_of(id))[at]
+    }
   }
 
+  _ = access.road(db, user, id, :read)
+  shown_with(db, user, id).first_where(road => road.id == id) else panic("a road is in its network")
+}
+
+// Returns a road, along with all those that corners join it to.
+fn shown_with(db: State, user: User, id: Str) -> List<ShownRoad> {
+  members = db.network_of(id)
+  outlooks = network.outlooks(members)
+  List.filled_by(members.size, at => described(db, user, members[at].id, outlooks[at]))
+}
+
+fn described(db: State, user: User, id: Str, today: Outlook) -> ShownRoad {
   road = access.road(db, user, id, :read)
-  today = db.outlook_of(id, road)
   is_fed = db.is_approved_up_to(road.corner)
   next_stretch = if is_fed { stretch.next(today, road.corner) } else { none }
   ShownRoad { id, details: details_of(road), next_stretch, outlook: today }

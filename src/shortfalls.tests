@@ -9,7 +9,7 @@ import ./main { play }
 with scenarios, test_tabs
 
 // Reads these households' outlooks, in the table and then on a phone.
-fn expect_outlooks(road: TestRoad, names: [Str], words: Str) {
+pub fn expect_outlooks(road: TestRoad, names: [Str], words: Str) {
   tab = road.manager.open_tab(road.address())
   tab.resize(1280, 800)
   listed = tab.texts(css("tbody a"))

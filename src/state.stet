@@ -5,6 +5,7 @@ import server/private_rows { Private }
 import server/saved_state
 import server/store
 import ../share/corners { Corner }
+import ../share/network { Fork, Member }
 import ../share/outlook { Outlook, Stop }
 import ../share/reach
 import ../share/stretch { Stretch }
@@ -150,8 +151,32 @@ pub fn State.is_approved_up_to(self, start: Corner?) -> Bool {
   corner.miles <= @approved_to(corner.feeder_id)
 }
 
-pub fn State.outlook_of(self, road_id: Str, road: Road) -> Outlook {
+fn State.outlook_alone(self, road_id: Str, road: Road) -> Outlook {
   Outlook(road.rate, @stops_on(road_id), @approved_to(road_id))
+}
+
+// Returns the road from the existing line that leads to this one, and then all that it leads to.
+pub fn State.network_of(self, road_id: Str) -> List<Member> {
+  var trunk_id: Text = road_id, trunk = @roads.get(road_id) else return []
+  while trunk.corner is some(corner) {
+    trunk_id = corner.feeder_id
+    trunk = @roads.get(trunk_id) else panic("every corner is on a road")
+  }
+
+  var found: List<Member> = [@member(trunk_id, trunk, none)], feeder = 0
+  while feeder < found.size {
+    for side in @side_roads_of(found[feeder].id) {
+      found.push(@member(side.id, side.road, Fork { feeder, miles: side.miles }))
+    }
+
+    feeder += 1
+  }
+
+  found
+}
+
+fn State.member(self, id: Str, road: Road, fork: Fork?) -> Member {
+  Member { id, name: road.name, fork, alone: @outlook_alone(id, road) }
 }
 
 pub fn State.next_stretch(self, road_id: Str) -> Stretch? {
@@ -179,7 +204,7 @@ pub fn State.next_stretch(self, road_id: Str) -> Stretch? {
 
   saved = try @roads.get(road_id)
   if not @is_approved_up_to(saved.corner) { return none }
-  stretch.next(@outlook_of(road_id, saved), saved.corner)
+  stretch.next(@outlook_alone(road_id, saved), saved.corner)
 }
 
 pub const database = saved_state.Database<State>.new()

@@ -1,0 +1,136 @@
+// These compare the code with a slow model, which is written from the rules in NOTES.md, and calls
+// none of it.
+import ./answers { Answer }
+import ./outlook { Prospect, Stop }
+import ./units { Hundredths, Miles, Rate }
+
+data PlainRoad { fork: Fork?, rate: Rate, farms: List<Stop>, approved_to: Miles = 0 }
+
+fn own_reach(road: PlainRoad) -> Miles {
+  signed = road.farms.filter(farm => farm.answer == :signed).map(farm => farm.miles)
+  signed
+      .filter(end => signed.count(miles => miles <= end) * 10_000 >= road.rate.units * end.units)
+      .max()
+    else 0
+}
+
+fn waits(book: [PlainRoad], at: Int) -> Bool {
+  book[at].fork is some(fork) and line_end(book, fork.feeder) < fork.miles
+}
+
+fn reach_of(book: [PlainRoad], at: Int) -> Miles {
+  if waits(book, at) { 0 } else { own_reach(book[at]) }
+}
+
+fn line_end(book: [PlainRoad], at: Int) -> Miles { max(reach_of(book, at), book[at].approved_to) }
+
+// Tries every choice of undecided farms in the whole book, and returns the size of the smallest one
+// whose yeses would bring the line to a point.
+fn fewest_by_trial(edit book: List<PlainRoad>, at: Int, point: Miles) -> Int? {
+  for road in 0..book.size {
+    farm = book[road].farms.find_where(it => it.answer is :thinking | :not_asked) else continue
+    was = copy book[road].farms[farm].answer
+    var sizes = List<Int>()
+    book[road].farms[farm].answer = :declined
+    if fewest_by_trial(edit book, at, point) is some(size) { sizes.push(size) }
+    book[road].farms[farm].answer = :signed
+    if fewest_by_trial(edit book, at, point) is some(size) { sizes.push(size + 1) }
+    book[road].farms[farm].answer = was
+    return sizes.min()
+  }
+
+  if line_end(book, at) >= point { 0 } else { none }
+}
+
+fn prospect_by_trial(book: [PlainRoad], at: Int, home: Stop) -> Prospect {
+  if home.miles <= book[at].approved_to { return :approved }
+  if home.miles <= reach_of(book, at) { return :within_reach }
+  var trying: List<PlainRoad> = copy book
+  fewest = fewest_by_trial(edit trying, at, home.miles) else return :too_few_undecided
+  :short_by(fewest)
+}
+
+fn expect_as_the_model(book: [PlainRoad]) {
+  today = outlooks(List.filled_by(book.size, i => Member {
+    id: "{i}",
+    name: "Road {i}",
+    fork: book[i].fork,
+    alone: Outlook(book[i].rate, book[i].farms, book[i].approved_to),
+  }))
+
+  for at, road in book {
+    expect today[at].reach == reach_of(book, at)
+    expect today[at].wait?.own_reach == if waits(book, at) { some(own_reach(road)) } else { none }
+    for farm in road.farms {
+      if farm.answer == :signed {
+        expect today[at].prospect(farm) == prospect_by_trial(book, at, farm)
+      }
+    }
+  }
+}
+
+// Half miles make ties and exact fits common.
+type Halves = Int where 1 <= it <= 5
+type FewPlaces = List<(Halves, Answer)> where it.size <= 4
+
+data DrawnRoad { feeder: u8, corner: Halves, rate: Halves, places: FewPlaces, approved: Halves? }
+type FewRoads = List<DrawnRoad> where it.size <= 4
+
+fn in_halves(count: Halves) -> Distance { Hundredths.units(count * 50) }
+
+fn book_of(drawn: [DrawnRoad]) -> List<PlainRoad> {
+  var book = List<PlainRoad>()
+  for i, road in drawn {
+    fork = if i > 0 {
+      some(Fork { feeder: Int(road.feeder) % i, miles: in_halves(road.corner) })
+    } else {
+      none
+    }
+
+    farms = List.filled_by(road.places.size, n => {
+      Stop {
+        id: "{i}.{n}",
+        name: "{i}.{n}",
+        miles: in_halves(road.places[n].0),
+        answer: road.places[n].1,
+      }
+    })
+
+    // The server approves nothing on a side road until its feeder is approved to the corner.
+    is_cut_off = fork is some(corner) and book[corner.feeder].approved_to < corner.miles
+    approved_to: Miles = if not is_cut_off and road.approved is some(count) {
+      in_halves(count)
+    } else {
+      0
+    }
+
+    book.push(PlainRoad { fork, rate: in_halves(road.rate), farms, approved_to })
+  }
+
+  book
+}
+
+test "any few roads stand as the model says" (drawn: FewRoads) {
+  expect_as_the_model(book_of(drawn))
+}
+
+// The first road has signups to spare at its bare corner, and two of its farms share a gate.
+test "three roads in a row stand as the model says, however their farms answer" {
+  set_time_limit(120s)
+  corner: Distance = each(1, 1.5, 2)
+  places: [(Int, Distance)] = [(0, 2), (0, 0.5), (0, 2), (1, 1), (1, 0.5), (2, 0.75)]
+  answers = [Answer.signed, :thinking, :declined]
+  for choice in 0..3.pow(places.size) {
+    var book: List<PlainRoad> = [
+      PlainRoad { fork: none, rate: 0.5, farms: [] },
+      PlainRoad { fork: Fork { feeder: 0, miles: corner }, rate: 2, farms: [] },
+      PlainRoad { fork: Fork { feeder: 1, miles: 0.5 }, rate: 1, farms: [] },
+    ]
+    for i, (road, miles) in places {
+      answer = answers[choice / 3.pow(i) % 3]
+      book[road].farms.push(Stop { id: "{i}", name: "{i}", miles, answer })
+    }
+
+    expect_as_the_model(book)
+  }
+}
