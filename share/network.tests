@@ -50,6 +50,42 @@ fn prospect_by_trial(book: [PlainRoad], at: Int, home: Stop) -> Prospect {
   :short_by(fewest)
 }
 
+// The names of the signed households that the line gets to, each with its road's.
+fn served(book: [PlainRoad]) -> List<Text> {
+  var names = List<Text>()
+  for at, road in book {
+    for farm in road.farms {
+      if farm.answer == :signed and farm.miles <= line_end(book, at) {
+        names.push("{farm.name} on Road {at}")
+      }
+    }
+  }
+
+  names
+}
+
+fn expect_a_true_star(book: [PlainRoad], at: Int, farm: Int, today: Outlook) {
+  var then: List<PlainRoad> = copy book
+  if then[at].farms[farm].answer is :thinking | :not_asked { then[at].farms[farm].answer = :signed }
+  var added = 0
+  for i in 0..book.size { added += line_end(then, i).units - line_end(book, i).units }
+
+  own = book[at].farms[farm]
+  star = today.opening_for(own.id) else {
+    expect added == 0
+    return
+  }
+
+  expect added > 0 and today.gain(star).units == added
+  var named = today.neighbors(star).map(stop => "{stop.name} on Road {at}")
+  for branch in today.opened_by(star) {
+    for name in branch.households { named.push("{name} on {branch.road_name}") }
+  }
+
+  earlier = served(book) + ["{own.name} on Road {at}"]
+  expect named.sorted() == served(then).filter(name => not earlier.has(name)).sorted()
+}
+
 fn expect_as_the_model(book: [PlainRoad]) {
   today = outlooks(List.filled_by(book.size, i => Member {
     id: "{i}",
@@ -61,7 +97,10 @@ fn expect_as_the_model(book: [PlainRoad]) {
   for at, road in book {
     expect today[at].reach == reach_of(book, at)
     expect today[at].wait?.own_reach == if waits(book, at) { some(own_reach(road)) } else { none }
-    for farm in road.farms {
+    gains = today[at].openings.map(star => today[at].gain(star))
+    expect gains == gains.sorted().reversed()
+    for i, farm in road.farms {
+      expect_a_true_star(book, at, i, today[at])
       if farm.answer == :signed {
         expect today[at].prospect(farm) == prospect_by_trial(book, at, farm)
       }

@@ -2,7 +2,7 @@
 // can't disagree.
 import ./answers { Answer }
 import ./reach
-import ./units { Distance, Miles, Rate }
+import ./units { Distance, Hundredths, Miles, Rate }
 
 part proofs/outlook
 
@@ -18,7 +18,12 @@ pub data Opening { stop: Stop, reach: Miles }
 // signups would then carry it. `yeses` is the fewest that would end the wait, if any would.
 pub data Wait { own_reach: Miles, yeses: Int? }
 
-// The stops are nearest first, and the openings start with the one that goes farthest.
+// A waiting road, which would get its `reach` if the line on this road got to `gate`. That's its
+// own corner, or the corner of a road that leads to it. `households` names the signups within it.
+pub data Branch { road_name: Text, gate: Distance, reach: Miles, households: List<Text> }
+
+// The stops are nearest first. The openings start with the one that goes farthest, which also adds
+// the most, since it passes every gate that the others do.
 pub data Outlook {
   rate: Rate,
   stops: List<Stop>,
@@ -26,6 +31,7 @@ pub data Outlook {
   approved_to: Miles,
   openings: List<Opening>,
   wait: Wait? = none,
+  branches: List<Branch> = [],
 }
 
 // This takes it that the line gets to the road's mile 0. network.stet works out whether it does.
@@ -102,9 +108,18 @@ pub fn Outlook.opening_for(self, farm_id: Str) -> Opening? {
   @openings.first_where(opening => opening.stop.id == farm_id)
 }
 
-pub fn Outlook.gain(self, opening: Opening) -> Miles { opening.reach - @line_end() }
+// The roads whose wait this yes would end.
+pub fn Outlook.opened_by(self, opening: Opening) -> List<Branch> {
+  @branches.filter(branch => branch.gate <= opening.reach)
+}
 
-// The signed households that the line doesn't get to now, and would with this yes.
+// The miles that this yes would add over all roads, which can be more than any one road has.
+pub fn Outlook.gain(self, opening: Opening) -> Hundredths {
+  on_side_roads = @opened_by(opening).sum(branch => branch.reach.units)
+  Hundredths.units(opening.reach.units - @line_end().units + on_side_roads)
+}
+
+// The signed households on this road that the line doesn't get to now, and would with this yes.
 pub fn Outlook.neighbors(self, opening: Opening) -> List<Stop> {
   @stops.filter(stop => stop.is_signed() and @line_end() < stop.miles <= opening.reach)
 }

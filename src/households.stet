@@ -1,10 +1,10 @@
 // The rows of the page's tables of households.
 import server/backend { User }
 import ../share/answers { Answer }
-import ../share/units { Distance, Miles }
+import ../share/units { Distance, Hundredths }
 import ./access
 import ./book { FarmKey }
-import ../share/outlook { Prospect, Stop }
+import ../share/outlook { Branch, Prospect, Stop }
 import ./roads { ShownRoad }
 import ./state { State }
 import ./visits
@@ -27,8 +27,15 @@ export query on_road(user: User, db: State, road_id: Text) -> List<Household> {
   road.outlook.stops.map(stop => household(db, user, road, stop))
 }
 
-// An undecided household. `gain` is how much line its yes alone would add, if any.
-pub data Door { household: Household, road_name: Text, gain: Miles?, neighbors: List<Text> }
+// An undecided household. `gain` is how much line its yes alone would add, if any. `neighbors`
+// are those on its own road, and `opens` has the rest.
+pub data Door {
+  household: Household,
+  road_name: Text,
+  gain: Hundredths?,
+  neighbors: List<Text>,
+  opens: List<Branch>,
+}
 
 // Returns the doors on every road, largest gain first, and otherwise by road and distance.
 export query undecided(user: User, db: State) -> List<Door> {
@@ -51,6 +58,7 @@ fn door(road: ShownRoad, take home: Household) -> Door {
     road_name: road.details.name,
     gain: opening.map(found => road.outlook.gain(found)),
     neighbors: neighbors.map(stop => stop.name),
+    opens: opening.map(found => road.outlook.opened_by(found)) else [],
   }
 }
 

@@ -4,10 +4,11 @@ import icons { Icon }
 import locale
 import extra/data_table { DataTable }
 import ../../share/answers { Answer }
-import ../../share/units { Distance, Miles }
+import ../../share/units { Distance, Hundredths }
 import ../../src/households { Door }
 import ./answer_badge { AnswerBadge }
 import ./layout { Shell }
+import ./wording
 
 // A search reads a row's fields, and not its cells, so the badges' words are fields too.
 data DoorRow {
@@ -16,7 +17,7 @@ data DoorRow {
   name: Text,
   road: Text,
   miles: Distance,
-  gain: Miles?,
+  gain: Hundredths?,
   gain_label: Text,
   neighbors: Text,
   answer: Answer,
@@ -29,7 +30,8 @@ DoorRow is fields.Fields
 
 fn DoorRow.new(door: Door) -> DoorRow {
   households.Household { id, road_id, name, miles, answer, phone, last_visit, .. } = door.household
-  (road, gain, neighbors) = (door.road_name, door.gain, locale.list(door.neighbors))
+  (road, gain) = (door.road_name, door.gain)
+  neighbors = wording.neighbors(road, door.neighbors, door.opens)
   gain_label = gain.map(added => "+{added} mi") else ""
   DoorRow {
     id,

@@ -33,7 +33,7 @@ view FarmScreen(id: Text, farm_id: Text) at "/roads/{id}/farms/{farm_id}" in Roa
       <Whereabouts farm={@farm.details}/>
       if @is_manager { <FarmTools farm={@farm}/> }
       if @road.outlook.opening_for(farm_id) is some(opening) {
-        <p class="alert warning">{wording.opening(@road.outlook, opening)}</p>
+        <p class="alert warning">{wording.opening(@road, opening)}</p>
       }
       <VisitForm standing={@history.standing} name={@farm.details.name} on.saved={close()}/>
       <VisitList past={@history.visits}/>

@@ -15,7 +15,7 @@ pub view OpeningList(road: ShownRoad, on.spot: Text) {
           <span class="star"><Icon name={icons.star}/></span>
           <div>
             <a href="/roads/{road.id}/farms/{opening.stop.id}">{opening.stop.name}</a>
-            <small>{wording.opening(road.outlook, opening)}</small>
+            <small>{wording.opening(road, opening)}</small>
           </div>
           <strong class="number">"+{road.outlook.gain(opening)} mi"</strong>
         </li>
@@ -25,7 +25,9 @@ pub view OpeningList(road: ShownRoad, on.spot: Text) {
 }
 
 fn why_none(outlook: Outlook) -> Str {
-  if outlook.stops.all(stop => stop.miles <= outlook.line_end()) {
+  if outlook.wait is not none {
+    "No yes on this road moves the line while it's waiting."
+  } else if outlook.stops.all(stop => stop.miles <= outlook.line_end()) {
     "The line already reaches the last farm."
   } else if outlook.stops.any(stop => stop.answer.is_undecided) {
     "No single yes would carry the line farther today."

@@ -1,11 +1,11 @@
 // How figures are put into words, so that every screen says them alike.
 import locale
-import ../../share/outlook { Opening, Outlook, Prospect }
+import ../../share/outlook { Branch, Opening, Prospect }
 import ../../share/reach
 import ../../share/stretch { Stretch }
 import ../../share/units { Rate }
 import ../../share/withdrawals { ShownWithdrawal }
-import ../../src/roads { RoadDetails }
+import ../../src/roads { RoadDetails, ShownRoad }
 
 pub fn rate(needed: Rate) -> Text {
   noun = if needed == 1 { "signup" } else { "signups" }
@@ -29,11 +29,30 @@ pub fn terms(road: RoadDetails) -> Text {
   "Needs {rate(road.rate)}, counted from {start}"
 }
 
-pub fn opening(outlook: Outlook, chance: Opening) -> Text {
-  carries = "A yes carries the line to mile {chance.reach}"
-  names = outlook.neighbors(chance).map(stop => stop.name)
-  if names.is_empty() { return "{carries}." }
-  "{carries}, and brings fiber to {locale.list(names)}."
+pub fn opening(road: ShownRoad, chance: Opening) -> Text {
+  opened = road.outlook.opened_by(chance)
+  names = neighbors(road.details.name, road.outlook.neighbors(chance).map(stop => stop.name), opened)
+  var words = "A yes carries the line to mile {chance.reach}"
+  words.add(if names.is_empty() { "." } else { ", and brings fiber to {names}." })
+  if not opened.is_empty() {
+    side_roads = locale.list(opened.map(branch => branch.road_name))
+    words.add(" It opens {side_roads}, and adds {road.outlook.gain(chance)} mi in all.")
+  }
+
+  words
+}
+
+// `own` are on the starred farm's road, which goes without saying if its yes opens no other.
+pub fn neighbors(road_name: Str, own: [Text], opened: [Branch]) -> Text {
+  if opened.is_empty() { return locale.list(own) }
+  var by_road = List<Text>()
+  if not own.is_empty() { by_road.push("{locale.list(own)} on {road_name}") }
+  for branch in opened {
+    if branch.households.is_empty() { continue }
+    by_road.push("{locale.list(branch.households)} on {branch.road_name}")
+  }
+
+  by_road.join("; ")
 }
 
 pub fn span(cable: Stretch) -> Text { "Mile {cable.from} to {cable.to}" }
