@@ -3,7 +3,7 @@ import calls { Edit, Seen }
 import server/backend { Tx, User }
 import ../share/corners { Corner }
 import ../share/network
-import ../share/units { Rate }
+import ../share/units { Distance, Rate }
 import ../share/stretch { Stretch }
 import ./access
 import ./book { Name, Place, Road }
@@ -11,7 +11,11 @@ import ../share/outlook { Outlook }
 import ./state { SideRoad, State }
 
 pub data RoadDetails { name: Name, starts_at: Place = "", rate: Rate, corner: Corner? = none }
-pub data ShownRoad { key id: Text, details: RoadDetails, outlook: Outlook, next_stretch: Stretch? }
+
+// The road that a side road branches from, and the mile of its corner there.
+pub data Feeder { id: Text, name: Text, miles: Distance, is_approved_to_corner: Bool }
+
+pub data ShownRoad { key id: Text, details: RoadDetails, outlook: Outlook, next_stretch: Stretch?, feeder: Feeder? }
 
 export query list(user: User, db: State) -> List<ShownRoad> {
   ids = access.road_ids(db, user)
@@ -88,7 +92,14 @@ fn described(db: State, user: User, id: Str, today: Outlook) -> ShownRoad {
   road = access.road(db, user, id, :read)
   is_fed = db.is_approved_up_to(road.corner)
   next_stretch = if is_fed { stretch.next(today, road.corner) } else { none }
-  ShownRoad { id, details: details_of(road), next_stretch, outlook: today }
+  feeder = road.corner.map(corner => Feeder {
+    id: corner.feeder_id,
+    name: access.road(db, user, corner.feeder_id, :read).name,
+    miles: corner.miles,
+    is_approved_to_corner: is_fed,
+  })
+
+  ShownRoad { id, details: details_of(road), next_stretch, outlook: today, feeder }
 }
 
 fn details_of(road: Road) -> RoadDetails {

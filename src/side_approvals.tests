@@ -1,6 +1,7 @@
 // Approving a side road, and withdrawing the cable that feeds one.
 import calls { Seen }
 import tasks
+import test_tabs { becomes_true, css, wait }
 import server/scenarios
 import ../share/stretch
 import ./account { signed_in }
@@ -108,5 +109,73 @@ test "of a side road's approval and its feeder's withdrawal at once, only one su
     })
 
     expect (oak.shown().outlook.approved_to, mill.shown().outlook.approved_to) is (2, 1) | (0, 0)
+  })
+}
+
+// ## Through the page
+
+test "a side road says what must be approved first, and has no badge until then" with test_tabs {
+  play(() => {
+    (oak, mill) = oak_and_mill(signed_in("manager"))
+    first = "Oak Road must be approved to mile 2.00 first."
+    (tab, cards) = (mill.manager.open_tab(mill.address()), mill.manager.open_tab("/"))
+    badges = css(".road-cards li:first-child .badge")
+    expect tab.texts(css(".feeder-first")) == [first] and cards.texts(badges) == ["Waiting"]
+
+    oak.record("Pratt", :signed)
+    expect becomes_true(15s, () => cards.texts(badges) == ["1 farm one yes away"])
+    expect becomes_true(15s, () => tab.count(css(".wait")) == 0)
+    expect tab.texts(css(".feeder-first")) == [first] and not tab.is_visible("Review and approve")
+
+    oak.approve()
+    expect becomes_true(15s, () => cards.texts(badges).has("Ready to approve"))
+    expect becomes_true(15s, () => tab.is_visible("Mile 0.00 to 1.00"))
+    tab.click("Review and approve")
+    expect tab.is_visible("This road starts at its corner, at mile 2.00 of Oak Road.")
+    tab.click("Approve")
+    expect mill.shown().outlook.approved_to == 1
+  })
+}
+
+// The page either hears of what comes next in time, or has already sent its approval.
+fn reviewing(road: TestRoad, has_sent: Bool) -> test_tabs.BrowserTab {
+  tab = invited("bo", :manager).0.open_tab(road.address())
+  tab.click("Review and approve")
+  if has_sent {
+    tab.set_network(:late_request(5s))
+    tab.click("Approve")
+  }
+
+  tab
+}
+
+test "a review is refused once the feeder's approval is withdrawn" with test_tabs {
+  play(() => {
+    ((oak, mill), has_sent) = (with_oak_approved(), each(false, true))
+    tab = reviewing(mill, has_sent)
+    oak.withdraw("No permit")
+    wait(30s)
+    expect tab.is_visible(oak_first) == has_sent
+    expect tab.is_visible("This stretch is no longer ready to approve.")
+    expect tab.is_disabled("Approve") and mill.shown().outlook.approved_to == 0
+  })
+}
+
+test "a review is refused once the corner has moved, until the new one is shown" with test_tabs {
+  play(() => {
+    ((oak, mill), has_sent) = (with_oak_approved(), each(false, true))
+    tab = reviewing(mill, has_sent)
+    mill.move_to(oak.corner_at(1.5))
+    wait(30s)
+    expect tab.is_visible(approvals.has_moved) == has_sent
+    expect tab.is_visible("Where this road starts has changed since you opened this.")
+    expect tab.has_text(css("dialog"), "mile 2.00 of Oak Road")
+    expect tab.is_disabled("Approve") and mill.shown().outlook.approved_to == 0
+
+    tab.set_network(:ok)
+    tab.click("Show the latest")
+    expect tab.has_text(css("dialog"), "mile 1.50 of Oak Road")
+    tab.click("Approve")
+    expect mill.shown().outlook.approved_to == 1
   })
 }

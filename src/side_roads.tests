@@ -1,7 +1,7 @@
 // What the page shows of a side road, from its wait to its reach.
 import test_tabs { css }
 import server/scenarios
-import ./account { signed_in }
+import ./account { joined, signed_in }
 import ./fixtures { TestRoad, oak_and_mill, pond_spur }
 import ./main { play }
 import ./shortfalls { expect_outlooks }
@@ -26,6 +26,29 @@ test "a side road has no reach until its feeder's line gets to the corner" {
     expect figures(oak, "/") == ["3.00 mi", "0.00 mi", "5 of 7", "2"]
     expect_outlooks(mill, ["Ames", "Berg"], "Within reach")
     expect_outlooks(mill, ["Dahl"], "1 signup short")
+  })
+}
+
+test "a waiting road's page says what it waits for, and its card names its feeder" {
+  play(() => {
+    (oak, mill) = oak_and_mill(signed_in("manager"))
+    tab = joined("ann").open_tab("/")
+    expect tab.texts(css(".road-cards li"))[0]
+      == "Mill Lane Waiting No reach yet 3 of 4 signed up Needs 2 signups a mile Starts at mile 2.00 of Oak Road"
+    tab.click("Mill Lane")
+    expect tab.is_visible("Needs 2 signups a mile, counted from mile 2.00 of Oak Road")
+    expect tab.is_visible("No yes on this road moves the line while it's waiting.")
+    expect tab.texts(css(".wait p")) == [
+      "This road is waiting for the line to get to mile 2.00 of Oak Road.",
+      "Its own signups would carry it to mile 1.00.",
+    ]
+
+    tab.visit(mill.farm_address("Ames"))
+    tab.click("No, thank you")
+    tab.click("Save answer")
+    expect tab.is_visible("Its own signups wouldn't carry it past mile 0 yet.")
+    tab.click(css(".wait a"))
+    expect tab.address() == oak.address()
   })
 }
 

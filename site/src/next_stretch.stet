@@ -7,17 +7,18 @@ import ../../share/outlook { Outlook }
 import ../../share/stretch { Signup, Stretch }
 import ../../share/withdrawals { ShownWithdrawal }
 import ../../src/approvals
-import ../../src/roads { ShownRoad }
+import ../../src/roads { Feeder, ShownRoad }
 import ./wording
 
-// A stretch, with the withdrawals that share some of its miles.
-data Proposal { stretch: Stretch, withdrawals: List<ShownWithdrawal> }
+// A stretch, with the withdrawals that share some of its miles, and its road's feeder.
+data Proposal { stretch: Stretch, withdrawals: List<ShownWithdrawal>, feeder: Feeder? }
 
 // `withdrawn` has all of the road's withdrawals.
 pub view NextStretch(road: ShownRoad, withdrawn: [ShownWithdrawal], is_manager: Bool) {
   live latest = road.next_stretch.map(ready => Proposal {
     stretch: ready,
     withdrawals: withdrawals.along(ready, withdrawn),
+    feeder: road.feeder,
   })
 
   // This is a copy, so that what the manager is reading can't change under their eyes.
@@ -35,6 +36,10 @@ pub view NextStretch(road: ShownRoad, withdrawn: [ShownWithdrawal], is_manager: 
         <p class="muted">"It's waiting for the manager's approval."</p>
       }
     </div>
+  } else if road.feeder is some(feeder) and not feeder.is_approved_to_corner {
+    <p class="muted feeder-first">
+      <a href="/roads/{feeder.id}">{feeder.name}</a>" must be approved to mile {feeder.miles} first."
+    </p>
   } else {
     <p class="muted">{why_none(road.outlook)}</p>
   }
@@ -68,6 +73,9 @@ view Review(road: ShownRoad, withdrawn: [ShownWithdrawal], shown: Proposal, on.r
         <strong>"{wording.span(shown.stretch)} of {road.details.name}. "</strong>
         {wording.justification(shown.stretch)}
       </p>
+      if shown.feeder is some(feeder) {
+        <p>"This road starts at its corner, at {wording.corner(feeder)}."</p>
+      }
       <SignupList of={shown.stretch}/>
       <WithdrawalList listed={shown.withdrawals}/>
       if @has_changed or @has_new_withdrawal {
@@ -76,7 +84,7 @@ view Review(road: ShownRoad, withdrawn: [ShownWithdrawal], shown: Proposal, on.r
             if @has_new_withdrawal {
               <p>"There has been a withdrawal on this stretch since you opened it."</p>
             }
-            if @has_changed { <p>{what_changed(shown.stretch, road.next_stretch)}</p> }
+            if @has_changed { <p>{what_changed(shown.stretch, road)}</p> }
           </div>
           if road.next_stretch is not none {
             <button
@@ -132,8 +140,12 @@ fn why_none(outlook: Outlook) -> Str {
   "Nothing yet. A stretch shows here as soon as its signups meet the rate."
 }
 
-fn what_changed(shown: Stretch, latest: Stretch?) -> Text {
-  current = latest else return "This stretch is no longer ready to approve."
+fn what_changed(shown: Stretch, road: ShownRoad) -> Text {
+  if road.details.corner != shown.corner {
+    return "Where this road starts has changed since you opened this."
+  }
+
+  current = road.next_stretch else return "This stretch is no longer ready to approve."
   differing =
     missing_from(current.signups, shown.signups) + missing_from(shown.signups, current.signups)
   names = Map.of(differing, signup => (signup.farm_id, signup.name)).values()

@@ -3,9 +3,9 @@ import icons { Icon }
 import ../../src/account
 import ../../src/approvals
 import ../../src/households
-import ../../share/outlook { Outlook }
+import ../../share/outlook { Outlook, Wait }
 import ../../share/withdrawals { ShownWithdrawal }
-import ../../src/roads { ShownRoad }
+import ../../src/roads { Feeder, ShownRoad }
 import ./farm_table { FarmTable }
 import ./layout { Shell }
 import ./next_stretch { NextStretch }
@@ -29,6 +29,9 @@ pub view RoadLayout(id: Text, children: view()) at "/roads/{id}" in Shell {
   <main class="flow">
     <RoadHeader road={@road} is_manager={@is_manager}/>
     if @road.outlook.falls_short() { <ShortfallWarning road={@road}/> }
+    if @road.outlook.wait is some(wait) and @road.feeder is some(feeder) {
+      <WaitNotice wait={wait} feeder={feeder}/>
+    }
     if @farms.is_empty() {
       <div class="empty">
         <Icon name={icons.house}/>
@@ -54,7 +57,7 @@ pub view RoadLayout(id: Text, children: view()) at "/roads/{id}" in Shell {
 
 view RoadHeader(road: ShownRoad, is_manager: Bool) {
   <header>
-    <hgroup><h1>{road.details.name}</h1><p>{wording.terms(road.details)}</p></hgroup>
+    <hgroup><h1>{road.details.name}</h1><p>{wording.terms(road)}</p></hgroup>
     if is_manager { <RoadTools road={road}/> }
   </header>
 }
@@ -71,6 +74,22 @@ view Prospects(road: ShownRoad, withdrawn: [ShownWithdrawal], is_manager: Bool) 
   <div class="columns">
     <section class="wide"><OpeningList road={road} on.spot={@spotted_id = value}/></section>
     <section><NextStretch road={road} withdrawn={withdrawn} is_manager={is_manager}/></section>
+  </div>
+}
+
+view WaitNotice(wait: Wait, feeder: Feeder) {
+  <div class="alert wait">
+    <div>
+      <p>
+        "This road is waiting for the line to get to mile {feeder.miles} of "
+        <a href="/roads/{feeder.id}">{feeder.name}</a>"."
+      </p>
+      if wait.own_reach > 0 {
+        <p>"Its own signups would carry it to mile {wait.own_reach}."</p>
+      } else {
+        <p>"Its own signups wouldn't carry it past mile 0 yet."</p>
+      }
+    </div>
   </div>
 }
 

@@ -75,6 +75,7 @@ view RoadCard(road: ShownRoad) {
     <div class="row">
       <h2><a href="/roads/{road.id}">{road.details.name}</a></h2>
       if road.next_stretch is not none { <span class="badge success">"Ready to approve"</span> }
+      if @today.wait is not none { <span class="badge">"Waiting"</span> }
       if @today.falls_short() {
         <span class="badge danger">"Short of what's approved"</span>
       }
@@ -91,6 +92,7 @@ view RoadCard(road: ShownRoad) {
       </strong>
       <span>"{@today.signups()} of {@today.stops.size} signed up"</span>
       <span>"Needs {wording.rate(road.details.rate)}"</span>
+      if road.feeder is some(feeder) { <span>"Starts at {wording.corner(feeder)}"</span> }
     </p>
   </li>
 }

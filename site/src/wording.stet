@@ -5,7 +5,7 @@ import ../../share/reach
 import ../../share/stretch { Stretch }
 import ../../share/units { Rate }
 import ../../share/withdrawals { ShownWithdrawal }
-import ../../src/roads { RoadDetails, ShownRoad }
+import ../../src/roads { Feeder, ShownRoad }
 
 pub fn rate(needed: Rate) -> Text {
   noun = if needed == 1 { "signup" } else { "signups" }
@@ -24,10 +24,16 @@ pub fn prospect(of_farm: Prospect) -> Text {
   }
 }
 
-pub fn terms(road: RoadDetails) -> Text {
-  start: Text = if road.starts_at.is_blank() { "the existing line" } else { road.starts_at }
-  "Needs {rate(road.rate)}, counted from {start}"
+pub fn terms(road: ShownRoad) -> Text {
+  "Needs {rate(road.details.rate)}, counted from {start(road)}"
 }
+
+fn start(road: ShownRoad) -> Text {
+  if road.feeder is some(feeder) { return corner(feeder) }
+  if road.details.starts_at.is_blank() { "the existing line" } else { road.details.starts_at }
+}
+
+pub fn corner(feeder: Feeder) -> Text { "mile {feeder.miles} of {feeder.name}" }
 
 pub fn opening(road: ShownRoad, chance: Opening) -> Text {
   opened = road.outlook.opened_by(chance)
