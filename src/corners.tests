@@ -1,10 +1,11 @@
 // Entering a side road, and changing where a road starts.
 import calls { Seen }
 import tasks
+import test_tabs { BrowserTab, css }
 import server/scenarios { kill, start }
 import ../share/corners { Corner }
 import ./account { joined, signed_in }
-import ./fixtures { oak_and_mill, oak_road, pond_spur, road_with }
+import ./fixtures { TestRoad, oak_and_mill, oak_road, pond_spur, road_with }
 import ./main { play }
 import ./people { invited }
 import ./roads { RoadDetails }
@@ -97,5 +98,75 @@ test "of two managers who would each close half of a loop at once, only one succ
       replies = tasks.map_index(2, i => managers[i].post_call(racing[i]))
       expect replies.count(reply => reply.status() == 200) == 1
     })
+  })
+}
+
+// ## Through the page
+
+const branches = "It branches off another road"
+
+fn editor_of(road: TestRoad) -> BrowserTab {
+  tab = road.manager.open_tab(road.address())
+  tab.click("More for this road")
+  tab.click("Edit road or rate")
+  tab
+}
+
+test "the manager adds a side road, and measures its farms from the corner" with test_tabs {
+  play(() => {
+    tab = oak_road(signed_in("manager")).manager.open_tab("/")
+    tab.click("Add a road")
+    tab.type("Road name", "Mill Lane")
+    tab.type("Signups needed per mile", "2")
+    tab.click(branches)
+    expect not tab.is_visible("Where the existing line ends")
+    tab.type("Branches from", "Oak Road")
+    tab.type("At which mile of that road", each("0", "100.01"))
+    tab.click("Add road")
+    expect tab.is_visible("Enter a distance from 0.01 to 100 miles.")
+    tab.type("At which mile of that road", "2.25")
+    tab.click("Add road")
+    expect tab.is_visible("Needs 2 signups a mile, counted from mile 2.25 of Oak Road")
+    expect tab.is_visible("This road is waiting for the line to get to mile 2.25 of Oak Road.")
+    tab.click("Add a farm")
+    expect tab.is_visible("Miles from the corner")
+  })
+}
+
+test "the road's form keeps, moves or clears a corner" with test_tabs {
+  play(() => {
+    (oak, mill) = oak_and_mill(signed_in("manager"))
+    ash = road_with(oak.manager, 1, [])
+    keeping = editor_of(mill)
+    expect keeping.texts(css("dialog option")) == ["Choose a road", "Ash Road", "Oak Road"]
+    keeping.type("Road name", "Mill Road")
+    keeping.click("Save")
+    expect (mill.shown().details.name, mill.shown().details.corner)
+      == ("Mill Road", oak.corner_at(2))
+
+    moving = editor_of(mill)
+    moving.type("Branches from", "Ash Road")
+    moving.click("Save")
+    expect mill.shown().details.corner == ash.corner_at(2)
+
+    clearing = editor_of(mill)
+    clearing.click(branches)
+    clearing.click("Save")
+    expect clearing.is_visible("Needs 2 signups a mile, counted from the existing line")
+  })
+}
+
+test "the road's form says why it can't branch from a road that it feeds" with test_tabs {
+  play(() => {
+    (oak, _) = oak_and_mill(signed_in("manager"))
+    tab = editor_of(oak)
+    tab.click(branches)
+    tab.type("Branches from", "Mill Lane")
+    tab.type("At which mile of that road", "1")
+    tab.click("Save")
+    expect tab.is_visible("A road can't branch from itself, or from a road that it feeds.")
+    tab.click(branches)
+    tab.click("Save")
+    expect tab.count(css("dialog")) == 0 and oak.shown().details.corner is none
   })
 }

@@ -15,7 +15,13 @@ pub data RoadDetails { name: Name, starts_at: Place = "", rate: Rate, corner: Co
 // The road that a side road branches from, and the mile of its corner there.
 pub data Feeder { id: Text, name: Text, miles: Distance, is_approved_to_corner: Bool }
 
-pub data ShownRoad { key id: Text, details: RoadDetails, outlook: Outlook, next_stretch: Stretch?, feeder: Feeder? }
+pub data ShownRoad {
+  key id: Text,
+  details: RoadDetails,
+  outlook: Outlook,
+  next_stretch: Stretch?,
+  feeder: Feeder?,
+}
 
 export query list(user: User, db: State) -> List<ShownRoad> {
   ids = access.road_ids(db, user)
@@ -29,6 +35,14 @@ export query list(user: User, db: State) -> List<ShownRoad> {
 }
 
 export query one(user: User, db: State, id: Text) -> ShownRoad { shown(db, user, id) }
+
+pub data RoadName { key id: Text, name: Text }
+
+// Returns the roads that a manager's form offers as feeders.
+export query names(user: User, db: State) -> List<RoadName> {
+  access.permit(user, :keep_book)
+  access.road_ids(db, user).map(id => RoadName { id, name: access.road(db, user, id, :read).name })
+}
 
 // Returns the new road's id.
 export mutation add(user: User, edit db: State, edit tx: Tx, details: RoadDetails) -> Text {
@@ -70,7 +84,10 @@ export mutation remove(user: User, edit db: State, seen: Seen<ShownRoad>) {
 
 pub fn shown(db: State, user: User, id: Str) -> ShownRoad {
   // The page is sent the road as the book has it, with the stretch that approving would accept.
-  claim if succeeds { result.id == id and result.next_stretch == db.next_stretch(id) }
+  claim if succeeds {
+    result.id == id and result.next_stretch == db.next_stretch(id)
+  }
+
   claim if succeeds {
     any at, member in db.network_of(id) {
       member.id == id and result.outlook == network.outlooks(db.network_of(id))[at]
@@ -134,14 +151,14 @@ fn save(edit db: State, id: Str, details: RoadDetails) {
 
 // Lists them as a sentence would, for a refusal.
 pub fn names_of(side_roads: [SideRoad]) -> Text {
-  var names = ""
+  var words = ""
   for i, side in side_roads {
     if i > 0 {
-      names.add(if i == side_roads.size - 1 { " and " } else { ", " })
+      words.add(if i == side_roads.size - 1 { " and " } else { ", " })
     }
 
-    names.add(side.road.name)
+    words.add(side.road.name)
   }
 
-  names
+  words
 }

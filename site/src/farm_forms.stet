@@ -9,7 +9,8 @@ import ../../src/farms { FarmDetails, FarmEntry }
 import ./farm_list
 import ./layout { Field, FormButtons }
 
-pub view NewFarmDialog(road_id: Text, on.close) {
+// Here and below, `origin` is what the road's distances are measured from.
+pub view NewFarmDialog(road_id: Text, origin: Str, on.close) {
   var draft = Draft<FarmDetails>.blank()
 
   <dialog.Dialog aria-label="New farm" on.close={on.close()}>
@@ -23,13 +24,13 @@ pub view NewFarmDialog(road_id: Text, on.close) {
         on.close()
       }
     >
-      <FarmFields farm={edit @draft}/>
+      <FarmFields farm={edit @draft} origin={origin}/>
       <FormButtons submit="Add farm" on.dismiss={on.close()}/>
     </form>
   </dialog.Dialog>
 }
 
-pub view FarmListDialog(road_id: Text, on.close) {
+pub view FarmListDialog(road_id: Text, origin: Str, on.close) {
   fn add(text: Text) {
     list = farm_list.parse(text)
     await Server.farms.add_many(road_id, list)
@@ -48,7 +49,7 @@ pub view FarmListDialog(road_id: Text, on.close) {
     >
       <p class="muted">
         "Copy rows from a spreadsheet, without their headings, or type a farm on each line. "
-        "Give its name and miles, and then its address and phone if you have them."
+        "Give its name and miles from {origin}, and then its address and phone if you have them."
       </p>
       <label>
         "Farms"
@@ -65,7 +66,7 @@ pub view FarmListDialog(road_id: Text, on.close) {
   </dialog.Dialog>
 }
 
-pub view FarmTools(farm: FarmEntry) {
+pub view FarmTools(farm: FarmEntry, origin: Str) {
   live decision = calls.deciding_on(farm)
   var is_editing = false
 
@@ -91,10 +92,10 @@ pub view FarmTools(farm: FarmEntry) {
     </button>
     <button class="small ghost" on.click={remove()}><Icon name={icons.trash}/>"Remove farm"</button>
   </div>
-  if @is_editing { <FarmEditor farm={farm} on.close={@is_editing = false}/> }
+  if @is_editing { <FarmEditor farm={farm} origin={origin} on.close={@is_editing = false}/> }
 }
 
-view FarmEditor(farm: FarmEntry, on.close) {
+view FarmEditor(farm: FarmEntry, origin: Str, on.close) {
   var draft = Draft.of(farm.details)
 
   <dialog.Dialog aria-label="The farm's details" on.close={on.close()}>
@@ -113,16 +114,16 @@ view FarmEditor(farm: FarmEntry, on.close) {
           "For new owners, remove the farm and add them."
         </p>
       }
-      <FarmFields farm={edit @draft}/>
+      <FarmFields farm={edit @draft} origin={origin}/>
       <FormButtons submit="Save" on.dismiss={on.close()}/>
     </form>
   </dialog.Dialog>
 }
 
-view FarmFields(edit farm: Draft<FarmDetails>) {
+view FarmFields(edit farm: Draft<FarmDetails>, origin: Str) {
   <Field label="Household name" value={edit @farm.name} required autofocus autocomplete="off"/>
   <Field
-    label="Miles from the existing line"
+    label="Miles from {origin}"
     hint="Along the road, to a hundredth of a mile, such as 1.25."
     inputmode="decimal"
     value={edit @farm.miles}

@@ -31,7 +31,7 @@ view FarmScreen(id: Text, farm_id: Text) at "/roads/{id}/farms/{farm_id}" in Roa
         </button>
       </header>
       <Whereabouts farm={@farm.details}/>
-      if @is_manager { <FarmTools farm={@farm}/> }
+      if @is_manager { <FarmTools farm={@farm} origin={wording.origin(@road)}/> }
       if @road.outlook.opening_for(farm_id) is some(opening) {
         <p class="alert warning">{wording.opening(@road, opening)}</p>
       }

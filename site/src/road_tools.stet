@@ -8,11 +8,13 @@ import widgets/toasts
 import ../../src/roads { ShownRoad }
 import ./farm_forms { FarmListDialog, NewFarmDialog }
 import ./road_forms { RoadEditor }
+import ./wording
 
 type Tool = new_farm | farm_list | road_editor
 
 pub view RoadTools(road: ShownRoad) {
   live decision = calls.deciding_on(road)
+  live origin = wording.origin(road)
   var open: Tool? = none
 
   action remove() {
@@ -43,8 +45,8 @@ pub view RoadTools(road: ShownRoad) {
   </div>
   if @open is some(tool) {
     match tool {
-      :new_farm => <NewFarmDialog road_id={road.id} on.close={@open = none}/>
-      :farm_list => <FarmListDialog road_id={road.id} on.close={@open = none}/>
+      :new_farm => <NewFarmDialog road_id={road.id} origin={@origin} on.close={@open = none}/>
+      :farm_list => <FarmListDialog road_id={road.id} origin={@origin} on.close={@open = none}/>
       :road_editor => <RoadEditor road={road} on.close={@open = none}/>
     }
   }

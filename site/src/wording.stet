@@ -33,6 +33,10 @@ fn start(road: ShownRoad) -> Text {
   if road.details.starts_at.is_blank() { "the existing line" } else { road.details.starts_at }
 }
 
+pub fn origin(road: ShownRoad) -> Text {
+  if road.feeder is none { "the existing line" } else { "the corner" }
+}
+
 pub fn corner(feeder: Feeder) -> Text { "mile {feeder.miles} of {feeder.name}" }
 
 pub fn opening(road: ShownRoad, chance: Opening) -> Text {
