@@ -1,7 +1,7 @@
 import test_tabs { BrowserTab, css }
 import server/scenarios
 import ./account { signed_in }
-import ./fixtures { canvassed_road, oak_road }
+import ./fixtures { canvassed_road, oak_and_mill, oak_road, pond_spur, road_with }
 import ./main { play }
 
 with scenarios, test_tabs
@@ -80,5 +80,53 @@ test "a phone's drawing runs each kind of cable to the right farms" {
     expect tab.texts(css(".walk .opening small")) == ["A yes reaches mile 2.50"]
     tab.click(css(".walk .opening a"))
     expect tab.address() == elm.farm_address("Gund")
+  })
+}
+
+// ## Side roads
+
+test "a feeder's drawing marks each corner, and a side road's names its feeder" {
+  play(() => {
+    (oak, mill) = oak_and_mill(signed_in("manager"))
+    _ = pond_spur(oak, 1)
+    tab = oak.manager.open_tab(oak.address())
+    expect tab.texts(css(".road-map .turnoff text"))
+      == ["Pond Spur", "Not waiting", "Mill Lane", "Waiting"]
+    expect tab.texts(css(".milepost"))[0] == "Existing line" and cable(tab, "existing") != "none"
+
+    tab.click(css(".road-map .turnoff text", text: "Mill Lane"))
+    expect tab.address() == mill.address()
+    expect tab.texts(css(".milepost"))[0] == "Oak Road"
+    expect cable(tab, "existing") == "none" and cable(tab, "reached") == "none"
+  })
+}
+
+test "a phone's drawing has each corner among the farms" {
+  play(() => {
+    (oak, mill) = oak_and_mill(signed_in("manager"))
+    _ = pond_spur(oak, 0.5)
+    tab = oak.manager.open_tab(oak.address())
+    tab.resize(390, 800)
+    expect tab.texts(css(".walk li")) == [
+      "Pond Spur Not waiting 0.50 mi", "Ott Within reach 1.00 mi",
+      "Pratt A yes reaches mile 2.00 2.00 mi", "Mill Lane Waiting 2.00 mi",
+      "Quinn Beyond reach 3.00 mi",
+    ]
+
+    expect tab.texts(css(".walk .possible + a strong")) == ["Pratt", "Mill Lane"]
+    tab.click(css(".walk strong", text: "Mill Lane"))
+    expect tab.address() == mill.address()
+  })
+}
+
+test "a feeder with no farms is drawn out to its last corner" {
+  play(() => {
+    ash = road_with(signed_in("manager"), 1, [])
+    _ = pond_spur(ash, 4)
+    tab = ash.manager.open_tab(ash.address())
+    expect tab.texts(css(".milepost")).last() == "4 mi"
+    expect tab.attribute(css(".side-road"), "x1") == "1072"
+    tab.resize(390, 800)
+    expect tab.texts(css(".walk li")) == ["Pond Spur Waiting 4.00 mi"]
   })
 }

@@ -1,8 +1,8 @@
 // The roads in the book. The page calls these as Server.roads.list and so on.
 import calls { Edit, Seen }
 import server/backend { Tx, User }
-import ../share/corners { Corner }
-import ../share/network
+import ../share/corners { Corner, Turnoff }
+import ../share/network { Member }
 import ../share/units { Distance, Rate }
 import ../share/stretch { Stretch }
 import ./access
@@ -21,6 +21,7 @@ pub data ShownRoad {
   outlook: Outlook,
   next_stretch: Stretch?,
   feeder: Feeder?,
+  turnoffs: List<Turnoff>,  // nearest first
 }
 
 export query list(user: User, db: State) -> List<ShownRoad> {
@@ -102,10 +103,24 @@ pub fn shown(db: State, user: User, id: Str) -> ShownRoad {
 fn shown_with(db: State, user: User, id: Str) -> List<ShownRoad> {
   members = db.network_of(id)
   outlooks = network.outlooks(members)
-  List.filled_by(members.size, at => described(db, user, members[at].id, outlooks[at]))
+  List.filled_by(members.size, at => {
+    described(db, user, members[at].id, outlooks[at], turnoffs_on(at, members, outlooks))
+  })
 }
 
-fn described(db: State, user: User, id: Str, today: Outlook) -> ShownRoad {
+fn turnoffs_on(feeder: Int, members: [Member], outlooks: [Outlook]) -> List<Turnoff> {
+  var found = List<Turnoff>()
+  for at, side in members {
+    if side.fork is some(fork) and fork.feeder == feeder {
+      is_waiting = outlooks[at].wait is not none
+      found.push(Turnoff { road_id: side.id, name: side.name, miles: fork.miles, is_waiting })
+    }
+  }
+
+  found
+}
+
+fn described(db: State, user: User, id: Str, today: Outlook, turnoffs: [Turnoff]) -> ShownRoad {
   road = access.road(db, user, id, :read)
   is_fed = db.is_approved_up_to(road.corner)
   next_stretch = if is_fed { stretch.next(today, road.corner) } else { none }
@@ -116,7 +131,7 @@ fn described(db: State, user: User, id: Str, today: Outlook) -> ShownRoad {
     is_approved_to_corner: is_fed,
   })
 
-  ShownRoad { id, details: details_of(road), next_stretch, outlook: today, feeder }
+  ShownRoad { id, details: details_of(road), next_stretch, outlook: today, feeder, turnoffs }
 }
 
 fn details_of(road: Road) -> RoadDetails {

@@ -1,6 +1,8 @@
-// Where things go in the drawing of a road. Distances are to scale, and no two farms overlap.
+// Where things go in the drawing of a road. Distances are to scale, and no two farms or signs
+// overlap.
+import ../../share/corners { Turnoff }
 import ../../share/outlook { Outlook, Stop }
-import ../../share/units { Hundredths, Miles }
+import ../../share/units { Distance, Hundredths, Miles }
 
 // These are in the drawing's own units, which are about a pixel each.
 const margin = 72
@@ -14,34 +16,69 @@ pub const shoulder = 16  // from the middle of the road to its edge
 
 const longest_label = 16
 
+// What someone passes on the way down a road.
+pub type Landmark = farm(Stop) | turnoff(Turnoff)
+
+pub fn Landmark.id(self) -> Str {
+  match self {
+    :farm(stop) => stop.id
+    :turnoff(side) => side.road_id
+  }
+}
+
+pub fn Landmark.miles(self) -> Distance {
+  match self {
+    :farm(stop) => stop.miles
+    :turnoff(side) => side.miles
+  }
+}
+
+// Returns them nearest first.
+pub fn landmarks(outlook: Outlook, turnoffs: [Turnoff]) -> List<Landmark> {
+  all = outlook.stops.map(stop => Landmark.farm(stop))
+    + turnoffs.map(side => Landmark.turnoff(side))
+  all.sorted_by(landmark => landmark.miles())
+}
+
 // Even rows are above the road and odd ones are below it, and higher ones are farther from it.
-pub data Plot { stop: Stop, label: Text, x: Int, row: Int }
+// `left` and `right` are the edges of the room that it takes in its row.
+pub data Plot { landmark: Landmark, label: Text, x: Int, left: Int, right: Int, row: Int }
 
 pub type Plan { pub readonly width: Int, length: Int, pub readonly plots: List<Plot> = [] }
 
-pub fn Plan.new(outlook: Outlook) -> Plan {
-  width = max(frame_width, outlook.stops.size * width_per_farm)
-  var plan = Plan { width, length: drawn_length(outlook) }
+pub fn Plan.new(outlook: Outlook, turnoffs: [Turnoff] = []) -> Plan {
+  drawn = landmarks(outlook, turnoffs)
+  width = max(frame_width, drawn.size * width_per_farm)
+  var plan = Plan { width, length: drawn_length(outlook, turnoffs) }
   var row_ends = Map<Int, Int>()
-  for i, stop in outlook.stops {
-    (label, x) = (shortened(stop.name), plan.x(stop.miles))
-    half_width = max(label.char_count() * letter_width, 44) / 2 + 4
+  for i, landmark in drawn {
+    (label, least_width): (Text, Int) = match landmark {
+      :farm(stop) => (shortened(stop.name), 44)
+      :turnoff(side) => (side.name, 88)
+    }
+
+    // A sign has its road's whole name, so near an end it may have to slide inward.
+    x = plan.x(landmark.miles())
+    half_width = max(label.char_count() * letter_width, least_width) / 2 + 4
+    middle = x.clamp(half_width, width - half_width)
+    (left, right) = (middle - half_width, middle + half_width)
 
     // Farms take turns at the two sides of the road, and move back from it if they need room.
     var tried = 0
-    while (row_ends.get(tried ^ (i % 2)) else 0) > x - half_width { tried += 1 }
+    while (row_ends.get(tried ^ (i % 2)) else 0) > left { tried += 1 }
     row = tried ^ (i % 2)
-    row_ends[row] = x + half_width
-    plan.plots.push(Plot { stop, label, x, row })
+    row_ends[row] = right
+    plan.plots.push(Plot { landmark, label, x, left, right, row })
   }
 
   plan
 }
 
 // How much of a road is drawn, in hundredths of a mile. It's a whole number of half miles.
-pub fn drawn_length(outlook: Outlook) -> Int {
+pub fn drawn_length(outlook: Outlook, turnoffs: [Turnoff] = []) -> Int {
   last_farm = outlook.stops.last()?.miles.units else 1
-  max(last_farm, outlook.line_end().units).ceil_div(50) * 50
+  last_corner = turnoffs.last()?.miles.units else 1
+  max(max(last_farm, last_corner), outlook.line_end().units).ceil_div(50) * 50
 }
 
 pub fn Plan.x(self, point: Miles) -> Int { margin + point.units * (@width - 2 * margin) / @length }
@@ -55,7 +92,7 @@ fn Plan.depth(self, side: Int) -> Int {
   shoulder + 24 + (farthest + 1) * row_height
 }
 
-// The middle of a farm's house.
+// The middle of a farm's house, or of a side road's sign.
 pub fn Plan.y(self, plot: Plot) -> Int {
   setback = shoulder + 30 + plot.row / 2 * row_height
   if plot.is_above() { @road_y() - setback } else { @road_y() + setback }
@@ -70,7 +107,7 @@ pub fn Plan.mileposts(self) -> List<Miles> {
   List.filled_by(@length / step + 1, i => Miles(Hundredths.units(i * step)))
 }
 
-pub fn shortened(name: Str) -> Text {
-  if name.char_count() <= longest_label { return name }
-  "{name.first_bytes(longest_label - 1).trim()}…"
+pub fn shortened(name: Str, longest: Int = longest_label) -> Text {
+  if name.char_count() <= longest { return name }
+  "{name.first_bytes(longest - 1).trim()}…"
 }

@@ -21,3 +21,22 @@ test "no farm overlaps another, or leaves the drawing" (places: List<units.Dista
     expect plan.plots[..i].all(other => other.row != plot.row or plot.x - other.x >= 128)
   }
 }
+
+type NameLength = Int where 1 <= it <= 100
+
+test "no sign overlaps a farm or another sign, or leaves the drawing" (
+  places: List<Distance>,
+  signs: List<(Distance, NameLength)>,
+) {
+  farms = places.map(miles => Stop { id: "", name: "Ames", miles, answer: :not_asked })
+  turnoffs = signs.sorted().map(((miles, letters)) => {
+    Turnoff { road_id: "", name: "x".repeat(letters), miles, is_waiting: true }
+  })
+
+  plan = Plan(Outlook(2, farms), turnoffs)
+  expect plan.plots.size == places.size + signs.size
+  for i, plot in plan.plots {
+    expect 0 <= plot.left < plot.x < plot.right <= plan.width
+    expect plan.plots[..i].all(other => other.row != plot.row or other.right <= plot.left)
+  }
+}

@@ -6,6 +6,7 @@ text { font-size: 13px; text-anchor: middle; fill: var(--foreground) }
 .field.ripe { fill: var(--ripe-field) }
 .gravel { fill: var(--gravel) }
 .lane { stroke: var(--gravel); stroke-width: 5 }
+.lane.side-road { stroke-width: 16 }
 .stones { stroke: var(--stones); stroke-width: 2; stroke-linecap: round; stroke-dasharray: 0 11 1 17 0 7 0 23 }
 .tick { stroke: var(--input) }
 .milepost { font-size: 12px; fill: var(--muted-foreground) }
@@ -28,6 +29,13 @@ text { font-size: 13px; text-anchor: middle; fill: var(--foreground) }
 .spotlit .halo { stroke: var(--possible); stroke-width: 3 }
 .neighbor .halo { fill: var(--warning-soft); stroke: var(--possible); stroke-width: 2; stroke-dasharray: 5 3 }
 .spark { fill: var(--star); stroke: var(--star-ink); stroke-width: 1.25; stroke-linejoin: round }
+
+.turnoff { cursor: pointer }
+.turnoff rect { fill: var(--card); stroke: var(--primary-text); stroke-width: 2 }
+.turnoff.waiting rect { stroke: var(--muted-foreground); stroke-dasharray: 5 3 }
+.turnoff text { font-size: 12px; fill: var(--muted-foreground) }
+.turnoff .name { font-size: 13px; font-weight: 600; fill: var(--foreground) }
+.turnoff:hover .name { text-decoration: underline }
 
 .walls { fill: var(--card); stroke: var(--answer); stroke-width: 2; stroke-linejoin: round }
 .signed .walls { fill: var(--answer) }

@@ -3,15 +3,17 @@ import locale
 import router
 import extra/zoomable { Zoom, Zoomable }
 import ../../share/answers { Answer }
-import ../../share/outlook { Opening, Outlook }
+import ../../share/corners { Turnoff }
+import ../../share/outlook { Opening, Outlook, Stop }
 import ../../share/units { Miles }
 import ../../src/roads { ShownRoad }
 import ./map_plan { Plan, Plot, frame_width, shoulder }
+import ./wording
 
 // `spotlight` is the opening whose yes is being previewed. `on.spot` asks for another, by farm id.
 pub view RoadMap(road: ShownRoad, spotlight: Opening?, on.spot: Text) {
   var tabbed_to: Miles? = none
-  live plan = Plan(road.outlook)
+  live plan = Plan(road.outlook, road.turnoffs)
   live neighbors = spotlight.map(opening => road.outlook.neighbors(opening)) else []
 
   fn open(farm_id: Str) { router.push("/roads/{road.id}/farms/{farm_id}") }
@@ -24,25 +26,31 @@ pub view RoadMap(road: ShownRoad, spotlight: Opening?, on.spot: Text) {
       tabbed_to={@tabbed_to}
     >
       <svg viewBox="0 0 {@plan.width} {@plan.height()}" width={@plan.width}>
-        <Countryside plan={@plan}/>
+        <Countryside plan={@plan} feeder_name={road.feeder?.name}/>
         <Cables plan={@plan} outlook={road.outlook} spotlight={spotlight}/>
-        for plot in @plan.plots key plot.stop.id {
-          is_opening = road.outlook.opening_for(plot.stop.id) is not none
-          <g
-            role="link"
-            tabindex="0"
-            class="farm {plot.stop.answer.name}"
-            class.opening={is_opening}
-            class.spotlit={spotlight?.stop.id == plot.stop.id}
-            class.neighbor={@neighbors.has(plot.stop)}
-            transform="translate({plot.x} {@plan.y(plot)})"
-            on.pointerenter={if is_opening { on.spot(plot.stop.id) }}
-            on.click={open(plot.stop.id)}
-            on.keydown.enter={open(plot.stop.id)}
-            on.keyup={if event.key == "Tab" { @tabbed_to = plot.stop.miles }}
-          >
-            <Farmstead plot={plot} is_opening={is_opening}/>
-          </g>
+        if road.feeder is none { <ExistingLine plan={@plan}/> }
+        for plot in @plan.plots key plot.landmark.id() {
+          match plot.landmark {
+            :turnoff(side) => <Sign plot={plot} y={@plan.y(plot)} side={side} on.tabbed={@tabbed_to = side.miles}/>
+            :farm(stop) => {
+              is_opening = road.outlook.opening_for(stop.id) is not none
+              <g
+                role="link"
+                tabindex="0"
+                class="farm {stop.answer.name}"
+                class.opening={is_opening}
+                class.spotlit={spotlight?.stop.id == stop.id}
+                class.neighbor={@neighbors.has(stop)}
+                transform="translate({plot.x} {@plan.y(plot)})"
+                on.pointerenter={if is_opening { on.spot(stop.id) }}
+                on.click={open(stop.id)}
+                on.keydown.enter={open(stop.id)}
+                on.keyup={if event.key == "Tab" { @tabbed_to = stop.miles }}
+              >
+                <Farmstead plot={plot} stop={stop} is_opening={is_opening}/>
+              </g>
+            }
+          }
         }
       </svg>
     </Frame>
@@ -90,7 +98,9 @@ fn centered(plan: Plan, point: Miles, scale: F64, y: F64) -> Zoom {
   Zoom(scale, x.clamp(half_frame, 1.0 - half_frame), y)
 }
 
-view Countryside(plan: Plan) {
+view Countryside(plan: Plan, feeder_name: Str?) {
+  live start = map_plan.shortened(feeder_name else "Existing line", longest: 20)
+
   <rect class="field" width={plan.width} height={plan.ruler_y()}/>
   for i, post in plan.mileposts() key i {
     if i % 2 == 0 and plan.mileposts().get(i + 1) is some(next) {
@@ -109,11 +119,14 @@ view Countryside(plan: Plan) {
       y2={plan.ruler_y() + 6}
     />
     <text class="milepost" x={plan.x(post)} y={plan.ruler_y() + 22}>
-      if i == 0 { "Existing line" } else { "{locale.number(F64(post))} mi" }
+      if i == 0 { "{@start}" } else { "{locale.number(F64(post))} mi" }
     </text>
   }
-  for plot in plan.plots key plot.stop.id {
-    <line class="lane" x1={plot.x} x2={plot.x} y1={plan.road_y()} y2={plan.y(plot)}/>
+  for plot in plan.plots key plot.landmark.id() {
+    <line class="lane" class.side-road={plot.landmark is :turnoff(_)} x1={plot.x} x2={plot.x} y1={plan.road_y()} y2={plan.y(plot)}/>
+  }
+  if feeder_name is not none {
+    <rect class="gravel" x={plan.x(0) - shoulder} width={2 * shoulder} height={plan.ruler_y()}/>
   }
   <rect class="gravel" y={plan.road_y() - shoulder} width={plan.width} height={2 * shoulder}/>
   for offset in [-11, -6, 7, 12] {
@@ -144,6 +157,9 @@ view Cables(plan: Plan, outlook: Outlook, spotlight: Opening?) {
     <Flag plan={plan} at={outlook.reach} y={46} words="Reach today: mile {outlook.reach}"/>
   </g>
   <g class="approved"><Cable plan={plan} from={0} to={outlook.approved_to}/></g>
+}
+
+view ExistingLine(plan: Plan) {
   <g class="existing">
     <line class="cable" x2={plan.x(0)} y1={plan.road_y()} y2={plan.road_y()}/>
     <rect x={plan.x(0) - 12} y={plan.road_y() - 11} width="14" height="22" rx="3"/>
@@ -167,10 +183,31 @@ view Flag(plan: Plan, at: Miles, y: Int, words: Str) {
   <text class="flag" x={@left + @width / 2} y={y + 4}>{words}</text>
 }
 
-view Farmstead(plot: Plot, is_opening: Bool) {
-  <title>"{plot.stop.name}, mile {plot.stop.miles}: {plot.stop.answer.label}"</title>
+view Sign(plot: Plot, y: Int, side: Turnoff, on.tabbed) {
+  live middle = (plot.left + plot.right) / 2
+
+  fn open() { router.push("/roads/{side.road_id}") }
+
+  <g
+    role="link"
+    tabindex="0"
+    class="turnoff"
+    class.waiting={side.is_waiting}
+    on.click={open()}
+    on.keydown.enter={open()}
+    on.keyup={if event.key == "Tab" { on.tabbed() }}
+  >
+    <title>"{side.name}, mile {side.miles}: {wording.turnoff(side)}"</title>
+    <rect x={plot.left + 1} y={y - 19} width={plot.right - plot.left - 2} height="38" rx="4"/>
+    <text class="name" x={@middle} y={y - 3}>{plot.label}</text>
+    <text x={@middle} y={y + 13}>{wording.turnoff(side)}</text>
+  </g>
+}
+
+view Farmstead(plot: Plot, stop: Stop, is_opening: Bool) {
+  <title>"{stop.name}, mile {stop.miles}: {stop.answer.label}"</title>
   <circle class="halo" r="21"/>
-  <House answer={plot.stop.answer}/>
+  <House answer={stop.answer}/>
   if is_opening {
     <path
       class="spark"

@@ -42,6 +42,10 @@ pub view RoadLayout(id: Text, children: view()) at "/roads/{id}" in Shell {
           <p>"They'll show here as soon as the manager enters them."</p>
         }
       </div>
+      if not @road.turnoffs.is_empty() {
+        <div class="wide-only"><RoadMap road={@road} spotlight={none}/></div>
+        <div class="narrow-only"><RoadWalk road={@road}/></div>
+      }
     } else {
       <RoadFigures outlook={@road.outlook}/>
       <Prospects road={@road} withdrawn={@withdrawn} is_manager={@is_manager}/>

@@ -1,8 +1,11 @@
 // A road drawn from top to bottom, in the order that a canvasser drives it. On a phone, this takes
 // the place of the drawing and the table, which both need a wide screen.
 import icons { Icon }
+import ../../share/corners { Turnoff }
 import ../../share/outlook { Outlook, Stop }
+import ../../share/units { Distance }
 import ../../src/roads { ShownRoad }
+import ./map_plan
 import ./road_map { House }
 import ./wording
 
@@ -10,29 +13,44 @@ type Lead = approved | reached | possible | bare
 
 pub view RoadWalk(road: ShownRoad) {
   <ol class="walk">
-    for stop in road.outlook.stops {
-      is_opening = road.outlook.opening_for(stop.id) is not none
-      <li class.opening={is_opening}>
-        <i class="lead {lead_to(stop, road.outlook).name}"></i>
-        <a href="/roads/{road.id}/farms/{stop.id}">
-          <svg class="home" viewBox="-16 -16 32 32" role="img" aria-label={stop.answer.label}>
-            <House answer={stop.answer}/>
-          </svg>
-          <div>
-            <strong>{stop.name}</strong>
-            <small class="muted">{wording.prospect(road.outlook.prospect(stop))}</small>
-          </div>
-          if is_opening { <span class="star"><Icon name={icons.star}/></span> }
-          <span class="number muted">"{stop.miles} mi"</span>
-        </a>
+    for landmark in map_plan.landmarks(road.outlook, road.turnoffs) key landmark.id() {
+      is_opening = road.outlook.opening_for(landmark.id()) is not none
+      <li class.opening={is_opening} class.turnoff={landmark is :turnoff(_)}>
+        <i class="lead {lead_to(landmark.miles(), road.outlook).name}"></i>
+        match landmark {
+          :farm(stop) => <FarmLink road={road} stop={stop} is_opening={is_opening}/>
+          :turnoff(side) => <SideRoadLink side={side}/>
+        }
       </li>
     }
   </ol>
 }
 
-// The kind of cable that leads to a farm from the one before it.
-fn lead_to(stop: Stop, outlook: Outlook) -> Lead {
-  if stop.miles <= outlook.approved_to { return :approved }
-  if stop.miles <= outlook.reach { return :reached }
-  if outlook.openings.any(opening => stop.miles <= opening.reach) { :possible } else { :bare }
+view FarmLink(road: ShownRoad, stop: Stop, is_opening: Bool) {
+  <a href="/roads/{road.id}/farms/{stop.id}">
+    <svg class="home" viewBox="-16 -16 32 32" role="img" aria-label={stop.answer.label}>
+      <House answer={stop.answer}/>
+    </svg>
+    <div>
+      <strong>{stop.name}</strong>
+      <small class="muted">{wording.prospect(road.outlook.prospect(stop))}</small>
+    </div>
+    if is_opening { <span class="star"><Icon name={icons.star}/></span> }
+    <span class="number muted">"{stop.miles} mi"</span>
+  </a>
+}
+
+view SideRoadLink(side: Turnoff) {
+  <a href="/roads/{side.road_id}">
+    <span class="home" role="img" aria-label="Side road"><Icon name={icons.signpost}/></span>
+    <div><strong>{side.name}</strong><small class="muted">{wording.turnoff(side)}</small></div>
+    <span class="number muted">"{side.miles} mi"</span>
+  </a>
+}
+
+// The kind of cable that leads to a farm or a corner from the one before it.
+fn lead_to(point: Distance, outlook: Outlook) -> Lead {
+  if point <= outlook.approved_to { return :approved }
+  if point <= outlook.reach { return :reached }
+  if outlook.openings.any(opening => point <= opening.reach) { :possible } else { :bare }
 }

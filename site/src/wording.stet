@@ -1,5 +1,6 @@
 // How figures are put into words, so that every screen says them alike.
 import locale
+import ../../share/corners { Turnoff }
 import ../../share/outlook { Branch, Opening, Prospect }
 import ../../share/reach
 import ../../share/stretch { Stretch }
@@ -38,6 +39,8 @@ pub fn origin(road: ShownRoad) -> Text {
 }
 
 pub fn corner(feeder: Feeder) -> Text { "mile {feeder.miles} of {feeder.name}" }
+
+pub fn turnoff(side: Turnoff) -> Str { if side.is_waiting { "Waiting" } else { "Not waiting" } }
 
 pub fn opening(road: ShownRoad, chance: Opening) -> Text {
   opened = road.outlook.opened_by(chance)
