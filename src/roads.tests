@@ -116,7 +116,7 @@ test "only the manager is offered the sample roads, and only in an empty book" w
     tab.click("Try it with sample roads")
     expect becomes_true(1m, () => tab.is_visible("The sample roads are in the book."))
     expect tab.texts(css(".road-cards h2"))
-      == ["Old Creamery Road", "Prairie Creek Road", "Windmill Ridge Road"]
+      == ["Old Creamery Road", "Prairie Creek Road", "Schoolhouse Lane", "Windmill Ridge Road"]
     expect not tab.is_visible("Try it with sample roads")
     tab.click("Prairie Creek Road")
     expect tab.texts(css(".stats dd")) == ["1.30 mi", "0.00 mi", "4 of 8", "4"]

@@ -2,7 +2,7 @@
 import test_tabs { css }
 import server/scenarios
 import ./account { signed_in }
-import ./fixtures { TestRoad, canvassed_road, oak_and_mill, pond_spur }
+import ./fixtures { TestRoad, canvassed_road, oak_and_mill, pond_spur, sample_road }
 import ./main { play }
 
 with scenarios, test_tabs
@@ -82,5 +82,15 @@ test "one yes can add more than the 100 miles that a road can have" {
     mill.add_farm("Zook", 100)
     mill.record("Zook", :signed)
     expect stars(oak)[0].ends_with("+101.00 mi") and doors(oak)[0].starts_with("Pratt +101.00 mi")
+  })
+}
+
+test "the sample roads have a side road that one yes would open" {
+  play(() => {
+    prairie = sample_road(signed_in("manager"), "Prairie Creek Road")
+    expect stars(prairie)[0]
+      .ends_with("It opens Schoolhouse Lane, and adds 2.05 mi in all. +2.05 mi")
+    prairie.record("Schroeder", :signed)
+    expect prairie.shown().turnoffs.map(side => side.is_waiting) == [false]
   })
 }

@@ -2,13 +2,15 @@
 import calls { Seen }
 import widgets/toasts
 import ../../share/answers { Outcome }
+import ../../share/corners { Corner }
 import ../../share/units { Distance }
 import ../../src/farms { FarmDetails }
 import ../../src/roads { RoadDetails }
 import ../../src/visits { Standing }
 
-// Each farm has a name, a distance, and what came of a visit, if there has been one.
-data SampleRoad { road: RoadDetails, households: List<(Text, Distance, Outcome?)> }
+// Each farm has a name, a distance, and what came of a visit, if there has been one. A side road
+// has the name of an earlier road, and the mile of its corner there.
+data SampleRoad { road: RoadDetails, branches_at: (Text, Distance)? = none, households: List<(Text, Distance, Outcome?)> }
 
 const sample_roads: List<SampleRoad> = [
   SampleRoad {
@@ -36,18 +38,35 @@ const sample_roads: List<SampleRoad> = [
       ("Kessler", 1.3, :signed), ("Sorensen", 2.2, none),
     ],
   },
+  SampleRoad {
+    road: RoadDetails { name: "Schoolhouse Lane", rate: 2.5 },
+    branches_at: ("Prairie Creek Road", 2.45),
+    households: [
+      ("Amundsen", 0.35, :signed), ("Pohl", 0.75, :signed), ("Garcia", 1.05, :thinking),
+      ("Wendt", 1.5, :signed),
+    ],
+  },
 ]
 
 // They go in by the calls that a person would make, so the server needs no way around its rules.
 pub action load() {
   skip if running
 
-  for sample in sample_roads { await enter(sample) }
+  var ids = Map<Text, Text>()
+  for sample in sample_roads {
+    corner = sample.branches_at.map(((feeder, miles)) => {
+      Corner { feeder_id: ids.get(feeder) else panic("a feeder is listed first"), miles }
+    })
+
+    ids[sample.road.name] = await enter(sample, corner)
+  }
+
   toasts.show("The sample roads are in the book.", kind: :success)
 }
 
-fn enter(sample: SampleRoad) {
-  road_id = await Server.roads.add(sample.road)
+// Returns the road's id.
+fn enter(sample: SampleRoad, corner: Corner?) -> Text {
+  road_id = await Server.roads.add(RoadDetails { ..sample.road, corner })
   for (name, miles, visited) in sample.households {
     farm_id = await Server.farms.add(road_id, details_for(name, miles, sample.road))
     outcome = visited else continue
@@ -56,6 +75,8 @@ fn enter(sample: SampleRoad) {
     // allow(unchecked-edit): The farm has only just been added, so there's nothing to have read.
     await Server.visits.record(Seen.of(unasked), outcome, note_for(outcome))
   }
+
+  road_id
 }
 
 // Numbers from 555-0100 to 555-0199 are kept for fiction.
