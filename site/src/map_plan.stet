@@ -92,7 +92,7 @@ fn Plan.depth(self, side: Int) -> Int {
   shoulder + 24 + (farthest + 1) * row_height
 }
 
-// The middle of a farm's house, or of a side road's sign.
+// The middle of a farm's house.
 pub fn Plan.y(self, plot: Plot) -> Int {
   setback = shoulder + 30 + plot.row / 2 * row_height
   if plot.is_above() { @road_y() - setback } else { @road_y() + setback }

@@ -31,7 +31,7 @@ pub view RoadMap(road: ShownRoad, spotlight: Opening?, on.spot: Text) {
         if road.feeder is none { <ExistingLine plan={@plan}/> }
         for plot in @plan.plots key plot.landmark.id() {
           match plot.landmark {
-            :turnoff(side) => <Sign plot={plot} y={@plan.y(plot)} side={side} on.tabbed={@tabbed_to = side.miles}/>
+            :turnoff(side) => <Sign plan={@plan} plot={plot} side={side} on.tabbed={@tabbed_to = side.miles}/>
             :farm(stop) => {
               is_opening = road.outlook.opening_for(stop.id) is not none
               <g
@@ -183,8 +183,9 @@ view Flag(plan: Plan, at: Miles, y: Int, words: Str) {
   <text class="flag" x={@left + @width / 2} y={y + 4}>{words}</text>
 }
 
-view Sign(plot: Plot, y: Int, side: Turnoff, on.tabbed) {
+view Sign(plan: Plan, plot: Plot, side: Turnoff, on.tabbed) {
   live middle = (plot.left + plot.right) / 2
+  live y = plan.y(plot) + if plot.is_above() { -8 } else { 8 }  // to clear the names in the next row
 
   fn open() { router.push("/roads/{side.road_id}") }
 
@@ -198,9 +199,9 @@ view Sign(plot: Plot, y: Int, side: Turnoff, on.tabbed) {
     on.keyup={if event.key == "Tab" { on.tabbed() }}
   >
     <title>"{side.name}, mile {side.miles}: {wording.turnoff(side)}"</title>
-    <rect x={plot.left + 1} y={y - 19} width={plot.right - plot.left - 2} height="38" rx="4"/>
-    <text class="name" x={@middle} y={y - 3}>{plot.label}</text>
-    <text x={@middle} y={y + 13}>{wording.turnoff(side)}</text>
+    <rect x={plot.left + 1} y={@y - 19} width={plot.right - plot.left - 2} height="38" rx="4"/>
+    <text class="name" x={@middle} y={@y - 3}>{plot.label}</text>
+    <text x={@middle} y={@y + 13}>{wording.turnoff(side)}</text>
   </g>
 }
 
