@@ -109,8 +109,10 @@ pub fn Outlook.opening_for(self, farm_id: Str) -> Opening? {
 }
 
 // The roads whose wait this yes would end.
-pub fn Outlook.opened_by(self, opening: Opening) -> List<Branch> {
-  @branches.filter(branch => branch.gate <= opening.reach)
+pub fn Outlook.opened_by(self, opening: Opening) -> List<Branch> { opened_at(opening.reach, @branches) }
+
+pub fn opened_at(point: Miles, branches: [Branch]) -> List<Branch> {
+  branches.filter(branch => branch.gate <= point)
 }
 
 // The miles that this yes would add over all roads, which can be more than any one road has.

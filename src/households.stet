@@ -1,7 +1,7 @@
 // The rows of the page's tables of households.
 import server/backend { User }
 import ../share/answers { Answer }
-import ../share/units { Distance, Hundredths }
+import ../share/units { Distance, Hundredths, Miles }
 import ./access
 import ./book { FarmKey }
 import ../share/outlook { Branch, Prospect, Stop }
@@ -28,26 +28,31 @@ export query on_road(user: User, db: State, road_id: Text) -> List<Household> {
 }
 
 // An undecided household. `gain` is how much line its yes alone would add, if any. `neighbors`
-// are those on its own road, and `opens` has the rest.
+// are those on its own road, and `carries_to` tells which of that road's branches it would open.
 pub data Door {
   household: Household,
   road_name: Text,
   gain: Hundredths?,
   neighbors: List<Text>,
-  opens: List<Branch>,
+  carries_to: Miles?,
 }
 
+// The branches are by road id. Hundreds of doors can open the same ones, so they're sent once.
+pub data Round { doors: List<Door>, branches: Map<Text, List<Branch>> }
+
 // Returns the doors on every road, largest gain first, and otherwise by road and distance.
-export query undecided(user: User, db: State) -> List<Door> {
-  var doors = List<Door>()
+export query undecided(user: User, db: State) -> Round {
+  var doors = List<Door>(), branches = Map<Text, List<Branch>>()
   for road in roads.list(user, db) {
     for stop in road.outlook.stops {
       if stop.answer.is_undecided { doors.push(door(road, household(db, user, road, stop))) }
     }
+
+    branches[road.id] = road.outlook.branches
   }
 
   doors.sort_by(it => -(it.gain?.units else 0))
-  doors
+  Round { doors, branches }
 }
 
 fn door(road: ShownRoad, take home: Household) -> Door {
@@ -58,7 +63,7 @@ fn door(road: ShownRoad, take home: Household) -> Door {
     road_name: road.details.name,
     gain: opening.map(found => road.outlook.gain(found)),
     neighbors: neighbors.map(stop => stop.name),
-    opens: opening.map(found => road.outlook.opened_by(found)) else [],
+    carries_to: opening?.reach,
   }
 }
 

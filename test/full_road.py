@@ -37,8 +37,8 @@ def wait_until_serving():
     raise SystemExit("the server didn't start")
 
 
-def add_full_road(name):
-    road_id = call("roads/add", details={"name": name, "starts_at": "", "rate": 2.5})
+def add_full_road(name, corner=None):
+    road_id = call("roads/add", details={"name": name, "starts_at": "", "rate": 2.5, "corner": corner})
 
     # There's a farm every fifth of a mile out to mile 100, and each field is as long as it may be.
     farms = [
@@ -65,7 +65,7 @@ def check_full_road():
     assert road["outlook"]["reach"] == 40
     assert len(road["outlook"]["openings"]) == 202
     assert len(call("households/on_road", road_id=road_id)) == 500
-    assert len(call("households/undecided")) == 300
+    assert len(call("households/undecided")["doors"]) == 300
     call("approvals/approve", road_id=road_id, seen=road["next_stretch"])
     assert call("roads/one", id=road_id)["outlook"]["approved_to"] == 40
     print(f"Reading and approving the road took {time.monotonic() - started:.2f} seconds.")
@@ -100,6 +100,41 @@ def check_withdrawals():
     started = time.monotonic()
     assert approve() == 20
     print(f"Approving after 20 withdrawals took {time.monotonic() - started:.2f} seconds.")
+
+
+def check_side_roads():
+    feeder_id, stops = add_full_road("Trunk Road")
+    sign(feeder_id, stops[-249:])
+    road_ids = [feeder_id]
+    for n in range(3):
+        road_id, side_stops = add_full_road(f"Side Road {n}", {"feeder_id": road_ids[-1], "miles": 100})
+        sign(road_id, side_stops[-250:])
+        road_ids.append(road_id)
+
+    # Any one yes on the first road carries the line to its end, and so down all the others.
+    started = time.monotonic()
+    to_knock_on = call("households/undecided")
+    assert to_knock_on["doors"][0]["gain"] == 400
+    assert [len(side["households"]) for side in to_knock_on["branches"][feeder_id]] == [250] * 3
+    assert call("households/on_road", road_id=road_ids[-1])[-1]["prospect"] == {"short_by": 1}
+    sign(feeder_id, stops[:1])
+    for road_id in road_ids:
+        call("approvals/approve", road_id=road_id, seen=call("roads/one", id=road_id)["next_stretch"])
+    print(f"Reading and approving four full roads in a row took {time.monotonic() - started:.2f} seconds.")
+
+
+def check_long_chain():
+    corner = None
+    for n in range(500):
+        road_id = call("roads/add", details={"name": f"Lane {n}", "rate": 1, "corner": corner})
+        call("farms/add", road_id=road_id, details={"name": "Ames", "miles": 1})
+        corner = {"feeder_id": road_id, "miles": 1}
+
+    started = time.monotonic()
+    sign(road_id, call("roads/one", id=road_id)["outlook"]["stops"])
+    assert call("households/on_road", road_id=road_id)[0]["prospect"] == {"short_by": 499}
+    assert sum(road["outlook"].get("wait") is not None for road in call("roads/list")) == 499
+    print(f"Reading 500 roads in a row took {time.monotonic() - started:.2f} seconds.")
 
 
 def html_of(address, cookie):
@@ -168,6 +203,11 @@ with tempfile.TemporaryDirectory() as folder:
         check_shortfalls()
         check_withdrawals()
         check_outsiders(log_path)
+
+        # These come last, since they make the book too large to be put in a page's HTML.
+        call("account/sign_in", **MANAGER)
+        check_side_roads()
+        check_long_chain()
     except BaseException:
         with open(log_path) as log:
             print("The server's log ends:", *log.readlines()[-20:])

@@ -4,8 +4,9 @@ import icons { Icon }
 import locale
 import extra/data_table { DataTable }
 import ../../share/answers { Answer }
+import ../../share/outlook
 import ../../share/units { Distance, Hundredths }
-import ../../src/households { Door }
+import ../../src/households { Door, Round }
 import ./answer_badge { AnswerBadge }
 import ./layout { Shell }
 import ./wording
@@ -28,10 +29,12 @@ data DoorRow {
 
 DoorRow is fields.Fields
 
-fn DoorRow.new(door: Door) -> DoorRow {
+fn DoorRow.new(door: Door, round: Round) -> DoorRow {
   households.Household { id, road_id, name, miles, answer, phone, last_visit, .. } = door.household
   (road, gain) = (door.road_name, door.gain)
-  neighbors = wording.neighbors(road, door.neighbors, door.opens)
+  branches = round.branches.get(road_id) else panic("a round has each door's road")
+  opened = door.carries_to.map(end => outlook.opened_at(end, branches)) else []
+  neighbors = wording.neighbors(road, door.neighbors, opened)
   gain_label = gain.map(added => "+{added} mi") else ""
   DoorRow {
     id,
@@ -50,8 +53,8 @@ fn DoorRow.new(door: Door) -> DoorRow {
 }
 
 view DoorsScreen() at "/doors" in Shell {
-  live doors = await Server.households.undecided()
-  live rows = @doors.map(door => DoorRow(door))
+  live round = await Server.households.undecided()
+  live rows = @round.doors.map(door => DoorRow(door, @round))
   live columns = [
     data_table.column("name", "Household"),
     data_table.column("gain", "A yes adds", cell_class: "card-top", also_shows: ["gain_label"]),
