@@ -7,8 +7,13 @@ pub data Signup { key farm_id: Text, name: Text, miles: Distance, answer_id: Tex
 
 // The rate is met over the whole distance, so the signups are all those from mile 0 to `to`. On a
 // side road, that's from `corner`.
-pub data Stretch { from: Miles, to: Miles, rate: Rate, signups: List<Signup>, corner: Corner? = none }
-  where from < to, signups.count(signup => signup.miles <= to) * 100 * 100 >= rate.units * to.units
+pub data Stretch {
+  from: Miles,
+  to: Miles,
+  rate: Rate,
+  signups: List<Signup>,
+  corner: Corner? = none,
+} where from < to, signups.count(signup => signup.miles <= to) * 100 * 100 >= rate.units * to.units
 
 // Returns what could be approved today, if the reach is past what's approved already.
 pub fn next(outlook: Outlook, corner: Corner?) -> Stretch? {
@@ -17,7 +22,9 @@ pub fn next(outlook: Outlook, corner: Corner?) -> Stretch? {
     found.from == outlook.approved_to and found.to == outlook.reach and found.rate == outlook.rate
   }
 
-  claim if result is some(found) { found.corner == corner and found.lists_the_signed(outlook.stops) }
+  claim if result is some(found) {
+    found.corner == corner and found.lists_the_signed(outlook.stops)
+  }
 
   if outlook.reach <= outlook.approved_to { return none }
   signups = outlook.stops
@@ -62,7 +69,13 @@ pub fn Stretch.new_households(self) -> Int { @signups.count(signup => signup.mil
 // An approval is refused unless the stretch that was shown equals today's. If it does, the rate and
 // the corner are as they were, and nobody on the way to its end has signed, backed out, moved or
 // been renamed since.
-pub proof fn an_equal_stretch_hides_no_change(shown: Outlook, shown_corner: Corner?, today: Outlook, corner: Corner?, both: Stretch) {
+pub proof fn an_equal_stretch_hides_no_change(
+  shown: Outlook,
+  shown_corner: Corner?,
+  today: Outlook,
+  corner: Corner?,
+  both: Stretch,
+) {
   require next(shown, shown_corner) == both, next(today, corner) == both
 
   claim shown.rate == today.rate and shown_corner == corner

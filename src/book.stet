@@ -36,8 +36,8 @@ pub type Place = Text where it.char_count() <= 120, "Keep this to 120 characters
 // `starts_at` puts in words.
 pub data Road { name: Name, starts_at: Place, rate: Rate, corner: Corner? = none }
 
-// Neither `name` nor the farms' index is unique, since a store doesn't open with two rows on a unique
-// key, and an earlier release may have saved look-alikes. `State.rules` keeps new ones out.
+// Neither `name` nor the farms' index is unique, since a store doesn't open with two rows on a
+// unique key, and an earlier release may have saved look-alikes. `State.rules` keeps new ones out.
 pub data RoadIndexes { name: store.Index<Text>, feeder: store.Index<Text> }
 
 pub RoadIndexes is store.Indexes<Text, Road> {

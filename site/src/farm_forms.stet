@@ -92,7 +92,9 @@ pub view FarmTools(farm: FarmEntry, origin: Str) {
     </button>
     <button class="small ghost" on.click={remove()}><Icon name={icons.trash}/>"Remove farm"</button>
   </div>
-  if @is_editing { <FarmEditor farm={farm} origin={origin} on.close={@is_editing = false}/> }
+  if @is_editing {
+    <FarmEditor farm={farm} origin={origin} on.close={@is_editing = false}/>
+  }
 }
 
 view FarmEditor(farm: FarmEntry, origin: Str, on.close) {

@@ -38,7 +38,8 @@ pub view NextStretch(road: ShownRoad, withdrawn: [ShownWithdrawal], is_manager: 
     </div>
   } else if road.feeder is some(feeder) and not feeder.is_approved_to_corner {
     <p class="muted feeder-first">
-      <a href="/roads/{feeder.id}">{feeder.name}</a>" must be approved to mile {feeder.miles} first."
+      <a href="/roads/{feeder.id}">{feeder.name}</a>
+      " must be approved to mile {feeder.miles} first."
     </p>
   } else {
     <p class="muted">{why_none(road.outlook)}</p>

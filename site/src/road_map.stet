@@ -31,7 +31,12 @@ pub view RoadMap(road: ShownRoad, spotlight: Opening?, on.spot: Text) {
         if road.feeder is none { <ExistingLine plan={@plan}/> }
         for plot in @plan.plots key plot.landmark.id() {
           match plot.landmark {
-            :turnoff(side) => <Sign plan={@plan} plot={plot} side={side} on.tabbed={@tabbed_to = side.miles}/>
+            :turnoff(side) => <Sign
+              plan={@plan}
+              plot={plot}
+              side={side}
+              on.tabbed={@tabbed_to = side.miles}
+            />
             :farm(stop) => {
               is_opening = road.outlook.opening_for(stop.id) is not none
               <g
@@ -123,7 +128,14 @@ view Countryside(plan: Plan, feeder_name: Str?) {
     </text>
   }
   for plot in plan.plots key plot.landmark.id() {
-    <line class="lane" class.side-road={plot.landmark is :turnoff(_)} x1={plot.x} x2={plot.x} y1={plan.road_y()} y2={plan.y(plot)}/>
+    <line
+      class="lane"
+      class.side-road={plot.landmark is :turnoff(_)}
+      x1={plot.x}
+      x2={plot.x}
+      y1={plan.road_y()}
+      y2={plan.y(plot)}
+    />
   }
   if feeder_name is not none {
     <rect class="gravel" x={plan.x(0) - shoulder} width={2 * shoulder} height={plan.ruler_y()}/>
@@ -185,7 +197,9 @@ view Flag(plan: Plan, at: Miles, y: Int, words: Str) {
 
 view Sign(plan: Plan, plot: Plot, side: Turnoff, on.tabbed) {
   live middle = (plot.left + plot.right) / 2
-  live y = plan.y(plot) + if plot.is_above() { -8 } else { 8 }  // to clear the names in the next row
+
+  // to clear the names in the next row
+  live y = plan.y(plot) + if plot.is_above() { -8 } else { 8 }
 
   fn open() { router.push("/roads/{side.road_id}") }
 

@@ -10,7 +10,11 @@ import ../../src/visits { Standing }
 
 // Each farm has a name, a distance, and what came of a visit, if there has been one. A side road
 // has the name of an earlier road, and the mile of its corner there.
-data SampleRoad { road: RoadDetails, branches_at: (Text, Distance)? = none, households: List<(Text, Distance, Outcome?)> }
+data SampleRoad {
+  road: RoadDetails,
+  branches_at: (Text, Distance)? = none,
+  households: List<(Text, Distance, Outcome?)>,
+}
 
 const sample_roads: List<SampleRoad> = [
   SampleRoad {

@@ -40,11 +40,14 @@ pub fn origin(road: ShownRoad) -> Text {
 
 pub fn corner(feeder: Feeder) -> Text { "mile {feeder.miles} of {feeder.name}" }
 
-pub fn turnoff(side: Turnoff) -> Str { if side.is_waiting { "Waiting" } else { "Not waiting" } }
+pub fn turnoff(side: Turnoff) -> Str {
+  if side.is_waiting { "Waiting" } else { "Not waiting" }
+}
 
 pub fn opening(road: ShownRoad, chance: Opening) -> Text {
   opened = road.outlook.opened_by(chance)
-  names = neighbors(road.details.name, road.outlook.neighbors(chance).map(stop => stop.name), opened)
+  names =
+    neighbors(road.details.name, road.outlook.neighbors(chance).map(stop => stop.name), opened)
   var words = "A yes carries the line to mile {chance.reach}"
   words.add(if names.is_empty() { "." } else { ", and brings fiber to {names}." })
   if not opened.is_empty() {
