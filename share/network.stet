@@ -1,7 +1,9 @@
 // A road from the existing line, with all the roads that it leads to. Each has its own signups and
 // rate, and they're tied together only by whether the line gets to their corners.
-import ./outlook { Branch, Outlook }
-import ./units { Distance }
+import ./outlook { Branch, Outlook, Stop }
+import ./units { Distance, Miles }
+
+part proofs/network
 
 // A corner, with its feeder's position in the list of roads.
 pub data Fork { feeder: Size, miles: Distance }
@@ -15,13 +17,67 @@ data Place { name: Text, outlook: Outlook, gate: Fork? = none }
 
 // Returns where each road stands. A feeder has to be listed before its side roads.
 pub fn outlooks(roads: [Member]) -> List<Outlook> {
+  proved require is_in_order(roads)
+
+  // A side road waits until its feeder's line gets to the corner or past it. While it does, it has
+  // no reach and no stars. Otherwise, it stands as a road from the existing line would.
+  claim result.size == roads.size
+  claim every at, road in roads {
+    feeder = if road.fork is some(fork) { some(result[fork.feeder]) } else { none }
+    stands_as_it_should(road, result[at], feeder)
+  }
+
+  // Its wait takes the yeses that would bring its feeder's line to the corner.
+  claim every at, road in roads {
+    if road.fork is some(fork) and result[at].wait is some(wait) {
+      result[fork.feeder].takes(wait.yeses, fork.miles)
+    }
+  }
+
+  claim every at in 0..roads.size { is_finished(result[at], at, places(roads)) }
+
   all = places(roads)
   List.filled_by(all.size, at => Outlook { ..all[at].outlook, branches: branches_off(at, all) })
 }
 
+pub spec fn is_in_order(roads: [Member]) -> Bool {
+  every at, road in roads {
+    road.alone.wait is none and if road.fork is some(fork) { fork.feeder < at } else { true }
+  }
+}
+
+spec fn stands_as_it_should(road: Member, today: Outlook, feeder: Outlook?) -> Bool {
+  alone = road.alone
+  is_same_road = today.rate == alone.rate
+    and today.stops == alone.stops
+    and today.approved_to == alone.approved_to
+  if road.fork is some(fork)
+      and feeder is some(fed_by)
+      and max(fed_by.reach, fed_by.approved_to) < fork.miles {
+    return is_same_road
+      and today.reach == 0
+      and today.openings.is_empty()
+      and today.wait?.own_reach == alone.reach
+  }
+
+  is_same_road
+    and today.wait is none
+    and today.reach == alone.reach
+    and today.openings == alone.openings
+}
+
 fn places(roads: [Member]) -> List<Place> {
+  proved require is_in_order(roads)
+
+  claim result.size == roads.size and every at in 0..roads.size { is_placed(at, roads, result) }
+
   var found = List<Place>()
-  for road in roads { found.push(place_of(road, found)) }
+  for at, road in roads {
+    invariant found.size == at and every i in 0..at { is_placed(i, roads, found) }
+
+    found.push(place_of(road, found))
+  }
+
   found
 }
 
@@ -41,7 +97,16 @@ fn gate_of(fork: Fork, feeder: Place) -> Fork? {
 }
 
 fn branches_off(at: Int, all: [Place]) -> List<Branch> {
-  all.filter_map(place => branch_off(at, place))
+  claim are_the_branches(result, at, all)
+
+  var found = List<Branch>()
+  for done, place in all {
+    invariant are_the_branches(found, at, all[..done])
+
+    if branch_off(at, place) is some(branch) { found.push(branch) }
+  }
+
+  found
 }
 
 fn branch_off(at: Int, place: Place) -> Branch? {
@@ -50,4 +115,13 @@ fn branch_off(at: Int, place: Place) -> Branch? {
   reach = (try place.outlook.wait).own_reach
   served = place.outlook.stops.filter(stop => stop.is_signed() and stop.miles <= reach)
   Branch { road_name: place.name, gate: gate.miles, reach, households: served.map(it => it.name) }
+}
+
+// Whether a branch has this road's name, and those of its signed farms up to the branch's reach.
+spec fn tells_of(branch: Branch, road_name: Str, farms: [Stop]) -> Bool {
+  branch.road_name == road_name
+    and branch.households
+      == farms
+        .filter(farm => farm.answer == :signed and farm.miles <= branch.reach)
+        .map(farm => farm.name)
 }

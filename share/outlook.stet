@@ -109,7 +109,9 @@ pub fn Outlook.opening_for(self, farm_id: Str) -> Opening? {
 }
 
 // The roads whose wait this yes would end.
-pub fn Outlook.opened_by(self, opening: Opening) -> List<Branch> { opened_at(opening.reach, @branches) }
+pub fn Outlook.opened_by(self, opening: Opening) -> List<Branch> {
+  opened_at(opening.reach, @branches)
+}
 
 pub fn opened_at(point: Miles, branches: [Branch]) -> List<Branch> {
   branches.filter(branch => branch.gate <= point)
@@ -160,6 +162,8 @@ pub fn Outlook.prospect(self, stop: Stop) -> Prospect {
     == (stop.answer == :signed and @approved_to < stop.miles <= @reach)
   claim (result is :short_by(_) | :too_few_undecided)
     == (stop.answer == :signed and stop.miles > @reach and stop.miles > @approved_to)
+  claim if result is :short_by(count) { @takes(count, stop.miles) }
+  claim if result == :too_few_undecided { @takes(none, stop.miles) }
 
   if not stop.is_signed() {
     if @opening_for(stop.id) is some(opening) { return :would_carry_to(opening.reach) }
@@ -174,8 +178,21 @@ pub fn Outlook.prospect(self, stop: Stop) -> Prospect {
 // The fewest yeses that would bring the reach to a point, on this road and those that lead to it.
 // A signup counts only on its own road, so no yes can serve for both.
 pub fn Outlook.yeses_in_all_to(self, point: Distance) -> Int? {
+  claim @takes(result, point)
+
   to_the_corner = if @wait is some(wait) { try wait.yeses } else { 0 }
   to_the_corner + try @fewest_yeses_to(point)
+}
+
+// Whether `total` is the road's own count for a point, plus what its wait takes. If either has no
+// number, nor has the total.
+pub spec fn Outlook.takes(self, total: Int?, point: Distance) -> Bool {
+  on_the_way: Int? = if @wait is some(wait) { wait.yeses } else { 0 }
+  earlier = on_the_way else return total is none
+  all = total else return is_least_missing(none, @stops, @rate, point, @stops.size)
+  any own: Int {
+    all == earlier + own and is_least_missing(own, @stops, @rate, point, @stops.size)
+  }
 }
 
 // The line may end at any farm from this point on that hasn't said no, if there are enough
@@ -330,8 +347,47 @@ pub proof fn no_fewer_yeses_do(
     today.prospect(home) is :short_by(count) and count <= yeses.size
   }
 
+  yeses_to_any_point_are_fewest(rate, farms, approved_to, home.miles, yeses, others)
+}
+
+// A road's own count is right for any point, even a corner with no farm at it. That many of its
+// undecided farms would bring its reach there.
+pub proof fn yeses_to_any_point_do(rate: Rate, farms: [Stop], approved_to: Miles, point: Distance) {
+  spec today = Outlook(rate, farms, approved_to)
+  spec signed = signed_distances(farms)
+  spec undecided = undecided_distances(today.stops)
+  claim if today.fewest_yeses_to(point) is some(count) {
+    some_yeses_get_to(signed, undecided, count, rate, point)
+  }
+
   stops_are_the_farms(rate, farms, approved_to)
-  no_choice_takes_fewer(today, signed_distances(farms), home, yeses)
+  prove every at in 0..today.stops.size {
+    if can_end_at(today.stops, rate, point, at) {
+      some_yeses_get_to(signed, undecided, missing_at(today.stops, rate, at), rate, point)
+    }
+  } by {
+    an_end_can_be_paid_for(today.stops, signed, rate, point, at)
+  }
+}
+
+// If any choice of them would, there's a count, and it's no more than theirs.
+pub proof fn yeses_to_any_point_are_fewest(
+  rate: Rate,
+  farms: [Stop],
+  approved_to: Miles,
+  point: Distance,
+  yeses: [Distance],
+  others: [Distance],
+) {
+  require is_permutation(yeses + others, undecided_distances(farms))
+  require gets_to(signed_distances(farms) + yeses, rate, point)
+
+  claim Outlook(rate, farms, approved_to).fewest_yeses_to(point) is some(count)
+    and count <= yeses.size
+
+  prove every miles in yeses { undecided_distances(farms).has(miles) }
+
+  no_choice_takes_fewer(rate, farms, approved_to, point, yeses)
 }
 
 // A household is 1 signup short exactly when it's named as a neighbor of a starred farm.

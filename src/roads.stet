@@ -86,12 +86,14 @@ export mutation remove(user: User, edit db: State, seen: Seen<ShownRoad>) {
 pub fn shown(db: State, user: User, id: Str) -> ShownRoad {
   // The page is sent the road as the book has it, with the stretch that approving would accept.
   claim if succeeds {
-    result.id == id and result.next_stretch == db.next_stretch(id)
+    if db.next_stretch(id) returns ready { result.next_stretch == ready }
   }
 
   claim if succeeds {
     any at, member in db.network_of(id) {
-      member.id == id and result.outlook == network.outlooks(db.network_of(id))[at]
+      member.id == id
+        and result.id == id
+        and result.outlook == network.outlooks(db.network_of(id))[at]
     }
   }
 
@@ -101,10 +103,19 @@ pub fn shown(db: State, user: User, id: Str) -> ShownRoad {
 
 // Returns a road, along with all those that corners join it to.
 fn shown_with(db: State, user: User, id: Str) -> List<ShownRoad> {
+  spec all = db.network_of(id)
+  claim if succeeds {
+    result.size == all.size and every at, road in result {
+      road.id == all[at].id
+        and road.outlook == network.outlooks(all)[at]
+        and if db.next_stretch(road.id) returns ready { road.next_stretch == ready }
+    }
+  }
+
   members = db.network_of(id)
   outlooks = network.outlooks(members)
   List.filled_by(members.size, at => {
-    described(db, user, members[at].id, outlooks[at], turnoffs_on(at, members, outlooks))
+    described(db, user, members[at], outlooks[at], turnoffs_on(at, members, outlooks))
   })
 }
 
@@ -120,10 +131,21 @@ fn turnoffs_on(feeder: Int, members: [Member], outlooks: [Outlook]) -> List<Turn
   found
 }
 
-fn described(db: State, user: User, id: Str, today: Outlook, turnoffs: [Turnoff]) -> ShownRoad {
-  road = access.road(db, user, id, :read)
+fn described(
+  db: State,
+  user: User,
+  member: Member,
+  today: Outlook,
+  turnoffs: [Turnoff],
+) -> ShownRoad {
+  claim if succeeds { result.id == member.id and result.outlook == today }
+  claim if succeeds and db.has_road_of(member) {
+    if db.next_stretch(member.id) returns ready { result.next_stretch == ready }
+  }
+
+  road = access.road(db, user, member.id, :read)
   is_fed = db.is_approved_up_to(road.corner)
-  next_stretch = if is_fed { stretch.next(today, road.corner) } else { none }
+  next_stretch = if is_fed { stretch.next(member.alone, road.corner) } else { none }
   feeder = road.corner.map(corner => Feeder {
     id: corner.feeder_id,
     name: access.road(db, user, corner.feeder_id, :read).name,
@@ -131,7 +153,14 @@ fn described(db: State, user: User, id: Str, today: Outlook, turnoffs: [Turnoff]
     is_approved_to_corner: is_fed,
   })
 
-  ShownRoad { id, details: details_of(road), next_stretch, outlook: today, feeder, turnoffs }
+  ShownRoad {
+    id: member.id,
+    details: details_of(road),
+    next_stretch,
+    outlook: today,
+    feeder,
+    turnoffs,
+  }
 }
 
 fn details_of(road: Road) -> RoadDetails {

@@ -62,6 +62,21 @@ pub data SideRoad { id: Text, road: Road, miles: Distance }
 
 // Returns the roads that branch straight off this one, nearest corner first.
 pub fn State.side_roads_of(self, road_id: Str) -> List<SideRoad> {
+  claim every side in result {
+    @roads.row(side.id) == side.road
+      and side.road.corner == Corner { feeder_id: road_id, miles: side.miles }
+  }
+
+  claim every id: Text {
+    if @roads.row(id)?.corner?.feeder_id == road_id {
+      any side in result { side.id == id }
+    }
+  }
+
+  claim every i in 0..result.size {
+    every j in 0..i { result[i].id != result[j].id }
+  }
+
   @roads
     .all_with_key(it => it.feeder, road_id)
     .to_list()
@@ -157,17 +172,61 @@ fn State.outlook_alone(self, road_id: Str, road: Road) -> Outlook {
 
 // Returns the road from the existing line that leads to this one, and then all that it leads to.
 pub fn State.network_of(self, road_id: Str) -> List<Member> {
+  claim network.is_in_order(result)
+  claim every member in result { @has_road_of(member) and @has_corner_of(member, result) }
+
+  // No road is listed twice, and none that branches off a listed one is left out.
+  claim every i in 0..result.size {
+    every j in 0..i { result[i].id != result[j].id }
+  }
+
+  claim every member in result { @lists_side_roads_of(member.id, result) }
+
   var trunk_id: Text = road_id, trunk = @roads.get(road_id) else return []
   while trunk.corner is some(corner) {
+    invariant @roads.row(trunk_id) == trunk
+
     trunk_id = corner.feeder_id
     trunk = @roads.get(trunk_id) else panic("every corner is on a road")
   }
 
   var found: List<Member> = [@member(trunk_id, trunk, none)], feeder = 0
   while feeder < found.size {
-    for side in @side_roads_of(found[feeder].id) {
+    invariant 0 <= feeder <= found.size and network.is_in_order(found)
+    invariant every member in found { @has_road_of(member) and @has_corner_of(member, found) }
+    invariant every member in found {
+      if member.fork is some(fork) { fork.feeder < feeder }
+    }
+
+    invariant every i in 0..found.size {
+      every j in 0..i { found[i].id != found[j].id }
+    }
+
+    invariant every i in 0..feeder { @lists_side_roads_of(found[i].id, found) }
+
+    side_roads = @side_roads_of(found[feeder].id)
+    spec earlier = found
+    for done, side in side_roads {
+      invariant found.size == earlier.size + done
+      invariant every i in 0..earlier.size { identical(found[i], earlier[i]) }
+      invariant every i in earlier.size..found.size {
+        added = side_roads[i - earlier.size]
+        found[i].id == added.id
+          and found[i].fork == Fork { feeder, miles: added.miles }
+          and found[i].alone.wait is none
+          and @has_road_of(found[i])
+      }
+
       found.push(@member(side.id, side.road, Fork { feeder, miles: side.miles }))
     }
+
+    // A road that was listed already has an earlier feeder, or none.
+    prove every side in side_roads {
+      every member in earlier { member.id != side.id }
+    }
+
+    prove every i, side in side_roads { found[earlier.size + i].id == side.id }
+    prove @lists_side_roads_of(found[feeder].id, found)
 
     feeder += 1
   }
@@ -175,7 +234,31 @@ pub fn State.network_of(self, road_id: Str) -> List<Member> {
   found
 }
 
+// Whether a road of a network is as the book has it, with all of its own farms and no others.
+pub spec fn State.has_road_of(self, member: Member) -> Bool {
+  @roads.row(member.id) is some(saved)
+    and member.name == saved.name
+    and identical(member.alone, Outlook(saved.rate, @stops_on(member.id), @approved_to(member.id)))
+}
+
+spec fn State.has_corner_of(self, member: Member, all: [Member]) -> Bool {
+  saved = @roads.row(member.id)?.corner
+  fork = member.fork else return saved is none
+  fork.feeder < all.size and saved == Corner { feeder_id: all[fork.feeder].id, miles: fork.miles }
+}
+
+spec fn State.lists_side_roads_of(self, feeder_id: Str, all: [Member]) -> Bool {
+  every id: Text {
+    if @roads.row(id)?.corner?.feeder_id == feeder_id {
+      any member in all { member.id == id }
+    }
+  }
+}
+
 fn State.member(self, id: Str, road: Road, fork: Fork?) -> Member {
+  claim result.id == id and result.fork == fork and result.alone.wait is none
+  claim if @roads.row(id) == road { @has_road_of(result) }
+
   Member { id, name: road.name, fork, alone: @outlook_alone(id, road) }
 }
 

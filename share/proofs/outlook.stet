@@ -18,12 +18,14 @@ spec fn undecided_up_to(stops: [Stop], point: Miles) -> Int {
 
 // The signups that a line ending at this stop lacks, counting the stops up to it in the list.
 spec fn missing_at(stops: [Stop], rate: Rate, end: Int) -> Int {
-  reach.signups_needed(rate, stops[end].miles)
+  lacking = reach.signups_needed(rate, stops[end].miles)
     - stops[..end + 1].count(stop => stop.answer == :signed)
+  max(lacking, if stops[end].answer == :signed { 0 } else { 1 })
 }
 
 spec fn can_end_at(stops: [Stop], rate: Rate, point: Distance, end: Int) -> Bool {
   stops[end].miles >= point
+    and stops[end].answer != :declined
     and missing_at(stops, rate, end)
       <= stops[..end + 1].count(stop => stop.answer is :thinking | :not_asked)
 }
@@ -63,29 +65,44 @@ proof fn listed_are_counted(stops: [Stop], listed: Int, point: Miles) {
   }
 }
 
-// The stops up to a distance are the first ones in the list.
-proof fn counted_are_listed(stops: [Stop], point: Miles) {
-  require is_nearest_first(stops)
-
-  spec listed = stops.count(stop => stop.miles <= point)
-  claim every i, stop in stops { (stop.miles <= point) == (i < listed) }
-  claim stops[..listed].count(stop => stop.answer == :signed) == signed_up_to(stops, point)
-  claim stops[..listed].count(stop => stop.answer is :thinking | :not_asked)
-    == undecided_up_to(stops, point)
-
-  if stops.size > 0 { counted_are_listed(stops[..stops.size - 1], point) }
+// Whether the line could end at a stop, if there were this many more yeses.
+spec fn could_sign(stop: Stop, yeses: Int) -> Bool {
+  stop.answer == :signed or (yeses > 0 and stop.answer is :thinking | :not_asked)
 }
 
-proof fn no_end_takes_fewer(today: Outlook, home: Stop, end: Distance, yeses: Int) {
-  require is_nearest_first(today.stops), today.stops.has(home), home.miles <= end
-  require yeses <= undecided_up_to(today.stops, end)
+// Of the stops at one distance where the line could end, the last in the list counts them all.
+proof fn the_last_counts_them_all(stops: [Stop], end: Distance, yeses: Int) {
+  require is_nearest_first(stops),
+    any stop in stops { stop.miles == end and could_sign(stop, yeses) }
+
+  claim any last in 0..stops.size {
+    stops[last].miles == end
+      and could_sign(stops[last], yeses)
+      and stops[..last + 1].count(stop => stop.answer == :signed) == signed_up_to(stops, end)
+      and (yeses <= 0
+        or stops[..last + 1].count(stop => stop.answer is :thinking | :not_asked)
+          == undecided_up_to(stops, end))
+  }
+
+  spec last = stops.size - 1
+  if stops[last].miles != end or not could_sign(stops[last], yeses) {
+    the_last_counts_them_all(stops[..last], end, yeses)
+  } else {
+    prove stops[..last + 1].count(stop => stop.answer == :signed) == signed_up_to(stops, end)
+    prove stops[..last + 1].count(stop => stop.answer is :thinking | :not_asked)
+      == undecided_up_to(stops, end)
+  }
+}
+
+proof fn no_end_takes_fewer(today: Outlook, point: Distance, end: Distance, yeses: Int) {
+  require is_nearest_first(today.stops), point <= end
+  require any stop in today.stops { stop.miles == end and could_sign(stop, yeses) }
+  require 0 <= yeses <= undecided_up_to(today.stops, end)
   require (signed_up_to(today.stops, end) + yeses) * 100 * 100 >= today.rate.units * end.units
 
-  claim today.fewest_yeses_to(home.miles) is some(count) and count <= yeses
+  claim today.fewest_yeses_to(point) is some(count) and count <= yeses
 
-  counted_are_listed(today.stops, end)
-  spec last = today.stops.count(stop => stop.miles <= end) - 1
-  prove last >= 0 and home.miles <= today.stops[last].miles <= end
+  the_last_counts_them_all(today.stops, end, yeses)
 }
 
 // If the rate is met at some point, it's met at the last signed farm before that.
@@ -179,31 +196,98 @@ proof fn one_short_takes_one_farm(rate: Rate, farms: [Stop], approved_to: Miles,
         not gets_to(signed + [farm.miles], rate, home.miles)
       }
     } by {
-      no_choice_takes_fewer(today, signed, home, [farm.miles])
+      no_choice_takes_fewer(rate, farms, approved_to, home.miles, [farm.miles])
     }
   }
 }
 
-proof fn no_choice_takes_fewer(today: Outlook, signed: [Distance], home: Stop, yeses: [Distance]) {
-  require is_nearest_first(today.stops), today.stops.has(home)
-  require every point: Miles {
-    signed.count(miles => miles <= point) == signed_up_to(today.stops, point)
+proof fn no_choice_takes_fewer(
+  rate: Rate,
+  farms: [Stop],
+  approved_to: Miles,
+  point: Distance,
+  yeses: [Distance],
+) {
+  require every miles in yeses {
+    any farm in farms {
+      farm.answer is :thinking | :not_asked and farm.miles == miles
+    }
   }
 
-  require every point: Miles {
-    yeses.count(miles => miles <= point) <= undecided_up_to(today.stops, point)
+  require every end: Miles {
+    yeses.count(miles => miles <= end) <= undecided_up_to(farms, end)
   }
 
-  claim if gets_to(signed + yeses, today.rate, home.miles) {
-    today.fewest_yeses_to(home.miles) is some(count) and count <= yeses.size
+  spec today = Outlook(rate, farms, approved_to)
+  spec hoped = signed_distances(farms) + yeses
+  claim if gets_to(hoped, rate, point) {
+    today.fewest_yeses_to(point) is some(count) and count <= yeses.size
   }
 
-  prove every end in signed + yeses {
-    if end >= home.miles and reach.meets_rate(signed + yeses, today.rate, end) {
-      today.fewest_yeses_to(home.miles) is some(count) and count <= yeses.size
+  stops_are_the_farms(rate, farms, approved_to)
+  prove every end in hoped {
+    if end >= point and reach.meets_rate(hoped, rate, end) {
+      today.fewest_yeses_to(point) is some(count) and count <= yeses.size
     }
   } by {
-    no_end_takes_fewer(today, home, end, yeses.count(miles => miles <= end))
+    spec on_the_way = yeses.count(miles => miles <= end)
+    prove signed_distances(farms).has(end) or yeses.has(end)
+    if yeses.has(end) {
+      prove on_the_way > 0
+    } else {
+      prove any farm in farms { farm.answer == :signed and farm.miles == end }
+    }
+
+    prove any farm in farms { farm.miles == end and could_sign(farm, on_the_way) }
+    no_end_takes_fewer(today, point, end, on_the_way)
+  }
+}
+
+// Whether yeses from the nearest undecided farms but one, and from one that's no nearer, would do.
+spec fn some_yeses_get_to(
+  signed: [Distance],
+  undecided: [Distance],
+  count: Int,
+  rate: Rate,
+  point: Distance,
+) -> Bool {
+  if count == 0 { return gets_to(signed, rate, point) }
+  0 < count <= undecided.size and any last in count - 1..undecided.size {
+    gets_to(signed + undecided[..count - 1] + [undecided[last]], rate, point)
+  }
+}
+
+// The last of the yeses is the farthest undecided farm on the way, which may be the end itself.
+proof fn an_end_can_be_paid_for(
+  stops: [Stop],
+  signed: [Distance],
+  rate: Rate,
+  point: Distance,
+  at: Int,
+) {
+  require is_nearest_first(stops), 0 <= at < stops.size, can_end_at(stops, rate, point, at)
+  require every end: Miles {
+    signed.count(miles => miles <= end) == signed_up_to(stops, end)
+  }
+
+  require stops[at].answer != :signed or signed.has(stops[at].miles)
+
+  spec undecided = undecided_distances(stops)
+  spec count = missing_at(stops, rate, at)
+  claim some_yeses_get_to(signed, undecided, count, rate, point)
+
+  spec end = stops[at].miles
+  listed_are_counted(stops, at + 1, end)
+  if count > 0 {
+    undecided_are_nearest_first(stops)
+    reach.counted_come_first(undecided, end)
+    spec last = undecided_up_to(stops, end) - 1
+    spec hoped = signed + undecided[..count - 1] + [undecided[last]]
+    prove stops[at].answer == :signed or undecided.has(end)
+    prove stops[at].answer == :signed or undecided[last] == end
+    prove undecided[..count - 1].count(miles => miles <= end) == count - 1
+    prove hoped.has(end) and reach.meets_rate(hoped, rate, end)
+    prove gets_to(hoped, rate, point)
   }
 }
 
