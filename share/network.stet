@@ -1,6 +1,6 @@
 // A road from the existing line, with all the roads that it leads to. Each has its own signups and
 // rate, and they're tied together only by whether the line gets to their corners.
-import ./outlook { Branch, Outlook, Stop }
+import ./outlook { Branch, Opening, Outlook, Stop }
 import ./units { Distance, Miles }
 
 part proofs/network
@@ -124,4 +124,104 @@ spec fn tells_of(branch: Branch, road_name: Str, farms: [Stop]) -> Bool {
       == farms
         .filter(farm => farm.answer == :signed and farm.miles <= branch.reach)
         .map(farm => farm.name)
+}
+
+// The server approves nothing on a side road until its feeder is approved to the corner.
+spec fn approvals_are_joined(roads: [Member]) -> Bool {
+  every road in roads {
+    if road.fork is some(fork) and road.alone.approved_to > 0 {
+      fork.miles <= roads[fork.feeder].alone.approved_to
+    }
+  }
+}
+
+// Whether the two lists have the same roads, apart from the signups on the one at `at`.
+spec fn differ_only_at(roads: [Member], afterward: [Member], at: Int) -> Bool {
+  roads.size == afterward.size and every i in 0..roads.size {
+    afterward[i].fork == roads[i].fork
+      and afterward[i].alone.approved_to == roads[i].alone.approved_to
+      and (i == at or afterward[i].alone.reach == roads[i].alone.reach)
+  }
+}
+
+spec fn miles_of_line(all: [Outlook]) -> Int {
+  all.sum(road => max(road.reach, road.approved_to).units)
+}
+
+// A star's miles are just what the line would grow by over all roads, once its own road's reach had
+// moved to the mile that it gives. The roads that it opens are just those whose wait would end,
+// once each, with the signed households that the line would newly get to. No other road's line
+// moves.
+pub proof fn a_star_tells_all_that_its_yes_would_add(
+  roads: [Member],
+  afterward: [Member],
+  at: Int,
+  star: Opening,
+) {
+  require is_in_order(roads), is_in_order(afterward), approvals_are_joined(roads)
+  require 0 <= at < roads.size, differ_only_at(roads, afterward, at)
+  require afterward[at].alone.reach == star.reach, star.reach > roads[at].alone.line_end()
+  require outlooks(roads) returns _, outlooks(afterward) returns _
+
+  spec today = outlooks(roads)
+  spec then = outlooks(afterward)
+
+  require today[at].openings.has(star)
+
+  spec opened = today[at].opened_by(star)
+  claim today[at].gain(star).units == miles_of_line(then) - miles_of_line(today)
+  claim opened.size
+    == today.count(road => road.wait is not none) - then.count(road => road.wait is not none)
+  claim every branch in opened {
+    any i in 0..roads.size { is_newly_opened(branch, roads[i].name, today[i], then[i]) }
+  }
+
+  claim every i in 0..roads.size {
+    if today[i].wait is not none and then[i].wait is none {
+      any branch in opened { is_newly_opened(branch, roads[i].name, today[i], then[i]) }
+    } else {
+      i == at or then[i].line_end() == today[i].line_end()
+    }
+  }
+
+  spec all = places(roads)
+  spec later = places(afterward)
+  prove all.size == roads.size and every n in 0..roads.size { is_placed(n, roads, all) }
+  prove later.size == roads.size and every n in 0..roads.size { is_placed(n, afterward, later) }
+  prove is_finished(today[at], at, all)
+  prove all[at].outlook.wait is none
+  prove every i in 0..roads.size {
+    moves_as_its_gate_says(all[i], later[i], i, at, star.reach)
+  } by {
+    gates_tell_what_opens(roads, afterward, all, later, at, star.reach, i)
+  }
+
+  prove every i in 0..roads.size { are_alike(today[i], all[i]) and are_alike(then[i], later[i]) }
+  the_moves_add_up(today, then, all, later, at, star.reach, roads.size)
+  prove every i in 0..roads.size {
+    every branch in opened {
+      if all[i].is_branch(branch, at) { is_newly_opened(branch, roads[i].name, today[i], then[i]) }
+    }
+  } by {
+    prove is_finished(today[i], i, all) and is_placed(i, roads, all)
+    prove all[i].name == roads[i].name and today[i].stops == all[i].outlook.stops
+  }
+
+  prove every branch in opened {
+    any i in 0..roads.size { all[i].is_branch(branch, at) }
+  }
+
+  prove every i in 0..roads.size {
+    if all[i].opens_with(at, star.reach) {
+      any branch in opened { all[i].is_branch(branch, at) }
+    }
+  }
+}
+
+spec fn is_newly_opened(branch: Branch, road_name: Str, today: Outlook, then: Outlook) -> Bool {
+  today.wait is not none
+    and today.line_end() == 0
+    and then.wait is none
+    and then.line_end() == branch.reach
+    and tells_of(branch, road_name, today.stops)
 }
