@@ -17,6 +17,8 @@ import ./book {
 import ./roles { Role }
 import ./rules
 
+part proofs/state
+
 pub type State {
   // By user id. Show these to others, and not email addresses.
   pub names: store.Table<Text, Name> = store.Table(),
@@ -155,8 +157,38 @@ spec fn State.has_no_overlaps(self) -> Bool {
   }
 }
 
+// Whether an approval that stands on this road gets to a point, or past it.
+spec fn State.has_cable_to(self, road_id: Str, point: Distance) -> Bool {
+  any id: Text {
+    @standing(road_id, id) is some(approved) and approved.to >= point
+  }
+}
+
+spec data Turns { count: Int }
+
+// Whether approved cable leads from the existing line to this road, round no more than so many
+// corners. Roads that only fed each other wouldn't pass.
+spec fn State.is_joined(self, road_id: Str, turns: Int) -> Bool {
+  decreases max(turns, 0)
+
+  road = @roads.row(road_id) else return false
+  corner = road.corner else return true
+  turns > 0
+    and @has_cable_to(corner.feeder_id, corner.miles)
+    and @is_joined(corner.feeder_id, turns - 1)
+}
+
+// Each road that has an approved stretch is joined to the existing line.
+spec fn State.has_no_islands(self) -> Bool {
+  every road_id: Text {
+    if @has_cable_to(road_id, 0.01) {
+      any turns: Turns { @is_joined(road_id, turns.count) }
+    }
+  }
+}
+
 pub proof fn a_new_book_runs_end_to_end() {
-  claim State {}.has_no_gaps() and State {}.has_no_overlaps()
+  claim State {}.has_no_gaps() and State {}.has_no_overlaps() and State {}.has_no_islands()
 }
 
 // Whether approved cable gets to where a road starts, which is the existing line if it has no
@@ -367,8 +399,12 @@ pub State is saved_state.Stored {
     kept_final = tx.keeps_rule("an approval can only be withdrawn, and only once", is_final)
     proved require kept_final
 
-    // No mutation would break the line, even without the guard on it in `invariants`.
+    // No mutation would break the line, even without the guards on it in `invariants`.
     if not tx.skips_proof {
+      proved require if before.has_no_gaps() and before.has_no_islands() {
+        builds_outward(before, after)
+      }
+
       proved require if before.has_no_gaps() { after.has_no_gaps() }
       proved require if before.has_no_overlaps() { after.has_no_overlaps() }
     }
@@ -388,5 +424,36 @@ pub State is saved_state.Stored {
     roads_stay = rules.approved_roads_stay(before, after)
     kept_approved = checks.keeps_rule("an approved road isn't removed", roads_stay)
     proved require kept_approved
+  }
+}
+
+// Whether each road that has an approval after a change kept its corner, and had approved cable to
+// it both before and after.
+spec fn builds_outward(before: State, after: State) -> Bool {
+  every road_id: Text {
+    if after.has_cable_to(road_id, 0.01) {
+      before.roads.row(road_id) is some(was)
+        and after.roads.row(road_id) is some(road)
+        and road.corner == was.corner
+        and if road.corner is some(corner) {
+          before.has_cable_to(corner.feeder_id, corner.miles)
+            and after.has_cable_to(corner.feeder_id, corner.miles)
+        }
+    }
+  }
+}
+
+// `State.rules` shows that every change builds outward, so none can leave an island.
+pub proof fn no_change_leaves_an_island(before: State, after: State) {
+  require before.has_no_islands(), builds_outward(before, after)
+
+  claim after.has_no_islands()
+
+  prove every road_id: Text {
+    if after.has_cable_to(road_id, 0.01) {
+      any turns: Turns { after.is_joined(road_id, turns.count) }
+    }
+  } by {
+    is_joined_afterward(before, after, road_id)
   }
 }
