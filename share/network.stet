@@ -72,11 +72,7 @@ fn places(roads: [Member]) -> List<Place> {
   claim result.size == roads.size and every at in 0..roads.size { is_placed(at, roads, result) }
 
   var found = List<Place>()
-  for at, road in roads {
-    invariant found.size == at and every i in 0..at { is_placed(i, roads, found) }
-
-    found.push(place_of(road, found))
-  }
+  for road in roads { found.push(place_of(road, found)) }
 
   found
 }

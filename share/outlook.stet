@@ -385,8 +385,6 @@ pub proof fn yeses_to_any_point_are_fewest(
   claim Outlook(rate, farms, approved_to).fewest_yeses_to(point) is some(count)
     and count <= yeses.size
 
-  prove every miles in yeses { undecided_distances(farms).has(miles) }
-
   no_choice_takes_fewer(rate, farms, approved_to, point, yeses)
 }
 

@@ -240,7 +240,6 @@ pub fn State.network_of(self, road_id: Str) -> List<Member> {
     spec earlier = found
     for done, side in side_roads {
       invariant found.size == earlier.size + done
-      invariant every i in 0..earlier.size { identical(found[i], earlier[i]) }
       invariant every i in earlier.size..found.size {
         added = side_roads[i - earlier.size]
         found[i].id == added.id

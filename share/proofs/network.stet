@@ -95,9 +95,6 @@ proof fn gates_tell_what_opens(
 
   if roads[i].fork is some(fork) {
     gates_tell_what_opens(roads, afterward, all, later, at, end, fork.feeder)
-    prove is_placed(fork.feeder, roads, all)
-      and is_placed(i, roads, all)
-      and is_placed(i, afterward, later)
   }
 }
 

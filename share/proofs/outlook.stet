@@ -87,10 +87,6 @@ proof fn the_last_counts_them_all(stops: [Stop], end: Distance, yeses: Int) {
   spec last = stops.size - 1
   if stops[last].miles != end or not could_sign(stops[last], yeses) {
     the_last_counts_them_all(stops[..last], end, yeses)
-  } else {
-    prove stops[..last + 1].count(stop => stop.answer == :signed) == signed_up_to(stops, end)
-    prove stops[..last + 1].count(stop => stop.answer is :thinking | :not_asked)
-      == undecided_up_to(stops, end)
   }
 }
 
@@ -238,7 +234,6 @@ proof fn no_choice_takes_fewer(
       prove any farm in farms { farm.answer == :signed and farm.miles == end }
     }
 
-    prove any farm in farms { farm.miles == end and could_sign(farm, on_the_way) }
     no_end_takes_fewer(today, point, end, on_the_way)
   }
 }
@@ -283,8 +278,6 @@ proof fn an_end_can_be_paid_for(
     reach.counted_come_first(undecided, end)
     spec last = undecided_up_to(stops, end) - 1
     spec hoped = signed + undecided[..count - 1] + [undecided[last]]
-    prove stops[at].answer == :signed or undecided.has(end)
-    prove stops[at].answer == :signed or undecided[last] == end
     prove undecided[..count - 1].count(miles => miles <= end) == count - 1
     prove hoped.has(end) and reach.meets_rate(hoped, rate, end)
     prove gets_to(hoped, rate, point)
