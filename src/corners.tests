@@ -76,6 +76,18 @@ test "a feeder isn't removed until its side roads are, and the refusal names the
   })
 }
 
+test "removing a side road is stopped by an answer on its feeder only if that alters its page" {
+  play(() => {
+    (oak, mill) = oak_and_mill(signed_in("manager"))
+    before_the_wait_ended = Server.roads.remove(Seen.of(mill.shown()))
+    oak.record("Pratt", :signed)
+    expect oak.manager.send(before_the_wait_ended) fails e and e.code == "changed_elsewhere"
+    as_shown = Server.roads.remove(Seen.of(mill.shown()))
+    oak.record("Quinn", :signed)
+    oak.manager.send(as_shown)
+  })
+}
+
 test "an approved road isn't given a corner until its approval is withdrawn" {
   play(() => {
     oak = oak_road(signed_in("manager"))
