@@ -2,6 +2,15 @@
 
 A telephone cooperative's signup book. The manager enters roads, farms and the signups that each mile needs, and canvassers record what each household says. The app draws how far the fiber can reach today, and stars the undecided farms whose one yes would carry it farther, with the neighbors who would benefit. The manager then approves each stretch.
 
+## Side roads
+A road starts at the existing line, or at a corner on another road, its feeder. Tick "It branches off another road" in the road's form, and measure its farms from the corner. A side road waits until its feeder's line gets to the corner, and can't be approved until the feeder is approved that far. A star counts the side roads that its yes would open.
+
+There are two limits:
+- **Each road keeps its own rate, and a signup counts only on its own road.** A crowded side road doesn't help to pay for its feeder, and the feeder's spare signups don't help the side road.
+- **A reach never ends at a bare corner.** It ends at a signed farm, so the feeder needs one at the corner or past it, however many signups it has to spare.
+
+So enter a road that merely turns as one road, with its distances measured round the bend.
+
 ## Starting it
 It's written in Stet, and its tests and `stet run --watch` need Node 22.15 or later. The tests that measure the drawing need Chromium too.
 
@@ -16,51 +25,60 @@ To check it, run `stet prove --thorough` and `stet test --thorough --scripts`. A
 ## Reading it
 NOTES.md has the rules.
 
-- share/ has the arithmetic: reach.stet, then outlook.stet, stretch.stet and withdrawals.stet. The lemmas behind outlook.stet's claims are in share/proofs/.
+- share/ has the arithmetic: reach.stet and outlook.stet for one road, network.stet for roads that corners join, and then stretch.stet and withdrawals.stet. The lemmas behind the claims are in share/proofs/ and src/proofs/.
 - src/ is the server. book.stet has the saved rows, state.stet lists the rules that every change has to pass, and access.stet says who may do what.
 - site/ is the page, which starts in site/src/app.stet.
 
 ## What's proved, and what's tested
-**Proved,** for any road's farms and rate:
+**Proved** of a road that isn't waiting, for any farms and rate:
 - The reach is the farthest signed farm where the signups up to it meet the rate over the whole distance. It's never more cable than all the road's signups could justify.
-- A farm is starred exactly when it's undecided, and its one yes would carry the line past both the reach and what's approved. It's given the mile that the reach would move to, and its neighbors are just the signed farms that the line would newly get to.
+- A farm is starred exactly when it's undecided, and its one yes would carry the line past both the reach and what's approved. It's given the mile that the reach would move to, and its neighbors on that road are just the signed farms that the line would newly get to.
 - A signed household is "Approved to build" exactly when it's within what's approved, and "Within reach" exactly when it's beyond that but within the reach.
 - A farm that hasn't signed is told how far its yes would carry the line if it's starred, and otherwise whether the line would pass it. One that said no is never starred.
 - When a household is N signups short, yeses from the road's nearest N undecided farms would bring the line to it, and no smaller choice of undecided farms would. A signed household beyond the reach and what's approved gets "Too few undecided farms" exactly when no choice of them would.
 - A household is 1 signup short exactly when it's a neighbor of a starred farm.
 - When the signups fall short of what's approved, the warning names a farm exactly when it's undecided, and its yes alone would end the warning. It names them nearest first.
-- The next stretch runs from the end of what's approved to the reach. It has the road's rate, and its signups are exactly the signed farms up to its end. So if two stretches are equal, so are their rates, and those farms' names, distances and answers.
+- The next stretch runs from the end of what's approved to the reach. It has the road's rate and corner, and its signups are exactly the signed farms up to its end. So if two stretches are equal, so are their rates and corners, and those farms' names, distances and answers.
+
+**Proved** of roads that corners join, however many and however deep:
+- A side road waits exactly when its feeder's reach and what's approved there both fall short of the corner. It then has no reach and no stars, and is told how far its own signups would carry it. Otherwise it has the reach and stars that it would have from the existing line.
+- A star's miles are just what the line would grow by over all those roads. The roads that it opens are just those whose wait would end, once each, with the signed households that the line would newly get to. This takes it that each approved side road has approved cable to its corner, which is proved below.
+- On a waiting road, "N signups short" is the road's own count to the household, plus that of each road on the way to the next corner, back to the first that isn't waiting. If one of them has no count, it's "Too few undecided farms". Each count is the fewest yeses on that road that would do, even to a bare corner.
 
 **Proved** of the server's calls, for any saved book:
-- A road's outlook and next stretch are worked out from its saved rate, all of its own farms and no others, and its farthest approval that stands.
+- A road's outlook is worked out from the saved roads that corners join it to, with none left out or counted twice. Each has its saved rate and corner, all of its own farms and no others, and its farthest approval that stands.
+- A side road has a next stretch only once its feeder is approved to the corner or past it, and then has one whenever its signups reach past what's approved.
 - Approving is accepted exactly when the caller is a manager, the stretch that they saw is the current one, and they saw each withdrawn approval of that road that shares some length with it. It saves that stretch, and touches no other approval.
 - A road's withdrawals are all of its own and no others, each with its saved miles, time and reason, and its manager's present name. Those picked out for a stretch are just the ones that share some length with it, latest first.
-- Withdrawing is accepted exactly when the caller is a manager and it's the road's farthest approved stretch.
+- Withdrawing is accepted exactly when the caller is a manager and it's the road's farthest approved stretch, unless an approved side road has its corner past that stretch's start.
 - A visit is accepted exactly when the household's answer is still the very one that the canvasser saw. It's saved with its note. The household then has the answer that it gave, or its old one if nobody was home, and no other's changes.
 
 **Proved** for every change that the server can make, including by calls that are added later:
-- Only a manager changes roads, rates or a farm's details, or approves or withdraws a stretch.
+- Only a manager changes roads, corners, rates or a farm's details, or approves or withdraws a stretch.
 - Only a manager changes or removes a person's name.
 - An answer changes only by a new visit that gave it, and keeps its `answer_id` until it changes. A visit says who recorded it and when, and stays as it is for as long as its farm does.
 - An approval is for just the stretch that the book justifies at that moment.
 - If a road's approved stretches run end to end from mile 0, with no gap and no mile approved twice, they still do afterward. That's so of a new book. A road isn't removed while an approval of it stands.
+- If every approved road is joined to the existing line by approved cable, from corner to corner, it still is afterward. This takes it that each road's stretches run end to end. Both are so of a new book. A road keeps its corner while an approval of it stands.
 - An approval or a withdrawal names the manager who made it, and has the time that it was made. An approval is never removed or rewritten, except to mark it as withdrawn, once.
 
 **Where the proofs stop.** They trust Stet's store, its clock, and its sign-in to say who is calling and in which role. They say nothing of a call that panics, which saves nothing. A call that's accepted still has to pass the checks on saving, and reach the disk. What someone "saw" is whatever their page sends, and a new call that records answers or approves would need its own claim about that.
 
 **Checked by the compiler:** only src/account.stet and src/reset.stet can have calls that are open to strangers, and src/main.stet serves them the page. Phone numbers, addresses and notes are opened only by the rules and by one function, which needs a signed-in user. No change may skip the proofs.
 
-**Checked on every save,** but not proved: no farm is entered twice or outlasts its road, a farm's contact and visits go with it, no road takes another's name, and only a manager enters a name for someone else. Approvals that an earlier release saved are checked to run end to end when this one first starts.
+**Checked on every save,** but not proved: no farm is entered twice or outlasts its road, a farm's contact and visits go with it, no road takes another's name, every corner is on a road that's in the book, no road feeds itself, and only a manager enters a name for someone else. Approvals that an earlier release saved are checked to run end to end, and to have cable to their corners, when this one first starts.
 
 **Only tested:**
 - That strangers and people who have left see nothing. Stet's sign-in has to turn them away, and the four calls that are open to them have to give nothing away. The tests try every call, a screen that's left open, and the page's HTML.
 - Invitations, roles and disabling an account, and that earlier visits and approvals show a changed name.
 - Reading a pasted list of farms, catching its slipped commas, and telling whether two names are the same.
-- Putting each farm's outlook into the tables of households and doors, and everything on the page, including that it sends the stretch, the withdrawals or the answer that it showed.
-- Races, lost replies, crashes and a road of 500 farms.
+- That on a waiting road, a household is 1 signup short exactly when it's a neighbor of a starred farm, and that stars are in order of their miles. share/network.tests compares those, and the rest of what corners do, with a slow model that tries every choice of yeses.
+- Which roads a refusal names, and a feeder's list of its corners.
+- Putting each road's outlook into the list of roads, and each farm's into the tables of households and doors, and everything on the page, including that it sends the stretch, the withdrawals or the answer that it showed.
+- Races, lost replies, crashes, roads of 500 farms, and 500 roads in a row.
 
 ## Stet's parts
-The page uses the starter's look, data_table, zoomable, dialog, menus, toasts, icons and avatar. There's no part for charts, so the roads are drawn by hand. It leaves out tooltips, since a farm's details have to work by touch and are in its sheet; tabs and panes, since the drawing and its lists are read together on one page; and combobox and shortcuts, since the tables have their own search and no list of choices is long.
+The page uses the starter's look, data_table, zoomable, dialog, menus, toasts, icons and avatar. There's no part for charts, so the roads are drawn by hand. It leaves out tooltips, since a farm's details have to work by touch and are in its sheet; tabs and panes, since the drawing and its lists are read together on one page; shortcuts, since the tables have their own search; and combobox, since its field is for an optional text, and a corner has to have a feeder. That's picked from a plain list of the roads, in order of name.
 
 ## Putting it online
 Stet's pages are experimental, and `stet doc KNOWN.pages` lists their known bugs.
@@ -71,3 +89,5 @@ For a hosting service, run `stet release --verify --target x86_64-linux-gnu` and
 - DATA is the folder that it saves in, which has to be on a disk that lasts. After the first start, set DATA_THERE=1, so that it won't start empty if that disk is missing. Back it up with `out/backup --from FOLDER --to NEW_FOLDER`, and never with cp.
 - ADMIN_EMAIL and ADMIN_PASSWORD add a manager. Use an address that's yours, since its mail can reset the password. Each new address adds another, which is the way back in if no manager can sign in. Each starts out called "Manager", which can be changed under People. Any manager can demote or disable the others.
 - SMTP is the mail relay's HOST:PORT, and SMTP_LOGIN is user:password@HOST if it needs a login. MAIL_FROM is the sender's address, and SITE_URL is where a mail's links lead.
+
+Back up before the first release that has side roads. It opens an older book as it is, with every road starting at the existing line, but an older release refuses what this one saves.
