@@ -1,13 +1,14 @@
 # Notes
 
 ## Open questions about the spec
-None.
+- Should a shift be able to move an approved side road's corner? The ticket moves every corner on the road, but a road's corner may not change while it has an approval that stands. That rule is kept, so the shift is refused, naming those side roads, until their approvals are withdrawn.
+- Should a road's own approvals move with a shift? An approval is never rewritten, so they keep their miles, as they do when one farm is moved. A household or a corner can therefore move into or out of what's approved.
 
 ## Rules that must always hold
 Who may do what:
 - Nobody sees any of the book without signing in, and nobody gets an account unless a manager invites them.
 - A canvasser sees every road, farm and approval, and records any household's answer.
-- Only a manager enters, changes or removes roads, corners, farms, distances and rates.
+- Only a manager enters, changes or removes roads, corners, farms, distances and rates, or shifts a road's distances.
 - Only a manager approves a stretch, or withdraws an approval.
 - Only a manager sees the list of accounts, invites people, gives roles or disables someone.
 - Only a manager changes a person's name. A canvasser can't change even their own.
@@ -27,6 +28,11 @@ Side roads:
 - A road that waits has no reach, no stars and nothing to approve. Its answers are recorded as usual.
 - Each road has its own rate, and a signup counts only on its own road. A reach never ends at a bare corner.
 
+Shifting a road's distances:
+- A shift moves all of a road's farms and corners by exactly the same amount, or moves none. The road's own corner, and the farms on its side roads, stay where they are.
+- A shift changes no household's name, address, phone, answer or visits.
+- It's refused unless the road has just the farms and corners that the form showed, at the same miles. So two managers don't make the same correction twice.
+
 Signups short, for a signed household beyond both the reach and what's approved:
 - When it's shown as N short, some N undecided farms' yeses would bring the line to it or past it, and no fewer would. Those farms may be nearer or farther out, on its own road or on those that lead to it. Farms that said no don't count.
 - If all the undecided farms together wouldn't do it, it reads "Too few undecided farms", with no number.
@@ -40,7 +46,7 @@ Answers:
 
 Approvals:
 - Every approved stretch is joined to the existing line by approved cable, with no gap. So a side road is approved only once its feeder is approved to the corner or past it, and no withdrawal may undo that.
-- A road's corner isn't set, changed or cleared while the road has an approval that stands.
+- A road's corner isn't set, changed or cleared while the road has an approval that stands, even by a shift of its feeder.
 - An approved stretch runs from the end of the last one to the reach, as it was at that moment. So no mile is approved twice, or without the signups to justify it.
 - Approval is refused if the stretch's signups have changed since it was shown, even if their number and the reach are the same. It's also refused if where the road starts has changed.
 - Approval doesn't move mile 0. Distances and the rate are always counted from there, so spare signups near town help the next stretch too.
@@ -55,7 +61,7 @@ Approvals:
 - "Nobody home" is kept as a visit, and leaves the answer as it was.
 - Distances and corners run from 0.01 to 100 miles, and rates from 0.01 to 100 signups a mile, all in hundredths.
 - No two roads have the same name. A road holds up to 500 farms.
-- Two names are the same if they differ only in capitals, spacing, invisible characters, or the kind of quotation mark or dash. Such a pair that an earlier release saved stays, and both count, until a manager removes or renames one.
+- Two names are the same if they differ only in capitals, spacing, invisible characters, or the kind of quotation mark or dash. Such a pair that an earlier release saved stays, and both count, until a manager removes or renames one. A shift moves such a pair of farms together.
 - A stretch's signups are all those from mile 0 to its end. Approval is also refused if the rate or either end has changed, or if one of those farms was renamed, moved, or backed out and signed again. A note, a phone number or an answer that leaves the stretch as it was doesn't stop it.
 - Where more is approved than today's signups reach, a yes is highlighted only if it carries the line past what's approved.
 - The warning that signups fall short names its farms nearest first, each with a link to its household. With none, it adds "No single yes would make it good." Being named there doesn't earn a star, which always means more line.
@@ -78,3 +84,7 @@ Approvals:
 - A waiting road's page says what it waits for, and how far its own signups would carry it. Its reach counts as 0 in the totals.
 - Stars are ranked by their miles over all roads. A star that would end a wait names the roads that it opens, and then gives each of its neighbors with their road.
 - A feeder's drawing, and its list on a phone, mark each corner with the side road's name, a link, and whether it's waiting, even if the feeder has no farms. A side road's page, drawing and card name its feeder.
+- "Shift distances" adds or subtracts 0.01 to 99.99 miles, in hundredths. A road with no farms and no corners doesn't offer it.
+- Its form says how many farms and corners will move, counting a corner for each side road, and gives the old and new miles of the nearest and the farthest of them. On an approved road, it says that what's approved stays as it is.
+- A shift that would put a farm or a corner outside 0.01 to 100 miles is refused, naming the farm or side road that would be farthest outside.
+- If a farm or a corner is added, removed or moved while that form is open, it says so, and offers "Show the latest". A new answer, name, phone number or rate doesn't stop a shift, and nor does a change that has since been undone.
