@@ -4,12 +4,14 @@ import test_tabs { becomes_true }
 import server/scenarios { TestClient }
 import ../share/answers { Outcome }
 import ../share/corners { Corner }
+import ../share/shift { Amount, Direction, Positions, Shift }
 import ../share/units { Distance, Rate }
 import ../share/withdrawals
 import ./approvals
 import ./farms { FarmDetails, FarmEntry }
 import ./roads { RoadDetails, ShownRoad }
 import ./visits { History }
+import ./shifts
 
 pub data TestRoad { id: Text, manager: TestClient, farm_ids: Map<Text, Text> = Map() }
 
@@ -179,4 +181,21 @@ pub fn TestRoad.edit_farm(self, name: Str, change: fn(edit FarmDetails)) {
   var details = copy farm.details
   change(edit details)
   _ = @manager.send(Server.farms.update(@id, farm.id, Edit.of(farm.details, details)))
+}
+
+pub fn TestRoad.positions(self) -> Positions {
+  road = @shown()
+  Positions {
+    farms: Map.of(road.outlook.stops, stop => (stop.id, stop.miles)),
+    corners: Map.of(road.turnoffs, side => (side.road_id, side.miles)),
+  }
+}
+
+// Returns the call that shifts the road from how it's shown now, which can be sent later.
+pub fn TestRoad.shifting(self, direction: Direction, miles: Amount) -> ExportCall<()> {
+  Server.shifts.apply(@id, Seen.of(@positions()), Shift { direction, miles })
+}
+
+pub fn TestRoad.shift(self, direction: Direction, miles: Amount) {
+  @manager.send(@shifting(direction, miles))
 }

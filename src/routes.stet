@@ -9,6 +9,7 @@ import ./households
 import ./people
 import ./reset
 import ./roads
+import ./shifts
 import ./state { database }
 import ./visits
 
@@ -28,6 +29,7 @@ pub fn add(edit router: backend.Router) {
   people.add_routes(edit router)
   reset.add_routes(edit router)
   roads.add_routes(edit router)
+  shifts.add_routes(edit router)
   visits.add_routes(edit router)
   backend.add_sign_out(edit router, database)
   router.background(() => account_mail.send_codes(database))
