@@ -28,10 +28,15 @@ pub fn approved_roads_keep_their_corners(before: State, after: State) -> Bool {
   })
 }
 
+// Look-alikes that an earlier release saved were a pair already, so a shift may move them together.
 pub fn no_farm_is_repeated(before: State, after: State) -> Bool {
   after.farms.all_changes(before.farms, (key, old_farm, new_farm) => {
     identity = new_farm?.identity(key.0) else return true
-    old_farm?.identity(key.0) == identity or after.farms.count_by(it => it.identity, identity) == 1
+    was = old_farm?.identity(key.0)
+    if was == identity or after.farms.count_by(it => it.identity, identity) == 1 { return true }
+
+    alike = after.farms.all_with_key(it => it.identity, identity).keys()
+    was is not none and alike.all(other => before.farms.get(other)?.identity(other.0) == was)
   })
 }
 

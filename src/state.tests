@@ -87,6 +87,31 @@ test "look-alikes that an earlier release saved can still be worked on" {
   }) is none
 }
 
+test "look-alikes that an earlier release saved can move together, but not onto a third" {
+  var saved = sample_state()
+  put_farm(edit saved, ("elm", "twin"), Farm { name: "Ames\u{200e}", miles: 1 })
+  put_farm(edit saved, ("elm", "cousin"), Farm { name: "Ames", miles: 2 })
+  expect broken_from(saved, :manager, db => move_to(edit db, ["ames", "twin"], 3)) is none
+  for broken in [
+    broken_from(saved, :manager, db => move_to(edit db, ["ames", "twin"], 2)),
+    broken_from(saved, :manager, db => move_to(edit db, ["cousin"], 1)),
+    broken_from(saved, :manager, db => move_to(edit db, ["ames", "cousin"], 3)),
+    broken_from(saved, :manager, db => {
+      for id in ["new", "newer"] {
+        put_farm(edit db, ("elm", id), Farm { name: "Berg", miles: 1 })
+      }
+    }),
+  ] {
+    expect broken is some(rule) and rule.contains("entered twice")
+  }
+}
+
+fn move_to(edit db: State, ids: [Str], miles: Distance) {
+  for id in ids {
+    expect db.farms.update(("elm", id), farm => { farm.miles = miles })
+  }
+}
+
 test "only a manager can change a phone number" {
   contact = Private("ames", Contact { address: "", phone: "555-0101" })
   expect broken_by(:manager, db => db.contacts.put(ames, contact)) is none
