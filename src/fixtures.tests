@@ -183,17 +183,11 @@ pub fn TestRoad.edit_farm(self, name: Str, change: fn(edit FarmDetails)) {
   _ = @manager.send(Server.farms.update(@id, farm.id, Edit.of(farm.details, details)))
 }
 
-pub fn TestRoad.positions(self) -> Positions {
-  road = @shown()
-  Positions {
-    farms: Map.of(road.outlook.stops, stop => (stop.id, stop.miles)),
-    corners: Map.of(road.turnoffs, side => (side.road_id, side.miles)),
-  }
-}
-
 // Returns the call that shifts the road from how it's shown now, which can be sent later.
 pub fn TestRoad.shifting(self, direction: Direction, miles: Amount) -> ExportCall<()> {
-  Server.shifts.apply(@id, Seen.of(@positions()), Shift { direction, miles })
+  road = @shown()
+  seen = Seen.of(Positions(road.outlook.stops, road.turnoffs))
+  Server.shifts.apply(@id, seen, Shift { direction, miles })
 }
 
 pub fn TestRoad.shift(self, direction: Direction, miles: Amount) {

@@ -5,16 +5,19 @@ import router
 import widgets/dialog
 import widgets/menus
 import widgets/toasts
+import ../../share/shift { Positions }
 import ../../src/roads { ShownRoad }
 import ./farm_forms { FarmListDialog, NewFarmDialog }
 import ./road_forms { RoadEditor }
+import ./shift_form { ShiftDialog }
 import ./wording
 
-type Tool = new_farm | farm_list | road_editor
+type Tool = new_farm | farm_list | road_editor | shift
 
 pub view RoadTools(road: ShownRoad) {
   live decision = calls.deciding_on(road)
   live origin = wording.origin(road)
+  live positions = Positions(road.outlook.stops, road.turnoffs)
   var open: Tool? = none
 
   action remove() {
@@ -40,6 +43,9 @@ pub view RoadTools(road: ShownRoad) {
       view label() { <Icon name={icons.ellipsis}/> }
       <menus.MenuItem on.click={@open = :farm_list}>"Paste a list of farms"</menus.MenuItem>
       <menus.MenuItem on.click={@open = :road_editor}>"Edit road or rate"</menus.MenuItem>
+      if not @positions.is_empty() {
+        <menus.MenuItem on.click={@open = :shift}>"Shift distances"</menus.MenuItem>
+      }
       <menus.MenuItem on.click={remove()}>"Remove road"</menus.MenuItem>
     </menus.Menu>
   </div>
@@ -48,6 +54,7 @@ pub view RoadTools(road: ShownRoad) {
       :new_farm => <NewFarmDialog road_id={road.id} origin={@origin} on.close={@open = none}/>
       :farm_list => <FarmListDialog road_id={road.id} origin={@origin} on.close={@open = none}/>
       :road_editor => <RoadEditor road={road} on.close={@open = none}/>
+      :shift => <ShiftDialog road={road} latest={@positions} on.close={@open = none}/>
     }
   }
 }

@@ -1,0 +1,185 @@
+// Shifting a road's distances through the page.
+import calls { Seen }
+import test_tabs { BrowserTab, becomes_true, css, wait }
+import server/scenarios
+import ./account { joined, signed_in }
+import ./fixtures { TestRoad, oak_and_mill, pond_spur, road_with }
+import ./main { play }
+import ./people { invited }
+import ./shifts { miles_on, oak_as_entered }
+import ./visits
+
+with scenarios, test_tabs
+
+fn open_form(tab: BrowserTab) {
+  tab.click("More for this road")
+  tab.click("Shift distances")
+}
+
+fn form_on(road: TestRoad, direction: Str, miles: Str) -> BrowserTab {
+  tab = road.manager.open_tab(road.address())
+  open_form(tab)
+  tab.click(direction)
+  tab.type("Miles", miles)
+  tab
+}
+
+fn preview(tab: BrowserTab) -> Text { tab.texts(css("dialog [role=status]")).join(" ") }
+
+const changed = "A farm or a corner has been added, removed or moved since you opened this."
+const shifted_once = "Ott 0.75, Pratt 1.75, Quinn 2.75, Mill Lane 1.75"
+
+test "the form says what will move, and every open screen follows once it's saved" {
+  play(() => {
+    ((oak, mill), ann) = (oak_and_mill(signed_in("manager")), joined("ann"))
+    (on_mill, doors) = (ann.open_tab(mill.address()), ann.open_tab("/doors"))
+    tab = form_on(oak, "Subtract", "0.50")
+    expect preview(tab)
+      == "3 farms and 1 corner will move, the nearest from 1.00 to 0.50 and the farthest from 3.00 to 2.50."
+    expect miles_on(oak) == oak_as_entered and not tab.screen().contains("doesn't move")
+
+    tab.click("Save")
+    expect tab.count(css("dialog")) == 0 and tab.texts(css(".stats dd"))[0] == "0.50 mi"
+    expect tab.texts(css(".openings li")) == [
+      "Pratt A yes carries the line to mile 1.50, and brings fiber to Ames and Berg on Mill Lane. "
+        + "It opens Mill Lane, and adds 2.00 mi in all. +2.00 mi",
+    ]
+
+    waiting = "This road is waiting for the line to get to mile 1.50 of Oak Road."
+    expect becomes_true(15s, () => on_mill.is_visible(waiting))
+    best = "Pratt +2.00 mi Ames and Berg on Mill Lane Oak Road 1.50 Not asked yet"
+    expect becomes_true(15s, () => doors.texts(css("tbody tr"))[0] == best)
+
+    // The form starts afresh, so that a second press can't repeat the correction.
+    open_form(tab)
+    expect preview(tab) == "3 farms and 1 corner will move." and tab.value("Miles") == ""
+    tab.click("Add")
+    tab.type("Miles", "0.5")
+    tab.click("Save")
+    expect miles_on(oak) == oak_as_entered
+  })
+}
+
+test "the nearest and the farthest may be corners" {
+  play(() => {
+    (oak, _) = oak_and_mill(signed_in("manager"), corner: 0.5)
+    _ = pond_spur(oak, 4)
+    expect preview(form_on(oak, "Add", "1.25"))
+      == "3 farms and 2 corners will move, the nearest from 0.50 to 1.75 and the farthest from 4.00 to 5.25."
+  })
+}
+
+test "the form says that an approval won't move" {
+  play(() => {
+    (oak, _) = oak_and_mill(signed_in("manager"))
+    oak.approve()
+    expect form_on(oak, "Add", "1")
+      .is_visible("What's approved doesn't move. It stays at mile 0 to 1.00.")
+  })
+}
+
+test "the form refuses a number that isn't from 0.01 to 99.99, in hundredths" {
+  play(() => {
+    (oak, _) = oak_and_mill(signed_in("manager"))
+    for miles in ["0", "0.005", "0.255", "100", "-0.5", ""] {
+      tab = form_on(oak, "Add", miles)
+      tab.click("Save")
+      expect tab.count(css("dialog .field-error")) == 1
+      expect preview(tab) == "3 farms and 1 corner will move." and miles_on(oak) == oak_as_entered
+      tab.close()
+    }
+  })
+}
+
+test "the form doesn't guess which way, and follows the last choice" {
+  play(() => {
+    (oak, _) = oak_and_mill(signed_in("manager"))
+    tab = oak.manager.open_tab(oak.address())
+    open_form(tab)
+    tab.type("Miles", "0.5")
+    tab.click("Save")
+    expect tab.count(css("dialog .field-error")) == 1 and miles_on(oak) == oak_as_entered
+    tab.click("Add")
+    tab.click("Subtract")
+    expect not tab.is_checked("Add") and preview(tab).contains("from 1.00 to 0.50")
+  })
+}
+
+test "the form says who would be out of range, and takes a smaller shift" {
+  play(() => {
+    (oak, _) = oak_and_mill(signed_in("manager"))
+    tab = form_on(oak, "Subtract", "1")
+    tab.click("Save")
+    expect tab.is_visible(
+      "Nothing was shifted, because Ott would be at mile 0.00. Distances run from 0.01 to 100 miles."
+    )
+    tab.type("Miles", "0.25")
+    tab.click("Save")
+    expect miles_on(oak) == shifted_once
+  })
+}
+
+test "only a manager is offered a shift, and only of a road with a farm or a corner" {
+  play(() => {
+    ash = road_with(signed_in("manager"), 1, [])
+    tab = ash.manager.open_tab(ash.address())
+    tab.click("More for this road")
+    expect tab.is_visible("Remove road") and not tab.is_visible("Shift distances")
+    pond = pond_spur(ash, 1)
+    expect becomes_true(15s, () => tab.is_visible("Shift distances"))
+
+    canvasser = joined("ann").open_tab(pond.address())
+    expect canvasser.is_visible("Pond Spur") and not canvasser.is_visible("More for this road")
+    expect not canvasser.is_visible("Shift distances")
+  })
+}
+
+// The second manager's page either hears of the first's shift in time, or has already sent its own.
+test "the second of two managers is refused, until they've seen the new distances" {
+  play(() => {
+    ((oak, _), has_sent) = (oak_and_mill(signed_in("manager")), each(false, true))
+    first = form_on(oak, "Subtract", "0.25")
+    second = form_on(TestRoad { ..oak, manager: invited("bo", :manager).0 }, "Subtract", "0.25")
+    if has_sent {
+      second.set_network(:late_request(5s))
+      second.click("Save")
+    }
+
+    first.click("Save")
+    wait(30s)
+    expect second.is_visible(shifts.has_changed) == has_sent
+    expect second.is_visible(changed) and second.is_disabled("Save")
+    expect preview(second).contains("from 1.00 to 0.75") and miles_on(oak) == shifted_once
+
+    second.set_network(:ok)
+    second.click("Show the latest")
+    expect not second.is_visible(shifts.has_changed) and second.value("Miles") == ""
+    second.click("Add")
+    second.type("Miles", "0.25")
+    expect preview(second).contains("from 0.75 to 1.00")
+    second.click("Save")
+    expect miles_on(oak) == oak_as_entered
+  })
+}
+
+test "an answer that's recorded while the form is open doesn't stop it" {
+  play(() => {
+    (oak, mill) = oak_and_mill(signed_in("manager"))
+    tab = form_on(oak, "Subtract", "0.25")
+    joined("ann").send(Server.visits.record(Seen.of(oak.history("Pratt").standing), :signed))
+    expect becomes_true(15s, () => tab.texts(css(".stats dd"))[0] == "2.00 mi")
+    tab.click("Save")
+    expect (oak.shown().outlook.reach, mill.shown().outlook.reach) == (1.75, 1)
+  })
+}
+
+test "a shift whose reply is lost is made once" {
+  play(() => {
+    (oak, _) = oak_and_mill(signed_in("manager"))
+    tab = form_on(oak, "Subtract", "0.25")
+    tab.set_network(:lost_reply(1))
+    tab.click("Save")
+    expect becomes_true(1m, () => tab.is_visible("The distances were shifted."))
+    expect tab.count(css("dialog")) == 0 and miles_on(oak) == shifted_once
+  })
+}
