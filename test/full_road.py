@@ -137,6 +137,32 @@ def check_long_chain():
     print(f"Reading 500 roads in a row took {time.monotonic() - started:.2f} seconds.")
 
 
+def check_shift():
+    road_id = call("roads/add", details={"name": "Shifted Road", "rate": 1})
+
+    # Each farm has the same name and lands where the next one was, and each has a corner beside it.
+    places = [n / 100 for n in range(1, 501)]
+    call("farms/add_many", road_id=road_id, list=[{"name": "x" * 100, "miles": at} for at in places])
+    for at in places:
+        corner = {"feeder_id": road_id, "miles": at}
+        call("roads/add", details={"name": f"Spur {at}", "rate": 1, "corner": corner})
+
+    def positions():
+        road = call("roads/one", id=road_id)
+        return {
+            "farms": {stop["id"]: stop["miles"] for stop in road["outlook"]["stops"]},
+            "corners": {side["road_id"]: side["miles"] for side in road["turnoffs"]},
+        }
+
+    seen = positions()
+    started = time.monotonic()
+    call("shifts/apply", road_id=road_id, seen=seen, by={"direction": "add", "miles": 0.01})
+    print(f"Shifting 500 farms and 500 corners took {time.monotonic() - started:.2f} seconds.")
+    for kind, moved in positions().items():
+        assert len(moved) == 500
+        assert moved == {key: round(at + 0.01, 2) for key, at in seen[kind].items()}
+
+
 def html_of(address, cookie):
     request = urllib.request.Request(URL + address, headers={"accept": "text/html", "cookie": cookie})
     visitor = urllib.request.build_opener(urllib.request.ProxyHandler({}))
@@ -208,6 +234,7 @@ with tempfile.TemporaryDirectory() as folder:
         call("account/sign_in", **MANAGER)
         check_side_roads()
         check_long_chain()
+        check_shift()
     except BaseException:
         with open(log_path) as log:
             print("The server's log ends:", *log.readlines()[-20:])
