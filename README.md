@@ -11,6 +11,11 @@ There are two limits:
 
 So enter a road that merely turns as one road, with its distances measured round the bend.
 
+## Shifting a road's distances
+If a whole road was measured from the wrong spot, choose "Shift distances" in its menu. That adds or subtracts the same miles for all of its farms, and for the corners on it. The road's own corner stays, and so do the farms on its side roads.
+
+Approvals don't move. The road's own keep their miles, and it warns if its signups no longer reach that far. A road with an approved side road can't be shifted until that side road's approvals are withdrawn, since an approved road keeps its corner.
+
 ## Starting it
 It's written in Stet, and its tests and `stet run --watch` need Node 22.15 or later. The tests that measure the drawing need Chromium too.
 
@@ -25,7 +30,7 @@ To check it, run `stet prove --thorough` and `stet test --thorough --scripts`. A
 ## Reading it
 NOTES.md has the rules.
 
-- share/ has the arithmetic: reach.stet and outlook.stet for one road, network.stet for roads that corners join, and then stretch.stet and withdrawals.stet. The lemmas behind the claims are in share/proofs/ and src/proofs/.
+- share/ has the arithmetic: reach.stet and outlook.stet for one road, network.stet for roads that corners join, and then stretch.stet, withdrawals.stet and shift.stet. The lemmas behind the claims are in share/proofs/ and src/proofs/.
 - src/ is the server. book.stet has the saved rows, state.stet lists the rules that every change has to pass, and access.stet says who may do what.
 - site/ is the page, which starts in site/src/app.stet.
 
@@ -51,6 +56,8 @@ NOTES.md has the rules.
 - Approving is accepted exactly when the caller is a manager, the stretch that they saw is the current one, and they saw each withdrawn approval of that road that shares some length with it. It saves that stretch, and touches no other approval.
 - A road's withdrawals are all of its own and no others, each with its saved miles, time and reason, and its manager's present name. Those picked out for a stretch are just the ones that share some length with it, latest first.
 - Withdrawing is accepted exactly when the caller is a manager and it's the road's farthest approved stretch, unless an approved side road has its corner past that stretch's start.
+- A shift is accepted exactly when the caller is a manager, the road has just the farms and corners that they saw, at the same miles, and has at least one, all would stay within 0.01 to 100 miles, and none of its side roads is approved. What they saw is then out of date, so the same shift sent next is refused.
+- A shift moves every farm and corner on the road by just the amount asked for, and changes nothing else in the book: no name, address, phone, answer, visit or approval, and no other distance. One that's refused changes nothing.
 - A visit is accepted exactly when the household's answer is still the very one that the canvasser saw. It's saved with its note. The household then has the answer that it gave, or its old one if nobody was home, and no other's changes.
 
 **Proved** for every change that the server can make, including by calls that are added later:
@@ -73,8 +80,8 @@ NOTES.md has the rules.
 - Invitations, roles and disabling an account, and that earlier visits and approvals show a changed name.
 - Reading a pasted list of farms, catching its slipped commas, and telling whether two names are the same.
 - That on a waiting road, a household is 1 signup short exactly when it's a neighbor of a starred farm, and that stars are in order of their miles. share/network.tests compares those, and the rest of what corners do, with a slow model that tries every choice of yeses.
-- Which roads a refusal names, and a feeder's list of its corners.
-- Putting each road's outlook into the list of roads, and each farm's into the tables of households and doors, and everything on the page, including that it sends the stretch, the withdrawals or the answer that it showed.
+- Which roads or farm a refusal names, and a feeder's list of its corners.
+- Putting each road's outlook into the list of roads, and each farm's into the tables of households and doors, and everything on the page, including that it sends the stretch, the withdrawals, the distances or the answer that it showed.
 - Races, lost replies, crashes, roads of 500 farms, and 500 roads in a row.
 
 ## Stet's parts
