@@ -35,53 +35,58 @@ NOTES.md has the rules.
 - site/ is the page, which starts in site/src/app.stet.
 
 ## What's proved, and what's tested
+A *starred* farm is one that the app highlights. An approval *stands* until it's withdrawn.
+
 **Proved** of a road that isn't waiting, for any farms and rate:
 - The reach is the farthest signed farm where the signups up to it meet the rate over the whole distance. It's never more cable than all the road's signups could justify.
-- A farm is starred exactly when it's undecided, and its one yes would carry the line past both the reach and what's approved. It's given the mile that the reach would move to, and its neighbors on that road are just the signed farms that the line would newly get to.
+- A farm is starred exactly when it's undecided, and its one yes would carry the line past both the reach and what's approved. Its star gives the mile that the reach would move to. Its neighbors on that road are just the signed farms that the line would newly get to.
 - A signed household is "Approved to build" exactly when it's within what's approved, and "Within reach" exactly when it's beyond that but within the reach.
 - A farm that hasn't signed is told how far its yes would carry the line if it's starred, and otherwise whether the line would pass it. One that said no is never starred.
 - When a household is N signups short, yeses from the road's nearest N undecided farms would bring the line to it, and no smaller choice of undecided farms would. A signed household beyond the reach and what's approved gets "Too few undecided farms" exactly when no choice of them would.
 - A household is 1 signup short exactly when it's a neighbor of a starred farm.
 - When the signups fall short of what's approved, the warning names a farm exactly when it's undecided, and its yes alone would end the warning. It names them nearest first.
-- The next stretch runs from the end of what's approved to the reach. It has the road's rate and corner, and its signups are exactly the signed farms up to its end. So if two stretches are equal, so are their rates and corners, and those farms' names, distances and answers.
+- The next stretch runs from the end of what's approved to the reach. It has the road's rate and corner, and its signups are exactly the signed farms up to its end. A change to the rate, the corner, or one of those farms' names, distances or answers makes it a different stretch.
 
 **Proved** of roads that corners join, however many and however deep:
 - A side road waits exactly when its feeder's reach and what's approved there both fall short of the corner. It then has no reach and no stars, and is told how far its own signups would carry it. Otherwise it has the reach and stars that it would have from the existing line.
-- A star's miles are just what the line would grow by over all those roads. The roads that it opens are just those whose wait would end, once each, with the signed households that the line would newly get to. This takes it that each approved side road has approved cable to its corner, which is proved below.
-- On a waiting road, "N signups short" is the road's own count to the household, plus that of each road on the way to the next corner, back to the first that isn't waiting. If one of them has no count, it's "Too few undecided farms". Each count is the fewest yeses on that road that would do, even to a bare corner.
+- A star's miles are just what the line would grow by over all those roads. The roads that it opens are just those whose wait would end, once each, with the signed households that the line would newly get to. This relies on each approved side road having approved cable to its corner, which is proved below.
+- On a waiting road, "N signups short" is a sum: the fewest yeses on that road that would get the line to the household, plus the fewest on each feeder that would get it to the corner. If one of those roads hasn't enough undecided farms, it's "Too few undecided farms".
 
 **Proved** of the server's calls, for any saved book:
-- A road's outlook is worked out from the saved roads that corners join it to, with none left out or counted twice. Each has its saved rate and corner, all of its own farms and no others, and its farthest approval that stands.
-- A side road has a next stretch only once its feeder is approved to the corner or past it, and then has one whenever its signups reach past what's approved.
+- A road's figures are worked out from the saved book. Each road that corners join it to counts once, with its own rate, corner and farms, and its farthest approval that stands.
+- A side road has a stretch to approve only once its feeder is approved to the corner or past it. It then has one whenever its signups reach past what's approved, though noticing that the feeder is approved far enough is only tested.
 - Approving is accepted exactly when the caller is a manager, the stretch that they saw is the current one, and they saw each withdrawn approval of that road that shares some length with it. It saves that stretch, and touches no other approval.
-- A road's withdrawals are all of its own and no others, each with its saved miles, time and reason, and its manager's present name. Those picked out for a stretch are just the ones that share some length with it, latest first.
+- The withdrawals listed for a stretch are just those of its road that share some length with it, latest first. Each has its saved miles, time and reason, and its manager's present name.
 - Withdrawing is accepted exactly when the caller is a manager and it's the road's farthest approved stretch, unless an approved side road has its corner past that stretch's start.
-- A shift is accepted exactly when the caller is a manager, the road has just the farms and corners that they saw, at the same miles, and has at least one, all would stay within 0.01 to 100 miles, and none of its side roads is approved. What they saw is then out of date, so the same shift sent next is refused.
+- A shift is refused unless the caller is a manager, the road's farms and corners are just where they saw them, all would stay within 0.01 to 100 miles, and none of its side roads is approved. Otherwise it's accepted if the road has anything to move. Telling whether it has is only tested.
+- The same shift can't be made twice in a row from what one form showed.
 - A shift moves every farm and corner on the road by just the amount asked for, and changes nothing else in the book: no name, address, phone, answer, visit or approval, and no other distance. One that's refused changes nothing.
-- A visit is accepted exactly when the household's answer is still the very one that the canvasser saw. It's saved with its note. The household then has the answer that it gave, or its old one if nobody was home, and no other's changes.
+- A visit is accepted exactly when the household's answer is still the very one that the canvasser saw. It's saved with its note, and changes no other household's answer. A yes is saved as a yes and a no as a no, "Thinking it over" leaves the household undecided, and "Nobody home" leaves its answer as it was.
 
 **Proved** for every change that the server can make, including by calls that are added later:
 - Only a manager changes roads, corners, rates or a farm's details, or approves or withdraws a stretch.
 - Only a manager changes or removes a person's name.
-- An answer changes only by a new visit that gave it, and keeps its `answer_id` until it changes. A visit says who recorded it and when, and stays as it is for as long as its farm does.
-- An approval is for just the stretch that the book justifies at that moment.
-- If a road's approved stretches run end to end from mile 0, with no gap and no mile approved twice, they still do afterward. That's so of a new book. A road isn't removed while an approval of it stands.
-- If every approved road is joined to the existing line by approved cable, from corner to corner, it still is afterward. This takes it that each road's stretches run end to end. Both are so of a new book. A road keeps its corner while an approval of it stands.
+- An answer changes only by a new visit that gave it, and hearing the same answer again doesn't count as a change. A visit says who recorded it and when, and stays as it is for as long as its farm does.
+- An approval is for just the stretch that the book justifies when it's made. A later shift or edit can move households into or out of its miles.
+- A road's approved stretches run end to end from mile 0, with no gap and no mile approved twice. Every approved road is joined to the existing line by approved cable. Both are true of a new book, and no change breaks them.
+- A road isn't removed, and keeps its corner, while an approval of it stands.
 - An approval or a withdrawal names the manager who made it, and has the time that it was made. An approval is never removed or rewritten, except to mark it as withdrawn, once.
 
 **Where the proofs stop.** They trust Stet's store, its clock, and its sign-in to say who is calling and in which role. They say nothing of a call that panics, which saves nothing. A call that's accepted still has to pass the checks on saving, and reach the disk. What someone "saw" is whatever their page sends, and a new call that records answers or approves would need its own claim about that.
 
 **Checked by the compiler:** only src/account.stet and src/reset.stet can have calls that are open to strangers, and src/main.stet serves them the page. Phone numbers, addresses and notes are opened only by the rules and by one function, which needs a signed-in user. No change may skip the proofs.
 
-**Checked on every save,** but not proved: no farm is entered twice or outlasts its road, a farm's contact and visits go with it, no road takes another's name, every corner is on a road that's in the book, no road feeds itself, and only a manager enters a name for someone else. Approvals that an earlier release saved are checked to run end to end, and to have cable to their corners, when this one first starts.
+**Checked on every save,** but not proved: no farm is entered twice with the same name at the same mile, no farm outlasts its road, a farm's contact and visits go with it, no road takes another's name, every corner is on a road that's in the book, no road feeds itself, and only a manager enters a name for someone else. Approvals that an earlier release saved are checked to run end to end, and to have cable to their corners, when this one first starts.
 
 **Only tested:**
 - That strangers and people who have left see nothing. Stet's sign-in has to turn them away, and the four calls that are open to them have to give nothing away. The tests try every call, a screen that's left open, and the page's HTML.
 - Invitations, roles and disabling an account, and that earlier visits and approvals show a changed name.
-- Reading a pasted list of farms, catching its slipped commas, and telling whether two names are the same.
+- That adding, editing or removing a road or a farm does what was asked, and that an edit or a removal from an out-of-date screen is refused.
+- Reading a pasted list of farms, catching its slipped commas, and telling whether two names are the same. A household that goes in under two spellings, such as "Van Wyk" and "VanWyk", counts twice in every figure.
 - That on a waiting road, a household is 1 signup short exactly when it's a neighbor of a starred farm, and that stars are in order of their miles. share/network.tests compares those, and the rest of what corners do, with a slow model that tries every choice of yeses.
 - Which roads or farm a refusal names, and a feeder's list of its corners.
-- Putting each road's outlook into the list of roads, and each farm's into the tables of households and doors, and everything on the page, including that it sends the stretch, the withdrawals, the distances or the answer that it showed.
+- Copying the proved figures into the list of roads, and into the tables of households and doors.
+- Everything on the page, including that it sends back the stretch, the withdrawals, the distances or the answer that it showed.
 - Races, lost replies, crashes, roads of 500 farms, and 500 roads in a row.
 
 ## Stet's parts
