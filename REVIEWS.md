@@ -27,3 +27,31 @@ README.md or NOTES.md names each of these gaps. Each was tried, and could hurt s
 - **Three slips, planted in a scratch copy,** left all 125 claims proved: refusing to shift a road that has farms but no corners, offering nothing on a side road whose feeder is approved exactly to the corner, and saving "Thinking it over" as "Not asked yet". The committed program gets all three right.
 
 Real mail, a proxy, backups and browsers other than Chromium weren't tried.
+
+## 2027-01-08, a second look at the same code
+This went where the review above didn't: a canvasser's phone with a poor signal, accounts, mail, the tables, and the record of approvals. One small bug was found. The bug in names is still open, and it also lets in `O'Neil` with `O´Neil`, and a hyphen with a minus sign (U+2212).
+
+### Bug: a refusal of one household's answer is shown as if it were about the next household
+- **Input.** In the ticket's book, a canvasser opens Pratt on a phone and loses the signal. They choose "Yes, signed up", press "Save answer", and close the sheet while it's waiting. The manager records "Thinking it over" for Pratt. Ten seconds after the press the signal comes back, and the canvasser opens Quinn.
+- **The right answer** is to refuse Pratt's yes, and to say that it was Pratt's, as the notice of a saved visit does. The canvasser has to know which answer to enter again.
+- **What it did.** Quinn's sheet said "Someone else has just recorded an answer for this household. Check it, and save yours again if it's newer.", just below "Nobody has called on this household yet." Pratt's yes wasn't saved, and nothing named Pratt. Doing as it says would sign up Quinn.
+- **With no second person,** and no signal for 40 seconds, Pratt's yes isn't saved either. Quinn's sheet then says only "The server can't be reached. Please try again.", though the signal is back.
+
+### For the owner to decide
+Each was tried, and could hurt someone. NOTES.md allows the first two, and doesn't settle the rest.
+1. **A side road is approved with no word that its feeder has fallen short.** In the ticket's book, Pratt signs, Oak Road is approved to mile 2.00, and Pratt backs out. Neither Mill Lane's page nor its review warns of that. Once Mill Lane is approved, Oak Road's approval can't be withdrawn until Mill Lane's is. Should the review say so?
+2. **Entering a road again hides its withdrawals from the review.** Ash Road's approval is withdrawn for "No easement". The road is removed, and entered again with the same name, farm and yes. Its review offers the same mile, with no word of the easement.
+3. **A renamed road's approvals can't be found by its new name.** Mill Lane is approved, and renamed 240th Street. Withdrawing Oak Road's approval is refused with "This stretch feeds what's approved on 240th Street. Withdraw that first." But Approvals lists only "Mill Lane", and a search for "240th" finds nothing. Neither the road's page nor the approval's links to the other.
+4. **A side road's approval doesn't say where its mile 0 is.** The review names the corner, but the approval's page, which is the one to print for the crew, says only "Mill Lane" and "Mile 0.00 to 1.00".
+5. **A disabled manager's invitations still work.** Cy invites a second address as a manager, and is then disabled. The link still sets a password, and that account is a manager. People lists the invitation, but not who sent it. Should disabling someone end their invitations, or point them out?
+6. **A manager isn't told that an invitation was never delivered.** The relay refused one address with 550, and another for not being ASCII. Both invitations succeeded, and only the server's log said that the mail was given up on.
+
+### What was tried
+All of it was on the built server, with the page in Chromium.
+- **A poor signal:** a visit saved offline, followed by closing the sheet, the next door, a reload or a closed tab. A visit was never saved twice or on the wrong farm, and none was lost without some notice.
+- **Forms:** Cancel, Escape, and Back to another road with a form or a removal open. A road or a farm edited during a shift, a chosen feeder removed meanwhile, and 14 odd lists with quotes, ditto marks and line breaks.
+- **Accounts:** links that were replaced or belonged to someone disabled, a changed password, ADMIN_EMAIL set to each kind of existing account, a session that ends with a sheet open, Back after signing out, and an unsent note on a shared browser.
+- **Screens:** sorting, searching and filtering tables, markup in names, a far time zone, long names on a phone and in print, and nine tabs following one road. With 40 roads, 4,000 farms and 16,000 visits, the roads, the doors and one road each opened within three seconds at a quarter of the processor's speed.
+- **Running it:** mail through a local SMTP relay, including one that was down across a kill, and a proxy's headers with a wrong host or origin. With a data file that was cut short, emptied or altered, or a missing folder under DATA_THERE, the server refused to start.
+
+Backups weren't tried, since this copy of Stet lacks the tool that `stet deploy docker` needs. Nor were a relay with TLS or a login, a real proxy, a clock that's set back, or other browsers.
