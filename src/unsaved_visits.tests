@@ -1,9 +1,13 @@
 // What a canvasser is told of a visit that wasn't saved.
+import calls { Seen }
 import test_tabs { BrowserTab, css, wait }
-import server/scenarios
-import ./account { joined, signed_in }
+import server/scenarios { kill, start }
+import ../share/answers { Outcome }
+import ./account { joined, sign_in_by_form, signed_in }
 import ./fixtures { TestRoad, oak_and_mill }
+import ./farms
 import ./main { play }
+import ./people { invited }
 
 with scenarios, test_tabs
 
@@ -75,5 +79,97 @@ test "two answers that went unsaved are both named" {
     expect tab.is_visible(
       "“No, thank you” may not have been saved for Quinn, since the server couldn't be reached. (Oak Road, mile 3.00)"
     )
+  })
+}
+
+// ## Every mishap, however the sheet is left
+
+type Mishap =
+  | short_outage  // The visit is saved after all.
+  | long_outage
+  | lost_requests
+  | lost_replies
+  | server_down
+  | overtaken
+  | farm_removed
+  | session_ended
+
+// Back leads to Doors, which can't be drawn until the visit is answered.
+type Exit = close | back | reopen
+
+// What's on the screen that says that something wasn't saved, or may not have been.
+fn notices(tab: BrowserTab) -> List<Text> { tab.texts(css(".toast[data-kind=error]")) }
+
+fn expect_told(tab: BrowserTab, words: Str?) {
+  expect notices(tab).size == if words is none { 0 } else { 1 }
+  if words is some(start) { expect notices(tab)[0].starts_with(start) }
+
+  // Neither the server's words nor Stet's name a household, so they'd pass for the open sheet's.
+  for nameless in ["for this household", "The server can't be reached.", "may or may not"] {
+    expect not tab.screen().contains(nameless)
+  }
+}
+
+test "a visit is either saved, or named on every screen until that's dismissed" {
+  set_time_limit(2m)
+  play(() => {
+    (mishap, exit) = (each(Mishap.all), each(Exit.all))
+    outcome = Outcome.all[(Int(mishap) + Int(exit)) % Outcome.all.size]
+    ((oak, _), (ann, ann_id)) = (oak_and_mill(signed_in("manager")), invited("ann"))
+    tab = ann.open_tab(if exit == :back { "/doors" } else { oak.address() })
+    open_door(tab, "Pratt")
+    tab.click(outcome.label)
+    match mishap {
+      :lost_requests => tab.set_network(:lost_request(1000))
+      :lost_replies => tab.set_network(:lost_reply(1000))
+      :server_down => kill()
+      else => tab.set_network(:offline)
+    }
+
+    tab.click("Save answer")
+    if exit == :back { tab.back() } else { tab.click("Close") }
+    if exit == :reopen { tab.forward() }
+    match mishap {
+      :short_outage => wait(10s)
+      :overtaken => oak.record("Pratt", :thinking)
+      :farm_removed => oak.manager.send(Server.farms.remove(Seen.of(oak.farm("Pratt"))))
+      :session_ended => for is_disabled in [true, false] {
+        oak.manager.send(Server.people.set_disabled(ann_id, is_disabled))
+      }
+      else => wait(45s)
+    }
+
+    if mishap == :server_down { start([]) }
+    tab.set_network(:ok)
+    wait(20s)
+    if mishap == :session_ended {
+      expect not tab.screen().contains("Pratt")
+      sign_in_by_form(tab, "ann", "a-password")
+    }
+
+    told: Text? = match mishap {
+      :short_outage => none
+      :overtaken | :farm_removed | :session_ended => "“{outcome.label}” wasn't saved for Pratt"
+      else => "“{outcome.label}” may not have been saved for Pratt"
+    }
+
+    if mishap != :farm_removed {
+      saved = oak.history("Pratt").visits.count(visit => visit.canvasser == "ann")
+      expect saved == if mishap is :short_outage | :lost_replies { 1 } else { 0 }
+    }
+
+    if tab.count(css("dialog")) > 0 { tab.click("Close") }
+    tab.click("Doors")
+    expect_told(tab, told)
+    open_door(tab, "Quinn")
+    expect_told(tab, told)
+    tab.click("No, thank you")
+    tab.click("Save answer")
+    wait(1m)
+    expect oak.history("Quinn").visits.size == 1
+    expect_told(tab, told)
+    if told is not none { tab.click("OK") }
+    tab.reload()
+    expect_told(tab, none)
   })
 }
