@@ -43,6 +43,7 @@ Answers:
 - A visit is never rewritten. It goes only when its farm is removed.
 - Hearing the same answer again isn't a change: a farm's `answer_id` stays until its answer changes.
 - Nobody overwrites an answer that they haven't seen.
+- While the app stays open, a visit that isn't saved is never passed over in silence, or reported as another household's.
 
 Approvals:
 - Every approved stretch is joined to the existing line by approved cable, with no gap. So a side road is approved only once its feeder is approved to the corner or past it, and no withdrawal may undo that.
@@ -59,6 +60,9 @@ Approvals:
 ## Other rules that a user would notice
 - "Undecided" means not asked yet, or thinking it over. A farm that said no isn't highlighted, but its answer can be changed.
 - "Nobody home" is kept as a visit, and leaves the answer as it was.
+- If a visit is refused or gets no reply after its sheet was closed, a notice gives the answer chosen, the household with its road and mile, and why. With no reply for 35 seconds, it says that the visit may not have been saved, and it's taken back if that very save then turns out to have worked.
+- That notice shows on every screen until it's dismissed, even after a reload of the tab. It's hidden while the session has ended, and signing out erases it.
+- A sheet that's still open shows its own error. If that was for no reply, closing the sheet without saving again leaves the notice too.
 - Distances and corners run from 0.01 to 100 miles, and rates from 0.01 to 100 signups a mile, all in hundredths.
 - No two roads have the same name. A road holds up to 500 farms.
 - Two names are the same if they differ only in capitals, spacing, invisible characters, or the kind of quotation mark or dash. Such a pair that an earlier release saved stays, and both count, until a manager removes or renames one. A shift moves such a pair of farms together.

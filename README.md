@@ -86,7 +86,7 @@ A *starred* farm is one that the app highlights. An approval *stands* until it's
 - That on a waiting road, a household is 1 signup short exactly when it's a neighbor of a starred farm, and that stars are in order of their miles. share/network.tests compares those, and the rest of what corners do, with a slow model that tries every choice of yeses.
 - Which roads or farm a refusal names, and a feeder's list of its corners.
 - Copying the proved figures into the list of roads, and into the tables of households and doors.
-- Everything on the page, including that it sends back the stretch, the withdrawals, the distances or the answer that it showed.
+- Everything on the page, including that it sends back the stretch, the withdrawals, the distances or the answer that it showed, and that it names each visit that wasn't saved.
 - Races, lost replies, crashes, roads of 500 farms, and 500 roads in a row.
 
 ## Stet's parts

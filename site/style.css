@@ -85,3 +85,7 @@ dialog.farm-sheet { width: min(28rem, 100vw); max-width: 100vw }
 
 /* A refusal that takes the place of a household's sheet would otherwise be lost below the road. */
 main:has(~ .error-page) { display: none }
+
+/* Stet's own notices are at the foot of the window too, where they'd hide an unsaved visit's. */
+:root:has(.toast[data-kind=error]) { --foot: taken }
+@container style(--foot: taken) { #notices { top: 4rem; bottom: auto } }

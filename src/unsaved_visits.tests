@@ -1,6 +1,6 @@
 // What a canvasser is told of a visit that wasn't saved.
 import calls { Seen }
-import test_tabs { BrowserTab, css, wait }
+import test_tabs { BrowserTab, becomes_true, css, wait }
 import server/scenarios { kill, start }
 import ../share/answers { Outcome }
 import ./account { joined, sign_in_by_form, signed_in }
@@ -17,11 +17,15 @@ const pratt_unanswered = "“Yes, signed up” may not have been saved for Pratt
 
 fn open_door(tab: BrowserTab, name: Str) { tab.click(css("tbody a", text: name)) }
 
-fn save_with_no_signal(tab: BrowserTab, name: Str, answer: Str) {
+fn press_with_no_signal(tab: BrowserTab, name: Str, answer: Str) {
   open_door(tab, name)
   tab.click(answer)
   tab.set_network(:offline)
   tab.click("Save answer")
+}
+
+fn save_with_no_signal(tab: BrowserTab, name: Str, answer: Str) {
+  press_with_no_signal(tab, name, answer)
   tab.click("Close")
 }
 
@@ -171,5 +175,95 @@ test "a visit is either saved, or named on every screen until that's dismissed" 
     if told is not none { tab.click("OK") }
     tab.reload()
     expect_told(tab, none)
+  })
+}
+
+// ## The notice itself
+
+test "a visit is named while an outage lasts, until it turns out to have been saved" {
+  play(() => {
+    (oak, tab) = canvassing_oak()
+    open_door(tab, "Pratt")
+    tab.click("Yes, signed up")
+    tab.set_network(:lost_reply(1000), only: "/_calls/")
+    tab.click("Save answer")
+    tab.click("Close")
+    wait(20s)
+    expect notices(tab).is_empty()
+    wait(20s)
+    expect tab.is_visible(pratt_unanswered)
+    tab.set_network(:ok)
+    expect becomes_true(1m, () => tab.is_visible("Saved the visit to Pratt."))
+    expect notices(tab).is_empty() and oak.history("Pratt").visits.size == 1
+  })
+}
+
+test "a refusal on a sheet that's still open is shown there, and goes with it" {
+  play(() => {
+    (oak, tab) = canvassing_oak()
+    press_with_no_signal(tab, "Pratt", "Yes, signed up")
+    oak.record("Pratt", :thinking)
+    tab.set_network(:ok)
+    expect becomes_true(15s, () => tab.has_text(css("dialog form"), "Someone else has just"))
+    tab.click("Close")
+    open_door(tab, "Quinn")
+    wait(1m)
+    expect_told(tab, none)
+  })
+}
+
+test "a sheet that got no reply leaves a notice, unless it's saved before it's closed" {
+  play(() => {
+    ((_, tab), tries_again) = (canvassing_oak(), each(false, true))
+    press_with_no_signal(tab, "Pratt", "Yes, signed up")
+    wait(40s)
+    expect tab.has_text(css("dialog form"), "can't be reached") and notices(tab).is_empty()
+    tab.set_network(:ok)
+    tab.click(if tries_again { "Save answer" } else { "Close" })
+    open_door(tab, "Quinn")
+    wait(1m)
+    expect_told(tab, if tries_again { none } else { pratt_unanswered })
+  })
+}
+
+test "a visit is named if its farm's removal takes the open sheet away" {
+  play(() => {
+    (oak, tab) = canvassing_oak()
+    press_with_no_signal(tab, "Pratt", "Yes, signed up")
+    oak.manager.send(Server.farms.remove(Seen.of(oak.farm("Pratt"))))
+    tab.set_network(:ok)
+    wait(15s)
+    expect_told(tab, "“Yes, signed up” wasn't saved for Pratt. That farm isn't in the book.")
+  })
+}
+
+test "a notice outlasts a reload, even to an address that has no screen, until its × is pressed" {
+  play(() => {
+    (_, tab) = canvassing_oak()
+    save_with_no_signal(tab, "Pratt", "Yes, signed up")
+    wait(40s)
+    tab.set_network(:ok)
+    tab.visit("/nowhere")
+    expect_told(tab, pratt_unanswered)
+    tab.click(css(".toast button", text: "×"))
+    tab.reload()
+    expect_told(tab, none)
+  })
+}
+
+test "on a phone, Stet's quote of the lost note doesn't cover the notice" {
+  play(() => {
+    (_, tab) = canvassing_oak()
+    open_door(tab, "Pratt")
+    tab.resize(390, 800)
+    tab.click("Yes, signed up")
+    tab.type("Note", "Mind the dog")
+    tab.set_network(:offline)
+    tab.click("Save answer")
+    tab.click("Close")
+    wait(40s)
+    expect tab.has_text(css("#notices"), "Mind the dog")
+    quote = tab.bounding_box(css("#notices"))
+    expect quote.y + quote.height < tab.bounding_box(css(".toast")).y
   })
 }

@@ -5,8 +5,10 @@ import server/private_rows { Private }
 import ../share/answers { Answer, Outcome }
 import ./access
 import ./account
-import ./book { Farm, FarmKey, Note, Visit }
+import ./book { Farm, FarmKey, Visit }
 import ./state { State }
+
+pub type Note = book.Note
 
 // A household's answer, as a canvasser saw it before recording another.
 pub data Standing { road_id: Text, key farm_id: Text, answer: Answer, answer_id: Text }

@@ -9,6 +9,7 @@ import ../../src/visits
 import ./answer_badge { AnswerBadge }
 import ./farm_forms { FarmTools }
 import ./road_screen { RoadLayout }
+import ./visit_saving { Door }
 import ./visit_views { VisitForm, VisitList }
 import ./wording
 
@@ -17,6 +18,11 @@ view FarmScreen(id: Text, farm_id: Text) at "/roads/{id}/farms/{farm_id}" in Roa
   live farm = await Server.farms.one(id, farm_id)
   live history = await Server.visits.history(id, farm_id)
   live is_manager = await Server.account.is_manager()
+  live door = Door {
+    name: @farm.details.name,
+    miles: @farm.details.miles,
+    road: @road.details.name,
+  }
 
   fn close() { router.return_to("/roads/{id}") }
 
@@ -35,7 +41,7 @@ view FarmScreen(id: Text, farm_id: Text) at "/roads/{id}/farms/{farm_id}" in Roa
       if @road.outlook.opening_for(farm_id) is some(opening) {
         <p class="alert warning">{wording.opening(@road, opening)}</p>
       }
-      <VisitForm standing={@history.standing} name={@farm.details.name} on.saved={close()}/>
+      <VisitForm standing={@history.standing} door={@door}/>
       <VisitList past={@history.visits}/>
     </div>
   </dialog.Sheet>

@@ -6,6 +6,7 @@ import widgets/dialog
 import widgets/toasts
 import ../../src/account
 import ./sign_in { SignInAgain }
+import ./visit_saving { UnsavedVisits }
 
 pub const app_name = "Fiber Down the Gravel Road"
 
@@ -16,6 +17,12 @@ pub view Layout(children: view()) {
 
   // An invisible screen keeps its typing and its scroll position.
   <div class.signed-out={Server.session_ended}>children()</div>
+
+  // A notice may name a household, so it waits while nobody is signed in.
+  if not Server.session_ended {
+    <toasts.ToastList/>
+    <UnsavedVisits/>
+  }
 
   // The last title wins, and the screen's may be private.
   if Server.session_ended { <title>"Sign in again"</title> }
@@ -61,7 +68,6 @@ pub view Shell(children: view()) in Layout {
     children()
   </div>
   <dialog.ConfirmDialog/>
-  <toasts.ToastList/>
 }
 
 view Sections(is_manager: Bool) {

@@ -1,22 +1,16 @@
 // Recording what a household said, and reading what it has said before.
 import calls
 import locale
-import widgets/toasts
 import ../../share/answers { Outcome }
 import ../../src/visits { ShownVisit, Standing }
+import ./visit_saving { Door }
 
-pub view VisitForm(standing: Standing, name: Str, on.saved) {
+pub view VisitForm(standing: Standing, door: Door) {
   live decision = calls.deciding_on(standing)
 
-  <form
-    key={standing.farm_id}
-    on.submit={
-      await Server.visits.record(@decision.seen, form)
-      form.reset()
-      toasts.show("Saved the visit to {name}.", kind: :success)
-      on.saved()
-    }
-  >
+  task watch_sheet { await visit_saving.while_sheet_is_drawn() }
+
+  <form key={standing.farm_id} on.submit={visit_saving.save(@decision.seen, door, form)}>
     <fieldset name="outcome" class="outcomes">
       <legend>"What did they say?"</legend>
       for outcome in Outcome.all {
