@@ -85,6 +85,18 @@ pub fn road_with(manager: TestClient, rate: Rate, places: [(Text, Distance)]) ->
   road_named(manager, "Ash Road")
 }
 
+// Ash Road needs 1 signup a mile, and Ott (1), Pratt (2) and Quinn (2.5) have signed. Mile 0 to 2
+// is approved, and the approval of mile 2 to 2.5 has been withdrawn.
+pub fn ash_with_no_easement(manager: TestClient) -> TestRoad {
+  ash = road_with(manager, 1, [("Ott", 1), ("Pratt", 2), ("Quinn", 2.5)])
+  for name in ["Ott", "Pratt"] { ash.record(name, :signed) }
+  ash.approve()
+  ash.record("Quinn", :signed)
+  ash.approve()
+  ash.withdraw("No easement to Quinn")
+  ash
+}
+
 // Those whose names are in `signed` have signed, and the rest haven't been asked.
 fn entered(
   manager: TestClient,

@@ -4,7 +4,7 @@ import test_tabs
 import server/scenarios { kill, start }
 import ../share/shift { Direction }
 import ./account { joined, signed_in }
-import ./fixtures { TestRoad, oak_and_mill, pond_spur, road_with }
+import ./fixtures { TestRoad, ash_with_no_easement, oak_and_mill, pond_spur, road_with }
 import ./main { play }
 import ./people { invited }
 import ./shortfalls { expect_outlooks }
@@ -196,6 +196,16 @@ test "of two managers who make the same correction at once, only one succeeds" {
 }
 
 // ## Approvals
+
+test "a shift takes no household into or out of what's approved" with test_tabs {
+  play(() => {
+    ash = ash_with_no_easement(signed_in("manager"))
+    expect_refusal(ash, ash.shifting(:subtract, 0.5), "must be withdrawn first")
+    expect_refusal(ash, ash.shifting(:add, 0.01), "must be withdrawn first")
+    expect_outlooks(ash, ["Ott", "Pratt"], "Approved to build")
+    expect_outlooks(ash, ["Quinn"], "Within reach")
+  })
+}
 
 test "an approved side road's corner isn't shifted until its approval is withdrawn" {
   play(() => {
