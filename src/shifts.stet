@@ -31,6 +31,9 @@ export mutation apply(user: User, edit db: State, road_id: Text, seen: Seen<Posi
   // No address, phone number, visit or approval changes.
   claim identical(db, State { ..old db, farms: db.farms, roads: db.roads })
 
+  // No household, on any road, moves into or out of what's approved.
+  claim every key: FarmKey { is_approved(db, key) == is_approved(old db, key) }
+
   // The same correction isn't made twice: what was seen before it is out of date afterward.
   claim if succeeds { not are_on(db, road_id, seen.value) }
 
@@ -147,6 +150,13 @@ spec fn stay_in_range(db: State, road_id: Str, by: Shift) -> Bool {
   every id: Text {
     (if db.farms.row((road_id, id)) is some(farm) { 1 <= shifted(farm.miles, by) <= 100 * 100 })
       and (if corner_on(db, road_id, id) is some(miles) { 1 <= shifted(miles, by) <= 100 * 100 })
+  }
+}
+
+// Whether an approval that stands gets to this farm's gate.
+spec fn is_approved(db: State, key: FarmKey) -> Bool {
+  db.farms.row(key) is some(farm) and any id: Text {
+    db.standing(key.0, id) is some(approved) and farm.miles <= approved.to
   }
 }
 
