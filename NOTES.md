@@ -1,8 +1,7 @@
 # Notes
 
 ## Open questions about the spec
-- Should a shift be able to move an approved side road's corner? The ticket moves every corner on the road, but a road's corner may not change while it has an approval that stands. That rule is kept, so the shift is refused, naming those side roads, until their approvals are withdrawn.
-- Should a road's own approvals move with a shift? An approval is never rewritten, so they keep their miles, as they do when one farm is moved. A household or a corner can therefore move into or out of what's approved.
+None.
 
 ## Rules that must always hold
 Who may do what:
@@ -30,6 +29,7 @@ Side roads:
 
 Shifting a road's distances:
 - A shift moves all of a road's farms and corners by exactly the same amount, or moves none. The road's own corner, and the farms on its side roads, stay where they are.
+- No shift moves a household into or out of what's approved. So a road isn't shifted while it has an approval that stands.
 - A shift changes no household's name, address, phone, answer or visits.
 - It's refused unless the road has just the farms and corners that the form showed, at the same miles. So two managers don't make the same correction twice.
 
@@ -89,6 +89,6 @@ Approvals:
 - Stars are ranked by their miles over all roads. A star that would end a wait names the roads that it opens, and then gives each of its neighbors with their road.
 - A feeder's drawing, and its list on a phone, mark each corner with the side road's name, a link, and whether it's waiting, even if the feeder has no farms. A side road's page, drawing and card name its feeder.
 - "Shift distances" adds or subtracts 0.01 to 99.99 miles, in hundredths. A road with no farms and no corners doesn't offer it.
-- Its form says how many farms and corners will move, counting a corner for each side road, and gives the old and new miles of the nearest and the farthest of them. On an approved road, it says that what's approved stays as it is.
+- Its form says how many farms and corners will move, counting a corner for each side road, and gives the old and new miles of the nearest and the farthest of them. On an approved road, it instead says at once that the approvals must be withdrawn first, and can't be saved.
 - A shift that would put a farm or a corner outside 0.01 to 100 miles is refused, naming the farm or side road that would be farthest outside.
 - If a farm or a corner is added, removed or moved while that form is open, it says so, and offers "Show the latest". A new answer, name, phone number or rate doesn't stop a shift, and nor does a change that has since been undone.

@@ -14,7 +14,7 @@ So enter a road that merely turns as one road, with its distances measured round
 ## Shifting a road's distances
 If a whole road was measured from the wrong spot, choose "Shift distances" in its menu. That adds or subtracts the same miles for all of its farms, and for the corners on it. The road's own corner stays, and so do the farms on its side roads.
 
-Approvals don't move. The road's own keep their miles, and it warns if its signups no longer reach that far. A road with an approved side road can't be shifted until that side road's approvals are withdrawn, since an approved road keeps its corner.
+Approvals never move, so a road can't be shifted while one of its approvals stands. Withdraw them first, starting with any on its side roads.
 
 ## Starting it
 It's written in Stet, and its tests and `stet run --watch` need Node 22.15 or later. The tests that measure the drawing need Chromium too.
@@ -58,7 +58,8 @@ A *starred* farm is one that the app highlights. An approval *stands* until it's
 - Approving is accepted exactly when the caller is a manager, the stretch that they saw is the current one, and they saw each withdrawn approval of that road that shares some length with it. It saves that stretch, and touches no other approval.
 - The withdrawals listed for a stretch are just those of its road that share some length with it, latest first. Each has its saved miles, time and reason, and its manager's present name.
 - Withdrawing is accepted exactly when the caller is a manager and it's the road's farthest approved stretch, unless an approved side road has its corner past that stretch's start.
-- A shift is refused unless the caller is a manager, the road's farms and corners are just where they saw them, all would stay within 0.01 to 100 miles, and none of its side roads is approved. Otherwise it's accepted if the road has anything to move. Telling whether it has is only tested.
+- A shift is refused unless the caller is a manager, the road's farms and corners are just where they saw them, all would stay within 0.01 to 100 miles, and no approval of the road stands. Otherwise it's accepted if the road has anything to move. Telling whether it has is only tested.
+- No shift moves a household, on any road, into or out of what's approved.
 - The same shift can't be made twice in a row from what one form showed.
 - A shift moves every farm and corner on the road by just the amount asked for, and changes nothing else in the book: no name, address, phone, answer, visit or approval, and no other distance. One that's refused changes nothing.
 - A visit is accepted exactly when the household's answer is still the very one that the canvasser saw. It's saved with its note, and changes no other household's answer. A yes is saved as a yes and a no as a no, "Thinking it over" leaves the household undecided, and "Nobody home" leaves its answer as it was.
@@ -67,7 +68,7 @@ A *starred* farm is one that the app highlights. An approval *stands* until it's
 - Only a manager changes roads, corners, rates or a farm's details, or approves or withdraws a stretch.
 - Only a manager changes or removes a person's name.
 - An answer changes only by a new visit that gave it, and hearing the same answer again doesn't count as a change. A visit says who recorded it and when, and stays as it is for as long as its farm does.
-- An approval is for just the stretch that the book justifies when it's made. A later shift or edit can move households into or out of its miles.
+- An approval is for just the stretch that the book justifies when it's made. A later edit of one farm's distance can move it into or out of those miles.
 - A road's approved stretches run end to end from mile 0, with no gap and no mile approved twice. Every approved road is joined to the existing line by approved cable. Both are true of a new book, and no change breaks them.
 - A road isn't removed, and keeps its corner, while an approval of it stands.
 - An approval or a withdrawal names the manager who made it, and has the time that it was made. An approval is never removed or rewritten, except to mark it as withdrawn, once.

@@ -27,6 +27,7 @@ fn form_on(road: TestRoad, direction: Str, miles: Str) -> BrowserTab {
 fn preview(tab: BrowserTab) -> Text { tab.texts(css("dialog [role=status]")).join(" ") }
 
 const changed = "A farm or a corner has been added, removed or moved since you opened this."
+const approved = "This road can't be shifted, since it's approved to mile 1.00. Its approvals must be withdrawn first."
 const shifted_once = "Ott 0.75, Pratt 1.75, Quinn 2.75, Mill Lane 1.75"
 
 test "the form says what will move, and every open screen follows once it's saved" {
@@ -36,7 +37,7 @@ test "the form says what will move, and every open screen follows once it's save
     tab = form_on(oak, "Subtract", "0.50")
     expect preview(tab)
       == "3 farms and 1 corner will move, the nearest from 1.00 to 0.50 and the farthest from 3.00 to 2.50."
-    expect miles_on(oak) == oak_as_entered and not tab.screen().contains("doesn't move")
+    expect miles_on(oak) == oak_as_entered and not tab.is_visible(approved)
 
     tab.click("Save")
     expect tab.count(css("dialog")) == 0 and tab.texts(css(".stats dd"))[0] == "0.50 mi"
@@ -69,12 +70,37 @@ test "the nearest and the farthest may be corners" {
   })
 }
 
-test "the form says that an approval won't move" {
+test "the form says at once that approvals must be withdrawn, and takes a shift once they are" {
   play(() => {
     (oak, _) = oak_and_mill(signed_in("manager"))
     oak.approve()
-    expect form_on(oak, "Add", "1")
-      .is_visible("What's approved doesn't move. It stays at mile 0 to 1.00.")
+    tab = oak.manager.open_tab(oak.address())
+    open_form(tab)
+    expect tab.is_visible(approved) and tab.is_disabled("Save") and preview(tab) == ""
+
+    oak.withdraw("Remeasured")
+    expect becomes_true(15s, () => not tab.is_visible(approved))
+    tab.click("Subtract")
+    tab.type("Miles", "0.25")
+    tab.click("Save")
+    expect miles_on(oak) == shifted_once
+  })
+}
+
+// The page either hears of the approval in time, or has already sent its shift.
+test "a form that was opened before any approval is refused once there is one" {
+  play(() => {
+    ((oak, _), has_sent) = (oak_and_mill(signed_in("manager")), each(false, true))
+    tab = form_on(TestRoad { ..oak, manager: invited("bo", :manager).0 }, "Add", "0.01")
+    if has_sent {
+      tab.set_network(:late_request(5s))
+      tab.click("Save")
+    }
+
+    oak.approve()
+    wait(30s)
+    expect tab.is_visible(shifts.has_approvals) == has_sent
+    expect tab.is_visible(approved) and tab.is_disabled("Save") and miles_on(oak) == oak_as_entered
   })
 }
 

@@ -6,22 +6,24 @@ import ../share/shift { Positions, Shift }
 import ../share/units { Distance }
 import ./access
 import ./book { Farm, FarmKey, Road }
-import ./roads
 import ./roles { Role }
 import ./state { State }
 
 pub const has_changed = "Nothing was shifted, because a farm or a corner has been added, removed or moved since this form showed them."
 
+pub const has_approvals =
+  "Nothing was shifted, because this road's approvals must be withdrawn first."
+
 export mutation apply(user: User, edit db: State, road_id: Text, seen: Seen<Positions>, by: Shift) {
   // A manager is refused only if the road isn't as they saw it, there's nothing to move, something
-  // would end up out of range, or a side road is approved. Anyone else always is.
+  // would end up out of range, or an approval of it stands. Anyone else always is.
   claim succeeds
     == (user.role >= Role.manager.rank()
       and (old db).roads.row(road_id) is not none
       and are_on(old db, road_id, seen.value)
       and not seen.value.is_empty()
       and stay_in_range(old db, road_id, by)
-      and not feeds_cable(old db, road_id))
+      and (old db).approved_to(road_id) == 0)
 
   // All of the road's farms and corners move by the same amount, or none does.
   claim if succeeds { farms_moved(old db, db, road_id, by) }
@@ -38,15 +40,16 @@ export mutation apply(user: User, edit db: State, road_id: Text, seen: Seen<Posi
   claim if succeeds { not are_on(db, road_id, seen.value) }
 
   _ = access.road(db, user, road_id, :keep_book)
+  if db.approved_to(road_id) > 0 { fail calls.invalid(has_approvals) }
   seen.check_unchanged(positions_on(db, road_id), message: has_changed)
   if seen.value.is_empty() {
     fail calls.invalid("This road has no farms or corners to shift.")
   }
 
   check_range(db, road_id, by)
-  check_side_roads(db, road_id)
   move_farms(edit db, road_id, by)
   move_corners(edit db, road_id, by)
+  proof moving_outdates_what_was_seen(old db, db, road_id, seen.value, by)
 }
 
 fn positions_on(db: State, road_id: Str) -> Positions {
@@ -83,18 +86,6 @@ fn check_range(db: State, road_id: Str, by: Shift) {
   }
 }
 
-// A road keeps its corner while an approval of it stands.
-fn check_side_roads(db: State, road_id: Str) {
-  claim fails == feeds_cable(db, road_id)
-
-  approved = db.side_roads_of(road_id).filter(side => db.approved_to(side.id) > 0)
-  if not approved.is_empty() {
-    fail calls.invalid(
-      "Nothing was shifted, because an approved side road's corner can't move. Withdraw what's approved on {roads.names_of(approved)} first."
-    )
-  }
-}
-
 // This doesn't look for a farm that's entered twice, as editing one does. A farm may land where its
 // namesake is, but that one is about to move too.
 fn move_farms(edit db: State, road_id: Str, by: Shift) {
@@ -119,7 +110,12 @@ fn move_farms(edit db: State, road_id: Str, by: Shift) {
 fn move_corners(edit db: State, road_id: Str, by: Shift) {
   claim corners_moved(old db, db, road_id, by)
 
-  for side in db.side_roads_of(road_id) {
+  side_roads = db.side_roads_of(road_id)
+  if side_roads.any(side => db.approved_to(side.id) > 0) {
+    panic("a side road is approved only while its feeder is")
+  }
+
+  for side in side_roads {
     corner = Corner { feeder_id: road_id, miles: by.applied_to(side.miles) }
     db.roads.put(side.id, Road { ..side.road, corner })
   }
@@ -160,12 +156,6 @@ spec fn is_approved(db: State, key: FarmKey) -> Bool {
   }
 }
 
-spec fn feeds_cable(db: State, road_id: Str) -> Bool {
-  any id: Text {
-    corner_on(db, road_id, id) is not none and db.approved_to(id) > 0
-  }
-}
-
 // Whether each farm on the road has moved, and nothing else about any farm has changed.
 spec fn farms_moved(before: State, after: State, road_id: Str, by: Shift) -> Bool {
   every key: FarmKey {
@@ -190,4 +180,17 @@ spec fn corners_moved(before: State, after: State, road_id: Str, by: Shift) -> B
       after.roads.row(id) == before.roads.row(id)
     }
   }
+}
+
+proof fn moving_outdates_what_was_seen(
+  before: State,
+  after: State,
+  road_id: Str,
+  seen: Positions,
+  by: Shift,
+) {
+  require are_on(before, road_id, seen), not seen.is_empty()
+  require farms_moved(before, after, road_id, by), corners_moved(before, after, road_id, by)
+
+  claim not are_on(after, road_id, seen)
 }

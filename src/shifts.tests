@@ -11,6 +11,7 @@ import ./shortfalls { expect_outlooks }
 import ./visits
 import ./farms
 import ./approvals
+import ./roads
 
 with scenarios
 
@@ -200,40 +201,52 @@ test "of two managers who make the same correction at once, only one succeeds" {
 test "a shift takes no household into or out of what's approved" with test_tabs {
   play(() => {
     ash = ash_with_no_easement(signed_in("manager"))
-    expect_refusal(ash, ash.shifting(:subtract, 0.5), "must be withdrawn first")
-    expect_refusal(ash, ash.shifting(:add, 0.01), "must be withdrawn first")
+    expect_refusal(ash, ash.shifting(:subtract, 0.5), has_approvals)
+    expect_refusal(ash, ash.shifting(:add, 0.01), has_approvals)
     expect_outlooks(ash, ["Ott", "Pratt"], "Approved to build")
     expect_outlooks(ash, ["Quinn"], "Within reach")
   })
 }
 
-test "an approved side road's corner isn't shifted until its approval is withdrawn" {
+test "a shift that was shown before any approval is refused once there is one" {
+  play(() => {
+    (oak, _) = oak_and_mill(signed_in("manager"))
+    as_shown = oak.shifting(each(Direction.all), 0.01)
+    oak.approve()
+    expect_refusal(oak, as_shown, has_approvals)
+  })
+}
+
+test "an approved side road's corner isn't shifted until both roads' approvals are withdrawn" {
   play(() => {
     (oak, mill) = oak_and_mill(signed_in("manager"))
     _ = pond_spur(oak, 1)
     oak.record("Pratt", :signed)
     for road in [copy oak, copy mill] { road.approve() }
-    for direction in Direction.all {
-      expect_refusal(oak, oak.shifting(direction, 0.5), "what's approved on Mill Lane first.")
+    for road in [copy mill, copy oak] {
+      for direction in Direction.all {
+        expect_refusal(oak, oak.shifting(direction, 0.5), has_approvals)
+      }
+
+      road.withdraw("Oak Road was measured wrongly")
     }
 
-    mill.withdraw("Oak Road was measured wrongly")
+    decided = oak.manager.send(Server.approvals.list())
     oak.shift(:add, 0.5)
     expect miles_on(oak) == "Ott 1.50, Pratt 2.50, Quinn 3.50, Pond Spur 1.50, Mill Lane 2.50"
     expect mill.shown().outlook.wait is not none
+    expect oak.manager.send(Server.approvals.list()) == decided
   })
 }
 
-test "an approved road is shifted, and its approval stands as it was made" {
+test "a side road is shifted while only its feeder is approved" {
   play(() => {
     (oak, mill) = oak_and_mill(signed_in("manager"))
     oak.record("Pratt", :signed)
-    for road in [copy oak, copy mill] { road.approve() }
-    decided = oak.manager.send(Server.approvals.list())
-    mill.shift(:subtract, 0.25)
-    expect oak.manager.send(Server.approvals.list()) == decided
-    outlook = mill.shown().outlook
-    expect (outlook.reach, outlook.approved_to) == (0.75, 1) and outlook.falls_short()
+    oak.approve()
+    mill.shift(:add, 0.25)
+    expect miles_on(mill) == "Ames 0.75, Berg 1.25, Cole 1.75, Dahl 2.25"
+    expect miles_on(oak) == oak_as_entered
   })
 }
 
@@ -242,27 +255,26 @@ test "a shift stops an approval that was shown before it, on its road or a side 
     (oak, mill) = oak_and_mill(signed_in("manager"))
     oak.record("Pratt", :signed)
     oak.approve()
-    oak.record("Quinn", :signed)
-    (on_oak, on_mill) = (oak.approving(), mill.approving())
+    on_mill = mill.approving()
+    oak.withdraw("Remeasured")
+    on_oak = oak.approving()
     oak.shift(:subtract, 0.5)
     expect_refusal(oak, on_oak, "its signups have changed")
+    oak.approve()
     expect_refusal(mill, on_mill, approvals.has_moved)
   })
 }
 
-test "a feeder's shift and its side road's approval at once can't both succeed" {
+test "a road's shift and its approval at once can't both succeed" {
   play(() => {
-    (oak, mill) = oak_and_mill(signed_in("manager"))
-    oak.record("Pratt", :signed)
-    oak.approve()
+    (oak, _) = oak_and_mill(signed_in("manager"))
     managers = [copy oak.manager, invited("bo", :manager).0]
-    racing = [oak.shifting(:add, 0.5), mill.approving()]
+    racing = [oak.shifting(:add, 0.5), oak.approving()]
     simulate(only: [], () => {
       replies = tasks.map_index(2, i => managers[i].post_call(racing[i]))
       expect replies.count(reply => reply.status() < 300) == 1
     })
 
-    expect (mill.shown().feeder?.miles, mill.shown().outlook.approved_to) is (some(2.5), 0)
-      | (some(2), 1)
+    expect (oak.farm("Ott").details.miles, oak.shown().outlook.approved_to) is (1.5, 0) | (1, 1)
   })
 }

@@ -14,6 +14,7 @@ pub view ShiftDialog(road: ShownRoad, latest: Positions, on.close) {
   // This is a copy, so that someone else's correction can't slip in under the manager's eyes.
   var shown = latest
   live has_changed = latest != @shown
+  live is_approved = road.outlook.approved_to > 0
 
   <dialog.Dialog aria-label="Shift this road's distances" on.close={on.close()}>
     <h2>"Shift this road's distances"</h2>
@@ -28,6 +29,12 @@ pub view ShiftDialog(road: ShownRoad, latest: Positions, on.close) {
         on.close()
       }
     >
+      if @is_approved {
+        <p class="alert warning" role="alert">
+          "This road can't be shifted, since it's approved to mile {road.outlook.approved_to}. "
+          "Its approvals must be withdrawn first."
+        </p>
+      }
       <fieldset class="row">
         <legend>"Which way?"</legend>
         for direction in Direction.all {
@@ -49,14 +56,7 @@ pub view ShiftDialog(road: ShownRoad, latest: Positions, on.close) {
         value={edit @draft.miles}
         required
       />
-      <div>
-        <p role="status">{preview(@shown, @draft.value())}</p>
-        if road.outlook.approved_to > 0 {
-          <p class="muted">
-            "What's approved doesn't move. It stays at mile 0 to {road.outlook.approved_to}."
-          </p>
-        }
-      </div>
+      if not @is_approved { <p role="status">{preview(@shown, @draft.value())}</p> }
       if @has_changed {
         <div class="alert warning" role="alert">
           <div>"A farm or a corner has been added, removed or moved since you opened this."</div>
@@ -76,7 +76,7 @@ pub view ShiftDialog(road: ShownRoad, latest: Positions, on.close) {
       }
       <footer>
         <button type="button" on.click={on.close()}>"Cancel"</button>
-        <button class="primary" disabled={@has_changed}>"Save"</button>
+        <button class="primary" disabled={@has_changed or @is_approved}>"Save"</button>
       </footer>
     </form>
   </dialog.Dialog>
