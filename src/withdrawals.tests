@@ -4,7 +4,7 @@ import test_tabs { BrowserTab, becomes_true, css, wait }
 import server/scenarios
 import ./account { joined, signed_in }
 import ./approvals
-import ./fixtures { TestRoad, canvassed_road, oak_road }
+import ./fixtures { TestRoad, ash_with_no_easement, canvassed_road, oak_road }
 import ./main { play }
 import ./people { invited }
 import ./roads
@@ -148,6 +148,63 @@ test "withdrawals are listed by when they were made, and name who made them" {
     ]
 
     expect on_the_card(tab) == in_the_review(tab)
+  })
+}
+
+// ## Approving a withdrawn household again
+
+const remeasured =
+  "Mile 0.00 to 2.00 was approved before. Withdrawn by Manager on Mar 1, 2027: Remeasured"
+
+const quinns_easement =
+  "Mile 2.00 to 2.50 was approved before. Withdrawn by Manager on Mar 1, 2027: No easement to Quinn"
+
+fn all_withdrawn() -> TestRoad {
+  ash = ash_with_no_easement(signed_in("manager"))
+  ash.withdraw("Remeasured")
+  ash
+}
+
+test "a shift doesn't hide a household's withdrawal from the next review" {
+  play(() => {
+    ash = all_withdrawn()
+    ash.shift(:subtract, 0.5)
+    tab = ash.manager.open_tab(ash.address())
+    expect on_the_card(tab) == [remeasured, quinns_easement]
+
+    ready = ash.shown().next_stretch else panic("Quinn is within reach")
+    first_id = copy ash.manager.send(Server.approvals.list())[1].id
+    expect ash.manager.send(Server.approvals.approve(ash.id, Seen.of(ready), [first_id])) fails e
+      and e.message == approvals.was_withdrawn
+
+    tab.click("Review and approve")
+    expect tab.has_text(css("dialog"), "Mile 0.00 to 2.00 of Ash Road.")
+    expect in_the_review(tab) == [remeasured, quinns_easement]
+    tab.click("Approve")
+    expect ash.shown().outlook.approved_to == 2
+  })
+}
+
+test "a withdrawal isn't listed for the households that it only passed on its way" {
+  play(() => {
+    ash = all_withdrawn()
+    ash.record("Quinn", :declined)
+    tab = ash.manager.open_tab(ash.address())
+    tab.click("Review and approve")
+    expect tab.has_text(css("dialog"), "Mile 0.00 to 2.00 of Ash Road.")
+    expect in_the_review(tab) == [remeasured]
+  })
+}
+
+test "a withdrawal follows a household that's moved and renamed" {
+  play(() => {
+    ash = all_withdrawn()
+    ash.edit_farm("Quinn", farm => {
+      farm.name = "Quin"
+      farm.miles = 1.5
+    })
+
+    expect on_the_card(ash.manager.open_tab(ash.address())) == [remeasured, quinns_easement]
   })
 }
 
