@@ -77,7 +77,7 @@ export mutation approve(
   withdrawals_seen: List<Text> = [],
 ) {
   // A manager is refused only if the stretch that they saw isn't today's, or they weren't shown a
-  // withdrawal of some of its miles. Anyone else always is.
+  // withdrawal of some of its miles or households. Anyone else always is.
   claim succeeds
     == (user.role >= Role.manager.rank()
       and (old db).next_stretch(road_id) == seen.value
@@ -121,7 +121,13 @@ export mutation approve(
 spec fn was_withdrawn_along(db: State, key: ApprovalKey, cable: Stretch) -> Bool {
   db.approvals.row(key) is some(earlier)
     and earlier.withdrawal is not none
-    and max(earlier.stretch.from, cable.from) < min(earlier.stretch.to, cable.to)
+    and (max(earlier.stretch.from, cable.from) < min(earlier.stretch.to, cable.to)
+      or any id: Text { serves(earlier.stretch, id) and serves(cable, id) })
+}
+
+// A stretch's households are its signups past its start.
+spec fn serves(cable: Stretch, farm_id: Str) -> Bool {
+  any signup in cable.signups { signup.farm_id == farm_id and signup.miles > cable.from }
 }
 
 fn unchanged(shown: Stretch, current: Stretch?) -> Stretch {
