@@ -53,7 +53,7 @@ Approvals:
 - Approval doesn't move mile 0. Distances and the rate are always counted from there, so spare signups near town help the next stretch too.
 - An approval stands when a household backs out. The road warns if its signups no longer justify all that's approved, and a manager may withdraw the approval. Its side roads don't warn of that.
 - A farm is named in that warning exactly when it's undecided, and its yes alone would end the warning.
-- No manager approves miles that were once withdrawn without having been shown each such withdrawal.
+- No manager approves miles or a household that were once withdrawn without having been shown each such withdrawal.
 - An approval or a withdrawal says which manager made it, and when.
 - An approval is never rewritten or removed. It can only be marked as withdrawn, farthest stretch first.
 
@@ -76,7 +76,8 @@ Approvals:
 - A pasted list of farms goes in whole, or not at all. In a typed line, a part with a comma or a quotation mark goes in quotes. A line break in a spreadsheet's cell becomes a space.
 - A list is refused, naming the line, if a typed line has a distance with no decimal point followed by a part that's all digits, or a phone number that isn't empty and has no digit. Nothing more is guessed at, and neither rule applies to a spreadsheet's row or the form for one farm.
 - Withdrawing an approval takes a reason, and the stretch can then be approved again.
-- "Ready to approve" and the review list each withdrawn approval of the road that shares some length with the stretch, latest withdrawal first, with its miles, who withdrew it, when and why. One that only touches an end isn't listed.
+- "Ready to approve" and the review list each withdrawn approval of the road that shares some length or a household with the stretch, latest withdrawal first, with its miles as they were, who withdrew it, when and why. Touching an end isn't enough.
+- A stretch's households are its signups past its start, as they were saved for a withdrawn one. A farm that's moved or renamed is still the same household, and one that's removed and added again isn't.
 - If such a withdrawal is made after the review was shown, approval is refused. The review says so, and offers "Show the latest".
 - A manager can change anyone's name under People, their own too. Earlier visits, approvals and withdrawals show the new name, and still belong to the same account.
 - A road's drawing opens at a readable size however many farms it has, with the end of the line in view. That's the reach, or the end of what's approved if that's farther. "Show all" shows the whole road.

@@ -55,8 +55,8 @@ A *starred* farm is one that the app highlights. An approval *stands* until it's
 **Proved** of the server's calls, for any saved book:
 - A road's figures are worked out from the saved book. Each road that corners join it to counts once, with its own rate, corner and farms, and its farthest approval that stands.
 - A side road has a stretch to approve only once its feeder is approved to the corner or past it. It then has one whenever its signups reach past what's approved, though noticing that the feeder is approved far enough is only tested.
-- Approving is accepted exactly when the caller is a manager, the stretch that they saw is the current one, and they saw each withdrawn approval of that road that shares some length with it. It saves that stretch, and touches no other approval.
-- The withdrawals listed for a stretch are just those of its road that share some length with it, latest first. Each has its saved miles, time and reason, and its manager's present name.
+- Approving is accepted exactly when the caller is a manager, the stretch that they saw is the current one, and they saw each withdrawn approval of that road that shares some length or a household with it. It saves that stretch, and touches no other approval.
+- The withdrawals listed for a stretch are just those of its road that share some length or a household with it, latest first. A stretch's households are its signups past its start, as saved for the withdrawn one. Each has its saved miles, time and reason, and its manager's present name.
 - Withdrawing is accepted exactly when the caller is a manager and it's the road's farthest approved stretch, unless an approved side road has its corner past that stretch's start.
 - A shift is refused unless the caller is a manager, the road's farms and corners are just where they saw them, all would stay within 0.01 to 100 miles, and no approval of the road stands. Otherwise it's accepted if the road has anything to move. Telling whether it has is only tested.
 - No shift moves a household, on any road, into or out of what's approved.

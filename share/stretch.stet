@@ -63,8 +63,17 @@ pub spec fn Signup.is_of(self, farm: Stop) -> Bool {
 
 pub fn Stretch.length(self) -> Miles { @to - @from }
 
-// How many of the signups this stretch serves, leaving out those on earlier ones.
-pub fn Stretch.new_households(self) -> Int { @signups.count(signup => signup.miles > @from) }
+// Returns the farm ids of the signups that this stretch serves, leaving out those on earlier ones.
+pub fn Stretch.households(self) -> List<Text> {
+  claim every id: Text { result.has(id) == @serves(id) }
+
+  @signups.filter(signup => signup.miles > @from).map(signup => signup.farm_id)
+}
+
+// A stretch's households are its signups past its start.
+pub spec fn Stretch.serves(self, farm_id: Str) -> Bool {
+  any signup in @signups { signup.farm_id == farm_id and signup.miles > @from }
+}
 
 // An approval is refused unless the stretch that was shown equals today's. If it does, the rate and
 // the corner are as they were, and nobody on the way to its end has signed, backed out, moved or

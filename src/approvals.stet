@@ -39,6 +39,7 @@ export query withdrawn_on(user: User, db: State, road_id: Text) -> List<ShownWit
       db.approvals.row((road_id, shown.approval_id)) is some(approval)
         and approval.withdrawal is some(saved)
         and (shown.from, shown.to) == (approval.stretch.from, approval.stretch.to)
+        and (every id: Text { shown.households.has(id) == approval.stretch.serves(id) })
         and shown.at == saved.at
         and shown.reason == saved.reason
         and shown.manager == (db.names.row(saved.manager_id) else "")
@@ -104,10 +105,7 @@ export mutation approve(
 
   if road.corner != seen.value.corner { fail calls.invalid(has_moved) }
   approved = unchanged(seen.value, db.next_stretch(road_id))
-  if withdrawals.has_unseen(approved, withdrawn_on(user, db, road_id), withdrawals_seen) {
-    fail calls.invalid(was_withdrawn)
-  }
-
+  check_withdrawals_seen(user, db, road_id, approved, withdrawals_seen)
   approval = Approval {
     road_name: road.name,
     stretch: approved,
@@ -118,16 +116,24 @@ export mutation approve(
   db.approvals.insert((road_id, tx.new_id()), approval)
 }
 
+fn check_withdrawals_seen(user: User, db: State, road_id: Text, cable: Stretch, seen_ids: [Text]) {
+  claim succeeds == every id: Text {
+    if was_withdrawn_along(db, (road_id, id), cable) { seen_ids.has(id) }
+  }
+
+  on_road = withdrawn_on(user, db, road_id)
+  prove every shown in on_road {
+    shown.is_along(cable) == was_withdrawn_along(db, (road_id, shown.approval_id), cable)
+  }
+
+  if withdrawals.has_unseen(cable, on_road, seen_ids) { fail calls.invalid(was_withdrawn) }
+}
+
 spec fn was_withdrawn_along(db: State, key: ApprovalKey, cable: Stretch) -> Bool {
   db.approvals.row(key) is some(earlier)
     and earlier.withdrawal is not none
     and (max(earlier.stretch.from, cable.from) < min(earlier.stretch.to, cable.to)
-      or any id: Text { serves(earlier.stretch, id) and serves(cable, id) })
-}
-
-// A stretch's households are its signups past its start.
-spec fn serves(cable: Stretch, farm_id: Str) -> Bool {
-  any signup in cable.signups { signup.farm_id == farm_id and signup.miles > cable.from }
+      or any id: Text { earlier.stretch.serves(id) and cable.serves(id) })
 }
 
 fn unchanged(shown: Stretch, current: Stretch?) -> Stretch {
@@ -212,6 +218,7 @@ fn withdrawal_of(db: State, approval_id: Str, approval: Approval) -> ShownWithdr
     approval_id,
     from: approval.stretch.from,
     to: approval.stretch.to,
+    households: approval.stretch.households(),
     manager: account.name_of(db, saved.manager_id),
     at: saved.at,
     reason: saved.reason,

@@ -29,7 +29,7 @@ fn ApprovalRow.new(approval: ShownApproval) -> ApprovalRow {
     road: approval.road_name,
     span: wording.span(approval.stretch),
     length: approval.stretch.length(),
-    households: approval.stretch.new_households(),
+    households: approval.stretch.households().size,
     at: approval.at,
     status: if approval.withdrawal is none { :approved } else { :withdrawn },
   }

@@ -10,7 +10,7 @@ import ../../src/approvals
 import ../../src/roads { Feeder, ShownRoad }
 import ./wording
 
-// A stretch, with the withdrawals that share some of its miles, and its road's feeder.
+// A stretch, with the withdrawals that share its miles or households, and its road's feeder.
 data Proposal { stretch: Stretch, withdrawals: List<ShownWithdrawal>, feeder: Feeder? }
 
 // `withdrawn` has all of the road's withdrawals.
@@ -123,7 +123,7 @@ pub view SignupList(of: Stretch) {
 
 view WithdrawalList(listed: [ShownWithdrawal]) {
   if not listed.is_empty() {
-    <ul class="withdrawals" aria-label="Withdrawn approvals of these miles">
+    <ul class="withdrawals" aria-label="Withdrawn approvals of these miles or households">
       for withdrawal in listed {
         <li class="alert warning">
           <div>
