@@ -14,15 +14,26 @@ with scenarios
 const spellings: List<List<Text>> = [
   [
     "Van Wyk", "VAN WYK", " Van Wyk ", "Van  Wyk", "Van\u{a0}Wyk", "Van\tWyk", "Van\nWyk",
-    "Van \u{200b} Wyk", "\u{200e}Van Wyk\u{200e}", "Van W\u{ad}yk",
+    "Van \u{200b} Wyk", "\u{200e}Van Wyk\u{200e}", "Van W\u{ad}yk", "VanWyk",
   ],
   ["O'Brien", "O’Brien", "O‘Brien", "OʼBrien"],
-  ["Al \"Bud\" Ames", "Al “Bud” Ames"],
-  ["Berg-Cole", "Berg\u{2010}Cole", "Berg\u{2011}Cole", "Berg–Cole", "Berg—Cole"],
+  ["O'Neil", "O´Neil", "O`Neil"],
+  ["Al \"Bud\" Ames", "Al “Bud” Ames", "Al 'Bud' Ames"],
+  [
+    "Berg-Cole",
+    "Berg\u{2010}Cole",
+    "Berg\u{2011}Cole",
+    "Berg–Cole",
+    "Berg—Cole",
+    "Berg - Cole",
+    "Berg\u{2212}Cole",
+  ],
+  ["J. R. Ott", "J.R. Ott"],
+  ["Al & Jo", "Al&Jo"],
+  ["Oak Road", "OakRoad"],
   ["Peña", "Pen\u{303}a", "PEÑA"],
   ["Pena"],
-  ["Al Bert"],
-  ["Albert"],
+  ["Al Bert", "Albert"],
   ["Berg Cole"],
 ]
 
@@ -61,6 +72,17 @@ test "a gate takes each household's name once, however it's spelled or entered" 
           and e.message.contains("already in the book")
       }
     }
+  })
+}
+
+test "a look-alike goes in a hundredth of a mile away, but not beside it in one pasted list" {
+  play(() => {
+    manager = signed_in("manager")
+    ash = road_with(manager, 1, [("Van Wyk", 2), ("VanWyk", 2.01)])
+    pair = ["De Boer", "DeBoer"].map(name => FarmDetails { name, miles: 3 })
+    expect manager.send(Server.farms.add_many(ash.id, pair)) fails e
+      and e.message == "DeBoer is already in the book at mile 3.00."
+    expect ash.shown().outlook.stops.size == 2
   })
 }
 
