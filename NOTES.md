@@ -64,8 +64,8 @@ Approvals:
 - That notice shows on every screen until it's dismissed, even after a reload of the tab. It's hidden while the session has ended, and signing out erases it.
 - A sheet that's still open shows its own error. If that was for no reply, closing the sheet without saving again leaves the notice too.
 - Distances and corners run from 0.01 to 100 miles, and rates from 0.01 to 100 signups a mile, all in hundredths.
-- No two roads have the same name. A road holds up to 500 farms.
-- Two names are the same if they differ only in capitals, spacing, invisible characters, or the kind of quotation mark or dash. Such a pair that an earlier release saved stays, and both count, until a manager removes or renames one. A shift moves such a pair of farms together.
+- No two roads have the same name, though a space still counts in the order that they're listed. A road holds up to 500 farms.
+- README.md says when two names are the same. Such a pair that an earlier release saved stays, and both count, until a manager removes or renames one. A shift moves such a pair of farms together.
 - A stretch's signups are all those from mile 0 to its end. Approval is also refused if the rate or either end has changed, or if one of those farms was renamed, moved, or backed out and signed again. A note, a phone number or an answer that leaves the stretch as it was doesn't stop it.
 - Where more is approved than today's signups reach, a yes is highlighted only if it carries the line past what's approved.
 - The warning that signups fall short names its farms nearest first, each with a link to its household. With none, it adds "No single yes would make it good." Being named there doesn't earn a star, which always means more line.

@@ -16,6 +16,14 @@ If a whole road was measured from the wrong spot, choose "Shift distances" in it
 
 Approvals never move, so a road can't be shifted while one of its approvals stands. Withdraw them first, starting with any on its side roads.
 
+## Names that count as one
+No two roads share a name, and nor do two farms at the same mile of one road. In comparing names:
+- Capitals, invisible characters and spaces don't count, so "Al Bert" is "Albert".
+- All that Unicode calls quotation marks are one kind, single or double. So are apostrophes, and the acute and grave accents when they stand alone.
+- All that it calls dashes are one kind, with the minus sign.
+
+**Nothing more is guessed.** "Berg Cole" and "Berg-Cole" are two names, as are "Pena" and "Peña", or "Al & Jo" and "Al and Jo". A household that goes in under two such names, or at two distances, counts twice in every figure.
+
 ## Starting it
 It's written in Stet, and its tests and `stet run --watch` need Node 22.15 or later. The tests that measure the drawing need Chromium too.
 
@@ -83,7 +91,7 @@ A *starred* farm is one that the app highlights. An approval *stands* until it's
 - That strangers and people who have left see nothing. Stet's sign-in has to turn them away, and the four calls that are open to them have to give nothing away. The tests try every call, a screen that's left open, and the page's HTML.
 - Invitations, roles and disabling an account, and that earlier visits and approvals show a changed name.
 - That adding, editing or removing a road or a farm does what was asked, and that an edit or a removal from an out-of-date screen is refused.
-- Reading a pasted list of farms, catching its slipped commas, and telling whether two names are the same. A household that goes in under two spellings, such as "Van Wyk" and "VanWyk", counts twice in every figure.
+- Reading a pasted list of farms, catching its slipped commas, and telling whether two names are the same.
 - That on a waiting road, a household is 1 signup short exactly when it's a neighbor of a starred farm, and that stars are in order of their miles. share/network.tests compares those, and the rest of what corners do, with a slow model that tries every choice of yeses.
 - Which roads or farm a refusal names, and a feeder's list of its corners.
 - Copying the proved figures into the list of roads, and into the tables of households and doors.

@@ -30,7 +30,7 @@ pub fn permit(user: User, action: Action) {
 // Returns every road's id, in the order of their names.
 pub fn road_ids(db: State, user: User) -> List<Text> {
   permit(user, :read)
-  db.roads.all_by(it => it.name).keys()
+  db.roads.all_by(it => it.listing).keys()
 }
 
 pub fn road(db: State, user: User, id: Str, action: Action) -> Road {

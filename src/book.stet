@@ -10,9 +10,15 @@ import ../share/units { Distance, Rate }
 pub type Name = Text
   where not it.is_blank() and it.char_count() <= 100, "Enter a name of up to 100 characters."
 
-// Names that read the same have the same key, whatever their capitals, spacing or invisible
+// Names that read the same have the same key, whatever their capitals, spaces or invisible
 // characters, and whichever kind of quotation mark or dash was typed.
 pub fn name_key(name: Str) -> Text {
+  // A combining accent stands alone if it has no letter to sit on.
+  " {spaced_key(name)}".replace(" \u{301}", "'").replace(" \u{300}", "'").replace(" ", "")
+}
+
+// This keeps a space between words, so that Oak Road is listed before Oakland Road.
+fn spaced_key(name: Str) -> Text {
   var plain = ""
   for c in name.chars {
     if not unicode.is_default_ignorable(c) { plain.push_char(as_on_a_keyboard(c)) }
@@ -21,13 +27,25 @@ pub fn name_key(name: Str) -> Text {
   unicode.name_key(unicode.words(plain).join(" "))
 }
 
+const quotation_marks: List<Int> = unicode.property_ranges("Quotation_Mark") else never
+
+// These include the minus sign.
+const dashes: List<Int> = unicode.property_ranges("Dash") else never
+
+// The letter that's an apostrophe, and the acute and grave accents as characters of their own.
+fn passes_for_an_apostrophe(c: Char) -> Bool {
+  c is 'ʼ' | '´' | '`' | '\u{2ca}' | '\u{2cb}' | '\u{1ffd}' | '\u{1fef}' | '\u{ff40}'
+}
+
 fn as_on_a_keyboard(c: Char) -> Char {
-  match c {
-    '‘' | '’' | 'ʼ' => '\''
-    '“' | '”' => '"'
-    '\u{2010}'..='\u{2015}' => '-'
-    else => c
-  }
+  if c is 'a'..='z' | 'A'..='Z' | ' ' { return c }  // Most need no search.
+  if is_among(c, quotation_marks) or passes_for_an_apostrophe(c) { return '\'' }
+  if is_among(c, dashes) { '-' } else { c }
+}
+
+// `ranges` has the first and the last code point of each range in turn.
+fn is_among(c: Char, ranges: [Int]) -> Bool {
+  ranges.chunks(2).any(range => range[0] <= Int(c) <= range[1])
 }
 
 pub type Place = Text where it.char_count() <= 120, "Keep this to 120 characters."
@@ -38,11 +56,16 @@ pub data Road { name: Name, starts_at: Place, rate: Rate, corner: Corner? = none
 
 // Neither `name` nor the farms' index is unique, since a store doesn't open with two rows on a
 // unique key, and an earlier release may have saved look-alikes. `State.rules` keeps new ones out.
-pub data RoadIndexes { name: store.Index<Text>, feeder: store.Index<Text> }
+pub data RoadIndexes {
+  name: store.Index<Text>,
+  listing: store.Index<Text>,
+  feeder: store.Index<Text>,
+}
 
 pub RoadIndexes is store.Indexes<Text, Road> {
   fn add_keys(edit self, _id: Text, road: Road) {
     @name.add(name_key(road.name))
+    @listing.add(spaced_key(road.name))
     if road.corner is some(corner) { @feeder.add(corner.feeder_id) }
   }
 }

@@ -106,3 +106,15 @@ test "the book takes each road's name once, however it's spelled or entered" {
     }
   })
 }
+
+test "roads are still listed word by word" {
+  play(() => {
+    manager = signed_in("manager")
+    for serial, name in ["Oakland Road", "oak Road", "Oak Avenue"] {
+      enter_road(manager, :added, name, serial)
+    }
+
+    expect manager.send(Server.roads.list()).map(road => road.details.name)
+      == ["Oak Avenue", "oak Road", "Oakland Road"]
+  })
+}

@@ -106,6 +106,31 @@ test "look-alikes that an earlier release saved can move together, but not onto 
   }
 }
 
+test "a saved pair that differs in a space can be answered, shifted, renamed or removed" {
+  var saved = sample_state()
+  put_farm(edit saved, ames, Farm { name: "Van Wyk", miles: 2 })
+  put_farm(edit saved, ("elm", "twin"), Farm { name: "VanWyk", miles: 2 })
+  for broken in [
+    broken_from(saved, :canvasser, db => {
+      put_visit(edit db, "2", "ann", :signed)
+      db.farms.put(ames, Farm { name: "Van Wyk", miles: 2, answer: :signed, answer_id: "2" })
+    }),
+    broken_from(saved, :manager, db => move_to(edit db, ["ames", "twin"], 3)),
+    broken_from(saved, :manager, db => put_farm(edit db, ames, Farm { name: "Ott", miles: 2 })),
+    broken_from(saved, :manager, db => {
+      db.farms.remove(("elm", "twin"))
+      db.contacts.remove(("elm", "twin"))
+    }),
+  ] {
+    expect broken is none
+  }
+
+  third = Farm { name: "Van  Wyk", miles: 2 }
+  expect broken_from(saved, :manager, db => put_farm(edit db, ("elm", "third"), third))
+      is some(rule)
+    and rule.contains("entered twice")
+}
+
 fn move_to(edit db: State, ids: [Str], miles: Distance) {
   for id in ids {
     expect db.farms.update(("elm", id), farm => { farm.miles = miles })
