@@ -3,7 +3,7 @@ import test_tabs { css }
 import server/scenarios { TestClient, anonymous, checkpoint, kill, start }
 import ./account { mailed_code, signed_in }
 import ./main { play }
-import ./people { invited }
+import ./people { id_of, invited }
 import ./reset
 import ./roles { Role }
 
@@ -59,5 +59,87 @@ test "a manager who leaves takes their invitations with them, and the page says 
     expect not is_accepted(dee) and tab.count(css(".toast")) == 1
     expect signed_in("fay").send(Server.account.my_name()) == "Fay" and is_accepted(gus)
     for name in ["Dee", "Eli"] { expect is_accepted(invite(first, name, :canvasser)) }
+  })
+}
+
+// ## Any order of events
+
+// Ann and Bo begin as managers. Dee may become one, and invite people in turn.
+type Who = ann | bo | dee | eli
+type Sender = Who where it != :eli
+type Invitee = Who where it is :dee | :eli
+
+type Step =
+  | invite(Sender, Invitee, Role)
+  | accept(Invitee)
+  | delete(Invitee)
+  | set_role(Who, Role)
+  | set_disabled(Who, Bool)
+  | restart
+
+// An invitation has a sender until it's accepted.
+data Account { role: Role, is_disabled: Bool = false, sender: Who? = none, code: Text = "" }
+
+fn may_invite(account: Account?) -> Bool {
+  account is some(it) and it.role == :manager and not it.is_disabled and it.sender is none
+}
+
+// The first manager takes every step but an invitation. One that makes no sense now is passed over.
+fn take_step(first: TestClient, edit accounts: Map<Who, Account>, step: Step) {
+  match step {
+    :invite(sender, who, role) => {
+      is_free = accounts.get(who).map(it => it.sender is not none and not it.is_disabled) else true
+      if not may_invite(accounts.get(sender)) or not is_free { return }
+      accounts[who] = Account { role, sender, code: invite(signed_in(sender.name), who.name, role) }
+    }
+    :accept(who) => if edit accounts.get(who) is some(it) and not it.code.is_empty() {
+      expect is_accepted(it.code)
+      (it.sender, it.code) = (none, "")
+    }
+    :delete(who) => if accounts.get(who)?.sender is not none {
+      first.send(Server.people.withdraw(id_of(first, who.name)))
+      _ = accounts.swap_remove(who)
+    }
+    :set_role(who, role) => if edit accounts.get(who) is some(it) {
+      _ = first.send(Server.people.set_role(id_of(first, who.name), role))
+      it.role = role
+    }
+    :set_disabled(who, is_disabled) => if edit accounts.get(who) is some(it) {
+      _ = first.send(Server.people.set_disabled(id_of(first, who.name), is_disabled))
+      it.is_disabled = is_disabled
+      if is_disabled { it.code = "" }
+    }
+    :restart => {
+      kill()
+      start([])
+    }
+  }
+}
+
+test "an invitation stands just while its last sender is an enabled manager" (steps: [Step; 12]) {
+  set_time_limit(2m)
+  play(() => {
+    first = signed_in("manager")
+    var accounts = Map<Who, Account>(), dead_links = List<Text>()
+    for who in [Who.ann, Who.bo] {
+      _ = invited(who.name, :manager)
+      accounts[who] = Account { role: :manager }
+    }
+
+    for step in steps {
+      links = accounts.values().map(it => it.code)
+      take_step(first, edit accounts, step)
+      senders = accounts.keys().filter(who => may_invite(accounts.get(who)))
+      accounts.retain((_, it) => it.sender.map(who => senders.has(who)) else true)
+      expect listed(first) == (accounts.keys().map(who => Text(who.name)) + ["Manager"]).sorted()
+      for code in links {
+        if not code.is_empty() and accounts.all((_, it) => it.code != code) {
+          dead_links.push(code)
+        }
+      }
+    }
+
+    for code in dead_links { expect not is_accepted(code) }
+    for _, it in accounts { expect it.code.is_empty() or is_accepted(it.code) }
   })
 }

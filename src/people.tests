@@ -17,7 +17,7 @@ pub fn invited(name: Str, role: Role = :canvasser) -> (TestClient, Text) {
   (signed_in(name), id_of(manager, name))
 }
 
-fn id_of(manager: TestClient, name: Str) -> Text {
+pub fn id_of(manager: TestClient, name: Str) -> Text {
   everyone = manager.send(Server.people.list())
   copy (everyone.first_where(it => it.email == "{name}@example.com") else panic("not listed")).id
 }
