@@ -12,6 +12,7 @@ Who may do what:
 - Only a manager sees the list of accounts, invites people, gives roles or disables someone.
 - Only a manager changes a person's name. A canvasser can't change even their own.
 - There may be several managers, and a manager can name others.
+- No invitation can be accepted once whoever last sent it has stopped being an enabled manager. One that an earlier release sent has no known sender, and is left alone.
 
 The reach:
 - The reach is the farthest signed farm where all the signups up to it meet the rate over the whole distance. A thin patch on the way doesn't stop it. With no such farm, or while the road waits, it's mile 0.
@@ -80,6 +81,7 @@ Approvals:
 - A stretch's households are its signups past its start, as they were saved for a withdrawn one. A farm that's moved or renamed is still the same household, and one that's removed and added again isn't.
 - If such a withdrawal is made after the review was shown, approval is refused. The review says so, and offers "Show the latest".
 - A manager can change anyone's name under People, their own too. Earlier visits, approvals and withdrawals show the new name, and still belong to the same account.
+- Disabling a manager, or making them a canvasser, deletes each unaccepted invitation that they were the last to send. A notice gives those people's names and addresses until it's dismissed. Restoring the manager brings none back, but they can be invited afresh.
 - A road's drawing opens at a readable size however many farms it has, with the end of the line in view. That's the reach, or the end of what's approved if that's farther. "Show all" shows the whole road.
 - The drawing stays readable as farms are added, unless someone has zoomed or dragged it. Their view is then left alone.
 - Side roads can have side roads, and can share a corner. A corner can be past its feeder's last farm.

@@ -85,11 +85,11 @@ A *starred* farm is one that the app highlights. An approval *stands* until it's
 
 **Checked by the compiler:** only src/account.stet and src/reset.stet can have calls that are open to strangers, and src/main.stet serves them the page. Phone numbers, addresses and notes are opened only by the rules and by one function, which needs a signed-in user. No change may skip the proofs.
 
-**Checked on every save,** but not proved: no farm is entered twice with the same name at the same mile, no farm outlasts its road, a farm's contact and visits go with it, no road takes another's name, every corner is on a road that's in the book, no road feeds itself, and only a manager enters a name for someone else. Approvals that an earlier release saved are checked to run end to end, and to have cable to their corners, when this one first starts.
+**Checked on every save,** but not proved: no farm is entered twice with the same name at the same mile, no farm outlasts its road, a farm's contact and visits go with it, no road takes another's name, every corner is on a road that's in the book, no road feeds itself, only a manager enters a name for someone else, and the saved sender of each unaccepted invitation is an enabled manager. Approvals that an earlier release saved are checked to run end to end, and to have cable to their corners, when this one first starts.
 
 **Only tested:**
 - That strangers and people who have left see nothing. Stet's sign-in has to turn them away, and the four calls that are open to them have to give nothing away. The tests try every call, a screen that's left open, and the page's HTML.
-- Invitations, roles and disabling an account, and that earlier visits and approvals show a changed name.
+- Invitations, including saving who sent each and ending its link, roles and disabling an account, and that earlier visits and approvals show a changed name.
 - That adding, editing or removing a road or a farm does what was asked, and that an edit or a removal from an out-of-date screen is refused.
 - Reading a pasted list of farms, catching its slipped commas, and telling whether two names are the same.
 - That on a waiting road, a household is 1 signup short exactly when it's a neighbor of a starred farm, and that stars are in order of their miles. share/network.tests compares those, and the rest of what corners do, with a slow model that tries every choice of yeses.
@@ -108,7 +108,7 @@ For a hosting service, run `stet release --verify --target x86_64-linux-gnu` and
 - HOST=0.0.0.0 serves other machines, and PORT is 8080 by default. HOSTS lists the names that people call it by, separated by commas, such as fiber.example.com or a router's nas.lan or nas.fritz.box. The server refuses any other, apart from an address or a local name such as localhost.
 - STET_BEHIND_PROXY=https says that a proxy in front of it handles TLS. With no proxy, as on a local network, set it to `none`. Passwords and cookies then travel unencrypted.
 - DATA is the folder that it saves in, which has to be on a disk that lasts. After the first start, set DATA_THERE=1, so that it won't start empty if that disk is missing. Back it up with `out/backup --from FOLDER --to NEW_FOLDER`, and never with cp.
-- ADMIN_EMAIL and ADMIN_PASSWORD add a manager. Use an address that's yours, since its mail can reset the password. Each new address adds another, which is the way back in if no manager can sign in. Each starts out called "Manager", which can be changed under People. Any manager can demote or disable the others.
+- ADMIN_EMAIL and ADMIN_PASSWORD add a manager. Use an address that's yours, since its mail can reset the password. Each new address adds another, which is the way back in if no manager can sign in. Each starts out called "Manager", which can be changed under People. Any manager can demote or disable the others, which ends the invitations that they sent.
 - SMTP is the mail relay's HOST:PORT, and SMTP_LOGIN is user:password@HOST if it needs a login. MAIL_FROM is the sender's address, and SITE_URL is where a mail's links lead.
 
-Back up before the first release that has side roads. It opens an older book as it is, with every road starting at the existing line, but an older release refuses what this one saves.
+Back up before the first release that has side roads. It opens an older book as it is, with every road starting at the existing line, but an older release refuses what this one saves. The same goes for the first release that saves who sent each invitation. It doesn't know who sent the earlier ones, so look through those under People when a manager leaves.

@@ -42,7 +42,7 @@ test "a stranger or a canvasser who has left can't tell what a household said" w
   set_time_limit(5m)
   two_worlds.run(play, worlds => {
     (manager, (leaver, leaver_id)) = (signed_in("manager"), invited("bo"))
-    manager.send(Server.people.set_disabled(leaver_id, true))
+    _ = manager.send(Server.people.set_disabled(leaver_id, true))
     elm = set_up_road(manager, "Elm")
     (seen, approving) = (Seen.of(elm.history("Elm far").standing), elm.approving())
     _ = worlds.secretly_either(
@@ -60,7 +60,7 @@ test "a stranger or a manager who has left can't tell that a road was added" wit
   set_time_limit(5m)
   two_worlds.run(play, worlds => {
     (manager, (leaver, leaver_id)) = (signed_in("manager"), invited("bo", :manager))
-    manager.send(Server.people.set_disabled(leaver_id, true))
+    _ = manager.send(Server.people.set_disabled(leaver_id, true))
     elm = set_up_road(manager, "Elm")
     _ = worlds.secretly(
       owner: manager,
@@ -81,7 +81,7 @@ test "a page's HTML has the book in it only for someone who is still signed in"
     elm = set_up_road(manager, "Elm")
     addresses: List<Text> = ["/", "/approvals", elm.address(), elm.farm_address("Elm near")]
     for address in addresses { expect bo.get(address).contains("Elm Road") }
-    manager.send(Server.people.set_disabled(bo_id, true))
+    _ = manager.send(Server.people.set_disabled(bo_id, true))
     for address in addresses {
       for outsider in [bo, anonymous()] { expect not outsider.get(address).contains("Elm ") }
     }
@@ -97,7 +97,7 @@ test "an open screen stops following the book once its canvasser has left"
     elm.add_farm("Yoder", 2)
     expect becomes_true(15s, () => tab.screen().contains("Yoder"))
 
-    manager.send(Server.people.set_disabled(bo_id, true))
+    _ = manager.send(Server.people.set_disabled(bo_id, true))
     elm.add_farm("Zook", 3)
     expect not becomes_true(1m, () => tab.screen().contains("Zook"))
     expect not tab.screen().contains("Yoder")
@@ -132,7 +132,7 @@ fn set_up_users(name: Str) -> Customer {
   (canvasser, signed_out, manager) = (joined(name), joined("old-{name}"), signed_in("manager"))
   expect signed_out.post("/_calls/sign_out", "").status() == 204
   (leaver, leaver_id) = invited("left-{name}", :manager)
-  manager.send(Server.people.set_disabled(leaver_id, true))
+  _ = manager.send(Server.people.set_disabled(leaver_id, true))
   _ = set_up_road(manager, name)
   Customer {
     people: [copy canvasser],

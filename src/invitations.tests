@@ -1,4 +1,5 @@
 // An invitation lasts only while whoever last sent it is an enabled manager.
+import tasks
 import test_tabs { css }
 import server/scenarios { TestClient, anonymous, checkpoint, kill, start }
 import ./account { mailed_code, signed_in }
@@ -59,6 +60,59 @@ test "a manager who leaves takes their invitations with them, and the page says 
     expect not is_accepted(dee) and tab.count(css(".toast")) == 1
     expect signed_in("fay").send(Server.account.my_name()) == "Fay" and is_accepted(gus)
     for name in ["Dee", "Eli"] { expect is_accepted(invite(first, name, :canvasser)) }
+  })
+}
+
+test "an invitation that has ended can't be had back by way of a forgotten password" {
+  play(() => {
+    (first, (cy, cy_id)) = (signed_in("manager"), invited("cy", :manager))
+    _ = invite(cy, "Dee", :manager)
+    _ = first.send(Server.people.set_disabled(cy_id, true))
+    scenarios.wait(15m)
+    since = checkpoint()
+    anonymous().send(Server.reset.send_link("dee@example.com"))
+    scenarios.wait(1m)
+    expect since.outgoing_calls("MAIL").is_empty()
+  })
+}
+
+test "an invitation that's sent just as its sender leaves doesn't outlast them" {
+  play(() => {
+    (first, (cy, cy_id), is_demoted) =
+      (signed_in("manager"), invited("cy", :manager), each(false, true))
+    leaving = if is_demoted {
+      Server.people.set_role(cy_id, :canvasser)
+    } else {
+      Server.people.set_disabled(cy_id, true)
+    }
+
+    inviting = Server.people.invite("Dee", "dee@example.com", :manager)
+    simulate(only: [], () => {
+      replies = tasks.map_index(2, i => {
+        if i == 0 { cy.post_call(inviting) } else { first.post_call(leaving) }
+      })
+
+      expect replies[0].status() is 200 | 401 | 403 and replies[1].status() == 200
+      expect replies[1].contains("dee@example.com") == (replies[0].status() == 200)
+      expect listed(first) == ["Manager", "cy"]
+    })
+  })
+}
+
+test "an invitation that's accepted just as its sender is disabled is either kept or named" {
+  play(() => {
+    (first, (cy, cy_id)) = (signed_in("manager"), invited("cy", :manager))
+    accepting = Server.reset.set_password(invite(cy, "Dee", :manager), "a-password")
+    leaving = Server.people.set_disabled(cy_id, true)
+    simulate(only: [], () => {
+      replies = tasks.map_index(2, i => {
+        if i == 0 { anonymous().post_call(accepting) } else { first.post_call(leaving) }
+      })
+
+      has_joined = replies[0].status() == 200
+      expect replies[1].status() == 200 and replies[1].contains("dee@example.com") != has_joined
+      expect listed(first).has("Dee") == has_joined
+    })
   })
 }
 

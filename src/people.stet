@@ -63,13 +63,40 @@ Invitation is backend.Change {
     member = password_reset.invite(edit tx, @email, members.as_staff(staff), database)
     members.set_role(edit tx, member.id, @role.rank(), members.as_staff(staff), database)
     db.names.put(member.id, @name)
+    db.invited_by.put(member.id, staff.id)
   }
 }
 
 // Removes someone who hasn't accepted, which ends their link and frees their address.
 export mutation withdraw(staff: Staff, edit db: State, edit tx: Tx, id: Text) {
+  end_invitation(staff, edit db, edit tx, id)
+}
+
+fn end_invitation(staff: Staff, edit db: State, edit tx: Tx, id: Str) {
   members.withdraw_invitation(edit tx, id, members.as_staff(staff), database)
   db.names.remove(id)
+  db.invited_by.remove(id)
+}
+
+// Someone whose invitation has ended. The book no longer has their name or their address.
+pub data Uninvited { name: Text, email: Text }
+
+// Otherwise a manager who has left could come back by a link that they sent to another address.
+fn end_invitations_from(
+  staff: Staff,
+  edit db: State,
+  edit tx: Tx,
+  sender_id: Str,
+) -> List<Uninvited> {
+  var ended = List<Uninvited>()
+  for (id, sent_by) in db.invited_by.all().to_list() {
+    if sent_by != sender_id { continue }
+    email = tx.members.get(id)?.name else panic("an invitation has its account")
+    ended.push(Uninvited { name: account.name_of(db, id), email })
+    end_invitation(staff, edit db, edit tx, id)
+  }
+
+  ended
 }
 
 // Visits, approvals and withdrawals are saved with an account's id, so they show the new name too.
@@ -80,21 +107,32 @@ export mutation rename(_: Staff, edit db: State, id: Text, change: Edit<UserName
   name
 }
 
-export mutation set_role(staff: Staff, edit _db: State, edit tx: Tx, id: Text, role: Role) {
+// Returns those whose invitations ended, if the person is no longer a manager.
+export mutation set_role(
+  staff: Staff,
+  edit db: State,
+  edit tx: Tx,
+  id: Text,
+  role: Role,
+) -> List<Uninvited> {
   members.set_role(edit tx, id, role.rank(), members.as_staff(staff), database)
+  if role == :manager { [] } else { end_invitations_from(staff, edit db, edit tx, id) }
 }
 
-// For someone who has left. They're signed out and can't sign in, and their rows stay.
+// For someone who has left. They're signed out and can't sign in, and their rows stay. Returns
+// those whose invitations ended with that.
 export mutation set_disabled(
   staff: Staff,
-  edit _db: State,
+  edit db: State,
   edit tx: Tx,
   id: Text,
   is_disabled: Bool,
-) {
+) -> List<Uninvited> {
   if is_disabled {
     members.disable(edit tx, id, members.as_staff(staff), database)
+    end_invitations_from(staff, edit db, edit tx, id)
   } else {
     members.enable(edit tx, id, members.as_staff(staff), database)
+    []
   }
 }

@@ -60,7 +60,7 @@ test "a canvasser can't invite anyone, give a role, or disable someone" with sce
 test "a manager can disable another, even the first, but not themselves" with scenarios {
   play(() => {
     ((ann, ann_id), first) = (invited("ann", :manager), signed_in("manager"))
-    ann.send(Server.people.set_disabled(id_of(ann, "manager"), true))
+    _ = ann.send(Server.people.set_disabled(id_of(ann, "manager"), true))
     expect first.send(Server.people.list()) fails e and e.kind is :signed_out
     expect ann.send(Server.people.set_disabled(ann_id, true)) fails e and e.kind is :forbidden
   })

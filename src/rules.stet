@@ -1,10 +1,22 @@
 // What each rule in `State.rules` and `State.invariants` tests. They look only at the rows that a
 // change has touched, so they stay cheap as the book grows.
+import server/members { Members }
 import server/private_rows
 import ../share/stretch { Stretch }
 import ../share/units { Miles }
 import ./book { FarmKey, VisitKey }
+import ./roles { Role }
 import ./state { State }
+
+// Accounts aren't among the tables whose changes a rule can see, so this one does look at every row.
+// Only a few invitations are waiting at a time.
+pub fn invitations_have_senders(after: State, accounts: Members) -> Bool {
+  after.invited_by.all().values().all(sender_id => {
+    accounts.get(sender_id) is some(sender)
+      and sender.role >= Role.manager.rank()
+      and not sender.disabled
+  })
+}
 
 pub fn farms_keep_their_details(before: State, after: State) -> Bool {
   after.contacts.all_changes(before.contacts, (_, _, _) => false)

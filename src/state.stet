@@ -22,6 +22,11 @@ part proofs/state
 pub type State {
   // By user id. Show these to others, and not email addresses.
   pub names: store.Table<Text, Name> = store.Table(),
+
+  // The id of whoever last sent each invitation, by the invited person's id, until it's accepted.
+  // An earlier release didn't save this, so its invitations have no row.
+  pub invited_by: store.Table<Text, Text> = store.Table(),
+
   pub roads: store.Table<Text, Road, store.InMemory, RoadIndexes> = store.Table(),  // by id
   pub farms: store.Table<FarmKey, Farm, store.InMemory, FarmIndexes> = store.Table(),
   pub approvals: store.Table<ApprovalKey, Approval> = store.Table(),
@@ -341,7 +346,7 @@ pub State is saved_state.Stored {
   // This runs after every change, whichever mutation, job or sign-up made it. If a rule is broken,
   // nothing is saved. Each `proved require` shows that no mutation can break the rule above it.
   fn rules(before: State, after: State, edit tx: saved_state.Tx) {
-    State { names, roads, approvals, farms: _, contacts: _, visits: _ } = after
+    State { names, roads, approvals, invited_by: _, farms: _, contacts: _, visits: _ } = after
     is_manager = tx.role >= Role.manager.rank()
 
     only_own_name = names.all_changes(before.names, (member_id, _, _) => member_id == tx.user_id)
@@ -350,6 +355,9 @@ pub State is saved_state.Stored {
     may_rename = names.all_changes(before.names, (_, old_name, _) => old_name is none or is_manager)
     kept_names = tx.keeps_rule("only a manager can change a name", may_rename)
     proved require kept_names
+
+    have_senders = rules.invitations_have_senders(after, tx.members)
+    tx.guard_rule("an invitation's sender is an enabled manager", have_senders)
 
     tx.guard_rule("no road takes another's name", rules.new_road_names_are_free(before, after))
     tx.guard_rule("no farm is entered twice", rules.no_farm_is_repeated(before, after))

@@ -54,6 +54,11 @@ test "only a manager can change or remove a name, even one's own" {
   }
 }
 
+// These rules are run with no accounts at all. src/invitations.tests has the real ones.
+test "an invitation can't be saved without a manager who sent it" {
+  expect breaks("an enabled manager", :manager, db => db.invited_by.put("bo", "ann"))
+}
+
 test "only a manager can add, change or remove a road" {
   (id, road) = (each("elm", "oak"), Road { name: "Oak Road", starts_at: "", rate: 1 })
   expect broken_by(:manager, db => db.roads.put(id, road)) is none

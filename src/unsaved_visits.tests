@@ -138,7 +138,7 @@ test "a visit is either saved, or named on every screen until that's dismissed" 
       :overtaken => oak.record("Pratt", :thinking)
       :farm_removed => oak.manager.send(Server.farms.remove(Seen.of(oak.farm("Pratt"))))
       :session_ended => for is_disabled in [true, false] {
-        oak.manager.send(Server.people.set_disabled(ann_id, is_disabled))
+        _ = oak.manager.send(Server.people.set_disabled(ann_id, is_disabled))
       }
       else => wait(45s)
     }

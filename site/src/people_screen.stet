@@ -1,8 +1,10 @@
 // A manager's list of accounts. For anyone else the query is refused, and they get the error page.
 import editing { Draft }
+import locale
 import widgets/dialog
+import widgets/toasts
 import ../../src/account { UserName }
-import ../../src/people { Person }
+import ../../src/people { Person, Uninvited }
 import ../../src/roles { Role }
 import ./layout { Field, FormButtons, Shell }
 
@@ -61,7 +63,7 @@ view PersonRow(person: Person) {
       for role in Role.all.filter(it => it != person.role) key role {
         <button
           aria-label="Make {person.email} {role.name}"
-          on.click={await Server.people.set_role(person.id, role)}
+          on.click={tell_who_is_uninvited(person, await Server.people.set_role(person.id, role))}
         >
           "Make {role.name}"
         </button>
@@ -69,7 +71,7 @@ view PersonRow(person: Person) {
       verb = if person.is_disabled { "Enable" } else { "Disable" }
       <button
         aria-label="{verb} {person.email}"
-        on.click={await Server.people.set_disabled(person.id, not person.is_disabled)}
+        on.click={tell_who_is_uninvited(person, await Server.people.set_disabled(person.id, not person.is_disabled))}
       >
         {verb}
       </button>
@@ -83,6 +85,13 @@ view PersonRow(person: Person) {
       }
     }
   </li>
+}
+
+// This stays until it's dismissed, since it has the addresses for inviting them again.
+fn tell_who_is_uninvited(sender: Person, ended: [Uninvited]) {
+  if ended.is_empty() { return }
+  names = locale.list(ended.map(it => "{it.name} ({it.email})"))
+  toasts.show("Invitations from {sender.name} have ended for {names}.", kind: :warning, duration: 0s)
 }
 
 view RenameDialog(person: Person, on.close) {
