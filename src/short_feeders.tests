@@ -1,10 +1,12 @@
 // A side road's warning that a road on the way to it has fallen short.
 import test_tabs { BrowserTab, becomes_true, css }
 import server/scenarios
-import ../share/units { Distance }
+import ../share/corners { Corner }
+import ../share/units { Distance, Hundredths }
 import ./account { joined, signed_in }
 import ./fixtures { TestRoad, oak_and_mill, pond_spur }
 import ./main { play }
+import ./roads { RoadDetails }
 
 with scenarios, test_tabs
 
@@ -55,5 +57,58 @@ test "a feeder that still reaches the corner isn't warned of, though it's short 
     (_, mill) = after_pratt_backs_out(corner: 1)
     reviewing(mill, []).click("Approve")
     _ = reviewing(pond_spur(mill, 0.5), [])
+  })
+}
+
+// ## Any roads on the way
+
+// A road that needs 1 a mile, and was approved to its farms at miles 1, 2 and 3. Only the nearest
+// `reach` of them are still signed up, and the next road leaves it at `corner`.
+data Leg { reach: Reach, corner: Fork }
+type Reach = Int where 0 <= it <= 3
+type Fork = just_past(Earlier) | at(Mile)
+type Mile = Int where 1 <= it <= 3
+type Earlier = Int where 0 <= it <= 2
+
+fn Fork.miles(self) -> Distance {
+  match self {
+    :just_past(mile) => Hundredths(mile) + 0.01
+    :at(mile) => Hundredths(mile)
+  }
+}
+
+test "a review warns of just those roads on the way that are short of their corner" (
+  legs: [Leg; 3],
+) {
+  set_time_limit(2m)
+  play(() => {
+    manager = signed_in("manager")
+    var corner: Corner? = none, on_the_way = List<TestRoad>()
+    for at, leg in legs {
+      details = RoadDetails { name: "Road {at}", rate: 1, corner }
+      var road = TestRoad { id: manager.send(Server.roads.add(details)), manager }
+      for mile in 1..=3 {
+        road.add_farm("Farm {mile}", Hundredths(mile))
+        road.record("Farm {mile}", :signed)
+      }
+
+      road.approve()
+      corner = road.corner_at(leg.corner.miles())
+      on_the_way.push(road)
+    }
+
+    var warnings = List<Text>()
+    for at, leg in reverse legs {
+      for mile in leg.reach + 1..=3 { on_the_way[at].record("Farm {mile}", :declined) }
+      if Hundredths(leg.reach) < leg.corner.miles() {
+        warnings.push(
+          "Road {at}'s signups reach only mile {leg.reach}.00, short of the corner at mile {leg.corner.miles()}."
+        )
+      }
+    }
+
+    pond = pond_spur(on_the_way[2], legs[2].corner.miles())
+    reviewing(pond, warnings).click("Approve")
+    expect pond.shown().outlook.approved_to == 0.75
   })
 }
