@@ -52,8 +52,9 @@ Approvals:
 - An approved stretch runs from the end of the last one to the reach, as it was at that moment. So no mile is approved twice, or without the signups to justify it.
 - Approval is refused if the stretch's signups have changed since it was shown, even if their number and the reach are the same. It's also refused if where the road starts has changed.
 - Approval doesn't move mile 0. Distances and the rate are always counted from there, so spare signups near town help the next stretch too.
-- An approval stands when a household backs out. The road warns if its signups no longer justify all that's approved, and a manager may withdraw the approval. Its side roads don't warn of that.
+- An approval stands when a household backs out. The road warns if its signups no longer justify all that's approved, and a manager may withdraw the approval.
 - A farm is named in that warning exactly when it's undecided, and its yes alone would end the warning.
+- A side road's "Ready to approve" and review warn of each road on the way whose reach today is short of the corner leading to it. That stops no approval.
 - No manager approves miles or a household that were once withdrawn without having been shown each such withdrawal.
 - An approval or a withdrawal says which manager made it, and when.
 - An approval is never rewritten or removed. It can only be marked as withdrawn, farthest stretch first.
@@ -88,6 +89,7 @@ Approvals:
 - A refusal to remove a feeder names the roads that branch straight off it. A refused withdrawal names those of them that it would cut off.
 - "Where the road starts" is its feeder and the corner's mile. Renaming the feeder doesn't stop an approval, and nor does rewording "Where the existing line ends", which a side road keeps but doesn't show.
 - Until its feeder is approved to the corner, a side road has no "Ready to approve" badge, and that section names the feeder and the mile. The review names the corner.
+- The warning of a short road on the way gives its name, its reach and the corner's mile, starting from the side road's own feeder. It shows only while there's a stretch to approve, and comes and goes in an open review.
 - A waiting road's page says what it waits for, and how far its own signups would carry it. Its reach counts as 0 in the totals.
 - Stars are ranked by their miles over all roads. A star that would end a wait names the roads that it opens, and then gives each of its neighbors with their road.
 - A feeder's drawing, and its list on a phone, mark each corner with the side road's name, a link, and whether it's waiting, even if the feeder has no farms. A side road's page, drawing and card name its feeder.

@@ -3,7 +3,7 @@
 A telephone cooperative's signup book. The manager enters roads, farms and the signups that each mile needs, and canvassers record what each household says. The app draws how far the fiber can reach today, and stars the undecided farms whose one yes would carry it farther, with the neighbors who would benefit. The manager then approves each stretch.
 
 ## Side roads
-A road starts at the existing line, or at a corner on another road, its feeder. Tick "It branches off another road" in the road's form, and measure its farms from the corner. A side road waits until its feeder's line gets to the corner, and can't be approved until the feeder is approved that far. A star counts the side roads that its yes would open.
+A road starts at the existing line, or at a corner on another road, its feeder. Tick "It branches off another road" in the road's form, and measure its farms from the corner. A side road waits until its feeder's line gets to the corner, and can't be approved until the feeder is approved that far. Its review warns if a road on the way has since fallen short of its corner. A star counts the side roads that its yes would open.
 
 There are two limits:
 - **Each road keeps its own rate, and a signup counts only on its own road.** A crowded side road doesn't help to pay for its feeder, and the feeder's spare signups don't help the side road.
@@ -63,6 +63,7 @@ A *starred* farm is one that the app highlights. An approval *stands* until it's
 **Proved** of the server's calls, for any saved book:
 - A road's figures are worked out from the saved book. Each road that corners join it to counts once, with its own rate, corner and farms, and its farthest approval that stands.
 - A side road has a stretch to approve only once its feeder is approved to the corner or past it. It then has one whenever its signups reach past what's approved, though noticing that the feeder is approved far enough is only tested.
+- The roads that a side road's review warns of are just those on the way to it whose own signups reach short of the corner, each with its name, that reach and the corner's mile.
 - Approving is accepted exactly when the caller is a manager, the stretch that they saw is the current one, and they saw each withdrawn approval of that road that shares some length or a household with it. It saves that stretch, and touches no other approval.
 - The withdrawals listed for a stretch are just those of its road that share some length or a household with it, latest first. A stretch's households are its signups past its start, as saved for the withdrawn one. Each has its saved miles, time and reason, and its manager's present name.
 - Withdrawing is accepted exactly when the caller is a manager and it's the road's farthest approved stretch, unless an approved side road has its corner past that stretch's start.

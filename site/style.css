@@ -67,8 +67,8 @@ dialog.farm-sheet { width: min(28rem, 100vw); max-width: 100vw }
 
 .next-stretch { --gap: .75rem }
 .next-stretch h3 { font: 700 1.375rem var(--font-heading) }
-.withdrawals { display: grid; gap: .5rem; margin: 0; padding: 0; list-style: none }
-.withdrawals li { margin: 0; overflow-wrap: anywhere }
+.withdrawals, .short-feeders { display: grid; gap: .5rem; margin: 0; padding: 0; list-style: none }
+.withdrawals li, .short-feeders li { margin: 0; overflow-wrap: anywhere }
 .shortfall, .wait, .feeder-first, .openings small, .road-cards p, hgroup p { overflow-wrap: anywhere }
 .alert > button { align-self: center }
 

@@ -119,7 +119,7 @@ const only_for_managers = """
   /_calls/roads/list /_calls/roads/one /_calls/households/on_road
   /_calls/farms/one /_calls/visits/history /_calls/visits/record
   /_calls/approvals/list /_calls/approvals/one /_calls/approvals/withdrawn_on
-  /_calls/households/undecided
+  /_calls/households/undecided /_calls/short_feeders/on_the_way_to
   """
 
 const only_signed_in = """

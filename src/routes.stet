@@ -10,6 +10,7 @@ import ./people
 import ./reset
 import ./roads
 import ./shifts
+import ./short_feeders
 import ./state { database }
 import ./visits
 
@@ -30,6 +31,7 @@ pub fn add(edit router: backend.Router) {
   reset.add_routes(edit router)
   roads.add_routes(edit router)
   shifts.add_routes(edit router)
+  short_feeders.add_routes(edit router)
   visits.add_routes(edit router)
   backend.add_sign_out(edit router, database)
   router.background(() => account_mail.send_codes(database))

@@ -8,8 +8,8 @@ import ./book { FarmKey, VisitKey }
 import ./roles { Role }
 import ./state { State }
 
-// Accounts aren't among the tables whose changes a rule can see, so this one does look at every row.
-// Only a few invitations are waiting at a time.
+// Accounts aren't among the tables whose changes a rule can see, so this one does look at every
+// row. Only a few invitations are waiting at a time.
 pub fn invitations_have_senders(after: State, accounts: Members) -> Bool {
   after.invited_by.all().values().all(sender_id => {
     accounts.get(sender_id) is some(sender)

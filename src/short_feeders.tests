@@ -1,8 +1,7 @@
 // A side road's warning that a road on the way to it has fallen short.
 import test_tabs { BrowserTab, becomes_true, css }
 import server/scenarios
-import ../share/corners { Corner }
-import ../share/units { Distance, Hundredths }
+import ../share/units { Hundredths }
 import ./account { joined, signed_in }
 import ./fixtures { TestRoad, oak_and_mill, pond_spur }
 import ./main { play }

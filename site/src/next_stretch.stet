@@ -8,13 +8,20 @@ import ../../share/stretch { Signup, Stretch }
 import ../../share/withdrawals { ShownWithdrawal }
 import ../../src/approvals
 import ../../src/roads { Feeder, ShownRoad }
+import ../../src/short_feeders { ShortFeeder }
 import ./wording
 
 // A stretch, with the withdrawals that share its miles or households, and its road's feeder.
 data Proposal { stretch: Stretch, withdrawals: List<ShownWithdrawal>, feeder: Feeder? }
 
-// `withdrawn` has all of the road's withdrawals.
-pub view NextStretch(road: ShownRoad, withdrawn: [ShownWithdrawal], is_manager: Bool) {
+// `withdrawn` has all of the road's withdrawals. `short` stops no approval, so it isn't part of a
+// Proposal, and an open review follows it.
+pub view NextStretch(
+  road: ShownRoad,
+  withdrawn: [ShownWithdrawal],
+  short: [ShortFeeder],
+  is_manager: Bool,
+) {
   live latest = road.next_stretch.map(ready => Proposal {
     stretch: ready,
     withdrawals: withdrawals.along(ready, withdrawn),
@@ -29,6 +36,7 @@ pub view NextStretch(road: ShownRoad, withdrawn: [ShownWithdrawal], is_manager: 
     <div class="card stack next-stretch">
       <h3>{wording.span(ready.stretch)}</h3>
       <p>{wording.justification(ready.stretch)}</p>
+      <ShortFeederList short={short}/>
       <WithdrawalList listed={ready.withdrawals}/>
       if is_manager {
         <button class="primary" on.click={@reviewed = ready}>"Review and approve"</button>
@@ -48,6 +56,7 @@ pub view NextStretch(road: ShownRoad, withdrawn: [ShownWithdrawal], is_manager: 
     <Review
       road={road}
       withdrawn={withdrawn}
+      short={short}
       shown={shown}
       on.refresh={@reviewed = @latest}
       on.close={@reviewed = none}
@@ -55,7 +64,14 @@ pub view NextStretch(road: ShownRoad, withdrawn: [ShownWithdrawal], is_manager: 
   }
 }
 
-view Review(road: ShownRoad, withdrawn: [ShownWithdrawal], shown: Proposal, on.refresh, on.close) {
+view Review(
+  road: ShownRoad,
+  withdrawn: [ShownWithdrawal],
+  short: [ShortFeeder],
+  shown: Proposal,
+  on.refresh,
+  on.close,
+) {
   live seen_ids = shown.withdrawals.map(withdrawal => withdrawal.approval_id)
   live has_new_withdrawal = withdrawals.has_unseen(shown.stretch, withdrawn, @seen_ids)
   live has_changed = road.next_stretch != shown.stretch
@@ -77,6 +93,7 @@ view Review(road: ShownRoad, withdrawn: [ShownWithdrawal], shown: Proposal, on.r
       if shown.feeder is some(feeder) {
         <p>"This road starts at its corner, at {wording.corner(feeder)}."</p>
       }
+      <ShortFeederList short={short}/>
       <SignupList of={shown.stretch}/>
       <WithdrawalList listed={shown.withdrawals}/>
       if @has_changed or @has_new_withdrawal {
@@ -129,6 +146,21 @@ view WithdrawalList(listed: [ShownWithdrawal]) {
           <div>
             <strong>"Mile {withdrawal.from} to {withdrawal.to} was approved before."</strong>
             <p>{wording.withdrawal(withdrawal)}</p>
+          </div>
+        </li>
+      }
+    </ul>
+  }
+}
+
+view ShortFeederList(short: [ShortFeeder]) {
+  if not short.is_empty() {
+    <ul class="short-feeders" aria-label="Roads on the way that fall short">
+      for feeder in short {
+        <li class="alert warning">
+          <div>
+            "{feeder.name}'s signups reach only mile {feeder.reach}, "
+            "short of the corner at mile {feeder.corner}."
           </div>
         </li>
       }

@@ -71,7 +71,10 @@ view PersonRow(person: Person) {
       verb = if person.is_disabled { "Enable" } else { "Disable" }
       <button
         aria-label="{verb} {person.email}"
-        on.click={tell_who_is_uninvited(person, await Server.people.set_disabled(person.id, not person.is_disabled))}
+        on.click={tell_who_is_uninvited(
+          person,
+          await Server.people.set_disabled(person.id, not person.is_disabled),
+        )}
       >
         {verb}
       </button>
@@ -91,7 +94,11 @@ view PersonRow(person: Person) {
 fn tell_who_is_uninvited(sender: Person, ended: [Uninvited]) {
   if ended.is_empty() { return }
   names = locale.list(ended.map(it => "{it.name} ({it.email})"))
-  toasts.show("Invitations from {sender.name} have ended for {names}.", kind: :warning, duration: 0s)
+  toasts.show(
+    "Invitations from {sender.name} have ended for {names}.",
+    kind: :warning,
+    duration: 0s,
+  )
 }
 
 view RenameDialog(person: Person, on.close) {

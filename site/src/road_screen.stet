@@ -6,6 +6,7 @@ import ../../src/households
 import ../../share/outlook { Outlook, Wait }
 import ../../share/withdrawals { ShownWithdrawal }
 import ../../src/roads { Feeder, ShownRoad }
+import ../../src/short_feeders { ShortFeeder }
 import ./farm_table { FarmTable }
 import ./layout { Shell }
 import ./next_stretch { NextStretch }
@@ -23,6 +24,7 @@ pub view RoadLayout(id: Text, children: view()) at "/roads/{id}" in Shell {
   live road = await Server.roads.one(id)
   live farms = await Server.households.on_road(id)
   live withdrawn = await Server.approvals.withdrawn_on(id)
+  live short = await Server.short_feeders.on_the_way_to(id)
   live is_manager = await Server.account.is_manager()
 
   <title>{@road.details.name}</title>
@@ -48,7 +50,7 @@ pub view RoadLayout(id: Text, children: view()) at "/roads/{id}" in Shell {
       }
     } else {
       <RoadFigures outlook={@road.outlook}/>
-      <Prospects road={@road} withdrawn={@withdrawn} is_manager={@is_manager}/>
+      <Prospects road={@road} withdrawn={@withdrawn} short={@short} is_manager={@is_manager}/>
       <section>
         <h2>"Households"</h2>
         <div class="wide-only"><FarmTable households={@farms}/></div>
@@ -67,7 +69,12 @@ view RoadHeader(road: ShownRoad, is_manager: Bool) {
 }
 
 // The drawing previews the best opening, until someone points at another.
-view Prospects(road: ShownRoad, withdrawn: [ShownWithdrawal], is_manager: Bool) {
+view Prospects(
+  road: ShownRoad,
+  withdrawn: [ShownWithdrawal],
+  short: [ShortFeeder],
+  is_manager: Bool,
+) {
   var spotted_id = ""
   live spotlight = road.outlook.opening_for(@spotted_id) else road.outlook.openings.first()
 
@@ -77,7 +84,9 @@ view Prospects(road: ShownRoad, withdrawn: [ShownWithdrawal], is_manager: Bool) 
   <div class="narrow-only"><RoadStrip outlook={road.outlook}/><StripLegend/></div>
   <div class="columns">
     <section class="wide"><OpeningList road={road} on.spot={@spotted_id = value}/></section>
-    <section><NextStretch road={road} withdrawn={withdrawn} is_manager={is_manager}/></section>
+    <section>
+      <NextStretch road={road} withdrawn={withdrawn} short={short} is_manager={is_manager}/>
+    </section>
   </div>
 }
 
