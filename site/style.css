@@ -89,3 +89,6 @@ main:has(~ .error-page) { display: none }
 /* Stet's own notices are at the foot of the window too, where they'd hide an unsaved visit's. */
 :root:has(.toast[data-kind=error]) { --foot: taken }
 @container style(--foot: taken) { #notices { top: 4rem; bottom: auto } }
+
+/* These stay until they're dismissed, so they mustn't cover the links at the foot of a phone. */
+.toasts:has([data-kind=error], [data-kind=warning]) { --toasts-inset: auto 1rem 5rem auto }

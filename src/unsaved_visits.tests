@@ -251,7 +251,7 @@ test "a notice outlasts a reload, even to an address that has no screen, until i
   })
 }
 
-test "on a phone, Stet's quote of the lost note doesn't cover the notice" {
+test "on a phone, a notice is clear of the links, and of Stet's quote of the lost note" {
   play(() => {
     (_, tab) = canvassing_oak()
     open_door(tab, "Pratt")
@@ -263,7 +263,8 @@ test "on a phone, Stet's quote of the lost note doesn't cover the notice" {
     tab.click("Close")
     wait(40s)
     expect tab.has_text(css("#notices"), "Mind the dog")
-    quote = tab.bounding_box(css("#notices"))
-    expect quote.y + quote.height < tab.bounding_box(css(".toast")).y
+    (quote, notice) = (tab.bounding_box(css("#notices")), tab.bounding_box(css(".toast")))
+    expect quote.y + quote.height < notice.y
+    expect notice.y + notice.height <= tab.bounding_box(css(".shell > header nav")).y
   })
 }
