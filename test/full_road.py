@@ -28,6 +28,14 @@ def call(export, **arguments):
         raise SystemExit(f"{export} got {refusal.code}: {refusal.read()}")
 
 
+def refusal_of(export, **arguments):
+    try:
+        call(export, **arguments)
+    except SystemExit as refusal:
+        return str(refusal)
+    raise SystemExit(f"{export} wasn't refused")
+
+
 def wait_until_serving():
     for _ in range(300):
         try:
@@ -102,6 +110,29 @@ def check_withdrawals():
     print(f"Approving after 20 withdrawals took {time.monotonic() - started:.2f} seconds.")
 
 
+def check_withdrawn_households():
+    road_id = call("roads/add", details={"name": "Remeasured Road", "rate": 0.01})
+    farms = [{"name": "’" * 100, "miles": 90 + n / 100} for n in range(1, 501)]
+    call("farms/add_many", road_id=road_id, list=[{"name": "Ott", "miles": 90}] + farms[1:])
+    stops = call("roads/one", id=road_id)["outlook"]["stops"]
+    for part in stops[:1], stops[1:]:
+        sign(road_id, part)
+        call("approvals/approve", road_id=road_id, seen=call("roads/one", id=road_id)["next_stretch"])
+    for approval in call("approvals/list")[:2]:
+        call("approvals/withdraw", road_id=road_id, id=approval["id"], reason="Remeasured")
+
+    # Every farm moves out of the miles of the second withdrawal, which still has to be seen.
+    seen = {"farms": {stop["id"]: stop["miles"] for stop in stops}, "corners": {}}
+    started = time.monotonic()
+    call("shifts/apply", road_id=road_id, seen=seen, by={"direction": "subtract", "miles": 50})
+    near, far = call("approvals/withdrawn_on", road_id=road_id)
+    approving = {"road_id": road_id, "seen": call("roads/one", id=road_id)["next_stretch"]}
+    assert len(far["households"]) == 499
+    assert "withdrawal" in refusal_of("approvals/approve", **approving, withdrawals_seen=[near["approval_id"]])
+    call("approvals/approve", **approving, withdrawals_seen=[near["approval_id"], far["approval_id"]])
+    print(f"Shifting and approving 500 withdrawn households took {time.monotonic() - started:.2f} seconds.")
+
+
 def check_side_roads():
     feeder_id, stops = add_full_road("Trunk Road")
     sign(feeder_id, stops[-249:])
@@ -120,6 +151,7 @@ def check_side_roads():
     sign(feeder_id, stops[:1])
     for road_id in road_ids:
         call("approvals/approve", road_id=road_id, seen=call("roads/one", id=road_id)["next_stretch"])
+    assert call("short_feeders/on_the_way_to", road_id=road_ids[-1]) == []
     print(f"Reading and approving four full roads in a row took {time.monotonic() - started:.2f} seconds.")
 
 
@@ -134,6 +166,7 @@ def check_long_chain():
     sign(road_id, call("roads/one", id=road_id)["outlook"]["stops"])
     assert call("households/on_road", road_id=road_id)[0]["prospect"] == {"short_by": 499}
     assert sum(road["outlook"].get("wait") is not None for road in call("roads/list")) == 499
+    assert len(call("short_feeders/on_the_way_to", road_id=road_id)) == 499
     print(f"Reading 500 roads in a row took {time.monotonic() - started:.2f} seconds.")
 
 
@@ -232,6 +265,7 @@ with tempfile.TemporaryDirectory() as folder:
 
         # These come last, since they make the book too large to be put in a page's HTML.
         call("account/sign_in", **MANAGER)
+        check_withdrawn_households()
         check_side_roads()
         check_long_chain()
         check_shift()
