@@ -251,6 +251,39 @@ test "a notice outlasts a reload, even to an address that has no screen, until i
   })
 }
 
+test "a device whose storage is full still saves visits, and names one that's lost" {
+  play(() => {
+    (_, tab) = canvassing_oak()
+    tab.set_storage_full(true)
+    open_door(tab, "Quinn")
+    tab.click("No, thank you")
+    tab.click("Save answer")
+    expect tab.is_visible("Saved the visit to Quinn.") and tab.texts(css("#notices")).is_empty()
+
+    save_with_no_signal(tab, "Pratt", "Yes, signed up")
+    wait(40s)
+    tab.set_network(:ok)
+    tab.click("Doors")
+    expect_told(tab, pratt_unanswered)
+    tab.click("OK")
+    expect_told(tab, none)
+  })
+}
+
+test "a note that's too long is refused at its field, and leaves no notice" {
+  play(() => {
+    (oak, tab) = canvassing_oak()
+    open_door(tab, "Pratt")
+    tab.click("Yes, signed up")
+    tab.paste("Note", "n".repeat(501))
+    tab.click("Save answer")
+    expect tab.texts(css(".field-error")) == ["Keep the note to 500 characters."]
+    tab.click("Close")
+    wait(1m)
+    expect notices(tab).is_empty() and oak.history("Pratt").visits.is_empty()
+  })
+}
+
 test "on a phone, a notice is clear of the links, and of Stet's quote of the lost note" {
   play(() => {
     (_, tab) = canvassing_oak()

@@ -33,8 +33,9 @@ data Notice { sheet: Sheet, words: Text, due: Moment }
 
 Notice is Json
 
-// The tab stores these, since Stet may reload the page at a link, as it does after a deploy.
-live untold = storage.slot("unsaved visits", List<Notice>(), area: :session)
+// The tab stores these, since Stet may reload the page at a link, as it does after a deploy. If its
+// storage is full, they're just kept in memory, which is no reason to alarm anyone.
+live untold = storage.slot("unsaved visits", List<Notice>(), area: :session, shows_notice: false)
 
 fn tell(notice: Notice) {
   forget(notice.sheet)
