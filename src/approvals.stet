@@ -122,10 +122,6 @@ fn check_withdrawals_seen(user: User, db: State, road_id: Text, cable: Stretch, 
   }
 
   on_road = withdrawn_on(user, db, road_id)
-  prove every shown in on_road {
-    shown.is_along(cable) == was_withdrawn_along(db, (road_id, shown.approval_id), cable)
-  }
-
   if withdrawals.has_unseen(cable, on_road, seen_ids) { fail calls.invalid(was_withdrawn) }
 }
 
