@@ -1,7 +1,7 @@
 # Notes
 
 ## Open questions about the spec
-None.
+- Should editing one farm's distance be refused if it would move that household into or out of what's approved? A shift can't do that, but "Edit farm" still can, since the owner asked that nothing else change.
 
 ## Rules that must always hold
 Who may do what:

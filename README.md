@@ -63,11 +63,11 @@ A *starred* farm is one that the app highlights. An approval *stands* until it's
 **Proved** of the server's calls, for any saved book:
 - A road's figures are worked out from the saved book. Each road that corners join it to counts once, with its own rate, corner and farms, and its farthest approval that stands.
 - A side road has a stretch to approve only once its feeder is approved to the corner or past it. It then has one whenever its signups reach past what's approved, though noticing that the feeder is approved far enough is only tested.
-- The roads that a side road's review warns of are just those on the way to it whose own signups reach short of the corner, each with its name, that reach and the corner's mile.
+- The roads that a side road's review warns of are just those on the way to it whose own signups reach short of the corner, each with its name, that reach and the corner's mile. Showing them is only tested.
 - Approving is accepted exactly when the caller is a manager, the stretch that they saw is the current one, and they saw each withdrawn approval of that road that shares some length or a household with it. It saves that stretch, and touches no other approval.
 - The withdrawals listed for a stretch are just those of its road that share some length or a household with it, latest first. A stretch's households are its signups past its start, as saved for the withdrawn one. Each has its saved miles, time and reason, and its manager's present name.
 - Withdrawing is accepted exactly when the caller is a manager and it's the road's farthest approved stretch, unless an approved side road has its corner past that stretch's start.
-- A shift is refused unless the caller is a manager, the road's farms and corners are just where they saw them, all would stay within 0.01 to 100 miles, and no approval of the road stands. Otherwise it's accepted if the road has anything to move. Telling whether it has is only tested.
+- A shift is refused unless the caller is a manager, the road's farms and corners are just where they saw them, all would stay within 0.01 to 100 miles, and no approval of the road stands. Otherwise it's accepted if the road has anything to move. Telling whether it has is only tested. This too relies on each approved side road having approved cable to its corner.
 - No shift moves a household, on any road, into or out of what's approved.
 - The same shift can't be made twice in a row from what one form showed.
 - A shift moves every farm and corner on the road by just the amount asked for, and changes nothing else in the book: no name, address, phone, answer, visit or approval, and no other distance. One that's refused changes nothing.
