@@ -107,6 +107,7 @@ test "an open screen stops following the book once its canvasser has left"
 // These are the calls whose arguments have to agree, which two_worlds can't make up by itself.
 fn pry(outsider: TestClient, road: TestRoad, approving: ExportCall<()>) {
   _ = outsider.post_call(approving)
+  _ = outsider.post_call(road.shifting(:add, 1))
   for _, farm_id in road.farm_ids {
     _ = outsider.post_call(Server.visits.history(road.id, farm_id))
     _ = outsider.post_call(Server.farms.one(road.id, farm_id))
