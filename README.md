@@ -24,6 +24,14 @@ No two roads share a name, and nor do two farms at the same mile of one road. In
 
 **Nothing more is guessed.** "Berg Cole" and "Berg-Cole" are two names, as are "Pena" and "Peña", or "Al & Jo" and "Al and Jo". A household that goes in under two such names, or at two distances, counts twice in every figure.
 
+## Known limits
+- "Edit farm" can move one household into or out of what's approved. That's allowed, since a manager must be able to correct one distance without withdrawing anything.
+- Approvals lists a renamed road by its old name, and a side road's approval doesn't show its corner.
+- A manager isn't told if an invitation was never delivered.
+- A road that's removed and entered again lists none of the old one's withdrawals.
+- A shift that was made and undone can be made again from an old form.
+- Withdrawing in order to shift can lose an approval, if a household has backed out since.
+
 ## Starting it
 It's written in Stet, and its tests and `stet run --watch` need Node 22.15 or later. The tests that measure the drawing need Chromium too.
 
