@@ -80,3 +80,16 @@ test "nobody joins without the code that was mailed to their address" with scena
     expect anonymous().send(Server.account.sign_in("bo@example.com", "a-password")) fails _
   })
 }
+
+test "a stranger's call to join is forbidden, and mails them nothing" with scenarios {
+  play(() => {
+    since = checkpoint()
+    joining = Server.account.join("Bo", "bo@example.com", "a-password", each(none, some("123456")))
+    expect anonymous().send(joining) fails e
+      and e.kind is :forbidden
+      and e.message == "You need an invitation to join."
+    scenarios.wait(1m)
+    expect since.outgoing_calls("MAIL").is_empty()
+    expect anonymous().send(Server.account.sign_in("bo@example.com", "a-password")) fails _
+  })
+}

@@ -168,6 +168,29 @@ test "the road's form keeps, moves or clears a corner" with test_tabs {
   })
 }
 
+test "a road keeps where its existing line ends while it has a corner" with test_tabs {
+  play(() => {
+    (oak, _) = oak_and_mill(signed_in("manager"))
+    _ = pond_spur(oak, 0.5)
+    ash = road_with(oak.manager, 1, [])
+    _ = ash.manager.send(ash.editing(road => { road.starts_at = "the church" }))
+    setting = editor_of(ash)
+    setting.click(branches)
+    setting.type("Branches from", "Oak Road")
+    setting.type("At which mile of that road", "1.00")
+    setting.click("Save")
+    expect setting.is_visible("Needs 1 signup a mile, counted from mile 1.00 of Oak Road")
+    expect oak.manager.send(Server.roads.remove(Seen.of(oak.shown()))) fails e
+      and e.message
+        == "This road can't be removed while it feeds Pond Spur, Ash Road and Mill Lane."
+
+    clearing = editor_of(ash)
+    clearing.click(branches)
+    clearing.click("Save")
+    expect clearing.is_visible("Needs 1 signup a mile, counted from the church")
+  })
+}
+
 test "the road's form says why it can't branch from a road that it feeds" with test_tabs {
   play(() => {
     (oak, _) = oak_and_mill(signed_in("manager"))

@@ -50,6 +50,24 @@ test "the farms that are one yes away are listed best first, with their neighbor
   })
 }
 
+test "a road says why it has no star, and why it has nothing to approve" with test_tabs {
+  play(() => {
+    road = fixtures.road_with(signed_in("manager"), 1, [("Ott", 1), ("Pratt", 2)])
+    road.record("Ott", :declined)
+    road.record("Pratt", :signed)
+    tab = road.manager.open_tab(road.address())
+    expect tab.texts(css(".columns section")) == [
+      "One yes away Every household has given its answer.",
+      "Ready to approve Nothing yet. A stretch shows here as soon as its signups meet the rate.",
+    ]
+
+    road.record("Ott", :signed)
+    expect becomes_true(15s, () => tab.texts(css(".next-stretch h3")) == ["Mile 0.00 to 2.00"])
+    expect tab.texts(css(".columns section"))[0]
+      == "One yes away The line already reaches the last farm."
+  })
+}
+
 test "the doors to knock on are the undecided ones, by how much line a yes adds" with test_tabs {
   play(() => {
     tab = joined("ann").open_tab("/doors")

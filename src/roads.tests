@@ -122,3 +122,30 @@ test "only the manager is offered the sample roads, and only in an empty book" w
     expect tab.texts(css(".stats dd")) == ["1.30 mi", "0.00 mi", "4 of 8", "4"]
   })
 }
+
+// This is README.md's example, press for press.
+test "on the sample roads, one yes leads to an approved stretch" with test_tabs {
+  play(() => {
+    tab = signed_in("manager").open_tab("/")
+    tab.click("Try it with sample roads")
+    expect becomes_true(1m, () => tab.is_visible("The sample roads are in the book."))
+    tab.click("Prairie Creek Road")
+    expect tab.texts(css(".stats dd"))[0] == "1.30 mi"
+    expect tab.texts(css(".openings a")) == ["Schroeder", "Lindqvist"]
+    expect tab.texts(css(".openings .number")) == ["+2.05 mi", "+2.05 mi"]
+
+    tab.click(css(".openings a", text: "Schroeder"))
+    tab.click("Yes, signed up")
+    tab.click("Save answer")
+    expect tab.texts(css(".next-stretch h3")) == ["Mile 0.00 to 2.60"]
+    expect tab.is_visible("At 3 signups a mile, reaching mile 2.60 takes 8 signups, and it has 8.")
+
+    tab.click("Review and approve")
+    expect tab.count(css(".signups li")) == 8
+    tab.click("Approve")
+    tab.click("Roads")
+    expect tab.texts(css(".stats dd"))[..2] == ["5.25 mi", "2.60 mi"]
+    tab.click("Schoolhouse Lane")
+    expect tab.texts(css(".next-stretch h3")) == ["Mile 0.00 to 0.75"]
+  })
+}

@@ -137,6 +137,19 @@ test "a side road says what must be approved first, and has no badge until then"
   })
 }
 
+test "a refusal gives a side road's new name, and Approvals its old one" with test_tabs {
+  play(() => {
+    (oak, mill) = with_both_approved()
+    _ = mill.manager.send(mill.editing(road => { road.name = "240th Street" }))
+    expect oak.withdraw("No crew") fails e
+      and e.message == "This stretch feeds what's approved on 240th Street. Withdraw that first."
+    expect oak.manager.open_tab("/approvals").texts(css("tbody tr")) == [
+      "Mill Lane Mile 0.00 to 1.00 1.00 2 Mar 1, 2027 Approved",
+      "Oak Road Mile 0.00 to 2.00 2.00 2 Mar 1, 2027 Approved",
+    ]
+  })
+}
+
 // The page either hears of what comes next in time, or has already sent its approval.
 fn reviewing(road: TestRoad, has_sent: Bool) -> test_tabs.BrowserTab {
   tab = invited("bo", :manager).0.open_tab(road.address())

@@ -251,6 +251,27 @@ test "a notice outlasts a reload, even to an address that has no screen, until i
   })
 }
 
+test "signing out erases a notice, and leaves no way in but signing in" {
+  play(() => {
+    (_, tab) = canvassing_oak()
+    save_with_no_signal(tab, "Pratt", "Yes, signed up")
+    wait(40s)
+    tab.set_network(:ok)
+    tab.click("Doors")
+    expect_told(tab, pratt_unanswered)
+
+    tab.click("Sign out")
+    expect tab.is_visible("New here? Ask the cooperative's manager to invite you.")
+    expect tab.texts(css("button, a")) == ["Sign in", "Forgot your password?"]
+    for name in ["Ott", "Pratt", "Quinn"] { expect not tab.screen().contains(name) }
+
+    sign_in_by_form(tab, "manager", "a-password")
+    expect tab.is_visible("People") and notices(tab).is_empty()
+    wait(1m)
+    expect_told(tab, none)
+  })
+}
+
 test "a device whose storage is full still saves visits, and names one that's lost" {
   play(() => {
     (_, tab) = canvassing_oak()

@@ -8,6 +8,8 @@ import ./fixtures { TestRoad, ash_with_no_easement, canvassed_road, oak_road }
 import ./main { play }
 import ./people { invited }
 import ./roads
+import ./farms
+import ./shortfalls { expect_outlooks }
 
 with scenarios, test_tabs
 
@@ -205,6 +207,55 @@ test "a withdrawal follows a household that's moved and renamed" {
     })
 
     expect on_the_card(ash.manager.open_tab(ash.address())) == [remeasured, quinns_easement]
+  })
+}
+
+test "editing one farm's distance moves it into or out of what's approved, but not its approval" {
+  play(() => {
+    ash = ash_with_no_easement(signed_in("manager"))
+    move_by_form(ash, "Quinn", "1.50")
+    expect_outlooks(ash, ["Quinn"], "Approved to build")
+    move_by_form(ash, "Pratt", "2.25")
+    expect_outlooks(ash, ["Pratt"], "Within reach")
+
+    tab = ash.manager.open_tab(ash.address())
+    expect tab.texts(css(".next-stretch h3")) == ["Mile 2.00 to 2.25"]
+    expect on_the_card(tab) == [quinns_easement]
+    tab.click("Approvals")
+    tab.click(test_tabs.in_row("Mile 0.00 to 2.00", "Ash Road"))
+    expect tab.texts(css(".signups li")) == ["Ott Mile 1.00", "Pratt Mile 2.00"]
+  })
+}
+
+fn move_by_form(road: TestRoad, name: Str, miles: Str) {
+  tab = road.manager.open_tab(road.farm_address(name))
+  tab.click("Edit farm")
+  tab.type("Miles from the existing line", miles)
+  tab.click("Save")
+  tab.close()
+}
+
+test "a farm or a road that's entered again has none of the old one's withdrawals" {
+  play(() => {
+    var ash = all_withdrawn()
+    ash.manager.send(Server.farms.remove(Seen.of(ash.farm("Quinn"))))
+    ash.add_farm("Quinn", 1.5)
+    ash.record("Quinn", :signed)
+    tab = ash.manager.open_tab(ash.address())
+    expect tab.texts(css(".next-stretch h3")) == ["Mile 0.00 to 2.00"]
+    expect on_the_card(tab) == [remeasured]
+
+    ash.manager.send(Server.roads.remove(Seen.of(ash.shown())))
+    again = fixtures.road_with(ash.manager, 1, [("Ott", 1), ("Pratt", 2), ("Quinn", 2.5)])
+    for name in ["Ott", "Pratt", "Quinn"] { again.record(name, :signed) }
+    tab.visit(again.address())
+    expect tab.texts(css(".next-stretch h3")) == ["Mile 0.00 to 2.50"]
+    expect on_the_card(tab).is_empty()
+    tab.click("Approvals")
+    expect tab.texts(css("tbody tr")) == [
+      "Ash Road Mile 2.00 to 2.50 0.50 1 Mar 1, 2027 Withdrawn",
+      "Ash Road Mile 0.00 to 2.00 2.00 2 Mar 1, 2027 Withdrawn",
+    ]
   })
 }
 
