@@ -4,7 +4,7 @@ import server/access_test { Customer }
 import server/scenarios { TestClient, anonymous }
 import server/two_worlds
 import ../share/answers { Outcome }
-import ./account { joined, signed_in }
+import ./account { new_canvasser, signed_in }
 import ./fixtures { TestRoad }
 import ./main { play }
 import ./people { invited }
@@ -130,7 +130,8 @@ const only_signed_in = """
 
 // This is called for each of two canvassers, on one server.
 fn set_up_users(name: Str) -> Customer {
-  (canvasser, signed_out, manager) = (joined(name), joined("old-{name}"), signed_in("manager"))
+  (canvasser, signed_out, manager) =
+    (new_canvasser(name), new_canvasser("old-{name}"), signed_in("manager"))
   expect signed_out.post("/_calls/sign_out", "").status() == 204
   (leaver, leaver_id) = invited("left-{name}", :manager)
   _ = manager.send(Server.people.set_disabled(leaver_id, true))

@@ -2,7 +2,7 @@ import calls { Edit }
 import tasks
 import test_tabs { becomes_true, css, wait }
 import server/scenarios { anonymous, kill, start }
-import ./account { joined, signed_in }
+import ./account { new_canvasser, signed_in }
 import ./farms
 import ./fixtures { TestRoad, canvassed_road }
 import ./main { play }
@@ -31,7 +31,7 @@ test "each stretch runs from the last one to the reach, and counts signups from 
 test "only the manager can approve" {
   play(() => {
     elm = canvassed_road(signed_in("manager"))
-    expect joined("ann").send(elm.approving()) fails e
+    expect new_canvasser("ann").send(elm.approving()) fails e
       and e.message == "Only the manager can approve a stretch, or withdraw an approval."
     expect anonymous().send(elm.approving()) fails e and e.kind is :signed_out
     expect elm.shown().outlook.approved_to == 0
@@ -204,7 +204,7 @@ test "a canvasser sees what's waiting, and is warned if signups fall short after
     with test_tabs {
   play(() => {
     elm = canvassed_road(signed_in("manager"))
-    tab = joined("ann").open_tab(elm.address())
+    tab = new_canvasser("ann").open_tab(elm.address())
     expect tab.is_visible("It's waiting for the manager's approval.")
     expect not tab.is_visible("Review and approve")
 

@@ -2,7 +2,7 @@
 import test_tabs { BrowserTab, becomes_true, css }
 import server/scenarios
 import ../share/units { Distance, Hundredths }
-import ./account { joined, signed_in }
+import ./account { new_canvasser, signed_in }
 import ./fixtures { TestRoad, road_with }
 import ./main { play }
 
@@ -27,7 +27,7 @@ fn warning(tab: BrowserTab) -> List<Text> { tab.texts(css(".shortfall p")) }
 test "the warning links to the door that would mend it, which isn't starred" {
   play(() => {
     ash = backed_out_of()
-    tab = joined("ann").open_tab(ash.address())
+    tab = new_canvasser("ann").open_tab(ash.address())
     expect warning(tab) == [shortfall, "One yes would make it good, from Nye (mile 1.50)."]
     expect ash.shown().outlook.openings.is_empty() and tab.count(css(".openings li")) == 0
 

@@ -4,7 +4,7 @@ import tasks
 import test_tabs { BrowserTab, css }
 import server/scenarios { kill, start }
 import ../share/corners { Corner }
-import ./account { joined, signed_in }
+import ./account { new_canvasser, signed_in }
 import ./fixtures { TestRoad, oak_and_mill, oak_road, pond_spur, road_with }
 import ./main { play }
 import ./people { invited }
@@ -50,7 +50,7 @@ test "a corner has to be on a road that's in the book" {
 
 test "a canvasser can't set, move or clear a corner" {
   play(() => {
-    ((oak, mill), ann) = (oak_and_mill(signed_in("manager")), joined("ann"))
+    ((oak, mill), ann) = (oak_and_mill(signed_in("manager")), new_canvasser("ann"))
     ash = road_with(oak.manager, 1, [])
     for call in [
       ash.moving_to(oak.corner_at(1)), mill.moving_to(oak.corner_at(1)), mill.moving_to(none),

@@ -1,7 +1,7 @@
 import test_tabs { css }
 import server/scenarios { anonymous }
 import ../share/answers { Outcome }
-import ./account { joined, signed_in }
+import ./account { new_canvasser, signed_in }
 import ./fixtures { canvassed_road, elm_road }
 import ./main { play }
 import ./roads
@@ -10,7 +10,7 @@ with scenarios
 
 test "a canvasser can read a farm but not add, change or remove one" {
   play(() => {
-    (elm, ann) = (elm_road(signed_in("manager")), joined("ann"))
+    (elm, ann) = (elm_road(signed_in("manager")), new_canvasser("ann"))
     ames = elm.farm("Ames")
     moved = FarmDetails { ..ames.details, miles: 0.1 }
     expect ann.send(Server.farms.one(elm.id, ames.id)).details == ames.details
@@ -167,7 +167,7 @@ test "renaming a farm keeps its answer, and the form says so if it has one" with
 test "a canvasser isn't offered the manager's buttons" with test_tabs {
   play(() => {
     elm = elm_road(signed_in("manager"))
-    tab = joined("ann").open_tab(elm.farm_address("Ames"))
+    tab = new_canvasser("ann").open_tab(elm.farm_address("Ames"))
     expect not tab.is_visible("Edit farm") and not tab.is_visible("Remove farm")
     tab.click("Close")
     expect not tab.is_visible("Add a farm") and not tab.is_visible("More for this road")
@@ -178,7 +178,7 @@ test "a pasted list goes in whole or not at all" with test_tabs {
   play(() => {
     elm = elm_road(signed_in("manager"))
     adding = Server.farms.add_many(elm.id, [FarmDetails { name: "Zook", miles: 5 }])
-    expect joined("ann").send(adding) fails e and e.kind is :forbidden
+    expect new_canvasser("ann").send(adding) fails e and e.kind is :forbidden
 
     tab = elm.manager.open_tab(elm.address())
     tab.click("More for this road")

@@ -1,6 +1,6 @@
 import test_tabs { becomes_true, css }
 import server/scenarios
-import ./account { joined, signed_in }
+import ./account { new_canvasser, signed_in }
 import ./fixtures { canvassed_road, oak_road }
 import ./main { play }
 
@@ -9,7 +9,7 @@ with scenarios
 test "a road's screen gives its reach, and each household's outlook, nearest first" with test_tabs {
   play(() => {
     _ = canvassed_road(signed_in("manager"))
-    tab = joined("ann").open_tab("/")
+    tab = new_canvasser("ann").open_tab("/")
     tab.click("Elm Road")
     expect tab.is_visible("Needs 2 signups a mile, counted from the church")
     expect tab.texts(css(".stats dd")) == ["0.90 mi", "0.00 mi", "2 of 5", "3"]
@@ -70,7 +70,7 @@ test "a road says why it has no star, and why it has nothing to approve" with te
 
 test "the doors to knock on are the undecided ones, by how much line a yes adds" with test_tabs {
   play(() => {
-    tab = joined("ann").open_tab("/doors")
+    tab = new_canvasser("ann").open_tab("/doors")
     expect tab.is_visible("Nobody is left to ask.")
     oak = oak_road(canvassed_road(signed_in("manager")).manager)
     tab.reload()

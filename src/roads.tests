@@ -1,6 +1,6 @@
 import test_tabs { becomes_true, css, open_tab }
 import server/scenarios { anonymous, kill, start }
-import ./account { join_by_form, joined, signed_in }
+import ./account { new_canvasser, sign_in_by_form, signed_in }
 import ./fixtures { canvassed_road, elm_road }
 import ./main { play }
 import ./farms
@@ -31,7 +31,7 @@ test "the manager adds a road, and is told what's wrong with a rate or a name" w
 
 test "a canvasser can't add a road, and a stranger can't list them" with test_tabs {
   play(() => {
-    ann = joined("ann")
+    ann = new_canvasser("ann")
     tab = ann.open_tab("/")
     expect tab.is_visible("The book has no roads yet") and not tab.is_visible("Add a road")
     expect ann.send(Server.roads.add(RoadDetails { name: "Elm Road", rate: 2 })) fails e
@@ -57,7 +57,8 @@ test "a sign-out clears every tab" with test_tabs {
   play(() => {
     _ = signed_in("manager").send(Server.roads.add(RoadDetails { name: "Elm Road", rate: 2 }))
     tab = open_tab("/")
-    join_by_form(tab, "ann")
+    _ = new_canvasser("ann")
+    sign_in_by_form(tab, "ann", "a-password")
     expect tab.is_visible("Elm Road")
     open_tab("/").click("Sign out")
     expect tab.is_visible("Sign in") and not tab.is_visible("Elm Road")
@@ -94,7 +95,7 @@ test "removing a road takes its farms, and leaves other roads alone" with test_t
 
 test "a road isn't changed or removed by a canvasser, or from a screen that's out of date" {
   play(() => {
-    (elm, ann) = (elm_road(signed_in("manager")), joined("ann"))
+    (elm, ann) = (elm_road(signed_in("manager")), new_canvasser("ann"))
     seen = elm.shown()
     lowering =
       Server.roads.update(elm.id, Edit.of(seen.details, RoadDetails { ..seen.details, rate: 1 }))
@@ -111,7 +112,7 @@ test "a road isn't changed or removed by a canvasser, or from a screen that's ou
 
 test "only the manager is offered the sample roads, and only in an empty book" with test_tabs {
   play(() => {
-    expect not joined("ann").open_tab("/").is_visible("Try it with sample roads")
+    expect not new_canvasser("ann").open_tab("/").is_visible("Try it with sample roads")
     tab = signed_in("manager").open_tab("/")
     tab.click("Try it with sample roads")
     expect becomes_true(1m, () => tab.is_visible("The sample roads are in the book."))

@@ -2,7 +2,7 @@
 import calls { Seen }
 import test_tabs { BrowserTab, becomes_true, css, wait }
 import server/scenarios
-import ./account { joined, signed_in }
+import ./account { new_canvasser, signed_in }
 import ./fixtures { TestRoad, oak_and_mill, pond_spur, road_with }
 import ./main { play }
 import ./people { invited }
@@ -32,7 +32,7 @@ const shifted_once = "Ott 0.75, Pratt 1.75, Quinn 2.75, Mill Lane 1.75"
 
 test "the form says what will move, and every open screen follows once it's saved" {
   play(() => {
-    ((oak, mill), ann) = (oak_and_mill(signed_in("manager")), joined("ann"))
+    ((oak, mill), ann) = (oak_and_mill(signed_in("manager")), new_canvasser("ann"))
     (on_mill, doors) = (ann.open_tab(mill.address()), ann.open_tab("/doors"))
     tab = form_on(oak, "Subtract", "0.50")
     expect preview(tab)
@@ -154,7 +154,7 @@ test "only a manager is offered a shift, and only of a road with a farm or a cor
     pond = pond_spur(ash, 1)
     expect becomes_true(15s, () => tab.is_visible("Shift distances"))
 
-    canvasser = joined("ann").open_tab(pond.address())
+    canvasser = new_canvasser("ann").open_tab(pond.address())
     expect canvasser.is_visible("Pond Spur") and not canvasser.is_visible("More for this road")
     expect not canvasser.is_visible("Shift distances")
   })
@@ -192,7 +192,7 @@ test "an answer that's recorded while the form is open doesn't stop it" {
   play(() => {
     (oak, mill) = oak_and_mill(signed_in("manager"))
     tab = form_on(oak, "Subtract", "0.25")
-    joined("ann").send(Server.visits.record(Seen.of(oak.history("Pratt").standing), :signed))
+    new_canvasser("ann").send(Server.visits.record(Seen.of(oak.history("Pratt").standing), :signed))
     expect becomes_true(15s, () => tab.texts(css(".stats dd"))[0] == "2.00 mi")
     tab.click("Save")
     expect (oak.shown().outlook.reach, mill.shown().outlook.reach) == (1.75, 1)

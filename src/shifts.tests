@@ -3,7 +3,7 @@ import tasks
 import test_tabs
 import server/scenarios { kill, start }
 import ../share/shift { Direction }
-import ./account { joined, signed_in }
+import ./account { new_canvasser, signed_in }
 import ./fixtures { TestRoad, ash_with_no_easement, oak_and_mill, pond_spur, road_with }
 import ./main { play }
 import ./people { invited }
@@ -61,7 +61,7 @@ test "a side road's shift leaves its own corner, and all else about its househol
     }
 
     standing = Seen.of(mill.history("Ames").standing)
-    joined("ann").send(Server.visits.record(standing, :signed, "Mind the dog"))
+    new_canvasser("ann").send(Server.visits.record(standing, :signed, "Mind the dog"))
     (ames, history) = (mill.farm("Ames"), mill.history("Ames"))
     expect ames.details.miles == 2.5 and mill.shown().outlook.wait?.own_reach == 0
 
@@ -131,7 +131,7 @@ test "a road is shifted if it has so much as a corner" {
 test "a canvasser's shift is refused" {
   play(() => {
     (oak, _) = oak_and_mill(signed_in("manager"))
-    expect joined("ann").send(oak.shifting(:add, 1)) fails e and e.kind is :forbidden
+    expect new_canvasser("ann").send(oak.shifting(:add, 1)) fails e and e.kind is :forbidden
     expect miles_on(oak) == oak_as_entered
   })
 }

@@ -2,7 +2,7 @@
 import test_tabs { BrowserTab, becomes_true, css }
 import server/scenarios
 import ../share/units { Hundredths }
-import ./account { joined, signed_in }
+import ./account { new_canvasser, signed_in }
 import ./fixtures { TestRoad, oak_and_mill, pond_spur }
 import ./main { play }
 import ./roads { RoadDetails }
@@ -35,7 +35,7 @@ fn after_pratt_backs_out(corner: Distance) -> (TestRoad, TestRoad) {
 test "a side road warns that its feeder has fallen short, and so does the road beyond it" {
   play(() => {
     (oak, mill) = after_pratt_backs_out(corner: 2)
-    expect on_the_card(joined("ann").open_tab(mill.address())) == [oak_is_short]
+    expect on_the_card(new_canvasser("ann").open_tab(mill.address())) == [oak_is_short]
     reviewing(mill, [oak_is_short]).click("Approve")
     expect mill.shown().outlook.approved_to == 1
 

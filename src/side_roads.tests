@@ -1,7 +1,7 @@
 // What the page shows of a side road, from its wait to its reach.
 import test_tabs { css }
 import server/scenarios
-import ./account { joined, signed_in }
+import ./account { new_canvasser, signed_in }
 import ./fixtures { TestRoad, oak_and_mill, pond_spur }
 import ./main { play }
 import ./shortfalls { expect_outlooks }
@@ -32,7 +32,7 @@ test "a side road has no reach until its feeder's line gets to the corner" {
 test "a waiting road's page says what it waits for, and its card names its feeder" {
   play(() => {
     (oak, mill) = oak_and_mill(signed_in("manager"))
-    tab = joined("ann").open_tab("/")
+    tab = new_canvasser("ann").open_tab("/")
     expect tab.texts(css(".road-cards li"))[0]
       == "Mill Lane Waiting No reach yet 3 of 4 signed up Needs 2 signups a mile Starts at mile 2.00 of Oak Road"
     tab.click("Mill Lane")

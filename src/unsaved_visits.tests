@@ -3,7 +3,7 @@ import calls { Seen }
 import test_tabs { BrowserTab, becomes_true, css, wait }
 import server/scenarios { kill, start }
 import ../share/answers { Outcome }
-import ./account { joined, sign_in_by_form, signed_in }
+import ./account { new_canvasser, sign_in_by_form, signed_in }
 import ./fixtures { TestRoad, oak_and_mill }
 import ./farms
 import ./main { play }
@@ -31,7 +31,7 @@ fn save_with_no_signal(tab: BrowserTab, name: Str, answer: Str) {
 
 fn canvassing_oak() -> (TestRoad, BrowserTab) {
   (oak, _) = oak_and_mill(signed_in("manager"))
-  tab = joined("ann").open_tab(oak.address())
+  tab = new_canvasser("ann").open_tab(oak.address())
   (oak, tab)
 }
 

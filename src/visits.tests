@@ -1,7 +1,7 @@
 import tasks
 import test_tabs { becomes_true, css, wait }
 import server/scenarios { anonymous }
-import ./account { joined, signed_in }
+import ./account { new_canvasser, signed_in }
 import ./fixtures { canvassed_road, elm_road }
 import ./main { play }
 import ./farms
@@ -10,7 +10,7 @@ with scenarios
 
 test "the latest answer stands, and finding nobody home doesn't undo it" {
   play(() => {
-    (elm, ann) = (elm_road(signed_in("manager")), joined("ann"))
+    (elm, ann) = (elm_road(signed_in("manager")), new_canvasser("ann"))
     elm.record("Ames", :nobody_home)
     expect elm.history("Ames").standing.answer == :not_asked
     elm.record("Ames", :thinking)
@@ -29,7 +29,7 @@ test "the latest answer stands, and finding nobody home doesn't undo it" {
 test "of canvassers who record one household at once, one is saved and the rest are told" {
   play(() => {
     elm = elm_road(signed_in("manager"))
-    canvassers = ["ann", "bo", "cy"].map(name => joined(name))
+    canvassers = ["ann", "bo", "cy"].map(name => new_canvasser(name))
     seen = Seen.of(elm.history("Ames").standing)
     simulate(only: [], () => {
       replies = tasks.map_index(3, i => {
@@ -75,7 +75,8 @@ test "a canvasser records a yes, and the manager's open screen shows the new rea
   play(() => {
     elm = canvassed_road(signed_in("manager"))
     wait(24h)
-    (office, tab) = (elm.manager.open_tab(elm.address()), joined("ann").open_tab(elm.address()))
+    (office, tab) =
+      (elm.manager.open_tab(elm.address()), new_canvasser("ann").open_tab(elm.address()))
     tab.click(css("tbody a", text: "Dahl"))
     tab.click("Yes, signed up")
     tab.type("Note", "Wants it by harvest")
@@ -110,7 +111,7 @@ test "a visit is saved once, whatever the network does" with test_tabs {
 test "a canvasser is stopped once if the answer changed while they were typing" with test_tabs {
   play(() => {
     elm = elm_road(signed_in("manager"))
-    tab = joined("ann").open_tab(elm.farm_address("Ames"))
+    tab = new_canvasser("ann").open_tab(elm.farm_address("Ames"))
     expect tab.is_visible("Nobody has called on this household yet.")
     tab.click("No, thank you")
     elm.record("Ames", :signed)
@@ -126,7 +127,7 @@ test "a canvasser is stopped once if the answer changed while they were typing" 
 test "a canvasser is told if the farm that they have open is removed" with test_tabs {
   play(() => {
     elm = elm_road(signed_in("manager"))
-    tab = joined("ann").open_tab(elm.farm_address("Ames"))
+    tab = new_canvasser("ann").open_tab(elm.farm_address("Ames"))
     elm.manager.send(Server.farms.remove(Seen.of(elm.farm("Ames"))))
     expect becomes_true(
       15s,

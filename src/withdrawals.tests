@@ -2,7 +2,7 @@ import calls { Seen }
 import tasks
 import test_tabs { BrowserTab, becomes_true, css, wait }
 import server/scenarios
-import ./account { joined, signed_in }
+import ./account { new_canvasser, signed_in }
 import ./approvals
 import ./fixtures { TestRoad, ash_with_no_easement, canvassed_road, oak_road }
 import ./main { play }
@@ -24,7 +24,7 @@ fn twice_approved() -> TestRoad {
 
 test "approvals are listed newest first, and keep their signups as they were" {
   play(() => {
-    tab = joined("ann").open_tab("/approvals")
+    tab = new_canvasser("ann").open_tab("/approvals")
     expect tab.is_visible("No stretch has been approved yet.")
     tab.close()
     oak = oak_road(signed_in("manager"))
@@ -49,7 +49,7 @@ test "a manager withdraws an approval with a reason, and the stretch can be appr
     elm = twice_approved()
     latest = copy elm.manager.send(Server.approvals.list())[0]
     address: Text = "/approvals/{elm.id}/{latest.id}"
-    expect not joined("ann").open_tab(address).is_visible("Withdraw approval")
+    expect not new_canvasser("ann").open_tab(address).is_visible("Withdraw approval")
 
     tab = invited("bo", :manager).0.open_tab(address)
     tab.click("Withdraw approval")
@@ -71,7 +71,7 @@ test "only a manager withdraws, farthest stretch first, and the record outlasts 
     withdrawals =
       newest_first.map(approval => Server.approvals.withdraw(elm.id, approval.id, "A slip"))
     [far, near] = withdrawals else panic("there are two approvals")
-    expect joined("ann").send(far) fails e and e.kind is :forbidden
+    expect new_canvasser("ann").send(far) fails e and e.kind is :forbidden
     expect elm.manager.send(near) fails e and e.message.starts_with("A farther stretch")
     elm.manager.send(far)
     expect elm.manager.send(far) fails e
@@ -100,7 +100,7 @@ fn in_the_review(tab: BrowserTab) -> List<Text> { tab.texts(css("dialog .withdra
 test "a withdrawn stretch comes back with its reason, even when it has grown" {
   play(() => {
     oak = once_withdrawn()
-    expect on_the_card(joined("ann").open_tab(oak.address())) == [no_easement]
+    expect on_the_card(new_canvasser("ann").open_tab(oak.address())) == [no_easement]
     tab = oak.manager.open_tab(oak.address())
     expect on_the_card(tab) == [no_easement]
     tab.click("Review and approve")
