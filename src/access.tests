@@ -4,13 +4,13 @@ import server/access_test { Customer }
 import server/scenarios { TestClient, anonymous }
 import server/two_worlds
 import ../share/answers { Outcome }
-import ./account { new_canvasser, signed_in }
-import ./fixtures { TestRoad }
+import ./helpers/test_road { TestRoad }
+import ./helpers/users { invited, new_canvasser, signed_in }
 import ./main { play }
-import ./people { invited }
 import ./roads { RoadDetails }
 import ./visits
 import ./farms
+import ./people
 
 // Everyone who is signed in works on the same book, so its routes are shared. This finds each
 // export by itself, and fails if a canvasser can use one that's for managers, or a stranger or

@@ -2,11 +2,12 @@ import calls { Edit }
 import tasks
 import test_tabs { becomes_true, css, wait }
 import server/scenarios { anonymous, kill, start }
-import ./account { new_canvasser, signed_in }
 import ./farms
-import ./fixtures { TestRoad, canvassed_road }
+import ./helpers/fixtures { canvassed_road }
+import ./helpers/screens { open_review }
+import ./helpers/test_road { TestRoad }
+import ./helpers/users { invited, new_canvasser, signed_in }
 import ./main { play }
-import ./people { invited }
 import ./roads { RoadDetails }
 
 with scenarios
@@ -172,8 +173,7 @@ test "the manager reviews a second stretch, and approves it once" with test_tabs
 test "a review stays as it was when a signup changes, and says whose it was" with test_tabs {
   play(() => {
     elm = canvassed_road(signed_in("manager"))
-    tab = elm.manager.open_tab(elm.address())
-    tab.click("Review and approve")
+    tab = open_review(elm.manager, elm)
     elm.record("Berg", :declined)
     expect becomes_true(15s, () => tab.is_disabled("Approve"))
     expect tab.is_visible("The signups have changed since you opened this: Berg.")
@@ -189,10 +189,7 @@ test "a review stays as it was when a signup changes, and says whose it was" wit
 test "an approval that a canvasser's answer overtakes is refused, in plain words" with test_tabs {
   play(() => {
     elm = canvassed_road(signed_in("manager"))
-    tab = elm.manager.open_tab(elm.address())
-    tab.click("Review and approve")
-    tab.set_network(:late_request(5s))
-    tab.click("Approve")
+    tab = open_review(elm.manager, elm, has_sent: true)
     elm.record("Ames", :declined)
     expect becomes_true(15s, () => tab.is_visible(has_changed))
     wait(10s)  // The page has tried again, and its first request is still on its way.
@@ -224,8 +221,7 @@ test "a canvasser sees what's waiting, and is warned if signups fall short after
 test "a review says if the rate has changed, or if there's nothing left to approve" with test_tabs {
   play(() => {
     elm = canvassed_road(signed_in("manager"))
-    tab = elm.manager.open_tab(elm.address())
-    tab.click("Review and approve")
+    tab = open_review(elm.manager, elm)
     cause(:new_rate, elm)
     expect becomes_true(15s, () => tab.has_text(css("dialog .alert"), "The rate"))
     elm.approve()

@@ -2,8 +2,9 @@
 import test_tabs { BrowserTab, becomes_true, css }
 import server/scenarios
 import ../share/units { Distance, Hundredths }
-import ./account { new_canvasser, signed_in }
-import ./fixtures { TestRoad, road_with }
+import ./helpers/fixtures { road_with }
+import ./helpers/test_road { TestRoad }
+import ./helpers/users { new_canvasser, signed_in }
 import ./main { play }
 
 with scenarios, test_tabs
@@ -55,8 +56,7 @@ test "the warning names farms nearest first, while the stars still go by the lin
     tab = ash.manager.open_tab(ash.address())
     expect warning(tab)
       == [shortfall, "One yes would make it good, from Nye (mile 1.50) or Reed (mile 3.00)."]
-    expect ash.shown().outlook.openings.map(it => "{it.stop.name} to {it.reach}")
-      == ["Reed to 3.00", "Nye to 2.50"]
+    expect ash.stars() == ["Reed to 3.00", "Nye to 2.50"]
   })
 }
 

@@ -4,10 +4,10 @@ import tasks
 import test_tabs { BrowserTab, css }
 import server/scenarios { kill, start }
 import ../share/corners { Corner }
-import ./account { new_canvasser, signed_in }
-import ./fixtures { TestRoad, oak_and_mill, oak_road, pond_spur, road_with }
+import ./helpers/fixtures { oak_and_mill, oak_road, pond_spur, road_with }
+import ./helpers/test_road { TestRoad }
+import ./helpers/users { invited, new_canvasser, signed_in }
 import ./main { play }
-import ./people { invited }
 import ./roads { RoadDetails }
 
 with scenarios

@@ -2,8 +2,9 @@
 import test_tabs { BoundingBox, BrowserTab, css }
 import server/scenarios
 import ../share/units { Distance, Hundredths }
-import ./account { signed_in }
-import ./fixtures { TestRoad, road_with, sample_road }
+import ./helpers/fixtures { road_with, sample_road }
+import ./helpers/test_road { TestRoad }
+import ./helpers/users { signed_in }
 import ./main { play }
 
 with scenarios, test_tabs

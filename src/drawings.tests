@@ -1,7 +1,7 @@
 import test_tabs { BrowserTab, css }
 import server/scenarios
-import ./account { signed_in }
-import ./fixtures { canvassed_road, oak_and_mill, oak_road, pond_spur, road_with }
+import ./helpers/fixtures { canvassed_road, oak_and_mill, oak_road, pond_spur, road_with }
+import ./helpers/users { signed_in }
 import ./main { play }
 
 with scenarios, test_tabs

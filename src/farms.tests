@@ -1,8 +1,8 @@
 import test_tabs { css }
 import server/scenarios { anonymous }
 import ../share/answers { Outcome }
-import ./account { new_canvasser, signed_in }
-import ./fixtures { canvassed_road, elm_road }
+import ./helpers/fixtures { canvassed_road, elm_road, road_with }
+import ./helpers/users { new_canvasser, signed_in }
 import ./main { play }
 import ./roads
 
@@ -196,7 +196,7 @@ test "a pasted list goes in whole or not at all" with test_tabs {
 
 test "a slipped comma keeps the whole list out, until it's mended" with test_tabs {
   play(() => {
-    ash = fixtures.road_with(signed_in("manager"), 1, [])
+    ash = road_with(signed_in("manager"), 1, [])
     tab = ash.manager.open_tab(ash.address())
     tab.click("More for this road")
     tab.click("Paste a list of farms")

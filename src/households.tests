@@ -1,7 +1,7 @@
 import test_tabs { becomes_true, css }
 import server/scenarios
-import ./account { new_canvasser, signed_in }
-import ./fixtures { canvassed_road, oak_road }
+import ./helpers/fixtures { canvassed_road, oak_road, road_with }
+import ./helpers/users { new_canvasser, signed_in }
 import ./main { play }
 
 with scenarios
@@ -52,7 +52,7 @@ test "the farms that are one yes away are listed best first, with their neighbor
 
 test "a road says why it has no star, and why it has nothing to approve" with test_tabs {
   play(() => {
-    road = fixtures.road_with(signed_in("manager"), 1, [("Ott", 1), ("Pratt", 2)])
+    road = road_with(signed_in("manager"), 1, [("Ott", 1), ("Pratt", 2)])
     road.record("Ott", :declined)
     road.record("Pratt", :signed)
     tab = road.manager.open_tab(road.address())

@@ -2,27 +2,17 @@
 import tasks
 import test_tabs { css }
 import server/scenarios { TestClient, anonymous, checkpoint, kill, start }
-import ./account { mailed_code, signed_in }
+import ./helpers/users { id_of, invite, invited, names_seen_by, signed_in }
 import ./main { play }
-import ./people { id_of, invited }
+import ./people
 import ./reset
 import ./roles { Role }
+import ./account
 
 with scenarios
 
-// Returns the code in the link that's mailed.
-fn invite(sender: TestClient, name: Str, role: Role) -> Text {
-  since = checkpoint()
-  sender.send(Server.people.invite(name, "{name.lower_ascii()}@example.com", role))
-  mailed_code(name, since)
-}
-
 fn is_accepted(code: Str) -> Bool {
   anonymous().post_call(Server.reset.set_password(code, "a-password")).status() < 300
-}
-
-fn listed(manager: TestClient) -> List<Text> {
-  manager.send(Server.people.list()).map(person => person.name).sorted()
 }
 
 type Departure = disabled | demoted | disabled_after_a_restart
@@ -49,7 +39,7 @@ test "a manager who leaves takes their invitations with them, and the page says 
     }
 
     tab.click(leave)
-    expect not is_accepted(eli) and listed(first) == ["Fay", "Gus", "Manager", "cy"]
+    expect not is_accepted(eli) and names_seen_by(first) == ["Fay", "Gus", "Manager", "cy"]
     expect tab.count(css("main li")) == 4
     test_tabs.wait(1m)
     expect tab.is_visible(
@@ -94,7 +84,7 @@ test "an invitation that's sent just as its sender leaves doesn't outlast them" 
 
       expect replies[0].status() is 200 | 401 | 403 and replies[1].status() == 200
       expect replies[1].contains("dee@example.com") == (replies[0].status() == 200)
-      expect listed(first) == ["Manager", "cy"]
+      expect names_seen_by(first) == ["Manager", "cy"]
     })
   })
 }
@@ -111,7 +101,7 @@ test "an invitation that's accepted just as its sender is disabled is either kep
 
       has_joined = replies[0].status() == 200
       expect replies[1].status() == 200 and replies[1].contains("dee@example.com") != has_joined
-      expect listed(first).has("Dee") == has_joined
+      expect names_seen_by(first).has("Dee") == has_joined
     })
   })
 }
@@ -185,7 +175,8 @@ test "an invitation stands just while its last sender is an enabled manager" (st
       take_step(first, edit accounts, step)
       senders = accounts.keys().filter(who => may_invite(accounts.get(who)))
       accounts.retain((_, it) => it.sender.map(who => senders.has(who)) else true)
-      expect listed(first) == (accounts.keys().map(who => Text(who.name)) + ["Manager"]).sorted()
+      expect names_seen_by(first)
+        == (accounts.keys().map(who => Text(who.name)) + ["Manager"]).sorted()
       for code in links {
         if not code.is_empty() and accounts.all((_, it) => it.code != code) {
           dead_links.push(code)

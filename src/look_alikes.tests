@@ -2,9 +2,10 @@
 import calls { Edit }
 import server/scenarios { TestClient }
 import ../share/units
-import ./account { signed_in }
 import ./farms { FarmDetails }
-import ./fixtures { TestRoad, road_with }
+import ./helpers/fixtures { road_with }
+import ./helpers/test_road { TestRoad }
+import ./helpers/users { signed_in }
 import ./main { play }
 import ./roads { RoadDetails }
 

@@ -1,6 +1,6 @@
 // Scenes run the real main on a simulated network, disk and clock.
 import server/scenarios
-import ./account { new_canvasser, signed_in }  // so that stet eval has them
+import ./helpers/users { new_canvasser, signed_in }  // so that stet eval has them
 
 // Starts the server and runs a scene.
 pub fn play(scene: fn()) {

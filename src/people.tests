@@ -1,26 +1,14 @@
 import tasks
 import test_tabs { css, open_tab, wait }
-import server/scenarios { TestClient, anonymous, checkpoint, kill, start }
-import ./account { mailed_code, signed_in }
+import server/scenarios { anonymous, checkpoint, kill, start }
 import ./approvals
-import ./fixtures { oak_road }
+import ./helpers/fixtures { oak_road }
+import ./helpers/test_road { TestRoad }
+import ./helpers/users { id_of, invited, mailed_code, names_seen_by, signed_in }
 import ./main { play }
 import ./people
 import ./reset
 import ./roles { Role }
-
-// Returns someone whom the manager has invited, and their account's id.
-pub fn invited(name: Str, role: Role = :canvasser) -> (TestClient, Text) {
-  (manager, since) = (signed_in("manager"), checkpoint())
-  manager.send(Server.people.invite(name, "{name}@example.com", role))
-  anonymous().send(Server.reset.set_password(mailed_code(name, since), "a-password"))
-  (signed_in(name), id_of(manager, name))
-}
-
-pub fn id_of(manager: TestClient, name: Str) -> Text {
-  everyone = manager.send(Server.people.list())
-  copy (everyone.first_where(it => it.email == "{name}@example.com") else panic("not listed")).id
-}
 
 test "a manager invites someone as a manager, demotes them, and disables them"
     with scenarios, test_tabs {
@@ -68,10 +56,6 @@ test "a manager can disable another, even the first, but not themselves" with sc
 
 // ## Changing a name
 
-fn names_seen_by(manager: TestClient) -> List<Text> {
-  manager.send(Server.people.list()).map(person => person.name).sorted()
-}
-
 test "a manager changes their own name, and their approval shows it" with scenarios, test_tabs {
   play(() => {
     oak = oak_road(signed_in("manager"))
@@ -104,7 +88,7 @@ test "visits and withdrawals follow their account, even after it has shared a na
   play(() => {
     (oak, (bo, bo_id)) = (oak_road(signed_in("manager")), invited("bo", :manager))
     oak.approve()
-    as_bo = fixtures.TestRoad { ..oak, manager: bo }
+    as_bo = TestRoad { ..oak, manager: bo }
     as_bo.withdraw("No permit")
     as_bo.record("Ott", :nobody_home)
     as_shown = oak.approving()

@@ -1,7 +1,7 @@
 import test_tabs { becomes_true, css, open_tab }
 import server/scenarios { anonymous, kill, start }
-import ./account { new_canvasser, sign_in_by_form, signed_in }
-import ./fixtures { canvassed_road, elm_road }
+import ./helpers/fixtures { canvassed_road, elm_road }
+import ./helpers/users { new_canvasser, sign_in_by_form, signed_in }
 import ./main { play }
 import ./farms
 

@@ -1,8 +1,9 @@
 import test_tabs { BrowserTab, css, wait }
 import server/scenarios
-import ./account { signed_in }
 import ./approvals
-import ./fixtures { TestRoad, canvassed_road }
+import ./helpers/fixtures { canvassed_road }
+import ./helpers/test_road { TestRoad }
+import ./helpers/users { signed_in }
 import ./main { play }
 
 with scenarios, test_tabs

@@ -2,12 +2,12 @@
 import calls { Seen }
 import test_tabs { BrowserTab, becomes_true, css, wait }
 import server/scenarios
-import ./account { new_canvasser, signed_in }
-import ./fixtures { TestRoad, oak_and_mill, pond_spur, road_with }
+import ./helpers/fixtures { oak_and_mill, oak_as_entered, pond_spur, road_with }
+import ./helpers/test_road { TestRoad }
+import ./helpers/users { invited, new_canvasser, signed_in }
 import ./main { play }
-import ./people { invited }
-import ./shifts { miles_on, oak_as_entered }
 import ./visits
+import ./shifts
 
 with scenarios, test_tabs
 
@@ -37,7 +37,7 @@ test "the form says what will move, and every open screen follows once it's save
     tab = form_on(oak, "Subtract", "0.50")
     expect preview(tab)
       == "3 farms and 1 corner will move, the nearest from 1.00 to 0.50 and the farthest from 3.00 to 2.50."
-    expect miles_on(oak) == oak_as_entered and not tab.is_visible(approved)
+    expect oak.distances() == oak_as_entered and not tab.is_visible(approved)
 
     tab.click("Save")
     expect tab.count(css("dialog")) == 0 and tab.texts(css(".stats dd"))[0] == "0.50 mi"
@@ -57,7 +57,7 @@ test "the form says what will move, and every open screen follows once it's save
     tab.click("Add")
     tab.type("Miles", "0.5")
     tab.click("Save")
-    expect miles_on(oak) == oak_as_entered
+    expect oak.distances() == oak_as_entered
   })
 }
 
@@ -83,7 +83,7 @@ test "the form says at once that approvals must be withdrawn, and takes a shift 
     tab.click("Subtract")
     tab.type("Miles", "0.25")
     tab.click("Save")
-    expect miles_on(oak) == shifted_once
+    expect oak.distances() == shifted_once
   })
 }
 
@@ -100,7 +100,9 @@ test "a form that was opened before any approval is refused once there is one" {
     oak.approve()
     wait(30s)
     expect tab.is_visible(shifts.has_approvals) == has_sent
-    expect tab.is_visible(approved) and tab.is_disabled("Save") and miles_on(oak) == oak_as_entered
+    expect tab.is_visible(approved)
+      and tab.is_disabled("Save")
+      and oak.distances() == oak_as_entered
   })
 }
 
@@ -111,7 +113,7 @@ test "the form refuses a number that isn't from 0.01 to 99.99, in hundredths" {
       tab = form_on(oak, "Add", miles)
       tab.click("Save")
       expect tab.count(css("dialog .field-error")) == 1
-      expect preview(tab) == "3 farms and 1 corner will move." and miles_on(oak) == oak_as_entered
+      expect preview(tab) == "3 farms and 1 corner will move." and oak.distances() == oak_as_entered
       tab.close()
     }
   })
@@ -124,7 +126,7 @@ test "the form doesn't guess which way, and follows the last choice" {
     open_form(tab)
     tab.type("Miles", "0.5")
     tab.click("Save")
-    expect tab.count(css("dialog .field-error")) == 1 and miles_on(oak) == oak_as_entered
+    expect tab.count(css("dialog .field-error")) == 1 and oak.distances() == oak_as_entered
     tab.click("Add")
     tab.click("Subtract")
     expect not tab.is_checked("Add") and preview(tab).contains("from 1.00 to 0.50")
@@ -141,7 +143,7 @@ test "the form says who would be out of range, and takes a smaller shift" {
     )
     tab.type("Miles", "0.25")
     tab.click("Save")
-    expect miles_on(oak) == shifted_once
+    expect oak.distances() == shifted_once
   })
 }
 
@@ -175,7 +177,7 @@ test "the second of two managers is refused, until they've seen the new distance
     wait(30s)
     expect second.is_visible(shifts.has_changed) == has_sent
     expect second.is_visible(changed) and second.is_disabled("Save")
-    expect preview(second).contains("from 1.00 to 0.75") and miles_on(oak) == shifted_once
+    expect preview(second).contains("from 1.00 to 0.75") and oak.distances() == shifted_once
 
     second.set_network(:ok)
     second.click("Show the latest")
@@ -184,7 +186,7 @@ test "the second of two managers is refused, until they've seen the new distance
     second.type("Miles", "0.25")
     expect preview(second).contains("from 0.75 to 1.00")
     second.click("Save")
-    expect miles_on(oak) == oak_as_entered
+    expect oak.distances() == oak_as_entered
   })
 }
 
@@ -206,6 +208,6 @@ test "a shift whose reply is lost is made once" {
     tab.set_network(:lost_reply(1))
     tab.click("Save")
     expect becomes_true(1m, () => tab.is_visible("The distances were shifted."))
-    expect tab.count(css("dialog")) == 0 and miles_on(oak) == shifted_once
+    expect tab.count(css("dialog")) == 0 and oak.distances() == shifted_once
   })
 }

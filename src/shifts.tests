@@ -3,26 +3,19 @@ import tasks
 import test_tabs
 import server/scenarios { kill, start }
 import ../share/shift { Direction }
-import ./account { new_canvasser, signed_in }
-import ./fixtures { TestRoad, ash_with_no_easement, oak_and_mill, pond_spur, road_with }
+import ./helpers/fixtures {
+  ash_with_no_easement, oak_and_mill, oak_as_entered, pond_spur, road_with,
+}
+import ./helpers/screens { expect_outlooks }
+import ./helpers/test_road { TestRoad }
+import ./helpers/users { invited, new_canvasser, signed_in }
 import ./main { play }
-import ./people { invited }
-import ./shortfalls { expect_outlooks }
 import ./visits
 import ./farms
 import ./approvals
 import ./roads
 
 with scenarios
-
-// The road's farms, and then its corners.
-pub fn miles_on(road: TestRoad) -> Text {
-  shown = road.shown()
-  farms = shown.outlook.stops.map(stop => "{stop.name} {stop.miles}")
-  (farms + shown.turnoffs.map(side => "{side.name} {side.miles}")).join(", ")
-}
-
-pub const oak_as_entered = "Ott 1.00, Pratt 2.00, Quinn 3.00, Mill Lane 2.00"
 
 test "a shift moves a road's farms and corners, outlasts a restart, and can be undone" {
   play(() => {
@@ -31,8 +24,8 @@ test "a shift moves a road's farms and corners, outlasts a restart, and can be u
     oak.shift(:subtract, 0.5)
     kill()
     start([])
-    expect miles_on(oak) == "Ott 0.50, Pratt 1.50, Quinn 2.50, Mill Lane 1.50"
-    expect miles_on(mill) == "Ames 0.50, Berg 1.00, Cole 1.50, Dahl 2.00"
+    expect oak.distances() == "Ott 0.50, Pratt 1.50, Quinn 2.50, Mill Lane 1.50"
+    expect mill.distances() == "Ames 0.50, Berg 1.00, Cole 1.50, Dahl 2.00"
     oak.shift(:add, 0.5)
     expect oak.manager.send(Server.roads.list()) == at_first
   })
@@ -66,7 +59,7 @@ test "a side road's shift leaves its own corner, and all else about its househol
     expect ames.details.miles == 2.5 and mill.shown().outlook.wait?.own_reach == 0
 
     mill.shift(:subtract, 2)
-    expect mill.shown().details.corner == oak.corner_at(2) and miles_on(oak) == oak_as_entered
+    expect mill.shown().details.corner == oak.corner_at(2) and oak.distances() == oak_as_entered
     expect mill.shown().outlook.wait?.own_reach == 1
     outlook = oak.shown().outlook
     expect outlook.openings.map(it => "{it.stop.name} {outlook.gain(it)}") == ["Pratt 2.00"]
@@ -79,9 +72,9 @@ test "namesakes are shifted even when one lands where the other was" {
   play(() => {
     ash = road_with(signed_in("manager"), 1, [("Hansen", 1), ("Hansen", 1.25)])
     ash.shift(:add, 0.25)
-    expect miles_on(ash) == "Hansen 1.25, Hansen 1.50"
+    expect ash.distances() == "Hansen 1.25, Hansen 1.50"
     ash.shift(:subtract, 0.25)
-    expect miles_on(ash) == "Hansen 1.00, Hansen 1.25"
+    expect ash.distances() == "Hansen 1.00, Hansen 1.25"
   })
 }
 
@@ -111,10 +104,10 @@ test "a shift may go right up to either end of the range" {
   play(() => {
     (oak, _) = oak_and_mill(signed_in("manager"))
     oak.shift(:subtract, 0.99)
-    expect miles_on(oak) == "Ott 0.01, Pratt 1.01, Quinn 2.01, Mill Lane 1.01"
+    expect oak.distances() == "Ott 0.01, Pratt 1.01, Quinn 2.01, Mill Lane 1.01"
     oak.shift(:add, 0.99)
     oak.shift(:add, 97)
-    expect miles_on(oak) == "Ott 98.00, Pratt 99.00, Quinn 100.00, Mill Lane 99.00"
+    expect oak.distances() == "Ott 98.00, Pratt 99.00, Quinn 100.00, Mill Lane 99.00"
   })
 }
 
@@ -124,7 +117,7 @@ test "a road is shifted if it has so much as a corner" {
     expect_refusal(ash, ash.shifting(:add, 1), "no farms or corners")
     _ = pond_spur(ash, 0.01)
     ash.shift(:add, 99.99)
-    expect miles_on(ash) == "Pond Spur 100.00"
+    expect ash.distances() == "Pond Spur 100.00"
   })
 }
 
@@ -132,7 +125,7 @@ test "a canvasser's shift is refused" {
   play(() => {
     (oak, _) = oak_and_mill(signed_in("manager"))
     expect new_canvasser("ann").send(oak.shifting(:add, 1)) fails e and e.kind is :forbidden
-    expect miles_on(oak) == oak_as_entered
+    expect oak.distances() == oak_as_entered
   })
 }
 
@@ -178,7 +171,7 @@ test "answers, names, rates, a side road's farms and a change that's undone don'
     mill.shift(:add, 1)
     for direction in Direction.all { oak.shift(direction, 1) }
     oak.manager.send(as_shown)
-    expect miles_on(oak) == "Otte 0.75, Pratt 1.75, Quinn 2.75, Mill Road 1.75"
+    expect oak.distances() == "Otte 0.75, Pratt 1.75, Quinn 2.75, Mill Road 1.75"
   })
 }
 
@@ -192,7 +185,7 @@ test "of two managers who make the same correction at once, only one succeeds" {
       expect replies.count(reply => reply.status() < 300) == 1
     })
 
-    expect miles_on(oak) == "Ott 0.75, Pratt 1.75, Quinn 2.75, Mill Lane 1.75"
+    expect oak.distances() == "Ott 0.75, Pratt 1.75, Quinn 2.75, Mill Lane 1.75"
   })
 }
 
@@ -233,7 +226,7 @@ test "an approved side road's corner isn't shifted until both roads' approvals a
 
     decided = oak.manager.send(Server.approvals.list())
     oak.shift(:add, 0.5)
-    expect miles_on(oak) == "Ott 1.50, Pratt 2.50, Quinn 3.50, Pond Spur 1.50, Mill Lane 2.50"
+    expect oak.distances() == "Ott 1.50, Pratt 2.50, Quinn 3.50, Pond Spur 1.50, Mill Lane 2.50"
     expect mill.shown().outlook.wait is not none
     expect oak.manager.send(Server.approvals.list()) == decided
   })
@@ -245,8 +238,8 @@ test "a side road is shifted while only its feeder is approved" {
     oak.record("Pratt", :signed)
     oak.approve()
     mill.shift(:add, 0.25)
-    expect miles_on(mill) == "Ames 0.75, Berg 1.25, Cole 1.75, Dahl 2.25"
-    expect miles_on(oak) == oak_as_entered
+    expect mill.distances() == "Ames 0.75, Berg 1.25, Cole 1.75, Dahl 2.25"
+    expect oak.distances() == oak_as_entered
   })
 }
 

@@ -2,8 +2,9 @@
 import test_tabs { BrowserTab, becomes_true, css }
 import server/scenarios
 import ../share/units { Hundredths }
-import ./account { new_canvasser, signed_in }
-import ./fixtures { TestRoad, oak_and_mill, pond_spur }
+import ./helpers/fixtures { oak_and_mill, pond_spur }
+import ./helpers/test_road { TestRoad }
+import ./helpers/users { new_canvasser, signed_in }
 import ./main { play }
 import ./roads { RoadDetails }
 
@@ -11,15 +12,18 @@ with scenarios, test_tabs
 
 const oak_is_short = "Oak Road's signups reach only mile 1.00, short of the corner at mile 2.00."
 
-fn on_the_card(tab: BrowserTab) -> List<Text> { tab.texts(css(".next-stretch .short-feeders li")) }
-fn in_the_review(tab: BrowserTab) -> List<Text> { tab.texts(css("dialog .short-feeders li")) }
+fn warnings_on_card(tab: BrowserTab) -> List<Text> {
+  tab.texts(css(".next-stretch .short-feeders li"))
+}
+
+fn warnings_in_review(tab: BrowserTab) -> List<Text> { tab.texts(css("dialog .short-feeders li")) }
 
 // Opens a road's review, which has to give the same warnings as its "Ready to approve".
-fn reviewing(road: TestRoad, warnings: [Text]) -> BrowserTab {
+fn review_that_warns(road: TestRoad, warnings: [Text]) -> BrowserTab {
   tab = road.manager.open_tab(road.address())
-  expect on_the_card(tab) == warnings
+  expect warnings_on_card(tab) == warnings
   tab.click("Review and approve")
-  expect in_the_review(tab) == warnings
+  expect warnings_in_review(tab) == warnings
   tab
 }
 
@@ -35,17 +39,17 @@ fn after_pratt_backs_out(corner: Distance) -> (TestRoad, TestRoad) {
 test "a side road warns that its feeder has fallen short, and so does the road beyond it" {
   play(() => {
     (oak, mill) = after_pratt_backs_out(corner: 2)
-    expect on_the_card(new_canvasser("ann").open_tab(mill.address())) == [oak_is_short]
-    reviewing(mill, [oak_is_short]).click("Approve")
+    expect warnings_on_card(new_canvasser("ann").open_tab(mill.address())) == [oak_is_short]
+    review_that_warns(mill, [oak_is_short]).click("Approve")
     expect mill.shown().outlook.approved_to == 1
 
     // An open review follows the feeder both ways, and is never stopped by it.
     pond = pond_spur(mill, 0.5)
-    tab = reviewing(pond, [oak_is_short])
+    tab = review_that_warns(pond, [oak_is_short])
     oak.record("Pratt", :signed)
     expect becomes_true(15s, () => tab.count(css(".short-feeders")) == 0)
     oak.record("Pratt", :declined)
-    expect becomes_true(15s, () => in_the_review(tab) == [oak_is_short])
+    expect becomes_true(15s, () => warnings_in_review(tab) == [oak_is_short])
     tab.click("Approve")
     expect pond.shown().outlook.approved_to == 0.75
   })
@@ -54,8 +58,8 @@ test "a side road warns that its feeder has fallen short, and so does the road b
 test "a feeder that still reaches the corner isn't warned of, though it's short of its approval" {
   play(() => {
     (_, mill) = after_pratt_backs_out(corner: 1)
-    reviewing(mill, []).click("Approve")
-    _ = reviewing(pond_spur(mill, 0.5), [])
+    review_that_warns(mill, []).click("Approve")
+    _ = review_that_warns(pond_spur(mill, 0.5), [])
   })
 }
 
@@ -107,7 +111,7 @@ test "a review warns of just those roads on the way that are short of their corn
     }
 
     pond = pond_spur(on_the_way[2], legs[2].corner.miles())
-    reviewing(pond, warnings).click("Approve")
+    review_that_warns(pond, warnings).click("Approve")
     expect pond.shown().outlook.approved_to == 0.75
   })
 }

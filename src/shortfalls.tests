@@ -2,30 +2,13 @@
 import test_tabs { css }
 import server/scenarios
 import ../share/units { Distance, Hundredths }
-import ./account { signed_in }
-import ./fixtures { TestRoad, oak_road, road_with, sample_road }
+import ./helpers/fixtures { oak_road, road_with, sample_road }
+import ./helpers/screens { expect_outlooks }
+import ./helpers/test_road { TestRoad }
+import ./helpers/users { signed_in }
 import ./main { play }
 
 with scenarios, test_tabs
-
-// Reads these households' outlooks, in the table and then on a phone.
-pub fn expect_outlooks(road: TestRoad, names: [Str], words: Str) {
-  tab = road.manager.open_tab(road.address())
-  tab.resize(1280, 800)
-  listed = tab.texts(css("tbody a"))
-  in_table = tab.texts(css("tbody tr > :nth-child(5)"))
-  tab.resize(390, 800)
-  on_phone = tab.texts(css(".walk li:not(.turnoff) small"))
-  tab.close()
-  for name in names {
-    row = listed.find(name) else panic("no such household")
-    expect (name, in_table[row], on_phone[row]) == (name, words, words)
-  }
-}
-
-fn stars(road: TestRoad) -> List<Text> {
-  road.shown().outlook.openings.map(opening => "{opening.stop.name} to {opening.reach}")
-}
 
 const cluster: [Str] = ["Adams", "Baker", "Clark", "Dietz", "Evans"]
 
@@ -73,7 +56,7 @@ test "on Windmill Ridge Road, Nyquist needs no more yeses than Kessler, who is f
     expect_outlooks(road, ["Nyquist", "Kessler"], "2 signups short")
     road.record("Fischer", :signed)
     expect_outlooks(road, ["Nyquist", "Kessler"], "1 signup short")
-    expect stars(road) == ["Bauer to 1.30"]
+    expect road.stars() == ["Bauer to 1.30"]
   })
 }
 
@@ -89,7 +72,7 @@ test "yeses from farther out have to pay for the longer line too" {
   play(() => {
     road = road_with(signed_in("manager"), 2, [("Ames", 1), ("Berg", 1.4), ("Cole", 1.5)])
     road.record("Ames", :signed)
-    expect stars(road).is_empty()
+    expect road.stars().is_empty()
     expect_outlooks(road, ["Ames"], "2 signups short")
   })
 }
@@ -103,7 +86,7 @@ test "after a household backs out, only those past what's approved are short" {
     oak.record("Reed", :signed)
     expect_outlooks(oak, ["Pratt"], "Approved to build")
     expect_outlooks(oak, ["Reed"], "1 signup short")
-    expect stars(oak) == ["Quinn to 3.00"]
+    expect oak.stars() == ["Quinn to 3.00"]
   })
 }
 

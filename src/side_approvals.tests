@@ -4,11 +4,12 @@ import tasks
 import test_tabs { becomes_true, css, wait }
 import server/scenarios
 import ../share/stretch
-import ./account { signed_in }
 import ./approvals
-import ./fixtures { TestRoad, oak_and_mill, pond_spur }
+import ./helpers/fixtures { oak_and_mill, pond_spur }
+import ./helpers/screens { open_review }
+import ./helpers/test_road { TestRoad }
+import ./helpers/users { invited, signed_in }
 import ./main { play }
-import ./people { invited }
 
 with scenarios
 
@@ -150,22 +151,10 @@ test "a refusal gives a side road's new name, and Approvals its old one" with te
   })
 }
 
-// The page either hears of what comes next in time, or has already sent its approval.
-fn reviewing(road: TestRoad, has_sent: Bool) -> test_tabs.BrowserTab {
-  tab = invited("bo", :manager).0.open_tab(road.address())
-  tab.click("Review and approve")
-  if has_sent {
-    tab.set_network(:late_request(5s))
-    tab.click("Approve")
-  }
-
-  tab
-}
-
 test "a review is refused once the feeder's approval is withdrawn" with test_tabs {
   play(() => {
     ((oak, mill), has_sent) = (with_oak_approved(), each(false, true))
-    tab = reviewing(mill, has_sent)
+    tab = open_review(invited("bo", :manager).0, mill, has_sent)
     oak.withdraw("No permit")
     wait(30s)
     expect tab.is_visible(oak_first) == has_sent
@@ -177,7 +166,7 @@ test "a review is refused once the feeder's approval is withdrawn" with test_tab
 test "a review is refused once the corner has moved, until the new one is shown" with test_tabs {
   play(() => {
     ((oak, mill), has_sent) = (with_oak_approved(), each(false, true))
-    tab = reviewing(mill, has_sent)
+    tab = open_review(invited("bo", :manager).0, mill, has_sent)
     mill.move_to(oak.corner_at(1.5))
     wait(30s)
     expect tab.is_visible(approvals.has_moved) == has_sent

@@ -1,10 +1,11 @@
 // What the page shows of a side road, from its wait to its reach.
 import test_tabs { css }
 import server/scenarios
-import ./account { new_canvasser, signed_in }
-import ./fixtures { TestRoad, oak_and_mill, pond_spur }
+import ./helpers/fixtures { oak_and_mill, pond_spur }
+import ./helpers/screens { expect_outlooks }
+import ./helpers/test_road { TestRoad }
+import ./helpers/users { new_canvasser, signed_in }
 import ./main { play }
-import ./shortfalls { expect_outlooks }
 
 with scenarios, test_tabs
 

@@ -1,13 +1,14 @@
 // What a star says when its yes would end a side road's wait.
 import test_tabs { css }
 import server/scenarios
-import ./account { signed_in }
-import ./fixtures { TestRoad, canvassed_road, oak_and_mill, pond_spur, sample_road }
+import ./helpers/fixtures { canvassed_road, oak_and_mill, pond_spur, sample_road }
+import ./helpers/test_road { TestRoad }
+import ./helpers/users { signed_in }
 import ./main { play }
 
 with scenarios, test_tabs
 
-fn stars(road: TestRoad) -> List<Text> {
+fn stars_on_page(road: TestRoad) -> List<Text> {
   road.manager.open_tab(road.address()).texts(css(".openings li"))
 }
 
@@ -20,19 +21,20 @@ test "a yes that ends a wait is credited with the side road, on its road's page 
     (oak, mill) = oak_and_mill(signed_in("manager"))
     told = "{to_the_corner}, and brings fiber to Ames and Berg on Mill Lane. "
       + "It opens Mill Lane, and adds 2.00 mi in all."
-    expect stars(oak) == ["Pratt {told} +2.00 mi"] and stars(mill).is_empty()
+    expect stars_on_page(oak) == ["Pratt {told} +2.00 mi"] and stars_on_page(mill).is_empty()
     expect oak.manager.open_tab(oak.farm_address("Pratt")).texts(css("dialog .alert")) == [told]
 
     oak.record("Pratt", :signed)
-    expect stars(oak) == ["Quinn A yes carries the line to mile 3.00. +1.00 mi"]
-    expect stars(mill) == ["Cole {to_the_corner}, and brings fiber to Dahl. +1.00 mi"]
+    expect stars_on_page(oak) == ["Quinn A yes carries the line to mile 3.00. +1.00 mi"]
+    expect stars_on_page(mill) == ["Cole {to_the_corner}, and brings fiber to Dahl. +1.00 mi"]
   })
 }
 
 test "a yes that stops a hundredth of a mile short of the corner opens nothing" {
   play(() => {
     (oak, mill) = oak_and_mill(signed_in("manager"), corner: 2.01)
-    expect stars(oak) == ["Pratt {to_the_corner}. +1.00 mi"] and stars(mill).is_empty()
+    expect stars_on_page(oak) == ["Pratt {to_the_corner}. +1.00 mi"]
+      and stars_on_page(mill).is_empty()
   })
 }
 
@@ -57,7 +59,7 @@ test "a yes goes on through a side road's own side roads, as far as its signups 
   play(() => {
     (oak, mill) = oak_and_mill(signed_in("manager"))
     pond = pond_spur(mill, 1)
-    expect stars(oak) == [
+    expect stars_on_page(oak) == [
       "Pratt {to_the_corner}, and brings fiber to Ames and Berg on Mill Lane; Engel on Pond Spur. "
         + "It opens Mill Lane and Pond Spur, and adds 2.75 mi in all. +2.75 mi",
     ]
@@ -81,14 +83,15 @@ test "one yes can add more than the 100 miles that a road can have" {
     _ = mill.manager.send(mill.editing(road => { road.rate = 0.01 }))
     mill.add_farm("Zook", 100)
     mill.record("Zook", :signed)
-    expect stars(oak)[0].ends_with("+101.00 mi") and doors(oak)[0].starts_with("Pratt +101.00 mi")
+    expect stars_on_page(oak)[0].ends_with("+101.00 mi")
+      and doors(oak)[0].starts_with("Pratt +101.00 mi")
   })
 }
 
 test "the sample roads have a side road that one yes would open" {
   play(() => {
     prairie = sample_road(signed_in("manager"), "Prairie Creek Road")
-    expect stars(prairie)[0]
+    expect stars_on_page(prairie)[0]
       .ends_with("It opens Schoolhouse Lane, and adds 2.05 mi in all. +2.05 mi")
     prairie.record("Schroeder", :signed)
     expect prairie.shown().turnoffs.map(side => side.is_waiting) == [false]

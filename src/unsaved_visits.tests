@@ -3,11 +3,12 @@ import calls { Seen }
 import test_tabs { BrowserTab, becomes_true, css, wait }
 import server/scenarios { kill, start }
 import ../share/answers { Outcome }
-import ./account { new_canvasser, sign_in_by_form, signed_in }
-import ./fixtures { TestRoad, oak_and_mill }
 import ./farms
+import ./helpers/fixtures { oak_and_mill }
+import ./helpers/test_road { TestRoad }
+import ./helpers/users { invited, new_canvasser, sign_in_by_form, signed_in }
 import ./main { play }
-import ./people { invited }
+import ./people
 
 with scenarios, test_tabs
 

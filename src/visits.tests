@@ -1,8 +1,8 @@
 import tasks
 import test_tabs { becomes_true, css, wait }
 import server/scenarios { anonymous }
-import ./account { new_canvasser, signed_in }
-import ./fixtures { canvassed_road, elm_road }
+import ./helpers/fixtures { canvassed_road, elm_road }
+import ./helpers/users { new_canvasser, signed_in }
 import ./main { play }
 import ./farms
 

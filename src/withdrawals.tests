@@ -2,14 +2,14 @@ import calls { Seen }
 import tasks
 import test_tabs { BrowserTab, becomes_true, css, wait }
 import server/scenarios
-import ./account { new_canvasser, signed_in }
 import ./approvals
-import ./fixtures { TestRoad, ash_with_no_easement, canvassed_road, oak_road }
+import ./helpers/fixtures { ash_with_no_easement, canvassed_road, oak_road, road_with }
+import ./helpers/screens { expect_outlooks, open_review }
+import ./helpers/test_road { TestRoad }
+import ./helpers/users { invited, new_canvasser, signed_in }
 import ./main { play }
-import ./people { invited }
 import ./roads
 import ./farms
-import ./shortfalls { expect_outlooks }
 
 with scenarios, test_tabs
 
@@ -94,23 +94,26 @@ fn once_withdrawn() -> TestRoad {
   oak
 }
 
-fn on_the_card(tab: BrowserTab) -> List<Text> { tab.texts(css(".next-stretch .withdrawals li")) }
-fn in_the_review(tab: BrowserTab) -> List<Text> { tab.texts(css("dialog .withdrawals li")) }
+fn withdrawals_on_card(tab: BrowserTab) -> List<Text> {
+  tab.texts(css(".next-stretch .withdrawals li"))
+}
+
+fn withdrawals_in_review(tab: BrowserTab) -> List<Text> { tab.texts(css("dialog .withdrawals li")) }
 
 test "a withdrawn stretch comes back with its reason, even when it has grown" {
   play(() => {
     oak = once_withdrawn()
-    expect on_the_card(new_canvasser("ann").open_tab(oak.address())) == [no_easement]
+    expect withdrawals_on_card(new_canvasser("ann").open_tab(oak.address())) == [no_easement]
     tab = oak.manager.open_tab(oak.address())
-    expect on_the_card(tab) == [no_easement]
+    expect withdrawals_on_card(tab) == [no_easement]
     tab.click("Review and approve")
-    expect in_the_review(tab) == [no_easement]
+    expect withdrawals_in_review(tab) == [no_easement]
     tab.click("Cancel")
 
     oak.record("Quinn", :signed)
     expect becomes_true(15s, () => tab.is_visible("Mile 0.00 to 2.50"))
     tab.click("Review and approve")
-    expect in_the_review(tab) == [no_easement]
+    expect withdrawals_in_review(tab) == [no_easement]
     tab.click("Approve")
     expect oak.shown().outlook.approved_to == 2.5
   })
@@ -141,15 +144,14 @@ test "withdrawals are listed by when they were made, and name who made them" {
     wait(24h)
     elm.withdraw("No cable")
 
-    tab = elm.manager.open_tab(elm.address())
-    tab.click("Review and approve")
-    expect in_the_review(tab) == [
+    tab = open_review(elm.manager, elm)
+    expect withdrawals_in_review(tab) == [
       "Mile 0.00 to 2.40 was approved before. Withdrawn by Manager on Mar 4, 2027: No cable",
       "Mile 0.00 to 0.90 was approved before. Withdrawn by Manager on Mar 3, 2027: No crew",
       "Mile 0.90 to 2.40 was approved before. Withdrawn by bo on Mar 2, 2027: No permit",
     ]
 
-    expect on_the_card(tab) == in_the_review(tab)
+    expect withdrawals_on_card(tab) == withdrawals_in_review(tab)
   })
 }
 
@@ -172,7 +174,7 @@ test "a shift doesn't hide a household's withdrawal from the next review" {
     ash = all_withdrawn()
     ash.shift(:subtract, 0.5)
     tab = ash.manager.open_tab(ash.address())
-    expect on_the_card(tab) == [remeasured, quinns_easement]
+    expect withdrawals_on_card(tab) == [remeasured, quinns_easement]
 
     ready = ash.shown().next_stretch else panic("Quinn is within reach")
     first_id = copy ash.manager.send(Server.approvals.list())[1].id
@@ -181,7 +183,7 @@ test "a shift doesn't hide a household's withdrawal from the next review" {
 
     tab.click("Review and approve")
     expect tab.has_text(css("dialog"), "Mile 0.00 to 2.00 of Ash Road.")
-    expect in_the_review(tab) == [remeasured, quinns_easement]
+    expect withdrawals_in_review(tab) == [remeasured, quinns_easement]
     tab.click("Approve")
     expect ash.shown().outlook.approved_to == 2
   })
@@ -191,10 +193,9 @@ test "a withdrawal isn't listed for the households that it only passed on its wa
   play(() => {
     ash = all_withdrawn()
     ash.record("Quinn", :declined)
-    tab = ash.manager.open_tab(ash.address())
-    tab.click("Review and approve")
+    tab = open_review(ash.manager, ash)
     expect tab.has_text(css("dialog"), "Mile 0.00 to 2.00 of Ash Road.")
-    expect in_the_review(tab) == [remeasured]
+    expect withdrawals_in_review(tab) == [remeasured]
   })
 }
 
@@ -206,7 +207,7 @@ test "a withdrawal follows a household that's moved and renamed" {
       farm.miles = 1.5
     })
 
-    expect on_the_card(ash.manager.open_tab(ash.address())) == [remeasured, quinns_easement]
+    expect withdrawals_on_card(ash.manager.open_tab(ash.address())) == [remeasured, quinns_easement]
   })
 }
 
@@ -220,7 +221,7 @@ test "editing one farm's distance moves it into or out of what's approved, but n
 
     tab = ash.manager.open_tab(ash.address())
     expect tab.texts(css(".next-stretch h3")) == ["Mile 2.00 to 2.25"]
-    expect on_the_card(tab) == [quinns_easement]
+    expect withdrawals_on_card(tab) == [quinns_easement]
     tab.click("Approvals")
     tab.click(test_tabs.in_row("Mile 0.00 to 2.00", "Ash Road"))
     expect tab.texts(css(".signups li")) == ["Ott Mile 1.00", "Pratt Mile 2.00"]
@@ -243,14 +244,14 @@ test "a farm or a road that's entered again has none of the old one's withdrawal
     ash.record("Quinn", :signed)
     tab = ash.manager.open_tab(ash.address())
     expect tab.texts(css(".next-stretch h3")) == ["Mile 0.00 to 2.00"]
-    expect on_the_card(tab) == [remeasured]
+    expect withdrawals_on_card(tab) == [remeasured]
 
     ash.manager.send(Server.roads.remove(Seen.of(ash.shown())))
-    again = fixtures.road_with(ash.manager, 1, [("Ott", 1), ("Pratt", 2), ("Quinn", 2.5)])
+    again = road_with(ash.manager, 1, [("Ott", 1), ("Pratt", 2), ("Quinn", 2.5)])
     for name in ["Ott", "Pratt", "Quinn"] { again.record(name, :signed) }
     tab.visit(again.address())
     expect tab.texts(css(".next-stretch h3")) == ["Mile 0.00 to 2.50"]
-    expect on_the_card(tab).is_empty()
+    expect withdrawals_on_card(tab).is_empty()
     tab.click("Approvals")
     expect tab.texts(css("tbody tr")) == [
       "Ash Road Mile 2.00 to 2.50 0.50 1 Mar 1, 2027 Withdrawn",
@@ -266,26 +267,18 @@ const new_withdrawal = "There has been a withdrawal on this stretch since you op
 test "a review that a withdrawal overtakes is refused, until its reason has been shown" {
   play(() => {
     (oak, (bo, _)) = (oak_road(signed_in("manager")), invited("bo", :manager))
-    tab = bo.open_tab(oak.address())
-    tab.click("Review and approve")
-
-    // The page either hears of it in time, or has already sent its approval.
     has_sent = each(false, true)
-    if has_sent {
-      tab.set_network(:late_request(5s))
-      tab.click("Approve")
-    }
-
+    tab = open_review(bo, oak, has_sent)
     oak.approve()
     oak.withdraw("No easement across Pratt")
     wait(30s)
     expect tab.is_visible(approvals.was_withdrawn) == has_sent
     expect tab.is_visible(new_withdrawal) and tab.is_disabled("Approve")
-    expect in_the_review(tab).is_empty() and bo.send(Server.approvals.list()).size == 1
+    expect withdrawals_in_review(tab).is_empty() and bo.send(Server.approvals.list()).size == 1
 
     tab.set_network(:ok)
     tab.click("Show the latest")
-    expect in_the_review(tab) == [no_easement] and not tab.is_visible(new_withdrawal)
+    expect withdrawals_in_review(tab) == [no_easement] and not tab.is_visible(new_withdrawal)
     expect not tab.is_visible(approvals.was_withdrawn)
     tab.click("Approve")
     expect oak.shown().outlook.approved_to == 2
@@ -295,8 +288,7 @@ test "a review that a withdrawal overtakes is refused, until its reason has been
 test "a review tells of a withdrawal even if its signups have changed too" {
   play(() => {
     oak = oak_road(signed_in("manager"))
-    tab = oak.manager.open_tab(oak.address())
-    tab.click("Review and approve")
+    tab = open_review(oak.manager, oak)
     oak.approve()
     oak.withdraw("No easement across Pratt")
     oak.record("Quinn", :signed)
@@ -327,9 +319,8 @@ test "a new withdrawal on another road doesn't stop an approval, nor an old one 
     oak.approve()
     for _ in 0..2 { oak.withdraw("No permit") }
     oak.record("Quinn", :declined)
-    tab = oak.manager.open_tab(oak.address())
-    tab.click("Review and approve")
-    expect in_the_review(tab).size == 2
+    tab = open_review(oak.manager, oak)
+    expect withdrawals_in_review(tab).size == 2
 
     elm = canvassed_road(oak.manager)
     elm.approve()

@@ -1,19 +1,10 @@
-// Small roads for the scenes to share.
-import calls { Edit, ExportCall, Seen }
+// Small roads for the scenes to share, whose answers were worked out by hand.
 import test_tabs { becomes_true }
 import server/scenarios { TestClient }
-import ../share/answers { Outcome }
-import ../share/corners { Corner }
-import ../share/shift { Amount, Direction, Positions, Shift }
-import ../share/units { Distance, Rate }
-import ../share/withdrawals
-import ./approvals
-import ./farms { FarmDetails, FarmEntry }
-import ./roads { RoadDetails, ShownRoad }
-import ./visits { History }
-import ./shifts
-
-pub data TestRoad { id: Text, manager: TestClient, farm_ids: Map<Text, Text> = Map() }
+import /share/units { Distance, Rate }
+import ../farms { FarmDetails }
+import ../roads { RoadDetails }
+import ./test_road { TestRoad }
 
 // They're out of order, as a manager might enter them.
 const elm_farms: List<(Text, Distance)> = [
@@ -27,27 +18,6 @@ pub fn elm_road(manager: TestClient) -> TestRoad {
   var road = TestRoad { id: manager.send(Server.roads.add(details)), manager }
   for (name, miles) in elm_farms { road.add_farm(name, miles) }
   road
-}
-
-pub fn TestRoad.add_farm(edit self, name: Str, miles: Distance) {
-  @farm_ids[name] = @manager.send(Server.farms.add(@id, FarmDetails { name, miles }))
-}
-
-pub fn TestRoad.farm_id(self, name: Str) -> Text { @farm_ids.get(name) else panic("no such farm") }
-
-pub fn TestRoad.shown(self) -> ShownRoad { @manager.send(Server.roads.one(@id)) }
-
-// The farm as it's saved now.
-pub fn TestRoad.farm(self, name: Str) -> FarmEntry {
-  @manager.send(Server.farms.one(@id, @farm_id(name)))
-}
-
-pub fn TestRoad.history(self, name: Str) -> History {
-  @manager.send(Server.visits.history(@id, @farm_id(name)))
-}
-
-pub fn TestRoad.record(self, name: Str, outcome: Outcome, note: Str = "") {
-  @manager.send(Server.visits.record(Seen.of(@history(name).standing), outcome, note))
 }
 
 // The line reaches Berg, at mile 0.9. Engel and Frey are each one signup short, and Iver is three.
@@ -131,27 +101,13 @@ pub fn oak_and_mill(manager: TestClient, corner: Distance = 2) -> (TestRoad, Tes
   (oak, mill)
 }
 
+pub const oak_as_entered = "Ott 1.00, Pratt 2.00, Quinn 3.00, Mill Lane 2.00"
+
 // Pond Spur needs 1 signup a mile, and Engel, at mile 0.75, has signed.
 pub fn pond_spur(feeder: TestRoad, corner: Distance) -> TestRoad {
   details = RoadDetails { name: "Pond Spur", rate: 1, corner: feeder.corner_at(corner) }
   entered(feeder.manager, details, [("Engel", 0.75)], signed: ["Engel"])
 }
-
-pub fn TestRoad.corner_at(self, miles: Distance) -> Corner { Corner { feeder_id: @id, miles } }
-
-// Returns the call that changes the road's details from how they're shown now.
-pub fn TestRoad.editing(self, change: fn(edit RoadDetails)) -> ExportCall<RoadDetails> {
-  saved = @shown().details
-  var details = copy saved
-  change(edit details)
-  Server.roads.update(@id, Edit.of(saved, details))
-}
-
-pub fn TestRoad.moving_to(self, corner: Corner?) -> ExportCall<RoadDetails> {
-  @editing(road => { road.corner = corner })
-}
-
-pub fn TestRoad.move_to(self, corner: Corner?) { _ = @manager.send(@moving_to(corner)) }
 
 // Enters the sample roads in an empty book, and returns one of them.
 pub fn sample_road(manager: TestClient, name: Str) -> TestRoad {
@@ -167,41 +123,4 @@ fn road_named(manager: TestClient, name: Str) -> TestRoad {
   road = listed.first_where(it => it.details.name == name) else panic("no such road")
   farm_ids = Map.of(road.outlook.stops, stop => (stop.name, stop.id))
   TestRoad { id: road.id, manager, farm_ids }
-}
-
-pub fn TestRoad.address(self) -> Text { "/roads/{@id}" }
-pub fn TestRoad.farm_address(self, name: Str) -> Text { "/roads/{@id}/farms/{@farm_id(name)}" }
-
-// Returns the call that approves the stretch as it's shown now, which can be sent later.
-pub fn TestRoad.approving(self) -> ExportCall<()> {
-  ready = @shown().next_stretch else panic("there's nothing to approve")
-  listed = withdrawals.along(ready, @manager.send(Server.approvals.withdrawn_on(@id)))
-  Server.approvals.approve(@id, Seen.of(ready), listed.map(it => it.approval_id))
-}
-
-pub fn TestRoad.approve(self) { @manager.send(@approving()) }
-
-// Withdraws the road's farthest approval that stands.
-pub fn TestRoad.withdraw(self, reason: Str) {
-  newest_first = @manager.send(Server.approvals.list())
-  farthest = newest_first.first_where(it => it.road_id == @id and it.withdrawal is none)
-  @manager.send(Server.approvals.withdraw(@id, farthest?.id else panic("none stands"), reason))
-}
-
-pub fn TestRoad.edit_farm(self, name: Str, change: fn(edit FarmDetails)) {
-  farm = @farm(name)
-  var details = copy farm.details
-  change(edit details)
-  _ = @manager.send(Server.farms.update(@id, farm.id, Edit.of(farm.details, details)))
-}
-
-// Returns the call that shifts the road from how it's shown now, which can be sent later.
-pub fn TestRoad.shifting(self, direction: Direction, miles: Amount) -> ExportCall<()> {
-  road = @shown()
-  seen = Seen.of(Positions(road.outlook.stops, road.turnoffs))
-  Server.shifts.apply(@id, seen, Shift { direction, miles })
-}
-
-pub fn TestRoad.shift(self, direction: Direction, miles: Amount) {
-  @manager.send(@shifting(direction, miles))
 }
