@@ -4,6 +4,7 @@ import server/access_test { Customer }
 import server/scenarios { TestClient, anonymous }
 import server/two_worlds
 import ../share/answers { Outcome }
+import ./helpers/fixtures { entered }
 import ./helpers/test_road { TestRoad }
 import ./helpers/users { invited, new_canvasser, signed_in }
 import ./main { play }
@@ -152,9 +153,7 @@ fn set_up_users(name: Str) -> Customer {
 // on.
 fn set_up_road(manager: TestClient, name: Str) -> TestRoad {
   details = RoadDetails { name: "{name} Road", rate: 2 }
-  var road = TestRoad { id: manager.send(Server.roads.add(details)), manager }
-  road.add_farm("{name} near", 0.5)
-  road.add_farm("{name} far", 1)
+  road = entered(manager, details, [("{name} near", 0.5), ("{name} far", 1)])
   for outcome in reverse Outcome.all { road.record("{name} near", outcome, "{name} called") }
   road.approve()
   road.record("{name} far", :signed)

@@ -2,7 +2,7 @@
 import test_tabs { BrowserTab, becomes_true, css }
 import server/scenarios
 import ../share/units { Distance, Hundredths }
-import ./helpers/fixtures { road_with }
+import ./helpers/fixtures { birch_road }
 import ./helpers/test_road { TestRoad }
 import ./helpers/users { new_canvasser, signed_in }
 import ./main { play }
@@ -13,27 +13,27 @@ const shortfall = "The line is approved to mile 2.00, but today's signups reach 
 
 // Ott and Pratt got mile 0 to 2 approved, and then Ott said no.
 fn backed_out_of() -> TestRoad {
-  places: List<(Text, Distance)> = [
+  households: List<(Text, Distance)> = [
     ("Reed", 3), ("Ott", 1), ("Nye", 1.5), ("Pratt", 2), ("Quinn", 2.5),
   ]
-  ash = road_with(signed_in("manager"), 1, places)
-  for name in ["Ott", "Pratt"] { ash.record(name, :signed) }
-  ash.approve()
-  ash.record("Ott", :declined)
-  ash
+  birch = birch_road(signed_in("manager"), 1, households)
+  for name in ["Ott", "Pratt"] { birch.record(name, :signed) }
+  birch.approve()
+  birch.record("Ott", :declined)
+  birch
 }
 
 fn warning(tab: BrowserTab) -> List<Text> { tab.texts(css(".shortfall p")) }
 
 test "the warning links to the door that would mend it, which isn't starred" {
   play(() => {
-    ash = backed_out_of()
-    tab = new_canvasser("ann").open_tab(ash.address())
+    birch = backed_out_of()
+    tab = new_canvasser("ann").open_tab(birch.address())
     expect warning(tab) == [shortfall, "One yes would make it good, from Nye (mile 1.50)."]
-    expect ash.shown().outlook.openings.is_empty() and tab.count(css(".openings li")) == 0
+    expect birch.shown().outlook.openings.is_empty() and tab.count(css(".openings li")) == 0
 
     tab.click(css(".shortfall a", text: "Nye"))
-    expect tab.address() == ash.farm_address("Nye")
+    expect tab.address() == birch.farm_address("Nye")
     tab.click("Yes, signed up")
     tab.click("Save answer")
     expect tab.count(css(".shortfall")) == 0
@@ -42,34 +42,34 @@ test "the warning links to the door that would mend it, which isn't starred" {
 
 test "the warning says when no single yes would mend it" {
   play(() => {
-    ash = backed_out_of()
-    tab = ash.manager.open_tab(ash.address())
-    ash.record("Nye", :declined)
+    birch = backed_out_of()
+    tab = birch.manager.open_tab(birch.address())
+    birch.record("Nye", :declined)
     expect becomes_true(15s, () => warning(tab) == [shortfall, "No single yes would make it good."])
   })
 }
 
 test "the warning names farms nearest first, while the stars still go by the line they'd add" {
   play(() => {
-    ash = backed_out_of()
-    ash.record("Quinn", :signed)
-    tab = ash.manager.open_tab(ash.address())
+    birch = backed_out_of()
+    birch.record("Quinn", :signed)
+    tab = birch.manager.open_tab(birch.address())
     expect warning(tab)
       == [shortfall, "One yes would make it good, from Nye (mile 1.50) or Reed (mile 3.00)."]
-    expect ash.stars() == ["Reed to 3.00", "Nye to 2.50"]
+    expect birch.stars() == ["Reed to 3.00", "Nye to 2.50"]
   })
 }
 
 test "on a full road, the warning names every farm that would mend it" {
   set_time_limit(120s)
   play(() => {
-    places =
+    households =
       List.filled_by(500, i => ("{i}".pad_end(100, 'x'), Distance(Hundredths.units(20 * i + 20))))
-    ash = road_with(signed_in("manager"), 0.02, places)
-    for i in [0, 499] { ash.record(places[i].0, :signed) }
-    ash.approve()
-    ash.record(places[0].0, :declined)
-    tab = ash.manager.open_tab(ash.address())
-    expect tab.texts(css(".shortfall a")) == places[1..499].map(place => copy place.0)
+    birch = birch_road(signed_in("manager"), 0.02, households)
+    for i in [0, 499] { birch.record(households[i].0, :signed) }
+    birch.approve()
+    birch.record(households[0].0, :declined)
+    tab = birch.manager.open_tab(birch.address())
+    expect tab.texts(css(".shortfall a")) == households[1..499].map(it => copy it.0)
   })
 }

@@ -4,7 +4,7 @@ import tasks
 import test_tabs { BrowserTab, css }
 import server/scenarios { kill, start }
 import ../share/corners { Corner }
-import ./helpers/fixtures { oak_and_mill, oak_road, pond_spur, road_with }
+import ./helpers/fixtures { ash_road, birch_road, entered, oak_and_mill, pond_spur }
 import ./helpers/test_road { TestRoad }
 import ./helpers/users { invited, new_canvasser, signed_in }
 import ./main { play }
@@ -51,9 +51,9 @@ test "a corner has to be on a road that's in the book" {
 test "a canvasser can't set, move or clear a corner" {
   play(() => {
     ((oak, mill), ann) = (oak_and_mill(signed_in("manager")), new_canvasser("ann"))
-    ash = road_with(oak.manager, 1, [])
+    birch = birch_road(oak.manager, 1, [])
     for call in [
-      ash.moving_to(oak.corner_at(1)), mill.moving_to(oak.corner_at(1)), mill.moving_to(none),
+      birch.moving_to(oak.corner_at(1)), mill.moving_to(oak.corner_at(1)), mill.moving_to(none),
     ] {
       expect ann.send(call) fails e and e.kind is :forbidden
     }
@@ -90,22 +90,22 @@ test "removing a side road is stopped by an answer on its feeder only if that al
 
 test "an approved road isn't given a corner until its approval is withdrawn" {
   play(() => {
-    oak = oak_road(signed_in("manager"))
-    corner = road_with(oak.manager, 1, []).corner_at(1)
-    oak.approve()
-    expect oak.move_to(corner) fails e
+    ash = ash_road(signed_in("manager"))
+    corner = birch_road(ash.manager, 1, []).corner_at(1)
+    ash.approve()
+    expect ash.move_to(corner) fails e
       and e.message.starts_with("This road has an approved stretch")
-    oak.withdraw("It starts at Ash Road")
-    oak.move_to(corner)
+    ash.withdraw("It starts at Birch Road")
+    ash.move_to(corner)
   })
 }
 
 test "of two managers who would each close half of a loop at once, only one succeeds" {
   play(() => {
-    oak = oak_road(signed_in("manager"))
-    ash = road_with(invited("bo", :manager).0, 1, [])
-    racing = [oak.moving_to(ash.corner_at(1)), ash.moving_to(oak.corner_at(1))]
-    managers = [copy oak.manager, copy ash.manager]
+    ash = ash_road(signed_in("manager"))
+    birch = birch_road(invited("bo", :manager).0, 1, [])
+    racing = [ash.moving_to(birch.corner_at(1)), birch.moving_to(ash.corner_at(1))]
+    managers = [copy ash.manager, copy birch.manager]
     simulate(only: [], () => {
       replies = tasks.map_index(2, i => managers[i].post_call(racing[i]))
       expect replies.count(reply => reply.status() == 200) == 1
@@ -126,20 +126,20 @@ fn editor_of(road: TestRoad) -> BrowserTab {
 
 test "the manager adds a side road, and measures its farms from the corner" with test_tabs {
   play(() => {
-    tab = oak_road(signed_in("manager")).manager.open_tab("/")
+    tab = ash_road(signed_in("manager")).manager.open_tab("/")
     tab.click("Add a road")
     tab.type("Road name", "Mill Lane")
     tab.type("Signups needed per mile", "2")
     tab.click(branches)
     expect not tab.is_visible("Where the existing line ends")
-    tab.type("Branches from", "Oak Road")
+    tab.type("Branches from", "Ash Road")
     tab.type("At which mile of that road", each("0", "100.01"))
     tab.click("Add road")
     expect tab.is_visible("Enter a distance from 0.01 to 100 miles.")
     tab.type("At which mile of that road", "2.25")
     tab.click("Add road")
-    expect tab.is_visible("Needs 2 signups a mile, counted from mile 2.25 of Oak Road")
-    expect tab.is_visible("This road is waiting for the line to get to mile 2.25 of Oak Road.")
+    expect tab.is_visible("Needs 2 signups a mile, counted from mile 2.25 of Ash Road")
+    expect tab.is_visible("This road is waiting for the line to get to mile 2.25 of Ash Road.")
     tab.click("Add a farm")
     expect tab.is_visible("Miles from the corner")
   })
@@ -148,18 +148,18 @@ test "the manager adds a side road, and measures its farms from the corner" with
 test "the road's form keeps, moves or clears a corner" with test_tabs {
   play(() => {
     (oak, mill) = oak_and_mill(signed_in("manager"))
-    ash = road_with(oak.manager, 1, [])
+    birch = birch_road(oak.manager, 1, [])
     keeping = editor_of(mill)
-    expect keeping.texts(css("dialog option")) == ["Choose a road", "Ash Road", "Oak Road"]
+    expect keeping.texts(css("dialog option")) == ["Choose a road", "Birch Road", "Oak Road"]
     keeping.type("Road name", "Mill Road")
     keeping.click("Save")
     expect (mill.shown().details.name, mill.shown().details.corner)
       == ("Mill Road", oak.corner_at(2))
 
     moving = editor_of(mill)
-    moving.type("Branches from", "Ash Road")
+    moving.type("Branches from", "Birch Road")
     moving.click("Save")
-    expect mill.shown().details.corner == ash.corner_at(2)
+    expect mill.shown().details.corner == birch.corner_at(2)
 
     clearing = editor_of(mill)
     clearing.click(branches)
@@ -172,8 +172,7 @@ test "a road keeps where its existing line ends while it has a corner" with test
   play(() => {
     (oak, _) = oak_and_mill(signed_in("manager"))
     _ = pond_spur(oak, 0.5)
-    ash = road_with(oak.manager, 1, [])
-    _ = ash.manager.send(ash.editing(road => { road.starts_at = "the church" }))
+    ash = entered(oak.manager, RoadDetails { name: "Ash Road", starts_at: "the church", rate: 1 })
     setting = editor_of(ash)
     setting.click(branches)
     setting.type("Branches from", "Oak Road")

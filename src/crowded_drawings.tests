@@ -2,7 +2,7 @@
 import test_tabs { BoundingBox, BrowserTab, css }
 import server/scenarios
 import ../share/units { Distance, Hundredths }
-import ./helpers/fixtures { road_with, sample_road }
+import ./helpers/fixtures { birch_road, sample_road }
 import ./helpers/test_road { TestRoad }
 import ./helpers/users { signed_in }
 import ./main { play }
@@ -64,11 +64,11 @@ test "74 farms on 12 miles open at a readable size, with the whole road one clic
 
 // The farms are evenly spaced, and the rate is so low that the line reaches any farm that signs.
 fn even_road(farms: Int, miles: Int) -> TestRoad {
-  places = List.filled_by(farms, i => {
+  households = List.filled_by(farms, i => {
     ("Farm {i + 1}", Distance(Hundredths.units(((i + 1) * miles * 100).ceil_div(farms))))
   })
 
-  road_with(signed_in("manager"), 0.01, places)
+  birch_road(signed_in("manager"), 0.01, households)
 }
 
 test "a road of any size opens readable, wherever its line ends" {

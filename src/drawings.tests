@@ -1,6 +1,6 @@
 import test_tabs { BrowserTab, css }
 import server/scenarios
-import ./helpers/fixtures { canvassed_road, oak_and_mill, oak_road, pond_spur, road_with }
+import ./helpers/fixtures { ash_road, birch_road, canvassed_road, oak_and_mill, pond_spur }
 import ./helpers/users { signed_in }
 import ./main { play }
 
@@ -45,22 +45,22 @@ test "the drawing tells what's approved from what's only within reach" {
 test "the first screen adds up the roads, and draws each one" {
   play(() => {
     elm = canvassed_road(signed_in("manager"))
-    oak = oak_road(elm.manager)
-    oak.approve()
-    oak.record("Pratt", :declined)
+    ash = ash_road(elm.manager)
+    ash.approve()
+    ash.record("Pratt", :declined)
 
     tab = elm.manager.open_tab("/")
     expect tab.texts(css(".stats dd")) == ["1.90 mi", "2.00 mi", "6 of 12", "2"]
     expect tab.texts(css(".road-cards li")) == [
+      "Ash Road Short of what's approved Reaches mile 1.00 1 of 3 signed up Needs 1 signup a mile",
       "Elm Road Ready to approve 2 farms one yes away Reaches mile 0.90 5 of 9 signed up Needs 2 signups a mile",
-      "Oak Road Short of what's approved Reaches mile 1.00 1 of 3 signed up Needs 1 signup a mile",
     ]
 
     for (part, style) in [
-      ("li:first-child .possible", "width: 62.5%"),
-      ("li:first-child .reached", "width: 22.5%"),
-      ("li:first-child .thinking.opening", "left: 40%"),
-      ("li:last-child .approved", "width: 80%"),
+      ("li:last-child .possible", "width: 62.5%"),
+      ("li:last-child .reached", "width: 22.5%"),
+      ("li:last-child .thinking.opening", "left: 40%"),
+      ("li:first-child .approved", "width: 80%"),
     ] {
       expect (tab.attribute(css(".road-cards {part}"), "style") else "").contains(style)
     }
@@ -121,9 +121,9 @@ test "a phone's drawing has each corner among the farms" {
 
 test "a feeder with no farms is drawn out to its last corner" {
   play(() => {
-    ash = road_with(signed_in("manager"), 1, [])
-    _ = pond_spur(ash, 4)
-    tab = ash.manager.open_tab(ash.address())
+    birch = birch_road(signed_in("manager"), 1, [])
+    _ = pond_spur(birch, 4)
+    tab = birch.manager.open_tab(birch.address())
     expect tab.texts(css(".milepost")).last() == "4 mi"
     expect tab.attribute(css(".side-road"), "x1") == "1072"
     tab.resize(390, 800)

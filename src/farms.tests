@@ -1,7 +1,7 @@
 import test_tabs { css }
 import server/scenarios { anonymous }
 import ../share/answers { Outcome }
-import ./helpers/fixtures { canvassed_road, elm_road, road_with }
+import ./helpers/fixtures { birch_road, canvassed_road, elm_road }
 import ./helpers/users { new_canvasser, signed_in }
 import ./main { play }
 import ./roads
@@ -196,17 +196,17 @@ test "a pasted list goes in whole or not at all" with test_tabs {
 
 test "a slipped comma keeps the whole list out, until it's mended" with test_tabs {
   play(() => {
-    ash = road_with(signed_in("manager"), 1, [])
-    tab = ash.manager.open_tab(ash.address())
+    birch = birch_road(signed_in("manager"), 1, [])
+    tab = birch.manager.open_tab(birch.address())
     tab.click("More for this road")
     tab.click("Paste a list of farms")
     tab.type("Farms", "Ames, 0.5\nHansen, 1,25")
     tab.click("Add farms")
-    expect ash.shown().outlook.stops.is_empty()
+    expect birch.shown().outlook.stops.is_empty()
     expect tab.has_text(css("dialog"), "Line 2 may have a comma in its distance.")
 
     tab.type("Farms", "Ames, 0.5\nHansen, 1.25")
     tab.click("Add farms")
-    expect ash.shown().outlook.stops.map(stop => stop.miles) == [0.5, 1.25]
+    expect birch.shown().outlook.stops.map(stop => stop.miles) == [0.5, 1.25]
   })
 }

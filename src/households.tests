@@ -1,6 +1,6 @@
 import test_tabs { becomes_true, css }
 import server/scenarios
-import ./helpers/fixtures { canvassed_road, oak_road, road_with }
+import ./helpers/fixtures { ash_road, birch_road, canvassed_road }
 import ./helpers/users { new_canvasser, signed_in }
 import ./main { play }
 
@@ -52,7 +52,7 @@ test "the farms that are one yes away are listed best first, with their neighbor
 
 test "a road says why it has no star, and why it has nothing to approve" with test_tabs {
   play(() => {
-    road = road_with(signed_in("manager"), 1, [("Ott", 1), ("Pratt", 2)])
+    road = birch_road(signed_in("manager"), 1, [("Ott", 1), ("Pratt", 2)])
     road.record("Ott", :declined)
     road.record("Pratt", :signed)
     tab = road.manager.open_tab(road.address())
@@ -72,17 +72,17 @@ test "the doors to knock on are the undecided ones, by how much line a yes adds"
   play(() => {
     tab = new_canvasser("ann").open_tab("/doors")
     expect tab.is_visible("Nobody is left to ask.")
-    oak = oak_road(canvassed_road(signed_in("manager")).manager)
+    ash = ash_road(canvassed_road(signed_in("manager")).manager)
     tab.reload()
     expect tab.texts(css("tbody tr")) == [
       "Gund +1.60 mi Engel and Frey Elm Road 2.50 Not asked yet",
       "Dahl +1.50 mi Engel and Frey Elm Road 1.60 Thinking it over Mar 1, 2027",
-      "Quinn +0.50 mi Oak Road 2.50 Not asked yet",
+      "Quinn +0.50 mi Ash Road 2.50 Not asked yet",
       "Holm Elm Road 3.20 Not asked yet",
     ]
 
     tab.click("Quinn")
-    expect tab.address() == oak.farm_address("Quinn")
+    expect tab.address() == ash.farm_address("Quinn")
     expect tab.texts(css("dialog .alert")) == ["A yes carries the line to mile 2.50."]
   })
 }

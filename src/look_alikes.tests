@@ -3,7 +3,7 @@ import calls { Edit }
 import server/scenarios { TestClient }
 import ../share/units
 import ./farms { FarmDetails }
-import ./helpers/fixtures { road_with }
+import ./helpers/fixtures { birch_road }
 import ./helpers/test_road { TestRoad }
 import ./helpers/users { signed_in }
 import ./main { play }
@@ -64,12 +64,12 @@ fn enter_farm(road: TestRoad, way: Way, name: Text, serial: Int) {
 
 test "a gate takes each household's name once, however it's spelled or entered" {
   play(() => {
-    (ash, way) = (road_with(signed_in("manager"), 1, []), each(Way.all))
+    (birch, way) = (birch_road(signed_in("manager"), 1, []), each(Way.all))
     for serial, (name, is_new) in offers() {
       if is_new {
-        expect enter_farm(ash, way, name, serial) succeeds
+        expect enter_farm(birch, way, name, serial) succeeds
       } else {
-        expect enter_farm(ash, way, name, serial) fails e
+        expect enter_farm(birch, way, name, serial) fails e
           and e.message.contains("already in the book")
       }
     }
@@ -79,11 +79,11 @@ test "a gate takes each household's name once, however it's spelled or entered" 
 test "a look-alike goes in a hundredth of a mile away, but not beside it in one pasted list" {
   play(() => {
     manager = signed_in("manager")
-    ash = road_with(manager, 1, [("Van Wyk", 2), ("VanWyk", 2.01)])
+    birch = birch_road(manager, 1, [("Van Wyk", 2), ("VanWyk", 2.01)])
     pair = ["De Boer", "DeBoer"].map(name => FarmDetails { name, miles: 3 })
-    expect manager.send(Server.farms.add_many(ash.id, pair)) fails e
+    expect manager.send(Server.farms.add_many(birch.id, pair)) fails e
       and e.message == "DeBoer is already in the book at mile 3.00."
-    expect ash.shown().outlook.stops.size == 2
+    expect birch.shown().outlook.stops.size == 2
   })
 }
 

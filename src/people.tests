@@ -2,7 +2,7 @@ import tasks
 import test_tabs { css, open_tab, wait }
 import server/scenarios { anonymous, checkpoint, kill, start }
 import ./approvals
-import ./helpers/fixtures { oak_road }
+import ./helpers/fixtures { ash_road }
 import ./helpers/test_road { TestRoad }
 import ./helpers/users { id_of, invited, mailed_code, names_seen_by, signed_in }
 import ./main { play }
@@ -58,49 +58,49 @@ test "a manager can disable another, even the first, but not themselves" with sc
 
 test "a manager changes their own name, and their approval shows it" with scenarios, test_tabs {
   play(() => {
-    oak = oak_road(signed_in("manager"))
-    oak.approve()
+    ash = ash_road(signed_in("manager"))
+    ash.approve()
     wait(24h)
-    tab = oak.manager.open_tab("/people")
+    tab = ash.manager.open_tab("/people")
     tab.click("Rename manager@example.com")
     for wrong in ["", "  ", "x".repeat(101)] {
       tab.type("Name", wrong)
       tab.click("Save")
-      expect tab.count(css(".field-error")) == 1 and names_seen_by(oak.manager) == ["Manager"]
+      expect tab.count(css(".field-error")) == 1 and names_seen_by(ash.manager) == ["Manager"]
     }
 
     tab.type("Name", "Treasurer")
     tab.click("Save")
     expect tab.has_text(css("main li"), "Treasurer (manager@example.com)")
     tab.click("Approvals")
-    tab.click("Oak Road")
+    tab.click("Ash Road")
     expect tab.is_visible("Approved by Treasurer on Mar 1, 2027")
     expect tab.texts(css(".signups li")) == ["Ott Mile 1.00", "Pratt Mile 2.00"]
 
     tab.close()
     kill()
     start([])
-    expect names_seen_by(oak.manager) == ["Treasurer"]
+    expect names_seen_by(ash.manager) == ["Treasurer"]
   })
 }
 
 test "visits and withdrawals follow their account, even after it has shared a name" with scenarios {
   play(() => {
-    (oak, (bo, bo_id)) = (oak_road(signed_in("manager")), invited("bo", :manager))
-    oak.approve()
-    as_bo = TestRoad { ..oak, manager: bo }
+    (ash, (bo, bo_id)) = (ash_road(signed_in("manager")), invited("bo", :manager))
+    ash.approve()
+    as_bo = TestRoad { ..ash, manager: bo }
     as_bo.withdraw("No permit")
     as_bo.record("Ott", :nobody_home)
-    as_shown = oak.approving()
-    _ = oak.manager.send(Server.people.rename(bo_id, Edit.of("bo", "Manager")))
-    _ = oak.manager.send(Server.people.rename(bo_id, Edit.of("Manager", "Bo Berg")))
+    as_shown = ash.approving()
+    _ = ash.manager.send(Server.people.rename(bo_id, Edit.of("bo", "Manager")))
+    _ = ash.manager.send(Server.people.rename(bo_id, Edit.of("Manager", "Bo Berg")))
 
-    expect oak.history("Ott").visits.map(visit => visit.canvasser) == ["Bo Berg", "Manager"]
+    expect ash.history("Ott").visits.map(visit => visit.canvasser) == ["Bo Berg", "Manager"]
     approval = copy bo.send(Server.approvals.list())[0]
     expect approval.manager == "Manager" and approval.withdrawal?.manager == "Bo Berg"
 
     // The withdrawal is still the one that the review showed.
-    expect oak.manager.send(as_shown) succeeds
+    expect ash.manager.send(as_shown) succeeds
   })
 }
 

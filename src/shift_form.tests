@@ -2,7 +2,7 @@
 import calls { Seen }
 import test_tabs { BrowserTab, becomes_true, css, wait }
 import server/scenarios
-import ./helpers/fixtures { oak_and_mill, oak_as_entered, pond_spur, road_with }
+import ./helpers/fixtures { birch_road, oak_and_mill, oak_as_entered, pond_spur }
 import ./helpers/test_road { TestRoad }
 import ./helpers/users { invited, new_canvasser, signed_in }
 import ./main { play }
@@ -149,11 +149,11 @@ test "the form says who would be out of range, and takes a smaller shift" {
 
 test "only a manager is offered a shift, and only of a road with a farm or a corner" {
   play(() => {
-    ash = road_with(signed_in("manager"), 1, [])
-    tab = ash.manager.open_tab(ash.address())
+    birch = birch_road(signed_in("manager"), 1, [])
+    tab = birch.manager.open_tab(birch.address())
     tab.click("More for this road")
     expect tab.is_visible("Remove road") and not tab.is_visible("Shift distances")
-    pond = pond_spur(ash, 1)
+    pond = pond_spur(birch, 1)
     expect becomes_true(15s, () => tab.is_visible("Shift distances"))
 
     canvasser = new_canvasser("ann").open_tab(pond.address())

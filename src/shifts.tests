@@ -4,7 +4,7 @@ import test_tabs
 import server/scenarios { kill, start }
 import ../share/shift { Direction }
 import ./helpers/fixtures {
-  ash_with_no_easement, oak_and_mill, oak_as_entered, pond_spur, road_with,
+  ash_with_no_easement, birch_road, oak_and_mill, oak_as_entered, pond_spur,
 }
 import ./helpers/screens { expect_outlooks }
 import ./helpers/test_road { TestRoad }
@@ -70,11 +70,11 @@ test "a side road's shift leaves its own corner, and all else about its househol
 
 test "namesakes are shifted even when one lands where the other was" {
   play(() => {
-    ash = road_with(signed_in("manager"), 1, [("Hansen", 1), ("Hansen", 1.25)])
-    ash.shift(:add, 0.25)
-    expect ash.distances() == "Hansen 1.25, Hansen 1.50"
-    ash.shift(:subtract, 0.25)
-    expect ash.distances() == "Hansen 1.00, Hansen 1.25"
+    birch = birch_road(signed_in("manager"), 1, [("Hansen", 1), ("Hansen", 1.25)])
+    birch.shift(:add, 0.25)
+    expect birch.distances() == "Hansen 1.25, Hansen 1.50"
+    birch.shift(:subtract, 0.25)
+    expect birch.distances() == "Hansen 1.00, Hansen 1.25"
   })
 }
 
@@ -113,11 +113,11 @@ test "a shift may go right up to either end of the range" {
 
 test "a road is shifted if it has so much as a corner" {
   play(() => {
-    ash = road_with(signed_in("manager"), 1, [])
-    expect_refusal(ash, ash.shifting(:add, 1), "no farms or corners")
-    _ = pond_spur(ash, 0.01)
-    ash.shift(:add, 99.99)
-    expect ash.distances() == "Pond Spur 100.00"
+    birch = birch_road(signed_in("manager"), 1, [])
+    expect_refusal(birch, birch.shifting(:add, 1), "no farms or corners")
+    _ = pond_spur(birch, 0.01)
+    birch.shift(:add, 99.99)
+    expect birch.distances() == "Pond Spur 100.00"
   })
 }
 

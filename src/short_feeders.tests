@@ -2,7 +2,7 @@
 import test_tabs { BrowserTab, becomes_true, css }
 import server/scenarios
 import ../share/units { Hundredths }
-import ./helpers/fixtures { oak_and_mill, pond_spur }
+import ./helpers/fixtures { entered, oak_and_mill, pond_spur }
 import ./helpers/test_road { TestRoad }
 import ./helpers/users { new_canvasser, signed_in }
 import ./main { play }
@@ -88,13 +88,12 @@ test "a review warns of just those roads on the way that are short of their corn
     manager = signed_in("manager")
     var corner: Corner? = none, on_the_way = List<TestRoad>()
     for at, leg in legs {
-      details = RoadDetails { name: "Road {at}", rate: 1, corner }
-      var road = TestRoad { id: manager.send(Server.roads.add(details)), manager }
-      for mile in 1..=3 {
-        road.add_farm("Farm {mile}", Hundredths(mile))
-        road.record("Farm {mile}", :signed)
-      }
-
+      road = entered(
+        manager,
+        RoadDetails { name: "Road {at}", rate: 1, corner },
+        [("Farm 1", 1), ("Farm 2", 2), ("Farm 3", 3)],
+        signed: ["Farm 1", "Farm 2", "Farm 3"],
+      )
       road.approve()
       corner = road.corner_at(leg.corner.miles())
       on_the_way.push(road)

@@ -2,7 +2,7 @@
 import test_tabs { css }
 import server/scenarios
 import ../share/units { Distance, Hundredths }
-import ./helpers/fixtures { oak_road, road_with, sample_road }
+import ./helpers/fixtures { ash_road, birch_road, sample_road }
 import ./helpers/screens { expect_outlooks }
 import ./helpers/test_road { TestRoad }
 import ./helpers/users { signed_in }
@@ -14,7 +14,7 @@ const cluster: [Str] = ["Adams", "Baker", "Clark", "Dietz", "Evans"]
 
 // Five households have signed, and Fox, just past them, is thinking it over.
 fn cluster_road(fox_at: Distance) -> TestRoad {
-  places: List<(Text, Distance)> = [
+  households: List<(Text, Distance)> = [
     ("Adams", 1.5),
     ("Baker", 1.6),
     ("Clark", 1.7),
@@ -22,7 +22,7 @@ fn cluster_road(fox_at: Distance) -> TestRoad {
     ("Evans", 1.9),
     ("Fox", fox_at),
   ]
-  road = road_with(signed_in("manager"), 3, places)
+  road = birch_road(signed_in("manager"), 3, households)
   for name in cluster { road.record(name, :signed) }
   road.record("Fox", :thinking)
   road
@@ -70,7 +70,7 @@ test "on Prairie Creek Road, three households are 1 short, and Kuehl is 3" {
 
 test "yeses from farther out have to pay for the longer line too" {
   play(() => {
-    road = road_with(signed_in("manager"), 2, [("Ames", 1), ("Berg", 1.4), ("Cole", 1.5)])
+    road = birch_road(signed_in("manager"), 2, [("Ames", 1), ("Berg", 1.4), ("Cole", 1.5)])
     road.record("Ames", :signed)
     expect road.stars().is_empty()
     expect_outlooks(road, ["Ames"], "2 signups short")
@@ -79,22 +79,23 @@ test "yeses from farther out have to pay for the longer line too" {
 
 test "after a household backs out, only those past what's approved are short" {
   play(() => {
-    var oak = oak_road(signed_in("manager"))
-    oak.add_farm("Reed", 3)
-    oak.approve()
-    oak.record("Ott", :declined)
-    oak.record("Reed", :signed)
-    expect_outlooks(oak, ["Pratt"], "Approved to build")
-    expect_outlooks(oak, ["Reed"], "1 signup short")
-    expect oak.stars() == ["Quinn to 3.00"]
+    var ash = ash_road(signed_in("manager"))
+    ash.add_farm("Reed", 3)
+    ash.approve()
+    ash.record("Ott", :declined)
+    ash.record("Reed", :signed)
+    expect_outlooks(ash, ["Pratt"], "Approved to build")
+    expect_outlooks(ash, ["Reed"], "1 signup short")
+    expect ash.stars() == ["Quinn to 3.00"]
   })
 }
 
 test "the last of 500 farms, which alone has signed, is 249 short" {
   set_time_limit(120s)
   play(() => {
-    places = List.filled_by(500, i => ("Farm {i + 1}", Distance(Hundredths.units((i + 1) * 20))))
-    road = road_with(signed_in("manager"), 2.5, places)
+    households =
+      List.filled_by(500, i => ("Farm {i + 1}", Distance(Hundredths.units((i + 1) * 20))))
+    road = birch_road(signed_in("manager"), 2.5, households)
     road.record("Farm 500", :signed)
     tab = road.manager.open_tab(road.address())
     tab.type(css("input[type=search]"), "Farm 500")

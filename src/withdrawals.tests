@@ -3,7 +3,7 @@ import tasks
 import test_tabs { BrowserTab, becomes_true, css, wait }
 import server/scenarios
 import ./approvals
-import ./helpers/fixtures { ash_with_no_easement, canvassed_road, oak_road, road_with }
+import ./helpers/fixtures { ash_road, ash_with_no_easement, canvassed_road }
 import ./helpers/screens { expect_outlooks, open_review }
 import ./helpers/test_road { TestRoad }
 import ./helpers/users { invited, new_canvasser, signed_in }
@@ -27,14 +27,14 @@ test "approvals are listed newest first, and keep their signups as they were" {
     tab = new_canvasser("ann").open_tab("/approvals")
     expect tab.is_visible("No stretch has been approved yet.")
     tab.close()
-    oak = oak_road(signed_in("manager"))
+    ash = ash_road(signed_in("manager"))
     elm = twice_approved()
-    oak.approve()
+    ash.approve()
     elm.edit_farm("Frey", farm => { farm.name = "Yoder" })
 
     office = elm.manager.open_tab("/approvals")
     expect office.texts(css("tbody tr")) == [
-      "Oak Road Mile 0.00 to 2.00 2.00 2 Mar 2, 2027 Approved",
+      "Ash Road Mile 0.00 to 2.00 2.00 2 Mar 2, 2027 Approved",
       "Elm Road Mile 0.90 to 2.40 1.50 3 Mar 2, 2027 Approved",
       "Elm Road Mile 0.00 to 0.90 0.90 2 Mar 1, 2027 Approved",
     ]
@@ -88,10 +88,10 @@ test "only a manager withdraws, farthest stretch first, and the record outlasts 
 const no_easement = "Mile 0.00 to 2.00 was approved before. Withdrawn by Manager on Mar 1, 2027: No easement across Pratt"
 
 fn once_withdrawn() -> TestRoad {
-  oak = oak_road(signed_in("manager"))
-  oak.approve()
-  oak.withdraw("No easement across Pratt")
-  oak
+  ash = ash_road(signed_in("manager"))
+  ash.approve()
+  ash.withdraw("No easement across Pratt")
+  ash
 }
 
 fn withdrawals_on_card(tab: BrowserTab) -> List<Text> {
@@ -102,33 +102,33 @@ fn withdrawals_in_review(tab: BrowserTab) -> List<Text> { tab.texts(css("dialog 
 
 test "a withdrawn stretch comes back with its reason, even when it has grown" {
   play(() => {
-    oak = once_withdrawn()
-    expect withdrawals_on_card(new_canvasser("ann").open_tab(oak.address())) == [no_easement]
-    tab = oak.manager.open_tab(oak.address())
+    ash = once_withdrawn()
+    expect withdrawals_on_card(new_canvasser("ann").open_tab(ash.address())) == [no_easement]
+    tab = ash.manager.open_tab(ash.address())
     expect withdrawals_on_card(tab) == [no_easement]
     tab.click("Review and approve")
     expect withdrawals_in_review(tab) == [no_easement]
     tab.click("Cancel")
 
-    oak.record("Quinn", :signed)
+    ash.record("Quinn", :signed)
     expect becomes_true(15s, () => tab.is_visible("Mile 0.00 to 2.50"))
     tab.click("Review and approve")
     expect withdrawals_in_review(tab) == [no_easement]
     tab.click("Approve")
-    expect oak.shown().outlook.approved_to == 2.5
+    expect ash.shown().outlook.approved_to == 2.5
   })
 }
 
 test "a withdrawal isn't listed if it only touches the stretch, or was on another road" {
   play(() => {
-    oak = once_withdrawn()
-    oak.approve()
-    oak.record("Quinn", :signed)
+    ash = once_withdrawn()
+    ash.approve()
+    ash.record("Quinn", :signed)
     (address, span): (Text, Text) = each(
-      (oak.address(), "Mile 2.00 to 2.50"),
-      (canvassed_road(oak.manager).address(), "Mile 0.00 to 0.90"),
+      (ash.address(), "Mile 2.00 to 2.50"),
+      (canvassed_road(ash.manager).address(), "Mile 0.00 to 0.90"),
     )
-    tab = oak.manager.open_tab(address)
+    tab = ash.manager.open_tab(address)
     tab.click("Review and approve")
     expect tab.has_text(css("dialog"), span) and tab.count(css(".withdrawals")) == 0
   })
@@ -247,8 +247,8 @@ test "a farm or a road that's entered again has none of the old one's withdrawal
     expect withdrawals_on_card(tab) == [remeasured]
 
     ash.manager.send(Server.roads.remove(Seen.of(ash.shown())))
-    again = road_with(ash.manager, 1, [("Ott", 1), ("Pratt", 2), ("Quinn", 2.5)])
-    for name in ["Ott", "Pratt", "Quinn"] { again.record(name, :signed) }
+    again = ash_road(ash.manager)
+    again.record("Quinn", :signed)
     tab.visit(again.address())
     expect tab.texts(css(".next-stretch h3")) == ["Mile 0.00 to 2.50"]
     expect withdrawals_on_card(tab).is_empty()
@@ -266,11 +266,11 @@ const new_withdrawal = "There has been a withdrawal on this stretch since you op
 
 test "a review that a withdrawal overtakes is refused, until its reason has been shown" {
   play(() => {
-    (oak, (bo, _)) = (oak_road(signed_in("manager")), invited("bo", :manager))
+    (ash, (bo, _)) = (ash_road(signed_in("manager")), invited("bo", :manager))
     has_sent = each(false, true)
-    tab = open_review(bo, oak, has_sent)
-    oak.approve()
-    oak.withdraw("No easement across Pratt")
+    tab = open_review(bo, ash, has_sent)
+    ash.approve()
+    ash.withdraw("No easement across Pratt")
     wait(30s)
     expect tab.is_visible(approvals.was_withdrawn) == has_sent
     expect tab.is_visible(new_withdrawal) and tab.is_disabled("Approve")
@@ -281,17 +281,17 @@ test "a review that a withdrawal overtakes is refused, until its reason has been
     expect withdrawals_in_review(tab) == [no_easement] and not tab.is_visible(new_withdrawal)
     expect not tab.is_visible(approvals.was_withdrawn)
     tab.click("Approve")
-    expect oak.shown().outlook.approved_to == 2
+    expect ash.shown().outlook.approved_to == 2
   })
 }
 
 test "a review tells of a withdrawal even if its signups have changed too" {
   play(() => {
-    oak = oak_road(signed_in("manager"))
-    tab = open_review(oak.manager, oak)
-    oak.approve()
-    oak.withdraw("No easement across Pratt")
-    oak.record("Quinn", :signed)
+    ash = ash_road(signed_in("manager"))
+    tab = open_review(ash.manager, ash)
+    ash.approve()
+    ash.withdraw("No easement across Pratt")
+    ash.record("Quinn", :signed)
     expect becomes_true(
       15s,
       () => tab.is_visible("The signups have changed since you opened this: Quinn."),
@@ -302,48 +302,48 @@ test "a review tells of a withdrawal even if its signups have changed too" {
 
 test "having seen one withdrawal doesn't cover the next, even with the same reason" {
   play(() => {
-    oak = once_withdrawn()
-    as_shown = oak.approving()
-    oak.approve()
-    oak.withdraw("No easement across Pratt")
-    expect oak.manager.send(as_shown) fails e and e.message == approvals.was_withdrawn
-    expect oak.manager.send(Server.approvals.list()).size == 2
+    ash = once_withdrawn()
+    as_shown = ash.approving()
+    ash.approve()
+    ash.withdraw("No easement across Pratt")
+    expect ash.manager.send(as_shown) fails e and e.message == approvals.was_withdrawn
+    expect ash.manager.send(Server.approvals.list()).size == 2
   })
 }
 
 test "a new withdrawal on another road doesn't stop an approval, nor an old one farther out" {
   play(() => {
-    oak = once_withdrawn()
-    oak.approve()
-    oak.record("Quinn", :signed)
-    oak.approve()
-    for _ in 0..2 { oak.withdraw("No permit") }
-    oak.record("Quinn", :declined)
-    tab = open_review(oak.manager, oak)
+    ash = once_withdrawn()
+    ash.approve()
+    ash.record("Quinn", :signed)
+    ash.approve()
+    for _ in 0..2 { ash.withdraw("No permit") }
+    ash.record("Quinn", :declined)
+    tab = open_review(ash.manager, ash)
     expect withdrawals_in_review(tab).size == 2
 
-    elm = canvassed_road(oak.manager)
+    elm = canvassed_road(ash.manager)
     elm.approve()
     elm.withdraw("No crew")
     wait(15s)
     tab.click("Approve")
-    expect oak.shown().outlook.approved_to == 2
+    expect ash.shown().outlook.approved_to == 2
   })
 }
 
 test "an old review is refused whether it arrives before or after a withdrawal" {
   play(() => {
-    (oak, (bo, _)) = (oak_road(signed_in("manager")), invited("bo", :manager))
-    as_shown = oak.approving()
-    oak.approve()
+    (ash, (bo, _)) = (ash_road(signed_in("manager")), invited("bo", :manager))
+    as_shown = ash.approving()
+    ash.approve()
     id = copy bo.send(Server.approvals.list())[0].id
-    racing = [Server.approvals.withdraw(oak.id, id, "No permit"), as_shown, as_shown]
-    managers = [copy oak.manager, bo, copy oak.manager]
+    racing = [Server.approvals.withdraw(ash.id, id, "No permit"), as_shown, as_shown]
+    managers = [copy ash.manager, bo, copy ash.manager]
     simulate(only: [], () => {
       replies = tasks.map_index(3, i => managers[i].post_call(racing[i]))
       expect replies.map(reply => reply.status() == 200) == [true, false, false]
     })
 
-    expect oak.shown().outlook.approved_to == 0
+    expect ash.shown().outlook.approved_to == 0
   })
 }

@@ -6,21 +6,37 @@ import ../farms { FarmDetails }
 import ../roads { RoadDetails }
 import ./test_road { TestRoad }
 
-// They're out of order, as a manager might enter them.
-const elm_farms: List<(Text, Distance)> = [
-  ("Frey", 2.4), ("Ames", 0.4), ("Iver", 4), ("Berg", 0.9), ("Cole", 1.2), ("Dahl", 1.6),
-  ("Engel", 1.9), ("Gund", 2.5), ("Holm", 3.2),
-]
-
-// Elm Road needs 2 signups a mile, and nobody on it has been asked yet.
-pub fn elm_road(manager: TestClient) -> TestRoad {
-  details = RoadDetails { name: "Elm Road", starts_at: "the church", rate: 2 }
-  var road = TestRoad { id: manager.send(Server.roads.add(details)), manager }
-  for (name, miles) in elm_farms { road.add_farm(name, miles) }
+// Enters a road. Those whose names are in `signed` have signed, and the rest haven't been asked.
+pub fn entered(
+  manager: TestClient,
+  details: RoadDetails,
+  households: [(Text, Distance)] = [],
+  signed: [Str] = [],
+) -> TestRoad {
+  id = manager.send(Server.roads.add(details))
+  listed = households.map(((name, miles)) => FarmDetails { name, miles })
+  manager.send(Server.farms.add_many(id, listed))
+  road = TestRoad(manager, manager.send(Server.roads.one(id)))
+  for name in signed { road.record(name, :signed) }
   road
 }
 
-// The line reaches Berg, at mile 0.9. Engel and Frey are each one signup short, and Iver is three.
+// Birch Road has whatever rate and farms a test gives it, and nobody on it has been asked yet.
+pub fn birch_road(manager: TestClient, rate: Rate, households: [(Text, Distance)]) -> TestRoad {
+  entered(manager, RoadDetails { name: "Birch Road", rate }, households)
+}
+
+// Elm Road needs 2 signups a mile, and nobody on it has been asked yet. Its farms are out of order,
+// as a manager might enter them.
+pub fn elm_road(manager: TestClient) -> TestRoad {
+  entered(manager, RoadDetails { name: "Elm Road", starts_at: "the church", rate: 2 }, [
+    ("Frey", 2.4), ("Ames", 0.4), ("Iver", 4), ("Berg", 0.9), ("Cole", 1.2), ("Dahl", 1.6),
+    ("Engel", 1.9), ("Gund", 2.5), ("Holm", 3.2),
+  ])
+}
+
+// Elm Road, once its line reaches Berg. Engel and Frey are each one signup short, and Iver is
+// three.
 //
 //   mile    0.4   0.9   1.2   1.6       1.9    2.4   2.5      3.2      4.0
 //   farm    Ames  Berg  Cole  Dahl      Engel  Frey  Gund     Holm     Iver
@@ -33,51 +49,25 @@ pub fn canvassed_road(manager: TestClient) -> TestRoad {
   road
 }
 
-// Oak Road needs 1 signup a mile. The line reaches Pratt, at mile 2, and Quinn is one yes away.
-pub fn oak_road(manager: TestClient) -> TestRoad {
-  details = RoadDetails { name: "Oak Road", rate: 1 }
-  var road = TestRoad { id: manager.send(Server.roads.add(details)), manager }
-  road.add_farm("Ott", 1)
-  road.add_farm("Pratt", 2)
-  road.add_farm("Quinn", 2.5)
-  for name in ["Ott", "Pratt"] { road.record(name, :signed) }
-  road
+// Ash Road needs 1 signup a mile. The line reaches Pratt, at mile 2, and Quinn is one yes away.
+pub fn ash_road(manager: TestClient) -> TestRoad {
+  entered(
+    manager,
+    RoadDetails { name: "Ash Road", rate: 1 },
+    [("Ott", 1), ("Pratt", 2), ("Quinn", 2.5)],
+    signed: ["Ott", "Pratt"],
+  )
 }
 
-// Nobody on this road has been asked yet.
-pub fn road_with(manager: TestClient, rate: Rate, places: [(Text, Distance)]) -> TestRoad {
-  id = manager.send(Server.roads.add(RoadDetails { name: "Ash Road", rate }))
-  manager.send(Server.farms.add_many(id, places.map(((name, miles)) => FarmDetails {
-    name,
-    miles,
-  })))
-
-  road_named(manager, "Ash Road")
-}
-
-// Ash Road needs 1 signup a mile, and Ott (1), Pratt (2) and Quinn (2.5) have signed. Mile 0 to 2
-// is approved, and the approval of mile 2 to 2.5 has been withdrawn.
+// Ash Road, once Quinn has signed. Mile 0 to 2 is approved, and the approval of mile 2 to 2.5 has
+// been withdrawn.
 pub fn ash_with_no_easement(manager: TestClient) -> TestRoad {
-  ash = road_with(manager, 1, [("Ott", 1), ("Pratt", 2), ("Quinn", 2.5)])
-  for name in ["Ott", "Pratt"] { ash.record(name, :signed) }
+  ash = ash_road(manager)
   ash.approve()
   ash.record("Quinn", :signed)
   ash.approve()
   ash.withdraw("No easement to Quinn")
   ash
-}
-
-// Those whose names are in `signed` have signed, and the rest haven't been asked.
-fn entered(
-  manager: TestClient,
-  details: RoadDetails,
-  places: [(Text, Distance)],
-  signed: [Str],
-) -> TestRoad {
-  var road = TestRoad { id: manager.send(Server.roads.add(details)), manager }
-  for (name, miles) in places { road.add_farm(name, miles) }
-  for name in signed { road.record(name, :signed) }
-  road
 }
 
 // Oak Road needs 1 signup a mile, and Mill Lane, which branches from it, needs 2.
@@ -115,12 +105,6 @@ pub fn sample_road(manager: TestClient, name: Str) -> TestRoad {
   tab.click("Try it with sample roads")
   expect becomes_true(1m, () => tab.is_visible("The sample roads are in the book."))
   tab.close()
-  road_named(manager, name)
-}
-
-fn road_named(manager: TestClient, name: Str) -> TestRoad {
   listed = manager.send(Server.roads.list())
-  road = listed.first_where(it => it.details.name == name) else panic("no such road")
-  farm_ids = Map.of(road.outlook.stops, stop => (stop.name, stop.id))
-  TestRoad { id: road.id, manager, farm_ids }
+  TestRoad(manager, listed.first_where(it => it.details.name == name) else panic("no such road"))
 }

@@ -12,7 +12,11 @@ import ../roads { RoadDetails, ShownRoad }
 import ../shifts
 import ../visits { History }
 
-pub data TestRoad { id: Text, manager: TestClient, farm_ids: Map<Text, Text> = Map() }
+pub data TestRoad { id: Text, manager: TestClient, farm_ids: Map<Text, Text> }
+
+pub fn TestRoad.new(manager: TestClient, road: ShownRoad) -> TestRoad {
+  TestRoad { id: road.id, manager, farm_ids: Map.of(road.outlook.stops, it => (it.name, it.id)) }
+}
 
 pub fn TestRoad.add_farm(edit self, name: Str, miles: Distance) {
   @farm_ids[name] = @manager.send(Server.farms.add(@id, FarmDetails { name, miles }))
