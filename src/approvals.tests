@@ -1,9 +1,9 @@
 import calls { Edit }
-import tasks
 import test_tabs { becomes_true, css, wait }
 import server/scenarios { anonymous, kill, start }
 import ./farms
 import ./helpers/fixtures { canvassed_road }
+import ./helpers/races { race, successes }
 import ./helpers/screens { open_review }
 import ./helpers/test_road { TestRoad }
 import ./helpers/users { invited, new_canvasser, signed_in }
@@ -117,11 +117,8 @@ test "even the manager can't approve a stretch that they've made up" {
 test "of two managers who approve one stretch at once, only one succeeds" {
   play(() => {
     elm = canvassed_road(signed_in("manager"))
-    (managers, call) = ([copy elm.manager, invited("bo", :manager).0], elm.approving())
-    simulate(only: [], () => {
-      replies = tasks.map_index(2, i => managers[i].post_call(call))
-      expect replies.count(reply => reply.status() == 200) == 1
-    })
+    ((bo, _), approving) = (invited("bo", :manager), elm.approving())
+    expect successes(race([elm.manager.new_call(approving), bo.new_call(approving)])) == 1
   })
 }
 

@@ -1,10 +1,10 @@
 // Entering a side road, and changing where a road starts.
 import calls { Seen }
-import tasks
 import test_tabs { BrowserTab, css }
 import server/scenarios { kill, start }
 import ../share/corners { Corner }
 import ./helpers/fixtures { ash_road, birch_road, entered, oak_and_mill, pond_spur }
+import ./helpers/races { race, successes }
 import ./helpers/test_road { TestRoad }
 import ./helpers/users { invited, new_canvasser, signed_in }
 import ./main { play }
@@ -104,12 +104,12 @@ test "of two managers who would each close half of a loop at once, only one succ
   play(() => {
     ash = ash_road(signed_in("manager"))
     birch = birch_road(invited("bo", :manager).0, 1, [])
-    racing = [ash.moving_to(birch.corner_at(1)), birch.moving_to(ash.corner_at(1))]
-    managers = [copy ash.manager, copy birch.manager]
-    simulate(only: [], () => {
-      replies = tasks.map_index(2, i => managers[i].post_call(racing[i]))
-      expect replies.count(reply => reply.status() == 200) == 1
-    })
+    replies = race([
+      ash.manager.new_call(ash.moving_to(birch.corner_at(1))),
+      birch.manager.new_call(birch.moving_to(ash.corner_at(1))),
+    ])
+
+    expect successes(replies) == 1
   })
 }
 

@@ -1,7 +1,7 @@
 // An invitation lasts only while whoever last sent it is an enabled manager.
-import tasks
 import test_tabs { css }
 import server/scenarios { TestClient, anonymous, checkpoint, kill, start }
+import ./helpers/races { race }
 import ./helpers/users { id_of, invite, invited, names_seen_by, signed_in }
 import ./main { play }
 import ./people
@@ -77,15 +77,10 @@ test "an invitation that's sent just as its sender leaves doesn't outlast them" 
     }
 
     inviting = Server.people.invite("Dee", "dee@example.com", :manager)
-    simulate(only: [], () => {
-      replies = tasks.map_index(2, i => {
-        if i == 0 { cy.post_call(inviting) } else { first.post_call(leaving) }
-      })
-
-      expect replies[0].status() is 200 | 401 | 403 and replies[1].status() == 200
-      expect replies[1].contains("dee@example.com") == (replies[0].status() == 200)
-      expect names_seen_by(first) == ["Manager", "cy"]
-    })
+    replies = race([cy.new_call(inviting), first.new_call(leaving)])
+    expect replies[0].status() is 200 | 401 | 403 and replies[1].status() == 200
+    expect replies[1].contains("dee@example.com") == (replies[0].status() == 200)
+    expect names_seen_by(first) == ["Manager", "cy"]
   })
 }
 
@@ -94,15 +89,10 @@ test "an invitation that's accepted just as its sender is disabled is either kep
     (first, (cy, cy_id)) = (signed_in("manager"), invited("cy", :manager))
     accepting = Server.reset.set_password(invite(cy, "Dee", :manager), "a-password")
     leaving = Server.people.set_disabled(cy_id, true)
-    simulate(only: [], () => {
-      replies = tasks.map_index(2, i => {
-        if i == 0 { anonymous().post_call(accepting) } else { first.post_call(leaving) }
-      })
-
-      has_joined = replies[0].status() == 200
-      expect replies[1].status() == 200 and replies[1].contains("dee@example.com") != has_joined
-      expect names_seen_by(first).has("Dee") == has_joined
-    })
+    replies = race([anonymous().new_call(accepting), first.new_call(leaving)])
+    has_joined = replies[0].status() == 200
+    expect replies[1].status() == 200 and replies[1].contains("dee@example.com") != has_joined
+    expect names_seen_by(first).has("Dee") == has_joined
   })
 }
 

@@ -1,8 +1,8 @@
-import tasks
 import test_tabs { css, open_tab, wait }
 import server/scenarios { anonymous, checkpoint, kill, start }
 import ./approvals
 import ./helpers/fixtures { ash_road }
+import ./helpers/races { race, successes }
 import ./helpers/test_road { TestRoad }
 import ./helpers/users { id_of, invited, mailed_code, names_seen_by, signed_in }
 import ./main { play }
@@ -132,15 +132,13 @@ test "an invited person's name can be corrected, until their invitation is delet
 test "of two managers who change one name at once, only one succeeds" with scenarios {
   play(() => {
     (bo, id) = invited("bo", :manager)
-    managers = [signed_in("manager"), copy bo]
-    renamings = [
-      Server.people.rename(id, Edit.of("bo", "Bob")),
-      Server.people.rename(id, Edit.of("bo", "Beau")),
-    ]
-    simulate(only: [], () => {
-      saved = tasks.map_index(2, i => managers[i].post_call(renamings[i]).status() == 200)
-      expect saved[0] != saved[1]
-      expect bo.send(Server.account.my_name()) == if saved[0] { "Bob" } else { "Beau" }
-    })
+    replies = race([
+      signed_in("manager").new_call(Server.people.rename(id, Edit.of("bo", "Bob"))),
+      bo.new_call(Server.people.rename(id, Edit.of("bo", "Beau"))),
+    ])
+
+    expect successes(replies) == 1
+    expect bo.send(Server.account.my_name())
+      == if replies[0].status() == 200 { "Bob" } else { "Beau" }
   })
 }

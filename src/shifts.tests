@@ -1,11 +1,11 @@
 // Shifting all of a road's distances at once.
-import tasks
 import test_tabs
 import server/scenarios { kill, start }
 import ../share/shift { Direction }
 import ./helpers/fixtures {
   ash_with_no_easement, birch_road, oak_and_mill, oak_as_entered, pond_spur,
 }
+import ./helpers/races { race, successes }
 import ./helpers/screens { expect_outlooks }
 import ./helpers/test_road { TestRoad }
 import ./helpers/users { invited, new_canvasser, signed_in }
@@ -178,13 +178,8 @@ test "answers, names, rates, a side road's farms and a change that's undone don'
 test "of two managers who make the same correction at once, only one succeeds" {
   play(() => {
     (oak, _) = oak_and_mill(signed_in("manager"))
-    (managers, call) =
-      ([copy oak.manager, invited("bo", :manager).0], oak.shifting(:subtract, 0.25))
-    simulate(only: [], () => {
-      replies = tasks.map_index(2, i => managers[i].post_call(call))
-      expect replies.count(reply => reply.status() < 300) == 1
-    })
-
+    ((bo, _), shifting) = (invited("bo", :manager), oak.shifting(:subtract, 0.25))
+    expect successes(race([oak.manager.new_call(shifting), bo.new_call(shifting)])) == 1
     expect oak.distances() == "Ott 0.75, Pratt 1.75, Quinn 2.75, Mill Lane 1.75"
   })
 }
@@ -261,13 +256,9 @@ test "a shift stops an approval that was shown before it, on its road or a side 
 test "a road's shift and its approval at once can't both succeed" {
   play(() => {
     (oak, _) = oak_and_mill(signed_in("manager"))
-    managers = [copy oak.manager, invited("bo", :manager).0]
-    racing = [oak.shifting(:add, 0.5), oak.approving()]
-    simulate(only: [], () => {
-      replies = tasks.map_index(2, i => managers[i].post_call(racing[i]))
-      expect replies.count(reply => reply.status() < 300) == 1
-    })
-
+    (bo, _) = invited("bo", :manager)
+    replies = race([oak.manager.new_call(oak.shifting(:add, 0.5)), bo.new_call(oak.approving())])
+    expect successes(replies) == 1
     expect (oak.farm("Ott").details.miles, oak.shown().outlook.approved_to) is (1.5, 0) | (1, 1)
   })
 }

@@ -1,11 +1,11 @@
 // Approving a side road, and withdrawing the cable that feeds one.
 import calls { Seen }
-import tasks
 import test_tabs { becomes_true, css, wait }
 import server/scenarios
 import ../share/stretch
 import ./approvals
 import ./helpers/fixtures { oak_and_mill, pond_spur }
+import ./helpers/races { race, successes }
 import ./helpers/screens { open_review }
 import ./helpers/test_road { TestRoad }
 import ./helpers/users { invited, signed_in }
@@ -102,13 +102,8 @@ test "of a side road's approval and its feeder's withdrawal at once, only one su
   play(() => {
     ((oak, mill), (bo, _)) = (with_oak_approved(), invited("bo", :manager))
     id = copy bo.send(Server.approvals.list())[0].id
-    racing = [mill.approving(), Server.approvals.withdraw(oak.id, id, "No permit")]
-    managers = [copy oak.manager, bo]
-    simulate(only: [], () => {
-      replies = tasks.map_index(2, i => managers[i].post_call(racing[i]))
-      expect replies.count(reply => reply.status() == 200) == 1
-    })
-
+    withdrawing = Server.approvals.withdraw(oak.id, id, "No permit")
+    expect successes(race([mill.manager.new_call(mill.approving()), bo.new_call(withdrawing)])) == 1
     expect (oak.shown().outlook.approved_to, mill.shown().outlook.approved_to) is (2, 1) | (0, 0)
   })
 }

@@ -1,7 +1,7 @@
-import tasks
 import test_tabs { becomes_true, css, wait }
 import server/scenarios { anonymous }
 import ./helpers/fixtures { canvassed_road, elm_road }
+import ./helpers/races { race, successes }
 import ./helpers/users { new_canvasser, signed_in }
 import ./main { play }
 import ./farms
@@ -31,15 +31,13 @@ test "of canvassers who record one household at once, one is saved and the rest 
     elm = elm_road(signed_in("manager"))
     canvassers = ["ann", "bo", "cy"].map(name => new_canvasser(name))
     seen = Seen.of(elm.history("Ames").standing)
-    simulate(only: [], () => {
-      replies = tasks.map_index(3, i => {
-        canvassers[i].post_call(Server.visits.record(seen, Outcome.all[i], ""))
-      })
+    replies = race(List.filled_by(3, i => {
+      canvassers[i].new_call(Server.visits.record(seen, Outcome.all[i], ""))
+    }))
 
-      expect replies.count(reply => reply.status() == 200) == 1
-      expect replies.count(reply => reply.contains("Someone else has just recorded")) == 2
-      expect elm.history("Ames").visits.size == 1
-    })
+    expect successes(replies) == 1
+    expect replies.count(reply => reply.contains("Someone else has just recorded")) == 2
+    expect elm.history("Ames").visits.size == 1
   })
 }
 

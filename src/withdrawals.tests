@@ -1,9 +1,9 @@
 import calls { Seen }
-import tasks
 import test_tabs { BrowserTab, becomes_true, css, wait }
 import server/scenarios
 import ./approvals
 import ./helpers/fixtures { ash_road, ash_with_no_easement, canvassed_road }
+import ./helpers/races { race }
 import ./helpers/screens { expect_outlooks, open_review }
 import ./helpers/test_road { TestRoad }
 import ./helpers/users { invited, new_canvasser, signed_in }
@@ -337,13 +337,13 @@ test "an old review is refused whether it arrives before or after a withdrawal" 
     as_shown = ash.approving()
     ash.approve()
     id = copy bo.send(Server.approvals.list())[0].id
-    racing = [Server.approvals.withdraw(ash.id, id, "No permit"), as_shown, as_shown]
-    managers = [copy ash.manager, bo, copy ash.manager]
-    simulate(only: [], () => {
-      replies = tasks.map_index(3, i => managers[i].post_call(racing[i]))
-      expect replies.map(reply => reply.status() == 200) == [true, false, false]
-    })
+    replies = race([
+      ash.manager.new_call(Server.approvals.withdraw(ash.id, id, "No permit")),
+      bo.new_call(as_shown),
+      ash.manager.new_call(as_shown),
+    ])
 
+    expect replies.map(reply => reply.status() == 200) == [true, false, false]
     expect ash.shown().outlook.approved_to == 0
   })
 }
