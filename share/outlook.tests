@@ -80,7 +80,7 @@ fn fewest_by_trial(farms: [Stop], rate: Rate, point: Distance) -> Int? {
   sizes.min()
 }
 
-fn expect_true_shortfalls(rate: Rate, farms: [Stop], approved_to: Miles) {
+fn expect_true_signups_short(rate: Rate, farms: [Stop], approved_to: Miles) {
   today = Outlook(rate, farms, approved_to)
   for home in farms {
     shown = today.prospect(home)
@@ -106,18 +106,18 @@ test "a household is short by the fewest yeses that would bring it the line" (
 ) {
   farms = List.filled_by(places.size, i => at("{i}", in_quarters(places[i].0), places[i].1))
   approved_to: Miles = if approved is some(count) { in_quarters(count) } else { 0 }
-  expect_true_shortfalls(in_quarters(quarters), farms, approved_to)
+  expect_true_signups_short(in_quarters(quarters), farms, approved_to)
 }
 
 // The farms are out of order, two share a gate, and each rate can be met exactly.
-test "the shortfalls are true however six farms answer" {
+test "each household is short by the right number, however six farms answer" {
   places: [Distance] = [2, 0.5, 1.5, 3, 2, 1.75]
   answers = [Answer.signed, :thinking, :declined]
   rate: Rate = each(1.5, 2, 2.5)
   for choice in 0..3.pow(places.size) {
     farms = List.filled_by(places.size, i => at("{i}", places[i], answers[choice / 3.pow(i) % 3]))
-    expect_true_shortfalls(rate, farms, approved_to: 0)
-    expect_true_shortfalls(rate, farms, approved_to: 1.75)
+    expect_true_signups_short(rate, farms, approved_to: 0)
+    expect_true_signups_short(rate, farms, approved_to: 1.75)
   }
 }
 

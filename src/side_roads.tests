@@ -53,7 +53,7 @@ test "a waiting road's page says what it waits for, and its card names its feede
   })
 }
 
-test "a back-out on a feeder warns on that road alone, since its approval stands" {
+test "a back-out on an approved feeder doesn't make its side road wait, or stop its approval" {
   play(() => {
     (oak, mill) = oak_and_mill(signed_in("manager"))
     oak.record("Pratt", :signed)

@@ -79,7 +79,7 @@ def check_full_road():
     print(f"Reading and approving the road took {time.monotonic() - started:.2f} seconds.")
 
 
-def check_shortfalls():
+def check_signups_short():
     road_id, stops = add_full_road("Lonely Road")
     sign(road_id, stops[-1:])
     assert call("households/on_road", road_id=road_id)[-1]["prospect"] == {"short_by": 249}
@@ -259,7 +259,7 @@ with tempfile.TemporaryDirectory() as folder:
         wait_until_serving()
         call("account/sign_in", **MANAGER)
         check_full_road()
-        check_shortfalls()
+        check_signups_short()
         check_withdrawals()
         check_outsiders(log_path)
 
