@@ -8,15 +8,16 @@ part proofs/network
 // A corner, with its feeder's position in the list of roads.
 pub data Fork { feeder: Size, miles: Distance }
 
-// `alone` is where the road would stand if it started at the existing line.
-pub data Member { id: Text, name: Text, fork: Fork?, alone: Outlook }
+// One of the roads that corners join. `alone` is where it would stand if it started at the existing
+// line.
+pub data NetworkRoad { id: Text, name: Text, fork: Fork?, alone: Outlook }
 
 // A road that waits has a `gate` if it would be enough for one road's line to get to one point.
 // That road isn't waiting itself, and those between would carry the line by their own signups.
-data Place { name: Text, outlook: Outlook, gate: Fork? = none }
+data RoadStatus { name: Text, outlook: Outlook, gate: Fork? = none }
 
 // Returns where each road stands. A feeder has to be listed before its side roads.
-pub fn outlooks(roads: [Member]) -> List<Outlook> {
+pub fn outlooks(roads: [NetworkRoad]) -> List<Outlook> {
   proved require is_in_order(roads)
 
   // A side road waits until its feeder's line gets to the corner or past it. While it does, it has
@@ -34,19 +35,19 @@ pub fn outlooks(roads: [Member]) -> List<Outlook> {
     }
   }
 
-  claim every at in 0..roads.size { is_finished(result[at], at, places(roads)) }
+  claim every at in 0..roads.size { is_finished(result[at], at, statuses(roads)) }
 
-  all = places(roads)
+  all = statuses(roads)
   List.filled_by(all.size, at => Outlook { ..all[at].outlook, branches: branches_off(at, all) })
 }
 
-pub spec fn is_in_order(roads: [Member]) -> Bool {
+pub spec fn is_in_order(roads: [NetworkRoad]) -> Bool {
   every at, road in roads {
     road.alone.wait is none and if road.fork is some(fork) { fork.feeder < at } else { true }
   }
 }
 
-spec fn stands_as_it_should(road: Member, today: Outlook, feeder: Outlook?) -> Bool {
+spec fn stands_as_it_should(road: NetworkRoad, today: Outlook, feeder: Outlook?) -> Bool {
   alone = road.alone
   is_same_road = today.rate == alone.rate
     and today.stops == alone.stops
@@ -66,51 +67,56 @@ spec fn stands_as_it_should(road: Member, today: Outlook, feeder: Outlook?) -> B
     and today.openings == alone.openings
 }
 
-fn places(roads: [Member]) -> List<Place> {
+fn statuses(roads: [NetworkRoad]) -> List<RoadStatus> {
   proved require is_in_order(roads)
 
-  claim result.size == roads.size and every at in 0..roads.size { is_placed(at, roads, result) }
+  claim result.size == roads.size
+    and every at in 0..roads.size { has_true_status(at, roads, result) }
 
-  var found = List<Place>()
-  for road in roads { found.push(place_of(road, found)) }
+  var found = List<RoadStatus>()
+  for road in roads { found.push(status_of(road, found)) }
 
   found
 }
 
-fn place_of(road: Member, earlier: [Place]) -> Place {
+fn status_of(road: NetworkRoad, earlier: [RoadStatus]) -> RoadStatus {
   if road.fork is some(fork) and earlier[fork.feeder].outlook.line_end() < fork.miles {
     feeder = earlier[fork.feeder]
     yeses = feeder.outlook.yeses_in_all_to(fork.miles)
-    Place { name: road.name, outlook: road.alone.waiting_for(yeses), gate: gate_of(fork, feeder) }
+    RoadStatus {
+      name: road.name,
+      outlook: road.alone.waiting_for(yeses),
+      gate: gate_of(fork, feeder),
+    }
   } else {
-    Place { name: road.name, outlook: road.alone }
+    RoadStatus { name: road.name, outlook: road.alone }
   }
 }
 
-fn gate_of(fork: Fork, feeder: Place) -> Fork? {
+fn gate_of(fork: Fork, feeder: RoadStatus) -> Fork? {
   wait = feeder.outlook.wait else return fork
   if fork.miles <= wait.own_reach { feeder.gate } else { none }
 }
 
-fn branches_off(at: Int, all: [Place]) -> List<Branch> {
+fn branches_off(at: Int, all: [RoadStatus]) -> List<Branch> {
   claim are_the_branches(result, at, all)
 
   var found = List<Branch>()
-  for done, place in all {
+  for done, status in all {
     invariant are_the_branches(found, at, all[..done])
 
-    if branch_off(at, place) is some(branch) { found.push(branch) }
+    if branch_off(at, status) is some(branch) { found.push(branch) }
   }
 
   found
 }
 
-fn branch_off(at: Int, place: Place) -> Branch? {
-  gate = try place.gate
+fn branch_off(at: Int, status: RoadStatus) -> Branch? {
+  gate = try status.gate
   if gate.feeder != at { return none }
-  reach = (try place.outlook.wait).own_reach
-  served = place.outlook.stops.filter(stop => stop.is_signed() and stop.miles <= reach)
-  Branch { road_name: place.name, gate: gate.miles, reach, households: served.map(it => it.name) }
+  reach = (try status.outlook.wait).own_reach
+  served = status.outlook.stops.filter(stop => stop.is_signed() and stop.miles <= reach)
+  Branch { road_name: status.name, gate: gate.miles, reach, households: served.map(it => it.name) }
 }
 
 // Whether a branch has this road's name, and those of its signed farms up to the branch's reach.
@@ -123,7 +129,7 @@ spec fn tells_of(branch: Branch, road_name: Str, farms: [Stop]) -> Bool {
 }
 
 // The server approves nothing on a side road until its feeder is approved to the corner.
-spec fn approvals_are_joined(roads: [Member]) -> Bool {
+spec fn approvals_are_joined(roads: [NetworkRoad]) -> Bool {
   every road in roads {
     if road.fork is some(fork) and road.alone.approved_to > 0 {
       fork.miles <= roads[fork.feeder].alone.approved_to
@@ -132,7 +138,7 @@ spec fn approvals_are_joined(roads: [Member]) -> Bool {
 }
 
 // Whether the two lists have the same roads, apart from the signups on the one at `at`.
-spec fn differ_only_at(roads: [Member], afterward: [Member], at: Int) -> Bool {
+spec fn differ_only_at(roads: [NetworkRoad], afterward: [NetworkRoad], at: Int) -> Bool {
   roads.size == afterward.size and every i in 0..roads.size {
     afterward[i].fork == roads[i].fork
       and afterward[i].alone.approved_to == roads[i].alone.approved_to
@@ -149,8 +155,8 @@ spec fn miles_of_line(all: [Outlook]) -> Int {
 // once each, with the signed households that the line would newly get to. No other road's line
 // moves.
 pub proof fn a_star_tells_all_that_its_yes_would_add(
-  roads: [Member],
-  afterward: [Member],
+  roads: [NetworkRoad],
+  afterward: [NetworkRoad],
   at: Int,
   star: Opening,
 ) {
@@ -180,10 +186,11 @@ pub proof fn a_star_tells_all_that_its_yes_would_add(
     }
   }
 
-  spec all = places(roads)
-  spec later = places(afterward)
-  prove all.size == roads.size and every n in 0..roads.size { is_placed(n, roads, all) }
-  prove later.size == roads.size and every n in 0..roads.size { is_placed(n, afterward, later) }
+  spec all = statuses(roads)
+  spec later = statuses(afterward)
+  prove all.size == roads.size and every n in 0..roads.size { has_true_status(n, roads, all) }
+  prove later.size == roads.size
+    and every n in 0..roads.size { has_true_status(n, afterward, later) }
   prove is_finished(today[at], at, all)
   prove all[at].outlook.wait is none
   prove every i in 0..roads.size {
@@ -199,7 +206,7 @@ pub proof fn a_star_tells_all_that_its_yes_would_add(
       if all[i].is_branch(branch, at) { is_newly_opened(branch, roads[i].name, today[i], then[i]) }
     }
   } by {
-    prove is_finished(today[i], i, all) and is_placed(i, roads, all)
+    prove is_finished(today[i], i, all) and has_true_status(i, roads, all)
     prove all[i].name == roads[i].name and today[i].stops == all[i].outlook.stops
   }
 

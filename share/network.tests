@@ -87,7 +87,7 @@ fn expect_a_true_star(book: [PlainRoad], at: Int, farm: Int, today: Outlook) {
 }
 
 fn expect_as_the_model(book: [PlainRoad]) {
-  today = outlooks(List.filled_by(book.size, i => Member {
+  today = outlooks(List.filled_by(book.size, i => NetworkRoad {
     id: "{i}",
     name: "Road {i}",
     fork: book[i].fork,
@@ -110,9 +110,16 @@ fn expect_as_the_model(book: [PlainRoad]) {
 
 // Half miles make ties and exact fits common.
 type Halves = Int where 1 <= it <= 5
-type FewPlaces = List<(Halves, Answer)> where it.size <= 4
+type FewHouseholds = List<(Halves, Answer)> where it.size <= 4
 
-data DrawnRoad { feeder: u8, corner: Halves, rate: Halves, places: FewPlaces, approved: Halves? }
+data DrawnRoad {
+  feeder: u8,
+  corner: Halves,
+  rate: Halves,
+  households: FewHouseholds,
+  approved: Halves?,
+}
+
 type FewRoads = List<DrawnRoad> where it.size <= 4
 
 fn in_halves(count: Halves) -> Distance { Hundredths.units(count * 50) }
@@ -126,12 +133,12 @@ fn book_of(drawn: [DrawnRoad]) -> List<PlainRoad> {
       none
     }
 
-    farms = List.filled_by(road.places.size, n => {
+    farms = List.filled_by(road.households.size, n => {
       Stop {
         id: "{i}.{n}",
         name: "{i}.{n}",
-        miles: in_halves(road.places[n].0),
-        answer: road.places[n].1,
+        miles: in_halves(road.households[n].0),
+        answer: road.households[n].1,
       }
     })
 
@@ -157,15 +164,15 @@ test "any few roads stand as the model says" (drawn: FewRoads) {
 test "three roads in a row stand as the model says, however their farms answer" {
   set_time_limit(120s)
   corner: Distance = each(1, 1.5, 2)
-  places: [(Int, Distance)] = [(0, 2), (0, 0.5), (0, 2), (1, 1), (1, 0.5), (2, 0.75)]
+  households: [(Int, Distance)] = [(0, 2), (0, 0.5), (0, 2), (1, 1), (1, 0.5), (2, 0.75)]
   answers = [Answer.signed, :thinking, :declined]
-  for choice in 0..3.pow(places.size) {
+  for choice in 0..3.pow(households.size) {
     var book: List<PlainRoad> = [
       PlainRoad { fork: none, rate: 0.5, farms: [] },
       PlainRoad { fork: Fork { feeder: 0, miles: corner }, rate: 2, farms: [] },
       PlainRoad { fork: Fork { feeder: 1, miles: 0.5 }, rate: 1, farms: [] },
     ]
-    for i, (road, miles) in places {
+    for i, (road, miles) in households {
       answer = answers[choice / 3.pow(i) % 3]
       book[road].farms.push(Stop { id: "{i}", name: "{i}", miles, answer })
     }

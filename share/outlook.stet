@@ -6,7 +6,7 @@ import ./units { Distance, Hundredths, Miles, Rate }
 
 part proofs/outlook
 
-// A farm, as a place on its road.
+// A farm, as a point on its road.
 pub data Stop { key id: Text, name: Text, miles: Distance, answer: Answer, answer_id: Text = "" }
 
 pub fn Stop.is_signed(self) -> Bool { @answer == :signed }

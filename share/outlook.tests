@@ -37,11 +37,12 @@ type Quarters = Int where 1 <= it <= 16
 fn in_quarters(count: Quarters) -> Distance { units.Hundredths.units(count * 25) }
 
 test "signing an undecided farm does just what was foretold" (
-  places: List<(Quarters, Answer)>,
+  households: List<(Quarters, Answer)>,
   quarters: Quarters,
 ) {
   rate = in_quarters(quarters)
-  farms = List.filled_by(places.size, i => at("{i}", in_quarters(places[i].0), places[i].1))
+  farms =
+    List.filled_by(households.size, i => at("{i}", in_quarters(households[i].0), households[i].1))
   today = Outlook(rate, farms)
   for i, farm in farms {
     if not farm.answer.is_undecided { continue }
@@ -97,25 +98,27 @@ fn expect_true_signups_short(rate: Rate, farms: [Stop], approved_to: Miles) {
   }
 }
 
-type FewPlaces = List<(Quarters, Answer)> where it.size <= 10
+type FewHouseholds = List<(Quarters, Answer)> where it.size <= 10
 
 test "a household is short by the fewest yeses that would bring it the line" (
-  places: FewPlaces,
+  households: FewHouseholds,
   quarters: Quarters,
   approved: Quarters?,
 ) {
-  farms = List.filled_by(places.size, i => at("{i}", in_quarters(places[i].0), places[i].1))
+  farms =
+    List.filled_by(households.size, i => at("{i}", in_quarters(households[i].0), households[i].1))
   approved_to: Miles = if approved is some(count) { in_quarters(count) } else { 0 }
   expect_true_signups_short(in_quarters(quarters), farms, approved_to)
 }
 
 // The farms are out of order, two share a gate, and each rate can be met exactly.
 test "each household is short by the right number, however six farms answer" {
-  places: [Distance] = [2, 0.5, 1.5, 3, 2, 1.75]
+  households: [Distance] = [2, 0.5, 1.5, 3, 2, 1.75]
   answers = [Answer.signed, :thinking, :declined]
   rate: Rate = each(1.5, 2, 2.5)
-  for choice in 0..3.pow(places.size) {
-    farms = List.filled_by(places.size, i => at("{i}", places[i], answers[choice / 3.pow(i) % 3]))
+  for choice in 0..3.pow(households.size) {
+    farms =
+      List.filled_by(households.size, i => at("{i}", households[i], answers[choice / 3.pow(i) % 3]))
     expect_true_signups_short(rate, farms, approved_to: 0)
     expect_true_signups_short(rate, farms, approved_to: 1.75)
   }
@@ -154,20 +157,22 @@ fn expect_true_menders(rate: Rate, farms: [Stop], approved_to: Miles) {
 }
 
 test "the farms that would make good a shortfall are those found by signing each in turn" (
-  places: List<(Quarters, Answer)>,
+  households: List<(Quarters, Answer)>,
   quarters: Quarters,
   approved: Quarters,
 ) {
-  farms = List.filled_by(places.size, i => at("{i}", in_quarters(places[i].0), places[i].1))
+  farms =
+    List.filled_by(households.size, i => at("{i}", in_quarters(households[i].0), households[i].1))
   expect_true_menders(in_quarters(quarters), farms, in_quarters(approved))
 }
 
 test "the right farms would make good a shortfall, however six farms answer" {
-  places: [Distance] = [2, 0.5, 1.5, 3, 2, 1.75]
+  households: [Distance] = [2, 0.5, 1.5, 3, 2, 1.75]
   answers = [Answer.signed, :not_asked, :declined]
   (rate, approved_to): (Rate, Miles) = (each(1, 2), each(0, 1.75, 2, 2.01))
-  for choice in 0..3.pow(places.size) {
-    farms = List.filled_by(places.size, i => at("{i}", places[i], answers[choice / 3.pow(i) % 3]))
+  for choice in 0..3.pow(households.size) {
+    farms =
+      List.filled_by(households.size, i => at("{i}", households[i], answers[choice / 3.pow(i) % 3]))
     expect_true_menders(rate, farms, approved_to)
   }
 }

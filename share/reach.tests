@@ -35,8 +35,8 @@ type Quarters = Int where 1 <= it <= 16
 
 fn in_quarters(count: Quarters) -> Distance { units.Hundredths.units(count * 25) }
 
-test "the reach is what trying every farm gives" (places: List<Quarters>, quarters: Quarters) {
-  fitting = places.filter(place => places.count(other => other <= place) * 16 >= quarters * place)
-  found = farthest(places.map(in_quarters), in_quarters(quarters))
+test "the reach is what trying every farm gives" (distances: List<Quarters>, quarters: Quarters) {
+  fitting = distances.filter(end => distances.count(other => other <= end) * 16 >= quarters * end)
+  found = farthest(distances.map(in_quarters), in_quarters(quarters))
   expect found.units == (fitting.max() else 0) * 25
 }

@@ -45,7 +45,7 @@ test "a stranger or a canvasser who has left can't tell what a household said" w
     (manager, (leaver, leaver_id)) = (signed_in("manager"), invited("bo"))
     _ = manager.send(Server.people.set_disabled(leaver_id, true))
     elm = set_up_road(manager, "Elm")
-    (seen, approving) = (Seen.of(elm.history("Elm far").standing), elm.approving())
+    (seen, approving) = (Seen.of(elm.history("Elm far").current), elm.approving())
     _ = worlds.secretly_either(
       owner: manager,
       outsiders: [leaver, anonymous()],

@@ -155,7 +155,7 @@ export mutation withdraw(
   // side road needs it.
   claim succeeds
     == (user.role >= Role.manager.rank()
-      and (old db).standing(road_id, id) is some(farthest)
+      and (old db).standing_stretch(road_id, id) is some(farthest)
       and farthest.to == (old db).approved_to(road_id)
       and not feeds_cable_past(old db, road_id, farthest.from))
   claim if succeeds {

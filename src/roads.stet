@@ -2,7 +2,7 @@
 import calls { Edit, Seen }
 import server/backend { Tx, User }
 import ../share/corners { Corner, Turnoff }
-import ../share/network { Member }
+import ../share/network { NetworkRoad }
 import ../share/units { Distance, Rate }
 import ../share/stretch { Stretch }
 import ./access
@@ -90,8 +90,8 @@ pub fn shown(db: State, user: User, id: Str) -> ShownRoad {
   }
 
   claim if succeeds {
-    any at, member in db.network_of(id) {
-      member.id == id
+    any at, listed in db.network_of(id) {
+      listed.id == id
         and result.id == id
         and result.outlook == network.outlooks(db.network_of(id))[at]
     }
@@ -112,16 +112,16 @@ fn shown_with(db: State, user: User, id: Str) -> List<ShownRoad> {
     }
   }
 
-  members = db.network_of(id)
-  outlooks = network.outlooks(members)
-  List.filled_by(members.size, at => {
-    described(db, user, members[at], outlooks[at], turnoffs_on(at, members, outlooks))
+  joined = db.network_of(id)
+  outlooks = network.outlooks(joined)
+  List.filled_by(joined.size, at => {
+    described(db, user, joined[at], outlooks[at], turnoffs_on(at, joined, outlooks))
   })
 }
 
-fn turnoffs_on(feeder: Int, members: [Member], outlooks: [Outlook]) -> List<Turnoff> {
+fn turnoffs_on(feeder: Int, joined: [NetworkRoad], outlooks: [Outlook]) -> List<Turnoff> {
   var found = List<Turnoff>()
-  for at, side in members {
+  for at, side in joined {
     if side.fork is some(fork) and fork.feeder == feeder {
       is_waiting = outlooks[at].wait is not none
       found.push(Turnoff { road_id: side.id, name: side.name, miles: fork.miles, is_waiting })
@@ -134,18 +134,18 @@ fn turnoffs_on(feeder: Int, members: [Member], outlooks: [Outlook]) -> List<Turn
 fn described(
   db: State,
   user: User,
-  member: Member,
+  listed: NetworkRoad,
   today: Outlook,
   turnoffs: [Turnoff],
 ) -> ShownRoad {
-  claim if succeeds { result.id == member.id and result.outlook == today }
-  claim if succeeds and db.has_road_of(member) {
-    if db.next_stretch(member.id) returns ready { result.next_stretch == ready }
+  claim if succeeds { result.id == listed.id and result.outlook == today }
+  claim if succeeds and db.has_road_of(listed) {
+    if db.next_stretch(listed.id) returns ready { result.next_stretch == ready }
   }
 
-  road = access.road(db, user, member.id, :read)
+  road = access.road(db, user, listed.id, :read)
   is_fed = db.is_approved_up_to(road.corner)
-  next_stretch = if is_fed { stretch.next(member.alone, road.corner) } else { none }
+  next_stretch = if is_fed { stretch.next(listed.alone, road.corner) } else { none }
   feeder = road.corner.map(corner => Feeder {
     id: corner.feeder_id,
     name: access.road(db, user, corner.feeder_id, :read).name,
@@ -154,7 +154,7 @@ fn described(
   })
 
   ShownRoad {
-    id: member.id,
+    id: listed.id,
     details: details_of(road),
     next_stretch,
     outlook: today,
@@ -181,7 +181,7 @@ fn save(edit db: State, id: Str, details: RoadDetails) {
     )
   }
 
-  if corner is some(place) and not db.roads.has(place.feeder_id) {
+  if corner is some(start) and not db.roads.has(start.feeder_id) {
     fail calls.invalid(
       "The road that it branches from isn't in the book. It may have been removed."
     )

@@ -194,7 +194,7 @@ test "an answer that's recorded while the form is open doesn't stop it" {
   play(() => {
     (oak, mill) = oak_and_mill(signed_in("manager"))
     tab = form_on(oak, "Subtract", "0.25")
-    new_canvasser("ann").send(Server.visits.record(Seen.of(oak.history("Pratt").standing), :signed))
+    new_canvasser("ann").send(Server.visits.record(Seen.of(oak.history("Pratt").current), :signed))
     expect becomes_true(15s, () => tab.texts(css(".stats dd"))[0] == "2.00 mi")
     tab.click("Save")
     expect (oak.shown().outlook.reach, mill.shown().outlook.reach) == (1.75, 1)

@@ -152,7 +152,7 @@ spec fn stay_in_range(db: State, road_id: Str, by: Shift) -> Bool {
 // Whether an approval that stands gets to this farm's gate.
 spec fn is_approved(db: State, key: FarmKey) -> Bool {
   db.farms.row(key) is some(farm) and any id: Text {
-    db.standing(key.0, id) is some(approved) and farm.miles <= approved.to
+    db.standing_stretch(key.0, id) is some(approved) and farm.miles <= approved.to
   }
 }
 

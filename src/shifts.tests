@@ -53,8 +53,8 @@ test "a side road's shift leaves its own corner, and all else about its househol
       })
     }
 
-    standing = Seen.of(mill.history("Ames").standing)
-    new_canvasser("ann").send(Server.visits.record(standing, :signed, "Mind the dog"))
+    seen = Seen.of(mill.history("Ames").current)
+    new_canvasser("ann").send(Server.visits.record(seen, :signed, "Mind the dog"))
     (ames, history) = (mill.farm("Ames"), mill.history("Ames"))
     expect ames.details.miles == 2.5 and mill.shown().outlook.wait?.own_reach == 0
 

@@ -5,7 +5,7 @@ import server/private_rows { Private }
 import server/saved_state
 import server/store
 import ../share/corners { Corner }
-import ../share/network { Fork, Member }
+import ../share/network { Fork, NetworkRoad }
 import ../share/outlook { Outlook, Stop }
 import ../share/reach
 import ../share/stretch { Stretch }
@@ -102,17 +102,17 @@ pub fn State.leads_to_a_loop(self, road_id: Str) -> Bool {
 // Returns the stretches whose approval stands, oldest first.
 pub fn State.approved_stretches(self, road_id: Str) -> List<Stretch> {
   claim every approved in result {
-    any id: Text { @standing(road_id, id) == approved }
+    any id: Text { @standing_stretch(road_id, id) == approved }
   }
 
   claim every id: Text {
-    if @standing(road_id, id) is some(approved) { result.has(approved) }
+    if @standing_stretch(road_id, id) is some(approved) { result.has(approved) }
   }
 
   rows = @approvals.all().under(road_id).to_list()
   prove every row in rows { @approvals.row((road_id, row.0.1)) == row.1 }
   prove every row in rows {
-    if row.1.withdrawal is none { @standing(road_id, row.0.1) == row.1.stretch }
+    if row.1.withdrawal is none { @standing_stretch(road_id, row.0.1) == row.1.stretch }
   }
 
   prove every id: Text {
@@ -126,16 +126,16 @@ pub fn State.approved_stretches(self, road_id: Str) -> List<Stretch> {
 
 pub fn State.approved_to(self, road_id: Str) -> Miles {
   claim every id: Text {
-    if @standing(road_id, id) is some(approved) { approved.to <= result }
+    if @standing_stretch(road_id, id) is some(approved) { approved.to <= result }
   }
 
-  claim result == 0 or any id: Text { @standing(road_id, id)?.to == result }
+  claim result == 0 or any id: Text { @standing_stretch(road_id, id)?.to == result }
 
   @approved_stretches(road_id).map(approved => approved.to).max() else 0
 }
 
 // An approval's stretch, unless it has been withdrawn.
-pub spec fn State.standing(self, road_id: Str, id: Str) -> Stretch? {
+pub spec fn State.standing_stretch(self, road_id: Str, id: Str) -> Stretch? {
   approval = try @approvals.row((road_id, id))
   if approval.withdrawal is none { approval.stretch } else { none }
 }
@@ -143,8 +143,8 @@ pub spec fn State.standing(self, road_id: Str, id: Str) -> Stretch? {
 // Each approved stretch is fed from mile 0, or from the end of another.
 spec fn State.has_no_gaps(self) -> Bool {
   every key: ApprovalKey {
-    if @standing(key.0, key.1) is some(approved) {
-      approved.from == 0 or any id: Text { @standing(key.0, id)?.to == approved.from }
+    if @standing_stretch(key.0, key.1) is some(approved) {
+      approved.from == 0 or any id: Text { @standing_stretch(key.0, id)?.to == approved.from }
     }
   }
 }
@@ -154,8 +154,8 @@ spec fn State.has_no_overlaps(self) -> Bool {
   every key: ApprovalKey {
     every id: Text {
       if id != key.1
-          and @standing(key.0, key.1) is some(one)
-          and @standing(key.0, id) is some(other) {
+          and @standing_stretch(key.0, key.1) is some(one)
+          and @standing_stretch(key.0, id) is some(other) {
         one.to <= other.from or other.to <= one.from
       }
     }
@@ -165,7 +165,7 @@ spec fn State.has_no_overlaps(self) -> Bool {
 // Whether an approval that stands on this road gets to a point, or past it.
 spec fn State.has_cable_to(self, road_id: Str, point: Distance) -> Bool {
   any id: Text {
-    @standing(road_id, id) is some(approved) and approved.to >= point
+    @standing_stretch(road_id, id) is some(approved) and approved.to >= point
   }
 }
 
@@ -208,16 +208,16 @@ fn State.outlook_alone(self, road_id: Str, road: Road) -> Outlook {
 }
 
 // Returns the road from the existing line that leads to this one, and then all that it leads to.
-pub fn State.network_of(self, road_id: Str) -> List<Member> {
+pub fn State.network_of(self, road_id: Str) -> List<NetworkRoad> {
   claim network.is_in_order(result)
-  claim every member in result { @has_road_of(member) and @has_corner_of(member, result) }
+  claim every listed in result { @has_road_of(listed) and @has_corner_of(listed, result) }
 
   // No road is listed twice, and none that branches off a listed one is left out.
   claim every i in 0..result.size {
     every j in 0..i { result[i].id != result[j].id }
   }
 
-  claim every member in result { @lists_side_roads_of(member.id, result) }
+  claim every listed in result { @lists_side_roads_of(listed.id, result) }
 
   var trunk_id: Text = road_id, trunk = @roads.get(road_id) else return []
   while trunk.corner is some(corner) {
@@ -227,12 +227,12 @@ pub fn State.network_of(self, road_id: Str) -> List<Member> {
     trunk = @roads.get(trunk_id) else panic("every corner is on a road")
   }
 
-  var found: List<Member> = [@member(trunk_id, trunk, none)], feeder = 0
+  var found: List<NetworkRoad> = [@network_road(trunk_id, trunk, none)], feeder = 0
   while feeder < found.size {
     invariant 0 <= feeder <= found.size and network.is_in_order(found)
-    invariant every member in found { @has_road_of(member) and @has_corner_of(member, found) }
-    invariant every member in found {
-      if member.fork is some(fork) { fork.feeder < feeder }
+    invariant every listed in found { @has_road_of(listed) and @has_corner_of(listed, found) }
+    invariant every listed in found {
+      if listed.fork is some(fork) { fork.feeder < feeder }
     }
 
     invariant every i in 0..found.size {
@@ -253,12 +253,12 @@ pub fn State.network_of(self, road_id: Str) -> List<Member> {
           and @has_road_of(found[i])
       }
 
-      found.push(@member(side.id, side.road, Fork { feeder, miles: side.miles }))
+      found.push(@network_road(side.id, side.road, Fork { feeder, miles: side.miles }))
     }
 
     // A road that was listed already has an earlier feeder, or none.
     prove every side in side_roads {
-      every member in earlier { member.id != side.id }
+      every listed in earlier { listed.id != side.id }
     }
 
     prove every i, side in side_roads { found[earlier.size + i].id == side.id }
@@ -271,31 +271,31 @@ pub fn State.network_of(self, road_id: Str) -> List<Member> {
 }
 
 // Whether a road of a network is as the book has it, with all of its own farms and no others.
-pub spec fn State.has_road_of(self, member: Member) -> Bool {
-  @roads.row(member.id) is some(saved)
-    and member.name == saved.name
-    and identical(member.alone, Outlook(saved.rate, @stops_on(member.id), @approved_to(member.id)))
+pub spec fn State.has_road_of(self, listed: NetworkRoad) -> Bool {
+  @roads.row(listed.id) is some(saved)
+    and listed.name == saved.name
+    and identical(listed.alone, Outlook(saved.rate, @stops_on(listed.id), @approved_to(listed.id)))
 }
 
-spec fn State.has_corner_of(self, member: Member, all: [Member]) -> Bool {
-  saved = @roads.row(member.id)?.corner
-  fork = member.fork else return saved is none
+spec fn State.has_corner_of(self, listed: NetworkRoad, all: [NetworkRoad]) -> Bool {
+  saved = @roads.row(listed.id)?.corner
+  fork = listed.fork else return saved is none
   fork.feeder < all.size and saved == Corner { feeder_id: all[fork.feeder].id, miles: fork.miles }
 }
 
-spec fn State.lists_side_roads_of(self, feeder_id: Str, all: [Member]) -> Bool {
+spec fn State.lists_side_roads_of(self, feeder_id: Str, all: [NetworkRoad]) -> Bool {
   every id: Text {
     if @roads.row(id)?.corner?.feeder_id == feeder_id {
-      any member in all { member.id == id }
+      any listed in all { listed.id == id }
     }
   }
 }
 
-fn State.member(self, id: Str, road: Road, fork: Fork?) -> Member {
+fn State.network_road(self, id: Str, road: Road, fork: Fork?) -> NetworkRoad {
   claim result.id == id and result.fork == fork and result.alone.wait is none
   claim if @roads.row(id) == road { @has_road_of(result) }
 
-  Member { id, name: road.name, fork, alone: @outlook_alone(id, road) }
+  NetworkRoad { id, name: road.name, fork, alone: @outlook_alone(id, road) }
 }
 
 pub fn State.next_stretch(self, road_id: Str) -> Stretch? {

@@ -47,7 +47,7 @@ test "a yes that's refused after its sheet was closed isn't blamed on the next d
     wait(5s)
     expect tab.address() == oak.farm_address("Quinn") and tab.is_visible(pratt_overtaken)
     expect not tab.screen().contains("for this household")
-    expect oak.history("Pratt").standing.answer == :thinking
+    expect oak.history("Pratt").current.answer == :thinking
     expect oak.history("Quinn").visits.is_empty()
   })
 }
@@ -65,7 +65,7 @@ test "a yes that gets no reply is still named after the next door's answer is sa
     wait(1m)
     expect tab.address() == "/doors" and tab.is_visible(pratt_unanswered)
     expect oak.history("Pratt").visits.is_empty()
-    expect oak.history("Quinn").standing.answer == :declined
+    expect oak.history("Quinn").current.answer == :declined
   })
 }
 

@@ -1,5 +1,6 @@
 // What each household has said. Every answer is saved as a visit, so a farm keeps its history.
 import calls { Seen }
+import json { Json }
 import server/backend { Tx, User }
 import server/private_rows { Private }
 import ../share/answers { Answer, Outcome }
@@ -11,52 +12,55 @@ import ./state { State }
 pub type Note = book.Note
 
 // A household's answer, as a canvasser saw it before recording another.
-pub data Standing { road_id: Text, key farm_id: Text, answer: Answer, answer_id: Text }
+pub data CurrentAnswer { road_id: Text, key farm_id: Text, answer: Answer, answer_id: Text }
 
 pub data ShownVisit { key id: Text, outcome: Outcome, note: Text, at: Moment, canvasser: Text }
 
 // The visits are newest first.
-pub data History { standing: Standing, visits: List<ShownVisit> }
+pub data History { current: CurrentAnswer, visits: List<ShownVisit> }
+
+// A tab that's open across a deploy still reads the field by its first name.
+pub History is Json { current as "standing" }
 
 export query history(user: User, db: State, road_id: Text, farm_id: Text) -> History {
   key: FarmKey = (road_id, farm_id)
   farm = access.farm(db, user, key, :read)
-  History { standing: standing_of(key, farm), visits: newest_first(db, user, key) }
+  History { current: current_answer(key, farm), visits: newest_first(db, user, key) }
 }
 
 export mutation record(
   user: User,
   edit db: State,
   edit tx: Tx,
-  seen: Seen<Standing>,
+  seen: Seen<CurrentAnswer>,
   outcome: Outcome,
   note: Note = "",
 ) {
-  spec place = (seen.value.road_id, seen.value.farm_id)
-  spec was = (old db).farms.row(place)
+  spec seen_key = (seen.value.road_id, seen.value.farm_id)
+  spec was = (old db).farms.row(seen_key)
 
   // A visit is saved exactly when the household's answer is still the one that was seen.
   claim succeeds == (was?.answer == seen.value.answer and was?.answer_id == seen.value.answer_id)
   claim if succeeds {
-    db.farms.row(place)?.answer == (outcome.answer() else seen.value.answer)
+    db.farms.row(seen_key)?.answer == (outcome.answer() else seen.value.answer)
   }
 
   // A visit that's accepted is kept, with its note, even if nobody was home.
   claim if succeeds {
     any id: Text {
-      (old db).visits.row((place.0, place.1, id)) is none
-        and db.visits.row((place.0, place.1, id))
+      (old db).visits.row((seen_key.0, seen_key.1, id)) is none
+        and db.visits.row((seen_key.0, seen_key.1, id))
           == Private(tx.user_id, Visit { outcome, note, at: tx.now })
     }
   }
 
   // No other household's answer is touched.
-  claim db.farms.differs_only_at(old db.farms, place)
+  claim db.farms.differs_only_at(old db.farms, seen_key)
 
   key: FarmKey = (seen.value.road_id, seen.value.farm_id)
   farm = access.farm(db, user, key, :record_answer)
   seen.check_unchanged(
-    standing_of(key, farm),
+    current_answer(key, farm),
     message: "Someone else has just recorded an answer for this household. Check it, and save yours again if it's newer.",
   )
   save(edit db, edit tx, key, outcome, note)
@@ -83,6 +87,6 @@ pub fn newest_first(db: State, user: User, key: FarmKey) -> List<ShownVisit> {
   })
 }
 
-fn standing_of(key: FarmKey, farm: Farm) -> Standing {
-  Standing { road_id: key.0, farm_id: key.1, answer: farm.answer, answer_id: farm.answer_id }
+fn current_answer(key: FarmKey, farm: Farm) -> CurrentAnswer {
+  CurrentAnswer { road_id: key.0, farm_id: key.1, answer: farm.answer, answer_id: farm.answer_id }
 }

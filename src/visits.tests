@@ -12,13 +12,13 @@ test "the latest answer stands, and finding nobody home doesn't undo it" {
   play(() => {
     (elm, ann) = (elm_road(signed_in("manager")), new_canvasser("ann"))
     elm.record("Ames", :nobody_home)
-    expect elm.history("Ames").standing.answer == :not_asked
+    expect elm.history("Ames").current.answer == :not_asked
     elm.record("Ames", :thinking)
-    ann.send(Server.visits.record(Seen.of(elm.history("Ames").standing), :signed, "At the fair"))
+    ann.send(Server.visits.record(Seen.of(elm.history("Ames").current), :signed, "At the fair"))
     elm.record("Ames", :nobody_home)
 
     ames = elm.history("Ames")
-    expect ames.standing.answer == :signed
+    expect ames.current.answer == :signed
     expect ames.visits.map(visit => "{visit.canvasser} {visit.outcome.name}")
       == ["Manager nobody_home", "ann signed", "Manager thinking", "Manager nobody_home"]
     expect ames.visits[1].note == "At the fair"
@@ -30,7 +30,7 @@ test "of canvassers who record one household at once, one is saved and the rest 
   play(() => {
     elm = elm_road(signed_in("manager"))
     canvassers = ["ann", "bo", "cy"].map(name => new_canvasser(name))
-    seen = Seen.of(elm.history("Ames").standing)
+    seen = Seen.of(elm.history("Ames").current)
     replies = race(List.filled_by(3, i => {
       canvassers[i].new_call(Server.visits.record(seen, Outcome.all[i], ""))
     }))
@@ -44,7 +44,7 @@ test "of canvassers who record one household at once, one is saved and the rest 
 test "a stranger can't read or record an answer" {
   play(() => {
     elm = elm_road(signed_in("manager"))
-    ames = elm.history("Ames").standing
+    ames = elm.history("Ames").current
     expect anonymous().send(Server.visits.history(elm.id, ames.farm_id)) fails e
       and e.kind is :signed_out
     expect anonymous().send(Server.visits.record(Seen.of(ames), :signed, "")) fails e
@@ -60,7 +60,7 @@ test "a farm isn't removed if it has signed since it was shown, and takes no ans
     expect elm.manager.send(Server.farms.remove(Seen.of(unsigned))) fails e
       and e.code == "changed_elsewhere"
 
-    seen = Seen.of(elm.history("Ames").standing)
+    seen = Seen.of(elm.history("Ames").current)
     elm.manager.send(Server.farms.remove(Seen.of(elm.farm("Ames"))))
     expect elm.manager.send(Server.visits.record(seen, :declined, "")) fails e
       and e.message == "That farm isn't in the book. It may have been removed."
@@ -116,9 +116,9 @@ test "a canvasser is stopped once if the answer changed while they were typing" 
     wait(5s)
     tab.click("Save answer")
     expect tab.has_text(css("dialog"), "has changed since")
-    expect elm.history("Ames").standing.answer == :signed
+    expect elm.history("Ames").current.answer == :signed
     tab.click("Save answer")
-    expect elm.history("Ames").standing.answer == :declined
+    expect elm.history("Ames").current.answer == :declined
   })
 }
 

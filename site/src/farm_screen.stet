@@ -9,7 +9,7 @@ import ../../src/visits
 import ./answer_badge { AnswerBadge }
 import ./farm_forms { FarmTools }
 import ./road_screen { RoadLayout }
-import ./visit_saving { Door }
+import ./visit_saving { HouseholdLabel }
 import ./visit_views { VisitForm, VisitList }
 import ./wording
 
@@ -18,7 +18,7 @@ view FarmScreen(id: Text, farm_id: Text) at "/roads/{id}/farms/{farm_id}" in Roa
   live farm = await Server.farms.one(id, farm_id)
   live history = await Server.visits.history(id, farm_id)
   live is_manager = await Server.account.is_manager()
-  live door = Door {
+  live household = HouseholdLabel {
     name: @farm.details.name,
     miles: @farm.details.miles,
     road: @road.details.name,
@@ -31,7 +31,7 @@ view FarmScreen(id: Text, farm_id: Text) at "/roads/{id}/farms/{farm_id}" in Roa
     <div class="stack">
       <header class="row">
         <h2>{@farm.details.name}</h2>
-        <AnswerBadge answer={@history.standing.answer}/>
+        <AnswerBadge answer={@history.current.answer}/>
         <button class="ghost icon end" aria-label="Close" on.click={close()}>
           <Icon name={icons.x}/>
         </button>
@@ -41,7 +41,7 @@ view FarmScreen(id: Text, farm_id: Text) at "/roads/{id}/farms/{farm_id}" in Roa
       if @road.outlook.opening_for(farm_id) is some(opening) {
         <p class="alert warning">{wording.opening(@road, opening)}</p>
       }
-      <VisitForm standing={@history.standing} door={@door}/>
+      <VisitForm current={@history.current} household={@household}/>
       <VisitList past={@history.visits}/>
     </div>
   </dialog.Sheet>

@@ -1,5 +1,5 @@
-fn plan_for(places: [units.Distance], name: Str = "Ames") -> Plan {
-  Plan(Outlook(2, places.map(miles => Stop { id: "", name, miles, answer: :not_asked })))
+fn plan_for(distances: [units.Distance], name: Str = "Ames") -> Plan {
+  Plan(Outlook(2, distances.map(miles => Stop { id: "", name, miles, answer: :not_asked })))
 }
 
 test "farms are drawn to scale, on alternate sides of the road" {
@@ -14,8 +14,8 @@ test "farms at one gate each get a row, and long names are cut short" {
   expect plan.plots[0].label == "The Van der Ber…"
 }
 
-test "no farm overlaps another, or leaves the drawing" (places: List<units.Distance>) {
-  plan = plan_for(places, "Sixteen letters!")
+test "no farm overlaps another, or leaves the drawing" (distances: List<units.Distance>) {
+  plan = plan_for(distances, "Sixteen letters!")
   for i, plot in plan.plots {
     expect 64 <= plot.x <= plan.width - 64 and flag_room < plan.y(plot) < plan.ruler_y()
     expect plan.plots[..i].all(other => other.row != plot.row or plot.x - other.x >= 128)
@@ -25,16 +25,16 @@ test "no farm overlaps another, or leaves the drawing" (places: List<units.Dista
 type NameLength = Int where 1 <= it <= 100
 
 test "no sign overlaps a farm or another sign, or leaves the drawing" (
-  places: List<Distance>,
+  distances: List<Distance>,
   signs: List<(Distance, NameLength)>,
 ) {
-  farms = places.map(miles => Stop { id: "", name: "Ames", miles, answer: :not_asked })
+  farms = distances.map(miles => Stop { id: "", name: "Ames", miles, answer: :not_asked })
   turnoffs = signs.sorted().map(((miles, letters)) => {
     Turnoff { road_id: "", name: "x".repeat(letters), miles, is_waiting: true }
   })
 
   plan = Plan(Outlook(2, farms), turnoffs)
-  expect plan.plots.size == places.size + signs.size
+  expect plan.plots.size == distances.size + signs.size
   for i, plot in plan.plots {
     expect 0 <= plot.left < plot.x < plot.right <= plan.width
     expect plan.plots[..i].all(other => other.row != plot.row or other.right <= plot.left)

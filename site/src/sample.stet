@@ -6,7 +6,7 @@ import ../../share/corners { Corner }
 import ../../share/units { Distance }
 import ../../src/farms { FarmDetails }
 import ../../src/roads { RoadDetails }
-import ../../src/visits { Standing }
+import ../../src/visits { CurrentAnswer }
 
 // Each farm has a name, a distance, and what came of a visit, if there has been one. A side road
 // has the name of an earlier road, and the mile of its corner there.
@@ -74,7 +74,7 @@ fn enter(sample: SampleRoad, corner: Corner?) -> Text {
   for (name, miles, visited) in sample.households {
     farm_id = await Server.farms.add(road_id, details_for(name, miles, sample.road))
     outcome = visited else continue
-    unasked = Standing { road_id, farm_id, answer: :not_asked, answer_id: "" }
+    unasked = CurrentAnswer { road_id, farm_id, answer: :not_asked, answer_id: "" }
 
     // allow(unchecked-edit): The farm has only just been added, so there's nothing to have read.
     await Server.visits.record(Seen.of(unasked), outcome, note_for(outcome))

@@ -7,10 +7,10 @@ import storage
 import widgets/toasts
 import ../../share/answers { Outcome }
 import ../../share/units { Distance }
-import ../../src/visits { Note, Standing }
+import ../../src/visits { Note, CurrentAnswer }
 
 // A household, as a notice names it. The next door may have the same name.
-pub data Door { name: Text, miles: Distance, road: Text }
+pub data HouseholdLabel { name: Text, miles: Distance, road: Text }
 
 // One opening of a household's sheet.
 data Sheet { id: Text, address: Text }
@@ -50,15 +50,20 @@ const patience = 35s
 
 // This isn't the form's own action, since Stet would then put its error on whichever sheet was open
 // by then, even if it was caught.
-pub action save(seen: Seen<Standing>, door: Door, outcome: Outcome, note: Note) {
+pub action save(
+  seen: Seen<CurrentAnswer>,
+  household: HouseholdLabel,
+  outcome: Outcome,
+  note: Note,
+) {
   overlap if running
 
   sheet = copy @open_sheet
-  no_reply = unsaved(door, outcome, calls.refusal(:uncertain))
+  no_reply = unsaved(household, outcome, calls.refusal(:uncertain))
   tell(Notice { sheet, words: no_reply, due: Clock.now() + patience })
   await Server.visits.record(seen, outcome, note) catch error {
     await next_draw()  // If the farm has been removed, this takes its sheet away.
-    tell(Notice { sheet, words: unsaved(door, outcome, error), due: Clock.now() })
+    tell(Notice { sheet, words: unsaved(household, outcome, error), due: Clock.now() })
     if @open_sheet != sheet { return }
 
     // A refusal that's shown on the household's own sheet has been told.
@@ -67,7 +72,7 @@ pub action save(seen: Seen<Standing>, door: Door, outcome: Outcome, note: Note) 
   }
 
   forget(sheet)
-  toasts.show("Saved the visit to {door.name}.", kind: :success)
+  toasts.show("Saved the visit to {household.name}.", kind: :success)
   if @open_sheet == sheet { router.return_to("/roads/{seen.value.road_id}") }
 }
 
@@ -75,17 +80,17 @@ fn is_refusal(error: CallError) -> Bool {
   error.kind is :invalid | :forbidden | :not_found | :signed_out
 }
 
-fn unsaved(door: Door, outcome: Outcome, error: CallError) -> Text {
+fn unsaved(household: HouseholdLabel, outcome: Outcome, error: CallError) -> Text {
   fate = if is_refusal(error) { "wasn't saved" } else { "may not have been saved" }
   why: Text = match error.kind {
     :unreachable | :uncertain => ", since the server couldn't be reached."
     :signed_out => ", because your session had ended."
     :invalid if error.code == "changed_elsewhere" =>
-      ", because someone else has recorded an answer for {door.name}."
+      ", because someone else has recorded an answer for {household.name}."
     else => ". {error.message}"
   }
 
-  "“{outcome.label}” {fate} for {door.name}{why} ({door.road}, mile {door.miles})"
+  "“{outcome.label}” {fate} for {household.name}{why} ({household.road}, mile {household.miles})"
 }
 
 pub view UnsavedVisits() {

@@ -2,15 +2,15 @@
 import calls
 import locale
 import ../../share/answers { Outcome }
-import ../../src/visits { ShownVisit, Standing }
-import ./visit_saving { Door }
+import ../../src/visits { ShownVisit, CurrentAnswer }
+import ./visit_saving { HouseholdLabel }
 
-pub view VisitForm(standing: Standing, door: Door) {
-  live decision = calls.deciding_on(standing)
+pub view VisitForm(current: CurrentAnswer, household: HouseholdLabel) {
+  live decision = calls.deciding_on(current)
 
   task watch_sheet { await visit_saving.while_sheet_is_drawn() }
 
-  <form key={standing.farm_id} on.submit={visit_saving.save(@decision.seen, door, form)}>
+  <form key={current.farm_id} on.submit={visit_saving.save(@decision.seen, household, form)}>
     <fieldset name="outcome" class="outcomes">
       <legend>"What did they say?"</legend>
       for outcome in Outcome.all {

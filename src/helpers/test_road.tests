@@ -36,7 +36,7 @@ pub fn TestRoad.history(self, name: Str) -> History {
 }
 
 pub fn TestRoad.record(self, name: Str, outcome: Outcome, note: Str = "") {
-  @manager.send(Server.visits.record(Seen.of(@history(name).standing), outcome, note))
+  @manager.send(Server.visits.record(Seen.of(@history(name).current), outcome, note))
 }
 
 pub fn TestRoad.corner_at(self, miles: Distance) -> Corner { Corner { feeder_id: @id, miles } }
