@@ -1,20 +1,18 @@
 // A road from the existing line, with all the roads that it leads to. Each has its own signups and
 // rate, and they're tied together only by whether the line gets to their corners.
+import ./corners { NetworkCorner }
 import ./outlook { Branch, Opening, Outlook, Stop }
 import ./units { Distance, Miles }
 
 part proofs/network
 
-// A corner, with its feeder's position in the list of roads.
-pub data Fork { feeder: Size, miles: Distance }
-
 // One of the roads that corners join. `alone` is where it would stand if it started at the existing
 // line.
-pub data NetworkRoad { id: Text, name: Text, fork: Fork?, alone: Outlook }
+pub data NetworkRoad { id: Text, name: Text, corner: NetworkCorner?, alone: Outlook }
 
 // A road that waits has a `gate` if it would be enough for one road's line to get to one point.
 // That road isn't waiting itself, and those between would carry the line by their own signups.
-data RoadStatus { name: Text, outlook: Outlook, gate: Fork? = none }
+data RoadStatus { name: Text, outlook: Outlook, gate: NetworkCorner? = none }
 
 // Returns where each road stands. A feeder has to be listed before its side roads.
 pub fn outlooks(roads: [NetworkRoad]) -> List<Outlook> {
@@ -24,14 +22,14 @@ pub fn outlooks(roads: [NetworkRoad]) -> List<Outlook> {
   // no reach and no stars. Otherwise, it stands as a road from the existing line would.
   claim result.size == roads.size
   claim every at, road in roads {
-    feeder = if road.fork is some(fork) { some(result[fork.feeder]) } else { none }
+    feeder = if road.corner is some(corner) { some(result[corner.feeder]) } else { none }
     stands_as_it_should(road, result[at], feeder)
   }
 
   // Its wait takes the yeses that would bring its feeder's line to the corner.
   claim every at, road in roads {
-    if road.fork is some(fork) and result[at].wait is some(wait) {
-      result[fork.feeder].takes(wait.yeses, fork.miles)
+    if road.corner is some(corner) and result[at].wait is some(wait) {
+      result[corner.feeder].takes(wait.yeses, corner.miles)
     }
   }
 
@@ -43,7 +41,7 @@ pub fn outlooks(roads: [NetworkRoad]) -> List<Outlook> {
 
 pub spec fn is_in_order(roads: [NetworkRoad]) -> Bool {
   every at, road in roads {
-    road.alone.wait is none and if road.fork is some(fork) { fork.feeder < at } else { true }
+    road.alone.wait is none and if road.corner is some(corner) { corner.feeder < at } else { true }
   }
 }
 
@@ -52,9 +50,9 @@ spec fn stands_as_it_should(road: NetworkRoad, today: Outlook, feeder: Outlook?)
   is_same_road = today.rate == alone.rate
     and today.stops == alone.stops
     and today.approved_to == alone.approved_to
-  if road.fork is some(fork)
+  if road.corner is some(corner)
       and feeder is some(fed_by)
-      and max(fed_by.reach, fed_by.approved_to) < fork.miles {
+      and max(fed_by.reach, fed_by.approved_to) < corner.miles {
     return is_same_road
       and today.reach == 0
       and today.openings.is_empty()
@@ -80,22 +78,22 @@ fn statuses(roads: [NetworkRoad]) -> List<RoadStatus> {
 }
 
 fn status_of(road: NetworkRoad, earlier: [RoadStatus]) -> RoadStatus {
-  if road.fork is some(fork) and earlier[fork.feeder].outlook.line_end() < fork.miles {
-    feeder = earlier[fork.feeder]
-    yeses = feeder.outlook.yeses_in_all_to(fork.miles)
+  if road.corner is some(corner) and earlier[corner.feeder].outlook.line_end() < corner.miles {
+    feeder = earlier[corner.feeder]
+    yeses = feeder.outlook.yeses_in_all_to(corner.miles)
     RoadStatus {
       name: road.name,
       outlook: road.alone.waiting_for(yeses),
-      gate: gate_of(fork, feeder),
+      gate: gate_of(corner, feeder),
     }
   } else {
     RoadStatus { name: road.name, outlook: road.alone }
   }
 }
 
-fn gate_of(fork: Fork, feeder: RoadStatus) -> Fork? {
-  wait = feeder.outlook.wait else return fork
-  if fork.miles <= wait.own_reach { feeder.gate } else { none }
+fn gate_of(corner: NetworkCorner, feeder: RoadStatus) -> NetworkCorner? {
+  wait = feeder.outlook.wait else return corner
+  if corner.miles <= wait.own_reach { feeder.gate } else { none }
 }
 
 fn branches_off(at: Int, all: [RoadStatus]) -> List<Branch> {
@@ -131,8 +129,8 @@ spec fn tells_of(branch: Branch, road_name: Str, farms: [Stop]) -> Bool {
 // The server approves nothing on a side road until its feeder is approved to the corner.
 spec fn approvals_are_joined(roads: [NetworkRoad]) -> Bool {
   every road in roads {
-    if road.fork is some(fork) and road.alone.approved_to > 0 {
-      fork.miles <= roads[fork.feeder].alone.approved_to
+    if road.corner is some(corner) and road.alone.approved_to > 0 {
+      corner.miles <= roads[corner.feeder].alone.approved_to
     }
   }
 }
@@ -140,7 +138,7 @@ spec fn approvals_are_joined(roads: [NetworkRoad]) -> Bool {
 // Whether the two lists have the same roads, apart from the signups on the one at `at`.
 spec fn differ_only_at(roads: [NetworkRoad], afterward: [NetworkRoad], at: Int) -> Bool {
   roads.size == afterward.size and every i in 0..roads.size {
-    afterward[i].fork == roads[i].fork
+    afterward[i].corner == roads[i].corner
       and afterward[i].alone.approved_to == roads[i].alone.approved_to
       and (i == at or afterward[i].alone.reach == roads[i].alone.reach)
   }

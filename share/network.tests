@@ -4,7 +4,7 @@ import ./answers { Answer }
 import ./outlook { Prospect, Stop }
 import ./units { Hundredths, Miles, Rate }
 
-data PlainRoad { fork: Fork?, rate: Rate, farms: List<Stop>, approved_to: Miles = 0 }
+data PlainRoad { corner: NetworkCorner?, rate: Rate, farms: List<Stop>, approved_to: Miles = 0 }
 
 fn own_reach(road: PlainRoad) -> Miles {
   signed = road.farms.filter(farm => farm.answer == :signed).map(farm => farm.miles)
@@ -15,7 +15,7 @@ fn own_reach(road: PlainRoad) -> Miles {
 }
 
 fn waits(book: [PlainRoad], at: Int) -> Bool {
-  book[at].fork is some(fork) and line_end(book, fork.feeder) < fork.miles
+  book[at].corner is some(corner) and line_end(book, corner.feeder) < corner.miles
 }
 
 fn reach_of(book: [PlainRoad], at: Int) -> Miles {
@@ -90,7 +90,7 @@ fn expect_as_the_model(book: [PlainRoad]) {
   today = outlooks(List.filled_by(book.size, i => NetworkRoad {
     id: "{i}",
     name: "Road {i}",
-    fork: book[i].fork,
+    corner: book[i].corner,
     alone: Outlook(book[i].rate, book[i].farms, book[i].approved_to),
   }))
 
@@ -127,8 +127,8 @@ fn in_halves(count: Halves) -> Distance { Hundredths.units(count * 50) }
 fn book_of(drawn: [DrawnRoad]) -> List<PlainRoad> {
   var book = List<PlainRoad>()
   for i, road in drawn {
-    fork = if i > 0 {
-      some(Fork { feeder: Int(road.feeder) % i, miles: in_halves(road.corner) })
+    corner = if i > 0 {
+      some(NetworkCorner { feeder: Int(road.feeder) % i, miles: in_halves(road.corner) })
     } else {
       none
     }
@@ -143,14 +143,14 @@ fn book_of(drawn: [DrawnRoad]) -> List<PlainRoad> {
     })
 
     // The server approves nothing on a side road until its feeder is approved to the corner.
-    is_cut_off = fork is some(corner) and book[corner.feeder].approved_to < corner.miles
+    is_cut_off = corner is some(start) and book[start.feeder].approved_to < start.miles
     approved_to: Miles = if not is_cut_off and road.approved is some(count) {
       in_halves(count)
     } else {
       0
     }
 
-    book.push(PlainRoad { fork, rate: in_halves(road.rate), farms, approved_to })
+    book.push(PlainRoad { corner, rate: in_halves(road.rate), farms, approved_to })
   }
 
   book
@@ -163,14 +163,14 @@ test "any few roads stand as the model says" (drawn: FewRoads) {
 // The first road has signups to spare at its bare corner, and two of its farms share a gate.
 test "three roads in a row stand as the model says, however their farms answer" {
   set_time_limit(120s)
-  corner: Distance = each(1, 1.5, 2)
+  corner_at: Distance = each(1, 1.5, 2)
   households: [(Int, Distance)] = [(0, 2), (0, 0.5), (0, 2), (1, 1), (1, 0.5), (2, 0.75)]
   answers = [Answer.signed, :thinking, :declined]
   for choice in 0..3.pow(households.size) {
     var book: List<PlainRoad> = [
-      PlainRoad { fork: none, rate: 0.5, farms: [] },
-      PlainRoad { fork: Fork { feeder: 0, miles: corner }, rate: 2, farms: [] },
-      PlainRoad { fork: Fork { feeder: 1, miles: 0.5 }, rate: 1, farms: [] },
+      PlainRoad { corner: none, rate: 0.5, farms: [] },
+      PlainRoad { corner: NetworkCorner { feeder: 0, miles: corner_at }, rate: 2, farms: [] },
+      PlainRoad { corner: NetworkCorner { feeder: 1, miles: 0.5 }, rate: 1, farms: [] },
     ]
     for i, (road, miles) in households {
       answer = answers[choice / 3.pow(i) % 3]

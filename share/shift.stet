@@ -1,5 +1,5 @@
 // Moving all of a road's farms and corners by the same distance.
-import ./corners { Turnoff }
+import ./corners { ShownSideRoad }
 import ./outlook { Stop }
 import ./units { Distance, Hundredths }
 
@@ -16,10 +16,10 @@ pub data Shift { direction: Direction, miles: Amount }
 // names or answers, since a change to those doesn't stop a shift.
 pub data Positions { farms: Map<Text, Distance>, corners: Map<Text, Distance> }
 
-pub fn Positions.new(stops: [Stop], turnoffs: [Turnoff]) -> Positions {
+pub fn Positions.new(stops: [Stop], side_roads: [ShownSideRoad]) -> Positions {
   Positions {
     farms: Map.of(stops, stop => (stop.id, stop.miles)),
-    corners: Map.of(turnoffs, side => (side.road_id, side.miles)),
+    corners: Map.of(side_roads, side => (side.road_id, side.miles)),
   }
 }
 

@@ -54,6 +54,10 @@ pub type Place = Text where it.char_count() <= 120, "Keep this to 120 characters
 // `starts_at` puts in words.
 pub data Road { name: Name, starts_at: Place, rate: Rate, corner: Corner? = none }
 
+// A road's row as it's found from its feeder, with the mile of its corner there. share/corners.stet
+// sets this beside the other ways to give a corner.
+pub data SideRoad { id: Text, road: Road, miles: Distance }
+
 // Neither `name` nor the farms' index is unique, since a store doesn't open with two rows on a
 // unique key, and an earlier release may have saved look-alikes. `State.rules` keeps new ones out.
 pub data RoadIndexes {

@@ -90,11 +90,11 @@ test "a feeder's drawing marks each corner, and a side road's names its feeder" 
     (oak, mill) = oak_and_mill(signed_in("manager"))
     _ = pond_spur(oak, 1)
     tab = oak.manager.open_tab(oak.address())
-    expect tab.texts(css(".road-map .turnoff text"))
+    expect tab.texts(css(".road-map .corner text"))
       == ["Pond Spur", "Not waiting", "Mill Lane", "Waiting"]
     expect tab.texts(css(".milepost"))[0] == "Existing line" and cable(tab, "existing") != "none"
 
-    tab.click(css(".road-map .turnoff text", text: "Mill Lane"))
+    tab.click(css(".road-map .corner text", text: "Mill Lane"))
     expect tab.address() == mill.address()
     expect tab.texts(css(".milepost"))[0] == "Oak Road"
     expect cable(tab, "existing") == "none" and cable(tab, "reached") == "none"

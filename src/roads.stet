@@ -1,28 +1,29 @@
 // The roads in the book. The page calls these as Server.roads.list and so on.
 import calls { Edit, Seen }
+import json { Json }
 import server/backend { Tx, User }
-import ../share/corners { Corner, Turnoff }
+import ../share/corners { Corner, ShownFeeder, ShownSideRoad }
 import ../share/network { NetworkRoad }
 import ../share/units { Distance, Rate }
 import ../share/stretch { Stretch }
 import ./access
-import ./book { Name, Place, Road }
+import ./book { Name, Place, Road, SideRoad }
 import ../share/outlook { Outlook }
-import ./state { SideRoad, State }
+import ./state { State }
 
 pub data RoadDetails { name: Name, starts_at: Place = "", rate: Rate, corner: Corner? = none }
-
-// The road that a side road branches from, and the mile of its corner there.
-pub data Feeder { id: Text, name: Text, miles: Distance, is_approved_to_corner: Bool }
 
 pub data ShownRoad {
   key id: Text,
   details: RoadDetails,
   outlook: Outlook,
   next_stretch: Stretch?,
-  feeder: Feeder?,
-  turnoffs: List<Turnoff>,  // nearest first
+  feeder: ShownFeeder?,
+  side_roads: List<ShownSideRoad>,  // nearest first
 }
+
+// A tab that's open across a deploy still reads the field by its first name.
+pub ShownRoad is Json { side_roads as "turnoffs" }
 
 export query list(user: User, db: State) -> List<ShownRoad> {
   ids = access.road_ids(db, user)
@@ -115,16 +116,21 @@ fn shown_with(db: State, user: User, id: Str) -> List<ShownRoad> {
   joined = db.network_of(id)
   outlooks = network.outlooks(joined)
   List.filled_by(joined.size, at => {
-    described(db, user, joined[at], outlooks[at], turnoffs_on(at, joined, outlooks))
+    described(db, user, joined[at], outlooks[at], side_roads_on(at, joined, outlooks))
   })
 }
 
-fn turnoffs_on(feeder: Int, joined: [NetworkRoad], outlooks: [Outlook]) -> List<Turnoff> {
-  var found = List<Turnoff>()
+fn side_roads_on(feeder: Int, joined: [NetworkRoad], outlooks: [Outlook]) -> List<ShownSideRoad> {
+  var found = List<ShownSideRoad>()
   for at, side in joined {
-    if side.fork is some(fork) and fork.feeder == feeder {
+    if side.corner is some(corner) and corner.feeder == feeder {
       is_waiting = outlooks[at].wait is not none
-      found.push(Turnoff { road_id: side.id, name: side.name, miles: fork.miles, is_waiting })
+      found.push(ShownSideRoad {
+        road_id: side.id,
+        name: side.name,
+        miles: corner.miles,
+        is_waiting,
+      })
     }
   }
 
@@ -136,7 +142,7 @@ fn described(
   user: User,
   listed: NetworkRoad,
   today: Outlook,
-  turnoffs: [Turnoff],
+  side_roads: [ShownSideRoad],
 ) -> ShownRoad {
   claim if succeeds { result.id == listed.id and result.outlook == today }
   claim if succeeds and db.has_road_of(listed) {
@@ -146,7 +152,7 @@ fn described(
   road = access.road(db, user, listed.id, :read)
   is_fed = db.is_approved_up_to(road.corner)
   next_stretch = if is_fed { stretch.next(listed.alone, road.corner) } else { none }
-  feeder = road.corner.map(corner => Feeder {
+  feeder = road.corner.map(corner => ShownFeeder {
     id: corner.feeder_id,
     name: access.road(db, user, corner.feeder_id, :read).name,
     miles: corner.miles,
@@ -159,7 +165,7 @@ fn described(
     next_stretch,
     outlook: today,
     feeder,
-    turnoffs,
+    side_roads,
   }
 }
 

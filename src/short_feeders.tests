@@ -67,13 +67,13 @@ test "a feeder that still reaches the corner isn't warned of, though it's short 
 
 // A road that needs 1 a mile, and was approved to its farms at miles 1, 2 and 3. Only the nearest
 // `reach` of them are still signed up, and the next road leaves it at `corner`.
-data Leg { reach: Reach, corner: Fork }
+data Leg { reach: Reach, corner: CornerMile }
 type Reach = Int where 0 <= it <= 3
-type Fork = just_past(Earlier) | at(Mile)
+type CornerMile = just_past(Earlier) | at(Mile)
 type Mile = Int where 1 <= it <= 3
 type Earlier = Int where 0 <= it <= 2
 
-fn Fork.miles(self) -> Distance {
+fn CornerMile.miles(self) -> Distance {
   match self {
     :just_past(mile) => Hundredths(mile) + 0.01
     :at(mile) => Hundredths(mile)

@@ -94,6 +94,6 @@ test "the sample roads have a side road that one yes would open" {
     expect stars_on_page(prairie)[0]
       .ends_with("It opens Schoolhouse Lane, and adds 2.05 mi in all. +2.05 mi")
     prairie.record("Schroeder", :signed)
-    expect prairie.shown().turnoffs.map(side => side.is_waiting) == [false]
+    expect prairie.shown().side_roads.map(side => side.is_waiting) == [false]
   })
 }

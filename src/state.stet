@@ -4,15 +4,15 @@ import server/members
 import server/private_rows { Private }
 import server/saved_state
 import server/store
-import ../share/corners { Corner }
-import ../share/network { Fork, NetworkRoad }
+import ../share/corners { Corner, NetworkCorner }
+import ../share/network { NetworkRoad }
 import ../share/outlook { Outlook, Stop }
 import ../share/reach
 import ../share/stretch { Stretch }
 import ../share/units { Distance, Miles }
 import ./book {
-  Approval, ApprovalKey, Contact, Farm, FarmIndexes, FarmKey, Name, Road, RoadIndexes, Visit,
-  VisitKey,
+  Approval, ApprovalKey, Contact, Farm, FarmIndexes, FarmKey, Name, Road, RoadIndexes, SideRoad,
+  Visit, VisitKey,
 }
 import ./roles { Role }
 import ./rules
@@ -63,9 +63,6 @@ spec fn State.stop_at(self, road_id: Str, id: Str) -> Stop? {
   Farm { name, miles, answer, answer_id } = try @farms.row((road_id, id))
   Stop { id, name, miles, answer, answer_id }
 }
-
-// A road that branches off another, with the mile of its corner there.
-pub data SideRoad { id: Text, road: Road, miles: Distance }
 
 // Returns the roads that branch straight off this one, nearest corner first.
 pub fn State.side_roads_of(self, road_id: Str) -> List<SideRoad> {
@@ -232,7 +229,7 @@ pub fn State.network_of(self, road_id: Str) -> List<NetworkRoad> {
     invariant 0 <= feeder <= found.size and network.is_in_order(found)
     invariant every listed in found { @has_road_of(listed) and @has_corner_of(listed, found) }
     invariant every listed in found {
-      if listed.fork is some(fork) { fork.feeder < feeder }
+      if listed.corner is some(corner) { corner.feeder < feeder }
     }
 
     invariant every i in 0..found.size {
@@ -248,12 +245,12 @@ pub fn State.network_of(self, road_id: Str) -> List<NetworkRoad> {
       invariant every i in earlier.size..found.size {
         added = side_roads[i - earlier.size]
         found[i].id == added.id
-          and found[i].fork == Fork { feeder, miles: added.miles }
+          and found[i].corner == NetworkCorner { feeder, miles: added.miles }
           and found[i].alone.wait is none
           and @has_road_of(found[i])
       }
 
-      found.push(@network_road(side.id, side.road, Fork { feeder, miles: side.miles }))
+      found.push(@network_road(side.id, side.road, NetworkCorner { feeder, miles: side.miles }))
     }
 
     // A road that was listed already has an earlier feeder, or none.
@@ -279,8 +276,9 @@ pub spec fn State.has_road_of(self, listed: NetworkRoad) -> Bool {
 
 spec fn State.has_corner_of(self, listed: NetworkRoad, all: [NetworkRoad]) -> Bool {
   saved = @roads.row(listed.id)?.corner
-  fork = listed.fork else return saved is none
-  fork.feeder < all.size and saved == Corner { feeder_id: all[fork.feeder].id, miles: fork.miles }
+  corner = listed.corner else return saved is none
+  corner.feeder < all.size
+    and saved == Corner { feeder_id: all[corner.feeder].id, miles: corner.miles }
 }
 
 spec fn State.lists_side_roads_of(self, feeder_id: Str, all: [NetworkRoad]) -> Bool {
@@ -291,11 +289,11 @@ spec fn State.lists_side_roads_of(self, feeder_id: Str, all: [NetworkRoad]) -> B
   }
 }
 
-fn State.network_road(self, id: Str, road: Road, fork: Fork?) -> NetworkRoad {
-  claim result.id == id and result.fork == fork and result.alone.wait is none
+fn State.network_road(self, id: Str, road: Road, corner: NetworkCorner?) -> NetworkRoad {
+  claim result.id == id and result.corner == corner and result.alone.wait is none
   claim if @roads.row(id) == road { @has_road_of(result) }
 
-  NetworkRoad { id, name: road.name, fork, alone: @outlook_alone(id, road) }
+  NetworkRoad { id, name: road.name, corner, alone: @outlook_alone(id, road) }
 }
 
 pub fn State.next_stretch(self, road_id: Str) -> Stretch? {

@@ -3,18 +3,18 @@ part of network
 
 spec fn has_true_status(at: Int, roads: [NetworkRoad], all: [RoadStatus]) -> Bool {
   (road, status) = (roads[at], all[at])
-  fork = road.fork
+  corner = road.corner
     else return status.name == road.name
       and status.gate is none
       and stands_as_it_should(road, status.outlook, none)
 
-  feeder = all[fork.feeder]
+  feeder = all[corner.feeder]
   status.name == road.name
     and stands_as_it_should(road, status.outlook, feeder.outlook)
     and match status.outlook.wait {
       none => status.gate is none
       some(wait) =>
-        status.gate == gate_of(fork, feeder) and feeder.outlook.takes(wait.yeses, fork.miles)
+        status.gate == gate_of(corner, feeder) and feeder.outlook.takes(wait.yeses, corner.miles)
     }
 }
 
@@ -100,8 +100,8 @@ proof fn gates_tell_what_opens(
   claim moves_as_its_gate_says(all[i], later[i], i, at, end)
   decreases i
 
-  if roads[i].fork is some(fork) {
-    gates_tell_what_opens(roads, afterward, all, later, at, end, fork.feeder)
+  if roads[i].corner is some(corner) {
+    gates_tell_what_opens(roads, afterward, all, later, at, end, corner.feeder)
   }
 }
 

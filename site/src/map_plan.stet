@@ -1,6 +1,6 @@
 // Where things go in the drawing of a road. Distances are to scale, and no two farms or signs
 // overlap.
-import ../../share/corners { Turnoff }
+import ../../share/corners { ShownSideRoad }
 import ../../share/outlook { Outlook, Stop }
 import ../../share/units { Distance, Hundredths, Miles }
 
@@ -17,26 +17,26 @@ pub const shoulder = 16  // from the middle of the road to its edge
 const longest_label = 16
 
 // What someone passes on the way down a road.
-pub type Landmark = farm(Stop) | turnoff(Turnoff)
+pub type Landmark = farm(Stop) | side_road(ShownSideRoad)
 
 pub fn Landmark.id(self) -> Str {
   match self {
     :farm(stop) => stop.id
-    :turnoff(side) => side.road_id
+    :side_road(side) => side.road_id
   }
 }
 
 pub fn Landmark.miles(self) -> Distance {
   match self {
     :farm(stop) => stop.miles
-    :turnoff(side) => side.miles
+    :side_road(side) => side.miles
   }
 }
 
 // Returns them nearest first.
-pub fn landmarks(outlook: Outlook, turnoffs: [Turnoff]) -> List<Landmark> {
+pub fn landmarks(outlook: Outlook, side_roads: [ShownSideRoad]) -> List<Landmark> {
   all = outlook.stops.map(stop => Landmark.farm(stop))
-    + turnoffs.map(side => Landmark.turnoff(side))
+    + side_roads.map(side => Landmark.side_road(side))
   all.sorted_by(landmark => landmark.miles())
 }
 
@@ -46,15 +46,15 @@ pub data Plot { landmark: Landmark, label: Text, x: Int, left: Int, right: Int, 
 
 pub type Plan { pub readonly width: Int, length: Int, pub readonly plots: List<Plot> = [] }
 
-pub fn Plan.new(outlook: Outlook, turnoffs: [Turnoff] = []) -> Plan {
-  drawn = landmarks(outlook, turnoffs)
+pub fn Plan.new(outlook: Outlook, side_roads: [ShownSideRoad] = []) -> Plan {
+  drawn = landmarks(outlook, side_roads)
   width = max(frame_width, drawn.size * width_per_farm)
-  var plan = Plan { width, length: drawn_length(outlook, turnoffs) }
+  var plan = Plan { width, length: drawn_length(outlook, side_roads) }
   var row_ends = Map<Int, Int>()
   for i, landmark in drawn {
     (label, least_width): (Text, Int) = match landmark {
       :farm(stop) => (shortened(stop.name), 44)
-      :turnoff(side) => (side.name, 88)
+      :side_road(side) => (side.name, 88)
     }
 
     // A sign has its road's whole name, so near an end it may have to slide inward.
@@ -75,9 +75,9 @@ pub fn Plan.new(outlook: Outlook, turnoffs: [Turnoff] = []) -> Plan {
 }
 
 // How much of a road is drawn, in hundredths of a mile. It's a whole number of half miles.
-pub fn drawn_length(outlook: Outlook, turnoffs: [Turnoff] = []) -> Int {
+pub fn drawn_length(outlook: Outlook, side_roads: [ShownSideRoad] = []) -> Int {
   last_farm = outlook.stops.last()?.miles.units else 1
-  last_corner = turnoffs.last()?.miles.units else 1
+  last_corner = side_roads.last()?.miles.units else 1
   max(max(last_farm, last_corner), outlook.line_end().units).ceil_div(50) * 50
 }
 

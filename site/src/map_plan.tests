@@ -29,11 +29,11 @@ test "no sign overlaps a farm or another sign, or leaves the drawing" (
   signs: List<(Distance, NameLength)>,
 ) {
   farms = distances.map(miles => Stop { id: "", name: "Ames", miles, answer: :not_asked })
-  turnoffs = signs.sorted().map(((miles, letters)) => {
-    Turnoff { road_id: "", name: "x".repeat(letters), miles, is_waiting: true }
+  side_roads = signs.sorted().map(((miles, letters)) => {
+    ShownSideRoad { road_id: "", name: "x".repeat(letters), miles, is_waiting: true }
   })
 
-  plan = Plan(Outlook(2, farms), turnoffs)
+  plan = Plan(Outlook(2, farms), side_roads)
   expect plan.plots.size == distances.size + signs.size
   for i, plot in plan.plots {
     expect 0 <= plot.left < plot.x < plot.right <= plan.width

@@ -3,16 +3,17 @@ import calls { Seen }
 import locale
 import widgets/dialog
 import widgets/toasts
+import ../../share/corners { ShownFeeder }
 import ../../share/outlook { Outlook }
 import ../../share/stretch { Signup, Stretch }
 import ../../share/withdrawals { ShownWithdrawal }
 import ../../src/approvals
-import ../../src/roads { Feeder, ShownRoad }
+import ../../src/roads { ShownRoad }
 import ../../src/short_feeders { ShortFeeder }
 import ./wording
 
 // A stretch, with the withdrawals that share its miles or households, and its road's feeder.
-data Proposal { stretch: Stretch, withdrawals: List<ShownWithdrawal>, feeder: Feeder? }
+data Proposal { stretch: Stretch, withdrawals: List<ShownWithdrawal>, feeder: ShownFeeder? }
 
 // `withdrawn` has all of the road's withdrawals. `short` stops no approval, so it isn't part of a
 // Proposal, and an open review follows it.

@@ -30,12 +30,12 @@ text { font-size: 13px; text-anchor: middle; fill: var(--foreground) }
 .neighbor .halo { fill: var(--warning-soft); stroke: var(--possible); stroke-width: 2; stroke-dasharray: 5 3 }
 .spark { fill: var(--star); stroke: var(--star-ink); stroke-width: 1.25; stroke-linejoin: round }
 
-.turnoff { cursor: pointer }
-.turnoff rect { fill: var(--card); stroke: var(--primary-text); stroke-width: 2 }
-.turnoff.waiting rect { stroke: var(--muted-foreground); stroke-dasharray: 5 3 }
-.turnoff text { font-size: 12px; fill: var(--muted-foreground) }
-.turnoff .name { font-size: 13px; font-weight: 600; fill: var(--foreground) }
-.turnoff:hover .name { text-decoration: underline }
+.corner { cursor: pointer }
+.corner rect { fill: var(--card); stroke: var(--primary-text); stroke-width: 2 }
+.corner.waiting rect { stroke: var(--muted-foreground); stroke-dasharray: 5 3 }
+.corner text { font-size: 12px; fill: var(--muted-foreground) }
+.corner .name { font-size: 13px; font-weight: 600; fill: var(--foreground) }
+.corner:hover .name { text-decoration: underline }
 
 .walls { fill: var(--card); stroke: var(--answer); stroke-width: 2; stroke-linejoin: round }
 .signed .walls { fill: var(--answer) }

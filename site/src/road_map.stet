@@ -3,7 +3,7 @@ import locale
 import router
 import extra/zoomable { Zoom, Zoomable }
 import ../../share/answers { Answer }
-import ../../share/corners { Turnoff }
+import ../../share/corners { ShownSideRoad }
 import ../../share/outlook { Opening, Outlook, Stop }
 import ../../share/units { Miles }
 import ../../src/roads { ShownRoad }
@@ -13,7 +13,7 @@ import ./wording
 // `spotlight` is the opening whose yes is being previewed. `on.spot` asks for another, by farm id.
 pub view RoadMap(road: ShownRoad, spotlight: Opening?, on.spot: Text) {
   var tabbed_to: Miles? = none
-  live plan = Plan(road.outlook, road.turnoffs)
+  live plan = Plan(road.outlook, road.side_roads)
   live neighbors = spotlight.map(opening => road.outlook.neighbors(opening)) else []
 
   fn open(farm_id: Str) { router.push("/roads/{road.id}/farms/{farm_id}") }
@@ -31,7 +31,7 @@ pub view RoadMap(road: ShownRoad, spotlight: Opening?, on.spot: Text) {
         if road.feeder is none { <ExistingLine plan={@plan}/> }
         for plot in @plan.plots key plot.landmark.id() {
           match plot.landmark {
-            :turnoff(side) => <Sign
+            :side_road(side) => <Sign
               plan={@plan}
               plot={plot}
               side={side}
@@ -130,7 +130,7 @@ view Countryside(plan: Plan, feeder_name: Str?) {
   for plot in plan.plots key plot.landmark.id() {
     <line
       class="lane"
-      class.side-road={plot.landmark is :turnoff(_)}
+      class.side-road={plot.landmark is :side_road(_)}
       x1={plot.x}
       x2={plot.x}
       y1={plan.road_y()}
@@ -195,7 +195,7 @@ view Flag(plan: Plan, at: Miles, y: Int, words: Str) {
   <text class="flag" x={@left + @width / 2} y={y + 4}>{words}</text>
 }
 
-view Sign(plan: Plan, plot: Plot, side: Turnoff, on.tabbed) {
+view Sign(plan: Plan, plot: Plot, side: ShownSideRoad, on.tabbed) {
   live middle = (plot.left + plot.right) / 2
 
   // to clear the names in the next row
@@ -206,16 +206,16 @@ view Sign(plan: Plan, plot: Plot, side: Turnoff, on.tabbed) {
   <g
     role="link"
     tabindex="0"
-    class="turnoff"
+    class="corner"
     class.waiting={side.is_waiting}
     on.click={open()}
     on.keydown.enter={open()}
     on.keyup={if event.key == "Tab" { on.tabbed() }}
   >
-    <title>"{side.name}, mile {side.miles}: {wording.turnoff(side)}"</title>
+    <title>"{side.name}, mile {side.miles}: {wording.wait_status(side)}"</title>
     <rect x={plot.left + 1} y={@y - 19} width={plot.right - plot.left - 2} height="38" rx="4"/>
     <text class="name" x={@middle} y={@y - 3}>{plot.label}</text>
-    <text x={@middle} y={@y + 13}>{wording.turnoff(side)}</text>
+    <text x={@middle} y={@y + 13}>{wording.wait_status(side)}</text>
   </g>
 }
 

@@ -3,9 +3,10 @@ import icons { Icon }
 import ../../src/account
 import ../../src/approvals
 import ../../src/households
+import ../../share/corners { ShownFeeder }
 import ../../share/outlook { Outlook, Wait }
 import ../../share/withdrawals { ShownWithdrawal }
-import ../../src/roads { Feeder, ShownRoad }
+import ../../src/roads { ShownRoad }
 import ../../src/short_feeders { ShortFeeder }
 import ./farm_table { FarmTable }
 import ./layout { Shell }
@@ -44,7 +45,7 @@ pub view RoadLayout(id: Text, children: view()) at "/roads/{id}" in Shell {
           <p>"They'll show here as soon as the manager enters them."</p>
         }
       </div>
-      if not @road.turnoffs.is_empty() {
+      if not @road.side_roads.is_empty() {
         <div class="wide-only"><RoadMap road={@road} spotlight={none}/></div>
         <div class="narrow-only"><RoadWalk road={@road}/></div>
       }
@@ -90,7 +91,7 @@ view Prospects(
   </div>
 }
 
-view WaitNotice(wait: Wait, feeder: Feeder) {
+view WaitNotice(wait: Wait, feeder: ShownFeeder) {
   <div class="alert wait">
     <div>
       <p>

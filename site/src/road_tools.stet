@@ -17,7 +17,7 @@ type Tool = new_farm | farm_list | road_editor | shift
 pub view RoadTools(road: ShownRoad) {
   live decision = calls.deciding_on(road)
   live origin = wording.origin(road)
-  live positions = Positions(road.outlook.stops, road.turnoffs)
+  live positions = Positions(road.outlook.stops, road.side_roads)
   var open: Tool? = none
 
   action remove() {

@@ -1,7 +1,7 @@
 // A road drawn from top to bottom, in the order that a canvasser drives it. On a phone, this takes
 // the place of the drawing and the table, which both need a wide screen.
 import icons { Icon }
-import ../../share/corners { Turnoff }
+import ../../share/corners { ShownSideRoad }
 import ../../share/outlook { Outlook, Stop }
 import ../../share/units { Distance }
 import ../../src/roads { ShownRoad }
@@ -13,13 +13,13 @@ type Lead = approved | reached | possible | bare
 
 pub view RoadWalk(road: ShownRoad) {
   <ol class="walk">
-    for landmark in map_plan.landmarks(road.outlook, road.turnoffs) key landmark.id() {
+    for landmark in map_plan.landmarks(road.outlook, road.side_roads) key landmark.id() {
       is_opening = road.outlook.opening_for(landmark.id()) is not none
-      <li class.opening={is_opening} class.turnoff={landmark is :turnoff(_)}>
+      <li class.opening={is_opening} class.corner={landmark is :side_road(_)}>
         <i class="lead {lead_to(landmark.miles(), road.outlook).name}"></i>
         match landmark {
           :farm(stop) => <FarmLink road={road} stop={stop} is_opening={is_opening}/>
-          :turnoff(side) => <SideRoadLink side={side}/>
+          :side_road(side) => <SideRoadLink side={side}/>
         }
       </li>
     }
@@ -40,10 +40,10 @@ view FarmLink(road: ShownRoad, stop: Stop, is_opening: Bool) {
   </a>
 }
 
-view SideRoadLink(side: Turnoff) {
+view SideRoadLink(side: ShownSideRoad) {
   <a href="/roads/{side.road_id}">
     <span class="home" role="img" aria-label="Side road"><Icon name={icons.signpost}/></span>
-    <div><strong>{side.name}</strong><small class="muted">{wording.turnoff(side)}</small></div>
+    <div><strong>{side.name}</strong><small class="muted">{wording.wait_status(side)}</small></div>
     <span class="number muted">"{side.miles} mi"</span>
   </a>
 }

@@ -1,12 +1,12 @@
 // How figures are put into words, so that every screen says them alike.
 import locale
-import ../../share/corners { Turnoff }
+import ../../share/corners { ShownFeeder, ShownSideRoad }
 import ../../share/outlook { Branch, Opening, Prospect }
 import ../../share/reach
 import ../../share/stretch { Stretch }
 import ../../share/units { Rate }
 import ../../share/withdrawals { ShownWithdrawal }
-import ../../src/roads { Feeder, ShownRoad }
+import ../../src/roads { ShownRoad }
 
 pub fn rate(needed: Rate) -> Text {
   noun = if needed == 1 { "signup" } else { "signups" }
@@ -38,9 +38,9 @@ pub fn origin(road: ShownRoad) -> Text {
   if road.feeder is none { "the existing line" } else { "the corner" }
 }
 
-pub fn corner(feeder: Feeder) -> Text { "mile {feeder.miles} of {feeder.name}" }
+pub fn corner(feeder: ShownFeeder) -> Text { "mile {feeder.miles} of {feeder.name}" }
 
-pub fn turnoff(side: Turnoff) -> Str {
+pub fn wait_status(side: ShownSideRoad) -> Str {
   if side.is_waiting { "Waiting" } else { "Not waiting" }
 }
 

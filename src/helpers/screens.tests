@@ -10,7 +10,7 @@ pub fn expect_outlooks(road: TestRoad, names: [Str], words: Str) {
   listed = tab.texts(css("tbody a"))
   in_table = tab.texts(css("tbody tr > :nth-child(5)"))
   tab.resize(390, 800)
-  on_phone = tab.texts(css(".walk li:not(.turnoff) small"))
+  on_phone = tab.texts(css(".walk li:not(.corner) small"))
   tab.close()
   for name in names {
     row = listed.find(name) else panic("no such household")

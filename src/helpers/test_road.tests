@@ -84,7 +84,7 @@ pub fn TestRoad.edit_farm(self, name: Str, change: fn(edit FarmDetails)) {
 // Returns the call that shifts the road from how it's shown now, which can be sent later.
 pub fn TestRoad.shifting(self, direction: Direction, miles: Amount) -> ExportCall<()> {
   road = @shown()
-  seen = Seen.of(Positions(road.outlook.stops, road.turnoffs))
+  seen = Seen.of(Positions(road.outlook.stops, road.side_roads))
   Server.shifts.apply(@id, seen, Shift { direction, miles })
 }
 
@@ -96,7 +96,7 @@ pub fn TestRoad.shift(self, direction: Direction, miles: Amount) {
 pub fn TestRoad.distances(self) -> Text {
   road = @shown()
   of_farms = road.outlook.stops.map(stop => "{stop.name} {stop.miles}")
-  (of_farms + road.turnoffs.map(side => "{side.name} {side.miles}")).join(", ")
+  (of_farms + road.side_roads.map(side => "{side.name} {side.miles}")).join(", ")
 }
 
 // The road's starred farms, each with the mile that its yes would carry the line to.
