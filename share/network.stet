@@ -1,7 +1,7 @@
 // A road from the existing line, with all the roads that it leads to. Each has its own signups and
 // rate, and they're tied together only by whether the line gets to their corners.
 import ./corners { NetworkCorner }
-import ./outlook { Branch, Opening, Outlook, Stop }
+import ./outlook { Branch, Outlook, Star, Stop }
 import ./units { Distance, Miles }
 
 part proofs/network
@@ -55,14 +55,11 @@ spec fn stands_as_it_should(road: NetworkRoad, today: Outlook, feeder: Outlook?)
       and max(fed_by.reach, fed_by.approved_to) < corner.miles {
     return is_same_road
       and today.reach == 0
-      and today.openings.is_empty()
+      and today.stars.is_empty()
       and today.wait?.own_reach == alone.reach
   }
 
-  is_same_road
-    and today.wait is none
-    and today.reach == alone.reach
-    and today.openings == alone.openings
+  is_same_road and today.wait is none and today.reach == alone.reach and today.stars == alone.stars
 }
 
 fn statuses(roads: [NetworkRoad]) -> List<RoadStatus> {
@@ -156,7 +153,7 @@ pub proof fn a_star_tells_all_that_its_yes_would_add(
   roads: [NetworkRoad],
   afterward: [NetworkRoad],
   at: Int,
-  star: Opening,
+  star: Star,
 ) {
   require is_in_order(roads), is_in_order(afterward), approvals_are_joined(roads)
   require 0 <= at < roads.size, differ_only_at(roads, afterward, at)
@@ -166,7 +163,7 @@ pub proof fn a_star_tells_all_that_its_yes_would_add(
   spec today = outlooks(roads)
   spec then = outlooks(afterward)
 
-  require today[at].openings.has(star)
+  require today[at].stars.has(star)
 
   spec opened = today[at].opened_by(star)
   claim today[at].gain(star).units == miles_of_line(then) - miles_of_line(today)

@@ -71,7 +71,7 @@ fn expect_a_true_star(book: [PlainRoad], at: Int, farm: Int, today: Outlook) {
   for i in 0..book.size { added += line_end(then, i).units - line_end(book, i).units }
 
   own = book[at].farms[farm]
-  star = today.opening_for(own.id) else {
+  star = today.star_for(own.id) else {
     expect added == 0
     return
   }
@@ -97,7 +97,7 @@ fn expect_as_the_model(book: [PlainRoad]) {
   for at, road in book {
     expect today[at].reach == reach_of(book, at)
     expect today[at].wait?.own_reach == if waits(book, at) { some(own_reach(road)) } else { none }
-    gains = today[at].openings.map(star => today[at].gain(star))
+    gains = today[at].stars.map(star => today[at].gain(star))
     expect gains == gains.sorted().reversed()
     for i, farm in road.farms {
       expect_a_true_star(book, at, i, today[at])

@@ -1,5 +1,6 @@
 // Where one road stands today. The server works this out, and every screen draws from it, so they
 // can't disagree.
+import json { Json }
 import ./answers { Answer }
 import ./reach
 import ./units { Distance, Hundredths, Miles, Rate }
@@ -11,8 +12,8 @@ pub data Stop { key id: Text, name: Text, miles: Distance, answer: Answer, answe
 
 pub fn Stop.is_signed(self) -> Bool { @answer == :signed }
 
-// An undecided farm whose yes alone would carry the line farther, to `reach`.
-pub data Opening { stop: Stop, reach: Miles }
+// A starred farm is an undecided one whose yes alone would carry the line farther, to `reach`.
+pub data Star { stop: Stop, reach: Miles }
 
 // A side road waits until its feeder's line gets to the corner. `own_reach` is how far its own
 // signups would then carry it. `yeses` is the fewest that would end the wait, if any would.
@@ -22,17 +23,20 @@ pub data Wait { own_reach: Miles, yeses: Int? }
 // own corner, or the corner of a road that leads to it. `households` names the signups within it.
 pub data Branch { road_name: Text, gate: Distance, reach: Miles, households: List<Text> }
 
-// The stops are nearest first. The openings start with the one that goes farthest, which also adds
+// The stops are nearest first. The stars start with the one that goes farthest, which also adds
 // the most, since it passes every gate that the others do.
 pub data Outlook {
   rate: Rate,
   stops: List<Stop>,
   reach: Miles,
   approved_to: Miles,
-  openings: List<Opening>,
+  stars: List<Star>,
   wait: Wait? = none,
   branches: List<Branch> = [],
 }
+
+// A tab that's open across a deploy still reads the field by its first name.
+pub Outlook is Json { stars as "openings" }
 
 // This takes it that the line gets to the road's mile 0. network.stet works out whether it does.
 pub fn Outlook.new(rate: Rate, farms: [Stop], approved_to: Miles = 0) -> Outlook {
@@ -58,18 +62,18 @@ pub fn Outlook.new(rate: Rate, farms: [Stop], approved_to: Miles = 0) -> Outlook
   signed = signed_distances(farms)
   today = reach.farthest(signed, rate)
   stops = farms.sorted_by(stop => stop.miles)
-  openings = stops.filter_map(stop => opening_at(stop, signed, rate, max(today, approved_to)))
+  stars = stops.filter_map(stop => star_at(stop, signed, rate, max(today, approved_to)))
   Outlook {
     rate,
     stops,
     reach: today,
     approved_to,
-    openings: openings.sorted_by(opening => -opening.reach.units),
+    stars: stars.sorted_by(star => -star.reach.units),
   }
 }
 
 pub fn Outlook.waiting_for(self, yeses: Int?) -> Outlook {
-  Outlook { ..self, reach: 0, openings: [], wait: Wait { own_reach: @reach, yeses } }
+  Outlook { ..self, reach: 0, stars: [], wait: Wait { own_reach: @reach, yeses } }
 }
 
 pub fn signed_distances(stops: [Stop]) -> List<Distance> {
@@ -81,51 +85,47 @@ pub fn signed_distances(stops: [Stop]) -> List<Distance> {
   stops.filter(stop => stop.is_signed()).map(stop => stop.miles)
 }
 
-fn opening_at(stop: Stop, signed: [Distance], rate: Rate, line_end: Miles) -> Opening? {
+fn star_at(stop: Stop, signed: [Distance], rate: Rate, line_end: Miles) -> Star? {
   spec hoped = signed + [stop.miles]
   claim (result is not none)
     == (stop.answer is :thinking | :not_asked
       and any miles in hoped { miles > line_end and reach.meets_rate(hoped, rate, miles) })
 
   // Nobody is promised more line than their yes would justify.
-  claim if result is some(opening) { reach.meets_rate(hoped, rate, opening.reach) }
-  claim if result is some(opening) {
-    opening.stop == stop
-      and opening.reach > line_end
-      and reach.is_the_reach(hoped, rate, opening.reach)
+  claim if result is some(star) { reach.meets_rate(hoped, rate, star.reach) }
+  claim if result is some(star) {
+    star.stop == stop and star.reach > line_end and reach.is_the_reach(hoped, rate, star.reach)
   }
 
   if not stop.answer.is_undecided { return none }
   farther = reach.farthest(signed + [stop.miles], rate)
-  if farther > line_end { Opening { stop, reach: farther } } else { none }
+  if farther > line_end { Star { stop, reach: farther } } else { none }
 }
 
 // The point that a yes has to carry the line past. More may be approved than today's signups reach,
 // as when a household has backed out since.
 pub fn Outlook.line_end(self) -> Miles { max(@reach, @approved_to) }
 
-pub fn Outlook.opening_for(self, farm_id: Str) -> Opening? {
-  @openings.first_where(opening => opening.stop.id == farm_id)
+pub fn Outlook.star_for(self, farm_id: Str) -> Star? {
+  @stars.first_where(star => star.stop.id == farm_id)
 }
 
 // The roads whose wait this yes would end.
-pub fn Outlook.opened_by(self, opening: Opening) -> List<Branch> {
-  opened_at(opening.reach, @branches)
-}
+pub fn Outlook.opened_by(self, star: Star) -> List<Branch> { opened_at(star.reach, @branches) }
 
 pub fn opened_at(point: Miles, branches: [Branch]) -> List<Branch> {
   branches.filter(branch => branch.gate <= point)
 }
 
 // The miles that this yes would add over all roads, which can be more than any one road has.
-pub fn Outlook.gain(self, opening: Opening) -> Hundredths {
-  on_side_roads = @opened_by(opening).sum(branch => branch.reach.units)
-  Hundredths.units(opening.reach.units - @line_end().units + on_side_roads)
+pub fn Outlook.gain(self, star: Star) -> Hundredths {
+  on_side_roads = @opened_by(star).sum(branch => branch.reach.units)
+  Hundredths.units(star.reach.units - @line_end().units + on_side_roads)
 }
 
 // The signed households on this road that the line doesn't get to now, and would with this yes.
-pub fn Outlook.neighbors(self, opening: Opening) -> List<Stop> {
-  @stops.filter(stop => stop.is_signed() and @line_end() < stop.miles <= opening.reach)
+pub fn Outlook.neighbors(self, star: Star) -> List<Stop> {
+  @stops.filter(stop => stop.is_signed() and @line_end() < stop.miles <= star.reach)
 }
 
 // Whether today's signups no longer justify all that's approved.
@@ -136,7 +136,7 @@ pub fn Outlook.menders(self) -> List<Stop> {
   if not @falls_short() { return [] }
   signed = signed_distances(@stops)
   @stops.filter(stop => {
-    opening_at(stop, signed, @rate, @reach) is some(opening) and opening.reach >= @approved_to
+    star_at(stop, signed, @rate, @reach) is some(star) and star.reach >= @approved_to
   })
 }
 
@@ -166,7 +166,7 @@ pub fn Outlook.prospect(self, stop: Stop) -> Prospect {
   claim if result == :too_few_undecided { @takes(none, stop.miles) }
 
   if not stop.is_signed() {
-    if @opening_for(stop.id) is some(opening) { return :would_carry_to(opening.reach) }
+    if @star_for(stop.id) is some(star) { return :would_carry_to(star.reach) }
     return if stop.miles <= @line_end() { :passed_by } else { :out_of_reach }
   }
 
@@ -247,13 +247,13 @@ spec fn is_one_yes_away(farm: Stop, rate: Rate, farms: [Stop], approved_to: Mile
 
 // The starred farms are just those whose one yes would carry the line farther, once each.
 pub proof fn stars_are_one_yes_away(rate: Rate, farms: [Stop], approved_to: Miles) {
-  spec openings = Outlook(rate, farms, approved_to).openings
+  spec stars = Outlook(rate, farms, approved_to).stars
   claim every farm: Stop {
-    (any opening in openings { opening.stop == farm })
+    (any star in stars { star.stop == farm })
       == (farms.has(farm) and is_one_yes_away(farm, rate, farms, approved_to))
   }
 
-  claim openings.size == farms.count(farm => is_one_yes_away(farm, rate, farms, approved_to))
+  claim stars.size == farms.count(farm => is_one_yes_away(farm, rate, farms, approved_to))
 }
 
 // A starred farm is given the mile that the reach would move to if it signed. Its neighbors are the
@@ -262,18 +262,18 @@ pub proof fn a_star_tells_what_its_yes_would_do(
   rate: Rate,
   farms: [Stop],
   approved_to: Miles,
-  opening: Opening,
+  star: Star,
 ) {
   spec today = Outlook(rate, farms, approved_to)
 
-  require today.openings.has(opening)
+  require today.stars.has(star)
 
   spec line_end = max(today.reach, approved_to)
-  claim reach.is_the_reach(signed_distances(farms) + [opening.stop.miles], rate, opening.reach)
-  claim today.gain(opening) > 0 and line_end + today.gain(opening) == opening.reach
+  claim reach.is_the_reach(signed_distances(farms) + [star.stop.miles], rate, star.reach)
+  claim today.gain(star) > 0 and line_end + today.gain(star) == star.reach
   claim is_permutation(
-    today.neighbors(opening),
-    farms.filter(farm => farm.answer == :signed and line_end < farm.miles <= opening.reach),
+    today.neighbors(star),
+    farms.filter(farm => farm.answer == :signed and line_end < farm.miles <= star.reach),
   )
 }
 
@@ -298,17 +298,16 @@ pub proof fn what_an_unsigned_farm_is_told(
   claim if is_one_yes_away(farm, rate, farms, approved_to) {
     told is :would_carry_to(end)
       and reach.is_the_reach(signed_distances(farms) + [farm.miles], rate, end)
-      and today.opening_for(farm.id) == Opening { stop: farm, reach: end }
+      and today.star_for(farm.id) == Star { stop: farm, reach: end }
   } else {
     is_passed = farm.miles <= today.reach or farm.miles <= approved_to
-    today.opening_for(farm.id) is none
-      and told == if is_passed { :passed_by } else { :out_of_reach }
+    today.star_for(farm.id) is none and told == if is_passed { :passed_by } else { :out_of_reach }
   }
 
   // No star sends a canvasser back to a household that has said no.
   claim if farm.answer == :declined { told is not :would_carry_to(_) }
 
-  an_id_finds_its_opening(rate, farms, approved_to, farm)
+  an_id_finds_its_star(rate, farms, approved_to, farm)
 }
 
 // If a household is shown as N short, the nearest N undecided farms would bring the line to it.
@@ -394,16 +393,16 @@ pub proof fn one_short_is_a_neighbor(rate: Rate, farms: [Stop], approved_to: Mil
 
   spec today = Outlook(rate, farms, approved_to)
   claim (today.prospect(home) == :short_by(1))
-    == any opening in today.openings { today.neighbors(opening).has(home) }
+    == any star in today.stars { today.neighbors(star).has(home) }
 
-  prove every opening in today.openings {
-    today.neighbors(opening).has(home)
-      == (home.is_signed() and today.line_end() < home.miles <= opening.reach)
+  prove every star in today.stars {
+    today.neighbors(star).has(home)
+      == (home.is_signed() and today.line_end() < home.miles <= star.reach)
   }
 
   if home.is_signed() and home.miles > today.line_end() {
     one_short_takes_one_farm(rate, farms, approved_to, home)
-    some_opening_gets_to(rate, farms, approved_to, home.miles)
+    some_star_gets_to(rate, farms, approved_to, home.miles)
   }
 }
 

@@ -1,15 +1,15 @@
 fn at(name: Str, miles: Distance, answer: Answer) -> Stop { Stop { id: name, name, miles, answer } }
 
 fn described(outlook: Outlook) -> List<Text> {
-  outlook.openings.map(opening => {
-    names = outlook.neighbors(opening).map(stop => stop.name).join(" ")
-    "{opening.stop.name} to {opening.reach} for [{names}]"
+  outlook.stars.map(star => {
+    names = outlook.neighbors(star).map(stop => stop.name).join(" ")
+    "{star.stop.name} to {star.reach} for [{names}]"
   })
 }
 
-test "a road with no farms has no reach and no openings" {
+test "a road with no farms has no reach and no stars" {
   outlook = Outlook(2, [])
-  expect outlook.reach == 0 and outlook.openings.is_empty()
+  expect outlook.reach == 0 and outlook.stars.is_empty()
 }
 
 test "a yes from inside today's reach can carry the line to neighbors beyond it" {
@@ -29,7 +29,7 @@ test "a neighbor across the road benefits, and one who said no is left out" {
 
 test "nobody is highlighted where it would take two" {
   farms = [at("A", 1.3, :thinking), at("B", 1.4, :thinking), at("C", 1.5, :signed)]
-  expect Outlook(2, farms).openings.is_empty()
+  expect Outlook(2, farms).stars.is_empty()
 }
 
 type Quarters = Int where 1 <= it <= 16
@@ -49,21 +49,21 @@ test "signing an undecided farm does just what was foretold" (
     var signing = copy farms
     signing[i].answer = :signed
     expect reach.farthest(signed_distances(signing), rate)
-      == (today.opening_for(farm.id)?.reach else today.reach)
+      == (today.star_for(farm.id)?.reach else today.reach)
   }
 }
 
 test "after a household backs out, a yes counts only if it gets past what's approved" {
   farms = [at("A", 0.5, :signed), at("B", 1, :thinking), at("C", 2, :signed), at("D", 4, :signed)]
   expect described(Outlook(1.5, farms)) == ["B to 2.00 for [C]"]
-  expect Outlook(1.5, farms, approved_to: 2).openings.is_empty()
+  expect Outlook(1.5, farms, approved_to: 2).stars.is_empty()
 }
 
 test "a yes isn't credited with line or neighbors that are approved already" {
   farms = [at("A", 0.5, :signed), at("B", 2.5, :signed), at("C", 3, :thinking), at("D", 4, :signed)]
   outlook = Outlook(1, farms, approved_to: 2.5)
   expect outlook.reach == 0.5 and described(outlook) == ["C to 4.00 for [D]"]
-  expect outlook.gain(outlook.openings[0]) == 1.5
+  expect outlook.gain(outlook.stars[0]) == 1.5
 }
 
 // Tries every choice of undecided farms, and returns the size of the smallest one whose yeses would
@@ -85,7 +85,7 @@ fn expect_true_signups_short(rate: Rate, farms: [Stop], approved_to: Miles) {
   today = Outlook(rate, farms, approved_to)
   for home in farms {
     shown = today.prospect(home)
-    is_neighbor = today.openings.any(opening => today.neighbors(opening).has(home))
+    is_neighbor = today.stars.any(star => today.neighbors(star).has(home))
     expect (shown == :short_by(1)) == is_neighbor
 
     is_waiting = home.answer == :signed and home.miles > today.reach and home.miles > approved_to

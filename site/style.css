@@ -36,10 +36,10 @@ dialog.farm-sheet { width: min(28rem, 100vw); max-width: 100vw }
 
 .star { display: inline-grid; flex: none; place-items: center; width: 1.75rem; height: 1.75rem; border-radius: 50%; background: var(--star); color: var(--star-ink) }
 .star svg { fill: currentColor }
-.openings li { flex-wrap: nowrap }
-.openings small { white-space: normal }
-.openings a { font-weight: 600 }
-.openings strong { white-space: nowrap }
+.stars li { flex-wrap: nowrap }
+.stars small { white-space: normal }
+.stars a { font-weight: 600 }
+.stars strong { white-space: nowrap }
 
 /* The colors that the drawings share. Fiber is buried in orange conduit. */
 :root {
@@ -69,7 +69,7 @@ dialog.farm-sheet { width: min(28rem, 100vw); max-width: 100vw }
 .next-stretch h3 { font: 700 1.375rem var(--font-heading) }
 .withdrawals, .short-feeders { display: grid; gap: .5rem; margin: 0; padding: 0; list-style: none }
 .withdrawals li, .short-feeders li { margin: 0; overflow-wrap: anywhere }
-.shortfall, .wait, .feeder-first, .openings small, .road-cards p, hgroup p { overflow-wrap: anywhere }
+.shortfall, .wait, .feeder-first, .stars small, .road-cards p, hgroup p { overflow-wrap: anywhere }
 .alert > button { align-self: center }
 
 .road-cards { display: grid; grid-template-columns: repeat(auto-fill, minmax(min(30rem, 100%), 1fr)); gap: 1rem; padding: 0; list-style: none }

@@ -21,10 +21,10 @@ test "the drawing shows the reach, who is one yes away, and who would benefit" {
     expect cable(tab, "possible") == "297 to 697"
     expect tab.texts(css(".flag")) == ["If Gund signs: mile 2.50", "Reach today: mile 0.90"]
     expect tab.texts(css(".farm.signed text")) == ["Ames", "Berg", "Engel", "Frey", "Iver"]
-    expect tab.texts(css(".farm.opening text")) == ["Dahl", "Gund"]
+    expect tab.texts(css(".farm.starred text")) == ["Dahl", "Gund"]
     expect tab.texts(css(".farm.neighbor text")) == ["Engel", "Frey"]
 
-    tab.hover(each(css(".openings a", text: "Dahl"), css(".farm text", text: "Dahl")))
+    tab.hover(each(css(".stars a", text: "Dahl"), css(".farm text", text: "Dahl")))
     expect cable(tab, "possible") == "297 to 672" and tab.is_visible("If Dahl signs: mile 2.40")
     tab.click(css(".farm text", text: "Holm"))
     expect tab.address() == elm.farm_address("Holm")
@@ -59,7 +59,7 @@ test "the first screen adds up the roads, and draws each one" {
     for (part, style) in [
       ("li:last-child .possible", "width: 62.5%"),
       ("li:last-child .reached", "width: 22.5%"),
-      ("li:last-child .thinking.opening", "left: 40%"),
+      ("li:last-child .thinking.starred", "left: 40%"),
       ("li:first-child .approved", "width: 80%"),
     ] {
       expect (tab.attribute(css(".road-cards {part}"), "style") else "").contains(style)
@@ -77,8 +77,8 @@ test "a phone's drawing runs each kind of cable to the right farms" {
     expect tab.texts(css(".walk .approved + a strong")) == ["Ames", "Berg"]
     expect tab.texts(css(".walk .reached + a strong")) == ["Cole", "Dahl", "Engel", "Frey"]
     expect tab.texts(css(".walk .possible + a strong")) == ["Gund"]
-    expect tab.texts(css(".walk .opening small")) == ["A yes reaches mile 2.50"]
-    tab.click(css(".walk .opening a"))
+    expect tab.texts(css(".walk .starred small")) == ["A yes reaches mile 2.50"]
+    tab.click(css(".walk .starred a"))
     expect tab.address() == elm.farm_address("Gund")
   })
 }

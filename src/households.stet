@@ -56,14 +56,14 @@ export query undecided(user: User, db: State) -> Round {
 }
 
 fn door(road: ShownRoad, take home: Household) -> Door {
-  opening = road.outlook.opening_for(home.id)
-  neighbors = opening.map(found => road.outlook.neighbors(found)) else []
+  star = road.outlook.star_for(home.id)
+  neighbors = star.map(found => road.outlook.neighbors(found)) else []
   Door {
     household: home,
     road_name: road.details.name,
-    gain: opening.map(found => road.outlook.gain(found)),
+    gain: star.map(found => road.outlook.gain(found)),
     neighbors: neighbors.map(stop => stop.name),
-    carries_to: opening?.reach,
+    carries_to: star?.reach,
   }
 }
 

@@ -32,16 +32,16 @@ test "the farms that are one yes away are listed best first, with their neighbor
     elm = canvassed_road(signed_in("manager"))
     tab = elm.manager.open_tab(elm.address())
     for_dahl = "A yes carries the line to mile 2.40, and brings fiber to Engel and Frey."
-    expect tab.texts(css(".openings li")) == [
+    expect tab.texts(css(".stars li")) == [
       "Gund A yes carries the line to mile 2.50, and brings fiber to Engel and Frey. +1.60 mi",
       "Dahl {for_dahl} +1.50 mi",
     ]
 
-    tab.click(css(".openings a", text: "Dahl"))
+    tab.click(css(".stars a", text: "Dahl"))
     expect tab.texts(css("dialog .alert")) == [for_dahl]
     tab.click("No, thank you")
     tab.click("Save answer")
-    expect tab.texts(css(".openings a")) == ["Gund"]
+    expect tab.texts(css(".stars a")) == ["Gund"]
     elm.record("Gund", :declined)
     expect becomes_true(
       15s,

@@ -15,6 +15,6 @@ test "a field that was renamed in the code is still sent by its first name" {
     history = oak.manager.post_call(Server.visits.history(oak.id, oak.farm_id("Ott")))
     expect history.contains(`"standing":{`)
     road = oak.manager.post_call(Server.roads.one(oak.id))
-    expect road.contains(`"turnoffs":[{`)
+    expect road.contains(`"turnoffs":[{`) and road.contains(`"openings":[{`)
   })
 }

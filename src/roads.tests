@@ -132,10 +132,10 @@ test "on the sample roads, one yes leads to an approved stretch" with test_tabs 
     expect becomes_true(1m, () => tab.is_visible("The sample roads are in the book."))
     tab.click("Prairie Creek Road")
     expect tab.texts(css(".stats dd"))[0] == "1.30 mi"
-    expect tab.texts(css(".openings a")) == ["Schroeder", "Lindqvist"]
-    expect tab.texts(css(".openings .number")) == ["+2.05 mi", "+2.05 mi"]
+    expect tab.texts(css(".stars a")) == ["Schroeder", "Lindqvist"]
+    expect tab.texts(css(".stars .number")) == ["+2.05 mi", "+2.05 mi"]
 
-    tab.click(css(".openings a", text: "Schroeder"))
+    tab.click(css(".stars a", text: "Schroeder"))
     tab.click("Yes, signed up")
     tab.click("Save answer")
     expect tab.texts(css(".next-stretch h3")) == ["Mile 0.00 to 2.60"]

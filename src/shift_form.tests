@@ -41,7 +41,7 @@ test "the form says what will move, and every open screen follows once it's save
 
     tab.click("Save")
     expect tab.count(css("dialog")) == 0 and tab.texts(css(".stats dd"))[0] == "0.50 mi"
-    expect tab.texts(css(".openings li")) == [
+    expect tab.texts(css(".stars li")) == [
       "Pratt A yes carries the line to mile 1.50, and brings fiber to Ames and Berg on Mill Lane. "
         + "It opens Mill Lane, and adds 2.00 mi in all. +2.00 mi",
     ]

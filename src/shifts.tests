@@ -36,7 +36,7 @@ test "a hundredth of a mile more can leave a road with no reach and no stars" wi
     (oak, mill) = oak_and_mill(signed_in("manager"))
     oak.shift(:add, 0.01)
     expect oak.shown().outlook.reach == 0
-    expect oak.shown().outlook.openings.is_empty() and mill.shown().outlook.openings.is_empty()
+    expect oak.shown().outlook.stars.is_empty() and mill.shown().outlook.stars.is_empty()
     expect_outlooks(oak, ["Ott"], "Too few undecided farms")
     expect_outlooks(mill, ["Ames", "Berg", "Dahl"], "Too few undecided farms")
   })
@@ -62,7 +62,7 @@ test "a side road's shift leaves its own corner, and all else about its househol
     expect mill.shown().details.corner == oak.corner_at(2) and oak.distances() == oak_as_entered
     expect mill.shown().outlook.wait?.own_reach == 1
     outlook = oak.shown().outlook
-    expect outlook.openings.map(it => "{it.stop.name} {outlook.gain(it)}") == ["Pratt 2.00"]
+    expect outlook.stars.map(it => "{it.stop.name} {outlook.gain(it)}") == ["Pratt 2.00"]
     expect mill.farm("Ames").details == farms.FarmDetails { ..ames.details, miles: 0.5 }
     expect mill.history("Ames") == history and history.visits[0].note == "Mind the dog"
   })

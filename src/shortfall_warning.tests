@@ -30,7 +30,7 @@ test "the warning links to the door that would mend it, which isn't starred" {
     birch = backed_out_of()
     tab = new_canvasser("ann").open_tab(birch.address())
     expect warning(tab) == [shortfall, "One yes would make it good, from Nye (mile 1.50)."]
-    expect birch.shown().outlook.openings.is_empty() and tab.count(css(".openings li")) == 0
+    expect birch.shown().outlook.stars.is_empty() and tab.count(css(".stars li")) == 0
 
     tab.click(css(".shortfall a", text: "Nye"))
     expect tab.address() == birch.farm_address("Nye")

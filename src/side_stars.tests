@@ -9,7 +9,7 @@ import ./main { play }
 with scenarios, test_tabs
 
 fn stars_on_page(road: TestRoad) -> List<Text> {
-  road.manager.open_tab(road.address()).texts(css(".openings li"))
+  road.manager.open_tab(road.address()).texts(css(".stars li"))
 }
 
 fn doors(road: TestRoad) -> List<Text> { road.manager.open_tab("/doors").texts(css("tbody tr")) }

@@ -156,18 +156,18 @@ proof fn stops_are_the_farms(rate: Rate, farms: [Stop], approved_to: Miles) {
   }
 }
 
-proof fn some_opening_gets_to(rate: Rate, farms: [Stop], approved_to: Miles, point: Distance) {
+proof fn some_star_gets_to(rate: Rate, farms: [Stop], approved_to: Miles, point: Distance) {
   spec today = Outlook(rate, farms, approved_to)
   spec signed = signed_distances(farms)
 
   require point > today.line_end()
 
-  claim (any opening in today.openings { opening.reach >= point }) == any farm in today.stops {
+  claim (any star in today.stars { star.reach >= point }) == any farm in today.stops {
     farm.answer is :thinking | :not_asked and gets_to(signed + [farm.miles], rate, point)
   }
 
   prove every farm in today.stops {
-    (opening_at(farm, signed, rate, today.line_end()) is some(opening) and opening.reach >= point)
+    (star_at(farm, signed, rate, today.line_end()) is some(star) and star.reach >= point)
       == (farm.answer is :thinking | :not_asked and gets_to(signed + [farm.miles], rate, point))
   }
 }
@@ -284,15 +284,15 @@ proof fn an_end_can_be_paid_for(
   }
 }
 
-proof fn an_id_finds_its_opening(rate: Rate, farms: [Stop], approved_to: Miles, farm: Stop) {
+proof fn an_id_finds_its_star(rate: Rate, farms: [Stop], approved_to: Miles, farm: Stop) {
   require farms.has(farm), every other in farms { other.id != farm.id or other == farm }
 
   spec today = Outlook(rate, farms, approved_to)
-  spec own = opening_at(farm, signed_distances(farms), rate, today.line_end())
-  claim today.opening_for(farm.id) == own
+  spec own = star_at(farm, signed_distances(farms), rate, today.line_end())
+  claim today.star_for(farm.id) == own
 
-  prove every opening in today.openings { opening.stop.id != farm.id or own == opening }
-  prove if own is some(opening) { today.openings.has(opening) }
+  prove every star in today.stars { star.stop.id != farm.id or own == star }
+  prove if own is some(star) { today.stars.has(star) }
 }
 
 // Signups that are as many up to each point reach as far, whatever order they're listed in.

@@ -38,8 +38,8 @@ view FarmScreen(id: Text, farm_id: Text) at "/roads/{id}/farms/{farm_id}" in Roa
       </header>
       <Whereabouts farm={@farm.details}/>
       if @is_manager { <FarmTools farm={@farm} origin={wording.origin(@road)}/> }
-      if @road.outlook.opening_for(farm_id) is some(opening) {
-        <p class="alert warning">{wording.opening(@road, opening)}</p>
+      if @road.outlook.star_for(farm_id) is some(star) {
+        <p class="alert warning">{wording.star(@road, star)}</p>
       }
       <VisitForm current={@history.current} household={@household}/>
       <VisitList past={@history.visits}/>

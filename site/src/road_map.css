@@ -23,9 +23,9 @@ text { font-size: 13px; text-anchor: middle; fill: var(--foreground) }
 .farm text { font-weight: 500; paint-order: stroke; stroke: var(--field); stroke-width: 4 }
 .farm:hover text { text-decoration: underline }
 .farm.declined text { fill: var(--muted-foreground) }
-.farm.opening text { font-weight: 700 }
+.farm.starred text { font-weight: 700 }
 .halo { fill: transparent }
-.opening .halo { fill: var(--star) }
+.starred .halo { fill: var(--star) }
 .spotlit .halo { stroke: var(--possible); stroke-width: 3 }
 .neighbor .halo { fill: var(--warning-soft); stroke: var(--possible); stroke-width: 2; stroke-dasharray: 5 3 }
 .spark { fill: var(--star); stroke: var(--star-ink); stroke-width: 1.25; stroke-linejoin: round }
@@ -46,7 +46,7 @@ text { font-size: 13px; text-anchor: middle; fill: var(--foreground) }
 .legend svg { width: 1.25rem; height: 1.25rem }
 .road-map .legend { padding: .875rem 8rem .875rem 1rem; border-top: 1px solid var(--border) }
 .ring { width: 1rem; height: 1rem; border: 2px dashed var(--possible); border-radius: 50%; background: var(--warning-soft) }
-.ring.opening { border: 0; background: var(--star) }
+.ring.starred { border: 0; background: var(--star) }
 
 /* The zoom buttons sit beside the legend, where they hide nothing. */
 .road-map :global(.zoomable-buttons) { bottom: -2.55rem }

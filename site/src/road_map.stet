@@ -4,17 +4,17 @@ import router
 import extra/zoomable { Zoom, Zoomable }
 import ../../share/answers { Answer }
 import ../../share/corners { ShownSideRoad }
-import ../../share/outlook { Opening, Outlook, Stop }
+import ../../share/outlook { Outlook, Star, Stop }
 import ../../share/units { Miles }
 import ../../src/roads { ShownRoad }
 import ./map_plan { Plan, Plot, frame_width, shoulder }
 import ./wording
 
-// `spotlight` is the opening whose yes is being previewed. `on.spot` asks for another, by farm id.
-pub view RoadMap(road: ShownRoad, spotlight: Opening?, on.spot: Text) {
+// `spotlight` is the star whose yes is being previewed. `on.spot` asks for another, by farm id.
+pub view RoadMap(road: ShownRoad, spotlight: Star?, on.spot: Text) {
   var tabbed_to: Miles? = none
   live plan = Plan(road.outlook, road.side_roads)
-  live neighbors = spotlight.map(opening => road.outlook.neighbors(opening)) else []
+  live neighbors = spotlight.map(star => road.outlook.neighbors(star)) else []
 
   fn open(farm_id: Str) { router.push("/roads/{road.id}/farms/{farm_id}") }
 
@@ -38,21 +38,21 @@ pub view RoadMap(road: ShownRoad, spotlight: Opening?, on.spot: Text) {
               on.tabbed={@tabbed_to = side.miles}
             />
             :farm(stop) => {
-              is_opening = road.outlook.opening_for(stop.id) is not none
+              is_starred = road.outlook.star_for(stop.id) is not none
               <g
                 role="link"
                 tabindex="0"
                 class="farm {stop.answer.name}"
-                class.opening={is_opening}
+                class.starred={is_starred}
                 class.spotlit={spotlight?.stop.id == stop.id}
                 class.neighbor={@neighbors.has(stop)}
                 transform="translate({plot.x} {@plan.y(plot)})"
-                on.pointerenter={if is_opening { on.spot(stop.id) }}
+                on.pointerenter={if is_starred { on.spot(stop.id) }}
                 on.click={open(stop.id)}
                 on.keydown.enter={open(stop.id)}
                 on.keyup={if event.key == "Tab" { @tabbed_to = stop.miles }}
               >
-                <Farmstead plot={plot} stop={stop} is_opening={is_opening}/>
+                <Farmstead plot={plot} stop={stop} is_starred={is_starred}/>
               </g>
             }
           }
@@ -152,15 +152,15 @@ view Countryside(plan: Plan, feeder_name: Str?) {
   }
 }
 
-view Cables(plan: Plan, outlook: Outlook, spotlight: Opening?) {
-  if spotlight is some(opening) {
+view Cables(plan: Plan, outlook: Outlook, spotlight: Star?) {
+  if spotlight is some(star) {
     <g class="possible">
-      <Cable plan={plan} from={outlook.line_end()} to={opening.reach}/>
+      <Cable plan={plan} from={outlook.line_end()} to={star.reach}/>
       <Flag
         plan={plan}
-        at={opening.reach}
+        at={star.reach}
         y={20}
-        words="If {map_plan.shortened(opening.stop.name)} signs: mile {opening.reach}"
+        words="If {map_plan.shortened(star.stop.name)} signs: mile {star.reach}"
       />
     </g>
   }
@@ -219,11 +219,11 @@ view Sign(plan: Plan, plot: Plot, side: ShownSideRoad, on.tabbed) {
   </g>
 }
 
-view Farmstead(plot: Plot, stop: Stop, is_opening: Bool) {
+view Farmstead(plot: Plot, stop: Stop, is_starred: Bool) {
   <title>"{stop.name}, mile {stop.miles}: {stop.answer.label}"</title>
   <circle class="halo" r="21"/>
   <House answer={stop.answer}/>
-  if is_opening {
+  if is_starred {
     <path
       class="spark"
       d="M16 -25 l2.9 5.9 6.5 .9 -4.7 4.6 1.1 6.5 -5.8 -3.1 -5.8 3.1 1.1 -6.5 -4.7 -4.6 6.5 -.9z"
@@ -254,7 +254,7 @@ view Legend() {
         <svg viewBox="-16 -16 32 32" aria-hidden="true"><House answer={answer}/></svg>{answer.label}
       </span>
     }
-    <span><i class="ring opening"></i>"One yes away"</span>
+    <span><i class="ring starred"></i>"One yes away"</span>
     <span><i class="ring"></i>"Neighbor who'd benefit"</span>
     <span><i class="swatch approved"></i>"Approved"</span>
     <span><i class="swatch reached"></i>"Within reach"</span>

@@ -11,11 +11,11 @@ import ../../src/short_feeders { ShortFeeder }
 import ./farm_table { FarmTable }
 import ./layout { Shell }
 import ./next_stretch { NextStretch }
-import ./openings { OpeningList }
 import ./road_map { RoadMap }
 import ./road_strip { RoadStrip, StripLegend }
 import ./road_tools { RoadTools }
 import ./road_walk { RoadWalk }
+import ./star_list { StarList }
 import ./wording
 
 view RoadScreen(id: Text) at "/roads/{id}" in RoadLayout {}
@@ -69,7 +69,7 @@ view RoadHeader(road: ShownRoad, is_manager: Bool) {
   </header>
 }
 
-// The drawing previews the best opening, until someone points at another.
+// The drawing previews the best star, until someone points at another.
 view Prospects(
   road: ShownRoad,
   withdrawn: [ShownWithdrawal],
@@ -77,14 +77,14 @@ view Prospects(
   is_manager: Bool,
 ) {
   var spotted_id = ""
-  live spotlight = road.outlook.opening_for(@spotted_id) else road.outlook.openings.first()
+  live spotlight = road.outlook.star_for(@spotted_id) else road.outlook.stars.first()
 
   <div class="wide-only">
     <RoadMap road={road} spotlight={@spotlight} on.spot={@spotted_id = value}/>
   </div>
   <div class="narrow-only"><RoadStrip outlook={road.outlook}/><StripLegend/></div>
   <div class="columns">
-    <section class="wide"><OpeningList road={road} on.spot={@spotted_id = value}/></section>
+    <section class="wide"><StarList road={road} on.spot={@spotted_id = value}/></section>
     <section>
       <NextStretch road={road} withdrawn={withdrawn} short={short} is_manager={is_manager}/>
     </section>

@@ -5,7 +5,7 @@
 .dot { width: .75rem; height: .75rem; border: 2px solid var(--input); border-radius: 50%; background: var(--card) }
 .dot.signed { border: 0; background: var(--answer) }
 .dot.declined { border: 0; background: var(--answer); scale: .6 }
-.dot.opening { border-color: var(--possible); background: var(--star); scale: 1.3 }
+.dot.starred { border-color: var(--possible); background: var(--star); scale: 1.3 }
 .strip .dot { position: absolute; top: -1rem; translate: -50% }
 .strip .dot:nth-of-type(even) { top: 1.25rem }
 .strip + .legend { padding-top: .75rem }

@@ -5,7 +5,7 @@ import ./map_plan
 
 pub view RoadStrip(outlook: Outlook) {
   live length = map_plan.drawn_length(outlook)
-  live best = outlook.openings.first()?.reach else 0
+  live best = outlook.stars.first()?.reach else 0
 
   // Each cable starts at mile 0, and lies over the one before it.
   <div class="strip" role="img" aria-label="Today's signups reach mile {outlook.reach}">
@@ -15,7 +15,7 @@ pub view RoadStrip(outlook: Outlook) {
     for stop in outlook.stops {
       <b
         class="dot {stop.answer.name}"
-        class.opening={outlook.opening_for(stop.id) is not none}
+        class.starred={outlook.star_for(stop.id) is not none}
         style.left="{percent(stop.miles, @length)}%"
       ></b>
     }
@@ -28,7 +28,7 @@ pub view StripLegend() {
     <span><i class="swatch reached"></i>"Within reach"</span>
     <span><i class="swatch possible"></i>"With one more yes"</span>
     <span><b class="dot signed"></b>"Signed up"</span>
-    <span><b class="dot opening"></b>"One yes away"</span>
+    <span><b class="dot starred"></b>"One yes away"</span>
     <span><b class="dot"></b>"Undecided"</span>
     <span><b class="dot declined"></b>"Said no"</span>
   </p>

@@ -1,6 +1,6 @@
 .walk { margin: 0; padding: 0; overflow: hidden; list-style: none; border-radius: var(--radius); background: var(--field) }
 li { position: relative; height: 3.75rem; margin: 0; border-left: 1.75rem solid var(--gravel) }
-li.opening { background: var(--warning-soft) }
+li.starred { background: var(--warning-soft) }
 a { display: flex; align-items: center; gap: .625rem; height: 100%; padding-inline: .75rem; color: inherit; text-decoration: none; white-space: nowrap }
 a > div { display: grid; flex: 1 }
 strong, small { overflow: hidden; text-overflow: ellipsis }

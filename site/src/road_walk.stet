@@ -14,11 +14,11 @@ type Lead = approved | reached | possible | bare
 pub view RoadWalk(road: ShownRoad) {
   <ol class="walk">
     for landmark in map_plan.landmarks(road.outlook, road.side_roads) key landmark.id() {
-      is_opening = road.outlook.opening_for(landmark.id()) is not none
-      <li class.opening={is_opening} class.corner={landmark is :side_road(_)}>
+      is_starred = road.outlook.star_for(landmark.id()) is not none
+      <li class.starred={is_starred} class.corner={landmark is :side_road(_)}>
         <i class="lead {lead_to(landmark.miles(), road.outlook).name}"></i>
         match landmark {
-          :farm(stop) => <FarmLink road={road} stop={stop} is_opening={is_opening}/>
+          :farm(stop) => <FarmLink road={road} stop={stop} is_starred={is_starred}/>
           :side_road(side) => <SideRoadLink side={side}/>
         }
       </li>
@@ -26,7 +26,7 @@ pub view RoadWalk(road: ShownRoad) {
   </ol>
 }
 
-view FarmLink(road: ShownRoad, stop: Stop, is_opening: Bool) {
+view FarmLink(road: ShownRoad, stop: Stop, is_starred: Bool) {
   <a href="/roads/{road.id}/farms/{stop.id}">
     <svg class="home" viewBox="-16 -16 32 32" role="img" aria-label={stop.answer.label}>
       <House answer={stop.answer}/>
@@ -35,7 +35,7 @@ view FarmLink(road: ShownRoad, stop: Stop, is_opening: Bool) {
       <strong>{stop.name}</strong>
       <small class="muted">{wording.prospect(road.outlook.prospect(stop))}</small>
     </div>
-    if is_opening { <span class="star"><Icon name={icons.star}/></span> }
+    if is_starred { <span class="star"><Icon name={icons.star}/></span> }
     <span class="number muted">"{stop.miles} mi"</span>
   </a>
 }
@@ -52,5 +52,5 @@ view SideRoadLink(side: ShownSideRoad) {
 fn lead_to(point: Distance, outlook: Outlook) -> Lead {
   if point <= outlook.approved_to { return :approved }
   if point <= outlook.reach { return :reached }
-  if outlook.openings.any(opening => point <= opening.reach) { :possible } else { :bare }
+  if outlook.stars.any(star => point <= star.reach) { :possible } else { :bare }
 }

@@ -64,7 +64,7 @@ view Totals(outlooks: [Outlook]) {
       <dt>"Households signed up"</dt>
       <dd>"{outlooks.sum(road => road.signups())} of {outlooks.sum(road => road.stops.size)}"</dd>
     </div>
-    <div><dt>"Farms one yes away"</dt><dd>"{outlooks.sum(road => road.openings.size)}"</dd></div>
+    <div><dt>"Farms one yes away"</dt><dd>"{outlooks.sum(road => road.stars.size)}"</dd></div>
   </dl>
 }
 
@@ -79,9 +79,9 @@ view RoadCard(road: ShownRoad) {
       if @today.falls_short() {
         <span class="badge danger">"Short of what's approved"</span>
       }
-      if not @today.openings.is_empty() {
+      if not @today.stars.is_empty() {
         <span class="badge warning">
-          "{@today.openings.size.with_noun("farm", "farms")} one yes away"
+          "{@today.stars.size.with_noun("farm", "farms")} one yes away"
         </span>
       }
     </div>

@@ -7,7 +7,7 @@ import storage
 import widgets/toasts
 import ../../share/answers { Outcome }
 import ../../share/units { Distance }
-import ../../src/visits { Note, CurrentAnswer }
+import ../../src/visits { CurrentAnswer, Note }
 
 // A household, as a notice names it. The next door may have the same name.
 pub data HouseholdLabel { name: Text, miles: Distance, road: Text }

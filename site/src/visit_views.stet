@@ -2,7 +2,7 @@
 import calls
 import locale
 import ../../share/answers { Outcome }
-import ../../src/visits { ShownVisit, CurrentAnswer }
+import ../../src/visits { CurrentAnswer, ShownVisit }
 import ./visit_saving { HouseholdLabel }
 
 pub view VisitForm(current: CurrentAnswer, household: HouseholdLabel) {

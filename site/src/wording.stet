@@ -1,7 +1,7 @@
 // How figures are put into words, so that every screen says them alike.
 import locale
 import ../../share/corners { ShownFeeder, ShownSideRoad }
-import ../../share/outlook { Branch, Opening, Prospect }
+import ../../share/outlook { Branch, Prospect, Star }
 import ../../share/reach
 import ../../share/stretch { Stretch }
 import ../../share/units { Rate }
@@ -44,15 +44,15 @@ pub fn wait_status(side: ShownSideRoad) -> Str {
   if side.is_waiting { "Waiting" } else { "Not waiting" }
 }
 
-pub fn opening(road: ShownRoad, chance: Opening) -> Text {
-  opened = road.outlook.opened_by(chance)
+pub fn star(road: ShownRoad, starred: Star) -> Text {
+  opened = road.outlook.opened_by(starred)
   names =
-    neighbors(road.details.name, road.outlook.neighbors(chance).map(stop => stop.name), opened)
-  var words = "A yes carries the line to mile {chance.reach}"
+    neighbors(road.details.name, road.outlook.neighbors(starred).map(stop => stop.name), opened)
+  var words = "A yes carries the line to mile {starred.reach}"
   words.add(if names.is_empty() { "." } else { ", and brings fiber to {names}." })
   if not opened.is_empty() {
     side_roads = locale.list(opened.map(branch => branch.road_name))
-    words.add(" It opens {side_roads}, and adds {road.outlook.gain(chance)} mi in all.")
+    words.add(" It opens {side_roads}, and adds {road.outlook.gain(starred)} mi in all.")
   }
 
   words

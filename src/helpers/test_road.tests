@@ -101,5 +101,5 @@ pub fn TestRoad.distances(self) -> Text {
 
 // The road's starred farms, each with the mile that its yes would carry the line to.
 pub fn TestRoad.stars(self) -> List<Text> {
-  @shown().outlook.openings.map(opening => "{opening.stop.name} to {opening.reach}")
+  @shown().outlook.stars.map(star => "{star.stop.name} to {star.reach}")
 }

@@ -1,23 +1,23 @@
 // The undecided farms whose yes alone would carry the line farther.
 import icons { Icon }
-import ../../share/outlook { Opening, Outlook }
+import ../../share/outlook { Outlook, Star }
 import ../../src/roads { ShownRoad }
 import ./wording
 
-pub view OpeningList(road: ShownRoad, on.spot: Text) {
+pub view StarList(road: ShownRoad, on.spot: Text) {
   <h2>"One yes away"</h2>
-  if road.outlook.openings.is_empty() {
+  if road.outlook.stars.is_empty() {
     <p class="muted">{why_none(road.outlook)}</p>
   } else {
-    <ul class="list openings">
-      for opening in road.outlook.openings key opening.stop.id {
-        <li on.pointerenter={on.spot(opening.stop.id)} on.focusin={on.spot(opening.stop.id)}>
+    <ul class="list stars">
+      for star in road.outlook.stars key star.stop.id {
+        <li on.pointerenter={on.spot(star.stop.id)} on.focusin={on.spot(star.stop.id)}>
           <span class="star"><Icon name={icons.star}/></span>
           <div>
-            <a href="/roads/{road.id}/farms/{opening.stop.id}">{opening.stop.name}</a>
-            <small>{wording.opening(road, opening)}</small>
+            <a href="/roads/{road.id}/farms/{star.stop.id}">{star.stop.name}</a>
+            <small>{wording.star(road, star)}</small>
           </div>
-          <strong class="number">"+{road.outlook.gain(opening)} mi"</strong>
+          <strong class="number">"+{road.outlook.gain(star)} mi"</strong>
         </li>
       }
     </ul>
