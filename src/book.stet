@@ -1,52 +1,14 @@
 // The rows of the signup book, as they're saved. A form shows the message that follows each
 // `where`.
-import unicode
 import server/store
 import ../share/answers { Answer, Outcome }
 import ../share/corners { Corner }
 import ../share/stretch { Stretch }
 import ../share/units { Distance, Rate }
+import ./names
 
 pub type Name = Text
   where not it.is_blank() and it.char_count() <= 100, "Enter a name of up to 100 characters."
-
-// Names that read the same have the same key, whatever their capitals, spaces or invisible
-// characters, and whichever kind of quotation mark or dash was typed.
-pub fn name_key(name: Str) -> Text {
-  // A combining accent stands alone if it has no letter to sit on.
-  " {spaced_key(name)}".replace(" \u{301}", "'").replace(" \u{300}", "'").replace(" ", "")
-}
-
-// This keeps a space between words, so that Oak Road is listed before Oakland Road.
-fn spaced_key(name: Str) -> Text {
-  var plain = ""
-  for c in name.chars {
-    if not unicode.is_default_ignorable(c) { plain.push_char(as_on_a_keyboard(c)) }
-  }
-
-  unicode.name_key(unicode.words(plain).join(" "))
-}
-
-const quotation_marks: List<Int> = unicode.property_ranges("Quotation_Mark") else never
-
-// These include the minus sign.
-const dashes: List<Int> = unicode.property_ranges("Dash") else never
-
-// The letter that's an apostrophe, and the acute and grave accents as characters of their own.
-fn passes_for_an_apostrophe(c: Char) -> Bool {
-  c is 'ʼ' | '´' | '`' | '\u{2ca}' | '\u{2cb}' | '\u{1ffd}' | '\u{1fef}' | '\u{ff40}'
-}
-
-fn as_on_a_keyboard(c: Char) -> Char {
-  if c is 'a'..='z' | 'A'..='Z' | ' ' { return c }  // Most need no search.
-  if is_among(c, quotation_marks) or passes_for_an_apostrophe(c) { return '\'' }
-  if is_among(c, dashes) { '-' } else { c }
-}
-
-// `ranges` has the first and the last code point of each range in turn.
-fn is_among(c: Char, ranges: [Int]) -> Bool {
-  ranges.chunks(2).any(range => range[0] <= Int(c) <= range[1])
-}
 
 pub type Place = Text where it.char_count() <= 120, "Keep this to 120 characters."
 
@@ -68,8 +30,8 @@ pub data RoadIndexes {
 
 pub RoadIndexes is store.Indexes<Text, Road> {
   fn add_keys(edit self, _id: Text, road: Road) {
-    @name.add(name_key(road.name))
-    @listing.add(spaced_key(road.name))
+    @name.add(names.name_key(road.name))
+    @listing.add(names.listing_key(road.name))
     if road.corner is some(corner) { @feeder.add(corner.feeder_id) }
   }
 }
@@ -89,7 +51,7 @@ pub FarmIndexes is store.Indexes<FarmKey, Farm> {
 }
 
 pub fn Farm.identity(self, road_id: Str) -> (Text, Text, Int) {
-  (road_id, name_key(@name), @miles.units)
+  (road_id, names.name_key(@name), @miles.units)
 }
 
 pub type Phone = Text where it.char_count() <= 40, "Keep the phone number to 40 characters."

@@ -4,11 +4,12 @@ import json { Json }
 import server/backend { Tx, User }
 import ../share/corners { Corner, ShownFeeder, ShownSideRoad }
 import ../share/network { NetworkRoad }
-import ../share/units { Distance, Rate }
+import ../share/outlook { Outlook }
 import ../share/stretch { Stretch }
+import ../share/units { Rate }
 import ./access
 import ./book { Name, Place, Road, SideRoad }
-import ../share/outlook { Outlook }
+import ./names { name_key }
 import ./state { State }
 
 pub data RoadDetails { name: Name, starts_at: Place = "", rate: Rate, corner: Corner? = none }
@@ -174,8 +175,8 @@ fn details_of(road: Road) -> RoadDetails {
 }
 
 fn save(edit db: State, id: Str, details: RoadDetails) {
-  name = book.name_key(details.name)
-  is_new_name = db.roads.get(id).map(road => book.name_key(road.name)) != name
+  name = name_key(details.name)
+  is_new_name = db.roads.get(id).map(road => name_key(road.name)) != name
   if is_new_name and db.roads.count_by(it => it.name, name) > 0 {
     fail calls.invalid("There's already a road with that name.", field: "name")
   }

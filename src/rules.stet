@@ -5,6 +5,7 @@ import server/private_rows
 import ../share/stretch { Stretch }
 import ../share/units { Miles }
 import ./book { FarmKey, VisitKey }
+import ./names { name_key }
 import ./roles { Role }
 import ./state { State }
 
@@ -29,7 +30,7 @@ pub fn farms_keep_their_details(before: State, after: State) -> Bool {
 pub fn new_road_names_are_free(before: State, after: State) -> Bool {
   after.roads.all_new_values(
     before.roads,
-    road => book.name_key(road.name),
+    road => name_key(road.name),
     name => after.roads.count_by(it => it.name, name) == 1,
   )
 }

@@ -73,3 +73,9 @@ test "each way to write a sign is that sign, after any gap" {
     }
   }
 }
+
+test "a combining accent is an apostrophe only at the start of a word, and only in comparing" {
+  expect name_key("\u{301}t Hooft") == "'thooft" and name_key("O \u{200b}\u{300}Neil") == "o'neil"
+  expect name_key("O-\u{301}Neil") == "o-\u{301}neil"
+  expect listing_key(" O’Neil  \u{301}Road") == "o'neil \u{301}road"
+}
