@@ -46,8 +46,8 @@ To check it, run `stet prove --thorough` and `stet test --thorough --scripts`. A
 ## Reading it
 NOTES.md has the rules.
 
-- share/ has the arithmetic: reach.stet and outlook.stet for one road, network.stet for roads that corners join, and then stretch.stet, withdrawals.stet and shift.stet. The lemmas behind the claims are in share/proofs/ and src/proofs/.
-- src/ is the server. book.stet has the saved rows, state.stet lists the rules that every change has to pass, and access.stet says who may do what.
+- share/ has the arithmetic: reach.stet and outlook.stet for one road, network.stet for roads that corners join, and then stretch.stet, withdrawals.stet and shift.stet. The lemmas behind the claims are in share/proofs/.
+- src/ is the server. book.stet has the saved rows, state/rule_list.stet lists the rules that every change has to pass, and access.stet says who may do what.
 - site/ is the page, which starts in site/src/app.stet.
 
 ## What's proved, and what's tested

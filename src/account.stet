@@ -1,9 +1,22 @@
 // Signing in, and a user's own account.
 import calls
 import server/backend { Password, Session, User }
+import server/members
+import server/saved_state
 import ./access
 import ./book
+import ./roles { Role }
 import ./state { database, State }
+
+// Users sign in with an email address that they've shown is theirs. Their session is in a cookie.
+pub const store_options: saved_state.Options = saved_state.Options {
+  members: members.Options {
+    token_transport: :cookie,
+    names: :confirmed_emails,
+    // This lets one manager demote or disable another who has left.
+    top_role: Role.manager.rank(),
+  },
+}
 
 pub type UserName = book.Name
 
