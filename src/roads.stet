@@ -10,7 +10,7 @@ import ../share/units { Rate }
 import ./access
 import ./book { Name, Place, Road, SideRoad }
 import ./names { name_key }
-import ./state { State }
+import ./state { Readiness, State }
 
 pub data RoadDetails { name: Name, starts_at: Place = "", rate: Rate, corner: Corner? = none }
 
@@ -151,8 +151,7 @@ fn described(
   }
 
   road = access.road(db, user, listed.id, :read)
-  is_fed = db.is_approved_up_to(road.corner)
-  next_stretch = if is_fed { stretch.next(listed.alone, road.corner) } else { none }
+  Readiness { is_fed, next_stretch } = take db.readiness(road.corner, listed.alone)
   feeder = road.corner.map(corner => ShownFeeder {
     id: corner.feeder_id,
     name: access.road(db, user, corner.feeder_id, :read).name,

@@ -14,7 +14,7 @@ pub data ShortFeeder { key id: Text, name: Text, reach: Miles, corner: Distance 
 // Returns them starting from the road's own feeder. A reach here takes it that its road isn't
 // waiting, and none on the way is once the side road has a stretch to approve.
 export query on_the_way_to(user: User, db: State, road_id: Text) -> List<ShortFeeder> {
-  spec way = corners_to(db, road_id)
+  spec way = db.corners_to(road_id) else []
 
   // Each warning is true, and is of a road on the way.
   claim if succeeds {
@@ -31,28 +31,8 @@ export query on_the_way_to(user: User, db: State, road_id: Text) -> List<ShortFe
   }
 
   _ = access.road(db, user, road_id, :read)
-  corners_to(db, road_id).filter_map(corner => short_of(db, corner))
-}
-
-// Returns a road's own corner, then its feeder's, and so on back to the existing line.
-fn corners_to(db: State, road_id: Str) -> List<Corner> {
-  claim result.first() == db.roads.row(road_id)?.corner
-  claim every i, corner in result { result.get(i + 1) == db.roads.row(corner.feeder_id)?.corner }
-
-  var found = List<Corner>(), next = db.roads.get(road_id)?.corner
-  while next is some(corner) {
-    invariant (if found.is_empty() { next } else { some(found[0]) })
-      == db.roads.row(road_id)?.corner
-    invariant every i, passed in found {
-      (if i + 1 == found.size { next } else { some(found[i + 1]) })
-        == db.roads.row(passed.feeder_id)?.corner
-    }
-
-    found.push(corner)
-    next = db.roads.get(corner.feeder_id)?.corner
-  }
-
-  found
+  corners = db.corners_to(road_id) else panic("no road feeds itself")
+  corners.filter_map(corner => short_of(db, corner))
 }
 
 fn short_of(db: State, corner: Corner) -> ShortFeeder? {

@@ -25,13 +25,31 @@ pub fn State.side_roads_of(self, road_id: Str) -> List<SideRoad> {
     .sorted_by(side => side.miles)
 }
 
-// Whether going from this road to its feeder, and on to that one's, never comes to the existing
-// line or to a road that's missing.
-pub fn State.leads_to_a_loop(self, road_id: Str) -> Bool {
-  var at: Text = road_id
-  for _ in 0..=@roads.size() { at = @roads.get(at)?.corner?.feeder_id else return false }
-  true
+// Returns a road's own corner, then its feeder's, and so on back to the existing line or to a road
+// that's missing. It's none if they go round in a loop, which no saved book's do.
+pub fn State.corners_to(self, road_id: Str) -> List<Corner>? {
+  claim if result is some(way) { way.first() == @roads.row(road_id)?.corner }
+  claim if result is some(way) {
+    every i, corner in way { way.get(i + 1) == @roads.row(corner.feeder_id)?.corner }
+  }
+
+  var found = List<Corner>(), next = @roads.get(road_id)?.corner
+  while next is some(corner) {
+    invariant (if found.is_empty() { next } else { some(found[0]) }) == @roads.row(road_id)?.corner
+    invariant every i, passed in found {
+      (if i + 1 == found.size { next } else { some(found[i + 1]) })
+        == @roads.row(passed.feeder_id)?.corner
+    }
+
+    if found.size == @roads.size() { return none }
+    found.push(corner)
+    next = @roads.get(corner.feeder_id)?.corner
+  }
+
+  found
 }
+
+pub fn State.leads_to_a_loop(self, road_id: Str) -> Bool { @corners_to(road_id) is none }
 
 // Returns the road from the existing line that leads to this one, and then all that it leads to.
 pub fn State.network_of(self, road_id: Str) -> List<NetworkRoad> {
@@ -45,13 +63,10 @@ pub fn State.network_of(self, road_id: Str) -> List<NetworkRoad> {
 
   claim every listed in result { @lists_side_roads_of(listed.id, result) }
 
-  var trunk_id: Text = road_id, trunk = @roads.get(road_id) else return []
-  while trunk.corner is some(corner) {
-    invariant @roads.row(trunk_id) == trunk
-
-    trunk_id = corner.feeder_id
-    trunk = @roads.get(trunk_id) else panic("every corner is on a road")
-  }
+  if not @roads.has(road_id) { return [] }
+  way = @corners_to(road_id) else panic("no road feeds itself")
+  trunk_id: Text = way.last()?.feeder_id else road_id
+  trunk = @roads.get(trunk_id) else panic("every corner is on a road")
 
   var found: List<NetworkRoad> = [@network_road(trunk_id, trunk, none)], feeder = 0
   while feeder < found.size {

@@ -103,6 +103,15 @@ pub fn State.next_stretch(self, road_id: Str) -> Stretch? {
   }
 
   saved = try @roads.get(road_id)
-  if not @is_approved_up_to(saved.corner) { return none }
-  stretch.next(@outlook_alone(road_id, saved), saved.corner)
+  @readiness(saved.corner, @outlook_alone(road_id, saved)).next_stretch
+}
+
+// `is_fed` says whether approved cable gets to where a road starts.
+pub data Readiness { is_fed: Bool, next_stretch: Stretch? }
+
+// This decides what can be approved on a road. It's given the road's outlook, since that's slow to
+// work out, and a query that shows the road has it already.
+pub fn State.readiness(self, corner: Corner?, alone: Outlook) -> Readiness {
+  is_fed = @is_approved_up_to(corner)
+  Readiness { is_fed, next_stretch: if is_fed { stretch.next(alone, corner) } else { none } }
 }
