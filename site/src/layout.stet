@@ -101,9 +101,30 @@ pub view Field(label: Str, hint: Str = "", ...input) {
 }
 
 // The buttons at the end of a form in a dialog.
-pub view FormButtons(submit: Str, on.dismiss) {
+pub view FormButtons(submit: Str, is_disabled: Bool = false, on.dismiss) {
   <footer>
     <button type="button" on.click={on.dismiss()}>"Cancel"</button>
-    <button class="primary">{submit}</button>
+    <button class="primary" disabled={is_disabled}>{submit}</button>
   </footer>
+}
+
+// Goes in a form, to say how the book has changed since the form took its copy. Showing the latest
+// clears any refusal, which was of the old copy, and what was typed, since someone else may have
+// made that very correction.
+pub view OutOfDate(has_latest: Bool, on.refresh, children: view()) {
+  <div class="alert warning" role="alert">
+    <div>children()</div>
+    if has_latest {
+      <button
+        type="button"
+        class="small end"
+        on.click={
+          form.reset()
+          on.refresh()
+        }
+      >
+        "Show the latest"
+      </button>
+    }
+  </div>
 }

@@ -10,6 +10,7 @@ import ../../share/withdrawals { ShownWithdrawal }
 import ../../src/approvals
 import ../../src/roads { ShownRoad }
 import ../../src/short_feeders { ShortFeeder }
+import ./layout { FormButtons, OutOfDate }
 import ./wording
 
 // A stretch, with the withdrawals that share its miles or households, and its road's feeder.
@@ -76,6 +77,7 @@ view Review(
   live seen_ids = shown.withdrawals.map(withdrawal => withdrawal.approval_id)
   live has_new_withdrawal = withdrawals.has_unseen(shown.stretch, withdrawn, @seen_ids)
   live has_changed = road.next_stretch != shown.stretch
+  live is_out_of_date = @has_changed or @has_new_withdrawal
 
   <dialog.Dialog aria-label="Approve this stretch?" on.close={on.close()}>
     <h2>"Approve this stretch?"</h2>
@@ -97,32 +99,15 @@ view Review(
       <ShortFeederList short={short}/>
       <SignupList of={shown.stretch}/>
       <WithdrawalList listed={shown.withdrawals}/>
-      if @has_changed or @has_new_withdrawal {
-        <div class="alert warning" role="alert">
-          <div>
-            if @has_new_withdrawal {
-              <p>"There has been a withdrawal on this stretch since you opened it."</p>
-            }
-            if @has_changed { <p>{what_changed(shown.stretch, road)}</p> }
-          </div>
-          if road.next_stretch is not none {
-            <button
-              type="button"
-              class="small end"
-              on.click={
-                form.reset()  // This clears any refusal, which was of the review before.
-                on.refresh()
-              }
-            >
-              "Show the latest"
-            </button>
+      if @is_out_of_date {
+        <OutOfDate has_latest={road.next_stretch is not none} on.refresh={on.refresh()}>
+          if @has_new_withdrawal {
+            <p>"There has been a withdrawal on this stretch since you opened it."</p>
           }
-        </div>
+          if @has_changed { <p>{what_changed(shown.stretch, road)}</p> }
+        </OutOfDate>
       }
-      <footer>
-        <button type="button" on.click={on.close()}>"Cancel"</button>
-        <button class="primary" disabled={@has_changed or @has_new_withdrawal}>"Approve"</button>
-      </footer>
+      <FormButtons submit="Approve" is_disabled={@is_out_of_date} on.dismiss={on.close()}/>
     </form>
   </dialog.Dialog>
 }

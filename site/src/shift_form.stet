@@ -6,7 +6,7 @@ import widgets/toasts
 import ../../share/shift { Direction, Positions, Shift }
 import ../../src/roads { ShownRoad }
 import ../../src/shifts
-import ./layout { Field }
+import ./layout { Field, FormButtons, OutOfDate }
 
 pub view ShiftDialog(road: ShownRoad, latest: Positions, on.close) {
   var draft = Draft<Shift>.blank()
@@ -58,26 +58,15 @@ pub view ShiftDialog(road: ShownRoad, latest: Positions, on.close) {
       />
       if not @is_approved { <p role="status">{preview(@shown, @draft.value())}</p> }
       if @has_changed {
-        <div class="alert warning" role="alert">
-          <div>"A farm or a corner has been added, removed or moved since you opened this."</div>
-          if not latest.is_empty() {
-            <button
-              type="button"
-              class="small end"
-              on.click={
-                form.reset()  // The correction may have been made already, so it's asked for again.
-                @shown = latest
-              }
-            >
-              "Show the latest"
-            </button>
-          }
-        </div>
+        <OutOfDate has_latest={not latest.is_empty()} on.refresh={@shown = latest}>
+          "A farm or a corner has been added, removed or moved since you opened this."
+        </OutOfDate>
       }
-      <footer>
-        <button type="button" on.click={on.close()}>"Cancel"</button>
-        <button class="primary" disabled={@has_changed or @is_approved}>"Save"</button>
-      </footer>
+      <FormButtons
+        submit="Save"
+        is_disabled={@has_changed or @is_approved}
+        on.dismiss={on.close()}
+      />
     </form>
   </dialog.Dialog>
 }
