@@ -13,20 +13,18 @@ import ../../src/short_feeders { ShortFeeder }
 import ./layout { FormButtons, OutOfDate }
 import ./wording
 
-// A stretch, with the withdrawals that share its miles or households, and its road's feeder.
-data Proposal { stretch: Stretch, withdrawals: List<ShownWithdrawal>, feeder: ShownFeeder? }
+// All that a manager may have to be warned of on this road, as it is now. A new kind of warning is
+// another field here.
+pub data Warnings { withdrawals_on_road: List<ShownWithdrawal>, short_feeders: List<ShortFeeder> }
 
-// `withdrawn` has all of the road's withdrawals. `short` stops no approval, so it isn't part of a
-// Proposal, and an open review follows it.
-pub view NextStretch(
-  road: ShownRoad,
-  withdrawn: [ShownWithdrawal],
-  short: [ShortFeeder],
-  is_manager: Bool,
-) {
+// What an approval rests on: a stretch, the withdrawals that share its miles or households, and its
+// road's feeder. A short feeder stops no approval, so it isn't here, and an open review follows it.
+data Proposal { stretch: Stretch, withdrawals_along: List<ShownWithdrawal>, feeder: ShownFeeder? }
+
+pub view NextStretch(road: ShownRoad, warnings: Warnings, is_manager: Bool) {
   live latest = road.next_stretch.map(ready => Proposal {
     stretch: ready,
-    withdrawals: withdrawals.along(ready, withdrawn),
+    withdrawals_along: withdrawals.along(ready, warnings.withdrawals_on_road),
     feeder: road.feeder,
   })
 
@@ -38,8 +36,8 @@ pub view NextStretch(
     <div class="card stack next-stretch">
       <h3>{wording.span(ready.stretch)}</h3>
       <p>{wording.justification(ready.stretch)}</p>
-      <ShortFeederList short={short}/>
-      <WithdrawalList listed={ready.withdrawals}/>
+      <ShortFeederList listed={warnings.short_feeders}/>
+      <WithdrawalList listed={ready.withdrawals_along}/>
       if is_manager {
         <button class="primary" on.click={@reviewed = ready}>"Review and approve"</button>
       } else {
@@ -57,8 +55,7 @@ pub view NextStretch(
   if @reviewed is some(shown) {
     <Review
       road={road}
-      withdrawn={withdrawn}
-      short={short}
+      warnings={warnings}
       shown={shown}
       on.refresh={@reviewed = @latest}
       on.close={@reviewed = none}
@@ -66,16 +63,10 @@ pub view NextStretch(
   }
 }
 
-view Review(
-  road: ShownRoad,
-  withdrawn: [ShownWithdrawal],
-  short: [ShortFeeder],
-  shown: Proposal,
-  on.refresh,
-  on.close,
-) {
-  live seen_ids = shown.withdrawals.map(withdrawal => withdrawal.approval_id)
-  live has_new_withdrawal = withdrawals.has_unseen(shown.stretch, withdrawn, @seen_ids)
+view Review(road: ShownRoad, warnings: Warnings, shown: Proposal, on.refresh, on.close) {
+  live seen_ids = shown.withdrawals_along.map(withdrawal => withdrawal.approval_id)
+  live has_new_withdrawal =
+    withdrawals.has_unseen(shown.stretch, warnings.withdrawals_on_road, @seen_ids)
   live has_changed = road.next_stretch != shown.stretch
   live is_out_of_date = @has_changed or @has_new_withdrawal
 
@@ -96,9 +87,9 @@ view Review(
       if shown.feeder is some(feeder) {
         <p>"This road starts at its corner, at {wording.corner(feeder)}."</p>
       }
-      <ShortFeederList short={short}/>
+      <ShortFeederList listed={warnings.short_feeders}/>
       <SignupList of={shown.stretch}/>
-      <WithdrawalList listed={shown.withdrawals}/>
+      <WithdrawalList listed={shown.withdrawals_along}/>
       if @is_out_of_date {
         <OutOfDate has_latest={road.next_stretch is not none} on.refresh={on.refresh()}>
           if @has_new_withdrawal {
@@ -139,10 +130,10 @@ view WithdrawalList(listed: [ShownWithdrawal]) {
   }
 }
 
-view ShortFeederList(short: [ShortFeeder]) {
-  if not short.is_empty() {
+view ShortFeederList(listed: [ShortFeeder]) {
+  if not listed.is_empty() {
     <ul class="short-feeders" aria-label="Roads on the way that fall short">
-      for feeder in short {
+      for feeder in listed {
         <li class="alert warning">
           <div>
             "{feeder.name}'s signups reach only mile {feeder.reach}, "

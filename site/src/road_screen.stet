@@ -5,12 +5,11 @@ import ../../src/approvals
 import ../../src/households
 import ../../share/corners { ShownFeeder }
 import ../../share/outlook { Outlook, Wait }
-import ../../share/withdrawals { ShownWithdrawal }
 import ../../src/roads { ShownRoad }
-import ../../src/short_feeders { ShortFeeder }
+import ../../src/short_feeders
 import ./farm_table { FarmTable }
 import ./layout { Shell }
-import ./next_stretch { NextStretch }
+import ./next_stretch { NextStretch, Warnings }
 import ./road_map { RoadMap }
 import ./road_strip { RoadStrip, StripLegend }
 import ./road_tools { RoadTools }
@@ -24,9 +23,13 @@ view RoadScreen(id: Text) at "/roads/{id}" in RoadLayout {}
 pub view RoadLayout(id: Text, children: view()) at "/roads/{id}" in Shell {
   live road = await Server.roads.one(id)
   live farms = await Server.households.on_road(id)
-  live withdrawn = await Server.approvals.withdrawn_on(id)
-  live short = await Server.short_feeders.on_the_way_to(id)
+  live withdrawals_on_road = await Server.approvals.withdrawn_on(id)
+  live short_feeders = await Server.short_feeders.on_the_way_to(id)
   live is_manager = await Server.account.is_manager()
+  live warnings = Warnings {
+    withdrawals_on_road: @withdrawals_on_road,
+    short_feeders: @short_feeders,
+  }
 
   <title>{@road.details.name}</title>
   <main class="flow">
@@ -51,7 +54,9 @@ pub view RoadLayout(id: Text, children: view()) at "/roads/{id}" in Shell {
       }
     } else {
       <RoadFigures outlook={@road.outlook}/>
-      <Prospects road={@road} withdrawn={@withdrawn} short={@short} is_manager={@is_manager}/>
+      <Prospects road={@road}>
+        <NextStretch road={@road} warnings={@warnings} is_manager={@is_manager}/>
+      </Prospects>
       <section>
         <h2>"Households"</h2>
         <div class="wide-only"><FarmTable households={@farms}/></div>
@@ -69,13 +74,9 @@ view RoadHeader(road: ShownRoad, is_manager: Bool) {
   </header>
 }
 
-// The drawing previews the best star, until someone points at another.
-view Prospects(
-  road: ShownRoad,
-  withdrawn: [ShownWithdrawal],
-  short: [ShortFeeder],
-  is_manager: Bool,
-) {
+// The drawing previews the best star, until someone points at another. `children` go beside the
+// list of stars.
+view Prospects(road: ShownRoad, children: view()) {
   var spotted_id = ""
   live spotlight = road.outlook.star_for(@spotted_id) else road.outlook.stars.first()
 
@@ -85,9 +86,7 @@ view Prospects(
   <div class="narrow-only"><RoadStrip outlook={road.outlook}/><StripLegend/></div>
   <div class="columns">
     <section class="wide"><StarList road={road} on.spot={@spotted_id = value}/></section>
-    <section>
-      <NextStretch road={road} withdrawn={withdrawn} short={short} is_manager={is_manager}/>
-    </section>
+    <section>children()</section>
   </div>
 }
 
