@@ -91,8 +91,7 @@ fn star_at(stop: Stop, signed: [Distance], rate: Rate, line_end: Miles) -> Star?
     == (stop.answer is :thinking | :not_asked
       and any miles in hoped { miles > line_end and reach.meets_rate(hoped, rate, miles) })
 
-  // Nobody is promised more line than their yes would justify.
-  claim if result is some(star) { reach.meets_rate(hoped, rate, star.reach) }
+  // Nobody is promised more line than their yes would justify, or less.
   claim if result is some(star) {
     star.stop == stop and star.reach > line_end and reach.is_the_reach(hoped, rate, star.reach)
   }

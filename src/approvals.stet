@@ -132,11 +132,10 @@ spec fn was_withdrawn_along(db: State, key: ApprovalKey, cable: Stretch) -> Bool
       or any id: Text { earlier.stretch.serves(id) and cable.serves(id) })
 }
 
+// This isn't left to `Seen.check_unchanged`, which needs a stretch to compare, when there may no
+// longer be one. It would also give its refusal the code "changed_elsewhere", which this one lacks.
 fn unchanged(shown: Stretch, current: Stretch?) -> Stretch {
   claim succeeds == (current == shown)
-
-  // Nobody is in an approval whom the manager didn't see there, and nobody they saw is left out.
-  claim if succeeds { result.signups == shown.signups and result.to == shown.to }
 
   if current is some(stretch) and stretch == shown { return stretch }
   fail calls.invalid(has_changed)

@@ -84,7 +84,7 @@ test "approval is refused if the signups have changed, even with the same count 
     elm.add_farm("Zook", 0.6)
     as_shown = elm.approving()
     cause(each(Upset.all), elm)
-    expect elm.manager.send(as_shown) fails e and e.message == has_changed
+    expect elm.manager.send(as_shown) fails e and e.message == has_changed and e.code is none
     expect elm.shown().outlook.approved_to == 0
   })
 }
