@@ -26,7 +26,7 @@ Side roads:
 Shifts:
 - A shift moves all of a road's farms and corners by exactly the same amount, or moves none, and it changes nothing else in the book.
 - No shift moves a household into or out of what's approved. So a road isn't shifted while it has an approval that stands.
-- A shift is refused unless the road has just the farms and corners that its form showed, at the same miles. No other change stops it. So two managers don't make the same correction twice.
+- A shift is refused unless the road has just the farms and corners that its form showed, at the same miles. So two managers don't make the same correction twice. A new answer, name, phone number or rate doesn't stop it.
 
 Answers:
 - A household's answer changes only by a recorded visit, which says who recorded it and when. A visit is never rewritten, and goes only when its farm is removed.
