@@ -442,4 +442,7 @@ pub proof fn the_warning_goes_nearest_first(rate: Rate, farms: [Stop], approved_
   claim every farm: Stop {
     named.count(it => it == farm) <= farms.count(it => it == farm)
   }
+
+  stops_are_the_farms(rate, farms, approved_to)
+  menders_keep_their_order(Outlook(rate, farms, approved_to))
 }

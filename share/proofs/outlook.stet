@@ -309,3 +309,9 @@ proof fn counts_decide_the_reach(one: [Distance], other: [Distance], rate: Rate)
     prove one.count(miles => miles <= end) > one.count(miles => miles <= nearer)
   }
 }
+
+proof fn menders_keep_their_order(today: Outlook) {
+  require is_nearest_first(today.stops)
+
+  claim is_nearest_first(today.menders())
+}
